@@ -1,0 +1,14 @@
+// Short ways to write values in tests.
+import ./plan { Bar, Plate }
+import ./units { Length, Weight }
+
+pub fn weight(text: Str) -> Weight { Weight.read(text) else panic("a test has a bad weight") }
+pub fn length(text: Str) -> Length { Length.read(text) else panic("a test has a bad length") }
+
+pub fn plate(weight_text: Str, thickness_text: Str) -> Plate {
+  Plate { weight: weight(weight_text), thickness: length(thickness_text) }
+}
+
+pub fn bar(weight_text: Str, sleeve_text: Str) -> Bar {
+  Bar { name: "bar", weight: weight(weight_text), sleeve: length(sleeve_text) }
+}

@@ -1,0 +1,32 @@
+// What the lifter tells us: his bars and plates, the lifts that he plans, and what's for sale.
+import ./units { Length, Price, Weight }
+
+pub type Count = Int where 0 <= it <= 1_000_000
+
+pub data Plate { weight: Weight, thickness: Length }
+  where weight.thousandths > 0, thickness.thousandths > 0
+
+pub data Bar { name: Text, weight: Weight, sleeve: Length }
+
+// Some plates of one kind that he owns.
+pub data Lot { plate: Plate, count: Count }
+
+pub table Pack | plates: Int {
+  each         | 1
+  pair         | 2
+}
+
+// A line of the price list. The price is for one pack, and the stock counts packs. It's none if
+// there's no limit.
+pub data Offer { plate: Plate, pack: Pack, price: Price, stock: Count? }
+
+// The weights include the bar, and are in the order that he lifts them.
+pub data Lift { name: Text, bar: Bar, weights: List<Weight> }
+
+pub data Plan {
+  owned: List<Lot> = [],
+  offers: List<Offer> = [],
+  lifts: List<Lift> = [],
+  tolerance: Weight = Weight { thousandths: 0, unit: :kg },
+  budget: Price? = none,
+}

@@ -1,0 +1,73 @@
+import ./fixtures { bar, plate, weight }
+
+test "reads every kind of line" {
+  text = """
+    # The garage
+    bar bar: 20 kg, sleeve 415 mm
+
+    own: 3 x 45 lb, 1.4 in thick  # one is rusty
+    sale: 1.25kg, 12mm thick, 6.50 each, 4 in stock
+    sale: 5 lb, 2 cm thick, 12 a pair
+    lift front squat: bar, 135 lb, 100 kg
+    tolerance: 0.5 lb
+    budget: 60
+    """
+  expect read(text) == Plan {
+    owned: [Lot { plate: plate("45 lb", "1.4 in"), count: 3 }],
+    offers: [
+      Offer { plate: plate("1.25 kg", "12 mm"), pack: :each, price: 6.50, stock: 4 },
+      Offer { plate: plate("5 lb", "2 cm"), pack: :pair, price: 12, stock: none },
+    ],
+    lifts: [
+      Lift {
+        name: "front squat",
+        bar: bar("20 kg", "415 mm"),
+        weights: [weight("135 lb"), weight("100 kg")],
+      },
+    ],
+    tolerance: weight("0.5 lb"),
+    budget: 60,
+  }
+}
+
+test "reads a file that was saved on Windows" {
+  expect read("\u{feff}bar b: 20 kg, sleeve 1 mm\r\nlift a: b, 20 kg\r\n").lifts.size == 1
+}
+
+// Returns the message for a bad third line.
+fn complaint(line: Str) -> Text {
+  _ = read("bar b: 20 kg, sleeve 415 mm\nbudget: 5\n{line}\nlift a: b, 20 kg") catch mistake {
+    expect mistake.line == 3
+    return mistake.message
+  }
+
+  "accepted"
+}
+
+test "a mistake gives its line and what was expected" {
+  expect complaint("plate: 5 lb")
+    == `expected bar, own, sale, lift, tolerance or budget, but found "plate"`
+  expect complaint(each("own 2 x 5 lb", "own: 5 lb, 1 in thick", "own a: 2 x 5 lb, 1 in thick"))
+    == `expected a line like "own: 4 x 45 lb, 1.4 in thick"`
+  expect complaint("own: -2 x 5 lb, 1 in thick")
+    == `expected a count (0 to 1000000), but found "-2"`
+  expect complaint("own: 2 x 5 lb, 1 in")
+    == `expected a thickness like "12 mm thick", but found "1 in"`
+  expect complaint(each("own: 2 x 0 lb, 1 in thick", "sale: 5 lb, 0 in thick, 1 each"))
+    == "a plate's weight and thickness have to be above 0"
+  expect complaint("sale: 5 lb, 1 in thick, 6")
+    == `expected a price like "6.50 each" or "12 a pair", but found "6"`
+  expect complaint("lift a: b, 1,000 lb")
+    == `expected a weight in lb or kg (0 to 10000, up to 3 decimals), but found "1"`
+  expect complaint("lift a: c, 5 lb") == `no bar above this line is named "c"`
+  expect complaint("bar b: 15 kg, sleeve 1 in") == `there's already a bar named "b"`
+  expect complaint("bar a, b: 15 kg, sleeve 1 in") == "a bar's name can't have a comma"
+  expect complaint("budget: 7") == "the budget is given twice"
+}
+
+test "a plan needs a lift" { expect read("") fails Mistake { line: none, .. } }
+
+test "a damaged line is read or refused, and never panics" (keyword: Keyword, at: u8, junk: Text) {
+  cut = at % keyword.example.size
+  _ = complaint("{keyword.example[..cut]}{junk.replace("\n", "")}{keyword.example[cut + 1..]}")
+}
