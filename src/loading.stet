@@ -1,0 +1,100 @@
+// The rules for a loaded bar. They know nothing about how a loading is found, so that they can
+// judge the search's answers.
+import ./plan { Bar, Lot, Plate }
+import ./units { Weight }
+
+// A planned weight on a particular bar.
+pub data Target { bar: Bar, weight: Weight, tolerance: Weight }
+
+// The plates on each sleeve, innermost first.
+pub data Loading { left: List<Plate> = [], right: List<Plate> = [] }
+
+pub spec fn mass_of(plates: [Plate]) -> Int { plates.sum(plate => plate.weight.mass()) }
+pub spec fn length_of(plates: [Plate]) -> Int { plates.sum(plate => plate.thickness.nanometers()) }
+
+pub spec fn supply_of(lots: [Lot], plate: Plate) -> Int {
+  lots.sum(lot => if lot.plate == plate { lot.count } else { 0 })
+}
+
+pub spec fn is_balanced(loading: Loading) -> Bool {
+  mass_of(loading.left) == mass_of(loading.right)
+}
+
+pub spec fn fits_sleeves(loading: Loading, bar: Bar) -> Bool {
+  length_of(loading.left) <= bar.sleeve.nanometers()
+    and length_of(loading.right) <= bar.sleeve.nanometers()
+}
+
+pub spec fn is_within_tolerance(loading: Loading, target: Target) -> Bool {
+  total = target.bar.weight.mass() + mass_of(loading.left) + mass_of(loading.right)
+  -target.tolerance.mass() <= total - target.weight.mass() <= target.tolerance.mass()
+}
+
+pub spec fn is_supplied(loading: Loading, lots: [Lot]) -> Bool {
+  every plate in loading.left + loading.right {
+    loading.left.count(used => used == plate) + loading.right.count(used => used == plate)
+      <= supply_of(lots, plate)
+  }
+}
+
+pub spec fn obeys_rules(loading: Loading, target: Target, lots: [Lot]) -> Bool {
+  is_balanced(loading)
+    and fits_sleeves(loading, target.bar)
+    and is_within_tolerance(loading, target)
+    and is_supplied(loading, lots)
+}
+
+fn stack_mass(plates: [Plate]) -> Int {
+  claim result == mass_of(plates)
+
+  plates.sum(plate => plate.weight.mass())
+}
+
+pub fn stack_length(plates: [Plate]) -> Int {
+  claim result == length_of(plates)
+
+  plates.sum(plate => plate.thickness.nanometers())
+}
+
+// The mass of the bar with its plates.
+pub fn Loading.mass(self, bar: Bar) -> Int {
+  claim result == bar.weight.mass() + mass_of(@left) + mass_of(@right)
+
+  bar.weight.mass() + stack_mass(@left) + stack_mass(@right)
+}
+
+fn Loading.has_enough(self, plate: Plate, lots: [Lot]) -> Bool {
+  needed = @left.count(used => used == plate) + @right.count(used => used == plate)
+  needed <= lots.sum(lot => if lot.plate == plate { lot.count } else { 0 })
+}
+
+pub fn Loading.is_valid(self, target: Target, lots: [Lot]) -> Bool {
+  claim result == obeys_rules(self, target, lots)
+
+  stack_mass(@left) == stack_mass(@right)
+    and max(stack_length(@left), stack_length(@right)) <= target.bar.sleeve.nanometers()
+    and (@mass(target.bar) - target.weight.mass()).abs() <= target.tolerance.mass()
+    and @left.all(plate => @has_enough(plate, lots))
+    and @right.all(plate => @has_enough(plate, lots))
+}
+
+// What each side has to meet: a mass from `low` to `high`, in no more than `sleeve` nanometers.
+// `high` is negative if the bar alone is too heavy.
+pub data Window { low: Int, high: Int, sleeve: Int }
+
+pub fn Target.window(self) -> Window {
+  claim every side: Int {
+    error = @bar.weight.mass() + 2 * side - @weight.mass()
+    (result.low <= side <= result.high)
+      == (side >= 0 and -@tolerance.mass() <= error <= @tolerance.mass())
+  }
+
+  claim result.sleeve == @bar.sleeve.nanometers()
+
+  plates = @weight.mass() - @bar.weight.mass()
+  Window {
+    low: max((plates - @tolerance.mass()).ceil_div(2), 0),
+    high: (plates + @tolerance.mass()).floor_div(2),
+    sleeve: @bar.sleeve.nanometers(),
+  }
+}
