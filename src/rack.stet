@@ -166,3 +166,6 @@ pub fn Rack.splits(edit self, mass: Int) -> Frozen<List<Sides>> {
 
   @known_splits.get(mass) else panic("the splits were just stored")
 }
+
+// A measure of the memory that the rack takes.
+pub fn Rack.sum_count(self) -> Int { @sums_from.sum(sums => sums.size) }

@@ -1,0 +1,125 @@
+// Finds a loading for a window from pound and kilogram plates together.
+//
+// No stack of pounds weighs the same as a stack of kilograms (see units.Thousandths), so two sides
+// balance just when their pounds do and their kilograms do. Each unit therefore gets a small rack
+// of its own, and they meet only in the total and on the sleeve.
+import ./loading { Loading, Target, Window }
+import ./plan { Lot, Plate }
+import ./rack { Counts, Lengths, Rack, Scope, Sides }
+import ./units { WeightUnit }
+
+// Bounds the memory that remembered racks take. They can always be built again.
+const max_remembered_sums = 1_000_000
+
+// The racks for one unit. A search for purchases asks about the same plates many times over.
+type Racks { unit: WeightUnit, by_counts: Map<Counts, Rack> = Map(), sum_count: Int = 0 }
+
+fn Racks.rack_for(edit self, kinds: [Plate], counts: [Int], scope: Scope) -> edit Rack {
+  own = List.filled_by(kinds.size, kind => if kinds[kind].weight.unit == @unit {
+    counts[kind]
+  } else {
+    0
+  })
+
+  if not @by_counts.has(own) {
+    if @sum_count > max_remembered_sums {
+      @by_counts.clear()
+      @sum_count = 0
+    }
+
+    built = Rack(kinds, own, scope)
+    @sum_count += built.sum_count()
+    @by_counts[own] = built
+  }
+
+  @by_counts.get(own) else panic("the rack was just stored")
+}
+
+pub type Loader {
+  // Each kind of plate once, heaviest first.
+  pub readonly kinds: List<Plate>,
+  pub readonly scope: Scope,
+  pounds: Racks = Racks { unit: :lb },
+  kilos: Racks = Racks { unit: :kg },
+}
+
+// The smallest scope that covers all of these windows.
+pub fn scope_of(windows: [Window], is_mirrored: Bool) -> Scope {
+  var scope = Scope { mass: 0, sleeve: 0, is_mirrored }
+  for window in windows {
+    scope.mass = max(scope.mass, window.high)
+    scope.sleeve = max(scope.sleeve, window.sleeve)
+  }
+
+  scope
+}
+
+pub fn Loader.new(plates: [Plate], scope: Scope) -> Loader {
+  kinds =
+    Set.of(plates).keys().sorted_by(plate => (-plate.weight.mass(), plate.thickness.nanometers()))
+  Loader { kinds, scope }
+}
+
+pub fn Loader.kind_of(self, plate: Plate) -> Int {
+  @kinds.find(plate) else panic("the loader was made with every plate")
+}
+
+pub fn Loader.counts_of(self, lots: [Lot]) -> Counts {
+  var counts = List.filled(@kinds.size, 0)
+  for lot in lots { counts[@kind_of(lot.plate)] += lot.count }
+  counts
+}
+
+// Lists the plates, heaviest first.
+pub fn Loader.plates_of(self, counts: [Int]) -> List<Plate> {
+  var plates = List<Plate>()
+  for kind, count in counts { plates.grow_by(count, @kinds[kind]) }
+  plates
+}
+
+pub fn Loader.loading_of(self, sides: Sides) -> Loading {
+  Loading { left: @plates_of(sides.left), right: @plates_of(sides.right) }
+}
+
+pub fn added(a: [Int], b: [Int]) -> Counts { List.filled_by(a.size, kind => a[kind] + b[kind]) }
+
+fn joined(pounds: [Sides], kilos: [Sides], sleeve: Int) -> Sides? {
+  for a in pounds {
+    for b in kilos {
+      lengths = Lengths {
+        left: a.lengths.left + b.lengths.left,
+        right: a.lengths.right + b.lengths.right,
+      }
+
+      if max(lengths.left, lengths.right) > sleeve { continue }
+      return Sides { left: added(a.left, b.left), right: added(a.right, b.right), lengths }
+    }
+  }
+
+  none
+}
+
+// Returns a loading from these plates, or none if there isn't any.
+pub fn Loader.find(edit self, counts: [Int], window: Window) -> Sides? {
+  require window.high <= @scope.mass and window.sleeve <= @scope.sleeve
+
+  edit pounds = @pounds.rack_for(@kinds, counts, @scope)
+  edit kilos = @kilos.rack_for(@kinds, counts, @scope)
+  for i in 0..pounds.side_sums.size {
+    in_pounds = pounds.side_sums[i]
+    if in_pounds.mass > window.high { break }
+    first = kilos.side_sums.partition_point(sum => in_pounds.mass + sum.mass < window.low)
+    for j in first..kilos.side_sums.size {
+      in_kilos = kilos.side_sums[j]
+      if in_pounds.mass + in_kilos.mass > window.high { break }
+      if in_pounds.length + in_kilos.length > window.sleeve { continue }
+      pound_splits = pounds.splits(in_pounds.mass)
+      if pound_splits.is_empty() { break }
+      if joined(pound_splits, kilos.splits(in_kilos.mass), window.sleeve) is some(sides) {
+        return sides
+      }
+    }
+  }
+
+  none
+}

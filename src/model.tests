@@ -1,0 +1,86 @@
+// A slow, plain model of SPEC.md, and small random gyms to try it on. It shares no arithmetic with
+// the program.
+import random
+import ./fixtures { bar, plate, weight }
+import ./loading { Target }
+import ./plan { Lot, Plate }
+import ./units { Length, Weight }
+
+// In hundred-billionths of a kilogram.
+pub fn mass(amount: Weight) -> Int {
+  amount.thousandths * if amount.unit is :lb { 45_359_237 } else { 100_000_000 }
+}
+
+// In nanometers.
+fn span(length: Length) -> Int {
+  length.thousandths * match length.unit {
+    :mm => 1000
+    :cm => 10_000
+    :inch => 25_400
+  }
+}
+
+// A bar whose sides may not balance yet.
+type Partial { left: Int = 0, right: Int = 0, left_span: Int = 0, right_span: Int = 0 }
+
+// Tries every way to put plates on the left and the right, and returns each side's mass and the
+// longer side's length for those that balance.
+pub fn balanced_bars(lots: [Lot], is_mirrored: Bool) -> List<(Int, Int)> {
+  var counts = Map<Plate, Int>(), bars = Set.of([Partial {}])
+  for lot in lots { counts.get_or_insert(lot.plate, 0) += lot.count }
+  for kind, count in counts {
+    for partial in bars.keys() {
+      for left in 0..=count {
+        for right in 0..=count - left {
+          if is_mirrored and left != right { continue }
+          bars.add(Partial {
+            left: partial.left + left * mass(kind.weight),
+            right: partial.right + right * mass(kind.weight),
+            left_span: partial.left_span + left * span(kind.thickness),
+            right_span: partial.right_span + right * span(kind.thickness),
+          })
+        }
+      }
+    }
+  }
+
+  bars.keys()
+    .filter(partial => partial.left == partial.right)
+    .map(partial => (partial.left, max(partial.left_span, partial.right_span)))
+}
+
+pub fn reaches(bars: [(Int, Int)], target: Target) -> Bool {
+  bars.any(((side, length)) => {
+    error = mass(target.bar.weight) + 2 * side - mass(target.weight)
+    length <= span(target.bar.sleeve) and error.abs() <= mass(target.tolerance)
+  })
+}
+
+pub fn pick<T: Copy>(edit rng: random.Rng, choices: [T]) -> T { choices[rng.below(choices.size)] }
+
+// The sizes are few and close, so that many stacks weigh the same, and thick enough to fill
+// sleeves.
+pub fn random_plate(edit rng: random.Rng) -> Plate {
+  size = pick(edit rng, ["2.5 lb", "5 lb", "10 lb", "15 lb", "1 kg", "2 kg", "3 kg", "5 kg"])
+  plate(size, pick(edit rng, ["10 mm", "1 in", "4 cm"]))
+}
+
+pub fn random_lots(edit rng: random.Rng, most: Int) -> List<Lot> {
+  List.filled_by(rng.below(most + 1), _ => Lot {
+    plate: random_plate(edit rng),
+    count: 1 + rng.below(3),
+  })
+}
+
+pub fn random_tolerance(edit rng: random.Rng) -> Weight {
+  weight(pick(edit rng, ["0 kg", "0.25 kg", "1 lb", "1 kg"]))
+}
+
+pub fn random_target(edit rng: random.Rng, tolerance: Weight) -> Target {
+  sleeve = pick(edit rng, ["2 in", "8 cm", "150 mm"])
+  if rng.below(2) == 0 {
+    Target { bar: bar("10 kg", sleeve), weight: weight("{8 + 2 * rng.below(16)} kg"), tolerance }
+  } else {
+    Target { bar: bar("15 lb", sleeve), weight: weight("{10 + 5 * rng.below(14)} lb"), tolerance }
+  }
+}
