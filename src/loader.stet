@@ -6,6 +6,7 @@
 import ./loading { Loading, Target, Window }
 import ./plan { Lot, Plate }
 import ./rack { Counts, Lengths, Rack, Scope, Sides }
+import ./sums
 import ./units { WeightUnit }
 
 // Bounds the memory that remembered racks take. They can always be built again.
@@ -105,19 +106,23 @@ pub fn Loader.find(edit self, counts: [Int], window: Window) -> Sides? {
 
   edit pounds = @pounds.rack_for(@kinds, counts, @scope)
   edit kilos = @kilos.rack_for(@kinds, counts, @scope)
-  for i in 0..pounds.side_sums.size {
-    in_pounds = pounds.side_sums[i]
-    if in_pounds.mass > window.high { break }
-    first = kilos.side_sums.partition_point(sum => in_pounds.mass + sum.mass < window.low)
-    for j in first..kilos.side_sums.size {
-      in_kilos = kilos.side_sums[j]
-      if in_pounds.mass + in_kilos.mass > window.high { break }
-      if in_pounds.length + in_kilos.length > window.sleeve { continue }
-      pound_splits = pounds.splits(in_pounds.mass)
-      if pound_splits.is_empty() { break }
-      if joined(pound_splits, kilos.splits(in_kilos.mass), window.sleeve) is some(sides) {
-        return sides
-      }
+  pound_sums = copy pounds.side_sums
+  kilo_sums = copy kilos.side_sums
+  for a in sums.between(pound_sums, 0, window.high) {
+    for b in sums.between(kilo_sums, window.low - a.mass, window.high - a.mass) {
+      if a.length + b.length > 2 * window.sleeve { continue }
+      some_pounds = pounds.splits(a.mass, :up_to(1))
+      if some_pounds.is_empty() { break }
+      some_kilos = kilos.splits(b.mass, :up_to(1))
+      if some_kilos.is_empty() { continue }
+
+      // Any split will usually fit, and finding the thinnest takes much longer.
+      found = joined(some_pounds, some_kilos, window.sleeve) else joined(
+        pounds.splits(a.mass, :thinnest),
+        kilos.splits(b.mass, :thinnest),
+        window.sleeve,
+      )
+      if found is not none { return found }
     }
   }
 

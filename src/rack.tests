@@ -6,8 +6,8 @@ fn rack_of(counts: [Int], sleeve: Str = "100 in", is_mirrored: Bool = false) -> 
   Rack(kinds, counts, scope)
 }
 
-fn ways(take rack: Rack, side: Str) -> List<(Counts, Counts)> {
-  rack.splits(weight(side).mass()).map(sides => (copy sides.left, copy sides.right))
+fn ways(take rack: Rack, side: Str, wanted: Wanted = :thinnest) -> List<(Counts, Counts)> {
+  rack.splits(weight(side).mass(), wanted).map(sides => (copy sides.left, copy sides.right))
 }
 
 test "an odd plate is balanced by smaller ones, either way round" {
@@ -34,4 +34,11 @@ test "every count up to the stock can be used" {
   count = each(0..=41)
   per_side = each(0..=20)
   expect ways(rack_of([0, 0, count]), "{5 * per_side} lb").is_empty() == (2 * per_side > count)
+}
+
+test "the first few ways needn't be the thinnest" {
+  expect ways(rack_of([0, 2, 4]), "10 lb", :up_to(1)) == [([0, 1, 0], [0, 1, 0])]
+  expect ways(rack_of([0, 2, 4]), "10 lb", :up_to(9)).size == 4
+  expect ways(rack_of([0, 2, 4], is_mirrored: true), "10 lb", :up_to(9))
+    == [([0, 1, 0], [0, 1, 0]), ([0, 0, 2], [0, 0, 2])]
 }

@@ -1,0 +1,25 @@
+type Small = Int where 1 <= it <= 4
+
+test "has just the sums that no other of the same mass beats" (
+  items: [(Small, Small, Small, Small); 3],
+) {
+  var sums = no_plates(), all = [Sum {}].map(sum => sum)
+  for (count, mass, cents, length) in items {
+    sums = with_copies(sums, count, Sum { mass, cents: cents - 1, length }, 15, 12)
+    all = all.flat_map(sum => List.filled_by(count + 1, n => Sum {
+      mass: sum.mass + n * mass,
+      cents: sum.cents + n * (cents - 1),
+      length: sum.length + n * length,
+    }))
+  }
+
+  allowed = Set.of(all).keys().filter(sum => sum.mass <= 15 and sum.length <= 12)
+  unbeaten = allowed.filter(sum => not allowed.any(other => {
+    other != sum
+      and other.mass == sum.mass
+      and other.cents <= sum.cents
+      and other.length <= sum.length
+  }))
+
+  expect sums == unbeaten.sorted_by(sum => (sum.mass, sum.cents))
+}
