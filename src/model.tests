@@ -3,8 +3,8 @@
 import random
 import ./fixtures { bar, plate, weight }
 import ./loading { Target }
-import ./plan { Lot, Plate }
-import ./units { Length, Weight }
+import ./plan { Lot, Offer, Pack, Plate }
+import ./units { Length, Money, Weight }
 
 // In hundred-billionths of a kilogram.
 pub fn mass(amount: Weight) -> Int {
@@ -83,4 +83,31 @@ pub fn random_target(edit rng: random.Rng, tolerance: Weight) -> Target {
   } else {
     Target { bar: bar("15 lb", sleeve), weight: weight("{10 + 5 * rng.below(14)} lb"), tolerance }
   }
+}
+
+// Free plates and equal prices are common, so that there are ties.
+pub fn random_offers(edit rng: random.Rng, most: Int) -> List<Offer> {
+  List.filled_by(rng.below(most + 1), _ => Offer {
+    plate: random_plate(edit rng),
+    pack: pick(edit rng, Pack.all),
+    price: Money.units(pick(edit rng, [0, 1, 300, 301, 500, 500, 1000])),
+    stock: rng.below(4),
+  })
+}
+
+pub fn count_loadable(lots: [Lot], targets: [Target], is_mirrored: Bool) -> Int {
+  bars = balanced_bars(lots, is_mirrored)
+  targets.count(target => reaches(bars, target))
+}
+
+// Returns the price and the plates of every purchase that can be made from offers with a stock.
+pub fn all_purchases(offers: [Offer]) -> List<(Int, List<Lot>)> {
+  offer = offers.last() else return [(0, [])]
+  stock = offer.stock else panic("the model needs a stock")
+  all_purchases(offers[..offers.size - 1]).flat_map(((cents, lots)) => {
+    List.filled_by(stock + 1, packs => {
+      count = if offer.pack is :pair { 2 * packs } else { packs }
+      (cents + packs * offer.price.units, lots + [Lot { plate: offer.plate, count }])
+    })
+  })
 }

@@ -8,8 +8,8 @@ pub data Plate { weight: Weight, thickness: Length }
 
 pub data Bar { name: Text, weight: Weight, sleeve: Length }
 
-// Some plates of one kind that he owns.
-pub data Lot { plate: Plate, count: Count }
+// Some plates of one kind.
+pub data Lot { plate: Plate, count: Size }
 
 pub table Pack | plates: Int {
   each         | 1

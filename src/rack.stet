@@ -13,6 +13,10 @@ pub data Lengths { left: Int = 0, right: Int = 0 }
 
 pub data Sides { left: Counts, right: Counts, lengths: Lengths }
 
+pub fn Sides.are_within(self, counts: [Int]) -> Bool {
+  every kind in 0..counts.size { @left[kind] + @right[kind] <= counts[kind] }
+}
+
 // Which of the ways to put a mass on each side to look for.
 pub type Wanted =
   // The first few, which are quick to find, and favor heavy plates.

@@ -1,0 +1,180 @@
+// Finds the cheapest purchases, by branch and bound over the price list.
+import ./loader { Loader, scope_of }
+import ./loading { Target, Window }
+import ./plan { Lot, Offer }
+import ./rack { Counts, Sides }
+import ./units { Money }
+
+// A line of a shopping list.
+pub data Item { offer: Offer, packs: Size }
+
+pub fn Item.lot(self) -> Lot {
+  Lot { plate: @offer.plate, count: @packs * @offer.pack.plates }
+}
+
+pub fn Item.cost(self) -> Money { Money.units(@offer.price.units * @packs) }
+
+// `loads` counts the targets that can be loaded once the items are bought.
+pub data Purchase { items: List<Item>, loads: Int }
+
+pub fn Purchase.cost(self) -> Money { @items.sum(item => item.cost()) }
+
+// An offer, with the most packs of it that are in stock and could be of use.
+type Choice { offer: Offer, kind: Int, most: Int }
+
+fn Choice.affordable(self, cents: Int) -> Int {
+  if @offer.price == 0 { @most } else { min(@most, cents / @offer.price.units) }
+}
+
+// The loading that was found last is often still possible, and is quick to try.
+type Goal { window: Window, last_loading: Sides? = none }
+
+pub type Shop {
+  loader: Loader,
+  owned: Counts,
+  // Lightest first. Small plates are the worst value by weight, so a branch that has too many of
+  // them soon runs out of money. A list of `packs` has a number for each choice.
+  choices: List<Choice>,
+  // Lightest first. A list of `goals` has positions in this one, in order.
+  goals: List<Goal>,
+}
+
+pub fn Shop.new(owned: [Lot], offers: [Offer], targets: [Target], is_mirrored: Bool) -> Shop {
+  windows = targets.map(target => target.window()).sorted_by(window => window.low)
+  plates = owned.map(lot => lot.plate) + offers.map(offer => offer.plate)
+  loader = Loader(plates, scope_of(windows, is_mirrored))
+  counts = loader.counts_of(owned)
+  choices = offers.map(offer => {
+    kind = loader.kind_of(offer.plate)
+    useful = max(loader.scope.room_for(offer.plate) - counts[kind], 0).ceil_div(offer.pack.plates)
+    Choice {
+      offer,
+      kind,
+      most: if offer.stock is some(stock) { min(stock, useful) } else { useful },
+    }
+  })
+
+  Shop {
+    loader,
+    owned: counts,
+    choices: choices.sorted_by(choice => -choice.kind),
+    goals: windows.map(window => Goal { window }),
+  }
+}
+
+fn Shop.counts_with(self, packs: [Int]) -> Counts {
+  var counts = copy @owned
+  for at, choice in @choices { counts[choice.kind] += packs[at] * choice.offer.pack.plates }
+  counts
+}
+
+fn Shop.cents_for(self, packs: [Int]) -> Int {
+  var cents = 0
+  for at, choice in @choices { cents += packs[at] * choice.offer.price.units }
+  cents
+}
+
+fn Shop.can_load(edit self, goal: Int, counts: [Int]) -> Bool {
+  if @goals[goal].last_loading is some(sides) and sides.are_within(counts) { return true }
+  sides = @loader.find(counts, @goals[goal].window) else return false
+  @goals[goal].last_loading = sides
+  true
+}
+
+fn Shop.goals_with(edit self, packs: [Int]) -> List<Int> {
+  counts = @counts_with(packs)
+  List.filled_by(@goals.size, goal => goal).filter(goal => @can_load(goal, counts))
+}
+
+// Returns those of `goals` that can be loaded, or none as soon as that's fewer than `wanted`.
+fn Shop.loadable(edit self, goals: [Int], counts: [Int], wanted: Int) -> List<Int>? {
+  var kept = List<Int>()
+  for at, goal in goals {
+    if kept.size + goals.size - at < wanted { return none }
+    if @can_load(goal, counts) { kept.push(goal) }
+  }
+
+  if kept.size < wanted { none } else { kept }
+}
+
+// Drops packs until dropping any other would leave fewer than `wanted` of the goals. This gets the
+// search to a low price quickly, and is all that keeps needless free plates off the list.
+fn Shop.trim(edit self, edit packs: List<Int>, goals: [Int], wanted: Int) {
+  for at in reverse 0..packs.size {
+    while packs[at] > 0 {
+      packs[at] -= 1
+      if @loadable(goals, @counts_with(packs), wanted) is none {
+        packs[at] += 1
+        break
+      }
+    }
+  }
+}
+
+// A search for the cheapest way to load `wanted` goals.
+type Search {
+  wanted: Int,
+  // Only purchases that cost no more than this are still of interest.
+  max_cents: Int,
+  packs: List<Int>,
+  best: List<Int>? = none,
+}
+
+// The choices before `next` are made, and they rule out every goal but `goals`.
+fn Shop.branch(edit self, next: Int, goals: [Int], edit search: Search) {
+  unspent = search.max_cents - @cents_for(search.packs)
+  if unspent < 0 { return }
+  var counts = @counts_with(search.packs)
+
+  // Enough goals have to load if all that's unspent could be spent on each of the later choices.
+  for choice in @choices[next..] {
+    counts[choice.kind] += choice.affordable(unspent) * choice.offer.pack.plates
+  }
+
+  possible = @loadable(goals, counts, search.wanted) else return
+  if next == @choices.size {
+    var packs = copy search.packs
+    @trim(edit packs, possible, search.wanted)
+    search.max_cents = @cents_for(packs) - 1
+    search.best = packs
+    return
+  }
+
+  for packs in 0..=@choices[next].affordable(unspent) {
+    search.packs[next] = packs
+    @branch(next + 1, possible, edit search)
+  }
+
+  search.packs[next] = 0
+}
+
+fn Shop.purchase_of(edit self, packs: [Int]) -> Purchase {
+  var items = List<Item>()
+  for at, choice in reverse @choices {
+    if packs[at] > 0 { items.push(Item { offer: choice.offer, packs: packs[at] }) }
+  }
+
+  Purchase { items, loads: @goals_with(packs).size }
+}
+
+// Returns from 1 to `row_count` purchases. The first is the cheapest of those that load the most
+// within the budget, and each of the others is the same for a cent less than the one before.
+pub fn Shop.compare(edit self, budget: Money?, row_count: Int) -> List<Purchase> {
+  require row_count >= 1
+
+  everything = @choices.map(choice => choice.most)
+  nothing = List.filled(@choices.size, 0)
+  already = Set.of(@goals_with(nothing))
+  goals = @goals_with(everything).filter(goal => not already.has(goal))
+  var rows = List<Purchase>(), max_cents = budget?.units else @cents_for(everything)
+  for wanted in reverse 0..=goals.size {
+    var search = Search { wanted, max_cents, packs: nothing }
+    @branch(0, goals, edit search)
+    packs = search.best else continue
+    rows.push(@purchase_of(packs))
+    if rows.size == row_count { break }
+    max_cents = search.max_cents
+  }
+
+  rows
+}

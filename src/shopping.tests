@@ -1,0 +1,81 @@
+import random
+import ./fixtures { bar, plate, weight }
+import ./model
+
+fn offer(size: Str, price: units.Price) -> Offer {
+  Offer { plate: plate(size, "1 in"), pack: :each, price, stock: none }
+}
+
+// Describes each purchase for these weights on a 45 lb bar.
+fn rows_for(owned: [Lot], offers: [Offer], weights: [Str], budget: Money? = none) -> List<Text> {
+  targets = weights.map(total => {
+    Target { bar: bar("45 lb", "6 in"), weight: weight(total), tolerance: weight("0 lb") }
+  })
+
+  var shop = Shop(owned, offers, targets, false)
+  shop.compare(budget, 9).map(purchase => {
+    items = purchase.items.map(item => "{item.lot().count} x {item.offer.plate.weight}")
+    "{purchase.cost()} loads {purchase.loads}: {items.join(", ")}"
+  })
+}
+
+test "one plate is enough if it completes an uneven loading" {
+  owned = [
+    Lot { plate: plate("10 lb", "1 in"), count: 1 },
+    Lot { plate: plate("5 lb", "1 in"), count: 1 },
+  ]
+  expect rows_for(owned, [offer("10 lb", 9), offer("5 lb", 6)], ["65 lb"])
+    == ["6.00 loads 1: 1 x 5 lb", "0.00 loads 0: "]
+}
+
+test "plates are shared between weights, and the budget may be spent to the cent" {
+  offers = [offer("10 lb", 9), offer("5 lb", 6)]
+  weights = ["55 lb", "65 lb", "75 lb"]
+  expect rows_for([], offers, weights, 30)[0] == "30.00 loads 3: 2 x 10 lb, 2 x 5 lb"
+  expect rows_for([], offers, weights, 29.99)
+    == ["21.00 loads 2: 1 x 10 lb, 2 x 5 lb", "12.00 loads 1: 2 x 5 lb", "0.00 loads 0: "]
+}
+
+test "an offer with no limit can fill both sleeves, and no more" {
+  expect rows_for([], [offer("5 lb", 1)], ["105 lb", "115 lb"])[0] == "12.00 loads 1: 12 x 5 lb"
+}
+
+test "cheap plates that would overrun the sleeve lose to dear ones" {
+  expect rows_for([], [offer("5 lb", 1), offer("10 lb", 9)], ["115 lb"])[0]
+    == "28.00 loads 1: 2 x 10 lb, 10 x 5 lb"
+}
+
+test "free plates aren't taken unless they're needed" {
+  expect rows_for([], [offer("5 lb", 0), offer("25 lb", 0)], ["55 lb"])
+    == ["0.00 loads 1: 2 x 5 lb"]
+}
+
+test "agrees with trying every purchase" (seed: u64, is_mirrored: Bool, has_budget: Bool) {
+  var rng = random.new(seed)
+  owned = model.random_lots(edit rng, 3)
+  offers = model.random_offers(edit rng, 3)
+  tolerance = model.random_tolerance(edit rng)
+  targets = List.filled_by(12, _ => model.random_target(edit rng, tolerance))
+  budget: Money? = if has_budget { Money.units(100 * rng.below(20)) } else { none }
+  outcomes = model.all_purchases(offers).map(((cents, lots)) => {
+    (cents, model.count_loadable(owned + lots, targets, is_mirrored))
+  })
+
+  var shop = Shop(owned, offers, targets, is_mirrored), limit = budget?.units else 1_000_000
+  for purchase in shop.compare(budget, 99) {
+    best =
+      outcomes.filter(((cents, _)) => cents <= limit).min_by(((cents, loads)) => (-loads, cents))
+    expect (purchase.cost().units, purchase.loads) == best
+    bought = purchase.items.map(item => item.lot())
+    expect model.count_loadable(owned + bought, targets, is_mirrored) == purchase.loads
+    for at, item in purchase.items {
+      expect item.offer.stock is some(stock) and 1 <= item.packs <= stock
+      fewer = bought[..at] + [Item { ..item, packs: item.packs - 1 }.lot()] + bought[at + 1..]
+      expect model.count_loadable(owned + fewer, targets, is_mirrored) < purchase.loads
+    }
+
+    limit = purchase.cost().units - 1
+  }
+
+  expect limit == -1  // The rows went all the way down to a purchase that costs nothing.
+}
