@@ -12,16 +12,16 @@ import ./units { WeightUnit }
 // Bounds the memory that remembered racks take. They can always be built again.
 const max_remembered_sums = 1_000_000
 
+// Sets the counts of the other unit's plates to 0.
+pub fn counts_in(unit: WeightUnit, kinds: [Plate], counts: [Int]) -> Counts {
+  List.filled_by(kinds.size, kind => if kinds[kind].weight.unit == unit { counts[kind] } else { 0 })
+}
+
 // The racks for one unit. A search for purchases asks about the same plates many times over.
 type Racks { unit: WeightUnit, by_counts: Map<Counts, Rack> = Map(), sum_count: Int = 0 }
 
 fn Racks.rack_for(edit self, kinds: [Plate], counts: [Int], scope: Scope) -> edit Rack {
-  own = List.filled_by(kinds.size, kind => if kinds[kind].weight.unit == @unit {
-    counts[kind]
-  } else {
-    0
-  })
-
+  own = counts_in(@unit, kinds, counts)
   if not @by_counts.has(own) {
     if @sum_count > max_remembered_sums {
       @by_counts.clear()

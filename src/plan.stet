@@ -20,6 +20,8 @@ pub table Pack | plates: Int {
 // there's no limit.
 pub data Offer { plate: Plate, pack: Pack, price: Price, stock: Count? }
 
+pub fn Offer.plates_in_stock(self) -> Size? { @stock.map(packs => packs * @pack.plates) }
+
 // The weights include the bar, and are in the order that he lifts them.
 pub data Lift { name: Text, bar: Bar, weights: List<Weight> }
 

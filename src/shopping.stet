@@ -2,6 +2,7 @@
 import ./loader { Loader, scope_of }
 import ./loading { Target, Window }
 import ./plan { Lot, Offer }
+import ./price_floor { PriceFloor }
 import ./rack { Counts, Sides }
 import ./units { Money }
 
@@ -31,6 +32,7 @@ type Goal { window: Window, last_loading: Sides? = none }
 
 pub type Shop {
   loader: Loader,
+  floor: PriceFloor,
   owned: Counts,
   // Lightest first. Small plates are the worst value by weight, so a branch that has too many of
   // them soon runs out of money. A list of `packs` has a number for each choice.
@@ -44,7 +46,7 @@ pub fn Shop.new(owned: [Lot], offers: [Offer], targets: [Target], is_mirrored: B
   plates = owned.map(lot => lot.plate) + offers.map(offer => offer.plate)
   loader = Loader(plates, scope_of(windows, is_mirrored))
   counts = loader.counts_of(owned)
-  choices = offers.map(offer => {
+  var choices = offers.map(offer => {
     kind = loader.kind_of(offer.plate)
     useful = max(loader.scope.room_for(offer.plate) - counts[kind], 0).ceil_div(offer.pack.plates)
     Choice {
@@ -54,10 +56,12 @@ pub fn Shop.new(owned: [Lot], offers: [Offer], targets: [Target], is_mirrored: B
     }
   })
 
+  choices.sort_by(choice => -choice.kind)
   Shop {
+    floor: PriceFloor(loader.kinds, choices.map(choice => choice.offer), loader.scope),
     loader,
     owned: counts,
-    choices: choices.sorted_by(choice => -choice.kind),
+    choices,
     goals: windows.map(window => Goal { window }),
   }
 }
@@ -126,12 +130,23 @@ fn Shop.branch(edit self, next: Int, goals: [Int], edit search: Search) {
   if unspent < 0 { return }
   var counts = @counts_with(search.packs)
 
+  // Rule out the heaviest goals while they're too dear. Light ones seldom are, so they aren't
+  // tried.
+  most_mass = @floor.most_mass(counts, next, unspent)
+  var end = goals.partition_point(goal => 2 * @goals[goal].window.low <= most_mass)
+  if end < search.wanted { return }
+  prices = @floor.prices(counts, next)
+  while end > 0 and not prices.may_afford(@goals[goals[end - 1]].window, unspent) {
+    end -= 1
+    if end < search.wanted { return }
+  }
+
   // Enough goals have to load if all that's unspent could be spent on each of the later choices.
   for choice in @choices[next..] {
     counts[choice.kind] += choice.affordable(unspent) * choice.offer.pack.plates
   }
 
-  possible = @loadable(goals, counts, search.wanted) else return
+  possible = @loadable(goals[..end], counts, search.wanted) else return
   if next == @choices.size {
     var packs = copy search.packs
     @trim(edit packs, possible, search.wanted)
