@@ -44,7 +44,7 @@ pub spec fn obeys_rules(loading: Loading, target: Target, lots: [Lot]) -> Bool {
     and is_supplied(loading, lots)
 }
 
-fn stack_mass(plates: [Plate]) -> Int {
+pub fn stack_mass(plates: [Plate]) -> Int {
   claim result == mass_of(plates)
 
   plates.sum(plate => plate.weight.mass())

@@ -12,7 +12,7 @@ pub fn mass(amount: Weight) -> Int {
 }
 
 // In nanometers.
-fn span(length: Length) -> Int {
+pub fn span(length: Length) -> Int {
   length.thousandths * match length.unit {
     :mm => 1000
     :cm => 10_000

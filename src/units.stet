@@ -9,7 +9,8 @@ pub type Thousandths = Int where 0 <= it <= 10_000_000
 
 // A mass counts hundred-billionths of a kilogram, the largest unit that divides both 0.001 lb and
 // 0.001 kg.
-pub type Mass = Int where 0 <= it <= 1_000_000_000_000_000
+pub type Mass = Int where 0 <= it <= max_mass
+pub const max_mass = 1_000_000_000_000_000
 
 pub type Nanometers = Int where 0 <= it <= 254_000_000_000
 

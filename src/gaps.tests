@@ -1,0 +1,73 @@
+import random
+import ./fixtures { bar, length, plate, weight }
+import ./model
+import ./plan { Bar }
+
+fn lots() -> List<Lot> {
+  [Lot { plate: plate("25 lb", "2 in"), count: 4 }, Lot { plate: plate("10 lb", "1 in"), count: 3 }]
+}
+
+fn target(total: Str, sleeve: Str = "9 in") -> Target {
+  Target { bar: bar("45 lb", sleeve), weight: weight(total), tolerance: weight("0 lb") }
+}
+
+test "each kind of gap gets its own reason" {
+  expect explain(lots(), target("40 lb"), false) == :below_bar
+  expect explain(lots(), target("185 lb"), false) == :too_heavy(weight("175 lb").mass())
+  expect explain([], target("55 lb"), false) == :too_heavy(weight("45 lb").mass())
+  expect explain(lots(), target("100 lb"), false) is :divisors(_)
+  expect explain(lots(), target("145 lb", "3.9 in"), false) == :sleeve
+  expect explain(lots(), target("85 lb"), false)
+    == :too_few([Lot { plate: plate("10 lb", "1 in"), count: 1 }])
+  expect explain(lots(), target("75 lb"), false) == :wrong_sizes
+}
+
+test "the neighbors of a gap" {
+  expect neighbors(lots(), target("85 lb"), false)
+    == Neighbors { below: weight("65 lb").mass(), above: weight("95 lb").mass() }
+  expect neighbors(lots(), target("40 lb"), false)
+    == Neighbors { below: none, above: weight("45 lb").mass() }
+  expect neighbors(lots(), target("500 lb"), false)
+    == Neighbors { below: weight("165 lb").mass(), above: none }
+}
+
+test "every reason and neighbor is true in the model" (seed: u64, is_mirrored: Bool) {
+  var rng = random.new(seed)
+  owned = model.random_lots(edit rng, 3)
+  bars = model.balanced_bars(owned, is_mirrored)
+  for _ in 0..8 {
+    tolerance = model.random_tolerance(edit rng)
+    gap = model.random_target(edit rng, tolerance)
+    if model.reaches(bars, gap) { continue }
+    bar_mass = model.mass(gap.bar.weight)
+    wanted = model.mass(gap.weight)
+    totals = bars
+      .filter(((_, stack)) => stack <= model.span(gap.bar.sleeve))
+      .map(((side, _)) => bar_mass + 2 * side)
+    expect neighbors(owned, gap, is_mirrored) == Neighbors {
+      below: totals.filter(total => total < wanted).max(),
+      above: totals.filter(total => total > wanted).min(),
+    }
+
+    on_long_bar = Target { ..gap, bar: Bar { ..gap.bar, sleeve: length("10000 in") } }
+    reason = explain(owned, gap, is_mirrored)
+    expect (reason is :sleeve) == model.reaches(bars, on_long_bar)
+    expect (reason is :below_bar) == (wanted + model.mass(tolerance) < bar_mass)
+    match reason {
+      :below_bar | :sleeve => {}
+      :too_heavy(total) => {
+        expect total == bar_mass + owned.sum(lot => lot.count * model.mass(lot.plate.weight))
+        expect total < wanted - model.mass(tolerance)
+      }
+      :too_few(extras) => {
+        expect extras.all(extra => owned.any(lot => lot.plate == extra.plate))
+        expect model.count_loadable(owned + extras, [gap], is_mirrored) == 1
+      }
+      :divisors(_) | :wrong_sizes => {
+        // With plenty of every kind, the right side can always copy the left.
+        plenty = owned.map(lot => Lot { ..lot, count: 30 })
+        expect model.count_loadable(plenty, [gap], true) == 0
+      }
+    }
+  }
+}
