@@ -12,6 +12,11 @@ import ./units { WeightUnit }
 // Bounds the memory that remembered racks take. They can always be built again.
 const max_remembered_sums = 1_000_000
 
+// How widely `options` looks: this many ways to share a side between pounds and kilograms, and this
+// many ways to make each share.
+const shares_tried = 64
+const splits_tried = 24
+
 // Sets the counts of the other unit's plates to 0.
 pub fn counts_in(unit: WeightUnit, kinds: [Plate], counts: [Int]) -> Counts {
   List.filled_by(kinds.size, kind => if kinds[kind].weight.unit == unit { counts[kind] } else { 0 })
@@ -84,16 +89,20 @@ pub fn Loader.loading_of(self, sides: Sides) -> Loading {
 
 pub fn added(a: [Int], b: [Int]) -> Counts { List.filled_by(a.size, kind => a[kind] + b[kind]) }
 
-fn joined(pounds: [Sides], kilos: [Sides], sleeve: Int) -> Sides? {
+fn joined(a: Sides, b: Sides, sleeve: Int) -> Sides? {
+  lengths = Lengths {
+    left: a.lengths.left + b.lengths.left,
+    right: a.lengths.right + b.lengths.right,
+  }
+
+  if max(lengths.left, lengths.right) > sleeve { return none }
+  Sides { left: added(a.left, b.left), right: added(a.right, b.right), lengths }
+}
+
+fn first_joined(pounds: [Sides], kilos: [Sides], sleeve: Int) -> Sides? {
   for a in pounds {
     for b in kilos {
-      lengths = Lengths {
-        left: a.lengths.left + b.lengths.left,
-        right: a.lengths.right + b.lengths.right,
-      }
-
-      if max(lengths.left, lengths.right) > sleeve { continue }
-      return Sides { left: added(a.left, b.left), right: added(a.right, b.right), lengths }
+      if joined(a, b, sleeve) is some(sides) { return sides }
     }
   }
 
@@ -117,7 +126,7 @@ pub fn Loader.find(edit self, counts: [Int], window: Window) -> Sides? {
       if some_kilos.is_empty() { continue }
 
       // Any split will usually fit, and finding the thinnest takes much longer.
-      found = joined(some_pounds, some_kilos, window.sleeve) else joined(
+      found = first_joined(some_pounds, some_kilos, window.sleeve) else first_joined(
         pounds.splits(a.mass, :thinnest),
         kilos.splits(b.mass, :thinnest),
         window.sleeve,
@@ -127,4 +136,29 @@ pub fn Loader.find(edit self, counts: [Int], window: Window) -> Sides? {
   }
 
   none
+}
+
+// Returns a variety of loadings from these plates, which is empty only if there aren't any.
+pub fn Loader.options(edit self, counts: [Int], window: Window) -> List<Sides> {
+  first = @find(counts, window) else return []
+  edit pounds = @pounds.rack_for(@kinds, counts, @scope)
+  edit kilos = @kilos.rack_for(@kinds, counts, @scope)
+
+  // Thin stacks tend to have few plates, so they go first.
+  var shares = List<(Int, Int, Int)>()
+  for a in sums.between(pounds.side_sums, 0, window.high) {
+    for b in sums.between(kilos.side_sums, window.low - a.mass, window.high - a.mass) {
+      shares.push((a.length + b.length, a.mass, b.mass))
+    }
+  }
+
+  var found = Set.of([first])
+  for (_, in_pounds, in_kilos) in shares.sorted().first_items(shares_tried) {
+    kilo_splits = kilos.splits(in_kilos, :up_to(splits_tried))
+    for a in pounds.splits(in_pounds, :up_to(splits_tried)) {
+      found.extend(kilo_splits.filter_map(b => joined(a, b, window.sleeve)))
+    }
+  }
+
+  found.keys()
 }

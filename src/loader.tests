@@ -52,9 +52,13 @@ test "finds a loading just when trying everything does" (seed: u64, is_mirrored:
   for size in reverse 0..=lots.size {
     bars = model.balanced_bars(lots[..size], is_mirrored)
     for target in targets {
-      found = loader.find(loader.counts_of(lots[..size]), target.window())
-      expect (found is not none) == model.reaches(bars, target)
-      if found is some(sides) {
+      counts = loader.counts_of(lots[..size])
+      expect (loader.find(counts, target.window()) is not none) == model.reaches(bars, target)
+
+      // The options begin with what `find` returns.
+      options = loader.options(counts, target.window())
+      expect options.first() == loader.find(counts, target.window())
+      for sides in options {
         expect loader.loading_of(sides).is_valid(target, lots[..size])
         expect sides.left == sides.right or not is_mirrored
       }
