@@ -10,6 +10,9 @@ import ./units { Money }
 pub data Item { offer: Offer, packs: Size }
 
 pub fn Item.lot(self) -> Lot {
+  claim result.plate == @offer.plate
+  claim result.count == if @offer.pack is :pair { 2 * @packs } else { @packs }
+
   Lot { plate: @offer.plate, count: @packs * @offer.pack.plates }
 }
 

@@ -1,0 +1,65 @@
+// A shopping list and the loadings that go with it. The searches only propose these: an Advice
+// can't be made unless it passes the checks here, and the report prints nothing else as one.
+import ./loading { Loading, Target, obeys_rules }
+import ./plan { Lift, Lot, Plan }
+import ./shopping { Item }
+
+// A loading for each of a lift's weights, or none for a weight that can't be loaded.
+pub data Workout { lift: Lift, loadings: List<Loading?> }
+
+pub type Advice {
+  pub readonly plan: Plan,
+  pub readonly items: List<Item>,
+  pub readonly supply: List<Lot>,
+  pub readonly workouts: List<Workout>,
+}
+  // The supply is the plates that he owns and those that he's told to buy.
+  claim @supply == @plan.owned + @items.map(item => item.lot())
+  claim @workouts.map(workout => workout.lift) == @plan.lifts
+  claim every workout in @workouts { is_sound(workout, @plan, @supply) }
+  claim every item in @items {
+    @plan.offers.has(item.offer) and if item.offer.stock is some(stock) { item.packs <= stock }
+  }
+  claim if @plan.budget is some(budget) {
+    @items.sum(item => item.packs * item.offer.price.units) <= budget.units
+  }
+
+spec fn is_sound(workout: Workout, plan: Plan, supply: [Lot]) -> Bool {
+  lift = workout.lift
+  workout.loadings.size == lift.weights.size and every at, weight in lift.weights {
+    if workout.loadings[at] is some(found) {
+      obeys_rules(found, Target { bar: lift.bar, weight, tolerance: plan.tolerance }, supply)
+    }
+  }
+}
+
+fn Workout.is_valid(self, plan: Plan, supply: [Lot]) -> Bool {
+  claim result == is_sound(self, plan, supply)
+
+  if @loadings.size != @lift.weights.size { return false }
+  for at, weight in @lift.weights {
+    target = Target { bar: @lift.bar, weight, tolerance: plan.tolerance }
+    if @loadings[at] is some(found) and not found.is_valid(target, supply) { return false }
+  }
+
+  true
+}
+
+fn is_for_sale(item: Item, plan: Plan) -> Bool {
+  plan.offers.has(item.offer) and item.packs <= (item.offer.stock else item.packs)
+}
+
+pub fn supply_after(plan: Plan, items: [Item]) -> List<Lot> {
+  plan.owned + items.map(item => item.lot())
+}
+
+// Returns none if any rule is broken.
+pub fn Advice.checked(plan: Plan, items: [Item], workouts: [Workout]) -> Advice? {
+  supply = supply_after(plan, items)
+  cents = items.sum(item => item.packs * item.offer.price.units)
+  if plan.budget is some(budget) and cents > budget.units { return none }
+  if not items.all(item => is_for_sale(item, plan)) { return none }
+  if workouts.map(workout => workout.lift) != plan.lifts { return none }
+  if not workouts.all(workout => workout.is_valid(plan, supply)) { return none }
+  Advice { plan, items, supply, workouts }
+}

@@ -1,0 +1,37 @@
+import ./fixtures { bar, plate, weight }
+import ./plan { Offer }
+
+fn ten() -> plan.Plate { plate("10 lb", "1 in") }
+fn offer() -> Offer { Offer { plate: ten(), pack: :each, price: 7, stock: 2 } }
+
+fn lift() -> Lift {
+  Lift { name: "press", bar: bar("45 lb", "9 in"), weights: [weight("65 lb")] }
+}
+
+fn one_ten() -> Plan {
+  Plan { owned: [Lot { plate: ten(), count: 1 }], offers: [offer()], lifts: [lift()] }
+}
+
+fn workout() -> Workout {
+  Workout { lift: lift(), loadings: [Loading { left: [ten()], right: [ten()] }] }
+}
+
+fn passes(given: Plan, packs: Size, workouts: [Workout]) -> Bool {
+  Advice.checked(given, [Item { offer: offer(), packs }], workouts) is not none
+}
+
+test "a loading may use what's owned and what's bought" {
+  expect passes(Plan { ..one_ten(), budget: 7 }, 1, [workout()])
+  expect not passes(one_ten(), 0, [workout()])
+}
+
+test "a list has to be affordable, listed and in stock" {
+  expect not passes(Plan { ..one_ten(), budget: 6.99 }, 1, [workout()])
+  expect not passes(Plan { ..one_ten(), offers: [] }, 1, [workout()])
+  expect passes(one_ten(), 2, [workout()]) and not passes(one_ten(), 3, [workout()])
+}
+
+test "no lift or set may be left out" {
+  expect not passes(one_ten(), 1, [])
+  expect not passes(one_ten(), 1, [Workout { lift: lift(), loadings: [] }])
+}
