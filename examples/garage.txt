@@ -15,7 +15,7 @@ sale: 0.5 kg, 8 mm thick, 7 a pair
 
 lift squat: olympic, 135 lb, 185 lb, 100 kg, 245 lb, 345 lb
 lift press: olympic, 65 lb, 75 lb, 80 lb, 82.5 lb
-lift curls: curl, 45 lb, 65 lb, 105 lb
+lift curls: curl, 45 lb, 65 lb, 125 lb
 
 tolerance: 1 lb
-budget: 30
+budget: 20

@@ -1,5 +1,6 @@
 // Runs the searches on a plan, and gathers all that the report says.
 import ./advice { Advice, Workout }
+import ./gaps { Neighbors, Reason }
 import ./loader { Loader, scope_of }
 import ./loading { Target }
 import ./ordering
@@ -10,6 +11,15 @@ import ./shopping { Item, Purchase, Shop }
 // `has_spare` is true of pairs that would do with one plate fewer.
 pub data Need { item: Item, lost: List<Target>, has_spare: Bool }
 
+// A target that his own plates can't load.
+pub data Gap { target: Target, reason: Reason, neighbors: Neighbors, fate: Fate }
+
+pub type Fate =
+  | filled
+  | over_budget
+  // It couldn't be loaded even with everything on the price list, for this reason.
+  | out_of_reach(Reason)
+
 pub data Findings {
   advice: Advice,
   // Each planned weight on each bar, once.
@@ -17,6 +27,9 @@ pub data Findings {
   needs: List<Need>,
   // The recommended purchase, and then cheaper ones.
   purchases: List<Purchase>,
+  // The purchase that he'd be told to make with no budget, if that loads more.
+  unaffordable: Purchase?,
+  gaps: List<Gap>,
 }
 
 fn targets_of(lift: Lift, plan: Plan) -> List<Target> {
@@ -56,11 +69,47 @@ fn advise(plan: Plan, items: [Item], is_mirrored: Bool) -> Advice {
   Advice.checked(plan, items, workouts) else panic("the searches broke a rule")
 }
 
+// For an offer with no limit, this has more plates than the target could use.
+fn with_all_for_sale(plan: Plan, target: Target) -> List<Lot> {
+  plan.owned + plan.offers.map(offer => {
+    plenty = target.weight.mass() + target.tolerance.mass()
+    Lot {
+      plate: offer.plate,
+      count: offer.plates_in_stock() else plenty / offer.plate.weight.mass() + 1,
+    }
+  })
+}
+
+fn fate_of(target: Target, checked: Advice, is_mirrored: Bool) -> Fate {
+  if gaps.can_load(checked.supply, target.window(), is_mirrored) { return :filled }
+  everything = with_all_for_sale(checked.plan, target)
+  if gaps.can_load(everything, target.window(), is_mirrored) { return :over_budget }
+  :out_of_reach(gaps.explain(everything, target, is_mirrored))
+}
+
+fn gaps_in(targets: [Target], checked: Advice, is_mirrored: Bool) -> List<Gap> {
+  owned = checked.plan.owned
+  loaded = Set.of(loadable(owned, targets, is_mirrored))
+  targets.filter(target => not loaded.has(target)).map(target => Gap {
+    target,
+    reason: gaps.explain(owned, target, is_mirrored),
+    neighbors: gaps.neighbors(owned, target, is_mirrored),
+    fate: fate_of(target, checked, is_mirrored),
+  })
+}
+
 pub fn work_out(plan: Plan, is_mirrored: Bool, purchase_count: Int) -> Findings {
   targets = Set.of(plan.lifts.flat_map(lift => targets_of(lift, plan))).keys()
   var shop = Shop(plan.owned, plan.offers, targets, is_mirrored)
   purchases = shop.compare(plan.budget, purchase_count)
   checked = advise(plan, purchases[0].items, is_mirrored)
   needs = needs_for(checked.items, checked.supply, targets, is_mirrored)
-  Findings { advice: checked, targets, needs, purchases }
+  missing = gaps_in(targets, checked, is_mirrored)
+  unaffordable: Purchase? = if missing.any(gap => gap.fate is :over_budget) {
+    shop.compare(none, 1)[0]
+  } else {
+    none
+  }
+
+  Findings { advice: checked, targets, needs, purchases, unaffordable, gaps: missing }
 }

@@ -8,7 +8,10 @@ import ./report
 data Options {
   plan: cli.FileOrDash,  // your bars, plates, lifts and price list, or - for standard input
   mirrored: Bool,        // insist on the same plates on both sides, not just the same weight
+  compare: Rows = 4,     // how many purchases within the budget to compare
 }
+
+type Rows = Int where it >= 1
 
 Options is cli.Cli { plan as "PLAN" }
 
@@ -34,7 +37,7 @@ fn main() -> u8 {
     return complain(bad_input, "{place}: {mistake.message}")
   }
 
-  found = findings.work_out(plan, options.mirrored, 1)
+  found = findings.work_out(plan, options.mirrored, options.compare)
   io.write_stdout(report.text(found)) catch e {
     return complain(output_lost, "output was lost: {e}")
   }

@@ -34,6 +34,15 @@ test "buys the one plate that balances an odd one" with scenarios {
         total                6.00
         With these you can load every planned weight.
 
+      PURCHASES COMPARED
+                     cost   loads  buy
+        recommended  6.00  3 of 3  1 x 5 lb
+        today        0.00  2 of 3  nothing
+
+      WHY YOUR OWN PLATES FALL SHORT
+        too few plates: the bar and all of them come to only 150 lb
+          155 lb  nearest: 135 lb  fixed by the list
+
       LOADING ORDERS
         squat on olympic: 10 plate moves, with unloading
           planned  loaded  moves  each side, inside first
@@ -73,6 +82,68 @@ test "exits with 1 if a weight is left out, and counts a repeated weight once" w
   expect ended.exit_code == 1
   expect ended.stdout.contains("Buy nothing. Your plates load 1 of 2 planned weights.\n")
   expect ended.stdout.contains("140 lb       -      -  can't be loaded\n")
+}
+
+// Returns the lines of one of the report's sections.
+fn section(ended: CommandResult, heading: Str) -> List<Text> {
+  found =
+    ended.stdout.split_text("\n\n").first_where(part => part.starts_with(heading)) else return []
+  found.lines()[1..].map(line => "{line.words().list().join(" ")}")
+}
+
+const short_of_money: List<Text> = [
+  "sale: 10 lb, 1 in thick, 9 each",
+  "sale: 5 lb, 0.5 in thick, 6 each",
+  "sale: 2.5 lb, 0.5 in thick, 8 a pair",
+  "lift press: olympic, 55 lb, 60 lb, 65 lb, 85 lb",
+]
+
+test "compares purchases above and below the budget" with scenarios {
+  lines = short_of_money.map(line => line[..]) + ["budget: 22.99"]
+  expect section(run_plan(lines), "PURCHASES") == [
+    "cost loads buy",
+    "over budget 29.00 4 of 4 1 x 10 lb, 2 x 5 lb, 2 x 2.5 lb",
+    "recommended 14.00 3 of 4 1 x 5 lb, 2 x 2.5 lb",
+    "cheaper 6.00 2 of 4 1 x 5 lb",
+    "today 0.00 0 of 4 nothing",
+  ]
+
+  verdicts =
+    section(run_plan(lines, "--compare 1"), "PURCHASES")[1..].map(row => "{row.cut(' ').0}")
+  expect verdicts == ["over", "recommended", "today"]
+}
+
+test "a budget of 0 buys nothing, and shows what it would take" with scenarios {
+  ended = run_plan(["sale: 5 lb, 0.5 in thick, 6 each", "lift a: olympic, 55 lb", "budget: 0"])
+  expect ended.exit_code == 1
+  expect section(ended, "PURCHASES")[1..]
+    == ["over budget 6.00 1 of 1 1 x 5 lb", "recommended 0.00 0 of 1 nothing"]
+  expect section(ended, "WHY YOUR OWN")[1] == "55 lb nearest: 45 lb or 135 lb over budget"
+}
+
+test "explains the gaps in his own plates, and those that the price list can't fill"
+    with scenarios {
+  ended = run_plan([
+    "bar stub: 5 lb, sleeve 1 in",
+    "sale: 5 lb, 0.5 in thick, 6 each, 1 in stock",
+    "lift a: olympic, 40 lb, 50 lb, 60 lb, 55 lb, 85 lb",
+    "lift b: stub, 95 lb",
+  ])
+  expect section(ended, "WHY YOUR OWN") == [
+    "the empty bar already weighs 45 lb",
+    "40 lb on olympic nearest: 45 lb can't be fixed",
+    "every plate is a multiple of 5 lb, so the bar only goes up in steps of 10 lb",
+    "50 lb on olympic nearest: 45 lb or 135 lb can't be fixed",
+    "60 lb on olympic nearest: 45 lb or 135 lb can't be fixed",
+    "too few plates of these sizes: it takes another 1 x 5 lb",
+    "55 lb on olympic nearest: 45 lb or 135 lb fixed by the list",
+    "too few plates of these sizes: it takes another 3 x 10 lb",
+    "85 lb on olympic nearest: 45 lb or 135 lb can't be fixed",
+    "the plates that add up to it overrun the 1 in sleeve",
+    "95 lb on stub nearest: 5 lb can't be fixed",
+  ]
+  expect section(ended, "WHY THE WHOLE")[5..7]
+    == ["too few plates of these sizes: it takes another 2 x 10 lb", "85 lb on olympic"]
 }
 
 test "bad input exits with 2, and says where" with scenarios {

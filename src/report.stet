@@ -2,10 +2,14 @@
 import printf
 import unicode
 import ./advice { Workout }
-import ./findings { Findings, Need }
+import ./divisors { Divisors }
+import ./findings { Findings, Gap, Need }
+import ./gaps { Reason }
 import ./loading { Loading, Target }
 import ./ordering
-import ./plan { Plan, Plate }
+import ./plan { Lot, Plan, Plate }
+import ./shopping { Purchase }
+import ./units { WeightUnit }
 
 const weights_named_per_item = 3
 
@@ -31,6 +35,10 @@ fn Names.target(self, target: Target) -> Text {
 
 fn Names.stack(self, plates: [Plate]) -> Text { plates.map(plate => @plate(plate)).join(", ") }
 
+fn Names.lot(self, lot: Lot) -> Text { "{lot.count} x {@plate(lot.plate)}" }
+
+fn Names.lots(self, lots: [Lot]) -> Text { lots.map(lot => @lot(lot)).join(", ") }
+
 fn indented_table(rows: [List<Text>], alignments: [unicode.Align], indent: Str = "  ") -> Text {
   unicode.format_table(rows, alignments).lines().map(line => "{indent}{line}\n").join("")
 }
@@ -45,7 +53,7 @@ fn need_row(need: Need, names: Names) -> List<Text> {
 
   if need.has_spare { why += " (sold in pairs, so one is spare)" }
   [
-    "{item.lot().count} x {names.plate(item.offer.plate)}",
+    names.lot(item.lot()),
     "{item.offer.price} {if item.offer.pack is :pair { "a pair" } else { "each" }}",
     "{item.cost()}",
     why,
@@ -70,6 +78,102 @@ fn shopping_list(found: Findings, names: Names) -> Text {
   rows.push(["total", "", "{purchase.cost()}", budget])
   listing = indented_table(rows, [:left, :right, :right])
   "SHOPPING LIST\n{listing}  With these you can load {outcome}.\n"
+}
+
+fn purchase_row(purchase: Purchase, verdict: Str, found: Findings, names: Names) -> List<Text> {
+  plates = names.lots(purchase.items.map(item => item.lot()))
+  [
+    verdict,
+    "{purchase.cost()}",
+    "{purchase.loads} of {found.targets.size}",
+    if plates.is_empty() { "nothing" } else { plates },
+  ]
+}
+
+fn comparison(found: Findings, names: Names) -> Text? {
+  if found.needs.is_empty() and found.unaffordable is none { return none }
+  var rows: List<List<Text>> = [["", "cost", "loads", "buy"]]
+  if found.unaffordable is some(purchase) {
+    rows.push(purchase_row(purchase, "over budget", found, names))
+  }
+
+  for at, purchase in found.purchases {
+    verdict = if at == 0 {
+      "recommended"
+    } else if purchase.items.is_empty() {
+      "today"
+    } else {
+      "cheaper"
+    }
+
+    rows.push(purchase_row(purchase, verdict, found, names))
+  }
+
+  if found.purchases.all(purchase => not purchase.items.is_empty()) {
+    today = Purchase { items: [], loads: found.targets.size - found.gaps.size }
+    rows.push(purchase_row(today, "today", found, names))
+  }
+
+  "PURCHASES COMPARED\n" + indented_table(rows, [:left, :right, :right])
+}
+
+fn divisors_text(found: Divisors) -> Text {
+  present =
+    [(WeightUnit.lb, found.pounds), (WeightUnit.kg, found.kilos)].filter(((_, mass)) => mass > 0)
+  sizes = present.map(((unit, mass)) => unit.show(mass)).join(" or ")
+  steps = present.map(((unit, mass)) => unit.show(2 * mass)).join(" and ")
+  "every plate is a multiple of {sizes}, so the bar only goes up in steps of {steps}"
+}
+
+fn reason_text(reason: Reason, target: Target, names: Names) -> Text {
+  match reason {
+    :below_bar => "the empty bar already weighs {target.bar.weight}"
+    :too_heavy(mass) =>
+      "too few plates: the bar and all of them come to only {target.weight.unit.show(mass)}"
+    :divisors(found) => divisors_text(found)
+    :sleeve => "the plates that add up to it overrun the {target.bar.sleeve} sleeve"
+    :too_few(extras) => "too few plates of these sizes: it takes another {names.lots(extras)}"
+    :wrong_sizes => "no number of plates of these sizes makes it within the sleeve"
+  }
+}
+
+fn gap_row(gap: Gap, names: Names) -> List<Text> {
+  nearest = [gap.neighbors.below, gap.neighbors.above].filter_map(mass => mass)
+  [
+    names.target(gap.target),
+    "nearest: " + nearest.map(mass => gap.target.weight.unit.show(mass)).join(" or "),
+    match gap.fate {
+      :filled => "fixed by the list"
+      :over_budget => "over budget"
+      :out_of_reach(_) => "can't be fixed"
+    },
+  ]
+}
+
+// Gives each reason once, above the rows that it explains.
+fn by_reason(heading: Str, explained: [(Text, List<Text>)]) -> Text? {
+  if explained.is_empty() { return none }
+  var groups = Map<Text, List<List<Text>>>()
+  for (reason, row) in explained { groups.get_or_insert(reason, []).push(row) }
+  "{heading}\n"
+    + groups.map((reason, rows) => "  {reason}\n{indented_table(rows, [], "    ")}").join("")
+}
+
+fn gaps_today(found: Findings, names: Names) -> Text? {
+  explained =
+    found.gaps.map(gap => (reason_text(gap.reason, gap.target, names), gap_row(gap, names)))
+  by_reason("WHY YOUR OWN PLATES FALL SHORT", explained)
+}
+
+fn gaps_for_good(found: Findings, names: Names) -> Text? {
+  if found.advice.plan.offers.is_empty() { return none }
+  explained = found.gaps.filter_map(gap => {
+    :out_of_reach(reason) = gap.fate else return none
+    row: List<Text> = [names.target(gap.target)]
+    (reason_text(reason, gap.target, names), row)
+  })
+
+  by_reason("WHY THE WHOLE PRICE LIST WOULD STILL FALL SHORT", explained)
 }
 
 // One line if the sides match, and otherwise one for each.
@@ -109,5 +213,13 @@ fn loading_orders(found: Findings, names: Names) -> Text {
 
 pub fn text(found: Findings) -> Text {
   names = Names(found.advice.plan)
-  [shopping_list(found, names), loading_orders(found, names)].join("\n")
+  sections: List<Text?> = [
+    shopping_list(found, names),
+    comparison(found, names),
+    gaps_today(found, names),
+    gaps_for_good(found, names),
+    loading_orders(found, names),
+  ]
+
+  sections.filter_map(section => section).join("\n")
 }
