@@ -74,6 +74,18 @@ fn PriceFloor.build(self, situation: Situation, next: Int) -> Sums {
   table
 }
 
+// The search tries one more pack of an offer at a time, so the table for one pack fewer is usually
+// at hand, and adding to that is much quicker than building.
+fn PriceFloor.extend_previous(self, situation: Situation, next: Int) -> Sums? {
+  offer = try @offers.get(next - 1)
+  if offer.plate.weight.unit != situation.unit { return none }
+  kind = try @kinds.find(offer.plate)
+  var previous = copy situation
+  previous.counts[kind] -= offer.pack.plates
+  table: Sums = try @tables.get(previous)
+  @with_plates(table, offer.pack.plates, offer.plate, 0)
+}
+
 fn PriceFloor.table_for(edit self, unit: WeightUnit, counts: [Int], next: Int) -> Frozen<Sums> {
   situation = Situation {
     unit,
@@ -87,7 +99,7 @@ fn PriceFloor.table_for(edit self, unit: WeightUnit, counts: [Int], next: Int) -
     @sum_count = 0
   }
 
-  table = Frozen.of(@build(situation, next))
+  table = Frozen.of(@extend_previous(situation, next) else @build(situation, next))
   @sum_count += table.size
   @tables[situation] = table
   table
