@@ -1,6 +1,7 @@
 // Tells the search for purchases when a weight is certainly too dear. It asks an easier question
 // than the loader does: can some plates make the total, in the length of both sleeves together? So
 // it may pass a weight that can't be loaded, but it never refuses one that can.
+import ./choices { Choice }
 import ./loader { counts_in }
 import ./loading { Window }
 import ./plan { Offer, Plate }
@@ -16,24 +17,25 @@ type Situation { unit: WeightUnit, counts: Counts, offer_count: Int }
 
 pub type PriceFloor {
   kinds: List<Plate>,
-  offers: List<Offer>,
-  // Positions in `offers`, with the most weight for the money first.
+  choices: List<Choice>,
+  // Positions in `choices`, with the most weight for the money first.
   by_value: List<Int>,
   scope: Scope,
   tables: Map<Situation, Frozen<Sums>> = Map(),
   sum_count: Int = 0,
 }
 
-pub fn PriceFloor.new(kinds: [Plate], offers: [Offer], scope: Scope) -> PriceFloor {
-  var by_value = List.filled_by(offers.size, at => at)
-  by_value.sort_with((a, b) => {
-    offers[a].price.units * pack_mass(offers[b]) < offers[b].price.units * pack_mass(offers[a])
-  })
-
-  PriceFloor { kinds, offers, by_value, scope }
+pub fn PriceFloor.new(kinds: [Plate], choices: [Choice], scope: Scope) -> PriceFloor {
+  var by_value = List.filled_by(choices.size, at => at)
+  by_value.sort_with((a, b) => is_better_value(choices[a].offer, choices[b].offer))
+  PriceFloor { kinds, choices, by_value, scope }
 }
 
 fn pack_mass(offer: Offer) -> i128 { i128(offer.pack.plates) * offer.plate.weight.mass() }
+
+fn is_better_value(a: Offer, b: Offer) -> Bool {
+  a.price.units * pack_mass(b) < b.price.units * pack_mass(a)
+}
 
 // The most mass that he could have after spending `cents`, even if plates could be cut up. This is
 // a much rougher test than a table of prices, and much quicker.
@@ -42,8 +44,8 @@ pub fn PriceFloor.most_mass(self, counts: [Int], next: Int, cents: Int) -> i128 
   for kind, count in counts { mass += i128(count) * @kinds[kind].weight.mass() }
   for at in @by_value {
     if at < next { continue }
-    offer = @offers[at]
-    packs = offer.stock else @scope.room_for(offer.plate)
+    offer = @choices[at].offer
+    packs = @choices[at].most
     if packs * offer.price.units > unspent {
       return mass + unspent * pack_mass(offer) / offer.price.units
     }
@@ -63,9 +65,10 @@ fn PriceFloor.with_plates(self, take table: Sums, count: Int, plate: Plate, cent
 fn PriceFloor.build(self, situation: Situation, next: Int) -> Sums {
   var table = sums.no_plates()
   for kind, count in situation.counts { table = @with_plates(table, count, @kinds[kind], 0) }
-  for offer in @offers[next..] {
+  for choice in @choices[next..] {
+    offer = choice.offer
     if offer.plate.weight.unit != situation.unit { continue }
-    count = offer.plates_in_stock() else @scope.room_for(offer.plate)
+    count = choice.most * offer.pack.plates
 
     // Half of a pair's price, rounded down, is never more than he'd pay.
     table = @with_plates(table, count, offer.plate, offer.price.units / offer.pack.plates)
@@ -77,11 +80,11 @@ fn PriceFloor.build(self, situation: Situation, next: Int) -> Sums {
 // The search tries one more pack of an offer at a time, so the table for one pack fewer is usually
 // at hand, and adding to that is much quicker than building.
 fn PriceFloor.extend_previous(self, situation: Situation, next: Int) -> Sums? {
-  offer = try @offers.get(next - 1)
+  choice = try @choices.get(next - 1)
+  offer = choice.offer
   if offer.plate.weight.unit != situation.unit { return none }
-  kind = try @kinds.find(offer.plate)
   var previous = copy situation
-  previous.counts[kind] -= offer.pack.plates
+  previous.counts[choice.kind] -= offer.pack.plates
   table: Sums = try @tables.get(previous)
   @with_plates(table, offer.pack.plates, offer.plate, 0)
 }
@@ -90,7 +93,7 @@ fn PriceFloor.table_for(edit self, unit: WeightUnit, counts: [Int], next: Int) -
   situation = Situation {
     unit,
     counts: counts_in(unit, @kinds, counts),
-    offer_count: @offers[next..].count(offer => offer.plate.weight.unit == unit),
+    offer_count: @choices[next..].count(choice => choice.offer.plate.weight.unit == unit),
   }
 
   if @tables.get(situation) is some(known) { return known }
@@ -107,7 +110,7 @@ fn PriceFloor.table_for(edit self, unit: WeightUnit, counts: [Int], next: Int) -
 
 pub type Prices { pounds: Frozen<Sums>, kilos: Frozen<Sums> }
 
-// The prices for someone who has `counts`, and may still buy from the offers that start at `next`.
+// The prices for someone who has `counts`, and may still buy from the choices that start at `next`.
 pub fn PriceFloor.prices(edit self, counts: [Int], next: Int) -> Prices {
   Prices { pounds: @table_for(:lb, counts, next), kilos: @table_for(:kg, counts, next) }
 }

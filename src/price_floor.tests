@@ -15,8 +15,13 @@ fn may_afford(sleeve: Str, cents: Int, next: Int = 0) -> Bool {
     tolerance: weight("1 lb"),
   }.window()
 
-  var floor = PriceFloor([plate("5 kg", "1 in")], offers, scope_of([window], false))
-  floor.prices([2], next).may_afford(window, cents)
+  kinds = [plate("5 kg", "1 in"), offers[0].plate, offers[1].plate]
+  open = [
+    Choice { offer: offers[0], kind: 1, most: 9 },
+    Choice { offer: offers[1], kind: 2, most: 1 },
+  ]
+  var floor = PriceFloor(kinds, open, scope_of([window], false))
+  floor.prices([2, 0, 0], next).may_afford(window, cents)
 }
 
 test "the floor counts the owned plates as free, and minds the sleeve" {

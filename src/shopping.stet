@@ -1,4 +1,5 @@
 // Finds the cheapest purchases, by branch and bound over the price list.
+import ./choices { Choice, lightest_first }
 import ./loader { Loader, scope_of }
 import ./loading { Target, Window }
 import ./plan { Lot, Offer }
@@ -23,13 +24,6 @@ pub data Purchase { items: List<Item>, loads: Int }
 
 pub fn Purchase.cost(self) -> Money { @items.sum(item => item.cost()) }
 
-// An offer, with the most packs of it that are in stock and could be of use.
-type Choice { offer: Offer, kind: Int, most: Int }
-
-fn Choice.affordable(self, cents: Int) -> Int {
-  if @offer.price == 0 { @most } else { min(@most, cents / @offer.price.units) }
-}
-
 // The loading that was found last is often still possible, and is quick to try.
 type Goal { window: Window, last_loading: Sides? = none }
 
@@ -37,8 +31,7 @@ pub type Shop {
   loader: Loader,
   floor: PriceFloor,
   owned: Counts,
-  // Lightest first. Small plates are the worst value by weight, so a branch that has too many of
-  // them soon runs out of money. A list of `packs` has a number for each choice.
+  // A list of `packs` has a number for each of these.
   choices: List<Choice>,
   // Lightest first. A list of `goals` has positions in this one, in order.
   goals: List<Goal>,
@@ -49,22 +42,12 @@ pub fn Shop.new(owned: [Lot], offers: [Offer], targets: [Target], is_mirrored: B
   plates = owned.map(lot => lot.plate) + offers.map(offer => offer.plate)
   loader = Loader(plates, scope_of(windows, is_mirrored))
   counts = loader.counts_of(owned)
-  var choices = offers.map(offer => {
-    kind = loader.kind_of(offer.plate)
-    useful = max(loader.scope.room_for(offer.plate) - counts[kind], 0).ceil_div(offer.pack.plates)
-    Choice {
-      offer,
-      kind,
-      most: if offer.stock is some(stock) { min(stock, useful) } else { useful },
-    }
-  })
-
-  choices.sort_by(choice => -choice.kind)
+  open = lightest_first(offers, loader, counts)
   Shop {
-    floor: PriceFloor(loader.kinds, choices.map(choice => choice.offer), loader.scope),
+    floor: PriceFloor(loader.kinds, open, loader.scope),
     loader,
     owned: counts,
-    choices,
+    choices: open,
     goals: windows.map(window => Goal { window }),
   }
 }

@@ -79,3 +79,34 @@ test "agrees with trying every purchase" (seed: u64, is_mirrored: Bool, has_budg
 
   expect limit == -1  // The rows went all the way down to a purchase that costs nothing.
 }
+
+// With no limit on stock, the search rules out buying many small plates that a big one can replace.
+// With a stock, however large, it doesn't, and that search is compared with the model above.
+test "an unlimited stock is as good as a huge one" (seed: u64, is_mirrored: Bool) {
+  var rng = random.new(seed)
+  sizes: List<Str> = ["1 lb", "2 lb", "3 lb", "4 lb", "6 lb"]
+  offers = List.filled_by(3, _ => {
+    pounds = model.pick(edit rng, sizes)
+    Offer {
+      plate: plate(pounds, model.pick(edit rng, ["5 mm", "10 mm", "15 mm"])),
+      pack: model.pick(edit rng, plan.Pack.all),
+      price: Money.units(1 + rng.below(6)),
+      stock: none,
+    }
+  })
+
+  owned = [Lot { plate: offers[0].plate, count: rng.below(10) }]
+  targets = List.filled_by(8, _ => {
+    Target {
+      bar: bar("0 lb", "12 cm"),
+      weight: weight("{2 * rng.below(30)} lb"),
+      tolerance: weight("0 lb"),
+    }
+  })
+
+  var unlimited = Shop(owned, offers, targets, is_mirrored)
+  var stocked =
+    Shop(owned, offers.map(each_offer => Offer { ..each_offer, stock: 999 }), targets, is_mirrored)
+  expect unlimited.compare(none, 99).map(purchase => (purchase.cost(), purchase.loads))
+    == stocked.compare(none, 99).map(purchase => (purchase.cost(), purchase.loads))
+}
