@@ -150,10 +150,13 @@ pub fn Loader.options(edit self, counts: [Int], window: Window) -> List<Sides> {
     for b in sums.between(kilos.side_sums, window.low - a.mass, window.high - a.mass) {
       shares.push((a.length + b.length, a.mass, b.mass))
     }
+
+    shares.sort()
+    shares.truncate(shares_tried)
   }
 
   var found = Set.of([first])
-  for (_, in_pounds, in_kilos) in shares.sorted().first_items(shares_tried) {
+  for (_, in_pounds, in_kilos) in shares {
     kilo_splits = kilos.splits(in_kilos, :up_to(splits_tried))
     for a in pounds.splits(in_pounds, :up_to(splits_tried)) {
       found.extend(kilo_splits.filter_map(b => joined(a, b, window.sleeve)))
