@@ -1,0 +1,69 @@
+import random
+import ./model
+import ./units { Money }
+
+fn random_plan(seed: u64, has_budget: Bool) -> Plan {
+  var rng = random.new(seed)
+  tolerance = model.random_tolerance(edit rng)
+  lifts = List.filled_by(3, _ => {
+    targets = List.filled_by(4, _ => model.random_target(edit rng, tolerance))
+    Lift { name: "lift", bar: targets[0].bar, weights: targets.map(target => target.weight) }
+  })
+
+  Plan {
+    owned: model.random_lots(edit rng, 3),
+    offers: model.random_offers(edit rng, 3),
+    lifts,
+    tolerance,
+    budget: if has_budget { Money.units(100 * rng.below(12)) } else { none },
+  }
+}
+
+test "all that's said about a plan is true in the model" (
+  seed: u64,
+  is_mirrored: Bool,
+  has_budget: Bool,
+) {
+  given = random_plan(seed, has_budget)
+  found = work_out(given, is_mirrored, 2)
+  bought = found.advice.items.map(item => item.lot())
+  for_sale = model.all_purchases(given.offers).last() else panic("there's always a purchase")
+  today = model.balanced_bars(given.owned, is_mirrored)
+  after = model.balanced_bars(given.owned + bought, is_mirrored)
+  at_best = model.balanced_bars(given.owned + for_sale.1, is_mirrored)
+
+  for workout in found.advice.workouts {
+    for at, weight in workout.lift.weights {
+      target = Target { bar: workout.lift.bar, weight, tolerance: given.tolerance }
+      expect found.targets.count(listed => listed == target) == 1
+      expect (workout.loadings[at] is not none) == model.reaches(after, target)
+    }
+  }
+
+  expect found.gaps.map(gap => gap.target)
+    == found.targets.filter(target => not model.reaches(today, target))
+  for gap in found.gaps {
+    expect (gap.fate is :filled) == model.reaches(after, gap.target)
+    expect (gap.fate is :out_of_reach(_)) == not model.reaches(at_best, gap.target)
+  }
+
+  most = found.targets.count(target => model.reaches(at_best, target))
+  expect (found.unaffordable is none) == (found.purchases[0].loads == most)
+  if found.unaffordable is some(purchase) {
+    expect purchase.loads == most and given.budget is some(budget) and purchase.cost() > budget
+  }
+
+  expect found.needs.map(need => need.item) == found.advice.items
+  for at, need in found.needs {
+    var fewer = copy bought
+    fewer[at].count -= 1
+    expect need.has_spare
+      == (model.count_loadable(given.owned + fewer, found.targets, is_mirrored)
+        == found.purchases[0].loads)
+    if need.item.offer.pack is :pair { fewer[at].count -= 1 }
+    without = model.balanced_bars(given.owned + fewer, is_mirrored)
+    expect need.lost == found.targets.filter(
+      target => model.reaches(after, target) and not model.reaches(without, target)
+    )
+  }
+}
