@@ -19,3 +19,23 @@
 6. The shopping list is within my budget and the seller's stock. Nothing that I can afford loads
    more of my plan, and nothing cheaper loads as much.
 7. When I'm told that I can't load a weight, I really can't, and the reason given is true.
+
+## Other rules
+- A weight counts once for each bar that it's planned on, however many sets or lifts use it, and all
+  weights count the same.
+- Of purchases that tie on weights and price, any one may be chosen. A free plate is listed only if
+  it's needed. If half of a pair isn't needed, the list says so.
+- Each cheaper purchase in the comparison is the best one that costs less than the row above it. If
+  the budget leaves out weights that could be bought, the best purchase with no budget is shown too.
+- Lifts are done one at a time, so they share all the plates. Each starts and ends with an empty bar,
+  and its sets are never reordered.
+- A move is one plate going on or coming off, and an inner plate can't move until the outer ones
+  have. A light plate may go inside a heavy one, or the sides be in different orders, to save moves.
+- The sides hold different plates only if the weight can't be loaded with matching ones. After that,
+  fewer moves beat being closer to the planned weight, within the tolerance.
+- A gap gets the first of these reasons that's true: the bar is too heavy, all the plates are too
+  light, their common divisors miss it, the sleeve is too short, more plates of the same sizes would
+  do, or no number of them would.
+- A `~` marks a weight that's rounded for printing. Nothing else is rounded.
+- Plates of one weight but different thicknesses are different plates, and are printed with their
+  thickness.

@@ -1,3 +1,120 @@
 # plates
 
-Finds the cheapest extra barbell plates that make every weight in a training plan loadable.
+Finds the cheapest extra barbell plates that make every weight in a training plan loadable, mixing
+pound and kilogram plates exactly. It prints a shopping list, compares other purchases, explains each
+weight that your own plates miss, and gives loading orders that keep plate changes low.
+
+    stet build
+    tmp/main examples/garage.txt
+
+`--mirrored` insists on the same plates on both sides. Without it, a 10 may face two 5s.
+`--compare N` compares up to N purchases within the budget, in place of 4. A plan named `-` is read
+from standard input.
+
+It exits with 0 if the whole plan can be loaded after the purchase, 1 if some weights are left,
+2 for bad input, and 3 if its output was lost.
+
+## The plan
+This is examples/garage.txt:
+
+```text
+bar olympic: 45 lb, sleeve 16 in
+bar curl: 15 lb, sleeve 3 in
+
+own: 2 x 45 lb, 1.4 in thick
+own: 2 x 20 kg, 55 mm thick
+own: 3 x 25 lb, 1.2 in thick
+own: 3 x 10 lb, 0.9 in thick
+own: 1 x 5 lb, 0.6 in thick
+
+sale: 25 lb, 1.2 in thick, 24 each, 1 in stock
+sale: 5 lb, 0.6 in thick, 6 each
+sale: 2.5 lb, 0.5 in thick, 9 a pair
+sale: 1.25 kg, 12 mm thick, 4 each
+sale: 0.5 kg, 8 mm thick, 7 a pair
+
+lift squat: olympic, 135 lb, 185 lb, 100 kg, 245 lb, 345 lb
+lift press: olympic, 65 lb, 75 lb, 80 lb, 82.5 lb
+lift curls: curl, 45 lb, 65 lb, 125 lb
+
+tolerance: 1 lb
+budget: 20
+```
+
+- Weights are in `lb` or `kg`, and lengths in `mm`, `cm` or `in`. Both go up to 10000, with up to
+  three decimals. Prices and counts go up to 1000000. `#` starts a comment.
+- `bar` gives the length of one sleeve that plates can use. If you use collars, add their weight to
+  the bar and take their width off the sleeve.
+- `own` counts single plates, not pairs.
+- `sale` has a price `each` or `a pair`. The stock is optional, and counts pairs if they're sold so.
+- `lift` names a bar from above, and then the weights in the order you lift them, with the bar.
+- `tolerance` is how far a loaded bar may be from the plan, either way. It's 0 if you leave it out.
+  With no `budget`, there's no limit.
+
+The report for that plan begins:
+
+```text
+SHOPPING LIST
+  buy              price   cost  needed for
+  1 x 5 lb     6.00 each   6.00  100 kg on olympic, 75 lb on olympic, 80 lb on olympic and 1 more
+  2 x 1.25 kg  4.00 each   8.00  100 kg on olympic, 80 lb on olympic
+  total                   14.00  of a budget of 20.00
+  With these you can load 10 of 12 planned weights.
+
+PURCHASES COMPARED
+                cost     loads  buy
+  over budget  22.00  12 of 12  1 x 5 lb, 2 x 2.5 lb, 2 x 0.5 kg
+  recommended  14.00  10 of 12  1 x 5 lb, 2 x 1.25 kg
+  cheaper       6.00   8 of 12  1 x 5 lb
+  today         0.00   6 of 12  nothing
+
+WHY YOUR OWN PLATES FALL SHORT
+  too few plates of these sizes: it takes another 2 x 20 kg
+    100 kg on olympic  nearest: ~92.986 kg or ~101.235 kg  fixed by the list
+  too few plates: the bar and all of them come to only ~333.185 lb
+    345 lb on olympic  nearest: ~333.185 lb  over budget
+  too few plates of these sizes: it takes another 1 x 5 lb
+    75 lb on olympic  nearest: 65 lb or 95 lb  fixed by the list
+    45 lb on curl     nearest: 35 lb or 65 lb  fixed by the list
+  every plate is a multiple of 5 lb or 20 kg, so the bar only goes up in steps of 10 lb and 40 kg
+    80 lb on olympic    nearest: 65 lb or 95 lb  fixed by the list
+    82.5 lb on olympic  nearest: 65 lb or 95 lb  over budget
+
+LOADING ORDERS
+  squat on olympic: 26 plate moves, with unloading
+    planned       loaded  moves  each side, inside first
+     135 lb       135 lb      2  45 lb
+     185 lb       185 lb      2  45 lb, 25 lb
+     100 kg  ~100.022 kg      6  left:  45 lb, 25 lb, 5 lb, 10 lb, 1.25 kg
+                                 right: 45 lb, 25 lb, 10 lb, 5 lb, 1.25 kg
+     245 lb       245 lb      7  left:  45 lb, 25 lb, 5 lb, 25 lb
+                                 right: 45 lb, 25 lb, 10 lb, 10 lb, 10 lb
+     345 lb            -      -  can't be loaded
+```
+
+## How sure it is
+**Proved**
+- Pounds, kilograms and lengths are converted exactly.
+- When a gap is blamed on the plates' common divisors, no loading of those plates makes that weight.
+
+**Checked on every run,** by a check that's proved to accept nothing else. If the search broke one
+of these, the program would stop without printing a report.
+- The two sides weigh exactly the same, both fit the sleeve, and the bar is within the tolerance.
+- A loading uses only plates that you own or are told to buy.
+- The shopping list is from your price list, and within the stock and your budget.
+
+**Checked on every run, with no proof:** dropping any plate on the list, or any pair if it's sold as
+one, loses a planned weight.
+
+**Only tested,** mostly against a model that tries every loading and every purchase in small gyms:
+- A weight that's called unloadable is, and the other reasons and the nearest weights are right.
+- Nothing within the budget loads more weights, and nothing cheaper loads as many.
+- Plate moves are few. In small trials they're the fewest possible at least 99 times in 100.
+- Reading the plan and wording the report.
+
+## Speed
+The search is exact and has no time limit. With up to ten lines on the price list and 40 sets, nine
+in ten random gyms took under half a second, and one in 300 took over 30 seconds. It can take many
+minutes if you need hundreds of pounds from a dozen sizes in both units, and either they all cost the
+same per pound, the tolerance is 0, or individually weighed plates nearly fill the sleeve. A shorter
+price list, or a stock on its lines, leaves less to search.
