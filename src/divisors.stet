@@ -1,5 +1,5 @@
 // Shows that a weight is out of reach because of the plates' common divisors.
-import ./loading { Loading, Target, Window, is_supplied, mass_of, obeys_rules, supply_of }
+import ./loading { Loading, Target, Window, is_supplied, mass_of, obeys_rules }
 import ./plan { Lot, Plate }
 import ./units { WeightUnit }
 
@@ -85,14 +85,6 @@ proof fn stack_is_whole_steps(plates: [Plate], divisors: Divisors) {
   if plates.size > 0 { stack_is_whole_steps(plates[..plates.size - 1], divisors) }
 }
 
-proof fn supplied_plate_has_a_lot(lots: [Lot], plate: Plate) {
-  claim if supply_of(lots, plate) > 0 {
-    any lot in lots { lot.count > 0 and lot.plate == plate }
-  }
-
-  if lots.size > 0 { supplied_plate_has_a_lot(lots[..lots.size - 1], plate) }
-}
-
 proof fn supplied_side_misses(loading: Loading, lots: [Lot], divisors: Divisors, window: Window) {
   require every lot in lots {
     if lot.count > 0 { is_multiple(lot.plate, divisors) }
@@ -101,13 +93,7 @@ proof fn supplied_side_misses(loading: Loading, lots: [Lot], divisors: Divisors,
   require is_missed(divisors, window)
   claim if is_supplied(loading, lots) { not (window.low <= mass_of(loading.left) <= window.high) }
 
-  if is_supplied(loading, lots) {
-    prove every plate in loading.left { is_multiple(plate, divisors) } by {
-      supplied_plate_has_a_lot(lots, plate)
-    }
-
-    stack_is_whole_steps(loading.left, divisors)
-  }
+  if is_supplied(loading, lots) { stack_is_whole_steps(loading.left, divisors) }
 }
 
 // Returns the divisors if they alone keep the target out of reach.
