@@ -89,8 +89,3 @@ pub fn WeightUnit.show(self, mass: Int) -> Text {
   mark = if mass % @thousandth == 0 { "" } else { "~" }
   "{mark}{amount_text((mass + @thousandth / 2) / @thousandth)} {@name}"
 }
-
-// Rounds up, so that a stack which overruns a sleeve is never shown as fitting it.
-pub fn LengthUnit.show(self, nanometers: Int) -> Text {
-  "{amount_text(nanometers.ceil_div(@thousandth))} {@symbol}"
-}

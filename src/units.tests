@@ -28,5 +28,4 @@ test "a rounded mass is marked" {
   expect WeightUnit.kg.show(twenty_kg) == "20 kg"
   expect WeightUnit.lb.show(twenty_kg) == "~44.092 lb"
   expect WeightUnit.kg.show(Weight { thousandths: 45_000, unit: :lb }.mass()) == "~20.412 kg"
-  expect LengthUnit.inch.show(25_400_001) == "1.001 in"
 }
