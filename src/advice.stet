@@ -9,6 +9,7 @@ pub data Workout { lift: Lift, loadings: List<Loading?> }
 
 pub type Advice {
   pub readonly plan: Plan,
+  pub readonly is_mirrored: Bool,
   pub readonly items: List<Item>,
   pub readonly supply: List<Lot>,
   pub readonly workouts: List<Workout>,
@@ -16,7 +17,7 @@ pub type Advice {
   // The supply is the plates that he owns and those that he's told to buy.
   claim @supply == @plan.owned + @items.map(item => item.lot())
   claim @workouts.map(workout => workout.lift) == @plan.lifts
-  claim every workout in @workouts { is_sound(workout, @plan, @supply) }
+  claim every workout in @workouts { is_sound(workout, @plan, @supply, @is_mirrored) }
   claim every item in @items {
     @plan.offers.has(item.offer) and if item.offer.stock is some(stock) { item.packs <= stock }
   }
@@ -24,22 +25,25 @@ pub type Advice {
     @items.sum(item => item.packs * item.offer.price.units) <= budget.units
   }
 
-spec fn is_sound(workout: Workout, plan: Plan, supply: [Lot]) -> Bool {
+spec fn is_sound(workout: Workout, plan: Plan, supply: [Lot], is_mirrored: Bool) -> Bool {
   lift = workout.lift
   workout.loadings.size == lift.weights.size and every at, weight in lift.weights {
     if workout.loadings[at] is some(found) {
-      obeys_rules(found, Target { bar: lift.bar, weight, tolerance: plan.tolerance }, supply)
+      target = Target { bar: lift.bar, weight, tolerance: plan.tolerance }
+      obeys_rules(found, target, supply, is_mirrored)
     }
   }
 }
 
-fn Workout.is_valid(self, plan: Plan, supply: [Lot]) -> Bool {
-  claim result == is_sound(self, plan, supply)
+fn Workout.is_valid(self, plan: Plan, supply: [Lot], is_mirrored: Bool) -> Bool {
+  claim result == is_sound(self, plan, supply, is_mirrored)
 
   if @loadings.size != @lift.weights.size { return false }
   for at, weight in @lift.weights {
     target = Target { bar: @lift.bar, weight, tolerance: plan.tolerance }
-    if @loadings[at] is some(found) and not found.is_valid(target, supply) { return false }
+    if @loadings[at] is some(found) and not found.is_valid(target, supply, is_mirrored) {
+      return false
+    }
   }
 
   true
@@ -54,12 +58,17 @@ pub fn supply_after(plan: Plan, items: [Item]) -> List<Lot> {
 }
 
 // Returns none if any rule is broken.
-pub fn Advice.checked(plan: Plan, items: [Item], workouts: [Workout]) -> Advice? {
+pub fn Advice.checked(
+  plan: Plan,
+  is_mirrored: Bool,
+  items: [Item],
+  workouts: [Workout],
+) -> Advice? {
   supply = supply_after(plan, items)
   cents = items.sum(item => item.packs * item.offer.price.units)
   if plan.budget is some(budget) and cents > budget.units { return none }
   if not items.all(item => is_for_sale(item, plan)) { return none }
   if workouts.map(workout => workout.lift) != plan.lifts { return none }
-  if not workouts.all(workout => workout.is_valid(plan, supply)) { return none }
-  Advice { plan, items, supply, workouts }
+  if not workouts.all(workout => workout.is_valid(plan, supply, is_mirrored)) { return none }
+  Advice { plan, is_mirrored, items, supply, workouts }
 }

@@ -17,7 +17,7 @@ fn workout() -> Workout {
 }
 
 fn passes(given: Plan, packs: Size, workouts: [Workout]) -> Bool {
-  Advice.checked(given, [Item { offer: offer(), packs }], workouts) is not none
+  Advice.checked(given, false, [Item { offer: offer(), packs }], workouts) is not none
 }
 
 test "a loading may use what's owned and what's bought" {
@@ -34,4 +34,12 @@ test "a list has to be affordable, listed and in stock" {
 test "no lift or set may be left out" {
   expect not passes(one_ten(), 1, [])
   expect not passes(one_ten(), 1, [Workout { lift: lift(), loadings: [] }])
+}
+
+test "mirrored advice can't have a 10 face two 5s" {
+  five = plate("5 lb", "1 in")
+  given = Plan { ..one_ten(), owned: one_ten().owned + [Lot { plate: five, count: 2 }] }
+  uneven = Workout { lift: lift(), loadings: [Loading { left: [ten()], right: [five, five] }] }
+  is_mirrored = each(false, true)
+  expect (Advice.checked(given, is_mirrored, [], [uneven]) is none) == is_mirrored
 }

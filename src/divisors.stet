@@ -96,16 +96,16 @@ proof fn supplied_side_misses(loading: Loading, lots: [Lot], divisors: Divisors,
   if is_supplied(loading, lots) { stack_is_whole_steps(loading.left, divisors) }
 }
 
-// Returns the divisors if they alone keep the target out of reach.
+// Returns the divisors if they alone keep the target out of reach, even for sides that don't match.
 pub fn blocking(lots: [Lot], target: Target) -> Divisors? {
   claim if result is not none {
-    every loading: Loading { not obeys_rules(loading, target, lots) }
+    every loading: Loading { not obeys_rules(loading, target, lots, false) }
   }
 
   divisors = Divisors { pounds: divisor_of(lots, :lb), kilos: divisor_of(lots, :kg) }
   window = target.window()
   if divisors.reach(window) { return none }
-  prove every loading: Loading { not obeys_rules(loading, target, lots) } by {
+  prove every loading: Loading { not obeys_rules(loading, target, lots, false) } by {
     supplied_side_misses(loading, lots, divisors, window)
   }
 

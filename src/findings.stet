@@ -66,7 +66,7 @@ fn advise(plan: Plan, items: [Item], is_mirrored: Bool) -> Advice {
     Workout { lift, loadings: ordering.loadings_for(supply, targets_of(lift, plan), is_mirrored) }
   })
 
-  Advice.checked(plan, items, workouts) else panic("the searches broke a rule")
+  Advice.checked(plan, is_mirrored, items, workouts) else panic("the searches broke a rule")
 }
 
 // For an offer with no limit, this has more plates than the target could use.

@@ -35,7 +35,7 @@ test "the thick pounds go opposite the thick kilograms" {
     ((size, thickness)) => Lot { plate: plate(size, thickness), count: 1 }
   )
   target = Target { bar: bar("10 kg", "4 in"), weight: weight("29 kg"), tolerance: weight("1 lb") }
-  expect loading_for(lots, target)?.is_valid(target, lots) == true
+  expect loading_for(lots, target)?.is_valid(target, lots, false) == true
 }
 
 test "finds a loading just when trying everything does" (seed: u64, is_mirrored: Bool) {
@@ -59,7 +59,7 @@ test "finds a loading just when trying everything does" (seed: u64, is_mirrored:
       options = loader.options(counts, target.window())
       expect options.first() == loader.find(counts, target.window())
       for sides in options {
-        expect loader.loading_of(sides).is_valid(target, lots[..size])
+        expect loader.loading_of(sides).is_valid(target, lots[..size], is_mirrored)
         expect sides.left == sides.right or not is_mirrored
       }
     }

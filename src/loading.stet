@@ -30,18 +30,25 @@ pub spec fn is_within_tolerance(loading: Loading, target: Target) -> Bool {
   -target.tolerance.mass() <= total - target.weight.mass() <= target.tolerance.mass()
 }
 
+pub spec fn copies_of(plates: [Plate], plate: Plate) -> Int { plates.count(used => used == plate) }
+
 pub spec fn is_supplied(loading: Loading, lots: [Lot]) -> Bool {
   every plate in loading.left + loading.right {
-    loading.left.count(used => used == plate) + loading.right.count(used => used == plate)
-      <= supply_of(lots, plate)
+    copies_of(loading.left, plate) + copies_of(loading.right, plate) <= supply_of(lots, plate)
   }
 }
 
-pub spec fn obeys_rules(loading: Loading, target: Target, lots: [Lot]) -> Bool {
+// The sides hold the same plates, though perhaps in different orders.
+pub spec fn sides_match(left: [Plate], right: [Plate]) -> Bool {
+  every plate in left + right { copies_of(left, plate) == copies_of(right, plate) }
+}
+
+pub spec fn obeys_rules(loading: Loading, target: Target, lots: [Lot], is_mirrored: Bool) -> Bool {
   is_balanced(loading)
     and fits_sleeves(loading, target.bar)
     and is_within_tolerance(loading, target)
     and is_supplied(loading, lots)
+    and if is_mirrored { sides_match(loading.left, loading.right) }
 }
 
 pub fn stack_mass(plates: [Plate]) -> Int {
@@ -63,19 +70,21 @@ pub fn Loading.mass(self, bar: Bar) -> Int {
   bar.weight.mass() + stack_mass(@left) + stack_mass(@right)
 }
 
-fn Loading.has_enough(self, plate: Plate, lots: [Lot]) -> Bool {
-  needed = @left.count(used => used == plate) + @right.count(used => used == plate)
-  needed <= lots.sum(lot => if lot.plate == plate { lot.count } else { 0 })
+fn Loading.may_use(self, plate: Plate, lots: [Lot], is_mirrored: Bool) -> Bool {
+  on_left = @left.count(used => used == plate)
+  on_right = @right.count(used => used == plate)
+  on_left + on_right <= lots.sum(lot => if lot.plate == plate { lot.count } else { 0 })
+    and (on_left == on_right or not is_mirrored)
 }
 
-pub fn Loading.is_valid(self, target: Target, lots: [Lot]) -> Bool {
-  claim result == obeys_rules(self, target, lots)
+pub fn Loading.is_valid(self, target: Target, lots: [Lot], is_mirrored: Bool) -> Bool {
+  claim result == obeys_rules(self, target, lots, is_mirrored)
 
   stack_mass(@left) == stack_mass(@right)
     and max(stack_length(@left), stack_length(@right)) <= target.bar.sleeve.nanometers()
     and (@mass(target.bar) - target.weight.mass()).abs() <= target.tolerance.mass()
-    and @left.all(plate => @has_enough(plate, lots))
-    and @right.all(plate => @has_enough(plate, lots))
+    and @left.all(plate => @may_use(plate, lots, is_mirrored))
+    and @right.all(plate => @may_use(plate, lots, is_mirrored))
 }
 
 // What each side has to meet: a mass from `low` to `high`, in no more than `sleeve` nanometers.

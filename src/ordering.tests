@@ -123,7 +123,7 @@ test "each set gets a valid loading if it has any" (seed: u64, is_mirrored: Bool
   for at, found in loadings_for(lots, targets, is_mirrored) {
     expect (found is not none) == model.reaches(bars, targets[at])
     sides = found else continue
-    expect sides.is_valid(targets[at], lots)
+    expect sides.is_valid(targets[at], lots, is_mirrored)
     is_even = sides.left.all(
       on => sides.left.count(other => other == on) == sides.right.count(other => other == on)
     )
