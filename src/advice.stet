@@ -1,7 +1,7 @@
 // A shopping list and the loadings that go with it. The searches only propose these: an Advice
 // can't be made unless it passes the checks here, and the report prints nothing else as one.
 import ./loading { Loading, Target, obeys_rules }
-import ./plan { Lift, Lot, Plan }
+import ./plan { Lift, Lot, Offer, Plan }
 import ./shopping { Item }
 
 // A loading for each of a lift's weights, or none for a weight that can't be loaded.
@@ -18,12 +18,20 @@ pub type Advice {
   claim @supply == @plan.owned + @items.map(item => item.lot())
   claim @workouts.map(workout => workout.lift) == @plan.lifts
   claim every workout in @workouts { is_sound(workout, @plan, @supply, @is_mirrored) }
-  claim every item in @items {
-    @plan.offers.has(item.offer) and if item.offer.stock is some(stock) { item.packs <= stock }
-  }
+  claim every item in @items { is_in_stock(item.offer, @items, @plan.offers) }
   claim if @plan.budget is some(budget) {
     @items.sum(item => item.packs * item.offer.price.units) <= budget.units
   }
+
+// The whole list asks for no more of this offer than there is. A price list may have the same line
+// twice, as from two sellers, and then each has its own stock.
+spec fn is_in_stock(offer: Offer, items: [Item], offers: [Offer]) -> Bool {
+  offers.has(offer)
+    and if offer.stock is some(stock) {
+      items.sum(item => if item.offer == offer { item.packs } else { 0 })
+        <= offers.sum(listed => if listed == offer { stock } else { 0 })
+    }
+}
 
 spec fn is_sound(workout: Workout, plan: Plan, supply: [Lot], is_mirrored: Bool) -> Bool {
   lift = workout.lift
@@ -49,8 +57,13 @@ fn Workout.is_valid(self, plan: Plan, supply: [Lot], is_mirrored: Bool) -> Bool 
   true
 }
 
-fn is_for_sale(item: Item, plan: Plan) -> Bool {
-  plan.offers.has(item.offer) and item.packs <= (item.offer.stock else item.packs)
+fn is_for_sale(offer: Offer, items: [Item], offers: [Offer]) -> Bool {
+  claim result == is_in_stock(offer, items, offers)
+
+  if not offers.has(offer) { return false }
+  stock = offer.stock else return true
+  wanted = items.sum(item => if item.offer == offer { item.packs } else { 0 })
+  wanted <= offers.sum(listed => if listed == offer { stock } else { 0 })
 }
 
 pub fn supply_after(plan: Plan, items: [Item]) -> List<Lot> {
@@ -67,7 +80,7 @@ pub fn Advice.checked(
   supply = supply_after(plan, items)
   cents = items.sum(item => item.packs * item.offer.price.units)
   if plan.budget is some(budget) and cents > budget.units { return none }
-  if not items.all(item => is_for_sale(item, plan)) { return none }
+  if not items.all(item => is_for_sale(item.offer, items, plan.offers)) { return none }
   if workouts.map(workout => workout.lift) != plan.lifts { return none }
   if not workouts.all(workout => workout.is_valid(plan, supply, is_mirrored)) { return none }
   Advice { plan, is_mirrored, items, supply, workouts }

@@ -31,6 +31,13 @@ test "a list has to be affordable, listed and in stock" {
   expect passes(one_ten(), 2, [workout()]) and not passes(one_ten(), 3, [workout()])
 }
 
+test "an offer's stock is for the whole list, however many lines ask for it" {
+  twice = [Item { offer: offer(), packs: 2 }, Item { offer: offer(), packs: 1 }]
+  expect Advice.checked(one_ten(), false, twice, [workout()]) is none
+  two_sellers = Plan { ..one_ten(), offers: [offer(), offer()] }
+  expect Advice.checked(two_sellers, false, twice, [workout()]) is not none
+}
+
 test "no lift or set may be left out" {
   expect not passes(one_ten(), 1, [])
   expect not passes(one_ten(), 1, [Workout { lift: lift(), loadings: [] }])
