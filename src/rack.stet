@@ -1,7 +1,9 @@
 // Works out, for one set of plates, which masses can go on both sides at once, and in how little
 // sleeve.
 import ./plan { Plate }
-import ./sums { Sum, Sums, length_for }
+import ./sums { Sum, Sums, adds_copies, covers, is_free_table, length_for }
+
+part proofs/rack
 
 // A number for each kind of plate, in the order of the list of kinds that a search was given.
 pub type Counts = List<Int>
@@ -25,7 +27,62 @@ pub type Wanted =
   // are kept, since other plates may be lopsided the other way.
   | thinnest
 
-type Row { kind: Int, mass: Int, thickness: Int, count: Int }
+type Row { kind: Int, mass: Int, thickness: Int, count: Int } where mass > 0, thickness > 0
+
+// Some masses that are still to be made, and the length that each sleeve has left for them.
+spec data Task { left: Int, right: Int, left_room: Int, right_room: Int }
+
+spec fn Task.after(self, row: Row, on_left: Int, on_right: Int) -> Task {
+  Task {
+    left: @left - on_left * row.mass,
+    right: @right - on_right * row.mass,
+    left_room: @left_room - on_left * row.thickness,
+    right_room: @right_room - on_right * row.thickness,
+  }
+}
+
+spec fn may_place(row: Row, on_left: Int, on_right: Int, scope: Scope) -> Bool {
+  on_left >= 0
+    and on_right >= 0
+    and on_left + on_right <= row.count
+    and if scope.is_mirrored { on_left == on_right }
+}
+
+// What the search has to find out, said the slow way: can the rows from `at` on do the task?
+spec fn can_do(rows: [Row], at: Int, task: Task, scope: Scope) -> Bool {
+  decreases rows.size - at
+  claim if result {
+    task.left >= 0 and task.right >= 0 and task.left_room >= 0 and task.right_room >= 0
+  }
+
+  row = rows.get(at)
+    else return task.left == 0 and task.right == 0 and task.left_room >= 0 and task.right_room >= 0
+  any on_left in 0..=row.count, on_right in 0..=row.count {
+    may_place(row, on_left, on_right, scope)
+      and can_do(rows, at + 1, task.after(row, on_left, on_right), scope)
+  }
+}
+
+spec fn is_in_scope(task: Task, scope: Scope) -> Bool {
+  max(task.left, task.right) <= scope.mass and max(task.left_room, task.right_room) <= scope.sleeve
+}
+
+// The rows can put `mass` on each side, in no more than these lengths.
+spec fn can_split(rows: [Row], scope: Scope, mass: Int, room: Lengths) -> Bool {
+  task = Task { left: mass, right: mass, left_room: room.left, right_room: room.right }
+  is_in_scope(task, scope) and can_do(rows, 0, task, scope)
+}
+
+// The table has each side's mass, and the two together, for every task that rows[at..] can do.
+spec fn misses_nothing(table: [Sum], rows: [Row], at: Int, scope: Scope) -> Bool {
+  is_free_table(table) and every task: Task {
+    if is_in_scope(task, scope) and can_do(rows, at, task, scope) {
+      covers(table, task.left, task.left_room)
+        and covers(table, task.right, task.right_room)
+        and covers(table, task.left + task.right, task.left_room + task.right_room)
+    }
+  }
+}
 
 pub type Rack {
   kind_count: Size,
@@ -38,14 +95,19 @@ pub type Rack {
   pub readonly side_sums: Frozen<Sums>,
   known_splits: Map<(Int, Wanted), Frozen<List<Sides>>> = Map(),
 }
+  claim @sums_from.size == @rows.size + 1
+  claim every at, table in @sums_from { misses_nothing(table, @rows, at, @scope) }
+  claim is_free_table(@side_sums)
+  claim every mass: Int, room: Lengths {
+    if can_split(@rows, @scope, mass, room) { covers(@side_sums, mass, room.left + room.right) }
+  }
 
 // How many plates of one kind the two sides could hold between them.
 pub fn Scope.room_for(self, plate: Plate) -> Int {
   2 * min(@mass / plate.weight.mass(), @sleeve / plate.thickness.nanometers())
 }
 
-// The search is quickest if `kinds` has the heaviest first.
-pub fn Rack.new(kinds: [Plate], counts: [Int], scope: Scope) -> Rack {
+fn rows_of(kinds: [Plate], counts: [Int], scope: Scope) -> List<Row> {
   var rows = List<Row>()
   for kind, plate in kinds {
     usable = min(counts[kind], scope.room_for(plate))
@@ -59,18 +121,47 @@ pub fn Rack.new(kinds: [Plate], counts: [Int], scope: Scope) -> Rack {
     })
   }
 
+  rows
+}
+
+fn tables_of(rows: [Row], scope: Scope) -> List<Sums> {
+  claim result.size == rows.size + 1
+  claim every at, table in result { misses_nothing(table, rows, at, scope) }
+
   var sums_from = List.filled(rows.size + 1, sums.no_plates())
   for i, row in reverse rows {
+    invariant sums_from.size == rows.size + 1
+    invariant every at in i..=rows.size { misses_nothing(sums_from[at], rows, at, scope) }
+
     item = Sum { mass: row.mass, length: row.thickness }
     sums_from[i] =
       sums.with_copies(sums_from[i + 1], row.count, item, 2 * scope.mass, 2 * scope.sleeve)
+    proof one_more_row(sums_from[i], sums_from[i + 1], rows, i, item, scope)
   }
 
-  side_sums = sums_from[0].filter_map(side => {
-    if side.length > scope.sleeve { return none }
-    Sum { mass: side.mass, length: try length_for(sums_from[0], 2 * side.mass) }
-  })
+  sums_from
+}
 
+fn side_sums_of(table: [Sum], sleeve: Int) -> Sums {
+  proved require is_free_table(table)
+  claim is_free_table(result)
+  claim every side in table, both in table {
+    if side.length <= sleeve and both.mass == 2 * side.mass {
+      covers(result, side.mass, both.length)
+    }
+  }
+
+  table.filter_map(side => {
+    if side.length > sleeve { return none }
+    Sum { mass: side.mass, length: try length_for(table, 2 * side.mass) }
+  })
+}
+
+// The search is quickest if `kinds` has the heaviest first.
+pub fn Rack.new(kinds: [Plate], counts: [Int], scope: Scope) -> Rack {
+  rows = rows_of(kinds, counts, scope)
+  sums_from = tables_of(rows, scope)
+  side_sums = side_sums_of(sums_from[0], scope.sleeve)
   Rack { kind_count: kinds.size, scope, rows, sums_from, side_sums: Frozen.of(side_sums) }
 }
 
