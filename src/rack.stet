@@ -22,10 +22,20 @@ pub fn Sides.are_within(self, counts: [Int]) -> Bool {
 // Which of the ways to put a mass on each side to look for.
 pub type Wanted =
   // The first few, which are quick to find, and favor heavy plates.
-  | up_to(Int)
+  | up_to(Few)
   // Enough that any other way is at least as long, on both sides, as one of them. Lopsided ways
   // are kept, since other plates may be lopsided the other way.
   | thinnest
+
+pub type Few = Int where it >= 1
+
+// `found` can stand in for a way that takes these lengths.
+pub spec fn serves(found: [Sides], wanted: Wanted, lengths: Lengths) -> Bool {
+  if wanted is :up_to(_) { return found.size > 0 }
+  any sides in found {
+    sides.lengths.left <= lengths.left and sides.lengths.right <= lengths.right
+  }
+}
 
 type Row { kind: Int, mass: Int, thickness: Int, count: Int } where mass > 0, thickness > 0
 
@@ -73,6 +83,12 @@ spec fn can_split(rows: [Row], scope: Scope, mass: Int, room: Lengths) -> Bool {
   is_in_scope(task, scope) and can_do(rows, 0, task, scope)
 }
 
+spec fn answers(found: [Sides], rows: [Row], scope: Scope, mass: Int, wanted: Wanted) -> Bool {
+  every room: Lengths {
+    if can_split(rows, scope, mass, room) { serves(found, wanted, room) }
+  }
+}
+
 // The table has each side's mass, and the two together, for every task that rows[at..] can do.
 spec fn misses_nothing(table: [Sum], rows: [Row], at: Int, scope: Scope) -> Bool {
   is_free_table(table) and every task: Task {
@@ -100,6 +116,9 @@ pub type Rack {
   claim is_free_table(@side_sums)
   claim every mass: Int, room: Lengths {
     if can_split(@rows, @scope, mass, room) { covers(@side_sums, mass, room.left + room.right) }
+  }
+  claim every question, found in @known_splits {
+    answers(found, @rows, @scope, question.0, question.1)
   }
 
 // How many plates of one kind the two sides could hold between them.
@@ -185,14 +204,27 @@ fn Search.has_use_for(self, lengths: Lengths) -> Bool {
 }
 
 fn Search.keep_trial(edit self, lengths: Lengths) {
+  claim loses_nothing(self, old self)
+  claim serves(@found, @wanted, lengths)
+
   if @wanted is :thinnest { @found.retain(other => not lengths.is_within(other.lengths)) }
   @found.push(Sides { ..@trial, lengths })
 }
 
 fn Rack.explore(self, rest: Remainder, used: Lengths, edit search: Search) {
+  proved require min(used.left, used.right) >= 0 and @remembers_truly(search)
+  claim loses_nothing(search, old search) and @remembers_truly(search)
+  claim @is_settled(rest, used, search.found, search.wanted)
+
   if rest.left == 0 and rest.right == 0 { return search.keep_trial(used) }
   if search.exhausted.get(rest) is some(earlier)
       and earlier.any(lengths => lengths.is_within(used)) {
+    prove every lengths in earlier {
+      if lengths.is_within(used) { @is_settled(rest, used, search.found, search.wanted) }
+    } by {
+      @longer_is_settled(rest, lengths, used, search.found, search.wanted)
+    }
+
     return
   }
 
@@ -205,12 +237,28 @@ fn Rack.explore(self, rest: Remainder, used: Lengths, edit search: Search) {
 
 // Tries each number of this row's plates on each side.
 fn Rack.place_row(self, rest: Remainder, used: Lengths, edit search: Search) {
+  proved require min(used.left, used.right) >= 0 and @remembers_truly(search)
+  claim loses_nothing(search, old search) and @remembers_truly(search)
+  claim @is_settled(rest, used, search.found, search.wanted)
+
   row = @rows[rest.row]
   later = @sums_from[rest.row + 1]
   for on_left in reverse 0..=min(row.count, rest.left / row.mass) {
+    invariant loses_nothing(search, old search) and @remembers_truly(search)
+    invariant every a: Int, b: Int {
+      if a > on_left { @has_tried(rest, used, a, b, search.found, search.wanted) }
+    }
+
     left = rest.left - on_left * row.mass
     left_to_come = length_for(later, left) else continue
     for on_right in reverse 0..=min(row.count - on_left, rest.right / row.mass) {
+      invariant loses_nothing(search, old search) and @remembers_truly(search)
+      invariant every a: Int, b: Int {
+        if a > on_left or (a == on_left and b > on_right) {
+          @has_tried(rest, used, a, b, search.found, search.wanted)
+        }
+      }
+
       if @scope.is_mirrored and on_right != on_left { continue }
       right = rest.right - on_right * row.mass
       right_to_come = length_for(later, right) else continue
@@ -236,8 +284,16 @@ fn Rack.place_row(self, rest: Remainder, used: Lengths, edit search: Search) {
   search.trial.right[row.kind] = 0
 }
 
+pub spec fn Rack.can_make(self, mass: Int, room: Lengths) -> Bool {
+  can_split(@rows, @scope, mass, room)
+}
+
 // Returns ways to put `mass` on each side.
 pub fn Rack.splits(edit self, mass: Int, wanted: Wanted) -> Frozen<List<Sides>> {
+  claim every room: Lengths {
+    if @can_make(mass, room) { serves(result, wanted, room) }
+  }
+
   if @known_splits.get((mass, wanted)) is some(known) { return known }
 
   empty = List.filled(@kind_count, 0)
