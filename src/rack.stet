@@ -1,6 +1,8 @@
 // Works out, for one set of plates, which masses can go on both sides at once, and in how little
 // sleeve.
+import ./loading { copies_of, length_of, mass_of, sides_match }
 import ./plan { Plate }
+import ./stacks
 import ./sums { Sum, Sums, adds_copies, covers, is_free_table, length_for }
 
 part proofs/rack
@@ -37,7 +39,8 @@ pub spec fn serves(found: [Sides], wanted: Wanted, lengths: Lengths) -> Bool {
   }
 }
 
-type Row { kind: Int, mass: Int, thickness: Int, count: Int } where mass > 0, thickness > 0
+type Row { kind: Int, mass: Int, thickness: Int, count: Int }
+  where mass > 0, thickness > 0, count > 0
 
 // Some masses that are still to be made, and the length that each sleeve has left for them.
 spec data Task { left: Int, right: Int, left_room: Int, right_room: Int }
@@ -127,8 +130,12 @@ pub fn Scope.room_for(self, plate: Plate) -> Int {
 }
 
 fn rows_of(kinds: [Plate], counts: [Int], scope: Scope) -> List<Row> {
+  claim are_rows_for(result, kinds, counts, scope)
+
   var rows = List<Row>()
   for kind, plate in kinds {
+    invariant every done in 0..kind { has_row(rows, kinds, done, counts[done], scope) }
+
     usable = min(counts[kind], scope.room_for(plate))
     count = if scope.is_mirrored { usable - usable % 2 } else { usable }
     if count == 0 { continue }
@@ -178,6 +185,8 @@ fn side_sums_of(table: [Sum], sleeve: Int) -> Sums {
 
 // The search is quickest if `kinds` has the heaviest first.
 pub fn Rack.new(kinds: [Plate], counts: [Int], scope: Scope) -> Rack {
+  claim result.is_made_of(kinds, counts, scope)
+
   rows = rows_of(kinds, counts, scope)
   sums_from = tables_of(rows, scope)
   side_sums = side_sums_of(sums_from[0], scope.sleeve)
@@ -286,6 +295,27 @@ fn Rack.place_row(self, rest: Remainder, used: Lengths, edit search: Search) {
 
 pub spec fn Rack.can_make(self, mass: Int, room: Lengths) -> Bool {
   can_split(@rows, @scope, mass, room)
+}
+
+pub spec fn Rack.is_made_of(self, kinds: [Plate], counts: [Int], scope: Scope) -> Bool {
+  @scope == scope and are_rows_for(@rows, kinds, counts, scope)
+}
+
+// Two stacks that need no more plates than there are, and that match if they have to.
+pub spec fn are_drawn_from(
+  left: [Plate],
+  right: [Plate],
+  kinds: [Plate],
+  counts: [Int],
+  is_mirrored: Bool,
+) -> Bool {
+  counts.size == kinds.size
+    and (if is_mirrored { sides_match(left, right) })
+    and every plate in left + right {
+      any kind in 0..kinds.size {
+        kinds[kind] == plate and copies_of(left, plate) + copies_of(right, plate) <= counts[kind]
+      }
+    }
 }
 
 // Returns ways to put `mass` on each side.

@@ -134,3 +134,117 @@ proof fn Rack.longer_is_settled(
     )
   }
 }
+
+spec fn is_row_of(row: Row, kinds: [Plate], plate: Plate) -> Bool {
+  kinds.get(row.kind) == plate
+    and row.mass == plate.weight.mass()
+    and row.thickness == plate.thickness.nanometers()
+}
+
+// There's a row with as many of this kind as the bar could use, unless that's none.
+spec fn has_row(rows: [Row], kinds: [Plate], kind: Int, count: Int, scope: Scope) -> Bool {
+  plate = kinds.get(kind) else return false
+  room = 2 * min(scope.mass / plate.weight.mass(), scope.sleeve / plate.thickness.nanometers())
+  usable = min(count, room)
+  if usable <= if scope.is_mirrored { 1 } else { 0 } { return true }
+  any row in rows {
+    is_row_of(row, kinds, plate)
+      and row.count >= usable - if scope.is_mirrored { usable % 2 } else { 0 }
+  }
+}
+
+spec fn are_rows_for(rows: [Row], kinds: [Plate], counts: [Int], scope: Scope) -> Bool {
+  counts.size >= kinds.size
+    and every kind in 0..kinds.size { has_row(rows, kinds, kind, counts[kind], scope) }
+}
+
+spec fn is_in_rows(rows: [Row], at: Int, kinds: [Plate], plate: Plate, count: Int) -> Bool {
+  at >= 0 and any i in at..rows.size { is_row_of(rows[i], kinds, plate) and count <= rows[i].count }
+}
+
+spec fn task_of(left: [Plate], right: [Plate]) -> Task {
+  Task {
+    left: mass_of(left),
+    right: mass_of(right),
+    left_room: length_of(left),
+    right_room: length_of(right),
+  }
+}
+
+proof fn rows_do_stacks(
+  rows: [Row],
+  at: Int,
+  kinds: [Plate],
+  left: [Plate],
+  right: [Plate],
+  scope: Scope,
+) {
+  decreases rows.size - at
+  require at >= 0 and if scope.is_mirrored { sides_match(left, right) }
+  require every plate in left + right {
+    is_in_rows(rows, at, kinds, plate, copies_of(left, plate) + copies_of(right, plate))
+  }
+
+  claim can_do(rows, at, task_of(left, right), scope)
+
+  row = rows.get(at) else {
+    prove (left + right).size == 0 by {
+      if (left + right).size > 0 { prove (left + right).has((left + right)[0]) }
+    }
+
+    return
+  }
+
+  if kinds.get(row.kind) is some(plate)
+      and is_row_of(row, kinds, plate)
+      and copies_of(left, plate) + copies_of(right, plate) <= row.count {
+    stacks.taking_off(left, plate)
+    stacks.taking_off(right, plate)
+    rows_do_stacks(
+      rows,
+      at + 1,
+      kinds,
+      stacks.without(left, plate),
+      stacks.without(right, plate),
+      scope,
+    )
+    prove may_place(row, copies_of(left, plate), copies_of(right, plate), scope)
+    prove task_of(left, right).after(row, copies_of(left, plate), copies_of(right, plate))
+      == task_of(stacks.without(left, plate), stacks.without(right, plate))
+  } else {
+    rows_do_stacks(rows, at + 1, kinds, left, right, scope)
+    prove may_place(row, 0, 0, scope)
+    prove task_of(left, right).after(row, 0, 0) == task_of(left, right)
+  }
+}
+
+// A rack can do whatever two real stacks of its plates can.
+pub proof fn Rack.makes_stacks(
+  self,
+  kinds: [Plate],
+  counts: [Int],
+  scope: Scope,
+  left: [Plate],
+  right: [Plate],
+  room: Lengths,
+) {
+  require @is_made_of(kinds, counts, scope)
+  require are_drawn_from(left, right, kinds, counts, scope.is_mirrored)
+  require mass_of(left) == mass_of(right) and mass_of(left) <= scope.mass
+  require room.left == length_of(left) and room.right == length_of(right)
+  require max(room.left, room.right) <= scope.sleeve
+  claim @can_make(mass_of(left), room)
+
+  prove every plate in left + right {
+    is_in_rows(@rows, 0, kinds, plate, copies_of(left, plate) + copies_of(right, plate))
+  } by {
+    stacks.taking_off(left, plate)
+    stacks.taking_off(right, plate)
+    prove max(copies_of(left, plate), copies_of(right, plate)) <= scope.mass / plate.weight.mass()
+    prove max(copies_of(left, plate), copies_of(right, plate))
+      <= scope.sleeve / plate.thickness.nanometers()
+    prove copies_of(left, plate) + copies_of(right, plate) > 0
+  }
+
+  rows_do_stacks(@rows, 0, kinds, left, right, scope)
+}
