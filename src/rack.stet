@@ -4,6 +4,7 @@ import ./loading { copies_of, length_of, mass_of, sides_match }
 import ./plan { Plate }
 import ./stacks
 import ./sums { Sum, Sums, adds_copies, covers, is_free_table, length_for }
+import ./units { Mass }
 
 part proofs/rack
 
@@ -11,7 +12,8 @@ part proofs/rack
 pub type Counts = List<Int>
 
 // The most that any question will ask for on one side. A mirrored bar has the same plates on both.
-pub data Scope { mass: Int, sleeve: Int, is_mirrored: Bool }
+// The limit on a Mass is what lets the loader balance each unit by itself.
+pub data Scope { mass: Mass, sleeve: Int, is_mirrored: Bool }
 
 pub data Lengths { left: Int = 0, right: Int = 0 }
 

@@ -3,8 +3,7 @@
 
 type Amount = Decimal(3)
 
-// An amount as it was written, from 0 to 10,000 with three decimal places. Within that range no
-// number of pounds but 0 equals a number of kilograms, which the search for loadings relies on.
+// An amount as it was written, from 0 to 10,000 with three decimal places.
 pub type Thousandths = Int where 0 <= it <= 10_000_000
 
 // A mass counts hundred-billionths of a kilogram, the largest unit that divides both 0.001 lb and
