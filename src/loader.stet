@@ -1,13 +1,16 @@
 // Finds a loading for a window from pound and kilogram plates together.
 //
-// No stack of pounds weighs the same as a stack of kilograms (see units.Thousandths), so two sides
-// balance just when their pounds do and their kilograms do. Each unit therefore gets a small rack
-// of its own, and they meet only in the total and on the sleeve.
-import ./loading { Loading, Target, Window }
+// No stack of pounds weighs the same as a stack of kilograms (stacks.each_unit_balances), so two
+// sides balance just when their pounds do and their kilograms do. Each unit therefore gets a small
+// rack of its own, and they meet only in the total and on the sleeve.
+import ./loading { Loading, Target, Window, length_of, mass_of, meets }
 import ./plan { Lot, Plate }
-import ./rack { Counts, Lengths, Rack, Scope, Sides }
+import ./rack { Counts, Lengths, Rack, Scope, Sides, are_drawn_from }
+import ./stacks { part_in }
 import ./sums
 import ./units { WeightUnit }
+
+part proofs/loader
 
 // Bounds the memory that remembered racks take. They can always be built again.
 const max_remembered_sums = 1_000_000
@@ -48,6 +51,8 @@ pub type Loader {
   pounds: Racks = Racks { unit: :lb },
   kilos: Racks = Racks { unit: :kg },
 }
+  claim @pounds.unit is :lb and @pounds.are_true_to(@kinds, @scope)
+  claim @kilos.unit is :kg and @kilos.are_true_to(@kinds, @scope)
 
 // The smallest scope that covers all of these windows.
 pub fn scope_of(windows: [Window], is_mirrored: Bool) -> Scope {
@@ -100,6 +105,9 @@ fn joined(a: Sides, b: Sides, sleeve: Int) -> Sides? {
 }
 
 fn first_joined(pounds: [Sides], kilos: [Sides], sleeve: Int) -> Sides? {
+  claim (result is none)
+    == every a in pounds, b in kilos { not fit_together(a.lengths, b.lengths, sleeve) }
+
   for a in pounds {
     for b in kilos {
       if joined(a, b, sleeve) is some(sides) { return sides }
@@ -109,16 +117,31 @@ fn first_joined(pounds: [Sides], kilos: [Sides], sleeve: Int) -> Sides? {
   none
 }
 
-// Returns a loading from these plates, or none if there isn't any.
-pub fn Loader.find(edit self, counts: [Int], window: Window) -> Sides? {
-  require window.high <= @scope.mass and window.sleeve <= @scope.sleeve
+// Tries each way to share a side between the two racks.
+fn first_shared(edit pounds: Rack, edit kilos: Rack, window: Window) -> Sides? {
+  claim pounds.has_plates_of(old pounds) and kilos.has_plates_of(old kilos)
+  claim if result is none {
+    every a: Int, b: Int { not can_share(old pounds, a, old kilos, b, window) }
+  }
 
-  edit pounds = @pounds.rack_for(@kinds, counts, @scope)
-  edit kilos = @kilos.rack_for(@kinds, counts, @scope)
   pound_sums = copy pounds.side_sums
   kilo_sums = copy kilos.side_sums
-  for a in sums.between(pound_sums, 0, window.high) {
-    for b in sums.between(kilo_sums, window.low - a.mass, window.high - a.mass) {
+  in_pounds = sums.between(pound_sums, 0, window.high)
+  for i, a in in_pounds {
+    invariant pounds.has_plates_of(old pounds) and kilos.has_plates_of(old kilos)
+    invariant every done in in_pounds[..i] {
+      every mass: Int {
+        not can_share(old pounds, done.mass, old kilos, mass, window)
+      }
+    }
+
+    in_kilos = sums.between(kilo_sums, window.low - a.mass, window.high - a.mass)
+    for j, b in in_kilos {
+      invariant pounds.has_plates_of(old pounds) and kilos.has_plates_of(old kilos)
+      invariant every done in in_kilos[..j] {
+        not can_share(old pounds, a.mass, old kilos, done.mass, window)
+      }
+
       if a.length + b.length > 2 * window.sleeve { continue }
       some_pounds = pounds.splits(a.mass, :up_to(1))
       if some_pounds.is_empty() { break }
@@ -136,6 +159,31 @@ pub fn Loader.find(edit self, counts: [Int], window: Window) -> Sides? {
   }
 
   none
+}
+
+// Returns a loading from these plates, or none if there isn't any.
+pub fn Loader.find(edit self, counts: [Int], window: Window) -> Sides? {
+  require window.high <= @scope.mass and window.sleeve <= @scope.sleeve
+  claim @kinds == old @kinds and @scope == old @scope
+  claim if result is none {
+    every loading: Loading {
+      not (meets(loading, window)
+        and are_drawn_from(loading.left, loading.right, @kinds, counts, @scope.is_mirrored))
+    }
+  }
+
+  edit pounds = @pounds.rack_for(@kinds, counts, @scope)
+  edit kilos = @kilos.rack_for(@kinds, counts, @scope)
+  prove every loading: Loading {
+    if meets(loading, window)
+        and are_drawn_from(loading.left, loading.right, @kinds, counts, @scope.is_mirrored) {
+      any a: Int, b: Int { can_share(pounds, a, kilos, b, window) }
+    }
+  } by {
+    loading_is_shared(loading, window, pounds, kilos, @kinds, counts, @scope)
+  }
+
+  first_shared(edit pounds, edit kilos, window)
 }
 
 // Returns a variety of loadings from these plates, which is empty only if there aren't any.

@@ -51,6 +51,10 @@ pub spec fn obeys_rules(loading: Loading, target: Target, lots: [Lot], is_mirror
     and if is_mirrored { sides_match(loading.left, loading.right) }
 }
 
+pub spec fn is_loadable(target: Target, lots: [Lot], is_mirrored: Bool) -> Bool {
+  any loading: Loading { obeys_rules(loading, target, lots, is_mirrored) }
+}
+
 pub fn stack_mass(plates: [Plate]) -> Int {
   claim result == mass_of(plates)
 
@@ -90,6 +94,12 @@ pub fn Loading.is_valid(self, target: Target, lots: [Lot], is_mirrored: Bool) ->
 // What each side has to meet: a mass from `low` to `high`, in no more than `sleeve` nanometers.
 // `high` is negative if the bar alone is too heavy.
 pub data Window { low: Int, high: Int, sleeve: Int }
+
+pub spec fn meets(loading: Loading, window: Window) -> Bool {
+  is_balanced(loading)
+    and window.low <= mass_of(loading.left) <= window.high
+    and max(length_of(loading.left), length_of(loading.right)) <= window.sleeve
+}
 
 pub fn Target.window(self) -> Window {
   claim every side: Int {

@@ -303,6 +303,11 @@ pub spec fn Rack.is_made_of(self, kinds: [Plate], counts: [Int], scope: Scope) -
   @scope == scope and are_rows_for(@rows, kinds, counts, scope)
 }
 
+// The racks differ only in the answers that they remember.
+pub spec fn Rack.has_plates_of(self, other: Rack) -> Bool {
+  @rows == other.rows and @scope == other.scope and @side_sums == other.side_sums
+}
+
 // Two stacks that need no more plates than there are, and that match if they have to.
 pub spec fn are_drawn_from(
   left: [Plate],
@@ -322,6 +327,7 @@ pub spec fn are_drawn_from(
 
 // Returns ways to put `mass` on each side.
 pub fn Rack.splits(edit self, mass: Int, wanted: Wanted) -> Frozen<List<Sides>> {
+  claim @has_plates_of(old self)
   claim every room: Lengths {
     if @can_make(mass, room) { serves(result, wanted, room) }
   }
