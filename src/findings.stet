@@ -1,7 +1,7 @@
 // Runs the searches on a plan, and gathers all that the report says.
 import ./advice { Advice, Workout }
 import ./gaps { Neighbors, Reason }
-import ./loader { Loader, scope_of }
+import ./loader { can_load, loadable }
 import ./loading { Target }
 import ./ordering
 import ./plan { Lift, Lot, Plan }
@@ -34,13 +34,6 @@ pub data Findings {
 
 fn targets_of(lift: Lift, plan: Plan) -> List<Target> {
   lift.weights.map(weight => Target { bar: lift.bar, weight, tolerance: plan.tolerance })
-}
-
-fn loadable(lots: [Lot], targets: [Target], is_mirrored: Bool) -> List<Target> {
-  scope = scope_of(targets.map(target => target.window()), is_mirrored)
-  var loader = Loader(lots.map(lot => lot.plate), scope)
-  counts = loader.counts_of(lots)
-  targets.filter(target => loader.find(counts, target.window()) is not none)
 }
 
 // `supply` ends with a lot for each item.
@@ -81,9 +74,9 @@ fn with_all_for_sale(plan: Plan, target: Target) -> List<Lot> {
 }
 
 fn fate_of(target: Target, checked: Advice, is_mirrored: Bool) -> Fate {
-  if gaps.can_load(checked.supply, target.window(), is_mirrored) { return :filled }
+  if can_load(checked.supply, target, is_mirrored) { return :filled }
   everything = with_all_for_sale(checked.plan, target)
-  if gaps.can_load(everything, target.window(), is_mirrored) { return :over_budget }
+  if can_load(everything, target, is_mirrored) { return :over_budget }
   :out_of_reach(gaps.explain(everything, target, is_mirrored))
 }
 

@@ -22,7 +22,7 @@ pub type Reason =
 
 const endless_sleeve = 1 << 60
 
-pub fn can_load(lots: [Lot], window: Window, is_mirrored: Bool) -> Bool {
+fn can_meet(lots: [Lot], window: Window, is_mirrored: Bool) -> Bool {
   var loader = Loader(lots.map(lot => lot.plate), scope_of([window], is_mirrored))
   loader.find(loader.counts_of(lots), window) is not none
 }
@@ -48,7 +48,7 @@ pub fn explain(lots: [Lot], target: Target, is_mirrored: Bool) -> Reason {
   }
 
   if divisors.blocking(lots, target) is some(found) { return :divisors(found) }
-  if can_load(lots, Window { ..window, sleeve: endless_sleeve }, is_mirrored) { return :sleeve }
+  if can_meet(lots, Window { ..window, sleeve: endless_sleeve }, is_mirrored) { return :sleeve }
   if fewest_extras(lots, target, is_mirrored) is some(extras) {
     :too_few(extras)
   } else {

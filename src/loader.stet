@@ -3,7 +3,9 @@
 // No stack of pounds weighs the same as a stack of kilograms (stacks.each_unit_balances), so two
 // sides balance just when their pounds do and their kilograms do. Each unit therefore gets a small
 // rack of its own, and they meet only in the total and on the sleeve.
-import ./loading { Loading, Target, Window, length_of, mass_of, meets }
+import ./loading {
+  Loading, Target, Window, is_loadable, length_of, mass_of, meets, obeys_rules, supply_of,
+}
 import ./plan { Lot, Plate }
 import ./rack { Counts, Lengths, Rack, Scope, Sides, are_drawn_from }
 import ./stacks { part_in }
@@ -56,6 +58,8 @@ pub type Loader {
 
 // The smallest scope that covers all of these windows.
 pub fn scope_of(windows: [Window], is_mirrored: Bool) -> Scope {
+  claim result.is_mirrored == is_mirrored
+
   var scope = Scope { mass: 0, sleeve: 0, is_mirrored }
   for window in windows {
     scope.mass = max(scope.mass, window.high)
@@ -66,6 +70,8 @@ pub fn scope_of(windows: [Window], is_mirrored: Bool) -> Scope {
 }
 
 pub fn Loader.new(plates: [Plate], scope: Scope) -> Loader {
+  claim result.scope == scope
+
   kinds =
     Set.of(plates).keys().sorted_by(plate => (-plate.weight.mass(), plate.thickness.nanometers()))
   Loader { kinds, scope }
@@ -76,8 +82,15 @@ pub fn Loader.kind_of(self, plate: Plate) -> Int {
 }
 
 pub fn Loader.counts_of(self, lots: [Lot]) -> Counts {
+  claim are_counts_of(result, @kinds, lots)
+
   var counts = List.filled(@kinds.size, 0)
-  for lot in lots { counts[@kind_of(lot.plate)] += lot.count }
+  for at, lot in lots {
+    invariant are_counts_of(counts, @kinds, lots[..at])
+
+    counts[@kind_of(lot.plate)] += lot.count
+  }
+
   counts
 }
 
@@ -212,4 +225,42 @@ pub fn Loader.options(edit self, counts: [Int], window: Window) -> List<Sides> {
   }
 
   found.keys()
+}
+
+// Returns those of the targets that these plates can load. The search is proved to miss nothing,
+// and what it does find is checked here.
+pub fn loadable(lots: [Lot], targets: [Target], is_mirrored: Bool) -> List<Target> {
+  claim result == targets.filter(target => is_loadable(target, lots, is_mirrored))
+
+  scope = scope_of(targets.map(target => target.window()), is_mirrored)
+  var loader = Loader(lots.map(lot => lot.plate), scope)
+  counts = loader.counts_of(lots)
+  var loaded = List<Target>()
+  for at, target in targets {
+    invariant loader.scope.is_mirrored == is_mirrored and are_counts_of(counts, loader.kinds, lots)
+    invariant loaded == targets[..at].filter(done => is_loadable(done, lots, is_mirrored))
+
+    window = target.window()
+    prove every loading: Loading {
+      if obeys_rules(loading, target, lots, is_mirrored) {
+        meets(loading, window)
+          and are_drawn_from(loading.left, loading.right, loader.kinds, counts, is_mirrored)
+      }
+    }
+
+    sides = loader.find(counts, window) else continue
+    if not loader.loading_of(sides).is_valid(target, lots, is_mirrored) {
+      panic("the loader broke a rule")
+    }
+
+    loaded.push(target)
+  }
+
+  loaded
+}
+
+pub fn can_load(lots: [Lot], target: Target, is_mirrored: Bool) -> Bool {
+  claim result == is_loadable(target, lots, is_mirrored)
+
+  not loadable(lots, [target], is_mirrored).is_empty()
 }

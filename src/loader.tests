@@ -51,6 +51,8 @@ test "finds a loading just when trying everything does" (seed: u64, is_mirrored:
   var loader = Loader(lots.map(lot => lot.plate), scope)
   for size in reverse 0..=lots.size {
     bars = model.balanced_bars(lots[..size], is_mirrored)
+    expect loadable(lots[..size], targets, is_mirrored)
+      == targets.filter(target => model.reaches(bars, target))
     for target in targets {
       counts = loader.counts_of(lots[..size])
       expect (loader.find(counts, target.window()) is not none) == model.reaches(bars, target)

@@ -76,3 +76,9 @@ proof fn loading_is_shared(
     window,
   )
 }
+
+spec fn are_counts_of(counts: [Int], kinds: [Plate], lots: [Lot]) -> Bool {
+  counts.size == kinds.size and every plate: Plate {
+    supply_of(lots, plate) == if kinds.find(plate) is some(kind) { counts[kind] } else { 0 }
+  }
+}
