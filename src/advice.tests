@@ -50,3 +50,11 @@ test "mirrored advice can't have a 10 face two 5s" {
   is_mirrored = each(false, true)
   expect (Advice.checked(given, is_mirrored, [], [uneven]) is none) == is_mirrored
 }
+
+test "a set goes without a loading only if it has none" {
+  skipped = Workout { lift: lift(), loadings: [none] }
+  expect not passes(one_ten(), 1, [skipped])
+  expect Advice.checked(one_ten(), false, [], [skipped])?.is_complete() == false
+  bought = [Item { offer: offer(), packs: 1 }]
+  expect Advice.checked(one_ten(), false, bought, [workout()])?.is_complete() == true
+}

@@ -1,10 +1,10 @@
 // Runs the searches on a plan, and gathers all that the report says.
-import ./advice { Advice, Workout }
+import ./advice { Advice, Workout, targets_of }
 import ./gaps { Neighbors, Reason }
 import ./loader { can_load, loadable }
 import ./loading { Target }
 import ./ordering
-import ./plan { Lift, Lot, Plan }
+import ./plan { Lot, Plan }
 import ./shopping { Item, Purchase, Shop }
 
 // Why an item is on the list: with one pack fewer, the `lost` targets couldn't be loaded.
@@ -22,8 +22,6 @@ pub type Fate =
 
 pub data Findings {
   advice: Advice,
-  // Each planned weight on each bar, once.
-  targets: List<Target>,
   needs: List<Need>,
   // The recommended purchase, and then cheaper ones.
   purchases: List<Purchase>,
@@ -32,13 +30,8 @@ pub data Findings {
   gaps: List<Gap>,
 }
 
-fn targets_of(lift: Lift, plan: Plan) -> List<Target> {
-  lift.weights.map(weight => Target { bar: lift.bar, weight, tolerance: plan.tolerance })
-}
-
 // `supply` ends with a lot for each item.
-fn needs_for(items: [Item], supply: [Lot], targets: [Target], is_mirrored: Bool) -> List<Need> {
-  loaded = loadable(supply, targets, is_mirrored)
+fn needs_for(items: [Item], supply: [Lot], loaded: [Target], is_mirrored: Bool) -> List<Need> {
   List.filled_by(items.size, at => {
     item = items[at]
     lot = supply.size - items.size + at
@@ -92,11 +85,11 @@ fn gaps_in(targets: [Target], checked: Advice, is_mirrored: Bool) -> List<Gap> {
 }
 
 pub fn work_out(plan: Plan, is_mirrored: Bool, purchase_count: Int) -> Findings {
-  targets = Set.of(plan.lifts.flat_map(lift => targets_of(lift, plan))).keys()
+  targets = advice.planned_targets(plan)
   var shop = Shop(plan.owned, plan.offers, targets, is_mirrored)
   purchases = shop.compare(plan.budget, purchase_count)
   checked = advise(plan, purchases[0].items, is_mirrored)
-  needs = needs_for(checked.items, checked.supply, targets, is_mirrored)
+  needs = needs_for(checked.items, checked.supply, checked.loaded, is_mirrored)
   missing = gaps_in(targets, checked, is_mirrored)
   unaffordable: Purchase? = if missing.any(gap => gap.fate is :over_budget) {
     shop.compare(none, 1)[0]
@@ -104,5 +97,5 @@ pub fn work_out(plan: Plan, is_mirrored: Bool, purchase_count: Int) -> Findings 
     none
   }
 
-  Findings { advice: checked, targets, needs, purchases, unaffordable, gaps: missing }
+  Findings { advice: checked, needs, purchases, unaffordable, gaps: missing }
 }

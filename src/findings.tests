@@ -1,5 +1,6 @@
 import random
 import ./model
+import ./plan { Lift }
 import ./units { Money }
 
 fn random_plan(seed: u64, has_budget: Bool) -> Plan {
@@ -35,19 +36,19 @@ test "all that's said about a plan is true in the model" (
   for workout in found.advice.workouts {
     for at, weight in workout.lift.weights {
       target = Target { bar: workout.lift.bar, weight, tolerance: given.tolerance }
-      expect found.targets.count(listed => listed == target) == 1
+      expect found.advice.targets.count(listed => listed == target) == 1
       expect (workout.loadings[at] is not none) == model.reaches(after, target)
     }
   }
 
   expect found.gaps.map(gap => gap.target)
-    == found.targets.filter(target => not model.reaches(today, target))
+    == found.advice.targets.filter(target => not model.reaches(today, target))
   for gap in found.gaps {
     expect (gap.fate is :filled) == model.reaches(after, gap.target)
     expect (gap.fate is :out_of_reach(_)) == not model.reaches(at_best, gap.target)
   }
 
-  most = found.targets.count(target => model.reaches(at_best, target))
+  most = found.advice.targets.count(target => model.reaches(at_best, target))
   expect (found.unaffordable is none) == (found.purchases[0].loads == most)
   if found.unaffordable is some(purchase) {
     expect purchase.loads == most and given.budget is some(budget) and purchase.cost() > budget
@@ -58,11 +59,11 @@ test "all that's said about a plan is true in the model" (
     var fewer = copy bought
     fewer[at].count -= 1
     expect need.has_spare
-      == (model.count_loadable(given.owned + fewer, found.targets, is_mirrored)
+      == (model.count_loadable(given.owned + fewer, found.advice.targets, is_mirrored)
         == found.purchases[0].loads)
     if need.item.offer.pack is :pair { fewer[at].count -= 1 }
     without = model.balanced_bars(given.owned + fewer, is_mirrored)
-    expect need.lost == found.targets.filter(
+    expect need.lost == found.advice.targets.filter(
       target => model.reaches(after, target) and not model.reaches(without, target)
     )
   }

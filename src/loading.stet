@@ -1,10 +1,16 @@
 // The rules for a loaded bar. They know nothing about how a loading is found, so that they can
 // judge the search's answers.
-import ./plan { Bar, Lot, Plate }
+import ./plan { Bar, Lift, Lot, Plan, Plate }
 import ./units { Weight }
 
 // A planned weight on a particular bar.
 pub data Target { bar: Bar, weight: Weight, tolerance: Weight }
+
+pub fn target_of(lift: Lift, weight: Weight, plan: Plan) -> Target {
+  claim result.bar == lift.bar and result.weight == weight and result.tolerance == plan.tolerance
+
+  Target { bar: lift.bar, weight, tolerance: plan.tolerance }
+}
 
 // The plates on each sleeve, innermost first.
 pub data Loading { left: List<Plate> = [], right: List<Plate> = [] }

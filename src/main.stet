@@ -42,5 +42,5 @@ fn main() -> u8 {
     return complain(output_lost, "output was lost: {e}")
   }
 
-  if found.purchases[0].loads == found.targets.size { 0 } else { some_weights_left }
+  if found.advice.is_complete() { 0 } else { some_weights_left }
 }

@@ -1,7 +1,7 @@
 // Words the findings for the lifter.
 import printf
 import unicode
-import ./advice { Workout }
+import ./advice { Advice, Workout }
 import ./divisors { Divisors }
 import ./findings { Findings, Gap, Need }
 import ./gaps { Reason }
@@ -60,14 +60,14 @@ fn need_row(need: Need, names: Names) -> List<Text> {
   ]
 }
 
-fn share_of_plan(loads: Int, found: Findings) -> Text {
-  planned = found.targets.size.with_noun("planned weight", "planned weights")
-  if loads == found.targets.size { "every planned weight" } else { "{loads} of {planned}" }
+fn share_of_plan(given: Advice) -> Text {
+  planned = given.targets.size.with_noun("planned weight", "planned weights")
+  if given.is_complete() { "every planned weight" } else { "{given.loaded.size} of {planned}" }
 }
 
 fn shopping_list(found: Findings, names: Names) -> Text {
   purchase = found.purchases[0]
-  outcome = share_of_plan(purchase.loads, found)
+  outcome = share_of_plan(found.advice)
   if found.needs.is_empty() {
     return "SHOPPING LIST\n  Buy nothing. Your plates load {outcome}.\n"
   }
@@ -85,7 +85,7 @@ fn purchase_row(purchase: Purchase, verdict: Str, found: Findings, names: Names)
   [
     verdict,
     "{purchase.cost()}",
-    "{purchase.loads} of {found.targets.size}",
+    "{purchase.loads} of {found.advice.targets.size}",
     if plates.is_empty() { "nothing" } else { plates },
   ]
 }
@@ -110,7 +110,7 @@ fn comparison(found: Findings, names: Names) -> Text? {
   }
 
   if found.purchases.all(purchase => not purchase.items.is_empty()) {
-    today = Purchase { items: [], loads: found.targets.size - found.gaps.size }
+    today = Purchase { items: [], loads: found.advice.targets.size - found.gaps.size }
     rows.push(purchase_row(today, "today", found, names))
   }
 
