@@ -1,12 +1,16 @@
 // A shopping list and the loadings that go with it. The searches only propose these: an Advice
 // can't be made unless it passes the checks here, and the report prints nothing else as one.
 import ./loader { loadable }
-import ./loading { Loading, Target, is_loadable, obeys_rules, target_of }
-import ./plan { Lift, Lot, Offer, Plan }
-import ./shopping { Item }
+import ./loading { Loading, Target, copies_of, is_loadable, obeys_rules, supply_of, target_of }
+import ./plan { Lift, Lot, Offer, Plan, Plate }
+import ./shopping { Item, cents_of }
 
 // A loading for each of a lift's weights, or none for a weight that can't be loaded.
 pub data Workout { lift: Lift, loadings: List<Loading?> }
+
+// Why an item is on the list: with one pack fewer, the `lost` targets couldn't be loaded.
+// `has_spare` is true of pairs that would do with one plate fewer.
+pub data Need { item: Item, lost: List<Target>, has_spare: Bool }
 
 pub type Advice {
   pub readonly plan: Plan,
@@ -17,6 +21,7 @@ pub type Advice {
   // Each planned weight on each bar, once, and those of them that the supply can load.
   pub readonly targets: List<Target>,
   pub readonly loaded: List<Target>,
+  pub readonly needs: List<Need>,
 }
   // The supply is the plates that he owns and those that he's told to buy.
   claim @supply == @plan.owned + @items.map(item => item.lot())
@@ -25,14 +30,18 @@ pub type Advice {
   claim @targets.all_distinct(target => target)
   claim every target: Target { @targets.has(target) == is_planned(target, @plan) }
   claim @loaded == @targets.filter(target => is_loadable(target, @supply, @is_mirrored))
+  claim @needs.map(need => need.item) == @items
+  claim every need in @needs { is_true_need(need, @supply, @loaded, @is_mirrored) }
+
+  // Dropping a pack of anything on the list would lose a planned weight.
+  claim every item in @items { is_needed(item, @supply, @loaded, @is_mirrored) }
+
   claim every item in @items { is_in_stock(item.offer, @items, @plan.offers) }
-  claim if @plan.budget is some(budget) {
-    @items.sum(item => item.packs * item.offer.price.units) <= budget.units
-  }
+  claim if @plan.budget is some(budget) { cents_of(@items) <= budget.units }
 
 // The whole list asks for no more of this offer than there is. A price list may have the same line
 // twice, as from two sellers, and then each has its own stock.
-spec fn is_in_stock(offer: Offer, items: [Item], offers: [Offer]) -> Bool {
+pub spec fn is_in_stock(offer: Offer, items: [Item], offers: [Offer]) -> Bool {
   offers.has(offer)
     and if offer.stock is some(stock) {
       items.sum(item => if item.offer == offer { item.packs } else { 0 })
@@ -97,13 +106,110 @@ pub fn planned_targets(plan: Plan) -> List<Target> {
   Set.of(plan.lifts.flat_map(lift => targets_of(lift, plan))).keys()
 }
 
-fn is_for_sale(offer: Offer, items: [Item], offers: [Offer]) -> Bool {
+pub fn is_for_sale(offer: Offer, items: [Item], offers: [Offer]) -> Bool {
   claim result == is_in_stock(offer, items, offers)
 
   if not offers.has(offer) { return false }
   stock = offer.stock else return true
   wanted = items.sum(item => if item.offer == offer { item.packs } else { 0 })
   wanted <= offers.sum(listed => if listed == offer { stock } else { 0 })
+}
+
+// The target can still be loaded after giving up `count` of this plate.
+spec fn survives(
+  target: Target,
+  supply: [Lot],
+  plate: Plate,
+  count: Int,
+  is_mirrored: Bool,
+) -> Bool {
+  any loading: Loading {
+    obeys_rules(loading, target, supply, is_mirrored)
+      and copies_of(loading.left, plate) + copies_of(loading.right, plate)
+        <= supply_of(supply, plate) - count
+  }
+}
+
+spec fn is_needed(item: Item, supply: [Lot], loaded: [Target], is_mirrored: Bool) -> Bool {
+  item.packs >= 1 and any target in loaded {
+    not survives(target, supply, item.offer.plate, item.offer.pack.plates, is_mirrored)
+  }
+}
+
+spec fn is_true_need(need: Need, supply: [Lot], loaded: [Target], is_mirrored: Bool) -> Bool {
+  offer = need.item.offer
+  lost = loaded.filter(
+    target => not survives(target, supply, offer.plate, offer.pack.plates, is_mirrored)
+  )
+  has_spare = every target in loaded { survives(target, supply, offer.plate, 1, is_mirrored) }
+  need.lost == lost and need.has_spare == has_spare
+}
+
+// The targets that couldn't be loaded if the lot at `at` had `count` plates fewer.
+fn lost_without(
+  count: Size,
+  at: Int,
+  supply: [Lot],
+  targets: [Target],
+  is_mirrored: Bool,
+) -> List<Target> {
+  require 0 <= at < supply.size
+  claim result
+    == targets.filter(target => not survives(target, supply, supply[at].plate, count, is_mirrored))
+
+  var fewer = copy supply
+  fewer[at].count = supply[at].count - count
+  prove every kind: Plate {
+    supply_of(fewer, kind)
+      == supply_of(supply, kind) - if kind == supply[at].plate { count } else { 0 }
+  }
+
+  prove every target: Target {
+    is_loadable(target, fewer, is_mirrored)
+      == survives(target, supply, supply[at].plate, count, is_mirrored)
+  }
+
+  kept = Set.of(loadable(fewer, targets, is_mirrored))
+  targets.filter(target => not kept.has(target))
+}
+
+// `at` is the item's position in `supply`.
+fn need_for(item: Item, at: Int, supply: [Lot], loaded: [Target], is_mirrored: Bool) -> Need {
+  require supply[at].plate == item.offer.plate
+  claim result.item == item and is_true_need(result, supply, loaded, is_mirrored)
+
+  lost = lost_without(item.offer.pack.plates, at, supply, loaded, is_mirrored)
+  has_spare = lost_without(1, at, supply, loaded, is_mirrored).is_empty()
+  Need { item, lost, has_spare }
+}
+
+// Returns none if he could do with a pack fewer. `supply` ends with a lot for each item.
+fn needs_for(items: [Item], supply: [Lot], loaded: [Target], is_mirrored: Bool) -> List<Need>? {
+  proved require items.size <= supply.size
+  proved require every at, item in items {
+    supply[supply.size - items.size + at].plate == item.offer.plate
+  }
+
+  claim if result is some(needs) {
+    needs.map(need => need.item) == items
+      and (every need in needs { is_true_need(need, supply, loaded, is_mirrored) })
+      and every item in items { is_needed(item, supply, loaded, is_mirrored) }
+  }
+
+  var needs = List<Need>()
+  for at, item in items {
+    invariant needs.map(need => need.item) == items[..at]
+    invariant every need in needs { is_true_need(need, supply, loaded, is_mirrored) }
+    invariant every done in items[..at] { is_needed(done, supply, loaded, is_mirrored) }
+
+    if item.packs == 0 { return none }
+    need = need_for(item, supply.size - items.size + at, supply, loaded, is_mirrored)
+    if need.lost.is_empty() { return none }
+    prove loaded.has(need.lost[0])
+    needs.push(need)
+  }
+
+  needs
 }
 
 pub fn supply_after(plan: Plan, items: [Item]) -> List<Lot> {
@@ -130,7 +236,8 @@ pub fn Advice.checked(
   loaded = loadable(supply, targets, is_mirrored)
   known = Set.of(loaded)
   if not workouts.all(workout => workout.is_valid(plan, supply, known, is_mirrored)) { return none }
-  Advice { plan, is_mirrored, items, supply, workouts, targets, loaded }
+  needs = try needs_for(items, supply, loaded, is_mirrored)
+  Advice { plan, is_mirrored, items, supply, workouts, targets, loaded, needs }
 }
 
 // Whether he can load the whole plan once he's been shopping.

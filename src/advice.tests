@@ -28,14 +28,41 @@ test "a loading may use what's owned and what's bought" {
 test "a list has to be affordable, listed and in stock" {
   expect not passes(Plan { ..one_ten(), budget: 6.99 }, 1, [workout()])
   expect not passes(Plan { ..one_ten(), offers: [] }, 1, [workout()])
-  expect passes(one_ten(), 2, [workout()]) and not passes(one_ten(), 3, [workout()])
+  expect passes(Plan { ..one_ten(), owned: [] }, 2, [workout()])
+  expect not passes_with_four_tens([offer()], [Item { offer: offer(), packs: 3 }])
+  one_more = Offer { ..offer(), stock: 3 }
+  expect passes_with_four_tens([one_more], [Item { offer: one_more, packs: 3 }])
+}
+
+// He owns one 10, and has to buy three more.
+fn passes_with_four_tens(offers: [Offer], items: [Item]) -> Bool {
+  heavier = Lift { ..lift(), weights: [weight("85 lb")] }
+  sets = Workout {
+    lift: heavier,
+    loadings: [Loading { left: [ten(), ten()], right: [ten(), ten()] }],
+  }
+
+  Advice.checked(Plan { ..one_ten(), offers, lifts: [heavier] }, false, items, [sets]) is not none
 }
 
 test "an offer's stock is for the whole list, however many lines ask for it" {
   twice = [Item { offer: offer(), packs: 2 }, Item { offer: offer(), packs: 1 }]
-  expect Advice.checked(one_ten(), false, twice, [workout()]) is none
-  two_sellers = Plan { ..one_ten(), offers: [offer(), offer()] }
-  expect Advice.checked(two_sellers, false, twice, [workout()]) is not none
+  expect not passes_with_four_tens([offer()], twice)
+  expect passes_with_four_tens([offer(), offer()], twice)
+}
+
+test "a list can't have a pack that he could do without, or an empty line" {
+  expect not passes(one_ten(), 2, [workout()])
+  two_tens = Plan { ..one_ten(), owned: [Lot { plate: ten(), count: 2 }] }
+  expect not passes(two_tens, each(0, 1), [workout()])
+}
+
+test "half of a pair may be spare" {
+  pair = Offer { ..offer(), pack: :pair }
+  given = Plan { ..one_ten(), offers: [pair] }
+  item = Item { offer: pair, packs: 1 }
+  expect Advice.checked(given, false, [item], [workout()])?.needs
+    == [Need { item, lost: targets_of(lift(), given), has_spare: true }]
 }
 
 test "no lift or set may be left out" {

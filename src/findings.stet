@@ -1,15 +1,11 @@
 // Runs the searches on a plan, and gathers all that the report says.
-import ./advice { Advice, Workout, targets_of }
+import ./advice { Advice, Workout, is_for_sale, is_in_stock, targets_of }
 import ./gaps { Neighbors, Reason }
 import ./loader { can_load, loadable }
-import ./loading { Target }
+import ./loading { Target, is_loadable }
 import ./ordering
 import ./plan { Lot, Plan }
-import ./shopping { Item, Purchase, Shop }
-
-// Why an item is on the list: with one pack fewer, the `lost` targets couldn't be loaded.
-// `has_spare` is true of pairs that would do with one plate fewer.
-pub data Need { item: Item, lost: List<Target>, has_spare: Bool }
+import ./shopping { Item, Purchase, Shop, cents_of }
 
 // A target that his own plates can't load.
 pub data Gap { target: Target, reason: Reason, neighbors: Neighbors, fate: Fate }
@@ -20,33 +16,65 @@ pub type Fate =
   // It couldn't be loaded even with everything on the price list, for this reason.
   | out_of_reach(Reason)
 
-pub data Findings {
-  advice: Advice,
-  needs: List<Need>,
+pub type Findings {
+  pub readonly advice: Advice,
   // The recommended purchase, and then cheaper ones.
-  purchases: List<Purchase>,
+  pub readonly purchases: List<Purchase>,
   // The purchase that he'd be told to make with no budget, if that loads more.
-  unaffordable: Purchase?,
-  gaps: List<Gap>,
+  pub readonly unaffordable: Purchase?,
+  pub readonly gaps: List<Gap>,
+}
+  claim @purchases.size > 0 and @purchases[0].items == @advice.items
+  claim @purchases[0].loads == @advice.loaded.size
+  claim every purchase in @purchases { is_true_purchase(purchase, @advice) }
+  claim every at in 1..@purchases.size { is_step_up(@purchases[at], @purchases[at - 1]) }
+  claim if @unaffordable is some(purchase) {
+    is_true_purchase(purchase, @advice)
+      and is_step_up(@purchases[0], purchase)
+      and @advice.plan.budget is some(budget)
+      and cents_of(purchase.items) > budget.units
+  }
+  claim are_true_gaps(@gaps, @advice)
+
+// They're just the planned weights that his own plates can't load, and are marked as filled just if
+// the list lets him load them.
+spec fn are_true_gaps(missing: [Gap], given: Advice) -> Bool {
+  missing.map(gap => gap.target) == given.targets.filter(
+    target => not is_loadable(target, given.plan.owned, given.is_mirrored)
+  )
+    and every gap in missing {
+      (gap.fate is :filled) == is_loadable(gap.target, given.supply, given.is_mirrored)
+    }
 }
 
-// `supply` ends with a lot for each item.
-fn needs_for(items: [Item], supply: [Lot], loaded: [Target], is_mirrored: Bool) -> List<Need> {
-  List.filled_by(items.size, at => {
-    item = items[at]
-    lot = supply.size - items.size + at
-    var fewer = copy supply
-    fewer[lot].count = supply[lot].count - 1
-    has_spare = loadable(fewer, loaded, is_mirrored).size == loaded.size
-    fewer[lot].count = supply[lot].count - item.offer.pack.plates
-    kept = Set.of(loadable(fewer, loaded, is_mirrored))
-    lost = loaded.filter(target => not kept.has(target))
-    if lost.is_empty() { panic("the search recommended a plate that isn't needed") }
-    Need { item, lost, has_spare }
-  })
+// It can be bought, and then loads just as many planned weights as it says.
+spec fn is_true_purchase(purchase: Purchase, given: Advice) -> Bool {
+  supply = given.plan.owned + purchase.items.map(item => item.lot())
+  purchase.loads == given.targets.count(target => is_loadable(target, supply, given.is_mirrored))
+    and every item in purchase.items { is_in_stock(item.offer, purchase.items, given.plan.offers) }
+}
+
+spec fn is_step_up(cheaper: Purchase, dearer: Purchase) -> Bool {
+  cents_of(cheaper.items) < cents_of(dearer.items) and cheaper.loads < dearer.loads
+}
+
+fn is_valid(purchase: Purchase, given: Advice) -> Bool {
+  claim result == is_true_purchase(purchase, given)
+
+  supply = advice.supply_after(given.plan, purchase.items)
+  purchase.loads == loadable(supply, given.targets, given.is_mirrored).size
+    and purchase.items.all(item => is_for_sale(item.offer, purchase.items, given.plan.offers))
+}
+
+fn costs_and_loads_less(cheaper: Purchase, dearer: Purchase) -> Bool {
+  claim result == is_step_up(cheaper, dearer)
+
+  cheaper.cost() < dearer.cost() and cheaper.loads < dearer.loads
 }
 
 fn advise(plan: Plan, items: [Item], is_mirrored: Bool) -> Advice {
+  claim result.plan == plan and result.is_mirrored == is_mirrored and result.items == items
+
   supply = advice.supply_after(plan, items)
   workouts = plan.lifts.map(lift => {
     Workout { lift, loadings: ordering.loadings_for(supply, targets_of(lift, plan), is_mirrored) }
@@ -66,36 +94,72 @@ fn with_all_for_sale(plan: Plan, target: Target) -> List<Lot> {
   })
 }
 
-fn fate_of(target: Target, checked: Advice, is_mirrored: Bool) -> Fate {
-  if can_load(checked.supply, target, is_mirrored) { return :filled }
-  everything = with_all_for_sale(checked.plan, target)
-  if can_load(everything, target, is_mirrored) { return :over_budget }
-  :out_of_reach(gaps.explain(everything, target, is_mirrored))
+fn fate_of(target: Target, given: Advice) -> Fate {
+  claim (result is :filled) == is_loadable(target, given.supply, given.is_mirrored)
+
+  if can_load(given.supply, target, given.is_mirrored) { return :filled }
+  everything = with_all_for_sale(given.plan, target)
+  if can_load(everything, target, given.is_mirrored) { return :over_budget }
+  :out_of_reach(gaps.explain(everything, target, given.is_mirrored))
 }
 
-fn gaps_in(targets: [Target], checked: Advice, is_mirrored: Bool) -> List<Gap> {
-  owned = checked.plan.owned
-  loaded = Set.of(loadable(owned, targets, is_mirrored))
-  targets.filter(target => not loaded.has(target)).map(target => Gap {
+fn gaps_in(given: Advice) -> List<Gap> {
+  claim are_true_gaps(result, given)
+
+  owned = given.plan.owned
+  loaded = Set.of(loadable(owned, given.targets, given.is_mirrored))
+  missing = given.targets.filter(target => not loaded.has(target))
+  prove missing == given.targets.filter(target => not is_loadable(target, owned, given.is_mirrored))
+  missing.map(target => Gap {
     target,
-    reason: gaps.explain(owned, target, is_mirrored),
-    neighbors: gaps.neighbors(owned, target, is_mirrored),
-    fate: fate_of(target, checked, is_mirrored),
+    reason: gaps.explain(owned, target, given.is_mirrored),
+    neighbors: gaps.neighbors(owned, target, given.is_mirrored),
+    fate: fate_of(target, given),
   })
 }
 
+// Returns none if the comparison would say anything that isn't so.
+fn Findings.checked(
+  given: Advice,
+  purchases: [Purchase],
+  unaffordable: Purchase?,
+  missing: [Gap],
+) -> Findings? {
+  proved require are_true_gaps(missing, given)
+  claim if result is some(found) { found.advice == given }
+
+  best = try purchases.first()
+  if best.items != given.items or not purchases.all(purchase => is_valid(purchase, given)) {
+    return none
+  }
+
+  for at in 1..purchases.size {
+    if not costs_and_loads_less(purchases[at], purchases[at - 1]) { return none }
+  }
+
+  if unaffordable is some(purchase) {
+    budget = try given.plan.budget
+    if purchase.cost() <= budget or purchase.loads <= best.loads or not is_valid(purchase, given) {
+      return none
+    }
+  }
+
+  Findings { advice: given, purchases, unaffordable, gaps: missing }
+}
+
 pub fn work_out(plan: Plan, is_mirrored: Bool, purchase_count: Int) -> Findings {
-  targets = advice.planned_targets(plan)
-  var shop = Shop(plan.owned, plan.offers, targets, is_mirrored)
+  claim result.advice.plan == plan and result.advice.is_mirrored == is_mirrored
+
+  var shop = Shop(plan.owned, plan.offers, advice.planned_targets(plan), is_mirrored)
   purchases = shop.compare(plan.budget, purchase_count)
-  checked = advise(plan, purchases[0].items, is_mirrored)
-  needs = needs_for(checked.items, checked.supply, checked.loaded, is_mirrored)
-  missing = gaps_in(targets, checked, is_mirrored)
+  given = advise(plan, purchases[0].items, is_mirrored)
+  missing = gaps_in(given)
   unaffordable: Purchase? = if missing.any(gap => gap.fate is :over_budget) {
     shop.compare(none, 1)[0]
   } else {
     none
   }
 
-  Findings { advice: checked, needs, purchases, unaffordable, gaps: missing }
+  Findings.checked(given, purchases, unaffordable, missing)
+    else panic("the searches miscounted a purchase")
 }

@@ -1,6 +1,7 @@
 import random
 import ./model
 import ./plan { Lift }
+import ./plan_file
 import ./units { Money }
 
 fn random_plan(seed: u64, has_budget: Bool) -> Plan {
@@ -54,8 +55,8 @@ test "all that's said about a plan is true in the model" (
     expect purchase.loads == most and given.budget is some(budget) and purchase.cost() > budget
   }
 
-  expect found.needs.map(need => need.item) == found.advice.items
-  for at, need in found.needs {
+  expect found.advice.needs.map(need => need.item) == found.advice.items
+  for at, need in found.advice.needs {
     var fewer = copy bought
     fewer[at].count -= 1
     expect need.has_spare
@@ -67,4 +68,34 @@ test "all that's said about a plan is true in the model" (
       target => model.reaches(after, target) and not model.reaches(without, target)
     )
   }
+}
+
+// Each 10 lb on this bar takes two more 5s, and he can afford four of the six in stock. A row of
+// the comparison is given as a number of 5s and a number of weights.
+fn passes(rows: [(Size, Int)], over_budget: (Size, Int)? = none) -> Bool {
+  text = """
+    bar bar: 45 lb, sleeve 9 in
+    sale: 5 lb, 1 in thick, 6 each, 6 in stock
+    lift press: bar, 55 lb, 65 lb, 75 lb, 85 lb
+    budget: 24
+    """
+  given = work_out(plan_file.read(text), false, 1).advice
+  Findings.checked(
+    given,
+    rows.map(row => fives(row, given)),
+    over_budget.map(row => fives(row, given)),
+    gaps_in(given),
+  ) is not none
+}
+
+fn fives(row: (Size, Int), given: Advice) -> Purchase {
+  Purchase { items: [Item { offer: given.plan.offers[0], packs: row.0 }], loads: row.1 }
+}
+
+test "a comparison is refused unless every row is true" {
+  expect passes([(4, 2), (2, 1)], (6, 3))
+  expect not passes([]) and not passes([(2, 1)])
+  expect not passes([(4, 3)]) and not passes([(4, 2), (2, 0)]) and not passes([(4, 2)], (6, 4))
+  expect not passes([(4, 2), (3, 1), (2, 1)])
+  expect not passes([(4, 2)], each((4, 2), (5, 2), (8, 4)))
 }

@@ -1,9 +1,9 @@
 // Words the findings for the lifter.
 import printf
 import unicode
-import ./advice { Advice, Workout }
+import ./advice { Advice, Need, Workout }
 import ./divisors { Divisors }
-import ./findings { Findings, Gap, Need }
+import ./findings { Findings, Gap }
 import ./gaps { Reason }
 import ./loading { Loading, Target }
 import ./ordering
@@ -68,13 +68,13 @@ fn share_of_plan(given: Advice) -> Text {
 fn shopping_list(found: Findings, names: Names) -> Text {
   purchase = found.purchases[0]
   outcome = share_of_plan(found.advice)
-  if found.needs.is_empty() {
+  if found.advice.needs.is_empty() {
     return "SHOPPING LIST\n  Buy nothing. Your plates load {outcome}.\n"
   }
 
   budget = if found.advice.plan.budget is some(limit) { "of a budget of {limit}" } else { "" }
   var rows: List<List<Text>> = [["buy", "price", "cost", "needed for"]]
-  for need in found.needs { rows.push(need_row(need, names)) }
+  for need in found.advice.needs { rows.push(need_row(need, names)) }
   rows.push(["total", "", "{purchase.cost()}", budget])
   listing = indented_table(rows, [:left, :right, :right])
   "SHOPPING LIST\n{listing}  With these you can load {outcome}.\n"
@@ -91,7 +91,7 @@ fn purchase_row(purchase: Purchase, verdict: Str, found: Findings, names: Names)
 }
 
 fn comparison(found: Findings, names: Names) -> Text? {
-  if found.needs.is_empty() and found.unaffordable is none { return none }
+  if found.advice.needs.is_empty() and found.unaffordable is none { return none }
   var rows: List<List<Text>> = [["", "cost", "loads", "buy"]]
   if found.unaffordable is some(purchase) {
     rows.push(purchase_row(purchase, "over budget", found, names))

@@ -17,12 +17,24 @@ pub fn Item.lot(self) -> Lot {
   Lot { plate: @offer.plate, count: @packs * @offer.pack.plates }
 }
 
-pub fn Item.cost(self) -> Money { Money.units(@offer.price.units * @packs) }
+pub spec fn cents_of(items: [Item]) -> Int {
+  items.sum(item => item.packs * item.offer.price.units)
+}
+
+pub fn Item.cost(self) -> Money {
+  claim result.units == @packs * @offer.price.units
+
+  Money.units(@offer.price.units * @packs)
+}
 
 // `loads` counts the targets that can be loaded once the items are bought.
 pub data Purchase { items: List<Item>, loads: Int }
 
-pub fn Purchase.cost(self) -> Money { @items.sum(item => item.cost()) }
+pub fn Purchase.cost(self) -> Money {
+  claim result.units == cents_of(@items)
+
+  Money.units(@items.sum(item => item.packs * item.offer.price.units))
+}
 
 // The loading that was found last is often still possible, and is quick to try.
 type Goal { window: Window, last_loading: Sides? = none }
