@@ -1,6 +1,12 @@
 // Works out how many packs of each offer the search for purchases has to consider.
 import ./loader { Loader }
-import ./plan { Offer }
+import ./loading {
+  Loading, Target, copies_of, is_loadable, length_of, mass_of, obeys_rules, supply_of,
+}
+import ./plan { Lot, Offer, Plate }
+import ./stacks
+
+part proofs/choices
 
 // An offer, with its kind of plate in the loader, and the most packs of it that are worth trying.
 pub data Choice { offer: Offer, kind: Int, most: Int }
@@ -9,9 +15,56 @@ pub fn Choice.affordable(self, cents: Int) -> Int {
   if @offer.price == 0 { @most } else { min(@most, cents / @offer.price.units) }
 }
 
+// Two plates of `big` weigh as much as 2m of `small`, are no thicker and no dearer, and never run
+// out. Both numbers are even, so they're whole packs.
+spec fn is_fair_trade(big: Offer, small: Offer, m: Int) -> Bool {
+  m >= 2
+    and big.stock is none
+    and can_replace(big.plate, small.plate, m)
+    and 2 / big.pack.plates * big.price.units <= 2 * m / small.pack.plates * small.price.units
+}
+
+spec fn can_replace(big: Plate, small: Plate, m: Int) -> Bool {
+  big.weight.mass() == m * small.weight.mass()
+    and big.thickness.nanometers() <= m * small.thickness.nanometers()
+}
+
+// `after` is `before` with two big plates in place of 2m small ones.
+spec fn is_traded(before: [Lot], after: [Lot], big: Plate, small: Plate, m: Int) -> Bool {
+  every plate: Plate {
+    change = if plate == big { 2 } else if plate == small { -2 * m } else { 0 }
+    supply_of(after, plate) == supply_of(before, plate) + change
+  }
+}
+
+// Anyone who has at least `held` small plates can make that trade, and load all that he could
+// before.
+spec fn trade_loses_nothing(big: Plate, small: Plate, m: Int, held: Int) -> Bool {
+  every before: List<Lot>, after: List<Lot>, target: Target, is_mirrored: Bool {
+    if supply_of(before, small) >= held
+        and is_traded(before, after, big, small, m)
+        and is_loadable(target, before, is_mirrored) {
+      is_loadable(target, after, is_mirrored)
+    }
+  }
+}
+
+// Someone who's about to buy this many packs of `small` would do as well to get some of `big`.
+spec fn is_better_traded(small: Offer, packs: Int, owned: Int, big: Offer) -> Bool {
+  bought = packs * small.pack.plates
+  m = big.plate.weight.mass() / small.plate.weight.mass()
+  is_fair_trade(big, small, m)
+    and bought >= 2 * m
+    and trade_loses_nothing(big.plate, small.plate, m, owned + bought)
+}
+
 // Returns m if a plate of `big` can always stand in for m of `small`: it weighs the same, is no
 // thicker and no dearer, and never runs out.
 fn stands_in_for(big: Offer, small: Offer) -> Int? {
+  claim if result is some(m) {
+    is_fair_trade(big, small, m) and m == big.plate.weight.mass() / small.plate.weight.mass()
+  }
+
   if big.stock is not none or big.plate.weight.mass() % small.plate.weight.mass() != 0 {
     return none
   }
@@ -22,17 +75,37 @@ fn stands_in_for(big: Offer, small: Offer) -> Int? {
   if m >= 2 and is_as_thin and is_as_cheap { m } else { none }
 }
 
-// Suppose that he has at least 5m - 2 small plates, and buys 2m or more of them here. He loses
-// nothing by buying two big ones in place of those: a loading that's then short of small plates has
-// at least 3m - 1 on the bar, among which are two groups of m that each share a side.
-fn most_before_exchange(m: Int, owned: Int) -> Int { max(2 * m, 5 * m - 2 - owned) - 1 }
+// The most packs of `small` that are worth buying while `big` is for sale, if that sets a limit.
+fn most_before_exchange(big: Offer, small: Offer, owned: Int) -> Int? {
+  claim if result is some(most) {
+    every packs: Int {
+      if packs > most { is_better_traded(small, packs, owned, big) }
+    }
+  }
+
+  m = try stands_in_for(big, small)
+  proof enough_to_trade(big.plate, small.plate, m)
+  (max(2 * m, 5 * m - 2 - owned) - 1) / small.pack.plates
+}
 
 fn choice_for(offer: Offer, offers: [Offer], loader: Loader, owned: [Int]) -> Choice {
+  claim result.offer == offer and loader.kinds[result.kind] == offer.plate
+
+  // Any more would be out of stock, more than a bar could hold, or no better than bigger plates.
+  claim every packs: Int {
+    if packs > result.most {
+      (offer.stock is some(stock) and packs > stock)
+        or owned[result.kind] + (packs - 1) * offer.pack.plates
+          >= loader.scope.room_for(offer.plate)
+        or any big in offers { is_better_traded(offer, packs, owned[result.kind], big) }
+    }
+  }
+
   kind = loader.kind_of(offer.plate)
   var most = max(loader.scope.room_for(offer.plate) - owned[kind], 0).ceil_div(offer.pack.plates)
   if offer.stock is some(stock) { most = min(most, stock) }
-  for m in offers.filter_map(big => stands_in_for(big, offer)) {
-    most = min(most, most_before_exchange(m, owned[kind]) / offer.pack.plates)
+  for big in offers {
+    if most_before_exchange(big, offer, owned[kind]) is some(limit) { most = min(most, limit) }
   }
 
   Choice { offer, kind, most }
