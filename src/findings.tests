@@ -1,32 +1,15 @@
 import random
+import ./garages { Garage, random_garage }
 import ./model
-import ./plan { Lift }
 import ./plan_file
-import ./units { Money }
-
-fn random_plan(seed: u64, has_budget: Bool) -> Plan {
-  var rng = random.new(seed)
-  tolerance = model.random_tolerance(edit rng)
-  lifts = List.filled_by(3, _ => {
-    targets = List.filled_by(4, _ => model.random_target(edit rng, tolerance))
-    Lift { name: "lift", bar: targets[0].bar, weights: targets.map(target => target.weight) }
-  })
-
-  Plan {
-    owned: model.random_lots(edit rng, 3),
-    offers: model.random_offers(edit rng, 3),
-    lifts,
-    tolerance,
-    budget: if has_budget { Money.units(100 * rng.below(12)) } else { none },
-  }
-}
 
 test "all that's said about a plan is true in the model" (
   seed: u64,
   is_mirrored: Bool,
   has_budget: Bool,
 ) {
-  given = random_plan(seed, has_budget)
+  var rng = random.new(seed)
+  given = model.random_plan(edit rng, has_budget)
   found = work_out(given, is_mirrored, 2)
   bought = found.advice.items.map(item => item.lot())
   for_sale = model.all_purchases(given.offers).last() else panic("there's always a purchase")
@@ -67,6 +50,40 @@ test "all that's said about a plan is true in the model" (
     expect need.lost == found.advice.targets.filter(
       target => model.reaches(after, target) and not model.reaches(without, target)
     )
+  }
+}
+
+test "in a full garage, each purchase is the best for its money" (seed: u64, is_mirrored: Bool) {
+  set_time_limit(120s)
+  var rng = random.new(seed)
+  given = random_garage(edit rng, "9 in", 44)
+  garage = Garage(given, is_mirrored)
+  outcomes = garage.outcomes()
+  found = work_out(given, is_mirrored, 99)
+
+  var limit = given.budget?.units else Int.max_value()
+  for purchase in found.purchases {
+    expect (purchase.cost().units, purchase.loads) == model.best_within(outcomes, limit)
+    bought = purchase.items.map(item => item.lot())
+    expect garage.loaded_with(bought).size == purchase.loads
+    for at, item in purchase.items {
+      fewer = bought[..at] + [Item { ..item, packs: item.packs - 1 }.lot()] + bought[at + 1..]
+      expect garage.loaded_with(fewer).size < purchase.loads
+    }
+
+    limit = purchase.cost().units - 1
+  }
+
+  expect limit == -1  // The rows went all the way down to a purchase that costs nothing.
+  top = found.unaffordable else found.purchases[0]
+  expect (top.cost().units, top.loads) == model.best_within(outcomes, Int.max_value())
+
+  today = garage.loaded_with([])
+  at_best = garage.loaded_with(top.items.map(item => item.lot()))
+  expect found.gaps.map(gap => gap.target)
+    == model.targets_in(given).filter(target => not today.has(target))
+  for gap in found.gaps {
+    expect (gap.fate is :out_of_reach(_)) == not at_best.has(gap.target)
   }
 }
 

@@ -3,7 +3,7 @@
 import random
 import ./fixtures { bar, plate, weight }
 import ./loading { Target }
-import ./plan { Lot, Offer, Pack, Plate }
+import ./plan { Lift, Lot, Offer, Pack, Plan, Plate }
 import ./units { Length, Money, Weight }
 
 // In hundred-billionths of a kilogram.
@@ -93,6 +93,39 @@ pub fn random_offers(edit rng: random.Rng, most: Int) -> List<Offer> {
     price: Money.units(pick(edit rng, [0, 1, 300, 301, 500, 500, 1000])),
     stock: rng.below(4),
   })
+}
+
+pub fn random_plan(edit rng: random.Rng, has_budget: Bool) -> Plan {
+  tolerance = random_tolerance(edit rng)
+  lifts = List.filled_by(3, _ => {
+    targets = List.filled_by(4, _ => random_target(edit rng, tolerance))
+    Lift { name: "lift", bar: targets[0].bar, weights: targets.map(target => target.weight) }
+  })
+
+  Plan {
+    owned: random_lots(edit rng, 3),
+    offers: random_offers(edit rng, 3),
+    lifts,
+    tolerance,
+    budget: if has_budget { Money.units(100 * rng.below(12)) } else { none },
+  }
+}
+
+// Each planned weight on each bar, once.
+pub fn targets_in(given: Plan) -> List<Target> {
+  var targets = List<Target>()
+  for lift in given.lifts {
+    for planned in lift.weights {
+      targets.push_unique(Target { bar: lift.bar, weight: planned, tolerance: given.tolerance })
+    }
+  }
+
+  targets
+}
+
+// Of some prices, each with a number of weights, returns the cheapest of those that load the most.
+pub fn best_within(outcomes: [(Int, Int)], max_cents: Int) -> (Int, Int)? {
+  outcomes.filter(((cents, _)) => cents <= max_cents).min_by(((cents, loads)) => (-loads, cents))
 }
 
 pub fn count_loadable(lots: [Lot], targets: [Target], is_mirrored: Bool) -> Int {
