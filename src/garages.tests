@@ -142,12 +142,15 @@ fn plates_in(offer: Offer, packs: Int) -> Int {
   if offer.pack is :pair { 2 * packs } else { packs }
 }
 
-pub fn Garage.new(given: Plan, is_mirrored: Bool) -> Garage {
-  for_sale = given.offers.map(offer => Lot {
+pub fn all_for_sale(given: Plan) -> List<Lot> {
+  given.offers.map(offer => Lot {
     plate: offer.plate,
     count: plates_in(offer, offer.stock else plenty),
   })
+}
 
+pub fn Garage.new(given: Plan, is_mirrored: Bool) -> Garage {
+  for_sale = all_for_sale(given)
   kinds = Set.of((given.owned + for_sale).map(lot => lot.plate)).keys()
   owned = tally_of(kinds, given.owned)
   most = tally_of(kinds, given.owned + for_sale)

@@ -1,5 +1,12 @@
 // These tests run the real main on a simulated machine.
+import random
 import server/scenarios { CommandResult, run_command, write_file }
+import ./fixtures { weight }
+import ./garages { Garage, random_garage }
+import ./loading { Loading, Target }
+import ./model { mass, span }
+import ./plan { Lift, Lot, Plan, Plate }
+import ./printed { LiftTable, Page }
 
 const gym = """
   bar olympic: 45 lb, sleeve 16 in
@@ -161,4 +168,215 @@ test "bad input exits with 2, and says where" with scenarios {
     expect run_command("").exit_code == 2
     expect run_command("--help").stdout.contains("--mirrored")
   })
+}
+
+// Runs the command on a drawn plan, and returns its report as read back, and its exit code.
+fn page_for(given: Plan, is_mirrored: Bool) -> (Page, Int) {
+  var ended = CommandResult {}
+  scenarios.run(main, autostart: false, () => {
+    ended =
+      run_command(if is_mirrored { "- --mirrored" } else { "-" }, input: printed.plan_text(given))
+  })
+
+  expect ended.stderr == ""
+  (printed.read(ended.stdout, given), ended.exit_code)
+}
+
+fn expect_safe(sides: Loading, target: Target, supply: [Lot], is_mirrored: Bool) {
+  side = sides.left.sum(on => mass(on.weight))
+  expect sides.right.sum(on => mass(on.weight)) == side
+  for stack in [sides.left, sides.right] {
+    expect model.reaches([(side, stack.sum(on => span(on.thickness)))], target)
+    for on in stack {
+      on_left = sides.left.count(other => other == on)
+      on_right = sides.right.count(other => other == on)
+      expect on_left + on_right <= supply.filter(lot => lot.plate == on).sum(lot => lot.count)
+      expect on_left == on_right or not is_mirrored
+    }
+  }
+}
+
+// Takes off plates until the rest are where they're wanted, and puts on the others.
+fn moves_between(from: [Plate], to: [Plate]) -> Int {
+  if from == to.first_items(from.size) { return to.size - from.size }
+  1 + moves_between(from[..from.size - 1], to)
+}
+
+// Follows a lift's table set by set, and returns the targets that it gives a loading for.
+fn follow(
+  table: LiftTable,
+  lift: Lift,
+  given: Plan,
+  supply: [Lot],
+  is_mirrored: Bool,
+) -> List<Target> {
+  expect table.sets.map(set => weight(set.planned)) == lift.weights
+  var loaded = List<Target>(), on_bar = Loading {}, total = 0
+  for set in table.sets {
+    sides = set.loading else continue
+    target = Target { bar: lift.bar, weight: weight(set.planned), tolerance: given.tolerance }
+    expect_safe(sides, target, supply, is_mirrored)
+    loaded.push(target)
+
+    shown = weight(set.loaded.trim_prefix("~"))
+    error = mass(lift.bar.weight) + 2 * sides.left.sum(on => mass(on.weight)) - mass(shown)
+    expect set.loaded.starts_with("~") == (error != 0)
+    expect shown.unit == target.weight.unit
+      and 2 * error.abs() <= mass(weight("0.001 {shown.unit.name}"))
+
+    moves = moves_between(on_bar.left, sides.left) + moves_between(on_bar.right, sides.right)
+    expect set.moves == "{moves}"
+    total += moves
+    on_bar = sides
+  }
+
+  total += on_bar.left.size + on_bar.right.size
+  expect table.title == "{lift.name} on {lift.bar.name}: {total} plate moves, with unloading"
+  loaded
+}
+
+fn expect_for_sale(page: Page, given: Plan) {
+  for row in page.list {
+    offers = given.offers.filter(
+      offer => (offer.plate, offer.pack, offer.price) == (row.lot.plate, row.pack, row.price)
+    )
+    plates = if row.pack is :pair { 2 } else { 1 }
+    wanted = page.list
+      .filter(
+        other => (other.lot.plate, other.pack, other.price) == (row.lot.plate, row.pack, row.price)
+      )
+      .sum(other => other.lot.count)
+    expect wanted <= offers.sum(offer => plates * (offer.stock else wanted))
+    expect row.lot.count % plates == 0 and row.cost == row.price * (row.lot.count / plates)
+  }
+
+  expect page.total == page.list.sum(row => row.cost)
+  expect page.total <= (given.budget else page.total)
+}
+
+// Checks all that he could check with only the page and the plan, and returns the targets that have
+// a loading.
+fn expect_consistent(page: Page, exit_code: Int, given: Plan, is_mirrored: Bool) -> List<Target> {
+  expect_for_sale(page, given)
+  supply = given.owned + page.list.map(row => row.lot)
+  expect page.lifts.size == given.lifts.size
+  var sets = List<Target>()
+  for at, lift in given.lifts {
+    sets.extend(follow(page.lifts[at], lift, given, supply, is_mirrored))
+  }
+
+  targets = model.targets_in(given)
+  loaded = targets.filter(target => sets.has(target))
+  expect sets.size == given.lifts.sum(lift => lift.weights.count(planned => loaded.has(Target {
+    bar: lift.bar,
+    weight: planned,
+    tolerance: given.tolerance,
+  })))
+
+  expect exit_code == if loaded == targets { 0 } else { 1 }
+  opening = if page.list.is_empty() {
+    "Buy nothing. Your plates load"
+  } else {
+    "With these you can load"
+  }
+
+  planned = targets.size.with_noun("planned weight", "planned weights")
+  share = if loaded == targets { "every planned weight" } else { "{loaded.size} of {planned}" }
+  expect page.promise == "{opening} {share}."
+  loaded
+}
+
+fn name_of(target: Target, given: Plan) -> Text {
+  has_one_bar = given.lifts.all(lift => lift.bar == target.bar)
+  if has_one_bar { "{target.weight}" } else { "{target.weight} on {target.bar.name}" }
+}
+
+fn expect_needed(page: Page, given: Plan, garage: Garage) {
+  bought = page.list.map(row => row.lot)
+  loaded = garage.loaded_with(bought)
+  for at, row in page.list {
+    var fewer = copy bought
+    fewer[at].count -= 1
+    has_spare = garage.loaded_with(fewer) == loaded
+    if row.pack is :pair { fewer[at].count -= 1 }
+    kept = garage.loaded_with(fewer)
+    lost = loaded.filter(target => not kept.has(target))
+    expect not lost.is_empty()
+
+    var expected = lost.first_items(3).map(target => name_of(target, given)).join(", ")
+    if lost.size > 3 { expected += " and {lost.size - 3} more" }
+    if has_spare { expected += " (sold in pairs, so one is spare)" }
+    expect row.needed_for == expected
+  }
+}
+
+fn expect_compared(page: Page, given: Plan, garage: Garage) {
+  outcomes = garage.outcomes()
+  bought = page.list.map(row => row.lot)
+  best = model.best_within(outcomes, given.budget?.units else Int.max_value())
+  expect (page.total.units, garage.loaded_with(bought).size) == best
+  is_short_of_money = best != model.best_within(outcomes, Int.max_value())
+  expect page.compared.is_empty() == (bought.is_empty() and not is_short_of_money)
+
+  var limit = Int.max_value()
+  for at, row in page.compared {
+    loads = garage.loaded_with(row.lots).size
+    expect row.loads == "{loads} of {model.targets_in(given).size}"
+    if at == Int(is_short_of_money) {
+      expect (row.verdict, row.cost, row.lots) == ("recommended", page.total, bought)
+    } else if row.lots.is_empty() {
+      expect (row.verdict, row.cost) == ("today", 0)
+    } else {
+      expect row.verdict == if at == 0 { "over budget" } else { "cheaper" }
+      expect (row.cost.units, loads) == model.best_within(outcomes, limit)
+    }
+
+    limit = row.cost.units - 1
+  }
+
+  if page.compared.last() is some(row) { expect row.lots.is_empty() }
+}
+
+fn expect_gaps(page: Page, given: Plan, garage: Garage) {
+  today = garage.loaded_with([])
+  after = garage.loaded_with(page.list.map(row => row.lot))
+  at_best = garage.loaded_with(garages.all_for_sale(given))
+  expected = model.targets_in(given).filter(target => not today.has(target)).map(target => {
+    fate = if after.has(target) {
+      "fixed by the list"
+    } else if at_best.has(target) {
+      "over budget"
+    } else {
+      "can't be fixed"
+    }
+
+    "{name_of(target, given)}: {fate}"
+  })
+
+  expect page.gaps.map(row => "{row.target}: {row.fate}").sorted() == expected.sorted()
+}
+
+type Gym = small | garage
+
+test "the printed report of a drawn plan is true in the model" (
+  seed: u64,
+  size: Gym,
+  is_mirrored: Bool,
+) with scenarios {
+  set_time_limit(120s)
+  var rng = random.new(seed)
+  var given = match size {
+    :small => model.random_plan(edit rng, seed % 2 == 0)
+    :garage => random_garage(edit rng, "9 in", 44)
+  }
+
+  given.lifts.truncate(1 + rng.below(3))
+  for edit lift in given.lifts { lift.bar.name = "{lift.bar.weight} by {lift.bar.sleeve}" }
+  garage = Garage(given, is_mirrored)
+  (page, exit_code) = page_for(given, is_mirrored)
+  expect expect_consistent(page, exit_code, given, is_mirrored)
+    == garage.loaded_with(page.list.map(row => row.lot))
+  expect_needed(page, given, garage)
+  expect_compared(page, given, garage)
+  expect_gaps(page, given, garage)
 }

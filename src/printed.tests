@@ -1,0 +1,159 @@
+// Writes a plan as the lifter would, and reads a report as he would. It uses nothing of
+// report.stet, so that tests can judge what's on the page and not what was meant to be.
+import ./fixtures { length, weight }
+import ./loading { Loading }
+import ./plan { Lot, Pack, Plan, Plate }
+import ./units { Money }
+
+pub fn plan_text(given: Plan) -> Text {
+  var text = "tolerance: {given.tolerance}\n"
+  if given.budget is some(budget) { text.add("budget: {budget}\n") }
+  for bar in Set.of(given.lifts.map(lift => lift.bar)) {
+    text.add("bar {bar.name}: {bar.weight}, sleeve {bar.sleeve}\n")
+  }
+
+  for lot in given.owned {
+    text.add("own: {lot.count} x {lot.plate.weight}, {lot.plate.thickness} thick\n")
+  }
+
+  for offer in given.offers {
+    pack = if offer.pack is :pair { "a pair" } else { "each" }
+    text.add("sale: {offer.plate.weight}, {offer.plate.thickness} thick, {offer.price} {pack}")
+    text.add(if offer.stock is some(stock) { ", {stock} in stock\n" } else { "\n" })
+  }
+
+  for lift in given.lifts {
+    weights = lift.weights.map(planned => "{planned}").join(", ")
+    text.add("lift {lift.name}: {lift.bar.name}, {weights}\n")
+  }
+
+  text
+}
+
+pub data ListRow { lot: Lot, pack: Pack, price: Money, cost: Money, needed_for: Text }
+pub data ComparedRow { verdict: Text, cost: Money, loads: Text, lots: List<Lot> }
+pub data GapRow { target: Text, fate: Text }
+pub data SetRow { planned: Text, loaded: Text, moves: Text, loading: Loading? }
+pub data LiftTable { title: Text, sets: List<SetRow> = [] }
+
+pub data Page {
+  list: List<ListRow> = [],
+  total: Money = 0,
+  // The sentence that ends the shopping list.
+  promise: Text = "",
+  compared: List<ComparedRow> = [],
+  gaps: List<GapRow> = [],
+  lifts: List<LiftTable> = [],
+}
+
+fn money(text: Str) -> Money { Money.read(text) else panic("a price can't be read") }
+
+// The name has to tell him which of the plan's plates is meant.
+fn plate_named(name: Str, given: Plan) -> Plate {
+  (size, thickness) = name.trim_suffix(")").cut_text(" (")
+  plates = Set.of(given.owned.map(lot => lot.plate) + given.offers.map(offer => offer.plate)).keys()
+  [meant] = plates.filter(plate => {
+    plate.weight == weight(size)
+      and (thickness is not some(text) or plate.thickness == length(text))
+  }) else panic("a plate's name doesn't fit just one plate")
+
+  meant
+}
+
+fn lot_named(name: Str, given: Plan) -> Lot {
+  (count, some(plate)) = name.cut_text(" x ") else panic("a lot has no count")
+  Lot {
+    plate: plate_named(plate, given),
+    count: count.to_int() else panic("a count can't be read"),
+  }
+}
+
+fn stack_named(names: Str, given: Plan) -> List<Plate> {
+  if names == "empty bar" { return [] }
+  names.split_text(", ").map(name => plate_named(name, given))
+}
+
+fn Page.read_list(edit self, cells: [Str], given: Plan) {
+  match cells {
+    ["buy", "price", "cost", "needed for"] => {}
+    ["total", total, ..] => @total = money(total)
+    [promise] => @promise = promise
+    [lot, price, cost, needed_for] => {
+      (amount, pack) = price.cut(' ')
+      @list.push(ListRow {
+        lot: lot_named(lot, given),
+        pack: if pack == "a pair" { :pair } else { :each },
+        price: money(amount),
+        cost: money(cost),
+        needed_for,
+      })
+    }
+    else => panic("a line of the list can't be read")
+  }
+}
+
+fn Page.read_compared(edit self, cells: [Str], given: Plan) {
+  if cells is ["cost", "loads", "buy"] { return }
+  [verdict, cost, loads, buy] = cells else panic("a compared purchase can't be read")
+  lots: List<Lot> = if buy == "nothing" {
+    []
+  } else {
+    buy.split_text(", ").map(name => lot_named(name, given))
+  }
+
+  @compared.push(ComparedRow { verdict, cost: money(cost), loads, lots })
+}
+
+fn Page.read_order(edit self, cells: [Str], given: Plan) {
+  if cells is [title] and not title.starts_with("right: ") {
+    return @lifts.push(LiftTable { title })
+  }
+
+  edit sets = @lifts[@lifts.size - 1].sets
+  match cells {
+    ["planned", "loaded", "moves", "each side, inside first"] => {}
+    [planned, loaded, moves, "can't be loaded"] =>
+      sets.push(SetRow { planned, loaded, moves, loading: none })
+    [planned, loaded, moves, names] => {
+      both = stack_named(names, given)
+      sets.push(SetRow { planned, loaded, moves, loading: Loading { left: both, right: both } })
+    }
+    [planned, loaded, moves, "left:", names] => {
+      sets.push(SetRow {
+        planned,
+        loaded,
+        moves,
+        loading: Loading { left: stack_named(names, given) },
+      })
+    }
+    [names] => {
+      edit sides = sets[sets.size - 1].loading else panic("a right side has no left")
+      sides.right = stack_named(names.trim_prefix("right: "), given)
+    }
+    else => panic("a set can't be read")
+  }
+}
+
+pub fn read(report: Str, given: Plan) -> Page {
+  var page = Page {}, heading: Str = ""
+  for line in report.lines() {
+    if not line.starts_with(" ") {
+      if not line.is_empty() { heading = line }
+      continue
+    }
+
+    cells = line.split_text("  ").map(cell => cell.trim()).filter(cell => not cell.is_empty())
+    match heading {
+      "SHOPPING LIST" => page.read_list(cells, given)
+      "PURCHASES COMPARED" => page.read_compared(cells, given)
+      "WHY YOUR OWN PLATES FALL SHORT" => if cells is [target, _, fate] {
+        page.gaps.push(GapRow { target, fate })
+      }
+      "WHY THE WHOLE PRICE LIST WOULD STILL FALL SHORT" => {}
+      "LOADING ORDERS" => page.read_order(cells, given)
+      else => panic("the report has an unknown heading")
+    }
+  }
+
+  page
+}
