@@ -5,8 +5,9 @@ import ./fixtures { weight }
 import ./garages { Garage, random_garage }
 import ./loading { Loading, Target }
 import ./model { mass, span }
-import ./plan { Lift, Lot, Plan, Plate }
+import ./plan { Bar, Lift, Lot, Plan, Plate }
 import ./printed { LiftTable, Page }
+import ./units { Money, Weight }
 
 const gym = """
   bar olympic: 45 lb, sleeve 16 in
@@ -379,4 +380,44 @@ test "the printed report of a drawn plan is true in the model" (
   expect_needed(page, given, garage)
   expect_compared(page, given, garage)
   expect_gaps(page, given, garage)
+}
+
+// No model can try everything on a real sleeve at real weights. So this test goes shopping first,
+// and then plans weights that it has loaded from what it owns and bought.
+test "a plan that some purchase can load is loaded for no more money" (seed: u64, is_mirrored: Bool)
+    with scenarios {
+  set_time_limit(120s)
+  var rng = random.new(seed)
+  var given = random_garage(edit rng, "16 in", 1)
+  var supply = copy given.owned, spent: Money = 0
+  for offer in given.offers {
+    packs = rng.below(1 + (offer.stock else 3))
+    supply.push(Lot {
+      plate: offer.plate,
+      count: if offer.pack is :pair { 2 * packs } else { packs },
+    })
+
+    spent += offer.price * packs
+  }
+
+  given.budget = spent
+  given.tolerance = weight("0.001 kg")
+  for edit lift in given.lifts {
+    lift.weights = List.filled_by(4, _ => loaded_at_random(edit rng, lift.bar, supply))
+  }
+
+  (page, exit_code) = page_for(given, is_mirrored)
+  expect expect_consistent(page, exit_code, given, is_mirrored) == model.targets_in(given)
+}
+
+// Puts some pairs on the bar, and returns its weight to the gram.
+fn loaded_at_random(edit rng: random.Rng, bar: Bar, supply: [Lot]) -> Weight {
+  var total = mass(bar.weight), room = span(bar.sleeve)
+  for lot in supply {
+    pairs = min(rng.below(lot.count / 2 + 1), room / span(lot.plate.thickness))
+    total += 2 * pairs * mass(lot.plate.weight)
+    room -= pairs * span(lot.plate.thickness)
+  }
+
+  Weight { thousandths: total / mass(weight("0.001 kg")), unit: :kg }
 }
