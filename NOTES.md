@@ -38,4 +38,4 @@
   do, or no number of them would.
 - A `~` marks a weight that's rounded for printing. Nothing else is rounded.
 - Plates of one weight but different thicknesses are different plates, and are printed with their
-  thickness.
+  thickness. The same thickness in another unit, such as 1 cm for 10 mm, is the same plate.

@@ -78,6 +78,11 @@ test "plates of one weight are told apart by their thickness" with scenarios {
   expect ended.stdout.contains("45 lb (1.4 in), 45 lb (60 mm)\n")
 }
 
+test "a plate is the same plate whichever unit its thickness is given in" with scenarios {
+  ended = run_plan(["sale: 5 lb, 12.7 mm thick, 6 each", "lift row: olympic, 55 lb"], "--mirrored")
+  expect ended.stdout.contains("1 x 5 lb  6.00 each  6.00  55 lb\n")
+}
+
 test "a weight in the other unit is shown as inexact" with scenarios {
   ended = run_plan(["lift row: olympic, 61 kg", "tolerance: 0.25 kg"])
   expect ended.exit_code == 0

@@ -106,7 +106,12 @@ fn read_lift(line: Line, bars: [Bar]) -> Lift {
   Lift { name: line.name, bar, weights: line.fields[1..].map(field => read_weight(field)) }
 }
 
-type Draft { plan: Plan = Plan {}, bars: List<Bar> = [], settings_given: List<Keyword> = [] }
+type Draft {
+  plan: Plan = Plan {},
+  bars: List<Bar> = [],
+  settings_given: List<Keyword> = [],
+  plates: Map<(Weight, Int), Plate> = Map(),
+}
 
 // Returns the one field of a line that a plan may have only once.
 fn Draft.setting(edit self, line: Line) -> Text {
@@ -119,6 +124,12 @@ fn Draft.setting(edit self, line: Line) -> Text {
   value
 }
 
+// A plate that's 1 cm thick is the same as one that's 10 mm thick, so it's always given as it was
+// first written. Otherwise the two couldn't face each other on a mirrored bar.
+fn Draft.as_first_written(edit self, plate: Plate) -> Plate {
+  @plates.get_or_insert((plate.weight, plate.thickness.nanometers()), plate)
+}
+
 fn Draft.add(edit self, line: Line) {
   match line.keyword {
     :bar => {
@@ -128,8 +139,16 @@ fn Draft.add(edit self, line: Line) {
 
       @bars.push(read_bar(line))
     }
-    :own => @plan.owned.push(read_lot(line))
-    :sale => @plan.offers.push(read_offer(line))
+    :own => {
+      var lot = read_lot(line)
+      lot.plate = @as_first_written(lot.plate)
+      @plan.owned.push(lot)
+    }
+    :sale => {
+      var offer = read_offer(line)
+      offer.plate = @as_first_written(offer.plate)
+      @plan.offers.push(offer)
+    }
     :lift => @plan.lifts.push(read_lift(line, @bars))
     :tolerance => @plan.tolerance = read_weight(@setting(line))
     :budget => @plan.budget = read_price(@setting(line))
