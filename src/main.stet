@@ -25,6 +25,11 @@ fn complain(code: u8, message: Str) -> u8 {
 }
 
 fn main() -> u8 {
+  claim every findings.work_out(_, _, _) returned found {
+    result == output_lost
+      or result == if found.advice.is_complete() { 0 } else { some_weights_left }
+  }
+
   options = cli.read<Options>("plates") catch e { return cli.report(e) }
   source = options.plan.text()
   bytes = io.reader_or_stdin(options.plan.path()).read_all() catch e {
