@@ -1,7 +1,9 @@
 import random
 import ./fixtures { bar, length, plate, weight }
+import ./garages { Garage, random_garage }
 import ./model
-import ./plan { Bar }
+import ./plan { Bar, Lift, Plan }
+import ./units { WeightUnit }
 
 fn lots() -> List<Lot> {
   [Lot { plate: plate("25 lb", "2 in"), count: 4 }, Lot { plate: plate("10 lb", "1 in"), count: 3 }]
@@ -67,6 +69,51 @@ test "every reason and neighbor is true in the model" (seed: u64, is_mirrored: B
         // With plenty of every kind, the right side can always copy the left.
         plenty = owned.map(lot => Lot { ..lot, count: 30 })
         expect model.count_loadable(plenty, [gap], true) == 0
+      }
+    }
+  }
+}
+
+// The fewest extra plates, of the kinds that he owns, that would load the target.
+fn fewest_in_model(owned: [Lot], gap: Target, is_mirrored: Bool) -> Int? {
+  given = Plan {
+    owned,
+    offers: owned.map(lot => Offer { plate: lot.plate, pack: :each, price: 0.01, stock: none }),
+    lifts: [Lift { name: "lift", bar: gap.bar, weights: [gap.weight] }],
+    tolerance: gap.tolerance,
+  }
+
+  Garage(given, is_mirrored)
+    .outcomes()
+    .filter(((_, loads)) => loads == 1)
+    .map(((cents, _)) => cents)
+    .min()
+}
+
+test "in a full garage, a gap asks for the fewest extra plates, and names the greatest divisors" (
+  seed: u64,
+  is_mirrored: Bool,
+) {
+  set_time_limit(120s)
+  var rng = random.new(seed)
+  given = random_garage(edit rng, "6 in", 30)
+  loaded = Garage(given, is_mirrored).loaded_with([])
+  for gap in model.targets_in(given).filter(planned => not loaded.has(planned)).first_items(4) {
+    match explain(given.owned, gap, is_mirrored) {
+      :below_bar | :too_heavy(_) | :sleeve => {}
+      :too_few(extras) =>
+        expect fewest_in_model(given.owned, gap, is_mirrored) == extras.sum(lot => lot.count)
+      :wrong_sizes => expect fewest_in_model(given.owned, gap, is_mirrored) is none
+      :divisors(found) => for (unit, divisor) in [
+        (WeightUnit.lb, found.pounds),
+        (WeightUnit.kg, found.kilos),
+      ] {
+        var greatest = 0
+        for lot in given.owned {
+          if lot.plate.weight.unit == unit { greatest = greatest.gcd(model.mass(lot.plate.weight)) }
+        }
+
+        expect divisor == greatest
       }
     }
   }
