@@ -78,6 +78,15 @@ test "plates of one weight are told apart by their thickness" with scenarios {
   expect ended.stdout.contains("45 lb (1.4 in), 45 lb (60 mm)\n")
 }
 
+test "three plates of one weight are told apart too" with scenarios {
+  ended = run_plan([
+    "own: 2 x 45 lb, 2 in thick",
+    "sale: 45 lb, 60 mm thick, 50 each",
+    "lift row: olympic, 315 lb",
+  ])
+  expect ended.stdout.contains("45 lb (1.4 in), 45 lb (2 in), 45 lb (60 mm)\n")
+}
+
 test "a plate is the same plate whichever unit its thickness is given in" with scenarios {
   ended = run_plan(["sale: 5 lb, 12.7 mm thick, 6 each", "lift row: olympic, 55 lb"], "--mirrored")
   expect ended.stdout.contains("1 x 5 lb  6.00 each  6.00  55 lb\n")
@@ -166,6 +175,7 @@ test "bad input exits with 2, and says where" with scenarios {
       stderr: "plates: -:2: expected an amount of money (0 to 1000000.00), but found \"lots\"\n",
     }
 
+    expect run_command("-", input: "").stderr.starts_with("plates: -: the plan has no lifts")
     expect run_command("gone")
       == CommandResult { exit_code: 2, stderr: "plates: gone: no such file or folder\n" }
     write_file("binary", [u8(0xff)])

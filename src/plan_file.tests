@@ -51,6 +51,8 @@ test "a mistake gives its line and what was expected" {
     == `expected a line like "own: 4 x 45 lb, 1.4 in thick"`
   expect complaint("own: -2 x 5 lb, 1 in thick")
     == `expected a count (0 to 1000000), but found "-2"`
+  expect complaint("own: 1000001 x 5 lb, 1 in thick")
+    == `expected a count (0 to 1000000), but found "1000001"`
   expect complaint("own: 2 x 5 lb, 1 in")
     == `expected a thickness like "12 mm thick", but found "1 in"`
   expect complaint(each("own: 2 x 0 lb, 1 in thick", "sale: 5 lb, 0 in thick, 1 each"))

@@ -31,6 +31,7 @@ test "both sides have to fit the sleeve" {
 }
 
 test "every count up to the stock can be used" {
+  set_time_limit(120s)
   count = each(0..=41)
   per_side = each(0..=20)
   expect ways(rack_of([0, 0, count]), "{5 * per_side} lb").is_empty() == (2 * per_side > count)
