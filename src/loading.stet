@@ -93,8 +93,8 @@ pub fn Loading.is_valid(self, target: Target, lots: [Lot], is_mirrored: Bool) ->
   stack_mass(@left) == stack_mass(@right)
     and max(stack_length(@left), stack_length(@right)) <= target.bar.sleeve.nanometers()
     and (@mass(target.bar) - target.weight.mass()).abs() <= target.tolerance.mass()
-    and @left.all(plate => @may_use(plate, lots, is_mirrored))
-    and @right.all(plate => @may_use(plate, lots, is_mirrored))
+    and (@left + @right).all(plate => lots.any(lot => lot.plate == plate))
+    and lots.all(lot => @may_use(lot.plate, lots, is_mirrored))
 }
 
 // What each side has to meet: a mass from `low` to `high`, in no more than `sleeve` nanometers.
