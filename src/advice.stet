@@ -198,14 +198,9 @@ fn needs_for(items: [Item], supply: [Lot], loaded: [Target], is_mirrored: Bool) 
 
   var needs = List<Need>()
   for at, item in items {
-    invariant needs.map(need => need.item) == items[..at]
-    invariant every need in needs { is_true_need(need, supply, loaded, is_mirrored) }
-    invariant every done in items[..at] { is_needed(done, supply, loaded, is_mirrored) }
-
     if item.packs == 0 { return none }
     need = need_for(item, supply.size - items.size + at, supply, loaded, is_mirrored)
     if need.lost.is_empty() { return none }
-    prove loaded.has(need.lost[0])
     needs.push(need)
   }
 

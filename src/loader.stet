@@ -141,7 +141,6 @@ fn first_shared(edit pounds: Rack, edit kilos: Rack, window: Window) -> Sides? {
   kilo_sums = copy kilos.side_sums
   in_pounds = sums.between(pound_sums, 0, window.high)
   for i, a in in_pounds {
-    invariant pounds.has_plates_of(old pounds) and kilos.has_plates_of(old kilos)
     invariant every done in in_pounds[..i] {
       every mass: Int {
         not can_share(old pounds, done.mass, old kilos, mass, window)
@@ -236,10 +235,7 @@ pub fn loadable(lots: [Lot], targets: [Target], is_mirrored: Bool) -> List<Targe
   var loader = Loader(lots.map(lot => lot.plate), scope)
   counts = loader.counts_of(lots)
   var loaded = List<Target>()
-  for at, target in targets {
-    invariant loader.scope.is_mirrored == is_mirrored and are_counts_of(counts, loader.kinds, lots)
-    invariant loaded == targets[..at].filter(done => is_loadable(done, lots, is_mirrored))
-
+  for target in targets {
     window = target.window()
     prove every loading: Loading {
       if obeys_rules(loading, target, lots, is_mirrored) {

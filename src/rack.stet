@@ -136,8 +136,6 @@ fn rows_of(kinds: [Plate], counts: [Int], scope: Scope) -> List<Row> {
 
   var rows = List<Row>()
   for kind, plate in kinds {
-    invariant every done in 0..kind { has_row(rows, kinds, done, counts[done], scope) }
-
     usable = min(counts[kind], scope.room_for(plate))
     count = if scope.is_mirrored { usable - usable % 2 } else { usable }
     if count == 0 { continue }
@@ -158,7 +156,6 @@ fn tables_of(rows: [Row], scope: Scope) -> List<Sums> {
 
   var sums_from = List.filled(rows.size + 1, sums.no_plates())
   for i, row in reverse rows {
-    invariant sums_from.size == rows.size + 1
     invariant every at in i..=rows.size { misses_nothing(sums_from[at], rows, at, scope) }
 
     item = Sum { mass: row.mass, length: row.thickness }
@@ -255,7 +252,6 @@ fn Rack.place_row(self, rest: Remainder, used: Lengths, edit search: Search) {
   row = @rows[rest.row]
   later = @sums_from[rest.row + 1]
   for on_left in reverse 0..=min(row.count, rest.left / row.mass) {
-    invariant loses_nothing(search, old search) and @remembers_truly(search)
     invariant every a: Int, b: Int {
       if a > on_left { @has_tried(rest, used, a, b, search.found, search.wanted) }
     }

@@ -46,12 +46,15 @@ pub proof fn each_unit_balances(left: [Plate], right: [Plate]) {
   claim mass_of(part_in(:lb, left)) == mass_of(part_in(:lb, right))
   claim mass_of(part_in(:kg, left)) == mass_of(part_in(:kg, right))
 
+  // Each side is its pounds plus its kilograms.
   sorting_by_unit(left)
   sorting_by_unit(right)
   whole_thousandths(left)
   whole_thousandths(right)
   pounds = thousandths_of(part_in(:lb, left)) - thousandths_of(part_in(:lb, right))
   kilos = thousandths_of(part_in(:kg, right)) - thousandths_of(part_in(:kg, left))
+
+  // The left's extra pounds weigh as much as the right's extra kilograms.
   prove 45_359_237 * pounds == 100_000_000 * kilos
 
   // 45,359,237 and 100,000,000 have no common divisor, as this pair of multiples shows.

@@ -85,17 +85,16 @@ fn with_batch(sums: [Sum], count: Int, item: Sum, max_mass: Int, max_length: Int
       every sum in merged { sum.mass < sums[at].mass + count * item.mass }
     }
 
-    invariant every i in 0..next { covers(merged, sums[i].mass, sums[i].length) }
-    invariant adds_copies(merged, sums[..at], count, item, max_mass, max_length)
+    // Nothing that's been passed, in either list, has been lost.
+    invariant (every i in 0..next { covers(merged, sums[i].mass, sums[i].length) })
+      and adds_copies(merged, sums[..at], count, item, max_mass, max_length)
 
     added = base.plus(count, item)
     if added.mass > max_mass { break }
     if added.length > max_length { continue }
     while sums.get(next) is some(plain) and plain.order() <= added.order() {
-      invariant 0 <= next <= sums.size
       invariant if is_free { is_free_table(merged) and may_follow(merged, added) }
       invariant if is_free and next < sums.size { may_follow(merged, sums[next]) }
-      invariant every i in 0..next { covers(merged, sums[i].mass, sums[i].length) }
       invariant adds_copies(merged, sums[..at], count, item, max_mass, max_length)
 
       push_unless_beaten(edit merged, plain)
@@ -106,10 +105,8 @@ fn with_batch(sums: [Sum], count: Int, item: Sum, max_mass: Int, max_length: Int
   }
 
   for at, plain in sums[next..] {
-    invariant if is_free { is_free_table(merged) }
     invariant if is_free and next + at < sums.size { may_follow(merged, sums[next + at]) }
     invariant every i in 0..next + at { covers(merged, sums[i].mass, sums[i].length) }
-    invariant if is_free { adds_copies(merged, sums, count, item, max_mass, max_length) }
 
     push_unless_beaten(edit merged, plain)
   }
@@ -150,7 +147,6 @@ pub fn with_copies(take sums: Sums, count: Int, item: Sum, max_mass: Int, max_le
   spec start = grown
   while unused > 0 {
     invariant if unused > 0 { 1 <= size <= unused and size <= total - unused + 1 }
-    invariant if is_free { is_free_table(grown) }
     invariant if is_free {
       every n in 0..=total - unused { adds_copies(grown, start, n, item, max_mass, max_length) }
     }

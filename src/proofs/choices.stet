@@ -55,6 +55,7 @@ proof fn loading_survives(
   on_left = copies_of(loading.left, small)
   on_right = copies_of(loading.right, small)
   if on_left + on_right < 3 * m - 1 {
+    // He still has enough small plates for this very loading.
     prove obeys_rules(loading, target, after, is_mirrored)
     return
   }

@@ -19,9 +19,6 @@ proof fn one_more_row(table: [Sum], later: [Sum], rows: [Row], at: Int, item: Su
         and covers(table, task.left + task.right, task.left_room + task.right_room)
     }
   } by {
-    prove is_in_scope(task.after(row, on_left, on_right), scope)
-    prove adds_copies(table, later, on_left, item, 2 * scope.mass, 2 * scope.sleeve)
-    prove adds_copies(table, later, on_right, item, 2 * scope.mass, 2 * scope.sleeve)
     prove adds_copies(table, later, on_left + on_right, item, 2 * scope.mass, 2 * scope.sleeve)
   }
 }
@@ -209,12 +206,8 @@ proof fn rows_do_stacks(
       scope,
     )
     prove may_place(row, copies_of(left, plate), copies_of(right, plate), scope)
-    prove task_of(left, right).after(row, copies_of(left, plate), copies_of(right, plate))
-      == task_of(stacks.without(left, plate), stacks.without(right, plate))
   } else {
     rows_do_stacks(rows, at + 1, kinds, left, right, scope)
-    prove may_place(row, 0, 0, scope)
-    prove task_of(left, right).after(row, 0, 0) == task_of(left, right)
   }
 }
 
