@@ -10,7 +10,7 @@
   load as many of its weights as he can afford, and which ones are left.
 
 ## Rules that must always hold
-1. Both sides of my bar weigh exactly the same.
+1. Both sides of my bar weigh exactly the same. With `--mirrored`, they hold the same plates.
 2. I'm never told to load a plate that I neither own nor am told to buy.
 3. My plates never overrun the sleeve.
 4. What's on the bar is within my tolerance of what I planned, with pounds and kilograms converted
@@ -19,6 +19,7 @@
 6. The shopping list is within my budget and the seller's stock. Nothing that I can afford loads
    more of my plan, and nothing cheaper loads as much.
 7. When I'm told that I can't load a weight, I really can't, and the reason given is true.
+8. The counts of weights that I can load, and the exit code, agree with the loadings that I'm shown.
 
 ## Other rules
 - A weight counts once for each bar that it's planned on, however many sets or lifts use it, and all

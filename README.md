@@ -93,24 +93,43 @@ LOADING ORDERS
 ```
 
 ## How sure it is
+The proofs and checks start from the plan once it's been read, and stop at the figures and loadings
+that are handed to the report. They say nothing about a run that crashes or doesn't finish.
+
 **Proved**
 - Pounds, kilograms and lengths are converted exactly.
+- The search for a loading misses nothing. If your plates are said to fall short of a weight, no
+  loading of them makes it. That includes the shortcut of balancing pounds and kilograms separately.
 - When a gap is blamed on the plates' common divisors, no loading of those plates makes that weight.
+- Once the report is written, the exit code is 0 if every set has a loading, and 1 if not.
+- Where the search for purchases won't try a larger pile of small plates, two big ones that are on
+  sale could replace some of the pile, for no more money, and load all the same weights. The rest of
+  that search is only tested.
 
-**Checked on every run,** by a check that's proved to accept nothing else. If the search broke one
-of these, the program would stop without printing a report.
+**Checked on every run,** by checks that are proved to accept nothing else. If a search broke one of
+these, the program would stop without printing a report. That it doesn't stop is only tested.
 - The two sides weigh exactly the same, both fit the sleeve, and the bar is within the tolerance.
+  With `--mirrored`, they hold the same plates.
 - A loading uses only plates that you own or are told to buy.
-- The shopping list is from your price list, and within the stock and your budget.
+- A set goes without a loading only if those plates can't make it in any way.
+- The shopping list is from your price list, and all its lines together are within the stock and
+  your budget.
+- Dropping any plate on the list, or any pair if it's sold as one, loses a planned weight. The
+  weights that it's "needed for" are just those that would be lost, and a spare is really spare.
+- The list and each purchase that's compared load just as many weights as they're said to, and are
+  in stock. A purchase that's called cheaper or over budget is.
+- Every weight that your own plates miss is listed, and is "fixed by the list" just if it is.
 
-**Checked on every run, with no proof:** dropping any plate on the list, or any pair if it's sold as
-one, loses a planned weight.
-
-**Only tested,** mostly against a model that tries every loading and every purchase in small gyms:
-- A weight that's called unloadable is, and the other reasons and the nearest weights are right.
-- Nothing within the budget loads more weights, and nothing cheaper loads as many.
+**Only tested,** mostly against models that try every loading and every purchase:
+- Nothing within the budget loads more weights, and nothing cheaper loads as many. That's compared
+  in gyms with up to ten lots, seven offers and a 9 in sleeve. On a 16 in sleeve, the list is only
+  compared with one purchase that's known to work.
+- The other reasons for a gap, the divisors that are named, the nearest weights, and whether a gap
+  is "over budget" or "can't be fixed".
 - Plate moves are few. In small trials they're the fewest possible at least 99 times in 100.
-- Reading the plan and wording the report.
+- Reading the plan and wording the report. For random plans, the printed list, comparison, gaps and
+  loading orders are read back and judged by a model. The wording of a gap's reason and nearest
+  weights is tested only on examples.
 
 ## Speed
 The search is exact and has no time limit. With up to ten lines on the price list and 40 sets, nine
