@@ -3,7 +3,8 @@
 // A sleeve is a stack: a plate comes off only after those outside it. The search is a beam over the
 // sets. It puts off ordering the plates that go on together, which it keeps as one layer, until a
 // later set shows which of them should have been inside. It can miss the very fewest moves, since
-// the beam is narrow, and since it never takes off only some of the plates that a layer could keep.
+// the beam is narrow, and since it tries only one way to take off some of the plates that a layer
+// could keep.
 import ./loader { Loader, scope_of }
 import ./loading { Loading, Target, stack_mass }
 import ./plan { Lot, Plate }
@@ -16,11 +17,17 @@ const beam_width = 64
 // One sleeve's layers, innermost first. Its first `kept` plates stayed on from the set before.
 type Sleeve { layers: List<Counts> = [], kept: Int = 0 }
 
-// Returns the sleeve that holds `wanted`, leaving on all that it can of its first `depth` layers.
-fn Sleeve.changed_to(self, wanted: [Int], depth: Int) -> Sleeve {
+// Returns the sleeve that holds `wanted`, leaving on all that it can of its first `depth` layers,
+// but no plate that's lighter than the kind `lightest`.
+fn Sleeve.changed_to(self, wanted: [Int], depth: Int, lightest: Int) -> Sleeve {
   var next = Sleeve {}, missing = copy wanted
   for layer in @layers.first_items(depth) {
-    staying = List.filled_by(layer.size, kind => min(layer[kind], missing[kind]))
+    staying = List.filled_by(layer.size, kind => if kind <= lightest {
+      min(layer[kind], missing[kind])
+    } else {
+      0
+    })
+
     for kind, count in staying { missing[kind] -= count }
     next.kept += staying.sum()
     if staying.sum() > 0 { next.layers.push(staying) }
@@ -29,6 +36,14 @@ fn Sleeve.changed_to(self, wanted: [Int], depth: Int) -> Sleeve {
 
   if missing.sum() > 0 { next.layers.push(missing) }
   next
+}
+
+// Changes the sleeve as someone would who always loads heaviest first: whatever is lighter than the
+// first difference comes off.
+fn Sleeve.restacked_to(self, wanted: [Int]) -> Sleeve {
+  var kind = 0
+  while kind < wanted.size and @layers.sum(layer => layer[kind]) == wanted[kind] { kind += 1 }
+  @changed_to(wanted, @layers.size, kind)
 }
 
 // Every plate that goes on comes off again, so it's enough to count those that go on. Ties go to
@@ -46,21 +61,36 @@ type Route {
 
 type Option { sides: Sides, error: Int, plates: Int }
 
+fn Route.then(self, parent: Int, option: Option, take left: Sleeve, take right: Sleeve) -> Route {
+  score = Score {
+    put_on: @score.put_on + option.plates - left.kept - right.kept,
+    error: @score.error + option.error,
+    plates: @score.plates + option.plates,
+  }
+
+  Route { left, right, score, parent }
+}
+
 fn extended(beam: [Route], options: [Option]) -> List<Route> {
   var routes = List<Route>()
   for parent, route in beam {
     for option in options {
-      // Taking off more than he has to now can save more later.
-      for depth in 0..=max(route.left.layers.size, route.right.layers.size) {
-        left = route.left.changed_to(option.sides.left, depth)
-        right = route.right.changed_to(option.sides.right, depth)
-        score = Score {
-          put_on: route.score.put_on + option.plates - left.kept - right.kept,
-          error: route.score.error + option.error,
-          plates: route.score.plates + option.plates,
-        }
+      sides = option.sides
 
-        routes.push(Route { left, right, score, parent })
+      // Taking off more than he has to now can save more later.
+      var most_kept = -1
+      for depth in 0..=max(route.left.layers.size, route.right.layers.size) {
+        left = route.left.changed_to(sides.left, depth, sides.left.size)
+        right = route.right.changed_to(sides.right, depth, sides.right.size)
+        if left.kept + right.kept == most_kept { break }  // Deeper layers can't stay on either.
+        most_kept = left.kept + right.kept
+        routes.push(route.then(parent, option, left, right))
+      }
+
+      left = route.left.restacked_to(sides.left)
+      right = route.right.restacked_to(sides.right)
+      if 0 < left.kept + right.kept < most_kept {
+        routes.push(route.then(parent, option, left, right))
       }
     }
   }

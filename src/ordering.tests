@@ -106,6 +106,10 @@ test "takes no more moves than the best that loading heaviest first can do" (see
   expect counts.fewest <= counts.found <= counts.fewest_heaviest_first
 }
 
+test "a plate comes off early if loading heaviest first would save moves" {
+  expect move_counts(2186791635188586429).found == 24
+}
+
 // The spec asks for few moves and not the fewest. Seed 11882290 is one of the misses.
 test "the fewest moves of any order are found 99 times in 100" {
   trials = List.filled_by(200, seed => move_counts(u64(seed)))
