@@ -72,6 +72,15 @@ test "says when half of a pair is spare" with scenarios {
   )
 }
 
+test "two pairs have only one spare between them if he needs three plates" with scenarios {
+  ended = run_plan([
+    "sale: 5 lb, 0.5 in thick, 8 a pair, 1 in stock",
+    "sale: 5 lb, 0.5 in thick, 9 a pair",
+    "lift row: olympic, 75 lb",
+  ])
+  expect ended.stdout.count("one is spare") == 1
+}
+
 test "plates of one weight are told apart by their thickness" with scenarios {
   ended = run_plan(["sale: 45 lb, 60 mm thick, 50 each", "lift row: olympic, 225 lb"])
   expect ended.stdout.contains("2 x 45 lb (60 mm)")
