@@ -36,6 +36,9 @@ pub type Advice {
   // Dropping a pack of anything on the list would lose a planned weight.
   claim every item in @items { is_needed(item, @supply, @loaded, @is_mirrored) }
 
+  // He can part with all of the spares at once.
+  claim every target in @loaded { survives_spares(target, @supply, @needs, @is_mirrored) }
+
   claim every item in @items { is_in_stock(item.offer, @items, @plan.offers) }
   claim if @plan.budget is some(budget) { cents_of(@items) <= budget.units }
 
@@ -127,6 +130,23 @@ spec fn survives(
     obeys_rules(loading, target, supply, is_mirrored)
       and copies_of(loading.left, plate) + copies_of(loading.right, plate)
         <= supply_of(supply, plate) - count
+  }
+}
+
+spec fn spares_of(needs: [Need], plate: Plate) -> Int {
+  needs.count(need => need.has_spare and need.item.offer.plate == plate)
+}
+
+spec fn leaves_spares(loading: Loading, supply: [Lot], needs: [Need]) -> Bool {
+  every plate: Plate {
+    copies_of(loading.left, plate) + copies_of(loading.right, plate)
+      <= supply_of(supply, plate) - spares_of(needs, plate)
+  }
+}
+
+spec fn survives_spares(target: Target, supply: [Lot], needs: [Need], is_mirrored: Bool) -> Bool {
+  any loading: Loading {
+    obeys_rules(loading, target, supply, is_mirrored) and leaves_spares(loading, supply, needs)
   }
 }
 
