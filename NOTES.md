@@ -25,7 +25,8 @@
 - A weight counts once for each bar that it's planned on, however many sets or lifts use it, and all
   weights count the same.
 - Of purchases that tie on weights and price, any one may be chosen. A free plate is listed only if
-  it's needed. If half of a pair isn't needed, the list says so.
+  it's needed. If half of a pair isn't needed, the list says so, and he can do without all such
+  spares at once.
 - Each cheaper purchase in the comparison is the best one that costs less than the row above it. If
   the budget leaves out weights that could be bought, the best purchase with no budget is shown too.
 - Lifts are done one at a time, so they share all the plates. Each starts and ends with an empty bar,

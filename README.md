@@ -115,7 +115,8 @@ these, the program would stop without printing a report. That it doesn't stop is
 - The shopping list is from your price list, and all its lines together are within the stock and
   your budget.
 - Dropping any plate on the list, or any pair if it's sold as one, loses a planned weight. The
-  weights that it's "needed for" are just those that would be lost, and a spare is really spare.
+  weights that it's "needed for" are just those that would be lost.
+- You can part with all the plates that are called spare at once, and then with no other on the list.
 - The list and each purchase that's compared load just as many weights as they're said to, and are
   in stock. A purchase that's called cheaper or over budget is.
 - Every weight that your own plates miss is listed, and is "fixed by the list" just if it is.

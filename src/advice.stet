@@ -5,11 +5,13 @@ import ./loading { Loading, Target, copies_of, is_loadable, obeys_rules, supply_
 import ./plan { Lift, Lot, Offer, Plan, Plate }
 import ./shopping { Item, cents_of }
 
+part proofs/advice
+
 // A loading for each of a lift's weights, or none for a weight that can't be loaded.
 pub data Workout { lift: Lift, loadings: List<Loading?> }
 
 // Why an item is on the list: with one pack fewer, the `lost` targets couldn't be loaded.
-// `has_spare` is true of pairs that would do with one plate fewer.
+// `has_spare` is true of pairs that would do with one plate fewer, on top of the other spares.
 pub data Need { item: Item, lost: List<Target>, has_spare: Bool }
 
 pub type Advice {
@@ -36,8 +38,11 @@ pub type Advice {
   // Dropping a pack of anything on the list would lose a planned weight.
   claim every item in @items { is_needed(item, @supply, @loaded, @is_mirrored) }
 
-  // He can part with all of the spares at once.
+  // He can part with all of the spares at once, and then with no other plate on the list.
   claim every target in @loaded { survives_spares(target, @supply, @needs, @is_mirrored) }
+  claim every item in @items {
+    is_used_up(item.offer.plate, @supply, @needs, @loaded, @is_mirrored)
+  }
 
   claim every item in @items { is_in_stock(item.offer, @items, @plan.offers) }
   claim if @plan.budget is some(budget) { cents_of(@items) <= budget.units }
@@ -150,6 +155,25 @@ spec fn survives_spares(target: Target, supply: [Lot], needs: [Need], is_mirrore
   }
 }
 
+// Some target takes all that's left of this plate once the spares are gone.
+spec fn is_used_up(
+  plate: Plate,
+  supply: [Lot],
+  needs: [Need],
+  loaded: [Target],
+  is_mirrored: Bool,
+) -> Bool {
+  any target in loaded {
+    every loading: Loading {
+      if obeys_rules(loading, target, supply, is_mirrored)
+          and leaves_spares(loading, supply, needs) {
+        copies_of(loading.left, plate) + copies_of(loading.right, plate)
+          == supply_of(supply, plate) - spares_of(needs, plate)
+      }
+    }
+  }
+}
+
 spec fn is_needed(item: Item, supply: [Lot], loaded: [Target], is_mirrored: Bool) -> Bool {
   item.packs >= 1 and any target in loaded {
     not survives(target, supply, item.offer.plate, item.offer.pack.plates, is_mirrored)
@@ -158,11 +182,9 @@ spec fn is_needed(item: Item, supply: [Lot], loaded: [Target], is_mirrored: Bool
 
 spec fn is_true_need(need: Need, supply: [Lot], loaded: [Target], is_mirrored: Bool) -> Bool {
   offer = need.item.offer
-  lost = loaded.filter(
+  need.lost == loaded.filter(
     target => not survives(target, supply, offer.plate, offer.pack.plates, is_mirrored)
   )
-  has_spare = every target in loaded { survives(target, supply, offer.plate, 1, is_mirrored) }
-  need.lost == lost and need.has_spare == has_spare
 }
 
 // The targets that couldn't be loaded if the lot at `at` had `count` plates fewer.
@@ -193,14 +215,23 @@ fn lost_without(
   targets.filter(target => not kept.has(target))
 }
 
-// `at` is the item's position in `supply`.
-fn need_for(item: Item, at: Int, supply: [Lot], loaded: [Target], is_mirrored: Bool) -> Need {
-  require supply[at].plate == item.offer.plate
-  claim result.item == item and is_true_need(result, supply, loaded, is_mirrored)
+// Takes a plate out of the lot at `at`, if all the targets can do without it.
+fn give_up_spare(edit supply: List<Lot>, at: Int, targets: [Target], is_mirrored: Bool) -> Bool {
+  require 0 <= at < supply.size
+  proved require every target in targets { is_loadable(target, supply, is_mirrored) }
+  spec plate = (old supply)[at].plate
+  claim result == can_spare(plate, 1, old supply, targets, is_mirrored)
+  claim has_same_plates(supply, old supply)
+  claim every kind: Plate {
+    supply_of(supply, kind)
+      == supply_of(old supply, kind) - if result and kind == plate { 1 } else { 0 }
+  }
 
-  lost = lost_without(item.offer.pack.plates, at, supply, loaded, is_mirrored)
-  has_spare = lost_without(1, at, supply, loaded, is_mirrored).is_empty()
-  Need { item, lost, has_spare }
+  claim every target in targets { is_loadable(target, supply, is_mirrored) }
+
+  if not lost_without(1, at, supply, targets, is_mirrored).is_empty() { return false }
+  supply[at].count -= 1
+  true
 }
 
 // Returns none if he could do with a pack fewer. `supply` ends with a lot for each item.
@@ -210,20 +241,46 @@ fn needs_for(items: [Item], supply: [Lot], loaded: [Target], is_mirrored: Bool) 
     supply[supply.size - items.size + at].plate == item.offer.plate
   }
 
+  proved require every target in loaded { is_loadable(target, supply, is_mirrored) }
   claim if result is some(needs) {
     needs.map(need => need.item) == items
       and (every need in needs { is_true_need(need, supply, loaded, is_mirrored) })
-      and every item in items { is_needed(item, supply, loaded, is_mirrored) }
+      and (every item in items { is_needed(item, supply, loaded, is_mirrored) })
+      and (every target in loaded { survives_spares(target, supply, needs, is_mirrored) })
+      and every item in items {
+        is_used_up(item.offer.plate, supply, needs, loaded, is_mirrored)
+      }
   }
 
-  var needs = List<Need>()
-  for at, item in items {
+  var needs = List<Need>(), without_spares = copy supply
+  for line, item in items {
+    invariant has_same_plates(without_spares, supply)
+    invariant is_without_spares(without_spares, supply, needs)
+    invariant every target in loaded { is_loadable(target, without_spares, is_mirrored) }
+    invariant needs.map(need => need.item) == items[..line]
+    invariant every need in needs { is_true_need(need, supply, loaded, is_mirrored) }
+    invariant every done in items[..line] { is_needed(done, supply, loaded, is_mirrored) }
+    invariant every done in items[..line] {
+      not can_spare(done.offer.plate, 1, without_spares, loaded, is_mirrored)
+    }
+
     if item.packs == 0 { return none }
-    need = need_for(item, supply.size - items.size + at, supply, loaded, is_mirrored)
-    if need.lost.is_empty() { return none }
+    at = supply.size - items.size + line
+    lost = lost_without(item.offer.pack.plates, at, supply, loaded, is_mirrored)
+    if lost.is_empty() { return none }
+    spec before = without_spares
+    has_spare = give_up_spare(edit without_spares, at, loaded, is_mirrored)
+    need = Need { item, lost, has_spare }
+    prove is_true_need(need, supply, loaded, is_mirrored)
+    prove is_needed(item, supply, loaded, is_mirrored)
+    proof fewer_spare_less(before, without_spares, loaded, is_mirrored)
+    proof fewer_spare_less(supply, without_spares, loaded, is_mirrored)
+    prove not can_spare(item.offer.plate, item.offer.pack.plates, supply, loaded, is_mirrored)
+    prove not can_spare(item.offer.plate, 1, without_spares, loaded, is_mirrored)
     needs.push(need)
   }
 
+  proof spares_are_gone(without_spares, supply, needs, loaded, is_mirrored)
   needs
 }
 

@@ -39,13 +39,16 @@ test "all that's said about a plan is true in the model" (
   }
 
   expect found.advice.needs.map(need => need.item) == found.advice.items
+  var without_spares = copy bought
   for at, need in found.advice.needs {
-    var fewer = copy bought
-    fewer[at].count -= 1
+    without_spares[at].count -= 1
     expect need.has_spare
-      == (model.count_loadable(given.owned + fewer, found.advice.targets, is_mirrored)
+      == (model.count_loadable(given.owned + without_spares, found.advice.targets, is_mirrored)
         == found.purchases[0].loads)
-    if need.item.offer.pack is :pair { fewer[at].count -= 1 }
+    if not need.has_spare { without_spares[at].count += 1 }
+
+    var fewer = copy bought
+    fewer[at].count -= if need.item.offer.pack is :pair { 2 } else { 1 }
     without = model.balanced_bars(given.owned + fewer, is_mirrored)
     expect need.lost == found.advice.targets.filter(
       target => model.reaches(after, target) and not model.reaches(without, target)

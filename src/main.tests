@@ -319,11 +319,14 @@ fn name_of(target: Target, given: Plan) -> Text {
 fn expect_needed(page: Page, given: Plan, garage: Garage) {
   bought = page.list.map(row => row.lot)
   loaded = garage.loaded_with(bought)
+  var without_spares = copy bought
   for at, row in page.list {
+    without_spares[at].count -= 1
+    has_spare = garage.loaded_with(without_spares) == loaded
+    if not has_spare { without_spares[at].count += 1 }
+
     var fewer = copy bought
-    fewer[at].count -= 1
-    has_spare = garage.loaded_with(fewer) == loaded
-    if row.pack is :pair { fewer[at].count -= 1 }
+    fewer[at].count -= if row.pack is :pair { 2 } else { 1 }
     kept = garage.loaded_with(fewer)
     lost = loaded.filter(target => not kept.has(target))
     expect not lost.is_empty()

@@ -1,0 +1,65 @@
+part of advice
+
+spec fn has_same_plates(a: [Lot], b: [Lot]) -> Bool {
+  a.size == b.size and every at, lot in b { a[at].plate == lot.plate }
+}
+
+spec fn is_without_spares(rest: [Lot], supply: [Lot], needs: [Need]) -> Bool {
+  every plate: Plate {
+    supply_of(rest, plate) == supply_of(supply, plate) - spares_of(needs, plate)
+  }
+}
+
+spec fn can_spare(
+  plate: Plate,
+  count: Int,
+  supply: [Lot],
+  targets: [Target],
+  is_mirrored: Bool,
+) -> Bool {
+  every target in targets { survives(target, supply, plate, count, is_mirrored) }
+}
+
+// What can be spared from fewer plates can be spared from more, along with the difference.
+proof fn fewer_spare_less(more: [Lot], fewer: [Lot], targets: [Target], is_mirrored: Bool) {
+  require every plate: Plate { supply_of(fewer, plate) <= supply_of(more, plate) }
+  claim every plate: Plate, count: Int {
+    if count <= 1 + supply_of(more, plate) - supply_of(fewer, plate)
+        and can_spare(plate, 1, fewer, targets, is_mirrored) {
+      can_spare(plate, count, more, targets, is_mirrored)
+    }
+  }
+
+  prove every loading: Loading, target: Target {
+    if obeys_rules(loading, target, fewer, is_mirrored) {
+      obeys_rules(loading, target, more, is_mirrored)
+    }
+  }
+}
+
+proof fn spares_are_gone(
+  rest: [Lot],
+  supply: [Lot],
+  needs: [Need],
+  targets: [Target],
+  is_mirrored: Bool,
+) {
+  require is_without_spares(rest, supply, needs)
+  claim every target in targets {
+    if is_loadable(target, rest, is_mirrored) {
+      survives_spares(target, supply, needs, is_mirrored)
+    }
+  }
+
+  claim every plate: Plate {
+    if not can_spare(plate, 1, rest, targets, is_mirrored) {
+      is_used_up(plate, supply, needs, targets, is_mirrored)
+    }
+  }
+
+  prove every loading: Loading, target: Target {
+    obeys_rules(loading, target, rest, is_mirrored)
+      == (obeys_rules(loading, target, supply, is_mirrored)
+        and leaves_spares(loading, supply, needs))
+  }
+}
