@@ -1,0 +1,56 @@
+#!/bin/sh
+# Runs the built program, $PROGRAM, on plans whose shopping list is quick to find. The rest of the
+# report mustn't keep him waiting for it.
+set -e
+
+# None of these plans can be loaded in full, so the exit code is 1.
+answers_soon() {
+  code=0
+  timeout 30 "$PROGRAM" "$1" > out || code=$?
+  [ "$code" = 1 ] || { echo "$1 ended with $code, where 124 is too slow"; cat "$1"; exit 1; }
+}
+
+# He has weighed each of his plates, and there's nothing for sale.
+{
+  echo 'bar b: 45 lb, sleeve 16 in'
+  printf 'own: 1 x %s lb, %s mm thick\n' 45.65 36  25.4 40  9.77 23  5.1 15  2.6 20  1.3 12  1.26 13
+  printf 'own: 1 x %s kg, %s mm thick\n' 25 42  15.1 45  15.1 44  9.8 33  5.1 31  5.1 24  2.5 23 \
+    1.21 18  1.2 21
+  echo 'lift a: b, 205 lb, 212.5 lb, 297.5 lb, 312.5 lb'
+} > no_price_list
+answers_soon no_price_list
+
+# A budget of 50 leaves little to search, but the whole plan would take nearly 400.
+cat > small_budget <<'PLAN'
+bar b: 45 lb, sleeve 16 in
+bar c: 15 lb, sleeve 7 in
+own: 1 x 4.9 kg, 26 mm thick
+own: 1 x 2.56 lb, 20 mm thick
+own: 1 x 20.18 kg, 48 mm thick
+own: 1 x 35.66 lb, 40 mm thick
+own: 1 x 2.5 kg, 19 mm thick
+own: 1 x 25.38 lb, 29 mm thick
+own: 1 x 2.4 lb, 15 mm thick
+own: 1 x 2.6 kg, 25 mm thick
+own: 1 x 25.27 lb, 39 mm thick
+own: 1 x 2.6 lb, 14 mm thick
+sale: 2.5 lb, 12 mm thick, 5.24 each, 1 in stock
+sale: 5 kg, 22 mm thick, 23.64 a pair
+sale: 1.25 kg, 12 mm thick, 4.99 each, 3 in stock
+sale: 5 lb, 16 mm thick, 8.33 each
+sale: 10 lb, 22 mm thick, 14.82 each
+sale: 45 lb, 36 mm thick, 140.59 a pair, 4 in stock
+sale: 2.5 kg, 16 mm thick, 7.10 each
+sale: 0.5 kg, 8 mm thick, 8.81 a pair
+sale: 25 lb, 30 mm thick, 45.77 a pair
+sale: 25 kg, 45 mm thick, 141.01 a pair, 5 in stock
+tolerance: 0.5 kg
+budget: 50
+lift l0: c, 22.5 kg, 25 kg, 25 kg, 27.5 kg, 32.5 kg, 40 kg
+lift l1: b, 25 kg, 57.5 kg, 77.5 kg, 130 kg, 130 kg, 212.5 kg
+lift l2: b, 25 kg, 35 kg, 35 kg, 35 kg, 37.5 kg, 47.5 kg, 55 kg
+lift l3: b, 70 kg, 70 kg, 152.5 kg
+lift l4: b, 50 lb, 55 lb, 70 lb, 90 lb, 95 lb, 120 lb, 130 lb
+lift l5: b, 80 lb, 105 lb, 105 lb, 110 lb, 125 lb
+PLAN
+answers_soon small_budget
