@@ -54,3 +54,32 @@ lift l4: b, 50 lb, 55 lb, 70 lb, 90 lb, 95 lb, 120 lb, 130 lb
 lift l5: b, 80 lb, 105 lb, 105 lb, 110 lb, 125 lb
 PLAN
 answers_soon small_budget
+
+# Draws a gym of 14 to 18 weighed plates, with a full price list and a budget that buys little of it.
+# It has its own generator, so that every awk draws the same gyms.
+draw() {
+  awk -v seed="$1" '
+    function below(n) { seed = (seed * 16807 + 1) % 2147483647; return int(seed / 97) % n }
+    BEGIN {
+      split("45 25 10 5 2.5 20 10 5 2.5 1.25", size)
+      split("36 30 22 16 12 40 30 22 16 12", mm)
+      print "bar b: 45 lb, sleeve 16 in\nbudget: 15\ntolerance: " below(2) / 4 " lb"
+      for (n = 14 + below(5); n > 0; n--) {
+        k = 1 + below(10)
+        printf "own: 1 x %.2f %s, %d mm thick\n",
+          size[k] * (970 + below(61)) / 1000, (k <= 5 ? "lb" : "kg"), mm[k] + below(10)
+      }
+      for (k = 1; k <= 10; k++) {
+        printf "sale: %s %s, %d mm thick, %d each\n",
+          size[k], (k <= 5 ? "lb" : "kg"), mm[k], size[k] * (k <= 5 ? 1 : 2.2) + 3 + below(5)
+      }
+      printf "lift a: b, 495 lb"
+      for (n = 0; n < 8; n++) printf ", %d lb", 95 + 5 * below(50)
+      print ""
+    }'
+}
+
+for seed in 1 2 3 4 5 6; do
+  draw $seed > drawn
+  answers_soon drawn
+done
