@@ -29,6 +29,9 @@
   spares at once.
 - Each cheaper purchase in the comparison is the best one that costs less than the row above it. If
   the budget leaves out weights that could be bought, the best purchase with no budget is shown too.
+- The searches for that purchase, and for the fewest extra plates in a gap's reason, stop after a
+  fixed amount of work. The report then gives the best that was found, and says that there may be
+  better.
 - Lifts are done one at a time, so they share all the plates. Each starts and ends with an empty bar,
   and its sets are never reordered.
 - A move is one plate going on or coming off, and an inner plate can't move until the outer ones

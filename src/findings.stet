@@ -5,7 +5,10 @@ import ./loader { can_load, loadable }
 import ./loading { Target, is_loadable }
 import ./ordering
 import ./plan { Lot, Plan }
-import ./shopping { Item, Purchase, Shop, cents_of }
+import ./shopping { Estimate, Item, Purchase, Shop, cents_of }
+
+// A few seconds, for a purchase that he can't make anyway.
+const patience_over_budget = 200_000_000
 
 // A target that his own plates can't load.
 pub data Gap { target: Target, reason: Reason, neighbors: Neighbors, fate: Fate }
@@ -20,15 +23,15 @@ pub type Findings {
   pub readonly advice: Advice,
   // The recommended purchase, and then cheaper ones.
   pub readonly purchases: List<Purchase>,
-  // The purchase that he'd be told to make with no budget, if that loads more.
-  pub readonly unaffordable: Purchase?,
+  // A purchase that loads as much as he could with no budget, if that's more.
+  pub readonly unaffordable: Estimate?,
   pub readonly gaps: List<Gap>,
 }
   claim @purchases.size > 0 and @purchases[0].items == @advice.items
   claim @purchases[0].loads == @advice.loaded.size
   claim every purchase in @purchases { is_true_purchase(purchase, @advice) }
   claim every at in 1..@purchases.size { is_step_up(@purchases[at], @purchases[at - 1]) }
-  claim if @unaffordable is some(purchase) {
+  claim if @unaffordable?.purchase is some(purchase) {
     is_true_purchase(purchase, @advice)
       and is_step_up(@purchases[0], purchase)
       and @advice.plan.budget is some(budget)
@@ -122,7 +125,7 @@ fn gaps_in(given: Advice) -> List<Gap> {
 fn Findings.checked(
   given: Advice,
   purchases: [Purchase],
-  unaffordable: Purchase?,
+  unaffordable: Estimate?,
   missing: [Gap],
 ) -> Findings? {
   proved require are_true_gaps(missing, given)
@@ -137,7 +140,7 @@ fn Findings.checked(
     if not costs_and_loads_less(purchases[at], purchases[at - 1]) { return none }
   }
 
-  if unaffordable is some(purchase) {
+  if unaffordable?.purchase is some(purchase) {
     budget = try given.plan.budget
     if purchase.cost() <= budget or purchase.loads <= best.loads or not is_valid(purchase, given) {
       return none
@@ -154,8 +157,8 @@ pub fn work_out(plan: Plan, is_mirrored: Bool, purchase_count: Int) -> Findings 
   purchases = shop.compare(plan.budget, purchase_count)
   given = advise(plan, purchases[0].items, is_mirrored)
   missing = gaps_in(given)
-  unaffordable: Purchase? = if missing.any(gap => gap.fate is :over_budget) {
-    shop.compare(none, 1)[0]
+  unaffordable: Estimate? = if missing.any(gap => gap.fate is :over_budget) {
+    shop.estimate(patience_over_budget)
   } else {
     none
   }

@@ -34,7 +34,8 @@ test "all that's said about a plan is true in the model" (
 
   most = found.advice.targets.count(target => model.reaches(at_best, target))
   expect (found.unaffordable is none) == (found.purchases[0].loads == most)
-  if found.unaffordable is some(purchase) {
+  if found.unaffordable is some(Estimate { purchase, is_cheapest }) {
+    expect is_cheapest
     expect purchase.loads == most and given.budget is some(budget) and purchase.cost() > budget
   }
 
@@ -78,7 +79,8 @@ test "in a full garage, each purchase is the best for its money" (seed: u64, is_
   }
 
   expect limit == -1  // The rows went all the way down to a purchase that costs nothing.
-  top = found.unaffordable else found.purchases[0]
+  expect found.unaffordable?.is_cheapest != false
+  top = found.unaffordable?.purchase else found.purchases[0]
   expect (top.cost().units, top.loads) == model.best_within(outcomes, Int.max_value())
 
   today = garage.loaded_with([])
@@ -103,7 +105,7 @@ fn passes(rows: [(Size, Int)], over_budget: (Size, Int)? = none) -> Bool {
   Findings.checked(
     given,
     rows.map(row => fives(row, given)),
-    over_budget.map(row => fives(row, given)),
+    over_budget.map(row => Estimate { purchase: fives(row, given), is_cheapest: true }),
     gaps_in(given),
   ) is not none
 }

@@ -17,10 +17,15 @@ pub type Reason =
   | sleeve
   // These are the fewest extra plates, of the same kinds, that would do.
   | too_few(List<Lot>)
+  // These would do, but it would take too long to find out whether they're the fewest.
+  | more_would_do(List<Lot>)
   // No number of these kinds of plates would do, on this sleeve.
   | wrong_sizes
 
 const endless_sleeve = 1 << 60
+
+// About a third of a second.
+const patience_per_gap = 10_000_000
 
 fn can_meet(lots: [Lot], window: Window, is_mirrored: Bool) -> Bool {
   var loader = Loader(lots.map(lot => lot.plate), scope_of([window], is_mirrored))
@@ -30,12 +35,14 @@ fn can_meet(lots: [Lot], window: Window, is_mirrored: Bool) -> Bool {
 fn total_mass(lots: [Lot]) -> i128 { lots.sum(lot => i128(lot.count) * lot.plate.weight.mass()) }
 
 // If every plate has the same price, the cheapest purchase is the one with the fewest plates.
-fn fewest_extras(lots: [Lot], target: Target, is_mirrored: Bool) -> List<Lot>? {
+fn shortage(lots: [Lot], target: Target, is_mirrored: Bool, patience: Int) -> Reason {
   kinds = Set.of(lots.filter(lot => lot.count > 0).map(lot => lot.plate)).keys()
   offers = kinds.map(plate => Offer { plate, pack: :each, price: 1, stock: none })
   var shop = Shop(lots, offers, [target], is_mirrored)
-  purchase = shop.compare(none, 1)[0]
-  if purchase.loads == 0 { none } else { purchase.items.map(item => item.lot()) }
+  found = shop.estimate(patience)
+  if found.purchase.loads == 0 { return :wrong_sizes }
+  extras = found.purchase.items.map(item => item.lot())
+  if found.is_cheapest { :too_few(extras) } else { :more_would_do(extras) }
 }
 
 // The target has to be one that the plates can't load.
@@ -49,11 +56,7 @@ pub fn explain(lots: [Lot], target: Target, is_mirrored: Bool) -> Reason {
 
   if divisors.blocking(lots, target) is some(found) { return :divisors(found) }
   if can_meet(lots, Window { ..window, sleeve: endless_sleeve }, is_mirrored) { return :sleeve }
-  if fewest_extras(lots, target, is_mirrored) is some(extras) {
-    :too_few(extras)
-  } else {
-    :wrong_sizes
-  }
+  shortage(lots, target, is_mirrored, patience_per_gap)
 }
 
 // The masses of the loadable bars that are nearest to a target, outside its tolerance.

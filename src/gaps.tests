@@ -24,6 +24,12 @@ test "each kind of gap gets its own reason" {
   expect explain(lots(), target("75 lb"), false) == :wrong_sizes
 }
 
+test "extra plates aren't called the fewest if the search was cut short" {
+  extras: List<Lot> = [Lot { plate: plate("10 lb", "1 in"), count: 1 }]
+  expect shortage(lots(), target("85 lb"), false, 0) == :more_would_do(extras)
+  expect shortage(lots(), target("75 lb"), false, 0) == :wrong_sizes
+}
+
 test "the neighbors of a gap" {
   expect neighbors(lots(), target("85 lb"), false)
     == Neighbors { below: weight("65 lb").mass(), above: weight("95 lb").mass() }
@@ -61,6 +67,7 @@ test "every reason and neighbor is true in the model" (seed: u64, is_mirrored: B
         expect total == bar_mass + owned.sum(lot => lot.count * model.mass(lot.plate.weight))
         expect total < wanted - model.mass(tolerance)
       }
+      :more_would_do(_) => panic("a small gym is searched in full")
       :too_few(extras) => {
         expect extras.all(extra => owned.any(lot => lot.plate == extra.plate))
         expect model.count_loadable(owned + extras, [gap], is_mirrored) == 1
@@ -103,6 +110,7 @@ test "in a full garage, a gap asks for the fewest extra plates, and names the gr
       :below_bar | :too_heavy(_) | :sleeve => {}
       :too_few(extras) =>
         expect fewest_in_model(given.owned, gap, is_mirrored) == extras.sum(lot => lot.count)
+      :more_would_do(_) => panic("plates of round weights are searched in full")
       :wrong_sizes => expect fewest_in_model(given.owned, gap, is_mirrored) is none
       :divisors(found) => for (unit, divisor) in [
         (WeightUnit.lb, found.pounds),

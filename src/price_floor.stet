@@ -115,6 +115,9 @@ pub fn PriceFloor.prices(edit self, counts: [Int], next: Int) -> Prices {
   Prices { pounds: @table_for(:lb, counts, next), kilos: @table_for(:kg, counts, next) }
 }
 
+// A measure of the work that these prices take to build and to read.
+pub fn Prices.sum_count(self) -> Int { @pounds.size + @kilos.size }
+
 pub fn Prices.may_afford(self, window: Window, cents: Int) -> Bool {
   var first = @kilos.size
   for a in @pounds {

@@ -93,7 +93,7 @@ fn purchase_row(purchase: Purchase, verdict: Str, found: Findings, names: Names)
 fn comparison(found: Findings, names: Names) -> Text? {
   if found.advice.needs.is_empty() and found.unaffordable is none { return none }
   var rows: List<List<Text>> = [["", "cost", "loads", "buy"]]
-  if found.unaffordable is some(purchase) {
+  if found.unaffordable?.purchase is some(purchase) {
     rows.push(purchase_row(purchase, "over budget", found, names))
   }
 
@@ -114,7 +114,12 @@ fn comparison(found: Findings, names: Names) -> Text? {
     rows.push(purchase_row(today, "today", found, names))
   }
 
-  "PURCHASES COMPARED\n" + indented_table(rows, [:left, :right, :right])
+  var section = "PURCHASES COMPARED\n" + indented_table(rows, [:left, :right, :right])
+  if found.unaffordable is some(estimate) and not estimate.is_cheapest {
+    section += "  The search over budget was cut short, so that row may not be the cheapest.\n"
+  }
+
+  section
 }
 
 fn divisors_text(found: Divisors) -> Text {
@@ -133,6 +138,8 @@ fn reason_text(reason: Reason, target: Target, names: Names) -> Text {
     :divisors(found) => divisors_text(found)
     :sleeve => "the plates that add up to it overrun the {target.bar.sleeve} sleeve"
     :too_few(extras) => "too few plates of these sizes: it takes another {names.lots(extras)}"
+    :more_would_do(extras) =>
+      "too few plates of these sizes: another {names.lots(extras)} would do, and fewer might"
     :wrong_sizes => "no number of plates of these sizes makes it within the sleeve"
   }
 }

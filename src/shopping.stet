@@ -7,6 +7,10 @@ import ./price_floor { PriceFloor }
 import ./rack { Counts, Sides }
 import ./units { Money }
 
+// A search's work is counted in the sums of the tables that it looks at, and this many more for
+// each branch. It isn't timed, so a plan always gets the same report.
+const work_per_branch = 200
+
 // A line of a shopping list.
 pub data Item { offer: Offer, packs: Size }
 
@@ -120,12 +124,21 @@ type Search {
   max_cents: Int,
   packs: List<Int>,
   best: List<Int>? = none,
+  // How much more work it may do before it settles for `best`, if there's a limit.
+  patience: Int? = none,
 }
+
+fn Search.spend(edit self, work: Int) {
+  if edit @patience is some(left) { left -= work }
+}
+
+fn Search.has_settled(self) -> Bool { @best is not none and @patience is some(left) and left < 0 }
 
 // The choices before `next` are made, and they rule out every goal but `goals`.
 fn Shop.branch(edit self, next: Int, goals: [Int], edit search: Search) {
   unspent = search.max_cents - @cents_for(search.packs)
-  if unspent < 0 { return }
+  if unspent < 0 or search.has_settled() { return }
+  search.spend(work_per_branch)
   var counts = @counts_with(search.packs)
 
   // Rule out the heaviest goals while they're too dear. Light ones seldom are, so they aren't
@@ -134,6 +147,7 @@ fn Shop.branch(edit self, next: Int, goals: [Int], edit search: Search) {
   var end = goals.partition_point(goal => 2 * @goals[goal].window.low <= most_mass)
   if end < search.wanted { return }
   prices = @floor.prices(counts, next)
+  search.spend(prices.sum_count())
   while end > 0 and not prices.may_afford(@goals[goals[end - 1]].window, unspent) {
     end -= 1
     if end < search.wanted { return }
@@ -170,18 +184,44 @@ fn Shop.purchase_of(edit self, packs: [Int]) -> Purchase {
   Purchase { items, loads: @goals_with(packs).size }
 }
 
+fn Shop.everything(self) -> List<Int> { @choices.map(choice => choice.most) }
+fn Shop.nothing(self) -> List<Int> { List.filled(@choices.size, 0) }
+
+// The goals that he can't load now, and could if he bought enough.
+fn Shop.open_goals(edit self) -> List<Int> {
+  already = Set.of(@goals_with(@nothing()))
+  @goals_with(@everything()).filter(goal => not already.has(goal))
+}
+
+// A purchase from a search that may have been cut short.
+pub data Estimate { purchase: Purchase, is_cheapest: Bool }
+
+// Returns a purchase that loads all that any purchase can, and has no pack that it could do
+// without. Finding one is quick, and `patience` limits the work that goes into finding a cheaper
+// one.
+pub fn Shop.estimate(edit self, patience: Int) -> Estimate {
+  goals = @open_goals()
+  var search = Search {
+    wanted: goals.size,
+    max_cents: @cents_for(@everything()),
+    packs: @nothing(),
+    patience,
+  }
+
+  @branch(0, goals, edit search)
+  packs = search.best else panic("buying everything loads the open goals")
+  Estimate { purchase: @purchase_of(packs), is_cheapest: not search.has_settled() }
+}
+
 // Returns from 1 to `row_count` purchases. The first is the cheapest of those that load the most
 // within the budget, and each of the others is the same for a cent less than the one before.
 pub fn Shop.compare(edit self, budget: Money?, row_count: Int) -> List<Purchase> {
   require row_count >= 1
 
-  everything = @choices.map(choice => choice.most)
-  nothing = List.filled(@choices.size, 0)
-  already = Set.of(@goals_with(nothing))
-  goals = @goals_with(everything).filter(goal => not already.has(goal))
-  var rows = List<Purchase>(), max_cents = budget?.units else @cents_for(everything)
+  goals = @open_goals()
+  var rows = List<Purchase>(), max_cents = budget?.units else @cents_for(@everything())
   for wanted in reverse 0..=goals.size {
-    var search = Search { wanted, max_cents, packs: nothing }
+    var search = Search { wanted, max_cents, packs: @nothing() }
     @branch(0, goals, edit search)
     packs = search.best else continue
     rows.push(@purchase_of(packs))

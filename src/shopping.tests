@@ -1,5 +1,6 @@
 import random
 import ./fixtures { bar, plate, weight }
+import ./garages { Garage, random_garage }
 import ./model
 
 fn offer(size: Str, price: units.Price) -> Offer {
@@ -78,6 +79,30 @@ test "agrees with trying every purchase" (seed: u64, is_mirrored: Bool, has_budg
   }
 
   expect limit == -1  // The rows went all the way down to a purchase that costs nothing.
+}
+
+test "an estimate loads the most with no needless pack, and is the cheapest if it says so" (
+  seed: u64,
+  is_mirrored: Bool,
+) {
+  set_time_limit(120s)
+  var rng = random.new(seed)
+  given = random_garage(edit rng, "6 in", 30)
+  garage = Garage(given, is_mirrored)
+  (cents, most) =
+    model.best_within(garage.outcomes(), Int.max_value()) else panic("he can always buy nothing")
+  for patience in [0, 3000, 30_000, Int.max_value()] {
+    var shop = Shop(given.owned, given.offers, model.targets_in(given), is_mirrored)
+    Estimate { purchase, is_cheapest } = shop.estimate(patience)
+    bought = purchase.items.map(item => item.lot())
+    expect purchase.loads == most and garage.loaded_with(bought).size == most
+    expect is_cheapest or patience < Int.max_value()
+    if is_cheapest { expect purchase.cost().units == cents }
+    for at, item in purchase.items {
+      fewer = bought[..at] + [Item { ..item, packs: item.packs - 1 }.lot()] + bought[at + 1..]
+      expect garage.loaded_with(fewer).size < most
+    }
+  }
 }
 
 // With no limit on stock, the search rules out buying many small plates that a big one can replace.

@@ -19,6 +19,7 @@ answers_soon() {
   echo 'lift a: b, 205 lb, 212.5 lb, 297.5 lb, 312.5 lb'
 } > no_price_list
 answers_soon no_price_list
+grep -q 'would do, and fewer might$' out
 
 # A budget of 50 leaves little to search, but the whole plan would take nearly 400.
 cat > small_budget <<'PLAN'
@@ -54,6 +55,8 @@ lift l4: b, 50 lb, 55 lb, 70 lb, 90 lb, 95 lb, 120 lb, 130 lb
 lift l5: b, 80 lb, 105 lb, 105 lb, 110 lb, 125 lb
 PLAN
 answers_soon small_budget
+grep -q 'recommended  *48.42  13 of 27' out
+grep -q 'The search over budget was cut short' out
 
 # Draws a gym of 14 to 18 weighed plates, with a full price list and a budget that buys little of it.
 # It has its own generator, so that every awk draws the same gyms.
