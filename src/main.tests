@@ -72,6 +72,14 @@ test "says when half of a pair is spare" with scenarios {
   )
 }
 
+test "a pair isn't recommended for one of its plates if a single costs no more" with scenarios {
+  pair = "sale: 5 lb, 0.5 in thick, 8 a pair"
+  single = each("5 lb, 0.5 in thick", "10 lb, 1 in thick")
+  offers = each([pair, "sale: {single}, 8 each"], ["sale: {single}, 8 each", pair])
+  ended = run_plan([offers[0], offers[1], "lift row: olympic, 65 lb"])
+  expect section(ended, "SHOPPING")[1] == "1 x {single.cut(',').0} 8.00 each 8.00 65 lb"
+}
+
 test "two pairs have only one spare between them if he needs three plates" with scenarios {
   ended = run_plan([
     "sale: 5 lb, 0.5 in thick, 8 a pair, 1 in stock",
