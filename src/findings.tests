@@ -1,7 +1,10 @@
 import random
+import ./fixtures { bar, plate, weight }
 import ./garages { Garage, random_garage }
 import ./model
+import ./plan { Lift, Offer, Pack }
 import ./plan_file
+import ./units
 
 test "all that's said about a plan is true in the model" (
   seed: u64,
@@ -90,6 +93,48 @@ test "in a full garage, each purchase is the best for its money" (seed: u64, is_
   for gap in found.gaps {
     expect (gap.fate is :out_of_reach(_)) == not at_best.has(gap.target)
   }
+}
+
+// He owns odd plates, and many offers have the same price, whether for one plate or for two.
+fn plan_with_ties(edit rng: random.Rng) -> Plan {
+  plates = ["5 lb", "10 lb", "15 lb"].map(size => plate(size, "1 in"))
+  weights = List.filled_by(2, _ => weight("{10 + 10 * rng.below(5)} lb"))
+  Plan {
+    owned: plates.map(kind => Lot { plate: kind, count: rng.below(2) }),
+    offers: List.filled_by(4, _ => Offer {
+      plate: model.pick(edit rng, plates),
+      pack: model.pick(edit rng, Pack.all),
+      price: units.Money.units(rng.below(3)),
+      stock: 1 + rng.below(2),
+    }),
+    lifts: [Lift { name: "lift", bar: bar("0 lb", "3 in"), weights }],
+  }
+}
+
+fn needs_every_plate(bought: [Lot], garage: Garage) -> Bool {
+  loaded = garage.loaded_with(bought)
+  every at, lot in bought {
+    lot.count == 0
+      or garage.loaded_with(bought[..at] + [Lot { ..lot, count: lot.count - 1 }] + bought[at + 1..])
+        != loaded
+  }
+}
+
+test "he's told to buy a plate that he can do without only if any other list is worse" (
+  seed: u64,
+  is_mirrored: Bool,
+) {
+  var rng = random.new(seed)
+  given = plan_with_ties(edit rng)
+  garage = Garage(given, is_mirrored)
+  best = work_out(given, is_mirrored, 1).purchases[0]
+  expect (best.cost().units, best.loads) == model.best_within(garage.outcomes(), Int.max_value())
+  as_good = model.all_purchases(given.offers).filter(((cents, lots)) => {
+    cents == best.cost().units and garage.loaded_with(lots).size == best.loads
+  })
+
+  expect needs_every_plate(best.items.map(item => item.lot()), garage)
+    == as_good.any(((_, lots)) => needs_every_plate(lots, garage))
 }
 
 // Each 10 lb on this bar takes two more 5s, and he can afford four of the six in stock. A row of
