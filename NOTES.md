@@ -4,8 +4,9 @@
 - **Must the two sides hold the same plates?** The spec asks only for the same weight, and an odd
   assortment has unpaired plates, so a 10 may face two 5s. Otherwise he'd be told to buy plates that
   he can do without.
-- **What if a plate is sold only as a pair?** Half a pair can't be dropped, so the rule about
-  dropping a plate applies to the pair.
+- **What if the cheapest list has a pair of which only one plate is needed?** Half a pair can't be
+  dropped, so the rule about dropping a plate applies to the pair, and the list says that one is
+  spare. The alternative is to pay more for a list with no spare, where there is one.
 - **What if the budget or the price list can't cover the whole plan?** He's told the cheapest way to
   load as many of its weights as he can afford, and which ones are left.
 
@@ -24,7 +25,8 @@
 ## Other rules
 - A weight counts once for each bar that it's planned on, however many sets or lifts use it, and all
   weights count the same.
-- Of purchases that tie on weights and price, any one may be chosen. A free plate is listed only if
+- Of purchases that tie on weights and price, one with no spare plate is recommended, if a fixed
+  amount of searching finds one. Otherwise any one may be chosen. A free plate is listed only if
   it's needed. If half of a pair isn't needed, the list says so, and he can do without all such
   spares at once.
 - Each cheaper purchase in the comparison is the best one that costs less than the row above it. If

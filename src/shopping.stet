@@ -11,6 +11,9 @@ import ./units { Money }
 // each branch. It isn't timed, so a plan always gets the same report.
 const work_per_branch = 200
 
+// About a second. Free plates can make any number of purchases tie.
+const patience_for_ties = 50_000_000
+
 // A line of a shopping list.
 pub data Item { offer: Offer, packs: Size }
 
@@ -117,6 +120,18 @@ fn Shop.trim(edit self, edit packs: List<Int>, goals: [Int], wanted: Int) {
   }
 }
 
+// Whether `wanted` of the goals could still be loaded without half of some pair.
+fn Shop.has_spare(edit self, packs: [Int], goals: [Int], wanted: Int) -> Bool {
+  for at, choice in copy @choices {
+    if packs[at] == 0 or choice.offer.pack is :each { continue }
+    var counts = @counts_with(packs)
+    counts[choice.kind] -= 1
+    if @loadable(goals, counts, wanted) is not none { return true }
+  }
+
+  false
+}
+
 // A search for the cheapest way to load `wanted` goals.
 type Search {
   wanted: Int,
@@ -124,6 +139,7 @@ type Search {
   max_cents: Int,
   packs: List<Int>,
   best: List<Int>? = none,
+  refuses_spares: Bool = false,
   // How much more work it may do before it settles for `best`, if there's a limit.
   patience: Int? = none,
 }
@@ -162,6 +178,7 @@ fn Shop.branch(edit self, next: Int, goals: [Int], edit search: Search) {
   if next == @choices.size {
     var packs = copy search.packs
     @trim(edit packs, possible, search.wanted)
+    if search.refuses_spares and @has_spare(packs, possible, search.wanted) { return }
     search.max_cents = @cents_for(packs) - 1
     search.best = packs
     return
@@ -191,6 +208,22 @@ fn Shop.nothing(self) -> List<Int> { List.filled(@choices.size, 0) }
 fn Shop.open_goals(edit self) -> List<Int> {
   already = Set.of(@goals_with(@nothing()))
   @goals_with(@everything()).filter(goal => not already.has(goal))
+}
+
+// Looks for a purchase that's as good as `packs` and has no spare plate, and otherwise keeps them.
+fn Shop.avoiding_spares(edit self, packs: [Int], goals: [Int], wanted: Int) -> List<Int> {
+  if not @has_spare(packs, goals, wanted) { return packs }
+  var search = Search {
+    wanted,
+    max_cents: @cents_for(packs),
+    packs: @nothing(),
+    best: packs,
+    refuses_spares: true,
+    patience: patience_for_ties,
+  }
+
+  @branch(0, goals, edit search)
+  search.best else panic("the search began with a purchase")
 }
 
 // A purchase from a search that may have been cut short.
@@ -223,7 +256,8 @@ pub fn Shop.compare(edit self, budget: Money?, row_count: Int) -> List<Purchase>
   for wanted in reverse 0..=goals.size {
     var search = Search { wanted, max_cents, packs: @nothing() }
     @branch(0, goals, edit search)
-    packs = search.best else continue
+    var packs = search.best else continue
+    if rows.is_empty() { packs = @avoiding_spares(packs, goals, wanted) }
     rows.push(@purchase_of(packs))
     if rows.size == row_count { break }
     max_cents = search.max_cents
