@@ -203,6 +203,18 @@ test "bad input exits with 2, and says where" with scenarios {
   })
 }
 
+test "a plan can't send commands to his terminal, in a report or in a complaint" with scenarios {
+  name = "a\u{1b}[8m"
+  ended = run_plan(
+    each(
+      ["lift a: {name}, 45 lb"],
+      ["bar {name}: 5 lb, sleeve 1 in", "lift {name}: {name}, 6 lb", "lift b: olympic, 45 lb"],
+    )
+  )
+  printed_text = ended.stdout + ended.stderr
+  expect printed_text.contains("[8m") and not printed_text.contains("\u{1b}")
+}
+
 // Runs the command on a drawn plan, and returns its report as read back, and its exit code.
 fn page_for(given: Plan, is_mirrored: Bool) -> (Page, Int) {
   var ended = CommandResult {}
