@@ -1,5 +1,6 @@
 import cli
 import io
+import printf
 import ./findings
 import ./plan_file
 import ./report
@@ -20,7 +21,7 @@ const bad_input: u8 = 2
 const output_lost: u8 = 3
 
 fn complain(code: u8, message: Str) -> u8 {
-  io.print_error("plates: {message}")
+  io.print_error("plates: {printf.replace_control_chars(message)}")
   code
 }
 
