@@ -27,8 +27,14 @@ fn complain(code: u8, message: Str) -> u8 {
 
 fn main() -> u8 {
   claim every findings.work_out(_, _, _) returned found {
-    result == output_lost
-      or result == if found.advice.is_complete() { 0 } else { some_weights_left }
+    verdict = if found.advice.is_complete() { 0 } else { some_weights_left }
+    result == if io.write_stdout failed _ { output_lost } else { verdict }
+  }
+
+  // The findings are about the plan that he gave, with the sides that he asked for.
+  claim before findings.work_out(given, is_mirrored, _) {
+    (any plan_file.read(_) returned read { read == given })
+      and any cli.read<Options>(_, _, _, _, _) returned options { options.mirrored == is_mirrored }
   }
 
   options = cli.read<Options>("plates") catch e { return cli.report(e) }
