@@ -100,7 +100,8 @@ that are handed to the report. They say nothing about a run that crashes or does
 - Pounds, kilograms and lengths are converted exactly.
 - The search for a loading misses nothing. If your plates are said to fall short of a weight, no
   loading of them makes it. That includes the shortcut of balancing pounds and kilograms separately.
-- When a gap is blamed on the plates' common divisors, no loading of those plates makes that weight.
+- When a gap in your own plates is blamed on their common divisors, each plate is a multiple of one,
+  and no number of such plates makes that weight, on any sleeve.
 - Once the report is written, the exit code is 0 if every set has a loading, and 1 if not.
 - Where the search for purchases won't try a larger pile of small plates, two big ones that are on
   sale could replace some of the pile, for no more money, and load all the same weights. The rest of
@@ -125,7 +126,7 @@ these, the program would stop without printing a report. That it doesn't stop is
 - Nothing within the budget loads more weights, and nothing cheaper loads as many. That's compared
   in gyms with up to ten lots, seven offers and a 9 in sleeve. On a 16 in sleeve, the list is only
   compared with one purchase that's known to work.
-- The other reasons for a gap, the divisors that are named, the nearest weights, and whether a gap
+- The other reasons for a gap, that the divisors are the greatest, the nearest weights, and whether a gap
   is "over budget" or "can't be fixed".
 - Plate moves are few. In small trials they're the fewest possible at least 99 times in 100.
 - Reading the plan and wording the report. For random plans, the printed list, comparison, gaps and

@@ -1,5 +1,7 @@
 // Shows that a weight is out of reach because of the plates' common divisors.
-import ./loading { Loading, Target, Window, is_supplied, mass_of, obeys_rules }
+import ./loading {
+  Loading, Target, Window, is_balanced, is_supplied, is_within_tolerance, mass_of, obeys_rules,
+}
 import ./plan { Lot, Plate }
 import ./units { WeightUnit }
 
@@ -13,6 +15,19 @@ spec fn is_multiple(plate: Plate, divisors: Divisors) -> Bool {
     if plate.weight.unit is :lb { divisors.pounds } else { divisors.kilos },
     plate.weight.mass(),
   )
+}
+
+// All of his plates are multiples of these, and no plates that are could make the weight, however
+// many he had and however long the sleeve.
+pub spec fn are_to_blame(divisors: Divisors, lots: [Lot], target: Target) -> Bool {
+  (every lot in lots {
+    if lot.count > 0 { is_multiple(lot.plate, divisors) }
+  })
+    and every loading: Loading {
+      if is_balanced(loading) and every plate in loading.left { is_multiple(plate, divisors) } {
+        not is_within_tolerance(loading, target)
+      }
+    }
 }
 
 fn divisor_of(lots: [Lot], unit: WeightUnit) -> Size {
@@ -102,11 +117,21 @@ pub fn blocking(lots: [Lot], target: Target) -> Divisors? {
     every loading: Loading { not obeys_rules(loading, target, lots, false) }
   }
 
+  claim if result is some(found) { are_to_blame(found, lots, target) }
+
   divisors = Divisors { pounds: divisor_of(lots, :lb), kilos: divisor_of(lots, :kg) }
   window = target.window()
   if divisors.reach(window) { return none }
   prove every loading: Loading { not obeys_rules(loading, target, lots, false) } by {
     supplied_side_misses(loading, lots, divisors, window)
+  }
+
+  prove every loading: Loading {
+    if every plate in loading.left { is_multiple(plate, divisors) } {
+      not (window.low <= mass_of(loading.left) <= window.high)
+    }
+  } by {
+    stack_is_whole_steps(loading.left, divisors)
   }
 
   divisors

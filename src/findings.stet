@@ -1,5 +1,6 @@
 // Runs the searches on a plan, and gathers all that the report says.
 import ./advice { Advice, Workout, is_for_sale, is_in_stock, targets_of }
+import ./divisors { are_to_blame }
 import ./gaps { Neighbors, Reason }
 import ./loader { can_load, loadable }
 import ./loading { Target, is_loadable }
@@ -40,13 +41,14 @@ pub type Findings {
   claim are_true_gaps(@gaps, @advice)
 
 // They're just the planned weights that his own plates can't load, and are marked as filled just if
-// the list lets him load them.
+// the list lets him load them. Any divisors that are blamed for one deserve it.
 spec fn are_true_gaps(missing: [Gap], given: Advice) -> Bool {
   missing.map(gap => gap.target) == given.targets.filter(
     target => not is_loadable(target, given.plan.owned, given.is_mirrored)
   )
     and every gap in missing {
       (gap.fate is :filled) == is_loadable(gap.target, given.supply, given.is_mirrored)
+        and if gap.reason is :divisors(found) { are_to_blame(found, given.plan.owned, gap.target) }
     }
 }
 

@@ -1,5 +1,5 @@
 // Explains why some plates can't load a weight, and finds the nearest weights that they can.
-import ./divisors { Divisors }
+import ./divisors { Divisors, are_to_blame }
 import ./loader { Loader, scope_of }
 import ./loading { Target, Window, stack_mass }
 import ./plan { Lot, Offer }
@@ -36,6 +36,8 @@ fn total_mass(lots: [Lot]) -> i128 { lots.sum(lot => i128(lot.count) * lot.plate
 
 // If every plate has the same price, the cheapest purchase is the one with the fewest plates.
 fn shortage(lots: [Lot], target: Target, is_mirrored: Bool, patience: Int) -> Reason {
+  claim result is not :divisors(_)
+
   kinds = Set.of(lots.filter(lot => lot.count > 0).map(lot => lot.plate)).keys()
   offers = kinds.map(plate => Offer { plate, pack: :each, price: 1, stock: none })
   var shop = Shop(lots, offers, [target], is_mirrored)
@@ -47,6 +49,8 @@ fn shortage(lots: [Lot], target: Target, is_mirrored: Bool, patience: Int) -> Re
 
 // The target has to be one that the plates can't load.
 pub fn explain(lots: [Lot], target: Target, is_mirrored: Bool) -> Reason {
+  claim if result is :divisors(found) { are_to_blame(found, lots, target) }
+
   window = target.window()
   if window.high < 0 { return :below_bar }
   with_everything = total_mass(lots) + target.bar.weight.mass()
