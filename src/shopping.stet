@@ -14,8 +14,12 @@ const work_per_branch = 200
 // About a second. Free plates can make any number of purchases tie.
 const patience_for_ties = 50_000_000
 
+// No bar takes more plates than this, even if they're the lightest that a plan can name.
+const max_packs = 2 * (units.max_mass / units.WeightUnit.lb.thousandth)
+type Packs = Int where 0 <= it <= max_packs
+
 // A line of a shopping list.
-pub data Item { offer: Offer, packs: Size }
+pub data Item { offer: Offer, packs: Packs }
 
 pub fn Item.lot(self) -> Lot {
   claim result.plate == @offer.plate
