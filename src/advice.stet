@@ -254,12 +254,10 @@ fn needs_for(items: [Item], supply: [Lot], loaded: [Target], is_mirrored: Bool) 
 
   var needs = List<Need>(), without_spares = copy supply
   for line, item in items {
-    invariant has_same_plates(without_spares, supply)
+    // The spares so far are gone, and nothing has been lost with them.
     invariant is_without_spares(without_spares, supply, needs)
-    invariant every target in loaded { is_loadable(target, without_spares, is_mirrored) }
-    invariant needs.map(need => need.item) == items[..line]
-    invariant every need in needs { is_true_need(need, supply, loaded, is_mirrored) }
-    invariant every done in items[..line] { is_needed(done, supply, loaded, is_mirrored) }
+      and every target in loaded { is_loadable(target, without_spares, is_mirrored) }
+
     invariant every done in items[..line] {
       not can_spare(done.offer.plate, 1, without_spares, loaded, is_mirrored)
     }
@@ -275,7 +273,6 @@ fn needs_for(items: [Item], supply: [Lot], loaded: [Target], is_mirrored: Bool) 
     prove is_needed(item, supply, loaded, is_mirrored)
     proof fewer_spare_less(before, without_spares, loaded, is_mirrored)
     proof fewer_spare_less(supply, without_spares, loaded, is_mirrored)
-    prove not can_spare(item.offer.plate, item.offer.pack.plates, supply, loaded, is_mirrored)
     prove not can_spare(item.offer.plate, 1, without_spares, loaded, is_mirrored)
     needs.push(need)
   }

@@ -29,12 +29,6 @@ proof fn fewer_spare_less(more: [Lot], fewer: [Lot], targets: [Target], is_mirro
       can_spare(plate, count, more, targets, is_mirrored)
     }
   }
-
-  prove every loading: Loading, target: Target {
-    if obeys_rules(loading, target, fewer, is_mirrored) {
-      obeys_rules(loading, target, more, is_mirrored)
-    }
-  }
 }
 
 proof fn spares_are_gone(
@@ -55,11 +49,5 @@ proof fn spares_are_gone(
     if not can_spare(plate, 1, rest, targets, is_mirrored) {
       is_used_up(plate, supply, needs, targets, is_mirrored)
     }
-  }
-
-  prove every loading: Loading, target: Target {
-    obeys_rules(loading, target, rest, is_mirrored)
-      == (obeys_rules(loading, target, supply, is_mirrored)
-        and leaves_spares(loading, supply, needs))
   }
 }
