@@ -48,3 +48,12 @@ tolerance: 1 lb
 PLAN
 "$PROGRAM" largest > out
 grep -q 'recommended  108000000.00  4 of 4  108 x 1 lb' out
+
+# The most plates that a plan can name, nearly all of which stay on for the next set.
+cat > most_plates <<'PLAN'
+bar huge: 0 kg, sleeve 10000 in
+own: 1000000 x 0.001 kg, 0.001 mm thick
+lift all: huge, 1000 kg, 999 kg
+PLAN
+timeout 30 "$PROGRAM" most_plates > out
+grep -q 'all on huge: 2000000 plate moves' out
