@@ -108,12 +108,17 @@ fn extended(beam: [Route], options: [Option]) -> List<Route> {
 // Lists a sleeve's plates so that they begin with `inner`, the ones that the next set keeps. The
 // rest of each layer goes heaviest first.
 fn stacked(loader: Loader, sleeve: Sleeve, inner: [Plate]) -> List<Plate> {
-  var outer = sleeve.layers.flat_map(layer => loader.plates_of(layer))
-  for plate in inner {
-    _ = outer.remove(outer.find(plate) else panic("a kept plate was on the sleeve"))
+  var plates = copy inner
+  var listed = loader.counts_of(inner.map(plate => Lot { plate, count: 1 }))
+  for layer in sleeve.layers {
+    for kind, count in layer {
+      plates.grow_by(max(count - listed[kind], 0), loader.kinds[kind])
+      listed[kind] = max(listed[kind] - count, 0)
+    }
   }
 
-  inner + outer
+  if listed.sum() > 0 { panic("a kept plate was on the sleeve") }
+  plates
 }
 
 fn traced_back(loader: Loader, beams: [List<Route>]) -> List<Loading> {
