@@ -100,8 +100,9 @@ that are handed to the report. They say nothing about a run that crashes or does
 - Pounds, kilograms and lengths are converted exactly.
 - The search for a loading misses nothing. If your plates are said to fall short of a weight, no
   loading of them makes it. That includes the shortcut of balancing pounds and kilograms separately.
-- When a gap in your own plates is blamed on their common divisors, each plate is a multiple of one,
-  and no number of such plates makes that weight, on any sleeve.
+- When a gap in your own plates is blamed on their common divisors, each plate is a multiple of the
+  divisor for its unit, and no number of such plates makes that weight, on any sleeve.
+- The plan that was read is the one that's searched, with `--mirrored` as you gave it.
 - Once the report is written, the exit code is 0 if every set has a loading, and 1 if not.
 - Where the search for purchases won't try a larger pile of small plates, two big ones that are on
   sale could replace some of the pile, for no more money, and load all the same weights. The rest of
@@ -117,7 +118,8 @@ these, the program would stop without printing a report. That it doesn't stop is
   your budget.
 - Dropping any plate on the list, or any pair if it's sold as one, loses a planned weight. The
   weights that it's "needed for" are just those that would be lost.
-- You can part with all the plates that are called spare at once, and then with no other on the list.
+- You can part with all the plates that are called spare at once, and then with no other on the
+  list.
 - The list and each purchase that's compared load just as many weights as they're said to, and are
   in stock. A purchase that's called cheaper or over budget is.
 - Every weight that your own plates miss is listed, and is "fixed by the list" just if it is.
@@ -126,16 +128,29 @@ these, the program would stop without printing a report. That it doesn't stop is
 - Nothing within the budget loads more weights, and nothing cheaper loads as many. That's compared
   in gyms with up to ten lots, seven offers and a 9 in sleeve. On a 16 in sleeve, the list is only
   compared with one purchase that's known to work.
-- The other reasons for a gap, that the divisors are the greatest, the nearest weights, and whether a gap
-  is "over budget" or "can't be fixed".
+- The list has a spare plate only if every list that's as good has one. That search stops after
+  about a second, so with very many ties it can miss one.
+- The other reasons for a gap, that the divisors are the greatest, the nearest weights, and whether
+  a gap is "over budget" or "can't be fixed".
 - Plate moves are few. In small trials they're the fewest possible at least 99 times in 100.
 - Reading the plan and wording the report. For random plans, the printed list, comparison, gaps and
   loading orders are read back and judged by a model. The wording of a gap's reason and nearest
   weights is tested only on examples.
 
 ## Speed
-The search is exact and has no time limit. With up to ten lines on the price list and 40 sets, nine
-in ten random gyms took under half a second, and one in 300 took over 30 seconds. It can take many
-minutes if you need hundreds of pounds from a dozen sizes in both units, and either they all cost the
-same per pound, the tolerance is 0, or individually weighed plates nearly fill the sleeve. A shorter
-price list, or a stock on its lines, leaves less to search.
+The search within your budget is exact and has no time limit, and nothing is printed until it's
+done. These figures are for random gyms with four to ten lines on the price list and up to 42 sets,
+100 of each kind:
+
+| Plates | Nine in ten took under | Took over 15 seconds |
+|-|-|-|
+| The usual sizes, from 1.25 lb or 0.5 kg up | 0.2 seconds | none |
+| Those and fractional ones, down to 0.25 lb | 3 seconds | 6 |
+| 8 to 20 of your own, each weighed, such as 44.8 lb | 15 seconds | 9 |
+
+The slowest take many minutes and some 400 MB. Hundreds of pounds to buy from many sizes that all
+cost the same per pound can be slow too. A lower budget, a shorter price list or a stock on its
+lines leaves less to search.
+
+The searches for the purchase that's over budget, and for the extra plates that a gap names, stop
+early if they're slow. The report then says that there may be a better answer.

@@ -60,13 +60,15 @@ grep -q 'The search over budget was cut short' out
 
 # Every pair is free, so millions of purchases tie.
 {
-  printf 'bar b: 45 lb, sleeve 16 in\nown: 1 x 1.25 lb, 8 mm thick\nlift a: b, 40 lb, 47.5 lb, 405 lb\n'
-  printf 'sale: %s lb, %s mm thick, 0 a pair, 20 in stock\n' 45 36  35 33  25 30  15 25  10 22  5 16 \
-    2.5 12  1.25 8
+  echo 'bar b: 45 lb, sleeve 16 in'
+  echo 'own: 1 x 1.25 lb, 8 mm thick'
+  printf 'sale: %s lb, %s mm thick, 0 a pair, 20 in stock\n' 45 36  35 33  25 30  15 25  10 22 \
+    5 16  2.5 12  1.25 8
+  echo 'lift a: b, 40 lb, 47.5 lb, 405 lb'
 } > all_free
 answers_soon all_free
 
-# Draws a gym of 14 to 18 weighed plates, with a full price list and a budget that buys little of it.
+# Draws a gym of 14 to 18 weighed plates, with a full price list and a budget that buys little.
 # It has its own generator, so that every awk draws the same gyms.
 draw() {
   awk -v seed="$1" '
