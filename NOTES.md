@@ -1,18 +1,7 @@
 # Notes
 
 ## Open questions about the spec
-- **Must the two sides hold the same plates?** The spec asks only for the same weight, and an odd
-  assortment has unpaired plates, so a 10 may face two 5s. Otherwise he'd be told to buy plates that
-  he can do without.
-- **What if the cheapest list has a pair of which only one plate is needed?** Half a pair can't be
-  dropped, so the rule about dropping a plate applies to the pair, and the list says that one is
-  spare. The alternative is to pay more for a list with no spare, where there is one.
-- **What if the budget or the price list can't cover the whole plan?** He's told the cheapest way to
-  load as many of its weights as he can afford, and which ones are left.
-- **How long may the search for the cheapest list take?** The spec asks for the cheapest and sets no
-  limit, so it runs to the end. With weighed or fractional plates that can be many minutes
-  (README.md, Speed). The alternative is to stop after a fixed amount of work, and print a list that
-  obeys every other rule and is marked as perhaps not the best.
+None.
 
 ## Rules that must always hold
 1. Both sides of my bar weigh exactly the same. With `--mirrored`, they hold the same plates.
@@ -22,12 +11,28 @@
    exactly.
 5. I'm never told to buy something that I could drop without losing a planned weight. I can part
    with all the plates that are called spare at once.
-6. The shopping list is within my budget and the seller's stock. Nothing that I can afford loads
-   more of my plan, and nothing cheaper loads as much.
+6. The shopping list is within my budget and the seller's stock. Unless the report says that the
+   search for it was cut short, nothing that I can afford loads more of my plan, and nothing cheaper
+   loads as much. With `--exact` that search is never cut short.
 7. When I'm told that I can't load a weight, I really can't, and the reason given is true.
 8. The counts of weights that I can load, and the exit code, agree with the loadings that I'm shown.
+9. Wherever a search stops, I get a whole report that keeps all of these rules. No purchase in it is
+   both within my budget and better than the list. With no budget, the list loads every weight that
+   any purchase could.
+10. The same plan always gets the same report, however busy the machine is.
 
 ## Other rules
+- The sides may hold different plates, unless `--mirrored` is given.
+- A pair with a spare wins if it's cheaper than every list without one. Half a pair can't be
+  dropped, so the rule about dropping a plate applies to the pair.
+- A short budget buys as many of the planned weights as it can.
+- Without `--exact`, the searches for the list and the cheaper purchases stop after a fixed amount
+  of work, and keep the best that they've found. If they finish, as those that need under 3 seconds
+  should, the report is the same as with `--exact`.
+- If the list isn't known to be the best, SHOPPING LIST ends by saying so, even after "Buy nothing".
+  A weight that it misses, and that could be bought, is then `left out` and not `over budget`.
+- If a cheaper row isn't known to be the best, or is left out for lack of work, PURCHASES COMPARED
+  ends by saying so. It never does with `--compare 1`, or under a list that costs nothing.
 - A weight counts once for each bar that it's planned on, however many sets or lifts use it, and all
   weights count the same.
 - Of purchases that tie on weights and price, one with no spare plate is recommended, if a fixed
@@ -36,8 +41,8 @@
 - Each cheaper purchase in the comparison is the best one that costs less than the row above it. If
   the budget leaves out weights that could be bought, the best purchase with no budget is shown too.
 - The searches for that purchase, and for the fewest extra plates in a gap's reason, stop after a
-  fixed amount of work. The report then gives the best that was found, and says that there may be
-  better.
+  fixed amount of work, even with `--exact`. The report then gives the best that was found, and says
+  that there may be better.
 - Lifts are done one at a time, so they share all the plates. Each starts and ends with an empty
   bar, and its sets are never reordered.
 - A move is one plate going on or coming off, and an inner plate can't move until the outer ones
