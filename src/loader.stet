@@ -3,6 +3,7 @@
 // No stack of pounds weighs the same as a stack of kilograms (stacks.each_unit_balances), so two
 // sides balance just when their pounds do and their kilograms do. Each unit therefore gets a small
 // rack of its own, and they meet only in the total and on the sleeve.
+import ./effort
 import ./loading {
   Loading, Target, Window, is_loadable, length_of, mass_of, meets, obeys_rules, supply_of,
 }
@@ -30,7 +31,13 @@ pub fn counts_in(unit: WeightUnit, kinds: [Plate], counts: [Int]) -> Counts {
 // The racks for one unit. A search for purchases asks about the same plates many times over.
 type Racks { unit: WeightUnit, by_counts: Map<Counts, Rack> = Map(), sum_count: Int = 0 }
 
-fn Racks.rack_for(edit self, kinds: [Plate], counts: [Int], scope: Scope) -> edit Rack {
+fn Racks.rack_for(
+  edit self,
+  kinds: [Plate],
+  counts: [Int],
+  scope: Scope,
+  edit spent: Int,
+) -> edit Rack {
   own = counts_in(@unit, kinds, counts)
   if not @by_counts.has(own) {
     if @sum_count > max_remembered_sums {
@@ -40,6 +47,7 @@ fn Racks.rack_for(edit self, kinds: [Plate], counts: [Int], scope: Scope) -> edi
 
     built = Rack(kinds, own, scope)
     @sum_count += built.sum_count()
+    spent += built.sum_count() * effort.per_rack_sum
     @by_counts[own] = built
   }
 
@@ -52,6 +60,8 @@ pub type Loader {
   pub readonly scope: Scope,
   pounds: Racks = Racks { unit: :lb },
   kilos: Racks = Racks { unit: :kg },
+  // The effort that its answers have taken so far.
+  pub readonly spent: Int = 0,
 }
   claim @pounds.unit is :lb and @pounds.are_true_to(@kinds, @scope)
   claim @kilos.unit is :kg and @kilos.are_true_to(@kinds, @scope)
@@ -131,7 +141,7 @@ fn first_joined(pounds: [Sides], kilos: [Sides], sleeve: Int) -> Sides? {
 }
 
 // Tries each way to share a side between the two racks.
-fn first_shared(edit pounds: Rack, edit kilos: Rack, window: Window) -> Sides? {
+fn first_shared(edit pounds: Rack, edit kilos: Rack, window: Window, edit spent: Int) -> Sides? {
   claim pounds.has_plates_of(old pounds) and kilos.has_plates_of(old kilos)
   claim if result is none {
     every a: Int, b: Int { not can_share(old pounds, a, old kilos, b, window) }
@@ -155,15 +165,15 @@ fn first_shared(edit pounds: Rack, edit kilos: Rack, window: Window) -> Sides? {
       }
 
       if a.length + b.length > 2 * window.sleeve { continue }
-      some_pounds = pounds.splits(a.mass, :up_to(1))
+      some_pounds = pounds.splits(a.mass, :up_to(1), edit spent)
       if some_pounds.is_empty() { break }
-      some_kilos = kilos.splits(b.mass, :up_to(1))
+      some_kilos = kilos.splits(b.mass, :up_to(1), edit spent)
       if some_kilos.is_empty() { continue }
 
       // Any split will usually fit, and finding the thinnest takes much longer.
       found = first_joined(some_pounds, some_kilos, window.sleeve) else first_joined(
-        pounds.splits(a.mass, :thinnest),
-        kilos.splits(b.mass, :thinnest),
+        pounds.splits(a.mass, :thinnest, edit spent),
+        kilos.splits(b.mass, :thinnest, edit spent),
         window.sleeve,
       )
       if found is not none { return found }
@@ -184,8 +194,8 @@ pub fn Loader.find(edit self, counts: [Int], window: Window) -> Sides? {
     }
   }
 
-  edit pounds = @pounds.rack_for(@kinds, counts, @scope)
-  edit kilos = @kilos.rack_for(@kinds, counts, @scope)
+  edit pounds = @pounds.rack_for(@kinds, counts, @scope, edit @spent)
+  edit kilos = @kilos.rack_for(@kinds, counts, @scope, edit @spent)
   prove every loading: Loading {
     if meets(loading, window)
         and are_drawn_from(loading.left, loading.right, @kinds, counts, @scope.is_mirrored) {
@@ -195,14 +205,15 @@ pub fn Loader.find(edit self, counts: [Int], window: Window) -> Sides? {
     loading_is_shared(loading, window, pounds, kilos, @kinds, counts, @scope)
   }
 
-  first_shared(edit pounds, edit kilos, window)
+  @spent += effort.per_question
+  first_shared(edit pounds, edit kilos, window, edit @spent)
 }
 
 // Returns a variety of loadings from these plates, which is empty only if there aren't any.
 pub fn Loader.options(edit self, counts: [Int], window: Window) -> List<Sides> {
   first = @find(counts, window) else return []
-  edit pounds = @pounds.rack_for(@kinds, counts, @scope)
-  edit kilos = @kilos.rack_for(@kinds, counts, @scope)
+  edit pounds = @pounds.rack_for(@kinds, counts, @scope, edit @spent)
+  edit kilos = @kilos.rack_for(@kinds, counts, @scope, edit @spent)
 
   // Thin stacks tend to have few plates, so they go first.
   var shares = List<(Int, Int, Int)>()
@@ -217,8 +228,8 @@ pub fn Loader.options(edit self, counts: [Int], window: Window) -> List<Sides> {
 
   var found = Set.of([first])
   for (_, in_pounds, in_kilos) in shares {
-    kilo_splits = kilos.splits(in_kilos, :up_to(splits_tried))
-    for a in pounds.splits(in_pounds, :up_to(splits_tried)) {
+    kilo_splits = kilos.splits(in_kilos, :up_to(splits_tried), edit @spent)
+    for a in pounds.splits(in_pounds, :up_to(splits_tried), edit @spent) {
       found.extend(kilo_splits.filter_map(b => joined(a, b, window.sleeve)))
     }
   }

@@ -24,6 +24,16 @@ test "pounds and kilograms are mixed without rounding" {
   expect loading_for(lots, Target { ..near, tolerance: weight("0.176 kg") }) is none
 }
 
+test "an answer that's remembered takes little effort" {
+  window = Window { low: weight("10 lb").mass(), high: weight("10 lb").mass(), sleeve: 1 << 40 }
+  var loader = Loader([plate("5 lb", "1 in")], scope_of([window], false))
+  _ = loader.find([4], window)
+  at_first = loader.spent
+  expect at_first > effort.per_question + effort.per_rack_sum + effort.per_split_step
+  _ = loader.find([4], window)
+  expect loader.spent == at_first + effort.per_question
+}
+
 test "a 45 lb plate doesn't balance one of 20.412 kg" {
   lots = ["45 lb", "20.412 kg"].map(size => Lot { plate: plate(size, "1 in"), count: 1 })
   target = Target { bar: bar("45 lb", "9 in"), weight: weight("135 lb"), tolerance: weight("5 lb") }

@@ -2,6 +2,7 @@
 // than the loader does: can some plates make the total, in the length of both sleeves together? So
 // it may pass a weight that can't be loaded, but it never refuses one that can.
 import ./choices { Choice }
+import ./effort
 import ./loader { counts_in }
 import ./loading { Window }
 import ./plan { Offer, Plate }
@@ -23,6 +24,8 @@ pub type PriceFloor {
   scope: Scope,
   tables: Map<Situation, Frozen<Sums>> = Map(),
   sum_count: Int = 0,
+  // The effort that has gone into making and reading tables so far.
+  pub readonly spent: Int = 0,
 }
 
 pub fn PriceFloor.new(kinds: [Plate], choices: [Choice], scope: Scope) -> PriceFloor {
@@ -102,7 +105,10 @@ fn PriceFloor.table_for(edit self, unit: WeightUnit, counts: [Int], next: Int) -
     @sum_count = 0
   }
 
-  table = Frozen.of(@extend_previous(situation, next) else @build(situation, next))
+  extended = @extend_previous(situation, next)
+  per_price = if extended is none { effort.per_built_price } else { effort.per_extended_price }
+  table = Frozen.of(extended else @build(situation, next))
+  @spent += table.size * per_price
   @sum_count += table.size
   @tables[situation] = table
   table
@@ -118,14 +124,21 @@ pub fn PriceFloor.prices(edit self, counts: [Int], next: Int) -> Prices {
 // A measure of the work that these prices take to build and to read.
 pub fn Prices.sum_count(self) -> Int { @pounds.size + @kilos.size }
 
-pub fn Prices.may_afford(self, window: Window, cents: Int) -> Bool {
-  var first = @kilos.size
-  for a in @pounds {
+pub fn PriceFloor.may_afford(edit self, prices: Prices, window: Window, cents: Int) -> Bool {
+  kilos = prices.kilos[..]
+  var first = kilos.size
+  for a in prices.pounds {
     if a.mass > 2 * window.high { break }
+    @spent += effort.per_read_price
     if a.cents > cents { continue }
-    while first > 0 and a.mass + @kilos[first - 1].mass >= 2 * window.low { first -= 1 }
-    for b in @kilos[first..] {
+    while first > 0 and a.mass + kilos[first - 1].mass >= 2 * window.low {
+      first -= 1
+      @spent += effort.per_read_price
+    }
+
+    for b in kilos[first..] {
       if a.mass + b.mass > 2 * window.high { break }
+      @spent += effort.per_read_price
       if a.cents + b.cents <= cents and a.length + b.length <= 2 * window.sleeve { return true }
     }
   }

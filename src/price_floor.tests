@@ -21,7 +21,8 @@ fn may_afford(sleeve: Str, cents: Int, next: Int = 0) -> Bool {
     Choice { offer: offers[1], kind: 2, most: 1 },
   ]
   var floor = PriceFloor(kinds, open, scope_of([window], false))
-  floor.prices([2, 0, 0], next).may_afford(window, cents)
+  prices = floor.prices([2, 0, 0], next)
+  floor.may_afford(prices, window, cents)
 }
 
 test "the floor counts the owned plates as free, and minds the sleeve" {

@@ -1,5 +1,6 @@
 // Works out, for one set of plates, which masses can go on both sides at once, and in how little
 // sleeve.
+import ./effort
 import ./loading { copies_of, length_of, mass_of, sides_match }
 import ./plan { Plate }
 import ./stacks
@@ -203,6 +204,8 @@ type Search {
   found: List<Sides> = [],
   // Coming back to one of these, with as much of both sleeves used, would find nothing new.
   exhausted: Map<Remainder, List<Lengths>> = Map(),
+  // Setting the search up counts as one.
+  steps: Int = 1,
 }
 
 fn Search.is_done(self) -> Bool { @wanted is :up_to(count) and @found.size >= count }
@@ -236,6 +239,7 @@ fn Rack.explore(self, rest: Remainder, used: Lengths, edit search: Search) {
     return
   }
 
+  search.steps += 1
   found_before = search.found.size
   @place_row(rest, used, edit search)
   if search.wanted is :thinnest or search.found.size == found_before {
@@ -321,8 +325,8 @@ pub spec fn are_drawn_from(
     }
 }
 
-// Returns ways to put `mass` on each side.
-pub fn Rack.splits(edit self, mass: Int, wanted: Wanted) -> Frozen<List<Sides>> {
+// Returns ways to put `mass` on each side, and adds the effort of finding them to `spent`.
+pub fn Rack.splits(edit self, mass: Int, wanted: Wanted, edit spent: Int) -> Frozen<List<Sides>> {
   claim @has_plates_of(old self)
   claim every room: Lengths {
     if @can_make(mass, room) { serves(result, wanted, room) }
@@ -336,6 +340,7 @@ pub fn Rack.splits(edit self, mass: Int, wanted: Wanted) -> Frozen<List<Sides>> 
     @explore(Remainder { row: 0, left: mass, right: mass }, Lengths {}, edit search)
   }
 
+  spent += search.steps * effort.per_split_step
   found = Frozen.of(search.found)
   @known_splits[(mass, wanted)] = found
   found

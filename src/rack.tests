@@ -7,7 +7,9 @@ fn rack_of(counts: [Int], sleeve: Str = "100 in", is_mirrored: Bool = false) -> 
 }
 
 fn ways(take rack: Rack, side: Str, wanted: Wanted = :thinnest) -> List<(Counts, Counts)> {
-  rack.splits(weight(side).mass(), wanted).map(sides => (copy sides.left, copy sides.right))
+  var spent = 0
+  rack.splits(weight(side).mass(), wanted, edit spent)
+    .map(sides => (copy sides.left, copy sides.right))
 }
 
 test "an odd plate is balanced by smaller ones, either way round" {

@@ -168,7 +168,7 @@ fn Shop.branch(edit self, next: Int, goals: [Int], edit search: Search) {
   if end < search.wanted { return }
   prices = @floor.prices(counts, next)
   search.spend(prices.sum_count())
-  while end > 0 and not prices.may_afford(@goals[goals[end - 1]].window, unspent) {
+  while end > 0 and not @floor.may_afford(prices, @goals[goals[end - 1]].window, unspent) {
     end -= 1
     if end < search.wanted { return }
   }

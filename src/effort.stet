@@ -1,0 +1,18 @@
+// What each step of a search counts for, against the limit on the search for the shopping list.
+// Steps are counted and not timed, so a plan always gets the same report. The figures were fitted
+// to slow plans of every kind, so that a unit takes about a nanosecond whichever steps a plan needs
+// most. Changing one changes where those searches stop.
+
+// Asking the loader about one weight.
+pub const per_question = 500
+
+// A sum in a new rack, and a point in the search for ways to split a rack's plates.
+pub const per_rack_sum = 14
+pub const per_split_step = 130
+
+// A sum in a table of prices that's built from nothing, or from the table for one pack fewer.
+pub const per_built_price = 56
+pub const per_extended_price = 3
+
+// Looking at a sum in such a table.
+pub const per_read_price = 1
