@@ -16,3 +16,6 @@ pub const per_extended_price = 3
 
 // Looking at a sum in such a table.
 pub const per_read_price = 1
+
+// The effort for finding the best purchases, and then for finding good ones if that wasn't enough.
+pub data Limit { search: Size, fallback: Size }

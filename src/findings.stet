@@ -8,9 +8,6 @@ import ./ordering
 import ./plan { Lot, Plan }
 import ./shopping { Estimate, Item, Purchase, Shop, cents_of }
 
-// A few seconds, for a purchase that he can't make anyway.
-const patience_over_budget = 200_000_000
-
 // A target that his own plates can't load.
 pub data Gap { target: Target, reason: Reason, neighbors: Neighbors, fate: Fate }
 
@@ -156,15 +153,8 @@ pub fn work_out(plan: Plan, is_mirrored: Bool, purchase_count: Int) -> Findings 
   claim result.advice.plan == plan and result.advice.is_mirrored == is_mirrored
 
   var shop = Shop(plan.owned, plan.offers, advice.planned_targets(plan), is_mirrored)
-  purchases = shop.compare(plan.budget, purchase_count)
-  given = advise(plan, purchases[0].items, is_mirrored)
-  missing = gaps_in(given)
-  unaffordable: Estimate? = if missing.any(gap => gap.fate is :over_budget) {
-    shop.estimate(patience_over_budget)
-  } else {
-    none
-  }
-
-  Findings.checked(given, purchases, unaffordable, missing)
+  compared = shop.compare(plan.budget, purchase_count, none)
+  given = advise(plan, compared.purchases[0].items, is_mirrored)
+  Findings.checked(given, compared.purchases, compared.unaffordable, gaps_in(given))
     else panic("the searches miscounted a purchase")
 }

@@ -1,5 +1,6 @@
 // Finds the cheapest purchases, by branch and bound over the price list.
 import ./choices { Choice, lightest_first }
+import ./effort { Limit }
 import ./loader { Loader, scope_of }
 import ./loading { Target, Window }
 import ./plan { Lot, Offer }
@@ -7,9 +8,15 @@ import ./price_floor { PriceFloor }
 import ./rack { Counts, Sides }
 import ./units { Money }
 
-// A search's work is counted in the sums of the tables that it looks at, and this many more for
-// each branch. It isn't timed, so a plan always gets the same report.
+part fallback
+
+// A side search's patience is counted in the sums of the tables that it looks at, and this many
+// more for each branch. That's rougher than effort.stet's measure, but using that one here would
+// change what those searches find. It isn't timed, so a plan always gets the same report.
 const work_per_branch = 200
+
+// A few seconds, for a purchase that he can't make anyway.
+const patience_over_budget = 200_000_000
 
 // About a second. Free plates can make any number of purchases tie.
 const patience_for_ties = 50_000_000
@@ -58,6 +65,8 @@ pub type Shop {
   choices: List<Choice>,
   // Lightest first. A list of `goals` has positions in this one, in order.
   goals: List<Goal>,
+  // The answer of `without_budget`, which can be needed twice.
+  known_without_budget: (List<Int>, Bool)? = none,
 }
 
 pub fn Shop.new(owned: [Lot], offers: [Offer], targets: [Target], is_mirrored: Bool) -> Shop {
@@ -74,6 +83,9 @@ pub fn Shop.new(owned: [Lot], offers: [Offer], targets: [Target], is_mirrored: B
     goals: windows.map(window => Goal { window }),
   }
 }
+
+// The effort that all of its searches have taken so far.
+fn Shop.spent(self) -> Int { @loader.spent + @floor.spent }
 
 fn Shop.counts_with(self, packs: [Int]) -> Counts {
   var counts = copy @owned
@@ -146,6 +158,9 @@ type Search {
   refuses_spares: Bool = false,
   // How much more work it may do before it settles for `best`, if there's a limit.
   patience: Int? = none,
+  // It stops once the shop has spent this much effort, even if it has found nothing.
+  cutoff: Int? = none,
+  is_cut_short: Bool = false,
 }
 
 fn Search.spend(edit self, work: Int) {
@@ -158,6 +173,11 @@ fn Search.has_settled(self) -> Bool { @best is not none and @patience is some(le
 fn Shop.branch(edit self, next: Int, goals: [Int], edit search: Search) {
   unspent = search.max_cents - @cents_for(search.packs)
   if unspent < 0 or search.has_settled() { return }
+  if search.cutoff is some(cutoff) and @spent() >= cutoff {
+    search.is_cut_short = true
+    return
+  }
+
   search.spend(work_per_branch)
   var counts = @counts_with(search.packs)
 
@@ -214,30 +234,27 @@ fn Shop.open_goals(edit self) -> List<Int> {
   @goals_with(@everything()).filter(goal => not already.has(goal))
 }
 
-// Looks for a purchase that's as good as `packs` and has no spare plate, and otherwise keeps them.
-fn Shop.avoiding_spares(edit self, packs: [Int], goals: [Int], wanted: Int) -> List<Int> {
-  if not @has_spare(packs, goals, wanted) { return packs }
+// Looks for a purchase that's as good as `basket` and has no spare plate, and otherwise keeps it.
+fn Shop.avoiding_spares(edit self, basket: Basket, goals: [Int]) -> Basket {
+  if not @has_spare(basket.packs, goals, basket.loads) { return basket }
   var search = Search {
-    wanted,
-    max_cents: @cents_for(packs),
+    wanted: basket.loads,
+    max_cents: basket.cents,
     packs: @nothing(),
-    best: packs,
+    best: basket.packs,
     refuses_spares: true,
     patience: patience_for_ties,
   }
 
   @branch(0, goals, edit search)
-  search.best else panic("the search began with a purchase")
+  @basket_of(search.best else panic("the search began with a purchase"), goals)
 }
 
 // A purchase from a search that may have been cut short.
 pub data Estimate { purchase: Purchase, is_cheapest: Bool }
 
-// Returns a purchase that loads all that any purchase can, and has no pack that it could do
-// without. Finding one is quick, and `patience` limits the work that goes into finding a cheaper
-// one.
-pub fn Shop.estimate(edit self, patience: Int) -> Estimate {
-  goals = @open_goals()
+// Returns packs that load all of the open `goals`, and whether they're known to be the cheapest.
+fn Shop.packs_for_all(edit self, goals: [Int], patience: Int) -> (List<Int>, Bool) {
   var search = Search {
     wanted: goals.size,
     max_cents: @cents_for(@everything()),
@@ -247,25 +264,70 @@ pub fn Shop.estimate(edit self, patience: Int) -> Estimate {
 
   @branch(0, goals, edit search)
   packs = search.best else panic("buying everything loads the open goals")
-  Estimate { purchase: @purchase_of(packs), is_cheapest: not search.has_settled() }
+  (packs, not search.has_settled())
 }
 
-// Returns from 1 to `row_count` purchases. The first is the cheapest of those that load the most
-// within the budget, and each of the others is the same for a cent less than the one before.
-pub fn Shop.compare(edit self, budget: Money?, row_count: Int) -> List<Purchase> {
+// Returns a purchase that loads all that any purchase can, and has no pack that it could do
+// without. Finding one is quick, and `patience` limits the work that goes into finding a cheaper
+// one.
+pub fn Shop.estimate(edit self, patience: Int) -> Estimate {
+  (packs, is_cheapest) = @packs_for_all(@open_goals(), patience)
+  Estimate { purchase: @purchase_of(packs), is_cheapest }
+}
+
+fn Shop.without_budget(edit self, goals: [Int]) -> (List<Int>, Bool) {
+  if @known_without_budget is some(known) { return known }
+  found = @packs_for_all(goals, patience_over_budget)
+  @known_without_budget = found
+  found
+}
+
+// Which purchases aren't known to be the best. Cheaper ones may also be missing.
+pub data CutShort { list: Bool = false, cheaper: Bool = false }
+
+pub data Comparison {
+  // The recommended purchase, and then cheaper ones.
+  purchases: List<Purchase>,
+  // A purchase that loads as much as he could with no budget, if that's more.
+  unaffordable: Estimate?,
+  cut_short: CutShort = CutShort {},
+}
+
+// Finds from 1 to `row_count` purchases. The first is the cheapest of those that load the most
+// within the budget, and each of the others is the same for a cent less than the one before. If
+// that takes more effort than `limit` allows, it makes do with good ones.
+pub fn Shop.compare(edit self, budget: Money?, row_count: Int, limit: Limit?) -> Comparison {
   require row_count >= 1
 
   goals = @open_goals()
-  var rows = List<Purchase>(), max_cents = budget?.units else @cents_for(@everything())
+  cutoff = limit.map(allowed => @spent() + allowed.search)
+  var rows = List<Basket>(), max_cents = budget?.units else @cents_for(@everything())
+  var cut_short = CutShort {}
   for wanted in reverse 0..=goals.size {
     var search = Search { wanted, max_cents, packs: @nothing() }
+    if wanted > 0 { search.cutoff = cutoff }  // Otherwise it goes straight to buying nothing.
     @branch(0, goals, edit search)
-    var packs = search.best else continue
-    if rows.is_empty() { packs = @avoiding_spares(packs, goals, wanted) }
-    rows.push(@purchase_of(packs))
+    if search.is_cut_short {
+      allowed = limit else panic("only a limit cuts a search short")
+      cut_short.list = rows.is_empty()
+      @fill_in(edit rows, row_count, search.best, max_cents, goals, allowed.fallback)
+      cut_short.cheaper = row_count > 1 and rows[0].cents > 0
+      break
+    }
+
+    packs = search.best else continue
+    row = Basket { cents: @cents_for(packs), packs, loads: wanted }
+    rows.push(if rows.is_empty() { @avoiding_spares(row, goals) } else { row })
     if rows.size == row_count { break }
     max_cents = search.max_cents
   }
 
-  rows
+  purchases = rows.map(row => @purchase_of(row.packs))
+  if rows[0].loads == goals.size {
+    return Comparison { purchases, unaffordable: none, cut_short }
+  }
+
+  (packs, is_cheapest) = @without_budget(goals)
+  unaffordable = Estimate { purchase: @purchase_of(packs), is_cheapest }
+  Comparison { purchases, unaffordable, cut_short }
 }

@@ -14,7 +14,7 @@ fn rows_for(owned: [Lot], offers: [Offer], weights: [Str], budget: Money? = none
   })
 
   var shop = Shop(owned, offers, targets, false)
-  shop.compare(budget, 9).map(purchase => {
+  shop.compare(budget, 9, none).purchases.map(purchase => {
     items = purchase.items.map(item => "{item.lot().count} x {item.offer.plate.weight}")
     "{purchase.cost()} loads {purchase.loads}: {items.join(", ")}"
   })
@@ -63,7 +63,7 @@ test "agrees with trying every purchase" (seed: u64, is_mirrored: Bool, has_budg
   })
 
   var shop = Shop(owned, offers, targets, is_mirrored), limit = budget?.units else 1_000_000
-  for purchase in shop.compare(budget, 99) {
+  for purchase in shop.compare(budget, 99, none).purchases {
     best =
       outcomes.filter(((cents, _)) => cents <= limit).min_by(((cents, loads)) => (-loads, cents))
     expect (purchase.cost().units, purchase.loads) == best
@@ -132,6 +132,83 @@ test "an unlimited stock is as good as a huge one" (seed: u64, is_mirrored: Bool
   var unlimited = Shop(owned, offers, targets, is_mirrored)
   var stocked =
     Shop(owned, offers.map(each_offer => Offer { ..each_offer, stock: 999 }), targets, is_mirrored)
-  expect unlimited.compare(none, 99).map(purchase => (purchase.cost(), purchase.loads))
-    == stocked.compare(none, 99).map(purchase => (purchase.cost(), purchase.loads))
+  expect unlimited.compare(none, 99, none).purchases
+      .map(purchase => (purchase.cost(), purchase.loads))
+    == stocked.compare(none, 99, none).purchases.map(purchase => (purchase.cost(), purchase.loads))
+}
+
+// Judges the purchases of a comparison that may have been cut short.
+fn expect_honest(
+  compared: Comparison,
+  given: plan.Plan,
+  garage: Garage,
+  outcomes: [(Int, Int)],
+  row_count: Int,
+) {
+  var limit = given.budget?.units else Int.max_value(), loads_above = Int.max_value()
+  for row, purchase in compared.purchases {
+    is_in_doubt = if row == 0 { compared.cut_short.list } else { compared.cut_short.cheaper }
+    expect is_in_doubt
+      or (purchase.cost().units, purchase.loads) == model.best_within(outcomes, limit)
+    expect purchase.cost().units <= limit and purchase.loads < loads_above
+    bought = purchase.items.map(item => item.lot())
+    expect garage.loaded_with(bought).size == purchase.loads
+    for at, item in purchase.items {
+      expect 1 <= item.packs <= (item.offer.stock else item.packs)
+      fewer = bought[..at] + [Item { ..item, packs: item.packs - 1 }.lot()] + bought[at + 1..]
+      expect garage.loaded_with(fewer).size < purchase.loads
+    }
+
+    limit = purchase.cost().units - 1
+    loads_above = purchase.loads
+  }
+
+  expect 1 <= compared.purchases.size <= row_count
+  expect compared.cut_short.cheaper or compared.purchases.size == row_count or limit == -1
+  list = compared.purchases[0]
+  if row_count == 1 or list.cost() == 0 { expect not compared.cut_short.cheaper }
+
+  most = garage.loaded_with(garages.all_for_sale(given)).size
+  expect (compared.unaffordable is none) == (list.loads == most)
+  if compared.unaffordable?.purchase is some(purchase) {
+    expect purchase.loads == most and given.budget is some(budget) and purchase.cost() > budget
+  }
+}
+
+test "wherever the searches stop, each purchase is sound, and is the best unless it's marked" (
+  seed: u64,
+  is_mirrored: Bool,
+) {
+  set_time_limit(120s)
+  var rng = random.new(seed)
+  given = random_garage(edit rng, "6 in", 30)
+  garage = Garage(given, is_mirrored)
+  outcomes = garage.outcomes()
+  row_count = model.pick(edit rng, [1, 2, 4, 99])
+  fresh = Shop(given.owned, given.offers, model.targets_in(given), is_mirrored)
+  var unlimited = copy fresh
+  exact = unlimited.compare(given.budget, row_count, none)
+  expect exact.cut_short == CutShort {}
+
+  enough = unlimited.spent() + 1
+  for search in [0, rng.below(enough) / 4, rng.below(enough), enough] {
+    var shop = copy fresh
+    fallback = model.pick(edit rng, [0, rng.below(enough), 100 * enough])
+    compared = shop.compare(given.budget, row_count, Limit { search, fallback })
+    expect_honest(compared, given, garage, outcomes, row_count)
+    if not compared.cut_short.list { expect compared.purchases[0] == exact.purchases[0] }
+    if compared.cut_short == (CutShort {}) or search == enough { expect compared == exact }
+  }
+}
+
+test "a search that found nothing gives up what he'd miss least" {
+  targets = ["55 lb", "60 lb", "135 lb", "145 lb"].map(total => {
+    Target { bar: bar("45 lb", "3 in"), weight: weight(total), tolerance: weight("0 lb") }
+  })
+
+  var shop = Shop([], [offer("45 lb", 20), offer("5 lb", 3), offer("2.5 lb", 4)], targets, false)
+  compared = shop.compare(50, 2, Limit { search: 0, fallback: 1_000_000 })
+  expect compared.cut_short == CutShort { list: true, cheaper: true }
+  expect compared.purchases.map(row => "{row.cost()} loads {row.loads}")
+    == ["46.00 loads 3", "6.00 loads 1"]
 }
