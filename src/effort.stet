@@ -19,3 +19,6 @@ pub const per_read_price = 1
 
 // The effort for finding the best purchases, and then for finding good ones if that wasn't enough.
 pub data Limit { search: Size, fallback: Size }
+
+// About four seconds, so that any search that needs three can finish, and then two more.
+pub const usual_limit = Limit { search: 3_800_000_000, fallback: 1_600_000_000 }

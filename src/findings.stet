@@ -1,12 +1,13 @@
 // Runs the searches on a plan, and gathers all that the report says.
 import ./advice { Advice, Workout, is_for_sale, is_in_stock, targets_of }
 import ./divisors { are_to_blame }
+import ./effort { Limit }
 import ./gaps { Neighbors, Reason }
 import ./loader { can_load, loadable }
 import ./loading { Target, is_loadable }
 import ./ordering
 import ./plan { Lot, Plan }
-import ./shopping { Estimate, Item, Purchase, Shop, cents_of }
+import ./shopping { Comparison, CutShort, Estimate, Item, Purchase, Shop, cents_of }
 
 // A target that his own plates can't load.
 pub data Gap { target: Target, reason: Reason, neighbors: Neighbors, fate: Fate }
@@ -14,6 +15,8 @@ pub data Gap { target: Target, reason: Reason, neighbors: Neighbors, fate: Fate 
 pub type Fate =
   | filled
   | over_budget
+  // It could be bought, and the search stopped too soon to say whether he can afford it.
+  | left_out
   // It couldn't be loaded even with everything on the price list, for this reason.
   | out_of_reach(Reason)
 
@@ -23,6 +26,7 @@ pub type Findings {
   pub readonly purchases: List<Purchase>,
   // A purchase that loads as much as he could with no budget, if that's more.
   pub readonly unaffordable: Estimate?,
+  pub readonly cut_short: CutShort,
   pub readonly gaps: List<Gap>,
 }
   claim @purchases.size > 0 and @purchases[0].items == @advice.items
@@ -96,16 +100,19 @@ fn with_all_for_sale(plan: Plan, target: Target) -> List<Lot> {
   })
 }
 
-fn fate_of(target: Target, given: Advice) -> Fate {
+fn fate_of(target: Target, given: Advice, is_cut_short: Bool) -> Fate {
   claim (result is :filled) == is_loadable(target, given.supply, given.is_mirrored)
 
   if can_load(given.supply, target, given.is_mirrored) { return :filled }
   everything = with_all_for_sale(given.plan, target)
-  if can_load(everything, target, given.is_mirrored) { return :over_budget }
+  if can_load(everything, target, given.is_mirrored) {
+    return if is_cut_short { :left_out } else { :over_budget }
+  }
+
   :out_of_reach(gaps.explain(everything, target, given.is_mirrored))
 }
 
-fn gaps_in(given: Advice) -> List<Gap> {
+fn gaps_in(given: Advice, is_cut_short: Bool) -> List<Gap> {
   claim are_true_gaps(result, given)
 
   owned = given.plan.owned
@@ -116,20 +123,16 @@ fn gaps_in(given: Advice) -> List<Gap> {
     target,
     reason: gaps.explain(owned, target, given.is_mirrored),
     neighbors: gaps.neighbors(owned, target, given.is_mirrored),
-    fate: fate_of(target, given),
+    fate: fate_of(target, given, is_cut_short),
   })
 }
 
 // Returns none if the comparison would say anything that isn't so.
-fn Findings.checked(
-  given: Advice,
-  purchases: [Purchase],
-  unaffordable: Estimate?,
-  missing: [Gap],
-) -> Findings? {
+fn Findings.checked(given: Advice, compared: Comparison, missing: [Gap]) -> Findings? {
   proved require are_true_gaps(missing, given)
   claim if result is some(found) { found.advice == given }
 
+  Comparison { purchases, unaffordable, cut_short } = compared
   best = try purchases.first()
   if best.items != given.items or not purchases.all(purchase => is_valid(purchase, given)) {
     return none
@@ -146,15 +149,15 @@ fn Findings.checked(
     }
   }
 
-  Findings { advice: given, purchases, unaffordable, gaps: missing }
+  Findings { advice: given, purchases, unaffordable, cut_short, gaps: missing }
 }
 
-pub fn work_out(plan: Plan, is_mirrored: Bool, purchase_count: Int) -> Findings {
+pub fn work_out(plan: Plan, is_mirrored: Bool, purchase_count: Int, limit: Limit?) -> Findings {
   claim result.advice.plan == plan and result.advice.is_mirrored == is_mirrored
 
   var shop = Shop(plan.owned, plan.offers, advice.planned_targets(plan), is_mirrored)
-  compared = shop.compare(plan.budget, purchase_count, none)
+  compared = shop.compare(plan.budget, purchase_count, limit)
   given = advise(plan, compared.purchases[0].items, is_mirrored)
-  Findings.checked(given, compared.purchases, compared.unaffordable, gaps_in(given))
+  Findings.checked(given, compared, gaps_in(given, compared.cut_short.list))
     else panic("the searches miscounted a purchase")
 }

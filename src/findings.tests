@@ -13,7 +13,7 @@ test "all that's said about a plan is true in the model" (
 ) {
   var rng = random.new(seed)
   given = model.random_plan(edit rng, has_budget)
-  found = work_out(given, is_mirrored, 2)
+  found = work_out(given, is_mirrored, 2, effort.usual_limit)
   bought = found.advice.items.map(item => item.lot())
   for_sale = model.all_purchases(given.offers).last() else panic("there's always a purchase")
   today = model.balanced_bars(given.owned, is_mirrored)
@@ -66,7 +66,7 @@ test "in a full garage, each purchase is the best for its money" (seed: u64, is_
   given = random_garage(edit rng, "9 in", 44)
   garage = Garage(given, is_mirrored)
   outcomes = garage.outcomes()
-  found = work_out(given, is_mirrored, 99)
+  found = work_out(given, is_mirrored, 99, effort.usual_limit)
 
   var limit = given.budget?.units else Int.max_value()
   for purchase in found.purchases {
@@ -127,7 +127,7 @@ test "he's told to buy a plate that he can do without only if any other list is 
   var rng = random.new(seed)
   given = plan_with_ties(edit rng)
   garage = Garage(given, is_mirrored)
-  best = work_out(given, is_mirrored, 1).purchases[0]
+  best = work_out(given, is_mirrored, 1, effort.usual_limit).purchases[0]
   expect (best.cost().units, best.loads) == model.best_within(garage.outcomes(), Int.max_value())
   as_good = model.all_purchases(given.offers).filter(((cents, lots)) => {
     cents == best.cost().units and garage.loaded_with(lots).size == best.loads
@@ -146,13 +146,16 @@ fn passes(rows: [(Size, Int)], over_budget: (Size, Int)? = none) -> Bool {
     lift press: bar, 55 lb, 65 lb, 75 lb, 85 lb
     budget: 24
     """
-  given = work_out(plan_file.read(text), false, 1).advice
-  Findings.checked(
-    given,
-    rows.map(row => fives(row, given)),
-    over_budget.map(row => Estimate { purchase: fives(row, given), is_cheapest: true }),
-    gaps_in(given),
-  ) is not none
+  given = work_out(plan_file.read(text), false, 1, effort.usual_limit).advice
+  compared = Comparison {
+    purchases: rows.map(row => fives(row, given)),
+    unaffordable: over_budget.map(row => Estimate {
+      purchase: fives(row, given),
+      is_cheapest: true,
+    }),
+  }
+
+  Findings.checked(given, compared, gaps_in(given, false)) is not none
 }
 
 fn fives(row: (Size, Int), given: Advice) -> Purchase {

@@ -1,6 +1,7 @@
 import cli
 import io
 import printf
+import ./effort
 import ./findings
 import ./plan_file
 import ./report
@@ -10,6 +11,7 @@ data Options {
   plan: cli.FileOrDash,  // your bars, plates, lifts and price list, or - for standard input
   mirrored: Bool,        // insist on the same plates on both sides, not just the same weight
   compare: Rows = 4,     // how many purchases within the budget to compare
+  exact: Bool,           // search to the end for the best purchases, however long that takes
 }
 
 type Rows = Int where it >= 1
@@ -26,13 +28,13 @@ fn complain(code: u8, message: Str) -> u8 {
 }
 
 fn main() -> u8 {
-  claim every findings.work_out(_, _, _) returned found {
+  claim every findings.work_out(_, _, _, _) returned found {
     verdict = if found.advice.is_complete() { 0 } else { some_weights_left }
     result == if io.write_stdout failed _ { output_lost } else { verdict }
   }
 
   // The findings are about the plan that he gave, with the sides that he asked for.
-  claim before findings.work_out(given, is_mirrored, _) {
+  claim before findings.work_out(given, is_mirrored, _, _) {
     (any plan_file.read(_) returned read { read == given })
       and any cli.read<Options>(_, _, _, _, _) returned options { options.mirrored == is_mirrored }
   }
@@ -49,7 +51,8 @@ fn main() -> u8 {
     return complain(bad_input, "{place}: {mistake.message}")
   }
 
-  found = findings.work_out(plan, options.mirrored, options.compare)
+  limit: effort.Limit? = if options.exact { none } else { effort.usual_limit }
+  found = findings.work_out(plan, options.mirrored, options.compare, limit)
   io.write_stdout(report.text(found)) catch e {
     return complain(output_lost, "output was lost: {e}")
   }

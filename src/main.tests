@@ -16,15 +16,19 @@ const gym = """
   own: 1 x 5 lb, 0.5 in thick
   """
 
-// Runs the command on the gym above with these further lines, and returns how it ended.
-fn run_plan(lines: [Str], flags: Str = "") -> CommandResult {
+fn run_text(text: Str, flags: Str) -> CommandResult {
   var ended = CommandResult {}
   scenarios.run(main, autostart: false, () => {
-    write_file("plan", "{gym}\n{lines.join("\n")}\n")
-    ended = run_command("plan {flags}")
+    write_file("plan", "{text}\n")
+    ended = run_command("{flags} plan")
   })
 
   ended
+}
+
+// Runs the command on the gym above with these further lines, and returns how it ended.
+fn run_plan(lines: [Str], flags: Str = "") -> CommandResult {
+  run_text("{gym}\n{lines.join("\n")}", flags)
 }
 
 test "buys the one plate that balances an odd one" with scenarios {
@@ -213,6 +217,236 @@ test "a plan can't send commands to his terminal, in a report or in a complaint"
   )
   printed_text = ended.stdout + ended.stderr
   expect printed_text.contains("[8m") and not printed_text.contains("\u{1b}")
+}
+
+test "a search that finishes gives the same report as --exact" with scenarios {
+  text = """
+    bar b: 45 lb, sleeve 16 in
+    own: 2 x 45 lb, 36 mm thick
+    sale: 5 lb, 16 mm thick, 7 each
+    sale: 2.5 lb, 12 mm thick, 6 each
+    lift squat: b, 135 lb, 145 lb
+    """
+  stdout = """
+    SHOPPING LIST
+      buy           price   cost  needed for
+      2 x 5 lb  7.00 each  14.00  145 lb
+      total                14.00
+      With these you can load every planned weight.
+
+    PURCHASES COMPARED
+                    cost   loads  buy
+      recommended  14.00  2 of 2  2 x 5 lb
+      today         0.00  1 of 2  nothing
+
+    WHY YOUR OWN PLATES FALL SHORT
+      too few plates: the bar and all of them come to only 135 lb
+        145 lb  nearest: 135 lb  fixed by the list
+
+    LOADING ORDERS
+      squat on b: 8 plate moves, with unloading
+        planned  loaded  moves  each side, inside first
+         135 lb  135 lb      2  45 lb
+         145 lb  145 lb      2  45 lb, 5 lb
+
+    """
+  expect run_text(text, each("", "--exact")) == CommandResult { stdout }
+}
+
+test "a short budget buys as many weights as it can" with scenarios {
+  text = """
+    bar b: 45 lb, sleeve 16 in
+    sale: 5 lb, 16 mm thick, 7 each, 2 in stock
+    sale: 25 lb, 30 mm thick, 26 each, 2 in stock
+    lift press: b, 55 lb, 95 lb
+    budget: 20
+    """
+  stdout = """
+    SHOPPING LIST
+      buy           price   cost  needed for
+      2 x 5 lb  7.00 each  14.00  55 lb
+      total                14.00  of a budget of 20.00
+      With these you can load 1 of 2 planned weights.
+
+    PURCHASES COMPARED
+                    cost   loads  buy
+      over budget  66.00  2 of 2  2 x 25 lb, 2 x 5 lb
+      recommended  14.00  1 of 2  2 x 5 lb
+      today         0.00  0 of 2  nothing
+
+    WHY YOUR OWN PLATES FALL SHORT
+      too few plates: the bar and all of them come to only 45 lb
+        55 lb  nearest: 45 lb  fixed by the list
+        95 lb  nearest: 45 lb  over budget
+
+    LOADING ORDERS
+      press on b: 4 plate moves, with unloading
+        planned  loaded  moves  each side, inside first
+          55 lb   55 lb      2  5 lb
+          95 lb       -      -  can't be loaded
+
+    """
+  expect run_text(text, each("", "--exact")) == CommandResult { exit_code: 1, stdout }
+}
+
+test "a budget that's a cent short buys nothing" with scenarios {
+  text = """
+    bar b: 45 lb, sleeve 16 in
+    sale: 5 lb, 16 mm thick, 7 each
+    lift press: b, 55 lb
+    budget: 13.99
+    """
+  stdout = """
+    SHOPPING LIST
+      Buy nothing. Your plates load 0 of 1 planned weight.
+
+    PURCHASES COMPARED
+                    cost   loads  buy
+      over budget  14.00  1 of 1  2 x 5 lb
+      recommended   0.00  0 of 1  nothing
+
+    WHY YOUR OWN PLATES FALL SHORT
+      too few plates: the bar and all of them come to only 45 lb
+        55 lb  nearest: 45 lb  over budget
+
+    LOADING ORDERS
+      press on b: 0 plate moves, with unloading
+        planned  loaded  moves  each side, inside first
+          55 lb       -      -  can't be loaded
+
+    """
+  expect run_text(text, each("", "--exact")) == CommandResult { exit_code: 1, stdout }
+}
+
+test "a pair with a spare wins if it's cheaper" with scenarios {
+  text = """
+    bar b: 45 lb, sleeve 16 in
+    own: 1 x 5 lb, 16 mm thick
+    sale: 5 lb, 16 mm thick, 9 each
+    sale: 5 lb, 16 mm thick, 8 a pair
+    lift press: b, 55 lb
+    """
+  stdout = """
+    SHOPPING LIST
+      buy             price  cost  needed for
+      2 x 5 lb  8.00 a pair  8.00  55 lb (sold in pairs, so one is spare)
+      total                  8.00
+      With these you can load every planned weight.
+
+    PURCHASES COMPARED
+                   cost   loads  buy
+      recommended  8.00  1 of 1  2 x 5 lb
+      today        0.00  0 of 1  nothing
+
+    WHY YOUR OWN PLATES FALL SHORT
+      too few plates: the bar and all of them come to only 50 lb
+        55 lb  nearest: 45 lb  fixed by the list
+
+    LOADING ORDERS
+      press on b: 4 plate moves, with unloading
+        planned  loaded  moves  each side, inside first
+          55 lb   55 lb      2  5 lb
+
+    """
+  expect run_text(text, each("", "--exact")) == CommandResult { stdout }
+}
+
+test "the sides may hold different plates" with scenarios {
+  text = """
+    bar b: 45 lb, sleeve 16 in
+    own: 1 x 10 lb, 22 mm thick
+    own: 2 x 5 lb, 16 mm thick
+    sale: 10 lb, 22 mm thick, 13 each
+    lift press: b, 65 lb
+    """
+  stdout = """
+    SHOPPING LIST
+      Buy nothing. Your plates load every planned weight.
+
+    LOADING ORDERS
+      press on b: 6 plate moves, with unloading
+        planned  loaded  moves  each side, inside first
+          65 lb   65 lb      3  left:  10 lb
+                                right: 5 lb, 5 lb
+
+    """
+  expect run_text(text, each("", "--exact")) == CommandResult { stdout }
+}
+
+test "--exact goes with the other options" with scenarios {
+  text = """
+    bar b: 45 lb, sleeve 16 in
+    own: 1 x 10 lb, 22 mm thick
+    own: 2 x 5 lb, 16 mm thick
+    sale: 10 lb, 22 mm thick, 13 each
+    lift press: b, 65 lb
+    """
+  stdout = """
+    SHOPPING LIST
+      buy             price   cost  needed for
+      1 x 10 lb  13.00 each  13.00  65 lb
+      total                  13.00
+      With these you can load every planned weight.
+
+    PURCHASES COMPARED
+                    cost   loads  buy
+      recommended  13.00  1 of 1  1 x 10 lb
+      today         0.00  0 of 1  nothing
+
+    WHY YOUR OWN PLATES FALL SHORT
+      too few plates of these sizes: it takes another 1 x 10 lb
+        65 lb  nearest: 55 lb  fixed by the list
+
+    LOADING ORDERS
+      press on b: 4 plate moves, with unloading
+        planned  loaded  moves  each side, inside first
+          65 lb   65 lb      2  10 lb
+
+    """
+  expect run_text(text, each("--mirrored", "--exact --mirrored", "--mirrored --compare 1 --exact"))
+    == CommandResult { stdout }
+}
+
+// The report for the gym above and these lines, if the searches stop after this much effort.
+fn cut_short_at(search: Size, lines: [Str], row_count: Int = 4) -> CommandResult {
+  given = plan_file.read("{gym}\n{lines.join("\n")}\n")
+  found = findings.work_out(given, false, row_count, effort.Limit { search, fallback: 0 })
+  CommandResult { stdout: report.text(found) }
+}
+
+const list_caveat =
+  "  The search was cut short, so there may be a better list. --exact searches to the end.\n"
+
+const cheaper_caveat =
+  "  The search for cheaper purchases was cut short, so there may be better ones.\n"
+
+test "a list that was cut short says so, and doesn't blame the budget" {
+  ended = cut_short_at(0, [
+    "sale: 5 lb, 0.5 in thick, 6 each",
+    "lift a: olympic, 55 lb, 56 lb",
+    "budget: 5",
+  ])
+  expect ended.stdout.contains(
+    "Buy nothing. Your plates load 0 of 2 planned weights.\n{list_caveat}\n"
+  )
+  expect not ended.stdout.contains(cheaper_caveat)
+  expect section(ended, "WHY YOUR OWN")[1] == "55 lb nearest: 45 lb or 135 lb left out"
+  expect section(ended, "WHY YOUR OWN")[3] == "56 lb nearest: 45 lb or 135 lb can't be fixed"
+}
+
+test "with more effort, first the list loses its caveat and then the cheaper rows do" {
+  lines = short_of_money.map(line => line[..]) + ["budget: 22.99"]
+  var stages = List.filled_by(40, step => {
+    text = cut_short_at(200 * step * step, lines).stdout
+    has_list_caveat = text.contains("planned weights.\n{list_caveat}\nPURCHASES COMPARED")
+    expect text.contains("  left out\n") == has_list_caveat
+    expect text.contains("  over budget\n") != has_list_caveat
+    (has_list_caveat, text.contains("nothing\n{cheaper_caveat}\nWHY YOUR OWN"))
+  })
+
+  stages.dedup()
+  expect stages == [(true, true), (false, true), (false, false)]
+  expect not cut_short_at(0, lines, row_count: 1).stdout.contains(cheaper_caveat)
 }
 
 // Runs the command on a drawn plan, and returns its report as read back, and its exit code.

@@ -68,8 +68,14 @@ fn share_of_plan(given: Advice) -> Text {
 fn shopping_list(found: Findings, names: Names) -> Text {
   purchase = found.purchases[0]
   outcome = share_of_plan(found.advice)
+  caveat = if found.cut_short.list {
+    "  The search was cut short, so there may be a better list. --exact searches to the end.\n"
+  } else {
+    ""
+  }
+
   if found.advice.needs.is_empty() {
-    return "SHOPPING LIST\n  Buy nothing. Your plates load {outcome}.\n"
+    return "SHOPPING LIST\n  Buy nothing. Your plates load {outcome}.\n{caveat}"
   }
 
   budget = if found.advice.plan.budget is some(limit) { "of a budget of {limit}" } else { "" }
@@ -77,7 +83,7 @@ fn shopping_list(found: Findings, names: Names) -> Text {
   for need in found.advice.needs { rows.push(need_row(need, names)) }
   rows.push(["total", "", "{purchase.cost()}", budget])
   listing = indented_table(rows, [:left, :right, :right])
-  "SHOPPING LIST\n{listing}  With these you can load {outcome}.\n"
+  "SHOPPING LIST\n{listing}  With these you can load {outcome}.\n{caveat}"
 }
 
 fn purchase_row(purchase: Purchase, verdict: Str, found: Findings, names: Names) -> List<Text> {
@@ -119,6 +125,10 @@ fn comparison(found: Findings, names: Names) -> Text? {
     section += "  The search over budget was cut short, so that row may not be the cheapest.\n"
   }
 
+  if found.cut_short.cheaper {
+    section += "  The search for cheaper purchases was cut short, so there may be better ones.\n"
+  }
+
   section
 }
 
@@ -152,6 +162,7 @@ fn gap_row(gap: Gap, names: Names) -> List<Text> {
     match gap.fate {
       :filled => "fixed by the list"
       :over_budget => "over budget"
+      :left_out => "left out"
       :out_of_reach(_) => "can't be fixed"
     },
   ]
