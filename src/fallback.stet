@@ -47,6 +47,45 @@ fn Shop.cut_down(edit self, start: Basket, max_cents: Int, goals: [Int], cutoff:
   @basket_of(packs, goals)
 }
 
+// Looks for a better basket that has all of the `kept` packs.
+fn Shop.better_with(
+  edit self,
+  kept: [Int],
+  basket: Basket,
+  max_cents: Int,
+  goals: [Int],
+  cutoff: Int,
+) -> Basket? {
+  for (wanted, cents) in [(basket.loads + 1, max_cents), (basket.loads, basket.cents - 1)] {
+    var search = Search { wanted, max_cents: cents, packs: kept, cutoff }
+    @branch(0, goals, edit search)
+    if search.best is some(packs) { return @basket_of(packs, goals) }
+  }
+
+  none
+}
+
+// Gives up a few lines of about the same size, and tries to spend their money better. With so
+// little to spend, each search is short.
+fn Shop.better_than(
+  edit self,
+  basket: Basket,
+  max_cents: Int,
+  goals: [Int],
+  cutoff: Int,
+) -> Basket? {
+  lines = basket.lines()
+  for width in min(1, lines.size)..=lines.size {
+    for first in 0..=lines.size - width {
+      var kept = copy basket.packs
+      for at in lines[first..first + width] { kept[at] = 0 }
+      if @better_with(kept, basket, max_cents, goals, cutoff) is some(better) { return better }
+    }
+  }
+
+  none
+}
+
 // Adds rows to a comparison whose next one may cost `max_cents`. `found` is the best that the
 // search for that one had when it stopped.
 fn Shop.fill_in(
@@ -64,8 +103,14 @@ fn Shop.fill_in(
   var row = @basket_of(start, goals), limit = max_cents
   while rows.size < row_count and limit >= 0 {
     row = @cut_down(row, limit, goals, cutoff)
+    halfway = (@spent() + cutoff) / 2  // The other half is for the rows below.
+    while @better_than(row, limit, goals, halfway) is some(better) { row = better }
+
+    // It takes the place of any row that it beats, even the list.
+    rows.retain(dearer => dearer.loads > row.loads)
     rows.push(row)
     limit = row.cents - 1
+    if @spent() >= cutoff { break }
   }
 
   if has_list { return }

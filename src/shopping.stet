@@ -153,6 +153,7 @@ type Search {
   wanted: Int,
   // Only purchases that cost no more than this are still of interest.
   max_cents: Int,
+  // It only adds to the packs that it starts with.
   packs: List<Int>,
   best: List<Int>? = none,
   refuses_spares: Bool = false,
@@ -208,12 +209,13 @@ fn Shop.branch(edit self, next: Int, goals: [Int], edit search: Search) {
     return
   }
 
-  for packs in 0..=@choices[next].affordable(unspent) {
+  kept = search.packs[next]
+  for packs in kept..=min(kept + @choices[next].affordable(unspent), @choices[next].most) {
     search.packs[next] = packs
     @branch(next + 1, possible, edit search)
   }
 
-  search.packs[next] = 0
+  search.packs[next] = kept
 }
 
 fn Shop.purchase_of(edit self, packs: [Int]) -> Purchase {

@@ -201,7 +201,7 @@ test "wherever the searches stop, each purchase is sound, and is the best unless
   }
 }
 
-test "a search that found nothing gives up what he'd miss least" {
+test "a search that found nothing still gives good purchases" {
   targets = ["55 lb", "60 lb", "135 lb", "145 lb"].map(total => {
     Target { bar: bar("45 lb", "3 in"), weight: weight(total), tolerance: weight("0 lb") }
   })
@@ -210,5 +210,34 @@ test "a search that found nothing gives up what he'd miss least" {
   compared = shop.compare(50, 2, Limit { search: 0, fallback: 1_000_000 })
   expect compared.cut_short == CutShort { list: true, cheaper: true }
   expect compared.purchases.map(row => "{row.cost()} loads {row.loads}")
-    == ["46.00 loads 3", "6.00 loads 1"]
+    == ["46.00 loads 3", "14.00 loads 2"]
+}
+
+test "with effort to spare, the fallback finds purchases as good as the best" (
+  seed: u64,
+  is_mirrored: Bool,
+) {
+  set_time_limit(120s)
+  var rng = random.new(seed)
+  given = random_garage(edit rng, "6 in", 30)
+  var shop = Shop(given.owned, given.offers, model.targets_in(given), is_mirrored)
+  rough = shop.compare(given.budget, 4, Limit { search: 0, fallback: 1 << 50 })
+  exact = shop.compare(given.budget, 4, none)
+  expect rough.purchases.map(row => (row.cost(), row.loads))
+    == exact.purchases.map(row => (row.cost(), row.loads))
+}
+
+test "a list that was cut short has no spare if a single plate costs the same" {
+  single = offer("5 lb", 8)
+  pair = Offer { ..single, pack: :pair }
+  target = Target { bar: bar("45 lb", "6 in"), weight: weight("55 lb"), tolerance: weight("0 lb") }
+  var shop = Shop(
+    [Lot { plate: single.plate, count: 1 }],
+    each([pair, single], [single, pair]),
+    [target],
+    false,
+  )
+  compared = shop.compare(none, 4, Limit { search: 0, fallback: 0 })
+  expect compared.cut_short.list
+  expect compared.purchases[0].items == [Item { offer: single, packs: 1 }]
 }
