@@ -3,12 +3,15 @@
 // to slow plans of every kind, so that a unit takes about a nanosecond whichever steps a plan needs
 // most. Changing one changes where those searches stop.
 
+// A branch of the search for purchases.
+pub const per_branch = 550
+
 // Asking the loader about one weight.
-pub const per_question = 500
+pub const per_question = 600
 
 // A sum in a new rack, and a point in the search for ways to split a rack's plates.
-pub const per_rack_sum = 14
-pub const per_split_step = 130
+pub const per_rack_sum = 15
+pub const per_split_step = 190
 
 // A sum in a table of prices that's built from nothing, or from the table for one pack fewer.
 pub const per_built_price = 56
@@ -20,5 +23,5 @@ pub const per_read_price = 1
 // The effort for finding the best purchases, and then for finding good ones if that wasn't enough.
 pub data Limit { search: Size, fallback: Size }
 
-// About four seconds, so that any search that needs three can finish, and then two more.
-pub const usual_limit = Limit { search: 3_800_000_000, fallback: 1_600_000_000 }
+// About four seconds, so that any search that needs three can finish, and one or two more.
+pub const usual_limit = Limit { search: 3_800_000_000, fallback: 1_500_000_000 }

@@ -65,6 +65,7 @@ pub type Shop {
   choices: List<Choice>,
   // Lightest first. A list of `goals` has positions in this one, in order.
   goals: List<Goal>,
+  branch_count: Int = 0,
   // The answer of `without_budget`, which can be needed twice.
   known_without_budget: (List<Int>, Bool)? = none,
 }
@@ -85,7 +86,9 @@ pub fn Shop.new(owned: [Lot], offers: [Offer], targets: [Target], is_mirrored: B
 }
 
 // The effort that all of its searches have taken so far.
-fn Shop.spent(self) -> Int { @loader.spent + @floor.spent }
+fn Shop.spent(self) -> Int {
+  @branch_count * effort.per_branch + @loader.spent + @floor.spent
+}
 
 fn Shop.counts_with(self, packs: [Int]) -> Counts {
   var counts = copy @owned
@@ -179,6 +182,7 @@ fn Shop.branch(edit self, next: Int, goals: [Int], edit search: Search) {
     return
   }
 
+  @branch_count += 1
   search.spend(work_per_branch)
   var counts = @counts_with(search.packs)
 
