@@ -23,5 +23,5 @@ pub const per_read_price = 1
 // The effort for finding the best purchases, and then for finding good ones if that wasn't enough.
 pub data Limit { search: Size, fallback: Size }
 
-// About four seconds, so that any search that needs three can finish, and one or two more.
-pub const usual_limit = Limit { search: 3_800_000_000, fallback: 1_500_000_000 }
+// Three to five seconds, so that any search that needs under three can finish, and about one more.
+pub const usual_limit = Limit { search: 3_300_000_000, fallback: 1_000_000_000 }
