@@ -596,8 +596,8 @@ fn expect_compared(page: Page, given: Plan, garage: Garage) {
   outcomes = garage.outcomes()
   bought = page.list.map(row => row.lot)
   best = model.best_within(outcomes, given.budget?.units else Int.max_value())
-  expect (page.total.units, garage.loaded_with(bought).size) == best
-  is_short_of_money = best != model.best_within(outcomes, Int.max_value())
+  expect page.is_list_cut_short or (page.total.units, garage.loaded_with(bought).size) == best
+  is_short_of_money = garage.loaded_with(bought) != garage.loaded_with(garages.all_for_sale(given))
   expect page.compared.is_empty() == (bought.is_empty() and not is_short_of_money)
 
   var limit = Int.max_value()
@@ -610,7 +610,9 @@ fn expect_compared(page: Page, given: Plan, garage: Garage) {
       expect (row.verdict, row.cost) == ("today", 0)
     } else {
       expect row.verdict == if at == 0 { "over budget" } else { "cheaper" }
-      expect (row.cost.units, loads) == model.best_within(outcomes, limit)
+      expect (at > 0 and page.are_cheaper_cut_short)
+        or (row.cost.units, loads) == model.best_within(outcomes, limit)
+      expect row.cost > (given.budget else row.cost) or loads < garage.loaded_with(bought).size
     }
 
     limit = row.cost.units - 1
@@ -627,7 +629,7 @@ fn expect_gaps(page: Page, given: Plan, garage: Garage) {
     fate = if after.has(target) {
       "fixed by the list"
     } else if at_best.has(target) {
-      "over budget"
+      if page.is_list_cut_short { "left out" } else { "over budget" }
     } else {
       "can't be fixed"
     }
@@ -656,6 +658,21 @@ test "the printed report of a drawn plan is true in the model" (
   for edit lift in given.lifts { lift.bar.name = "{lift.bar.weight} by {lift.bar.sleeve}" }
   garage = Garage(given, is_mirrored)
   (page, exit_code) = page_for(given, is_mirrored)
+  expect not page.is_list_cut_short and not page.are_cheaper_cut_short
+  expect_true(page, exit_code, given, garage, is_mirrored)
+
+  // It's just as true wherever the searches stop.
+  limit = effort.Limit {
+    search: rng.below(1 << (10 + rng.below(13))),
+    fallback: rng.below(1 << rng.below(23)),
+  }
+
+  found = findings.work_out(given, is_mirrored, 4, limit)
+  cut_page = printed.read(report.text(found), given)
+  expect_true(cut_page, if found.advice.is_complete() { 0 } else { 1 }, given, garage, is_mirrored)
+}
+
+fn expect_true(page: Page, exit_code: Int, given: Plan, garage: Garage, is_mirrored: Bool) {
   expect expect_consistent(page, exit_code, given, is_mirrored)
     == garage.loaded_with(page.list.map(row => row.lot))
   expect_needed(page, given, garage)

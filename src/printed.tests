@@ -41,7 +41,9 @@ pub data Page {
   total: Money = 0,
   // The sentence that ends the shopping list.
   promise: Text = "",
+  is_list_cut_short: Bool = false,
   compared: List<ComparedRow> = [],
+  are_cheaper_cut_short: Bool = false,
   gaps: List<GapRow> = [],
   lifts: List<LiftTable> = [],
 }
@@ -77,6 +79,8 @@ fn Page.read_list(edit self, cells: [Str], given: Plan) {
   match cells {
     ["buy", "price", "cost", "needed for"] => {}
     ["total", total, ..] => @total = money(total)
+    ["The search was cut short, so there may be a better list. --exact searches to the end."] =>
+      @is_list_cut_short = true
     [promise] => @promise = promise
     [lot, price, cost, needed_for] => {
       (amount, pack) = price.cut(' ')
@@ -94,6 +98,11 @@ fn Page.read_list(edit self, cells: [Str], given: Plan) {
 
 fn Page.read_compared(edit self, cells: [Str], given: Plan) {
   if cells is ["cost", "loads", "buy"] { return }
+  if cells is ["The search for cheaper purchases was cut short, so there may be better ones."] {
+    @are_cheaper_cut_short = true
+    return
+  }
+
   [verdict, cost, loads, buy] = cells else panic("a compared purchase can't be read")
   lots: List<Lot> = if buy == "nothing" {
     []
