@@ -40,6 +40,15 @@ pub type Findings {
       and cents_of(purchase.items) > budget.units
   }
   claim are_true_gaps(@gaps, @advice)
+  claim every gap in @gaps { may_be_said(gap.fate, @cut_short.list) }
+
+  // No other row that he can afford loads as much as the list.
+  claim every at in 1..@purchases.size { @purchases[at].loads < @advice.loaded.size }
+
+// The budget is blamed for a gap only if the search for the list finished.
+spec fn may_be_said(fate: Fate, is_cut_short: Bool) -> Bool {
+  if is_cut_short { fate is not :over_budget } else { fate is not :left_out }
+}
 
 // They're just the planned weights that his own plates can't load, and are marked as filled just if
 // the list lets him load them. Any divisors that are blamed for one deserve it.
@@ -102,6 +111,7 @@ fn with_all_for_sale(plan: Plan, target: Target) -> List<Lot> {
 
 fn fate_of(target: Target, given: Advice, is_cut_short: Bool) -> Fate {
   claim (result is :filled) == is_loadable(target, given.supply, given.is_mirrored)
+  claim may_be_said(result, is_cut_short)
 
   if can_load(given.supply, target, given.is_mirrored) { return :filled }
   everything = with_all_for_sale(given.plan, target)
@@ -114,6 +124,7 @@ fn fate_of(target: Target, given: Advice, is_cut_short: Bool) -> Fate {
 
 fn gaps_in(given: Advice, is_cut_short: Bool) -> List<Gap> {
   claim are_true_gaps(result, given)
+  claim every gap in result { may_be_said(gap.fate, is_cut_short) }
 
   owned = given.plan.owned
   loaded = Set.of(loadable(owned, given.targets, given.is_mirrored))
@@ -130,7 +141,10 @@ fn gaps_in(given: Advice, is_cut_short: Bool) -> List<Gap> {
 // Returns none if the comparison would say anything that isn't so.
 fn Findings.checked(given: Advice, compared: Comparison, missing: [Gap]) -> Findings? {
   proved require are_true_gaps(missing, given)
-  claim if result is some(found) { found.advice == given }
+  proved require every gap in missing { may_be_said(gap.fate, compared.cut_short.list) }
+  claim if result is some(found) {
+    found.advice == given and found.cut_short == compared.cut_short
+  }
 
   Comparison { purchases, unaffordable, cut_short } = compared
   best = try purchases.first()
@@ -154,6 +168,7 @@ fn Findings.checked(given: Advice, compared: Comparison, missing: [Gap]) -> Find
 
 pub fn work_out(plan: Plan, is_mirrored: Bool, purchase_count: Int, limit: Limit?) -> Findings {
   claim result.advice.plan == plan and result.advice.is_mirrored == is_mirrored
+  claim if limit is none { not result.cut_short.list and not result.cut_short.cheaper }
 
   var shop = Shop(plan.owned, plan.offers, advice.planned_targets(plan), is_mirrored)
   compared = shop.compare(plan.budget, purchase_count, limit)

@@ -39,6 +39,13 @@ fn main() -> u8 {
       and any cli.read<Options>(_, _, _, _, _) returned options { options.mirrored == is_mirrored }
   }
 
+  // With --exact, the searches within his budget are never cut short.
+  claim every cli.read<Options>(_, _, _, _, _) returned options {
+    every findings.work_out(_, _, _, _) returned found {
+      if options.exact { not found.cut_short.list and not found.cut_short.cheaper }
+    }
+  }
+
   options = cli.read<Options>("plates") catch e { return cli.report(e) }
   source = options.plan.text()
   bytes = io.reader_or_stdin(options.plan.path()).read_all() catch e {

@@ -175,6 +175,9 @@ fn Search.has_settled(self) -> Bool { @best is not none and @patience is some(le
 
 // The choices before `next` are made, and they rule out every goal but `goals`.
 fn Shop.branch(edit self, next: Int, goals: [Int], edit search: Search) {
+  claim search.cutoff == old search.cutoff
+  claim if search.cutoff is none { search.is_cut_short == old search.is_cut_short }
+
   unspent = search.max_cents - @cents_for(search.packs)
   if unspent < 0 or search.has_settled() { return }
   if search.cutoff is some(cutoff) and @spent() >= cutoff {
@@ -304,6 +307,7 @@ pub data Comparison {
 // that takes more effort than `limit` allows, it makes do with good ones.
 pub fn Shop.compare(edit self, budget: Money?, row_count: Int, limit: Limit?) -> Comparison {
   require row_count >= 1
+  claim if limit is none { not result.cut_short.list and not result.cut_short.cheaper }
 
   goals = @open_goals()
   cutoff = limit.map(allowed => @spent() + allowed.search)
