@@ -24,4 +24,4 @@ pub const per_read_price = 1
 pub data Limit { search: Size, fallback: Size }
 
 // Three to five seconds, so that any search that needs under three can finish, and about one more.
-pub const usual_limit = Limit { search: 3_300_000_000, fallback: 1_000_000_000 }
+pub const usual_limit = Limit { search: 3_800_000_000, fallback: 1_000_000_000 }
