@@ -11,6 +11,9 @@ weight that your own plates miss, and gives loading orders that keep plate chang
 `--compare N` compares up to N purchases within the budget, in place of 4. A plan named `-` is read
 from standard input.
 
+If the very best list would take more than a few seconds to find, you get a good one, and the report
+says that the search was cut short. `--exact` searches to the end, however long that takes.
+
 It exits with 0 if the whole plan can be loaded after the purchase, 1 if some weights are left,
 2 for bad input, and 3 if its output was lost.
 
@@ -103,6 +106,8 @@ that are handed to the report. They say nothing about a run that crashes or does
 - When a gap in your own plates is blamed on their common divisors, each plate is a multiple of the
   divisor for its unit, and no number of such plates makes that weight, on any sleeve.
 - The plan that was read is the one that's searched, with `--mirrored` as you gave it.
+- With `--exact`, the searches for the list and the cheaper purchases are never cut short.
+- If the search for the list was cut short, no gap is put down to the budget.
 - Once the report is written, the exit code is 0 if every set has a loading, and 1 if not.
 - Where the search for purchases won't try a larger pile of small plates, two big ones that are on
   sale could replace some of the pile, for no more money, and load all the same weights. The rest of
@@ -121,36 +126,50 @@ these, the program would stop without printing a report. That it doesn't stop is
 - You can part with all the plates that are called spare at once, and then with no other on the
   list.
 - The list and each purchase that's compared load just as many weights as they're said to, and are
-  in stock. A purchase that's called cheaper or over budget is.
+  in stock. A purchase that's called cheaper or over budget is. No other row that you can afford
+  loads as much as the list.
 - Every weight that your own plates miss is listed, and is "fixed by the list" just if it is.
 
 **Only tested,** mostly against models that try every loading and every purchase:
-- Nothing within the budget loads more weights, and nothing cheaper loads as many. That's compared
-  in gyms with up to ten lots, seven offers and a 9 in sleeve. On a 16 in sleeve, the list is only
-  compared with one purchase that's known to work.
+- Unless the search for the list was cut short, nothing within the budget loads more weights, and
+  nothing cheaper loads as many. That's compared in gyms with up to ten lots, seven offers and a
+  9 in sleeve. On a 16 in sleeve, the list is only compared with one purchase that's known to work.
+- Wherever a search stops, there's a whole report, which says so if a purchase may not be the best.
+  With no budget, its list loads all that any purchase could. The tests stop it at random points.
 - The list has a spare plate only if every list that's as good has one. That search stops after
-  about a second, so with very many ties it can miss one.
+  about a second, so in a slow plan or with very many ties it can miss one.
 - The other reasons for a gap, that the divisors are the greatest, the nearest weights, and whether
-  a gap is "over budget" or "can't be fixed".
+  a gap could be bought or "can't be fixed".
 - Plate moves are few. In small trials they're the fewest possible at least 99 times in 100.
 - Reading the plan and wording the report. For random plans, the printed list, comparison, gaps and
   loading orders are read back and judged by a model. The wording of a gap's reason and nearest
   weights is tested only on examples.
 
 ## Speed
-The search within your budget is exact and has no time limit, and nothing is printed until it's
-done. These figures are for random gyms with four to ten lines on the price list and up to 42 sets,
-100 of each kind:
+The searches for the list and the cheaper purchases stop after a fixed amount of work, which takes
+3 to 6 seconds. Another second or two then goes into improving what they found. The work is counted
+and not timed, so a plan always gets the same report.
 
-| Plates | Nine in ten took under | Took over 15 seconds |
-|-|-|-|
-| The usual sizes, from 1.25 lb or 0.5 kg up | 0.2 seconds | none |
-| Those and fractional ones, down to 0.25 lb | 3 seconds | 6 |
-| 8 to 20 of your own, each weighed, such as 44.8 lb | 15 seconds | 9 |
+These figures are for the whole report, on random gyms with four to ten lines on the price list and
+up to 42 sets. About a third each had an ample budget, a short one and none.
 
-The slowest take many minutes and some 400 MB. Hundreds of pounds to buy from many sizes that all
-cost the same per pound can be slow too. A lower budget, a shorter price list or a stock on its
-lines leaves less to search.
+| Plates | Plans | Nine in ten took under | Slowest | List cut short | Cheaper rows cut short |
+|-|-|-|-|-|-|
+| The usual sizes, from 1.25 lb or 0.5 kg up | 480 | 0.1 seconds | 1 second | none | none |
+| Those and fractional ones, down to 0.25 lb | 540 | 1.1 seconds | 9 seconds | 13 | 31 |
+| 8 to 20 of your own, each weighed, such as 44.8 lb | 653 | 5 seconds | 11 seconds | 32 | 54 |
+
+A list that's cut short is usually the best anyway. Of 33 that were compared with the best, 28 were
+as good, two cost under 2% more, and three loaded one weight fewer. examples/weighed.txt takes about
+7 seconds, or 100 with `--exact`, and gets the same list either way.
+
+These can still be slow, and nothing is printed until the report is whole:
+- `--exact`, which can take many minutes and some 400 MB. A lower budget, a shorter price list or a
+  stock on its lines leaves less to search.
+- Plans with hundreds of different weights, since each gap is explained by itself. The plates of
+  examples/weighed.txt with 500 weights took 12 seconds.
+- Far more than 20 weighed plates, or thousands of offers. There's no limit on deciding whether some
+  plates load a weight, or on finding a first list and dropping what it doesn't need.
 
 The searches for the purchase that's over budget, and for the extra plates that a gap names, stop
-early if they're slow. The report then says that there may be a better answer.
+early if they're slow, even with `--exact`. The report then says that there may be a better answer.
