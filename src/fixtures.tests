@@ -12,3 +12,7 @@ pub fn plate(weight_text: Str, thickness_text: Str) -> Plate {
 pub fn bar(weight_text: Str, sleeve_text: Str) -> Bar {
   Bar { name: "bar", weight: weight(weight_text), sleeve: length(sleeve_text) }
 }
+
+pub fn pair(weight_text: Str, sleeve_text: Str) -> Bar {
+  Bar { ..bar(weight_text, sleeve_text), name: "pair", is_pair: true }
+}

@@ -1,5 +1,5 @@
 // The rules for a loaded bar. They know nothing about how a loading is found, so that they can
-// judge the search's answers.
+// judge the search's answers. They're for one bar or one handle, and demands.stet has the rest.
 import ./plan { Bar, Lift, Lot, Plan, Plate }
 import ./units { Weight }
 
@@ -78,6 +78,12 @@ pub fn Loading.mass(self, bar: Bar) -> Int {
   claim result == bar.weight.mass() + mass_of(@left) + mass_of(@right)
 
   bar.weight.mass() + stack_mass(@left) + stack_mass(@right)
+}
+
+pub fn Loading.count(self, plate: Plate) -> Int {
+  claim result == copies_of(@left, plate) + copies_of(@right, plate)
+
+  @left.count(used => used == plate) + @right.count(used => used == plate)
 }
 
 fn Loading.may_use(self, plate: Plate, lots: [Lot], is_mirrored: Bool) -> Bool {

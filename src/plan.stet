@@ -6,7 +6,8 @@ pub type Count = Int where 0 <= it <= 1_000_000
 pub data Plate { weight: Weight, thickness: Length }
   where weight.thousandths > 0, thickness.thousandths > 0
 
-pub data Bar { name: Text, weight: Weight, sleeve: Length }
+// A pair is two identical handles that are always loaded together. The weight is for one of them.
+pub data Bar { name: Text, weight: Weight, sleeve: Length, is_pair: Bool = false }
 
 // Some plates of one kind.
 pub data Lot { plate: Plate, count: Size }
@@ -23,7 +24,14 @@ pub data Offer { plate: Plate, pack: Pack, price: Price, stock: Count? }
 pub fn Offer.plates_in_stock(self) -> Size? { @stock.map(packs => packs * @pack.plates) }
 
 // The weights include the bar, and are in the order that he lifts them.
-pub data Lift { name: Text, bar: Bar, weights: List<Weight> }
+pub data Lift {
+  name: Text,
+  bar: Bar,
+  weights: List<Weight>,
+  // In a superset, the position of the other lift in the plan. That has as many sets, on another
+  // bar, and names this one in turn.
+  partner: Size? = none,
+}
 
 pub data Plan {
   owned: List<Lot> = [],
