@@ -13,6 +13,10 @@ pub const per_question = 600
 pub const per_rack_sum = 15
 pub const per_split_step = 190
 
+// A search for a way to fill several sleeves from one pile, and a step of it.
+pub const per_pile_search = 500
+pub const per_pile_step = 30
+
 // A sum in a table of prices that's built from nothing, or from the table for one pack fewer.
 pub const per_built_price = 56
 pub const per_extended_price = 3
