@@ -13,7 +13,12 @@ pub const per_question = 600
 pub const per_rack_sum = 15
 pub const per_split_step = 190
 
-// A search for a way to fill several sleeves from one pile, and a step of it.
+// A way to make up a side of a pair or a round from pounds and kilograms.
+pub const per_share = 30
+
+// A sum in a new pile, asking a pile to fill some sleeves, a search for a way to, and a step of it.
+pub const per_pile_sum = 15
+pub const per_pile_question = 300
 pub const per_pile_search = 500
 pub const per_pile_step = 30
 

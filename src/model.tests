@@ -1,6 +1,7 @@
 // A slow, plain model of SPEC.md, and small random gyms to try it on. It shares no arithmetic with
 // the program.
 import random
+import ./demands { Demand }
 import ./fixtures { bar, plate, weight }
 import ./loading { Target }
 import ./plan { Lift, Lot, Offer, Pack, Plan, Plate }
@@ -56,6 +57,60 @@ pub fn reaches(bars: [(Int, Int)], target: Target) -> Bool {
   })
 }
 
+// A stack of plates, with how many it has of each kind.
+type Stack { counts: List<Int> = [], mass: Int = 0, span: Int = 0 }
+
+fn stacks_of(kinds: [Plate], counts: [Int]) -> List<Stack> {
+  kind = kinds.last() else return [Stack {}]
+  stacks_of(kinds[..kinds.size - 1], counts).flat_map(stack => {
+    List.filled_by(counts[kinds.size - 1] + 1, count => Stack {
+      counts: stack.counts + [count],
+      mass: stack.mass + count * mass(kind.weight),
+      span: stack.span + count * span(kind.thickness),
+    })
+  })
+}
+
+// Each way to take one of the stacks, `copies` times over, from each of the piles.
+fn left_after(piles: [List<Int>], stacks: [Stack], copies: Int) -> List<List<Int>> {
+  var rests = Set<List<Int>>()
+  for pile in piles {
+    for stack in stacks {
+      if any kind, count in pile { count < copies * stack.counts[kind] } { continue }
+      rests.add(List.filled_by(pile.size, kind => pile[kind] - copies * stack.counts[kind]))
+    }
+  }
+
+  rests.keys()
+}
+
+pub fn sleeve_count(target: Target) -> Int {
+  if target.bar.is_pair { 4 } else { 2 }
+}
+
+pub fn targets_of(demand: Demand) -> List<Target> {
+  if demand.second is some(second) { [demand.first, second] } else { [demand.first] }
+}
+
+// Tries every stack on every sleeve of a bar, a pair or a round.
+pub fn can_share(lots: [Lot], demand: Demand, is_mirrored: Bool) -> Bool {
+  var counts = Map<Plate, Int>()
+  for lot in lots { counts.get_or_insert(lot.plate, 0) += lot.count }
+  stacks = stacks_of(counts.keys(), counts.values())
+  var piles: List<List<Int>> = [counts.values()]
+  for target in targets_of(demand) {
+    sides = stacks.filter(stack => reaches([(stack.mass, stack.span)], target))
+    piles = sides.group_by(stack => stack.mass).values().flat_map(equals => {
+      if is_mirrored { return left_after(piles, equals, sleeve_count(target)) }
+      var rests = copy piles
+      for _ in 0..sleeve_count(target) { rests = left_after(rests, equals, 1) }
+      rests
+    })
+  }
+
+  not piles.is_empty()
+}
+
 pub fn pick<T: Copy>(edit rng: random.Rng, choices: [T]) -> T { choices[rng.below(choices.size)] }
 
 // The sizes are few and close, so that many stacks weigh the same, and thick enough to fill
@@ -83,6 +138,21 @@ pub fn random_target(edit rng: random.Rng, tolerance: Weight) -> Target {
   } else {
     Target { bar: bar("15 lb", sleeve), weight: weight("{10 + 5 * rng.below(14)} lb"), tolerance }
   }
+}
+
+// A light weight on a short bar, which is a pair half the time.
+pub fn random_light_target(edit rng: random.Rng, tolerance: Weight) -> Target {
+  var target = random_target(edit rng, tolerance)
+  target.bar.is_pair = rng.below(2) == 0
+  target.weight = weight(
+    if target.weight.unit is :kg {
+      "{10 + 2 * rng.below(8)} kg"
+    } else {
+      "{10 + 5 * rng.below(10)} lb"
+    }
+  )
+
+  target
 }
 
 // Free plates and equal prices are common, so that there are ties.

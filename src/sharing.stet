@@ -1,0 +1,220 @@
+// Shares one set of plates out between the sleeves of a pair or a round.
+//
+// As in loader.stet, sleeves balance just when their pounds do and their kilograms do. So this
+// tries each way to make up a bar's side from the two units, and lets piles.stet find the plates.
+// Each unit is tried by itself first, since those answers can be used again.
+import ./demands { Demand, Layout, Setup, is_satisfiable }
+import ./effort
+import ./loader { Loader, added, counts_in, scope_of }
+import ./loading { Target, Window, stack_length }
+import ./piles { Copies, Pile, Slot, Totals }
+import ./plan { Lot, Plate }
+import ./rack { Counts }
+import ./sums { Sums }
+import ./units { WeightUnit }
+
+// Bounds the memory that remembered piles take. They can always be built again.
+const max_remembered_sums = 1_000_000
+
+// A remembered answer takes about as much memory as this many sums.
+const sums_per_answer = 40
+
+// What a bar or a pair asks for: the same mass on each of its sleeves.
+pub data Want { window: Window, sleeves: Copies }
+
+pub fn want_of(target: Target) -> Want {
+  Want { window: target.window(), sleeves: if target.bar.is_pair { 4 } else { 2 } }
+}
+
+pub fn wants_of(demand: Demand) -> List<Want> {
+  second = demand.second else return [want_of(demand.first)]
+  [want_of(demand.first), want_of(second)]
+}
+
+// What all the sleeves have to meet between them.
+pub fn whole_of(wants: [Want]) -> Window {
+  Window {
+    low: wants.sum(want => want.sleeves * want.window.low),
+    high: wants.sum(want => want.sleeves * want.window.high),
+    sleeve: wants.sum(want => want.sleeves * want.window.sleeve),
+  }
+}
+
+// The smallest totals that cover all of these windows.
+pub fn totals_of(wholes: [Window]) -> Totals {
+  var most = Totals { mass: 0, length: 0 }
+  for whole in wholes {
+    most.mass = max(most.mass, whole.high)
+    most.length = max(most.length, whole.sleeve)
+  }
+
+  most
+}
+
+fn Want.slots(self, pounds: Int, kilos: Int, is_mirrored: Bool) -> List<Slot> {
+  slot = Slot { pounds, kilos, room: @window.sleeve, copies: 1 }
+  if is_mirrored { [Slot { ..slot, copies: @sleeves }] } else { List.filled(@sleeves, slot) }
+}
+
+// A stack for each slot or sleeve.
+pub type Stacks = List<Counts>
+
+// A pile, and the answers that it has given. A search for purchases asks many times over.
+type Shelf { pile: Pile, answers: Map<List<Slot>, Frozen<Stacks>?> = Map() }
+
+pub type Sharer {
+  // Each kind of plate once, heaviest first.
+  pub readonly kinds: List<Plate>,
+  pub readonly most: Totals,
+  pub readonly is_mirrored: Bool,
+  shelves: Map<Counts, Shelf> = Map(),
+  sum_count: Int = 0,
+  // The effort that its answers have taken so far.
+  pub readonly spent: Int = 0,
+}
+
+// It counts plates as `loader` does, and is mirrored if that is.
+pub fn Sharer.new(loader: Loader, most: Totals) -> Sharer {
+  Sharer { kinds: loader.kinds, most, is_mirrored: loader.scope.is_mirrored }
+}
+
+fn Sharer.stock(edit self, counts: [Int]) {
+  if @shelves.has(counts) { return }
+  if @sum_count > max_remembered_sums {
+    @shelves.clear()
+    @sum_count = 0
+  }
+
+  pile = Pile(@kinds, counts, @most)
+  @sum_count += pile.sum_count() + sums_per_answer
+  @spent += pile.sum_count() * effort.per_pile_sum
+  @shelves[counts] = Shelf { pile }
+}
+
+fn Sharer.sums_in(edit self, unit: WeightUnit, counts: [Int]) -> Frozen<Sums> {
+  @stock(counts)
+  @shelves[counts].pile.sums_in(unit)
+}
+
+fn Sharer.fill(edit self, counts: [Int], slots: [Slot]) -> Frozen<Stacks>? {
+  @stock(counts)
+  @spent += effort.per_pile_question
+  edit shelf = @shelves[counts]
+  if shelf.answers.get(slots) is some(known) { return known }
+  found = shelf.pile.fill(slots, edit @spent).map(stacks => Frozen.of(stacks))
+  shelf.answers[slots] = found
+  @sum_count += sums_per_answer
+  found
+}
+
+// The plates that a question is about: all of them, and each unit's with the sums that they make.
+type Supply {
+  counts: [Int],
+  pounds: Counts,
+  kilos: Counts,
+  pound_sums: Frozen<Sums>,
+  kilo_sums: Frozen<Sums>,
+}
+
+// Puts together the stacks that were found for each unit, if they fit.
+fn Sharer.joined(self, pounds: [Counts], kilos: [Counts], slots: [Slot]) -> Stacks? {
+  stacks = List.filled_by(slots.size, at => added(pounds[at], kilos[at]))
+  for at, stack in stacks {
+    var room = slots[at].room
+    for kind, count in stack { room -= count * @kinds[kind].thickness.nanometers() }
+    if room < 0 { return none }
+  }
+
+  stacks
+}
+
+// Fills the `chosen` slots, and slots for each of the `wants` too.
+fn Sharer.share_out(edit self, supply: Supply, chosen: [Slot], wants: [Want]) -> Stacks? {
+  want = wants[0]
+  window = want.window
+  for a in sums.between(supply.pound_sums, 0, window.high) {
+    @spent += effort.per_share
+    for b in sums.between(supply.kilo_sums, window.low - a.mass, window.high - a.mass) {
+      @spent += effort.per_share
+      if a.length + b.length > window.sleeve { continue }
+      slots = chosen + want.slots(a.mass, b.mass, @is_mirrored)
+      pounds = @fill(supply.pounds, slots.map(slot => slot.only(:lb))) else break
+      kilos = @fill(supply.kilos, slots.map(slot => slot.only(:kg))) else continue
+      if wants.size > 1 {
+        if @share_out(supply, slots, wants[1..]) is some(stacks) { return stacks }
+        continue
+      }
+
+      // The two will usually fit together, and searching both units at once takes much longer.
+      if @joined(pounds, kilos, slots) is some(stacks) { return stacks }
+      if @fill(supply.counts, slots) is some(stacks) { return stacks }
+    }
+  }
+
+  none
+}
+
+// Returns a stack for each sleeve, or none if these plates can't meet all the wants at once.
+pub fn Sharer.find(edit self, counts: [Int], wants: [Want]) -> Stacks? {
+  require whole_of(wants).high <= @most.mass and whole_of(wants).sleeve <= @most.length
+
+  @spent += effort.per_question
+  if wants.any(want => want.window.high < 0) { return none }
+  pounds = counts_in(:lb, @kinds, counts)
+  kilos = counts_in(:kg, @kinds, counts)
+  pound_sums = @sums_in(:lb, pounds)
+  kilo_sums = @sums_in(:kg, kilos)
+  stacks = try @share_out(Supply { counts, pounds, kilos, pound_sums, kilo_sums }, [], wants)
+  if not @is_mirrored { return stacks }
+  var sleeves = Stacks()
+  for at, want in wants { sleeves.grow_by(want.sleeves, stacks[at]) }
+  sleeves
+}
+
+fn layout_of(stacks: [Counts], demand: Demand, loader: Loader) -> Layout {
+  sleeves = stacks.map(stack => loader.plates_of(stack))
+  split = want_of(demand.first).sleeves
+  Layout {
+    first: Setup.of_sleeves(sleeves[..split]),
+    second: if demand.second is none { none } else { Setup.of_sleeves(sleeves[split..]) },
+  }
+}
+
+// Returns those of the pairs and rounds that these plates can load. What the search finds is
+// checked here.
+fn shareable(lots: [Lot], wanted: [Demand], is_mirrored: Bool) -> List<Demand> {
+  loader = Loader(lots.map(lot => lot.plate), scope_of([], is_mirrored))
+  counts = loader.counts_of(lots)
+  var sharer = Sharer(loader, totals_of(wanted.map(demand => whole_of(wants_of(demand)))))
+  var loaded = List<Demand>()
+  for demand in wanted {
+    stacks = sharer.find(counts, wants_of(demand)) else continue
+    if not layout_of(stacks, demand, loader).is_valid(demand, lots, is_mirrored) {
+      panic("the sharer broke a rule")
+    }
+
+    loaded.push(demand)
+  }
+
+  loaded
+}
+
+// Returns those of the demands that these plates can load.
+pub fn satisfiable(lots: [Lot], wanted: [Demand], is_mirrored: Bool) -> List<Demand> {
+  claim result == wanted.filter(demand => is_satisfiable(demand, lots, is_mirrored))
+
+  singles = wanted.filter(demand => demand.is_single()).map(demand => demand.first)
+  alone = Set.of(loader.loadable(lots, singles, is_mirrored))
+  shared = Set.of(shareable(lots, wanted.filter(demand => not demand.is_single()), is_mirrored))
+  wanted.filter(demand => if demand.is_single() {
+    alone.has(demand.first)
+  } else {
+    shared.has(demand)
+  })
+}
+
+pub fn can_satisfy(lots: [Lot], demand: Demand, is_mirrored: Bool) -> Bool {
+  claim result == is_satisfiable(demand, lots, is_mirrored)
+
+  not satisfiable(lots, [demand], is_mirrored).is_empty()
+}

@@ -1,0 +1,76 @@
+import random
+import ./fixtures { bar, pair, plate, weight }
+import ./model
+import ./plan { Bar }
+
+fn target(on: Bar, total: Str, tolerance: Str = "0 lb") -> Target {
+  Target { bar: on, weight: weight(total), tolerance: weight(tolerance) }
+}
+
+fn lot(count: Size, size: Str, thickness: Str) -> Lot {
+  Lot { plate: plate(size, thickness), count }
+}
+
+test "one sleeve of a pair may differ from the other three" {
+  lots = [lot(3, "10 lb", "22 mm"), lot(2, "5 lb", "16 mm")]
+  press = Demand { first: target(pair("10 lb", "5 in"), "30 lb") }
+  expect can_satisfy(lots, press, false) and not can_satisfy(lots, press, true)
+}
+
+test "a pair's handles can't weigh different amounts, even within the tolerance" {
+  lots = [lot(3, "10 lb", "22 mm"), lot(2, "5 kg", "22 mm")]
+  expect not can_satisfy(
+    lots,
+    Demand { first: target(pair("10 lb", "5 in"), "31 lb", "1.5 lb") },
+    false,
+  )
+}
+
+test "the short bar of a round gets the thin plates, whichever comes first" {
+  round = Demand {
+    first: target(bar("45 lb", "16 in"), "65 lb"),
+    second: target(bar("15 lb", "25 mm"), "35 lb"),
+  }
+
+  lots = [lot(2, "10 lb", "22 mm"), lot(4, "5 lb", "16 mm")]
+  expect can_satisfy(lots, each(round, round.flipped()), each(false, true))
+}
+
+test "the thick pounds go with the thin kilograms on each of four sleeves" {
+  lots = [("10 lb", "3 in"), ("10 lb", "1 in"), ("5 kg", "3 in"), ("5 kg", "1 in")].map(
+    ((size, thickness)) => lot(2, size, thickness)
+  )
+  expect can_satisfy(lots, Demand { first: target(pair("10 kg", "4 in"), "29 kg", "1 lb") }, false)
+  expect not can_satisfy(
+    lots,
+    Demand { first: target(pair("10 kg", "3.9 in"), "29 kg", "1 lb") },
+    false,
+  )
+}
+
+test "shares the plates out just when trying everything can" (seed: u64, is_mirrored: Bool) {
+  set_time_limit(120s)
+  var rng = random.new(seed)
+  lots = List.filled_by(2 + rng.below(4), _ => Lot {
+    plate: model.random_plate(edit rng),
+    count: rng.below(7),
+  })
+
+  wanted = List.filled_by(20, _ => {
+    tolerance = model.random_tolerance(edit rng)
+    Demand {
+      first: model.random_light_target(edit rng, tolerance),
+      second: if rng.below(3) == 0 { none } else { model.random_light_target(edit rng, tolerance) },
+    }
+  })
+
+  // One sharer answers for several sets of plates, so that it can't mix up what it remembers.
+  counter = Loader(lots.map(each_lot => each_lot.plate), scope_of([], is_mirrored))
+  var sharer = Sharer(counter, totals_of(wanted.map(demand => whole_of(wants_of(demand)))))
+  for size in reverse lots.size - 1..=lots.size {
+    expected = wanted.filter(demand => model.can_share(lots[..size], demand, is_mirrored))
+    expect satisfiable(lots[..size], wanted, is_mirrored) == expected
+    counts = counter.counts_of(lots[..size])
+    expect wanted.filter(demand => sharer.find(counts, wants_of(demand)) is not none) == expected
+  }
+}
