@@ -4,6 +4,7 @@ import ./loading {
   Loading, Target, copies_of, is_loadable, length_of, mass_of, obeys_rules, supply_of,
 }
 import ./plan { Lot, Offer, Plate }
+import ./sharing { Want }
 import ./stacks
 
 part proofs/choices
@@ -88,22 +89,39 @@ fn most_before_exchange(big: Offer, small: Offer, owned: Int) -> Int? {
   (max(2 * m, 5 * m - 2 - owned) - 1) / small.pack.plates
 }
 
-fn choice_for(offer: Offer, offers: [Offer], loader: Loader, owned: [Int]) -> Choice {
+// How many plates of one kind any bar, pair or round could hold.
+fn room_for(plate: Plate, loader: Loader, shared: [List<Want>]) -> Int {
+  var room = loader.scope.room_for(plate)
+  for wants in shared { room = max(room, wants.sum(want => want.room_for(plate))) }
+  room
+}
+
+fn choice_for(
+  offer: Offer,
+  offers: [Offer],
+  loader: Loader,
+  owned: [Int],
+  shared: [List<Want>],
+) -> Choice {
   claim result.offer == offer and loader.kinds[result.kind] == offer.plate
 
-  // Any more would be out of stock, more than a bar could hold, or no better than bigger plates.
+  // Any more would be out of stock, more than the bars could hold, or no better than bigger plates.
   claim every packs: Int {
     if packs > result.most {
       (offer.stock is some(stock) and packs > stock)
         or owned[result.kind] + (packs - 1) * offer.pack.plates
-          >= loader.scope.room_for(offer.plate)
-        or any big in offers { is_better_traded(offer, packs, owned[result.kind], big) }
+          >= room_for(offer.plate, loader, shared)
+        or (shared.is_empty()
+          and any big in offers { is_better_traded(offer, packs, owned[result.kind], big) })
     }
   }
 
   kind = loader.kind_of(offer.plate)
-  var most = max(loader.scope.room_for(offer.plate) - owned[kind], 0).ceil_div(offer.pack.plates)
+  var most = max(room_for(offer.plate, loader, shared) - owned[kind], 0).ceil_div(offer.pack.plates)
   if offer.stock is some(stock) { most = min(most, stock) }
+
+  // The trade is only known to be safe for two sleeves.
+  if not shared.is_empty() { return Choice { offer, kind, most } }
   for big in offers {
     if most_before_exchange(big, offer, owned[kind]) is some(limit) { most = min(most, limit) }
   }
@@ -112,7 +130,14 @@ fn choice_for(offer: Offer, offers: [Offer], loader: Loader, owned: [Int]) -> Ch
 }
 
 // Lightest first. Small plates are the worst value by weight, so a branch of the search that has
-// too many of them soon runs out of money.
-pub fn lightest_first(offers: [Offer], loader: Loader, owned: [Int]) -> List<Choice> {
-  offers.map(offer => choice_for(offer, offers, loader, owned)).sorted_by(choice => -choice.kind)
+// too many of them soon runs out of money. `shared` has the wants of each pair and round.
+pub fn lightest_first(
+  offers: [Offer],
+  loader: Loader,
+  owned: [Int],
+  shared: [List<Want>],
+) -> List<Choice> {
+  offers
+    .map(offer => choice_for(offer, offers, loader, owned, shared))
+    .sorted_by(choice => -choice.kind)
 }

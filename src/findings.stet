@@ -1,5 +1,6 @@
 // Runs the searches on a plan, and gathers all that the report says.
 import ./advice { Advice, Workout, is_for_sale, is_in_stock, targets_of }
+import ./demands
 import ./divisors { are_to_blame }
 import ./effort { Limit }
 import ./gaps { Neighbors, Reason }
@@ -170,7 +171,7 @@ pub fn work_out(plan: Plan, is_mirrored: Bool, purchase_count: Int, limit: Limit
   claim result.advice.plan == plan and result.advice.is_mirrored == is_mirrored
   claim if limit is none { not result.cut_short.list and not result.cut_short.cheaper }
 
-  var shop = Shop(plan.owned, plan.offers, advice.planned_targets(plan), is_mirrored)
+  var shop = Shop(plan.owned, plan.offers, demands.planned(plan), is_mirrored)
   compared = shop.compare(plan.budget, purchase_count, limit)
   given = advise(plan, compared.purchases[0].items, is_mirrored)
   Findings.checked(given, compared, gaps_in(given, compared.cut_short.list))

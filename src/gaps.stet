@@ -1,4 +1,5 @@
 // Explains why some plates can't load a weight, and finds the nearest weights that they can.
+import ./demands { Demand }
 import ./divisors { Divisors, are_to_blame }
 import ./loader { Loader, scope_of }
 import ./loading { Target, Window, stack_mass }
@@ -40,7 +41,7 @@ fn shortage(lots: [Lot], target: Target, is_mirrored: Bool, patience: Int) -> Re
 
   kinds = Set.of(lots.filter(lot => lot.count > 0).map(lot => lot.plate)).keys()
   offers = kinds.map(plate => Offer { plate, pack: :each, price: 1, stock: none })
-  var shop = Shop(lots, offers, [target], is_mirrored)
+  var shop = Shop(lots, offers, [Demand { first: target }], is_mirrored)
   found = shop.estimate(patience)
   if found.purchase.loads == 0 { return :wrong_sizes }
   extras = found.purchase.items.map(item => item.lot())

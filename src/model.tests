@@ -193,6 +193,32 @@ pub fn targets_in(given: Plan) -> List<Target> {
   targets
 }
 
+// Each planned weight once: a weight on a bar or a pair, or a round in either order.
+pub fn demands_in(given: Plan) -> List<Demand> {
+  var found = List<Demand>()
+  for at, lift in given.lifts {
+    for set, planned in lift.weights {
+      first = Target { bar: lift.bar, weight: planned, tolerance: given.tolerance }
+      other = lift.partner else {
+        found.push_unique(Demand { first })
+        continue
+      }
+
+      second = Target {
+        ..first,
+        bar: given.lifts[other].bar,
+        weight: given.lifts[other].weights[set],
+      }
+
+      if other > at and not found.has(Demand { first: second, second: first }) {
+        found.push_unique(Demand { first, second })
+      }
+    }
+  }
+
+  found
+}
+
 // Of some prices, each with a number of weights, returns the cheapest of those that load the most.
 pub fn best_within(outcomes: [(Int, Int)], max_cents: Int) -> (Int, Int)? {
   outcomes.filter(((cents, _)) => cents <= max_cents).min_by(((cents, loads)) => (-loads, cents))

@@ -1,12 +1,13 @@
 // Tells the search for purchases when a weight is certainly too dear. It asks an easier question
-// than the loader does: can some plates make the total, in the length of both sleeves together? So
-// it may pass a weight that can't be loaded, but it never refuses one that can.
+// than the loader does: can some plates make the total, in the length of all the sleeves together?
+// So it may pass a weight that can't be loaded, but it never refuses one that can.
 import ./choices { Choice }
 import ./effort
 import ./loader { counts_in }
 import ./loading { Window }
+import ./piles { Totals }
 import ./plan { Offer, Plate }
-import ./rack { Counts, Scope }
+import ./rack { Counts }
 import ./sums { Sum, Sums }
 import ./units { WeightUnit }
 
@@ -21,17 +22,17 @@ pub type PriceFloor {
   choices: List<Choice>,
   // Positions in `choices`, with the most weight for the money first.
   by_value: List<Int>,
-  scope: Scope,
+  most: Totals,
   tables: Map<Situation, Frozen<Sums>> = Map(),
   sum_count: Int = 0,
   // The effort that has gone into making and reading tables so far.
   pub readonly spent: Int = 0,
 }
 
-pub fn PriceFloor.new(kinds: [Plate], choices: [Choice], scope: Scope) -> PriceFloor {
+pub fn PriceFloor.new(kinds: [Plate], choices: [Choice], most: Totals) -> PriceFloor {
   var by_value = List.filled_by(choices.size, at => at)
   by_value.sort_with((a, b) => is_better_value(choices[a].offer, choices[b].offer))
-  PriceFloor { kinds, choices, by_value, scope }
+  PriceFloor { kinds, choices, by_value, most }
 }
 
 fn pack_mass(offer: Offer) -> i128 { i128(offer.pack.plates) * offer.plate.weight.mass() }
@@ -62,7 +63,7 @@ pub fn PriceFloor.most_mass(self, counts: [Int], next: Int, cents: Int) -> i128 
 
 fn PriceFloor.with_plates(self, take table: Sums, count: Int, plate: Plate, cents: Int) -> Sums {
   item = Sum { mass: plate.weight.mass(), cents, length: plate.thickness.nanometers() }
-  sums.with_copies(table, count, item, 2 * @scope.mass, 2 * @scope.sleeve)
+  sums.with_copies(table, count, item, @most.mass, @most.length)
 }
 
 fn PriceFloor.build(self, situation: Situation, next: Int) -> Sums {
@@ -124,22 +125,23 @@ pub fn PriceFloor.prices(edit self, counts: [Int], next: Int) -> Prices {
 // A measure of the work that these prices take to build and to read.
 pub fn Prices.sum_count(self) -> Int { @pounds.size + @kilos.size }
 
-pub fn PriceFloor.may_afford(edit self, prices: Prices, window: Window, cents: Int) -> Bool {
+// `whole` is what all the sleeves have to meet between them.
+pub fn PriceFloor.may_afford(edit self, prices: Prices, whole: Window, cents: Int) -> Bool {
   kilos = prices.kilos[..]
   var first = kilos.size
   for a in prices.pounds {
-    if a.mass > 2 * window.high { break }
+    if a.mass > whole.high { break }
     @spent += effort.per_read_price
     if a.cents > cents { continue }
-    while first > 0 and a.mass + kilos[first - 1].mass >= 2 * window.low {
+    while first > 0 and a.mass + kilos[first - 1].mass >= whole.low {
       first -= 1
       @spent += effort.per_read_price
     }
 
     for b in kilos[first..] {
-      if a.mass + b.mass > 2 * window.high { break }
+      if a.mass + b.mass > whole.high { break }
       @spent += effort.per_read_price
-      if a.cents + b.cents <= cents and a.length + b.length <= 2 * window.sleeve { return true }
+      if a.cents + b.cents <= cents and a.length + b.length <= whole.sleeve { return true }
     }
   }
 

@@ -22,6 +22,12 @@ const sums_per_answer = 40
 // What a bar or a pair asks for: the same mass on each of its sleeves.
 pub data Want { window: Window, sleeves: Copies }
 
+// How many plates of one kind the sleeves could hold between them.
+pub fn Want.room_for(self, plate: Plate) -> Int {
+  @sleeves
+    * min(max(@window.high, 0) / plate.weight.mass(), @window.sleeve / plate.thickness.nanometers())
+}
+
 pub fn want_of(target: Target) -> Want {
   Want { window: target.window(), sleeves: if target.bar.is_pair { 4 } else { 2 } }
 }
@@ -58,6 +64,15 @@ fn Want.slots(self, pounds: Int, kilos: Int, is_mirrored: Bool) -> List<Slot> {
 
 // A stack for each slot or sleeve.
 pub type Stacks = List<Counts>
+
+// The plates of all the stacks together.
+pub fn total_of(stacks: [Counts]) -> Counts {
+  List.filled_by(stacks[0].size, kind => stacks.sum(stack => stack[kind]))
+}
+
+pub fn is_within(used: [Int], counts: [Int]) -> Bool {
+  every kind, count in used { count <= counts[kind] }
+}
 
 // A pile, and the answers that it has given. A search for purchases asks many times over.
 type Shelf { pile: Pile, answers: Map<List<Slot>, Frozen<Stacks>?> = Map() }

@@ -1,11 +1,13 @@
 // Finds the cheapest purchases, by branch and bound over the price list.
 import ./choices { Choice, lightest_first }
+import ./demands { Demand }
 import ./effort { Limit }
 import ./loader { Loader, scope_of }
-import ./loading { Target, Window }
+import ./loading { Window }
 import ./plan { Lot, Offer }
 import ./price_floor { PriceFloor }
 import ./rack { Counts, Sides }
+import ./sharing { Sharer, Want, totals_of, wants_of, whole_of }
 import ./units { Money }
 
 part fallback
@@ -21,8 +23,8 @@ const patience_over_budget = 200_000_000
 // About a second. Free plates can make any number of purchases tie.
 const patience_for_ties = 50_000_000
 
-// No bar takes more plates than this, even if they're the lightest that a plan can name.
-const max_packs = 2 * (units.max_mass / units.WeightUnit.lb.thousandth)
+// No round takes more plates than this, even if they're the lightest that a plan can name.
+const max_packs = 8 * (units.max_mass / units.WeightUnit.lb.thousandth)
 type Packs = Int where 0 <= it <= max_packs
 
 // A line of a shopping list.
@@ -54,11 +56,29 @@ pub fn Purchase.cost(self) -> Money {
   Money.units(@items.sum(item => item.packs * item.offer.price.units))
 }
 
-// The loading that was found last is often still possible, and is quick to try.
-type Goal { window: Window, last_loading: Sides? = none }
+// `whole` is what all of its sleeves have to meet between them.
+type Goal { whole: Window, question: Question }
+
+// What was found last is often still possible, and is quick to try.
+type Question =
+  | single(window: Window, last_loading: Sides?)
+  | shared(wants: List<Want>, last_used: Counts?)
+
+fn goal_of(demand: Demand) -> Goal {
+  wants = wants_of(demand)
+  Goal {
+    whole: whole_of(wants),
+    question: if demand.is_single() {
+      :single(wants[0].window, none)
+    } else {
+      :shared(wants, none)
+    },
+  }
+}
 
 pub type Shop {
   loader: Loader,
+  sharer: Sharer,
   floor: PriceFloor,
   owned: Counts,
   // A list of `packs` has a number for each of these.
@@ -70,24 +90,27 @@ pub type Shop {
   known_without_budget: (List<Int>, Bool)? = none,
 }
 
-pub fn Shop.new(owned: [Lot], offers: [Offer], targets: [Target], is_mirrored: Bool) -> Shop {
-  windows = targets.map(target => target.window()).sorted_by(window => window.low)
+pub fn Shop.new(owned: [Lot], offers: [Offer], wanted: [Demand], is_mirrored: Bool) -> Shop {
+  goals = wanted.map(demand => goal_of(demand)).sorted_by(goal => goal.whole.low)
+  windows = wanted.filter(demand => demand.is_single()).map(demand => demand.first.window())
+  shared = wanted.filter(demand => not demand.is_single()).map(demand => wants_of(demand))
   plates = owned.map(lot => lot.plate) + offers.map(offer => offer.plate)
   loader = Loader(plates, scope_of(windows, is_mirrored))
   counts = loader.counts_of(owned)
-  open = lightest_first(offers, loader, counts)
+  open = lightest_first(offers, loader, counts, shared)
   Shop {
-    floor: PriceFloor(loader.kinds, open, loader.scope),
+    floor: PriceFloor(loader.kinds, open, totals_of(goals.map(goal => goal.whole))),
+    sharer: Sharer(loader, totals_of(shared.map(wants => whole_of(wants)))),
     loader,
     owned: counts,
     choices: open,
-    goals: windows.map(window => Goal { window }),
+    goals,
   }
 }
 
 // The effort that all of its searches have taken so far.
 fn Shop.spent(self) -> Int {
-  @branch_count * effort.per_branch + @loader.spent + @floor.spent
+  @branch_count * effort.per_branch + @loader.spent + @sharer.spent + @floor.spent
 }
 
 fn Shop.counts_with(self, packs: [Int]) -> Counts {
@@ -103,9 +126,19 @@ fn Shop.cents_for(self, packs: [Int]) -> Int {
 }
 
 fn Shop.can_load(edit self, goal: Int, counts: [Int]) -> Bool {
-  if @goals[goal].last_loading is some(sides) and sides.are_within(counts) { return true }
-  sides = @loader.find(counts, @goals[goal].window) else return false
-  @goals[goal].last_loading = sides
+  match edit @goals[goal].question {
+    :single(window, last_loading) => {
+      if last_loading is some(sides) and sides.are_within(counts) { return true }
+      sides = @loader.find(counts, window) else return false
+      last_loading = sides
+    }
+    :shared(wants, last_used) => {
+      if last_used is some(used) and sharing.is_within(used, counts) { return true }
+      stacks = @sharer.find(counts, wants) else return false
+      last_used = sharing.total_of(stacks)
+    }
+  }
+
   true
 }
 
@@ -192,11 +225,11 @@ fn Shop.branch(edit self, next: Int, goals: [Int], edit search: Search) {
   // Rule out the heaviest goals while they're too dear. Light ones seldom are, so they aren't
   // tried.
   most_mass = @floor.most_mass(counts, next, unspent)
-  var end = goals.partition_point(goal => 2 * @goals[goal].window.low <= most_mass)
+  var end = goals.partition_point(goal => @goals[goal].whole.low <= most_mass)
   if end < search.wanted { return }
   prices = @floor.prices(counts, next)
   search.spend(prices.sum_count())
-  while end > 0 and not @floor.may_afford(prices, @goals[goals[end - 1]].window, unspent) {
+  while end > 0 and not @floor.may_afford(prices, @goals[goals[end - 1]].whole, unspent) {
     end -= 1
     if end < search.wanted { return }
   }

@@ -1,11 +1,14 @@
 import random
-import ./fixtures { bar, plate, weight }
+import ./fixtures { bar, pair, plate, weight }
 import ./garages { Garage, random_garage }
+import ./loading { Target }
 import ./model
 
 fn offer(size: Str, price: units.Price) -> Offer {
   Offer { plate: plate(size, "1 in"), pack: :each, price, stock: none }
 }
+
+fn singly(targets: [Target]) -> List<Demand> { targets.map(target => Demand { first: target }) }
 
 // Describes each purchase for these weights on a 45 lb bar.
 fn rows_for(owned: [Lot], offers: [Offer], weights: [Str], budget: Money? = none) -> List<Text> {
@@ -13,7 +16,7 @@ fn rows_for(owned: [Lot], offers: [Offer], weights: [Str], budget: Money? = none
     Target { bar: bar("45 lb", "6 in"), weight: weight(total), tolerance: weight("0 lb") }
   })
 
-  var shop = Shop(owned, offers, targets, false)
+  var shop = Shop(owned, offers, singly(targets), false)
   shop.compare(budget, 9, none).purchases.map(purchase => {
     items = purchase.items.map(item => "{item.lot().count} x {item.offer.plate.weight}")
     "{purchase.cost()} loads {purchase.loads}: {items.join(", ")}"
@@ -62,7 +65,7 @@ test "agrees with trying every purchase" (seed: u64, is_mirrored: Bool, has_budg
     (cents, model.count_loadable(owned + lots, targets, is_mirrored))
   })
 
-  var shop = Shop(owned, offers, targets, is_mirrored), limit = budget?.units else 1_000_000
+  var shop = Shop(owned, offers, singly(targets), is_mirrored), limit = budget?.units else 1_000_000
   for purchase in shop.compare(budget, 99, none).purchases {
     best =
       outcomes.filter(((cents, _)) => cents <= limit).min_by(((cents, loads)) => (-loads, cents))
@@ -92,7 +95,7 @@ test "an estimate loads the most with no needless pack, and is the cheapest if i
   (cents, most) =
     model.best_within(garage.outcomes(), Int.max_value()) else panic("he can always buy nothing")
   for patience in [0, 3000, 30_000, Int.max_value()] {
-    var shop = Shop(given.owned, given.offers, model.targets_in(given), is_mirrored)
+    var shop = Shop(given.owned, given.offers, model.demands_in(given), is_mirrored)
     Estimate { purchase, is_cheapest } = shop.estimate(patience)
     bought = purchase.items.map(item => item.lot())
     expect purchase.loads == most and garage.loaded_with(bought).size == most
@@ -129,9 +132,13 @@ test "an unlimited stock is as good as a huge one" (seed: u64, is_mirrored: Bool
     }
   })
 
-  var unlimited = Shop(owned, offers, targets, is_mirrored)
-  var stocked =
-    Shop(owned, offers.map(each_offer => Offer { ..each_offer, stock: 999 }), targets, is_mirrored)
+  var unlimited = Shop(owned, offers, singly(targets), is_mirrored)
+  var stocked = Shop(
+    owned,
+    offers.map(each_offer => Offer { ..each_offer, stock: 999 }),
+    singly(targets),
+    is_mirrored,
+  )
   expect unlimited.compare(none, 99, none).purchases
       .map(purchase => (purchase.cost(), purchase.loads))
     == stocked.compare(none, 99, none).purchases.map(purchase => (purchase.cost(), purchase.loads))
@@ -185,7 +192,7 @@ test "wherever the searches stop, each purchase is sound, and is the best unless
   garage = Garage(given, is_mirrored)
   outcomes = garage.outcomes()
   row_count = model.pick(edit rng, [1, 2, 4, 99])
-  fresh = Shop(given.owned, given.offers, model.targets_in(given), is_mirrored)
+  fresh = Shop(given.owned, given.offers, model.demands_in(given), is_mirrored)
   var unlimited = copy fresh
   exact = unlimited.compare(given.budget, row_count, none)
   expect exact.cut_short == CutShort {}
@@ -206,7 +213,8 @@ test "a search that found nothing still gives good purchases" {
     Target { bar: bar("45 lb", "3 in"), weight: weight(total), tolerance: weight("0 lb") }
   })
 
-  var shop = Shop([], [offer("45 lb", 20), offer("5 lb", 3), offer("2.5 lb", 4)], targets, false)
+  var shop =
+    Shop([], [offer("45 lb", 20), offer("5 lb", 3), offer("2.5 lb", 4)], singly(targets), false)
   compared = shop.compare(50, 2, Limit { search: 0, fallback: 1_000_000 })
   expect compared.cut_short == CutShort { list: true, cheaper: true }
   expect compared.purchases.map(row => "{row.cost()} loads {row.loads}")
@@ -220,7 +228,7 @@ test "with effort to spare, the fallback finds purchases as good as the best" (
   set_time_limit(120s)
   var rng = random.new(seed)
   given = random_garage(edit rng, "6 in", 30)
-  var shop = Shop(given.owned, given.offers, model.targets_in(given), is_mirrored)
+  var shop = Shop(given.owned, given.offers, model.demands_in(given), is_mirrored)
   rough = shop.compare(given.budget, 4, Limit { search: 0, fallback: 1 << 50 })
   exact = shop.compare(given.budget, 4, none)
   expect rough.purchases.map(row => (row.cost(), row.loads))
@@ -229,15 +237,58 @@ test "with effort to spare, the fallback finds purchases as good as the best" (
 
 test "a list that was cut short has no spare if a single plate costs the same" {
   single = offer("5 lb", 8)
-  pair = Offer { ..single, pack: :pair }
+  two = Offer { ..single, pack: :pair }
   target = Target { bar: bar("45 lb", "6 in"), weight: weight("55 lb"), tolerance: weight("0 lb") }
   var shop = Shop(
     [Lot { plate: single.plate, count: 1 }],
-    each([pair, single], [single, pair]),
-    [target],
+    each([two, single], [single, two]),
+    singly([target]),
     false,
   )
   compared = shop.compare(none, 4, Limit { search: 0, fallback: 0 })
   expect compared.cut_short.list
   expect compared.purchases[0].items == [Item { offer: single, packs: 1 }]
+}
+
+test "two pairs may need eight of the smallest plate, though a bigger one is a better buy" {
+  round = Demand {
+    first: Target {
+      bar: pair("10 lb", "5 in"),
+      weight: weight("20 lb"),
+      tolerance: weight("0 lb"),
+    },
+    second: Target {
+      bar: pair("5 lb", "5 in"),
+      weight: weight("35 lb"),
+      tolerance: weight("0 lb"),
+    },
+  }
+
+  var shop = Shop([], [offer("10 lb", 6), offer("5 lb", 5)], [round], each(false, true))
+  expect shop.compare(none, 1, none).purchases[0].items
+    == [Item { offer: offer("10 lb", 6), packs: 4 }, Item { offer: offer("5 lb", 5), packs: 8 }]
+}
+
+test "with pairs and rounds, it agrees with trying every purchase" (seed: u64, is_mirrored: Bool) {
+  set_time_limit(120s)
+  var rng = random.new(seed)
+  owned = model.random_lots(edit rng, 2)
+  offers = model.random_offers(edit rng, 2).map(drawn => Offer { ..drawn, stock: rng.below(5) })
+  tolerance = model.random_tolerance(edit rng)
+  wanted = List.filled_by(10, _ => Demand {
+    first: model.random_light_target(edit rng, tolerance),
+    second: if rng.below(2) == 0 { none } else { model.random_light_target(edit rng, tolerance) },
+  })
+
+  outcomes = model.all_purchases(offers).map(((cents, lots)) => {
+    (cents, wanted.count(demand => model.can_share(owned + lots, demand, is_mirrored)))
+  })
+
+  var shop = Shop(owned, offers, wanted, is_mirrored), limit = Int.max_value()
+  for purchase in shop.compare(none, 99, none).purchases {
+    expect (purchase.cost().units, purchase.loads) == model.best_within(outcomes, limit)
+    limit = purchase.cost().units - 1
+  }
+
+  expect limit == -1
 }
