@@ -93,7 +93,8 @@ fn advise(plan: Plan, items: [Item], is_mirrored: Bool) -> Advice {
 
   supply = advice.supply_after(plan, items)
   workouts = plan.lifts.map(lift => {
-    Workout { lift, loadings: ordering.loadings_for(supply, targets_of(lift, plan), is_mirrored) }
+    setups = ordering.setups_for(supply, targets_of(lift, plan), is_mirrored)
+    Workout { lift, loadings: setups.map(setup => setup?.bar) }
   })
 
   Advice.checked(plan, is_mirrored, items, workouts) else panic("the searches broke a rule")

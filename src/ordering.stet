@@ -5,13 +5,14 @@
 // later set shows which of them should have been inside. It can miss the very fewest moves, since
 // the beam is narrow, and since it tries only one way to take off some of the plates that a layer
 // could keep.
-import ./loader { Loader, scope_of }
-import ./loading { Loading, Target, stack_mass }
+import ./demands { Demand, Setup }
+import ./loading { Target }
+import ./options { Option, Picker }
+import ./loader { Loader }
 import ./plan { Lot, Plate }
-import ./rack { Counts, Sides }
+import ./rack { Counts }
 
-// These trade time against plate moves. They never decide whether a weight can be loaded.
-const options_per_set = 48
+// This trades time against plate moves. It never decides whether a weight can be loaded.
 const beam_width = 64
 
 // One sleeve's layers, innermost first. Its first `kept` plates stayed on from the set before.
@@ -52,54 +53,49 @@ type Score { put_on: Int = 0, error: i128 = 0, plates: Int = 0 }
 Score is Ordered
 
 // A way to get through the sets so far. `parent` is its position in the beam before.
-type Route {
-  left: Sleeve = Sleeve {},
-  right: Sleeve = Sleeve {},
-  score: Score = Score {},
-  parent: Int = 0,
-}
+type Route { sleeves: List<Sleeve>, score: Score = Score {}, parent: Int = 0 }
 
-type Option { sides: Sides, error: Int, plates: Int }
+fn kept_on(sleeves: [Sleeve]) -> Int { sleeves.sum(sleeve => sleeve.kept) }
 
-fn Route.then(self, parent: Int, option: Option, take left: Sleeve, take right: Sleeve) -> Route {
+fn Route.then(self, parent: Int, option: Option, take sleeves: List<Sleeve>) -> Route {
   score = Score {
-    put_on: @score.put_on + option.plates - left.kept - right.kept,
+    put_on: @score.put_on + option.plates - kept_on(sleeves),
     error: @score.error + option.error,
     plates: @score.plates + option.plates,
   }
 
-  Route { left, right, score, parent }
+  Route { sleeves, score, parent }
 }
 
-fn extended(beam: [Route], options: [Option]) -> List<Route> {
+fn extended(beam: [Route], choices: [Option]) -> List<Route> {
   var routes = List<Route>()
   for parent, route in beam {
-    for option in options {
-      sides = option.sides
+    deepest = route.sleeves.map(sleeve => sleeve.layers.size).max() else panic("a bar has sleeves")
+    for option in choices {
+      stacks = option.stacks
 
       // Taking off more than he has to now can save more later.
       var most_kept = -1
-      for depth in 0..=max(route.left.layers.size, route.right.layers.size) {
-        left = route.left.changed_to(sides.left, depth, sides.left.size)
-        right = route.right.changed_to(sides.right, depth, sides.right.size)
-        if left.kept + right.kept == most_kept { break }  // Deeper layers can't stay on either.
-        most_kept = left.kept + right.kept
-        routes.push(route.then(parent, option, left, right))
+      for depth in 0..=deepest {
+        changed = List.filled_by(
+          stacks.size,
+          at => route.sleeves[at].changed_to(stacks[at], depth, stacks[at].size),
+        )
+        if kept_on(changed) == most_kept { break }  // Deeper layers can't stay on either.
+        most_kept = kept_on(changed)
+        routes.push(route.then(parent, option, changed))
       }
 
-      left = route.left.restacked_to(sides.left)
-      right = route.right.restacked_to(sides.right)
-      if 0 < left.kept + right.kept < most_kept {
-        routes.push(route.then(parent, option, left, right))
-      }
+      restacked = List.filled_by(stacks.size, at => route.sleeves[at].restacked_to(stacks[at]))
+      if 0 < kept_on(restacked) < most_kept { routes.push(route.then(parent, option, restacked)) }
     }
   }
 
   routes.sort_by(route => route.score)
-  var seen = Set<(List<Counts>, List<Counts>)>(), best = List<Route>()
+  var seen = Set<List<List<Counts>>>(), best = List<Route>()
   for route in take routes {
     if best.size == beam_width { break }
-    if seen.add((route.left.layers, route.right.layers)) { best.push(route) }
+    if seen.add(route.sleeves.map(sleeve => sleeve.layers)) { best.push(route) }
   }
 
   best
@@ -121,56 +117,46 @@ fn stacked(loader: Loader, sleeve: Sleeve, inner: [Plate]) -> List<Plate> {
   plates
 }
 
-fn traced_back(loader: Loader, beams: [List<Route>]) -> List<Loading> {
-  var loadings = List<Loading>(), at = 0, inner = Loading {}
-  for beam in reverse beams {
-    route = beam[at]
-    left = stacked(loader, route.left, inner.left)
-    right = stacked(loader, route.right, inner.right)
-    inner = Loading { left: left[..route.left.kept], right: right[..route.right.kept] }
-    loadings.push(Loading { left, right })
-    at = route.parent
-  }
-
-  loadings.reversed()
-}
-
-fn options_for(edit loader: Loader, counts: [Int], target: Target) -> List<Option> {
-  options = loader.options(counts, target.window()).map(sides => {
-    total = target.bar.weight.mass() + 2 * stack_mass(loader.plates_of(sides.left))
-    Option {
-      sides,
-      error: (total - target.weight.mass()).abs(),
-      plates: sides.left.sum() + sides.right.sum(),
-    }
-  })
-
-  options.sorted_by(option => (option.plates, option.error)).first_items(options_per_set)
-}
-
-// Returns a loading for each target, or none for one that can't be loaded. The bar starts empty.
-// The sides hold different plates only for a weight that can't be loaded any other way.
-pub fn loadings_for(lots: [Lot], targets: [Target], is_mirrored: Bool) -> List<Loading?> {
-  plates = lots.map(lot => lot.plate)
-  windows = targets.map(target => target.window())
-  var even = Loader(plates, scope_of(windows, true))
-  var uneven = Loader(plates, scope_of(windows, false))
-  counts = even.counts_of(lots)
-
-  start = [Route {}]
+// Returns the best route's step at each set. The bar starts empty, and a set with no options is
+// passed over.
+fn best_steps(sets: [List<Option>]) -> List<Route?> {
   var beams = List<List<Route>>(), loadable = List<Int>()
-  for at, target in targets {
-    var options = options_for(edit even, counts, target)
-    if options.is_empty() and not is_mirrored { options = options_for(edit uneven, counts, target) }
-    if options.is_empty() { continue }
-    beam = extended(if beams.last() is some(last) { last[..] } else { start[..] }, options)
+  for at, choices in sets {
+    first = choices.first() else continue
+    start = [Route { sleeves: List.filled(first.stacks.size, Sleeve {}) }]
+    beam = extended(if beams.last() is some(last) { last[..] } else { start[..] }, choices)
     beams.push(beam)
     loadable.push(at)
   }
 
-  var loadings = List<Loading?>.filled(targets.size, none)
-  for step, found in traced_back(even, beams) { loadings[loadable[step]] = found }
-  loadings
+  var steps = List<Route?>.filled(sets.size, none), at = 0
+  for step, beam in reverse beams {
+    steps[loadable[step]] = beam[at]
+    at = beam[at].parent
+  }
+
+  steps
+}
+
+// Puts the plates of each step in order, from the last step back.
+fn setups_of(loader: Loader, steps: [Route?]) -> List<Setup?> {
+  var setups = List<Setup?>.filled(steps.size, none), inner = List<List<Plate>>()
+  for set, step in reverse steps {
+    route = step else continue
+    inner.grow_to(route.sleeves.size, [])
+    stacks = List.filled_by(inner.size, at => stacked(loader, route.sleeves[at], inner[at]))
+    inner = List.filled_by(stacks.size, at => copy stacks[at][..route.sleeves[at].kept])
+    setups[set] = Setup.of_sleeves(stacks)
+  }
+
+  setups
+}
+
+// Returns a setup for each of one lift's targets, or none for one that can't be loaded.
+pub fn setups_for(lots: [Lot], targets: [Target], is_mirrored: Bool) -> List<Setup?> {
+  var picker = Picker(lots, targets.map(target => Demand { first: target }), is_mirrored)
+  steps = best_steps(targets.map(target => picker.for_set(target)))
+  setups_of(picker.loader(), steps)
 }
 
 fn stack_moves(from: [Plate], to: [Plate]) -> Int {
@@ -179,7 +165,11 @@ fn stack_moves(from: [Plate], to: [Plate]) -> Int {
   from.size + to.size - 2 * shared
 }
 
-// How many plates come off or go on to get from one loading to the next.
-pub fn moves(from: Loading, to: Loading) -> Int {
-  stack_moves(from.left, to.left) + stack_moves(from.right, to.right)
+// How many plates come off or go on to get from one setup of a bar or a pair to the next.
+pub fn moves(from: Setup, to: Setup) -> Int {
+  var before = from.sleeves(), after = to.sleeves(), total = 0
+  before.grow_to(after.size, [])
+  after.grow_to(before.size, [])
+  for at, stack in before { total += stack_moves(stack, after[at]) }
+  total
 }

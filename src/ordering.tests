@@ -1,5 +1,7 @@
 import random
-import ./fixtures { bar, plate, weight }
+import ./demands { Layout }
+import ./fixtures { bar, pair, plate, weight }
+import ./loading { Loading }
 import ./model
 
 // Describes each set on a 45 lb bar, given the number of plates of each size in pounds.
@@ -9,9 +11,9 @@ fn sets_for(stock: [(Int, Size)], totals: [Int], tolerance: Str = "0 lb") -> Lis
     Target { bar: bar("45 lb", "9 in"), weight: weight("{total} lb"), tolerance: weight(tolerance) }
   })
 
-  loadings_for(lots, targets, false).map(found => {
-    sides = found else return "none"
-    [sides.left, sides.right]
+  setups_for(lots, targets, false).map(found => {
+    setup = found else return "none"
+    setup.sleeves()
       .map(side => side.map(on => "{on.weight.thousandths / 1000}").join(" "))
       .join(" | ")
   })
@@ -53,9 +55,9 @@ fn all_stacks(pairs: [Plate]) -> List<List<Plate>> {
   stacks.keys()
 }
 
-fn total_moves(loadings: [Loading]) -> Int {
-  var total = 0, last = Loading {}
-  for next in loadings + [Loading {}] {
+fn total_moves(setups: [Setup]) -> Int {
+  var total = 0, last = Setup {}
+  for next in setups + [Setup {}] {
     total += moves(last, next)
     last = next
   }
@@ -67,10 +69,10 @@ fn pounds(stack: [Plate]) -> Int { stack.sum(on => on.weight.thousandths) / 1000
 
 // The fewest moves that load each of `sides` in turn from these stacks, and then empty the bar.
 fn fewest_moves(stacks: [List<Plate>], sides: [Int]) -> Int {
-  var best: List<(Loading, Int)> = [(Loading {}, 0)]
+  var best: List<(Setup, Int)> = [(Setup {}, 0)]
   for side in sides + [0] {
     best = stacks.filter(stack => pounds(stack) == side).map(stack => {
-      next = Loading { left: stack, right: stack }
+      next = Setup { bar: Loading { left: stack, right: stack } }
       totals = best.map(((last, count)) => count + moves(last, next))
       (next, totals.min() else panic("each side has a stack"))
     })
@@ -92,7 +94,7 @@ fn move_counts(seed: u64) -> MoveCounts {
     Target { bar: bar("0 lb", "9 in"), weight: weight("{2 * side} lb"), tolerance: weight("0 lb") }
   })
 
-  found = loadings_for(pairs.map(one => Lot { plate: one, count: 2 }), targets, true)
+  found = setups_for(pairs.map(one => Lot { plate: one, count: 2 }), targets, true)
   heaviest_first = stacks.filter(stack => stack.map(on => -on.weight.thousandths).is_sorted())
   MoveCounts {
     found: total_moves(found.map(set => set else panic("each side has a stack"))),
@@ -124,9 +126,9 @@ test "each set gets a valid loading if it has any" (seed: u64, is_mirrored: Bool
   targets = List.filled_by(10, _ => model.random_target(edit rng, tolerance))
   bars = model.balanced_bars(lots, is_mirrored)
   mirrored_bars = model.balanced_bars(lots, true)
-  for at, found in loadings_for(lots, targets, is_mirrored) {
+  for at, found in setups_for(lots, targets, is_mirrored) {
     expect (found is not none) == model.reaches(bars, targets[at])
-    sides = found else continue
+    sides = found?.bar else continue
     expect sides.is_valid(targets[at], lots, is_mirrored)
     is_even = sides.left.all(
       on => sides.left.count(other => other == on) == sides.right.count(other => other == on)
@@ -138,6 +140,40 @@ test "each set gets a valid loading if it has any" (seed: u64, is_mirrored: Bool
 test "moves are counted from the first plate that differs" {
   a = plate("5 lb", "1 in")
   b = plate("10 lb", "1 in")
-  expect moves(Loading { left: [a, b, a], right: [b] }, Loading { left: [a, a], right: [b, a] })
-    == 4
+  from = Loading { left: [a, b, a], right: [b] }
+  to = Loading { left: [a, a], right: [b, a] }
+  expect moves(Setup { bar: from }, Setup { bar: to }) == 4
+  expect moves(Setup { bar: from, twin: to }, Setup { bar: to, twin: from }) == 8
+  expect moves(Setup {}, Setup { bar: from, twin: to }) == 8
+}
+
+test "a pair keeps its odd stack on the same sleeve" {
+  lots = [("10 lb", Size(3)), ("5 lb", 2), ("25 lb", 4)].map(((size, count)) => Lot {
+    plate: plate(size, "1 in"),
+    count,
+  })
+
+  targets = ["30 lb", "80 lb", "60 lb"].map(total => {
+    Target { bar: pair("10 lb", "5 in"), weight: weight(total), tolerance: weight("0 lb") }
+  })
+
+  setups = setups_for(lots, targets, false).map(set => set else panic("each set can be loaded"))
+  expect total_moves(setups[..2]) == 18 and total_moves(setups) == 26
+}
+
+test "each set of a pair gets a valid setup if it has any, and matching sleeves if it can" (
+  seed: u64,
+  is_mirrored: Bool,
+) {
+  var rng = random.new(seed)
+  lots = model.random_lots(edit rng, 4).map(lot => Lot { ..lot, count: 1 + rng.below(6) })
+  tolerance = model.random_tolerance(edit rng)
+  var targets = List.filled_by(10, _ => model.random_light_target(edit rng, tolerance))
+  for edit target in targets { target.bar.is_pair = true }
+  for at, found in setups_for(lots, targets, is_mirrored) {
+    demand = Demand { first: targets[at] }
+    expect (found is not none) == model.can_share(lots, demand, is_mirrored)
+    first = found else continue
+    expect Layout { first }.is_valid(demand, lots, model.can_share(lots, demand, true))
+  }
 }

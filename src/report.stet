@@ -2,6 +2,7 @@
 import printf
 import unicode
 import ./advice { Advice, Need, Workout }
+import ./demands { Setup }
 import ./divisors { Divisors }
 import ./findings { Findings, Gap }
 import ./gaps { Reason }
@@ -211,7 +212,7 @@ fn workout_text(workout: Workout, names: Names) -> Text {
       continue
     }
 
-    moves = ordering.moves(on_bar, sides)
+    moves = ordering.moves(Setup { bar: on_bar }, Setup { bar: sides })
     lines = sides_lines(sides, names)
     rows.push(["{weight}", weight.unit.show(sides.mass(lift.bar)), "{moves}", lines[0]])
     for line in lines[1..] { rows.push(["", "", "", line]) }
@@ -219,7 +220,7 @@ fn workout_text(workout: Workout, names: Names) -> Text {
     on_bar = sides
   }
 
-  total += ordering.moves(on_bar, Loading {})
+  total += ordering.moves(Setup { bar: on_bar }, Setup {})
   title = printf.replace_control_chars("{lift.name} on {lift.bar.name}")
   listing = indented_table(rows, [:right, :right, :right], "    ")
   "  {title}: {total} plate moves, with unloading\n{listing}"

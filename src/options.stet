@@ -1,0 +1,111 @@
+// Picks some ways to load each set, for ordering.stet to choose among. A bar's sleeves hold
+// different plates only if its set can't be loaded with matching ones.
+import ./demands { Demand }
+import ./loader { Loader, added, scope_of }
+import ./loading { Target, Window }
+import ./plan { Lot }
+import ./rack { Counts, Sides }
+import ./sharing { Sharer, Stacks, totals_of, want_of, wants_of, whole_of }
+
+// These trade time against plate moves. They never decide whether a weight can be loaded.
+const options_per_set = 48
+const twins_per_handle = 8
+
+// A stack for each sleeve of a bar or a pair, and how far that is from the planned weight.
+pub data Option { stacks: Stacks, error: Int, plates: Int }
+
+// The searches for matching sleeves, or those for any.
+type Finder { loader: Loader, sharer: Sharer }
+
+fn Finder.new(lots: [Lot], wanted: [Demand], is_mirrored: Bool) -> Finder {
+  wants = wanted.map(demand => wants_of(demand))
+  windows = wants.flat_map(bars => bars.map(want => want.window))
+  loader = Loader(lots.map(lot => lot.plate), scope_of(windows, is_mirrored))
+  Finder { sharer: Sharer(loader, totals_of(wants.map(bars => whole_of(bars)))), loader }
+}
+
+fn Finder.mass_of(self, stack: [Int]) -> Int {
+  var mass = 0
+  for kind, count in stack { mass += count * @loader.kinds[kind].weight.mass() }
+  mass
+}
+
+fn Finder.option(self, take stacks: Stacks, target: Target) -> Option {
+  total = target.bar.weight.mass() + 2 * @mass_of(stacks[0])
+  Option {
+    error: (total - target.weight.mass()).abs(),
+    plates: stacks.sum(stack => stack.sum()),
+    stacks,
+  }
+}
+
+fn simplest(options: [Option], count: Int) -> List<Option> {
+  options.sorted_by(option => (option.plates, option.error)).first_items(count)
+}
+
+// Options for one bar or handle, with sides that meet `window`.
+fn Finder.for_bar(
+  edit self,
+  counts: [Int],
+  target: Target,
+  window: Window,
+  count: Int,
+) -> List<Option> {
+  found = @loader.options(counts, window)
+  simplest(found.map(sides => @option([sides.left, sides.right], target)), count)
+}
+
+fn without(counts: [Int], stacks: [Counts]) -> Counts {
+  List.filled_by(counts.size, kind => counts[kind] - stacks.sum(stack => stack[kind]))
+}
+
+// It may find none for a pair whose sleeves can't match, even if there are some.
+fn Finder.for_target(edit self, counts: [Int], target: Target) -> List<Option> {
+  window = target.window()
+  if not target.bar.is_pair { return @for_bar(counts, target, window, options_per_set) }
+  if @loader.scope.is_mirrored {
+    handles = @for_bar(counts.map(count => count / 2), target, window, options_per_set)
+    return handles.map(handle => @option(handle.stacks + handle.stacks, target))
+  }
+
+  var pairs = List<Option>()
+  for handle in @for_bar(counts, target, window, options_per_set) {
+    side = @mass_of(handle.stacks[0])
+    same = Window { ..window, low: side, high: side }
+    for twin in @for_bar(without(counts, handle.stacks), target, same, twins_per_handle) {
+      pairs.push(@option(handle.stacks + twin.stacks, target))
+    }
+  }
+
+  // Each way comes in several arrangements of the four sleeves.
+  simplest(pairs, 2 * options_per_set)
+}
+
+// The options are empty only if there aren't any.
+fn Finder.for_set(edit self, counts: [Int], target: Target) -> List<Option> {
+  if not target.bar.is_pair { return @for_target(counts, target) }
+  stacks = @sharer.find(counts, [want_of(target)]) else return []
+  var found = @for_target(counts, target)
+  found.push_unique(@option(stacks, target))
+  found
+}
+
+pub type Picker { pub readonly counts: Counts, is_mirrored: Bool, even: Finder, uneven: Finder }
+
+pub fn Picker.new(lots: [Lot], wanted: [Demand], is_mirrored: Bool) -> Picker {
+  even = Finder(lots, wanted, true)
+  Picker {
+    counts: even.loader.counts_of(lots),
+    is_mirrored,
+    even,
+    uneven: Finder(lots, wanted, false),
+  }
+}
+
+// It knows which plate each of an option's counts is for.
+pub fn Picker.loader(self) -> read Loader { @even.loader }
+
+pub fn Picker.for_set(edit self, target: Target) -> List<Option> {
+  found = @even.for_set(@counts, target)
+  if found.is_empty() and not @is_mirrored { @uneven.for_set(@counts, target) } else { found }
+}
