@@ -1,5 +1,5 @@
 // Picks some ways to load each set, for ordering.stet to choose among. A bar's sleeves hold
-// different plates only if its set can't be loaded with matching ones.
+// different plates only if its set or round can't be loaded with matching ones.
 import ./demands { Demand }
 import ./loader { Loader, added, scope_of }
 import ./loading { Target, Window }
@@ -55,7 +55,7 @@ fn Finder.for_bar(
   simplest(found.map(sides => @option([sides.left, sides.right], target)), count)
 }
 
-fn without(counts: [Int], stacks: [Counts]) -> Counts {
+pub fn without(counts: [Int], stacks: [Counts]) -> Counts {
   List.filled_by(counts.size, kind => counts[kind] - stacks.sum(stack => stack[kind]))
 }
 
@@ -90,6 +90,34 @@ fn Finder.for_set(edit self, counts: [Int], target: Target) -> List<Option> {
   found
 }
 
+// Options for each bar of a round. Some of the one's go with some of the other's, unless both are
+// empty.
+pub data RoundOptions { first: List<Option> = [], second: List<Option> = [] }
+
+// Options for one bar of a round: its own part of a way to load the round, those that the other
+// part leaves the plates for, and those that it would have by itself.
+fn Finder.for_part(
+  edit self,
+  counts: [Int],
+  target: Target,
+  own: [Counts],
+  other: [Counts],
+) -> List<Option> {
+  var found = Set.of(@for_target(counts, target))
+  found.extend(@for_target(without(counts, other), target))
+  found.add(@option(own, target))
+  found.keys()
+}
+
+fn Finder.for_round(edit self, counts: [Int], first: Target, second: Target) -> RoundOptions? {
+  stacks = try @sharer.find(counts, [want_of(first), want_of(second)])
+  split = want_of(first).sleeves
+  RoundOptions {
+    first: @for_part(counts, first, stacks[..split], stacks[split..]),
+    second: @for_part(counts, second, stacks[split..], stacks[..split]),
+  }
+}
+
 pub type Picker { pub readonly counts: Counts, is_mirrored: Bool, even: Finder, uneven: Finder }
 
 pub fn Picker.new(lots: [Lot], wanted: [Demand], is_mirrored: Bool) -> Picker {
@@ -108,4 +136,11 @@ pub fn Picker.loader(self) -> read Loader { @even.loader }
 pub fn Picker.for_set(edit self, target: Target) -> List<Option> {
   found = @even.for_set(@counts, target)
   if found.is_empty() and not @is_mirrored { @uneven.for_set(@counts, target) } else { found }
+}
+
+pub fn Picker.for_round(edit self, round: Demand) -> RoundOptions {
+  second = round.second else panic("a round has two bars")
+  if @even.for_round(@counts, round.first, second) is some(found) { return found }
+  if @is_mirrored { return RoundOptions {} }
+  @uneven.for_round(@counts, round.first, second) else RoundOptions {}
 }

@@ -4,13 +4,14 @@
 // sets. It puts off ordering the plates that go on together, which it keeps as one layer, until a
 // later set shows which of them should have been inside. It can miss the very fewest moves, since
 // the beam is narrow, and since it tries only one way to take off some of the plates that a layer
-// could keep.
+// could keep. The lifts of a superset are searched one after the other, both ways round.
 import ./demands { Demand, Setup }
 import ./loading { Target }
-import ./options { Option, Picker }
+import ./options { Option, Picker, without }
 import ./loader { Loader }
 import ./plan { Lot, Plate }
 import ./rack { Counts }
+import ./sharing { is_within, total_of }
 
 // This trades time against plate moves. It never decides whether a weight can be loaded.
 const beam_width = 64
@@ -157,6 +158,68 @@ pub fn setups_for(lots: [Lot], targets: [Target], is_mirrored: Bool) -> List<Set
   var picker = Picker(lots, targets.map(target => Demand { first: target }), is_mirrored)
   steps = best_steps(targets.map(target => picker.for_set(target)))
   setups_of(picker.loader(), steps)
+}
+
+// Keeps the options of each round that leave enough plates for one of the other bar's.
+fn leaving_room(own: [List<Option>], other: [List<Counts>], counts: [Int]) -> List<List<Option>> {
+  List.filled_by(own.size, round => own[round].filter(option => {
+    rest = without(counts, option.stacks)
+    other[round].any(used => is_within(used, rest))
+  }))
+}
+
+// The plates that each step has on its bar, as a list of one or none.
+fn plates_used(steps: [Route?], kind_count: Int) -> List<List<Counts>> {
+  steps.map(step => {
+    route = step else return []
+    layers = route.sleeves.flat_map(sleeve => sleeve.layers)
+    [total_of(layers, kind_count)]
+  })
+}
+
+// Lets one lift choose first, from any plates that the other can do without. The other makes the
+// best of what's left.
+fn in_turn(
+  leader: [List<Option>],
+  follower: [List<Option>],
+  counts: [Int],
+) -> (List<Route?>, List<Route?>) {
+  possible = follower.map(choices => choices.map(option => total_of(option.stacks, counts.size)))
+  led = best_steps(leaving_room(leader, possible, counts))
+  followed = best_steps(leaving_room(follower, plates_used(led, counts.size), counts))
+  (led, followed)
+}
+
+fn score_of(first: [Route?], second: [Route?]) -> Score {
+  var total = Score {}
+  for steps in [first, second] {
+    if steps.filter_map(step => step?.score).last() is some(score) {
+      total.put_on += score.put_on
+      total.error += score.error
+      total.plates += score.plates
+    }
+  }
+
+  total
+}
+
+// Returns the setups of a superset's first lift, and those of its second.
+pub fn setups_for_rounds(
+  lots: [Lot],
+  rounds: [Demand],
+  is_mirrored: Bool,
+) -> (List<Setup?>, List<Setup?>) {
+  var picker = Picker(lots, rounds, is_mirrored)
+  found = rounds.map(round => picker.for_round(round))
+  first = found.map(round => round.first)
+  second = found.map(round => round.second)
+  (a, b) = in_turn(first, second, picker.counts)
+  (d, c) = in_turn(second, first, picker.counts)
+  if score_of(c, d) < score_of(a, b) {
+    return (setups_of(picker.loader(), c), setups_of(picker.loader(), d))
+  }
+
+  (setups_of(picker.loader(), a), setups_of(picker.loader(), b))
 }
 
 fn stack_moves(from: [Plate], to: [Plate]) -> Int {

@@ -177,3 +177,81 @@ test "each set of a pair gets a valid setup if it has any, and matching sleeves 
     expect Layout { first }.is_valid(demand, lots, model.can_share(lots, demand, true))
   }
 }
+
+test "each round gets a valid layout if it has any, and matching sleeves if it can" (
+  seed: u64,
+  is_mirrored: Bool,
+) {
+  set_time_limit(120s)
+  var rng = random.new(seed)
+  lots = model.random_lots(edit rng, 4).map(lot => Lot { ..lot, count: 1 + rng.below(7) })
+  tolerance = model.random_tolerance(edit rng)
+  var rounds = List<Demand>()
+  pairs = [rng.below(2) == 0, rng.below(2) == 0]
+  for _ in 0..10 {
+    var targets = List.filled_by(2, _ => model.random_light_target(edit rng, tolerance))
+    for at, is_pair in pairs { targets[at].bar.is_pair = is_pair }
+    rounds.push(Demand { first: targets[0], second: targets[1] })
+  }
+
+  (firsts, seconds) = setups_for_rounds(lots, rounds, is_mirrored)
+  for at, round in rounds {
+    expect (firsts[at] is not none) == model.can_share(lots, round, is_mirrored)
+    expect (seconds[at] is none) == (firsts[at] is none)
+    first = firsts[at] else continue
+    expect Layout { first, second: seconds[at] }.is_valid(
+      round,
+      lots,
+      model.can_share(lots, round, true),
+    )
+  }
+}
+
+fn mirrored(stack: [Plate]) -> Setup { Setup { bar: Loading { left: stack, right: stack } } }
+
+// Plans four random rounds on two bars that share six random pairs of plates. Returns how many more
+// moves that takes than the fewest.
+fn extra_moves_in_superset(seed: u64) -> Int {
+  var rng = random.new(seed)
+  sizes: List<Str> = ["5 lb", "10 lb", "15 lb", "25 lb"]
+  pairs = List.filled_by(6, _ => plate(model.pick(edit rng, sizes), "1 in"))
+  stacks = all_stacks(pairs)
+  splits =
+    stacks.flat_map(both => List.filled_by(both.size + 1, at => (copy both[..at], copy both[at..])))
+  sides = List.filled_by(4, _ => {
+    (a, b) = model.pick(edit rng, splits)
+    (pounds(a.first_items(1 + rng.below(4))), pounds(b.first_items(1 + rng.below(4))))
+  })
+
+  var best: List<(Setup, Setup, Int)> = [(Setup {}, Setup {}, 0)]
+  for wanted in sides + [(0, 0)] {
+    best = splits.filter(((a, b)) => (pounds(a), pounds(b)) == wanted).map(((a, b)) => {
+      totals = best.map(((c, d, count)) => count + moves(c, mirrored(a)) + moves(d, mirrored(b)))
+      (mirrored(a), mirrored(b), totals.min() else panic("each round has a layout"))
+    })
+  }
+
+  rounds = sides.map(((a, b)) => {
+    first = Target {
+      bar: bar("0 lb", "9 in"),
+      weight: weight("{2 * a} lb"),
+      tolerance: weight("0 lb"),
+    }
+
+    Demand { first, second: Target { ..first, weight: weight("{2 * b} lb") } }
+  })
+
+  (firsts, seconds) =
+    setups_for_rounds(pairs.map(one => Lot { plate: one, count: 2 }), rounds, true)
+  found = [firsts, seconds].sum(
+    sets => total_moves(sets.map(set => set else panic("each round has a layout")))
+  )
+  found - best[0].2
+}
+
+// Its lifts are searched in turn, which misses about one time in 100.
+test "a superset takes the fewest moves 98 times in 100" {
+  set_time_limit(120s)
+  extras = List.filled_by(1000, seed => extra_moves_in_superset(u64(seed)))
+  expect extras.all(extra => extra >= 0) and extras.count(extra => extra > 0) <= 20
+}

@@ -66,8 +66,8 @@ fn Want.slots(self, pounds: Int, kilos: Int, is_mirrored: Bool) -> List<Slot> {
 pub type Stacks = List<Counts>
 
 // The plates of all the stacks together.
-pub fn total_of(stacks: [Counts]) -> Counts {
-  List.filled_by(stacks[0].size, kind => stacks.sum(stack => stack[kind]))
+pub fn total_of(stacks: [Counts], kind_count: Int) -> Counts {
+  List.filled_by(kind_count, kind => stacks.sum(stack => stack[kind]))
 }
 
 pub fn is_within(used: [Int], counts: [Int]) -> Bool {

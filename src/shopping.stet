@@ -135,7 +135,7 @@ fn Shop.can_load(edit self, goal: Int, counts: [Int]) -> Bool {
     :shared(wants, last_used) => {
       if last_used is some(used) and sharing.is_within(used, counts) { return true }
       stacks = @sharer.find(counts, wants) else return false
-      last_used = sharing.total_of(stacks)
+      last_used = sharing.total_of(stacks, counts.size)
     }
   }
 
