@@ -1,5 +1,6 @@
 import ./fixtures { bar, plate, weight }
-import ./plan { Offer }
+import ./loading { Loading }
+import ./plan { Bar, Offer }
 
 fn ten() -> plan.Plate { plate("10 lb", "1 in") }
 fn offer() -> Offer { Offer { plate: ten(), pack: :each, price: 7, stock: 2 } }
@@ -13,7 +14,7 @@ fn one_ten() -> Plan {
 }
 
 fn workout() -> Workout {
-  Workout { lift: lift(), loadings: [Loading { left: [ten()], right: [ten()] }] }
+  Workout { lift: lift(), setups: [Setup { bar: Loading { left: [ten()], right: [ten()] } }] }
 }
 
 fn passes(given: Plan, packs: Size, workouts: [Workout]) -> Bool {
@@ -39,7 +40,7 @@ fn passes_with_four_tens(offers: [Offer], items: [Item]) -> Bool {
   heavier = Lift { ..lift(), weights: [weight("85 lb")] }
   sets = Workout {
     lift: heavier,
-    loadings: [Loading { left: [ten(), ten()], right: [ten(), ten()] }],
+    setups: [Setup { bar: Loading { left: [ten(), ten()], right: [ten(), ten()] } }],
   }
 
   Advice.checked(Plan { ..one_ten(), offers, lifts: [heavier] }, false, items, [sets]) is not none
@@ -62,26 +63,52 @@ test "half of a pair may be spare" {
   given = Plan { ..one_ten(), offers: [pair] }
   item = Item { offer: pair, packs: 1 }
   expect Advice.checked(given, false, [item], [workout()])?.needs
-    == [Need { item, lost: targets_of(lift(), given), has_spare: true }]
+    == [Need { item, lost: demands.planned(given), has_spare: true }]
 }
 
 test "no lift or set may be left out" {
   expect not passes(one_ten(), 1, [])
-  expect not passes(one_ten(), 1, [Workout { lift: lift(), loadings: [] }])
+  expect not passes(one_ten(), 1, [Workout { lift: lift(), setups: [] }])
 }
 
 test "mirrored advice can't have a 10 face two 5s" {
   five = plate("5 lb", "1 in")
   given = Plan { ..one_ten(), owned: one_ten().owned + [Lot { plate: five, count: 2 }] }
-  uneven = Workout { lift: lift(), loadings: [Loading { left: [ten()], right: [five, five] }] }
+  uneven = Workout {
+    lift: lift(),
+    setups: [Setup { bar: Loading { left: [ten()], right: [five, five] } }],
+  }
+
   is_mirrored = each(false, true)
   expect (Advice.checked(given, is_mirrored, [], [uneven]) is none) == is_mirrored
 }
 
 test "a set goes without a loading only if it has none" {
-  skipped = Workout { lift: lift(), loadings: [none] }
+  skipped = Workout { lift: lift(), setups: [none] }
   expect not passes(one_ten(), 1, [skipped])
   expect Advice.checked(one_ten(), false, [], [skipped])?.is_complete() == false
   bought = [Item { offer: offer(), packs: 1 }]
   expect Advice.checked(one_ten(), false, bought, [workout()])?.is_complete() == true
+}
+
+// A superset of 65 lb on each of two bars, with these setups for the two sets.
+fn passes_round(tens: Size, first: Setup?, second: Setup?) -> Bool {
+  lifts: List<Lift> = [
+    Lift { ..lift(), partner: 1 },
+    Lift { ..lift(), bar: Bar { ..lift().bar, name: "other" }, partner: 0 },
+  ]
+
+  given = Plan { owned: [Lot { plate: ten(), count: tens }], lifts }
+  workouts = [
+    Workout { lift: lifts[0], setups: [first] },
+    Workout { lift: lifts[1], setups: [second] },
+  ]
+  Advice.checked(given, false, [], workouts) is not none
+}
+
+test "a round's sets can't use the same plates, and are loaded together or not at all" {
+  setup = workout().setups[0]
+  expect passes_round(4, setup, setup) and not passes_round(3, setup, setup)
+  expect passes_round(3, none, none) and not passes_round(4, none, none)
+  expect not passes_round(each(3, 4), setup, none) and not passes_round(each(3, 4), none, setup)
 }

@@ -14,6 +14,10 @@ pub fn Demand.flipped(self) -> Demand {
   if @second is some(second) { Demand { first: second, second: @first } } else { self }
 }
 
+pub fn Demand.targets(self) -> List<Target> {
+  if @second is some(second) { [@first, second] } else { [@first] }
+}
+
 // Whether just one bar is loaded, which has all the plates to itself.
 pub fn Demand.is_single(self) -> Bool { @second is none and not @first.bar.is_pair }
 

@@ -1,17 +1,15 @@
 // Runs the searches on a plan, and gathers all that the report says.
-import ./advice { Advice, Workout, is_for_sale, is_in_stock, targets_of }
-import ./demands
-import ./divisors { are_to_blame }
+import ./advice { Advice, Workout, is_for_sale, is_in_stock }
+import ./demands { Demand, demand_of, is_satisfiable }
 import ./effort { Limit }
-import ./gaps { Neighbors, Reason }
-import ./loader { can_load, loadable }
-import ./loading { Target, is_loadable }
+import ./gaps { Cause, Neighbors, blames_truly }
 import ./ordering
 import ./plan { Lot, Plan }
+import ./sharing { can_satisfy, satisfiable }
 import ./shopping { Comparison, CutShort, Estimate, Item, Purchase, Shop, cents_of }
 
-// A target that his own plates can't load.
-pub data Gap { target: Target, reason: Reason, neighbors: Neighbors, fate: Fate }
+// A demand that his own plates can't load. A round has no neighbors.
+pub data Gap { demand: Demand, cause: Cause, neighbors: Neighbors?, fate: Fate }
 
 pub type Fate =
   | filled
@@ -19,7 +17,7 @@ pub type Fate =
   // It could be bought, and the search stopped too soon to say whether he can afford it.
   | left_out
   // It couldn't be loaded even with everything on the price list, for this reason.
-  | out_of_reach(Reason)
+  | out_of_reach(Cause)
 
 pub type Findings {
   pub readonly advice: Advice,
@@ -54,19 +52,19 @@ spec fn may_be_said(fate: Fate, is_cut_short: Bool) -> Bool {
 // They're just the planned weights that his own plates can't load, and are marked as filled just if
 // the list lets him load them. Any divisors that are blamed for one deserve it.
 spec fn are_true_gaps(missing: [Gap], given: Advice) -> Bool {
-  missing.map(gap => gap.target) == given.targets.filter(
-    target => not is_loadable(target, given.plan.owned, given.is_mirrored)
+  missing.map(gap => gap.demand) == given.planned.filter(
+    demand => not is_satisfiable(demand, given.plan.owned, given.is_mirrored)
   )
     and every gap in missing {
-      (gap.fate is :filled) == is_loadable(gap.target, given.supply, given.is_mirrored)
-        and if gap.reason is :divisors(found) { are_to_blame(found, given.plan.owned, gap.target) }
+      (gap.fate is :filled) == is_satisfiable(gap.demand, given.supply, given.is_mirrored)
+        and blames_truly(gap.cause, given.plan.owned, gap.demand)
     }
 }
 
 // It can be bought, and then loads just as many planned weights as it says.
 spec fn is_true_purchase(purchase: Purchase, given: Advice) -> Bool {
   supply = given.plan.owned + purchase.items.map(item => item.lot())
-  purchase.loads == given.targets.count(target => is_loadable(target, supply, given.is_mirrored))
+  purchase.loads == given.planned.count(demand => is_satisfiable(demand, supply, given.is_mirrored))
     and every item in purchase.items { is_in_stock(item.offer, purchase.items, given.plan.offers) }
 }
 
@@ -78,7 +76,7 @@ fn is_valid(purchase: Purchase, given: Advice) -> Bool {
   claim result == is_true_purchase(purchase, given)
 
   supply = advice.supply_after(given.plan, purchase.items)
-  purchase.loads == loadable(supply, given.targets, given.is_mirrored).size
+  purchase.loads == satisfiable(supply, given.planned, given.is_mirrored).size
     and purchase.items.all(item => is_for_sale(item.offer, purchase.items, given.plan.offers))
 }
 
@@ -88,22 +86,39 @@ fn costs_and_loads_less(cheaper: Purchase, dearer: Purchase) -> Bool {
   cheaper.cost() < dearer.cost() and cheaper.loads < dearer.loads
 }
 
+// The lifts of a superset are loaded together, when the first of them comes up.
+fn workouts_for(plan: Plan, supply: [Lot], is_mirrored: Bool) -> List<Workout> {
+  var workouts = plan.lifts.map(lift => Workout { lift, setups: [] })
+  for at, lift in plan.lifts {
+    sets = List.filled_by(lift.weights.size, set => demand_of(lift, set, plan))
+    partner = lift.partner else {
+      workouts[at].setups = ordering.setups_for(supply, sets.map(set => set.first), is_mirrored)
+      continue
+    }
+
+    if partner < at { continue }
+    (own, other) = ordering.setups_for_rounds(supply, sets, is_mirrored)
+    workouts[at].setups = own
+    workouts[partner].setups = other
+  }
+
+  workouts
+}
+
 fn advise(plan: Plan, items: [Item], is_mirrored: Bool) -> Advice {
   claim result.plan == plan and result.is_mirrored == is_mirrored and result.items == items
 
-  supply = advice.supply_after(plan, items)
-  workouts = plan.lifts.map(lift => {
-    setups = ordering.setups_for(supply, targets_of(lift, plan), is_mirrored)
-    Workout { lift, loadings: setups.map(setup => setup?.bar) }
-  })
-
+  workouts = workouts_for(plan, advice.supply_after(plan, items), is_mirrored)
   Advice.checked(plan, is_mirrored, items, workouts) else panic("the searches broke a rule")
 }
 
-// For an offer with no limit, this has more plates than the target could use.
-fn with_all_for_sale(plan: Plan, target: Target) -> List<Lot> {
+// For an offer with no limit, this has more plates than the demand could use.
+fn with_all_for_sale(plan: Plan, demand: Demand) -> List<Lot> {
+  plenty = demand.targets().sum(target => {
+    (target.weight.mass() + target.tolerance.mass()) * if target.bar.is_pair { 2 } else { 1 }
+  })
+
   plan.owned + plan.offers.map(offer => {
-    plenty = target.weight.mass() + target.tolerance.mass()
     Lot {
       plate: offer.plate,
       count: offer.plates_in_stock() else plenty / offer.plate.weight.mass() + 1,
@@ -111,17 +126,17 @@ fn with_all_for_sale(plan: Plan, target: Target) -> List<Lot> {
   })
 }
 
-fn fate_of(target: Target, given: Advice, is_cut_short: Bool) -> Fate {
-  claim (result is :filled) == is_loadable(target, given.supply, given.is_mirrored)
+fn fate_of(demand: Demand, given: Advice, is_cut_short: Bool) -> Fate {
+  claim (result is :filled) == is_satisfiable(demand, given.supply, given.is_mirrored)
   claim may_be_said(result, is_cut_short)
 
-  if can_load(given.supply, target, given.is_mirrored) { return :filled }
-  everything = with_all_for_sale(given.plan, target)
-  if can_load(everything, target, given.is_mirrored) {
+  if can_satisfy(given.supply, demand, given.is_mirrored) { return :filled }
+  everything = with_all_for_sale(given.plan, demand)
+  if can_satisfy(everything, demand, given.is_mirrored) {
     return if is_cut_short { :left_out } else { :over_budget }
   }
 
-  :out_of_reach(gaps.explain(everything, target, given.is_mirrored))
+  :out_of_reach(gaps.cause_of(everything, demand, given.is_mirrored))
 }
 
 fn gaps_in(given: Advice, is_cut_short: Bool) -> List<Gap> {
@@ -129,14 +144,19 @@ fn gaps_in(given: Advice, is_cut_short: Bool) -> List<Gap> {
   claim every gap in result { may_be_said(gap.fate, is_cut_short) }
 
   owned = given.plan.owned
-  loaded = Set.of(loadable(owned, given.targets, given.is_mirrored))
-  missing = given.targets.filter(target => not loaded.has(target))
-  prove missing == given.targets.filter(target => not is_loadable(target, owned, given.is_mirrored))
-  missing.map(target => Gap {
-    target,
-    reason: gaps.explain(owned, target, given.is_mirrored),
-    neighbors: gaps.neighbors(owned, target, given.is_mirrored),
-    fate: fate_of(target, given, is_cut_short),
+  loaded = Set.of(satisfiable(owned, given.planned, given.is_mirrored))
+  missing = given.planned.filter(demand => not loaded.has(demand))
+  prove missing
+    == given.planned.filter(demand => not is_satisfiable(demand, owned, given.is_mirrored))
+  missing.map(demand => Gap {
+    demand,
+    cause: gaps.cause_of(owned, demand, given.is_mirrored),
+    neighbors: if demand.second is none {
+      gaps.neighbors(owned, demand.first, given.is_mirrored)
+    } else {
+      none
+    },
+    fate: fate_of(demand, given, is_cut_short),
   })
 }
 

@@ -1,6 +1,7 @@
 import random
 import ./fixtures { bar, plate, weight }
 import ./garages { Garage, random_garage }
+import ./loading { Target }
 import ./model
 import ./plan { Lift, Offer, Pack }
 import ./plan_file
@@ -20,22 +21,24 @@ test "all that's said about a plan is true in the model" (
   after = model.balanced_bars(given.owned + bought, is_mirrored)
   at_best = model.balanced_bars(given.owned + for_sale.1, is_mirrored)
 
+  targets = model.targets_in(given)
+  expect found.advice.planned == model.demands_in(given)
   for workout in found.advice.workouts {
     for at, weight in workout.lift.weights {
       target = Target { bar: workout.lift.bar, weight, tolerance: given.tolerance }
-      expect found.advice.targets.count(listed => listed == target) == 1
-      expect (workout.loadings[at] is not none) == model.reaches(after, target)
+      expect found.advice.planned.count(listed => listed.first == target) == 1
+      expect (workout.setups[at] is not none) == model.reaches(after, target)
     }
   }
 
-  expect found.gaps.map(gap => gap.target)
-    == found.advice.targets.filter(target => not model.reaches(today, target))
+  expect found.gaps.map(gap => gap.demand.first)
+    == targets.filter(target => not model.reaches(today, target))
   for gap in found.gaps {
-    expect (gap.fate is :filled) == model.reaches(after, gap.target)
-    expect (gap.fate is :out_of_reach(_)) == not model.reaches(at_best, gap.target)
+    expect (gap.fate is :filled) == model.reaches(after, gap.demand.first)
+    expect (gap.fate is :out_of_reach(_)) == not model.reaches(at_best, gap.demand.first)
   }
 
-  most = found.advice.targets.count(target => model.reaches(at_best, target))
+  most = targets.count(target => model.reaches(at_best, target))
   expect (found.unaffordable is none) == (found.purchases[0].loads == most)
   if found.unaffordable is some(Estimate { purchase, is_cheapest }) {
     expect is_cheapest
@@ -47,14 +50,14 @@ test "all that's said about a plan is true in the model" (
   for at, need in found.advice.needs {
     without_spares[at].count -= 1
     expect need.has_spare
-      == (model.count_loadable(given.owned + without_spares, found.advice.targets, is_mirrored)
+      == (model.count_loadable(given.owned + without_spares, targets, is_mirrored)
         == found.purchases[0].loads)
     if not need.has_spare { without_spares[at].count += 1 }
 
     var fewer = copy bought
     fewer[at].count -= if need.item.offer.pack is :pair { 2 } else { 1 }
     without = model.balanced_bars(given.owned + fewer, is_mirrored)
-    expect need.lost == found.advice.targets.filter(
+    expect need.lost.map(demand => demand.first) == targets.filter(
       target => model.reaches(after, target) and not model.reaches(without, target)
     )
   }
@@ -88,10 +91,10 @@ test "in a full garage, each purchase is the best for its money" (seed: u64, is_
 
   today = garage.loaded_with([])
   at_best = garage.loaded_with(top.items.map(item => item.lot()))
-  expect found.gaps.map(gap => gap.target)
+  expect found.gaps.map(gap => gap.demand.first)
     == model.targets_in(given).filter(target => not today.has(target))
   for gap in found.gaps {
-    expect (gap.fate is :out_of_reach(_)) == not at_best.has(gap.target)
+    expect (gap.fate is :out_of_reach(_)) == not at_best.has(gap.demand.first)
   }
 }
 

@@ -1,14 +1,16 @@
 // Explains why some plates can't load a weight, and finds the nearest weights that they can.
 import ./demands { Demand }
 import ./divisors { Divisors, are_to_blame }
-import ./loader { Loader, scope_of }
+import ./loader { Loader, can_load, scope_of }
 import ./loading { Target, Window, stack_mass }
-import ./plan { Lot, Offer }
-import ./rack { Scope }
-import ./shopping { Shop }
+import ./piles { Totals }
+import ./plan { Bar, Lot, Offer }
+import ./rack { Counts, Scope }
+import ./sharing { Sharer, Want }
+import ./shopping { Estimate, Shop }
 import ./units
 
-// The first of these that's true is given.
+// Why one bar or handle can't be loaded. The first of these that's true is given.
 pub type Reason =
   | below_bar
   // The bar with all the plates on it has only this mass.
@@ -23,6 +25,12 @@ pub type Reason =
   // No number of these kinds of plates would do, on this sleeve.
   | wrong_sizes
 
+pub type Cause =
+  // This bar or handle can't be loaded even with all the plates to itself.
+  | alone(Target, Reason)
+  // Each could be loaded by itself, and it takes these extra plates to load them at once.
+  | at_once(extras: List<Lot>, are_fewest: Bool)
+
 const endless_sleeve = 1 << 60
 
 // About a third of a second.
@@ -35,20 +43,26 @@ fn can_meet(lots: [Lot], window: Window, is_mirrored: Bool) -> Bool {
 
 fn total_mass(lots: [Lot]) -> i128 { lots.sum(lot => i128(lot.count) * lot.plate.weight.mass()) }
 
-// If every plate has the same price, the cheapest purchase is the one with the fewest plates.
+// Finds extra plates, of the kinds that he has, that would load the demand. If every plate has the
+// same price, the cheapest purchase is the one with the fewest plates.
+fn extras_for(lots: [Lot], demand: Demand, is_mirrored: Bool, patience: Int) -> Estimate {
+  kinds = Set.of(lots.filter(lot => lot.count > 0).map(lot => lot.plate)).keys()
+  offers = kinds.map(plate => Offer { plate, pack: :each, price: 1, stock: none })
+  var shop = Shop(lots, offers, [demand], is_mirrored)
+  shop.estimate(patience)
+}
+
 fn shortage(lots: [Lot], target: Target, is_mirrored: Bool, patience: Int) -> Reason {
   claim result is not :divisors(_)
 
-  kinds = Set.of(lots.filter(lot => lot.count > 0).map(lot => lot.plate)).keys()
-  offers = kinds.map(plate => Offer { plate, pack: :each, price: 1, stock: none })
-  var shop = Shop(lots, offers, [Demand { first: target }], is_mirrored)
-  found = shop.estimate(patience)
+  handle = Target { ..target, bar: Bar { ..target.bar, is_pair: false } }
+  found = extras_for(lots, Demand { first: handle }, is_mirrored, patience)
   if found.purchase.loads == 0 { return :wrong_sizes }
   extras = found.purchase.items.map(item => item.lot())
   if found.is_cheapest { :too_few(extras) } else { :more_would_do(extras) }
 }
 
-// The target has to be one that the plates can't load.
+// The plates have to be unable to load the target on one bar or handle.
 pub fn explain(lots: [Lot], target: Target, is_mirrored: Bool) -> Reason {
   claim if result is :divisors(found) { are_to_blame(found, lots, target) }
 
@@ -64,13 +78,58 @@ pub fn explain(lots: [Lot], target: Target, is_mirrored: Bool) -> Reason {
   shortage(lots, target, is_mirrored, patience_per_gap)
 }
 
+// Any bar that's named is one of the demand's, and any divisors that are blamed deserve it.
+pub spec fn blames_truly(cause: Cause, lots: [Lot], demand: Demand) -> Bool {
+  if cause is :alone(target, reason) {
+    (target == demand.first or target == demand.second)
+      and if reason is :divisors(found) { are_to_blame(found, lots, target) }
+  }
+}
+
+// The demand has to be one that the plates can't load.
+pub fn cause_of(
+  lots: [Lot],
+  demand: Demand,
+  is_mirrored: Bool,
+  patience: Int = patience_per_gap,
+) -> Cause {
+  claim blames_truly(result, lots, demand)
+
+  for target in demand.targets() {
+    if demand.is_single() or not can_load(lots, target, is_mirrored) {
+      return :alone(target, explain(lots, target, is_mirrored))
+    }
+  }
+
+  found = extras_for(lots, demand, is_mirrored, patience)
+  if found.purchase.loads == 0 {
+    panic("with enough plates, each bar can be loaded as it is alone")
+  }
+
+  :at_once(found.purchase.items.map(item => item.lot()), found.is_cheapest)
+}
+
 // The masses of the loadable bars that are nearest to a target, outside its tolerance.
 pub data Neighbors { below: Int?, above: Int? }
 
 type Direction = down | up
 
+// Some plates, and the bar or the pair that they're for.
+type Trial { loader: Loader, counts: Counts, sharer: Sharer? }
+
+// Returns the mass of a side that meets the window, on both handles at once if it's for a pair.
+fn Trial.side_within(edit self, window: Window) -> Int? {
+  stack: Counts = if edit @sharer is some(sharer) {
+    (try sharer.find(@counts, [Want { window, sleeves: 4 }]))[0]
+  } else {
+    (try @loader.find(@counts, window)).left
+  }
+
+  stack_mass(@loader.plates_of(stack))
+}
+
 // Returns the loadable side that's furthest in `direction` within `range`, by halving the range.
-fn furthest_side(edit loader: Loader, counts: [Int], range: Window, direction: Direction) -> Int? {
+fn Trial.furthest_side(edit self, range: Window, direction: Direction) -> Int? {
   var open = range, best: Int? = none
   while open.low <= open.high {
     middle = (open.low + open.high) / 2
@@ -80,8 +139,7 @@ fn furthest_side(edit loader: Loader, counts: [Int], range: Window, direction: D
       Window { ..open, high: middle }
     }
 
-    if loader.find(counts, half) is some(sides) {
-      side = stack_mass(loader.plates_of(sides.left))
+    if @side_within(half) is some(side) {
       best = side
       if direction is :up { open.low = side + 1 } else { open.high = side - 1 }
     } else if direction is :up {
@@ -98,16 +156,17 @@ pub fn neighbors(lots: [Lot], target: Target, is_mirrored: Bool) -> Neighbors {
   window = target.window()
 
   // The loader is exact up to the heaviest weight that a plan can name.
-  heaviest = Int(min(total_mass(lots) / 2, units.max_mass))
-  var loader =
+  sleeves = sharing.want_of(target).sleeves
+  heaviest = Int(min(total_mass(lots) / sleeves, units.max_mass))
+  loader =
     Loader(lots.map(lot => lot.plate), Scope { mass: heaviest, sleeve: window.sleeve, is_mirrored })
-  counts = loader.counts_of(lots)
+  most = Totals { mass: sleeves * heaviest, length: sleeves * window.sleeve }
+  sharer: Sharer? = if target.bar.is_pair { Sharer(loader, most) } else { none }
+  var trial = Trial { counts: loader.counts_of(lots), sharer, loader }
   lighter = Window { ..window, low: 0, high: min(window.low - 1, heaviest) }
   heavier = Window { ..window, low: max(window.high + 1, 0), high: heaviest }
   Neighbors {
-    below: furthest_side(edit loader, counts, lighter, :up)
-      .map(side => target.bar.weight.mass() + 2 * side),
-    above: furthest_side(edit loader, counts, heavier, :down)
-      .map(side => target.bar.weight.mass() + 2 * side),
+    below: trial.furthest_side(lighter, :up).map(side => target.bar.weight.mass() + 2 * side),
+    above: trial.furthest_side(heavier, :down).map(side => target.bar.weight.mass() + 2 * side),
   }
 }

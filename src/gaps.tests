@@ -1,5 +1,5 @@
 import random
-import ./fixtures { bar, length, plate, weight }
+import ./fixtures { bar, length, pair, plate, weight }
 import ./garages { Garage, random_garage }
 import ./model
 import ./plan { Bar, Lift, Plan }
@@ -124,5 +124,45 @@ test "in a full garage, a gap asks for the fewest extra plates, and names the gr
         expect divisor == greatest
       }
     }
+  }
+}
+
+fn on_pair(total: Str) -> Target { Target { ..target(total), bar: pair("10 lb", "9 in") } }
+
+test "a round blames the first bar that can't be loaded alone" {
+  round = Demand { first: target("40 lb"), second: on_pair("500 lb") }
+  expect cause_of(lots(), round, false) == :alone(round.first, :below_bar)
+  expect cause_of(lots(), round.flipped(), false) is :alone(_, :too_heavy(_))
+  expect cause_of(lots(), Demand { ..round, first: target("95 lb") }, false)
+    == :alone(on_pair("500 lb"), :too_heavy(weight("140 lb").mass()))
+}
+
+test "a handle that can't be loaded alone asks only for its own plates" {
+  expect cause_of(lots(), Demand { first: on_pair("50 lb") }, false)
+    == :alone(on_pair("50 lb"), :too_few([Lot { plate: plate("10 lb", "1 in"), count: 1 }]))
+}
+
+test "bars that can each be loaded alone ask for the plates to load them at once" {
+  round = Demand { first: target("95 lb"), second: on_pair("60 lb") }
+  extras: List<Lot> = [Lot { plate: plate("25 lb", "2 in"), count: 2 }]
+  expect cause_of(lots(), round, false) == :at_once(extras, true)
+  expect cause_of(lots(), round, false, patience: 0) == :at_once(extras, false)
+}
+
+test "a pair's neighbors are the nearest that the model can load on both handles" (
+  seed: u64,
+  is_mirrored: Bool,
+) {
+  set_time_limit(120s)
+  var rng = random.new(seed)
+  owned = model.random_lots(edit rng, 3).map(lot => Lot { ..lot, count: 1 + rng.below(6) })
+  tolerance = model.random_tolerance(edit rng)
+  var gap = model.random_light_target(edit rng, tolerance)
+  gap.bar.is_pair = true
+  totals = model.sides_at_once(owned, gap.bar, is_mirrored)
+    .map(side => model.mass(gap.bar.weight) + 2 * side)
+  expect neighbors(owned, gap, is_mirrored) == Neighbors {
+    below: totals.filter(total => total < model.mass(gap.weight) - model.mass(tolerance)).max(),
+    above: totals.filter(total => total > model.mass(gap.weight) + model.mass(tolerance)).min(),
   }
 }

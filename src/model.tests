@@ -4,7 +4,7 @@ import random
 import ./demands { Demand }
 import ./fixtures { bar, plate, weight }
 import ./loading { Target }
-import ./plan { Lift, Lot, Offer, Pack, Plan, Plate }
+import ./plan { Bar, Lift, Lot, Offer, Pack, Plan, Plate }
 import ./units { Length, Money, Weight }
 
 // In hundred-billionths of a kilogram.
@@ -84,31 +84,56 @@ fn left_after(piles: [List<Int>], stacks: [Stack], copies: Int) -> List<List<Int
   rests.keys()
 }
 
-pub fn sleeve_count(target: Target) -> Int {
-  if target.bar.is_pair { 4 } else { 2 }
+pub fn sleeve_count(on: Bar) -> Int {
+  if on.is_pair { 4 } else { 2 }
 }
 
 pub fn targets_of(demand: Demand) -> List<Target> {
   if demand.second is some(second) { [demand.first, second] } else { [demand.first] }
 }
 
-// Tries every stack on every sleeve of a bar, a pair or a round.
-pub fn can_share(lots: [Lot], demand: Demand, is_mirrored: Bool) -> Bool {
+// Each way to fill a bar's or a pair's sleeves with stacks from `equals`.
+fn left_after_bar(
+  piles: [List<Int>],
+  equals: [Stack],
+  on: Bar,
+  is_mirrored: Bool,
+) -> List<List<Int>> {
+  if is_mirrored { return left_after(piles, equals, sleeve_count(on)) }
+  var rests = copy piles
+  for _ in 0..sleeve_count(on) { rests = left_after(rests, equals, 1) }
+  rests
+}
+
+fn counts_of(lots: [Lot]) -> Map<Plate, Int> {
   var counts = Map<Plate, Int>()
   for lot in lots { counts.get_or_insert(lot.plate, 0) += lot.count }
+  counts
+}
+
+// Tries every stack on every sleeve of a bar, a pair or a round.
+pub fn can_share(lots: [Lot], demand: Demand, is_mirrored: Bool) -> Bool {
+  counts = counts_of(lots)
   stacks = stacks_of(counts.keys(), counts.values())
   var piles: List<List<Int>> = [counts.values()]
   for target in targets_of(demand) {
     sides = stacks.filter(stack => reaches([(stack.mass, stack.span)], target))
-    piles = sides.group_by(stack => stack.mass).values().flat_map(equals => {
-      if is_mirrored { return left_after(piles, equals, sleeve_count(target)) }
-      var rests = copy piles
-      for _ in 0..sleeve_count(target) { rests = left_after(rests, equals, 1) }
-      rests
-    })
+    piles = sides
+      .group_by(stack => stack.mass)
+      .values()
+      .flat_map(equals => left_after_bar(piles, equals, target.bar, is_mirrored))
   }
 
   not piles.is_empty()
+}
+
+// Every mass that can go on all the sleeves of a bar or a pair at once.
+pub fn sides_at_once(lots: [Lot], on: Bar, is_mirrored: Bool) -> List<Int> {
+  counts = counts_of(lots)
+  stacks = stacks_of(counts.keys(), counts.values()).filter(stack => stack.span <= span(on.sleeve))
+  stacks.group_by(stack => stack.mass).filter_map((side, equals) => {
+    if left_after_bar([counts.values()], equals, on, is_mirrored).is_empty() { none } else { side }
+  })
 }
 
 pub fn pick<T: Copy>(edit rng: random.Rng, choices: [T]) -> T { choices[rng.below(choices.size)] }

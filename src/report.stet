@@ -2,13 +2,13 @@
 import printf
 import unicode
 import ./advice { Advice, Need, Workout }
-import ./demands { Setup }
+import ./demands { Demand, Setup }
 import ./divisors { Divisors }
 import ./findings { Findings, Gap }
-import ./gaps { Reason }
-import ./loading { Loading, Target }
+import ./gaps { Cause, Reason }
+import ./loading { Target }
 import ./ordering
-import ./plan { Lot, Plan, Plate }
+import ./plan { Lift, Lot, Plan, Plate }
 import ./shopping { Purchase }
 import ./units { WeightUnit }
 
@@ -34,6 +34,10 @@ fn Names.target(self, target: Target) -> Text {
   if @has_one_bar { "{target.weight}" } else { "{target.weight} on {target.bar.name}" }
 }
 
+fn Names.demand(self, demand: Demand) -> Text {
+  demand.targets().map(target => @target(target)).join(" + ")
+}
+
 fn Names.stack(self, plates: [Plate]) -> Text { plates.map(plate => @plate(plate)).join(", ") }
 
 fn Names.lot(self, lot: Lot) -> Text { "{lot.count} x {@plate(lot.plate)}" }
@@ -47,7 +51,7 @@ fn indented_table(rows: [List<Text>], alignments: [unicode.Align], indent: Str =
 fn need_row(need: Need, names: Names) -> List<Text> {
   item = need.item
   var why =
-    need.lost.first_items(weights_named_per_item).map(target => names.target(target)).join(", ")
+    need.lost.first_items(weights_named_per_item).map(demand => names.demand(demand)).join(", ")
   if need.lost.size > weights_named_per_item {
     why += " and {need.lost.size - weights_named_per_item} more"
   }
@@ -62,7 +66,7 @@ fn need_row(need: Need, names: Names) -> List<Text> {
 }
 
 fn share_of_plan(given: Advice) -> Text {
-  planned = given.targets.size.with_noun("planned weight", "planned weights")
+  planned = given.planned.size.with_noun("planned weight", "planned weights")
   if given.is_complete() { "every planned weight" } else { "{given.loaded.size} of {planned}" }
 }
 
@@ -92,7 +96,7 @@ fn purchase_row(purchase: Purchase, verdict: Str, found: Findings, names: Names)
   [
     verdict,
     "{purchase.cost()}",
-    "{purchase.loads} of {found.advice.targets.size}",
+    "{purchase.loads} of {found.advice.planned.size}",
     if plates.is_empty() { "nothing" } else { plates },
   ]
 }
@@ -117,7 +121,7 @@ fn comparison(found: Findings, names: Names) -> Text? {
   }
 
   if found.purchases.all(purchase => not purchase.items.is_empty()) {
-    today = Purchase { items: [], loads: found.advice.targets.size - found.gaps.size }
+    today = Purchase { items: [], loads: found.advice.planned.size - found.gaps.size }
     rows.push(purchase_row(today, "today", found, names))
   }
 
@@ -141,6 +145,15 @@ fn divisors_text(found: Divisors) -> Text {
   "every plate is a multiple of {sizes}, so the bar only goes up in steps of {steps}"
 }
 
+fn extras_text(extras: [Lot], are_fewest: Bool, names: Names) -> Text {
+  plates = names.lots(extras)
+  if are_fewest {
+    "it takes another {plates}"
+  } else {
+    "another {plates} would do, and fewer might"
+  }
+}
+
 fn reason_text(reason: Reason, target: Target, names: Names) -> Text {
   match reason {
     :below_bar => "the empty bar already weighs {target.bar.weight}"
@@ -148,25 +161,42 @@ fn reason_text(reason: Reason, target: Target, names: Names) -> Text {
       "too few plates: the bar and all of them come to only {target.weight.unit.show(mass)}"
     :divisors(found) => divisors_text(found)
     :sleeve => "the plates that add up to it overrun the {target.bar.sleeve} sleeve"
-    :too_few(extras) => "too few plates of these sizes: it takes another {names.lots(extras)}"
-    :more_would_do(extras) =>
-      "too few plates of these sizes: another {names.lots(extras)} would do, and fewer might"
+    :too_few(extras) => "too few plates of these sizes: {extras_text(extras, true, names)}"
+    :more_would_do(extras) => "too few plates of these sizes: {extras_text(extras, false, names)}"
     :wrong_sizes => "no number of plates of these sizes makes it within the sleeve"
   }
 }
 
+fn cause_text(cause: Cause, demand: Demand, names: Names) -> Text {
+  match cause {
+    :alone(target, reason) => {
+      why = reason_text(reason, target, names)
+      if demand.is_single() { return why }
+      bar = printf.replace_control_chars(target.bar.name)
+      "one {bar} alone can't be loaded to {target.weight}: {why}"
+    }
+    :at_once(extras, are_fewest) =>
+      "too few plates to load them at once: {extras_text(extras, are_fewest, names)}"
+  }
+}
+
 fn gap_row(gap: Gap, names: Names) -> List<Text> {
-  nearest = [gap.neighbors.below, gap.neighbors.above].filter_map(mass => mass)
-  [
-    names.target(gap.target),
-    "nearest: " + nearest.map(mass => gap.target.weight.unit.show(mass)).join(" or "),
-    match gap.fate {
-      :filled => "fixed by the list"
-      :over_budget => "over budget"
-      :left_out => "left out"
-      :out_of_reach(_) => "can't be fixed"
-    },
-  ]
+  var row: List<Text> = [names.demand(gap.demand)]
+  if gap.neighbors is some(neighbors) {
+    nearest = [neighbors.below, neighbors.above].filter_map(mass => mass)
+    row.push(
+      "nearest: " + nearest.map(mass => gap.demand.first.weight.unit.show(mass)).join(" or ")
+    )
+  }
+
+  row.push(match gap.fate {
+    :filled => "fixed by the list"
+    :over_budget => "over budget"
+    :left_out => "left out"
+    :out_of_reach(_) => "can't be fixed"
+  })
+
+  row
 }
 
 // Gives each reason once, above the rows that it explains.
@@ -179,55 +209,69 @@ fn by_reason(heading: Str, explained: [(Text, List<Text>)]) -> Text? {
 }
 
 fn gaps_today(found: Findings, names: Names) -> Text? {
-  explained =
-    found.gaps.map(gap => (reason_text(gap.reason, gap.target, names), gap_row(gap, names)))
+  explained = found.gaps.map(gap => (cause_text(gap.cause, gap.demand, names), gap_row(gap, names)))
   by_reason("WHY YOUR OWN PLATES FALL SHORT", explained)
 }
 
 fn gaps_for_good(found: Findings, names: Names) -> Text? {
   if found.advice.plan.offers.is_empty() { return none }
   explained = found.gaps.filter_map(gap => {
-    :out_of_reach(reason) = gap.fate else return none
-    row: List<Text> = [names.target(gap.target)]
-    (reason_text(reason, gap.target, names), row)
+    :out_of_reach(cause) = gap.fate else return none
+    row: List<Text> = [names.demand(gap.demand)]
+    (cause_text(cause, gap.demand, names), row)
   })
 
   by_reason("WHY THE WHOLE PRICE LIST WOULD STILL FALL SHORT", explained)
 }
 
-// One line if the sides match, and otherwise one for each.
-fn sides_lines(sides: Loading, names: Names) -> List<Text> {
-  if sides.left.is_empty() { return ["empty bar"] }
-  if sides.left == sides.right { return [names.stack(sides.left)] }
-  ["left:  {names.stack(sides.left)}", "right: {names.stack(sides.right)}"]
+// One line if the sleeves match, and otherwise one for each.
+fn sleeve_lines(setup: Setup, names: Names) -> List<Text> {
+  sleeves = setup.sleeves()
+  if sleeves[0].is_empty() { return ["empty bar"] }
+  if sleeves.all(stack => stack == sleeves[0]) { return [names.stack(sleeves[0])] }
+  labels: List<Str> = if setup.twin is none {
+    ["left: ", "right:"]
+  } else {
+    ["left 1: ", "right 1:", "left 2: ", "right 2:"]
+  }
+
+  List.filled_by(sleeves.size, at => "{labels[at]} {names.stack(sleeves[at])}")
 }
 
-fn workout_text(workout: Workout, names: Names) -> Text {
+fn lift_title(lift: Lift, plan: Plan) -> Text {
+  var notes = List<Text>()
+  if lift.bar.is_pair { notes.push("a pair") }
+  if lift.partner is some(at) { notes.push("superset with {plan.lifts[at].name}") }
+  aside = if notes.is_empty() { "" } else { " ({notes.join(", ")})" }
+  printf.replace_control_chars("{lift.name} on {lift.bar.name}{aside}")
+}
+
+fn workout_text(workout: Workout, plan: Plan, names: Names) -> Text {
   lift = workout.lift
   var rows: List<List<Text>> = [["planned", "loaded", "moves", "each side, inside first"]]
-  var on_bar = Loading {}, total = 0
+  var on_bar = Setup {}, total = 0
   for at, weight in lift.weights {
-    sides = workout.loadings[at] else {
+    setup = workout.setups[at] else {
       rows.push(["{weight}", "-", "-", "can't be loaded"])
       continue
     }
 
-    moves = ordering.moves(Setup { bar: on_bar }, Setup { bar: sides })
-    lines = sides_lines(sides, names)
-    rows.push(["{weight}", weight.unit.show(sides.mass(lift.bar)), "{moves}", lines[0]])
+    moves = ordering.moves(on_bar, setup)
+    lines = sleeve_lines(setup, names)
+    rows.push(["{weight}", weight.unit.show(setup.bar.mass(lift.bar)), "{moves}", lines[0]])
     for line in lines[1..] { rows.push(["", "", "", line]) }
     total += moves
-    on_bar = sides
+    on_bar = setup
   }
 
-  total += ordering.moves(Setup { bar: on_bar }, Setup {})
-  title = printf.replace_control_chars("{lift.name} on {lift.bar.name}")
+  total += ordering.moves(on_bar, Setup {})
   listing = indented_table(rows, [:right, :right, :right], "    ")
-  "  {title}: {total} plate moves, with unloading\n{listing}"
+  "  {lift_title(lift, plan)}: {total} plate moves, with unloading\n{listing}"
 }
 
 fn loading_orders(found: Findings, names: Names) -> Text {
-  "LOADING ORDERS\n" + found.advice.workouts.map(workout => workout_text(workout, names)).join("\n")
+  tables = found.advice.workouts.map(workout => workout_text(workout, found.advice.plan, names))
+  "LOADING ORDERS\n" + tables.join("\n")
 }
 
 pub fn text(found: Findings) -> Text {

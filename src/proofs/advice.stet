@@ -14,19 +14,19 @@ spec fn can_spare(
   plate: Plate,
   count: Int,
   supply: [Lot],
-  targets: [Target],
+  wanted: [Demand],
   is_mirrored: Bool,
 ) -> Bool {
-  every target in targets { survives(target, supply, plate, count, is_mirrored) }
+  every demand in wanted { survives(demand, supply, plate, count, is_mirrored) }
 }
 
 // What can be spared from fewer plates can be spared from more, along with the difference.
-proof fn fewer_spare_less(more: [Lot], fewer: [Lot], targets: [Target], is_mirrored: Bool) {
+proof fn fewer_spare_less(more: [Lot], fewer: [Lot], wanted: [Demand], is_mirrored: Bool) {
   require every plate: Plate { supply_of(fewer, plate) <= supply_of(more, plate) }
   claim every plate: Plate, count: Int {
     if count <= 1 + supply_of(more, plate) - supply_of(fewer, plate)
-        and can_spare(plate, 1, fewer, targets, is_mirrored) {
-      can_spare(plate, count, more, targets, is_mirrored)
+        and can_spare(plate, 1, fewer, wanted, is_mirrored) {
+      can_spare(plate, count, more, wanted, is_mirrored)
     }
   }
 }
@@ -35,19 +35,19 @@ proof fn spares_are_gone(
   rest: [Lot],
   supply: [Lot],
   needs: [Need],
-  targets: [Target],
+  wanted: [Demand],
   is_mirrored: Bool,
 ) {
   require is_without_spares(rest, supply, needs)
-  claim every target in targets {
-    if is_loadable(target, rest, is_mirrored) {
-      survives_spares(target, supply, needs, is_mirrored)
+  claim every demand in wanted {
+    if is_satisfiable(demand, rest, is_mirrored) {
+      survives_spares(demand, supply, needs, is_mirrored)
     }
   }
 
   claim every plate: Plate {
-    if not can_spare(plate, 1, rest, targets, is_mirrored) {
-      is_used_up(plate, supply, needs, targets, is_mirrored)
+    if not can_spare(plate, 1, rest, wanted, is_mirrored) {
+      is_used_up(plate, supply, needs, wanted, is_mirrored)
     }
   }
 }
