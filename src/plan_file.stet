@@ -12,6 +12,7 @@ table Keyword | example: Str {
   own         | "own: 4 x 45 lb, 1.4 in thick"
   sale        | "sale: 1.25 kg, 12 mm thick, 6.50 each, 4 in stock"
   lift        | "lift squat: olympic, 135 lb, 185 lb, 100 kg"
+  superset    | "superset: bench, curl"
   tolerance   | "tolerance: 0.5 lb"
   budget      | "budget: 60"
 }
@@ -28,8 +29,8 @@ fn unexpected(wanted: Str, found: Str) -> BadLine {
 fn split_line(text: Str) -> Line {
   (head, rest) = text.cut(':')
   word = head.words().first() else ""
-  keyword =
-    Keyword.from_name(word) else fail unexpected("bar, own, sale, lift, tolerance or budget", word)
+  keyword = Keyword.from_name(word)
+    else fail unexpected("bar, own, sale, lift, superset, tolerance or budget", word)
   fields = rest else fail keyword.misuse()
   name = head.trim().trim_prefix(word).trim()
   if name.is_empty() == (keyword is :bar | :lift) { fail keyword.misuse() }
@@ -68,10 +69,20 @@ fn read_plate(weight_text: Str, thickness_text: Str) -> Plate {
 }
 
 fn read_bar(line: Line) -> Bar {
-  [weight, sleeve_field] = line.fields else fail line.keyword.misuse()
-  sleeve = sleeve_field.strip_prefix("sleeve") else fail line.keyword.misuse()
+  is_pair = match line.fields {
+    [_, _] => false
+    [_, _, field] if field.words().list() is ["a", "pair"] => true
+    else => fail line.keyword.misuse()
+  }
+
+  sleeve = line.fields[1].strip_prefix("sleeve") else fail line.keyword.misuse()
   if line.name.has(',') { fail BadLine { message: "a bar's name can't have a comma" } }
-  Bar { name: line.name, weight: read_weight(weight), sleeve: read_length(sleeve.trim()) }
+  Bar {
+    name: line.name,
+    weight: read_weight(line.fields[0]),
+    sleeve: read_length(sleeve.trim()),
+    is_pair,
+  }
 }
 
 fn read_lot(line: Line) -> Lot {
@@ -104,6 +115,37 @@ fn read_lift(line: Line, bars: [Bar]) -> Lift {
   bar = bars.first_where(known => known.name == bar_name)
     else fail BadLine { message: "no bar above this line is named \"{bar_name}\"" }
   Lift { name: line.name, bar, weights: line.fields[1..].map(field => read_weight(field)) }
+}
+
+// Returns the position of the one lift with this name, which mustn't be in a superset yet.
+fn free_lift(name: Str, lifts: [Lift]) -> Size {
+  at = lifts.find_where(lift => lift.name == name)
+    else fail BadLine { message: "no lift above this line is named \"{name}\"" }
+  if lifts.count(lift => lift.name == name) > 1 {
+    fail BadLine { message: "more than one lift above this line is named \"{name}\"" }
+  }
+
+  if lifts[at].partner is not none {
+    fail BadLine { message: "\"{name}\" is already in a superset" }
+  }
+
+  at
+}
+
+fn read_superset(line: Line, edit lifts: List<Lift>) {
+  [first_name, second_name] = line.fields else fail line.keyword.misuse()
+  first = free_lift(first_name, lifts)
+  second = free_lift(second_name, lifts)
+  if lifts[first].bar == lifts[second].bar {
+    fail BadLine { message: "a superset's lifts have to be on different bars" }
+  }
+
+  if lifts[first].weights.size != lifts[second].weights.size {
+    fail BadLine { message: "a superset's lifts have to have the same number of sets" }
+  }
+
+  lifts[first].partner = second
+  lifts[second].partner = first
 }
 
 type Draft {
@@ -150,6 +192,7 @@ fn Draft.add(edit self, line: Line) {
       @plan.offers.push(offer)
     }
     :lift => @plan.lifts.push(read_lift(line, @bars))
+    :superset => read_superset(line, edit @plan.lifts)
     :tolerance => @plan.tolerance = read_weight(@setting(line))
     :budget => @plan.budget = read_price(@setting(line))
   }

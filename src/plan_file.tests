@@ -46,7 +46,7 @@ fn complaint(line: Str) -> Text {
 
 test "a mistake gives its line and what was expected" {
   expect complaint("plate: 5 lb")
-    == `expected bar, own, sale, lift, tolerance or budget, but found "plate"`
+    == `expected bar, own, sale, lift, superset, tolerance or budget, but found "plate"`
   expect complaint(each("own 2 x 5 lb", "own: 5 lb, 1 in thick", "own a: 2 x 5 lb, 1 in thick"))
     == `expected a line like "own: 4 x 45 lb, 1.4 in thick"`
   expect complaint("own: -2 x 5 lb, 1 in thick")
@@ -65,6 +65,51 @@ test "a mistake gives its line and what was expected" {
   expect complaint("bar b: 15 kg, sleeve 1 in") == `there's already a bar named "b"`
   expect complaint("bar a, b: 15 kg, sleeve 1 in") == "a bar's name can't have a comma"
   expect complaint("budget: 7") == "the budget is given twice"
+}
+
+test "a bar may be a pair" {
+  expect read("bar b: 10 lb, sleeve 5 in, a  pair\nlift a: b, 20 lb").lifts[0].bar.is_pair
+  expect complaint("bar c: 10 lb, sleeve 5 in, {each("pair", "", "a pair, a pair")}")
+    == `expected a line like "bar olympic: 20 kg, sleeve 415 mm"`
+}
+
+const lifts_on_two_bars = """
+  bar long: 45 lb, sleeve 16 in
+  bar short: 20 lb, sleeve 7 in
+  lift bench: long, 95 lb
+  lift squat: long, 135 lb
+  lift twice: long, 95 lb
+  lift twice: long, 95 lb
+  lift two sets: long, 95 lb, 95 lb
+  lift front raise: short, 30 lb
+  lift curl: short, 70 lb
+  superset: front raise, squat
+  """
+
+test "a superset joins two lifts from above, whatever comes below" {
+  given = read("{lifts_on_two_bars}\nsuperset: bench, curl\nlift curl: short, 30 lb")
+  expect given.lifts.map(lift => lift.partner) == [6, 5, none, none, none, 1, 0, none]
+}
+
+test "a bad superset is refused, with its line" {
+  (names, message) = each(
+    ("bench", `expected a line like "superset: bench, curl"`),
+    ("bench, curl, squat", `expected a line like "superset: bench, curl"`),
+    ("bench,", `no lift above this line is named ""`),
+    ("below, curl", `no lift above this line is named "below"`),
+    ("curl, twice", `more than one lift above this line is named "twice"`),
+    ("bench, bench", "a superset's lifts have to be on different bars"),
+    ("bench, two sets", "a superset's lifts have to be on different bars"),
+    ("two sets, curl", "a superset's lifts have to have the same number of sets"),
+    ("squat, curl", `"squat" is already in a superset`),
+    ("bench, front raise", `"front raise" is already in a superset`),
+  )
+  _ = read("{lifts_on_two_bars}\nsuperset: {names}\nlift below: long, 95 lb") catch mistake {
+    expect mistake == Mistake { line: 11, message }
+    return
+  }
+
+  panic("the superset was accepted")
 }
 
 test "a plan needs a lift" { expect read("") fails Mistake { line: none, .. } }
