@@ -16,6 +16,9 @@ pub const per_split_step = 190
 // A way to make up a side of a pair or a round from pounds and kilograms.
 pub const per_share = 30
 
+// Comparing some plates with others that were enough for a pair or a round, or too few.
+pub const per_bound = 4
+
 // A sum in a new pile, asking a pile to fill some sleeves, a search for a way to, and a step of it.
 pub const per_pile_sum = 15
 pub const per_pile_question = 300

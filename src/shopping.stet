@@ -17,6 +17,9 @@ part fallback
 // change what those searches find. It isn't timed, so a plan always gets the same report.
 const work_per_branch = 200
 
+// Sharing plates out counts against it too, at this rate.
+const effort_per_work = 10
+
 // A few seconds, for a purchase that he can't make anyway.
 const patience_over_budget = 200_000_000
 
@@ -62,7 +65,32 @@ type Goal { whole: Window, question: Question }
 // What was found last is often still possible, and is quick to try.
 type Question =
   | single(window: Window, last_loading: Sides?)
-  | shared(wants: List<Want>, last_used: Counts?)
+  | shared(wants: List<Want>, bounds: Bounds)
+
+// Sharing plates out is slow, so more is remembered: the plates that the latest layouts took, and
+// the latest sets of plates that had none.
+type Bounds { enough: List<Counts> = [], too_few: List<Counts> = [] }
+
+const max_remembered_bounds = 64
+
+fn Bounds.verdict(self, counts: [Int], edit spent: Int) -> Bool? {
+  for _, used in reverse @enough {
+    spent += effort.per_bound
+    if sharing.is_within(used, counts) { return true }
+  }
+
+  for _, tried in reverse @too_few {
+    spent += effort.per_bound
+    if sharing.is_within(counts, tried) { return false }
+  }
+
+  none
+}
+
+fn remember(edit latest: List<Counts>, counts: [Int]) {
+  if latest.size == max_remembered_bounds { _ = latest.remove(0) }
+  latest.push(counts)
+}
 
 fn goal_of(demand: Demand) -> Goal {
   wants = wants_of(demand)
@@ -71,7 +99,7 @@ fn goal_of(demand: Demand) -> Goal {
     question: if demand.is_single() {
       :single(wants[0].window, none)
     } else {
-      :shared(wants, none)
+      :shared(wants, Bounds {})
     },
   }
 }
@@ -86,6 +114,7 @@ pub type Shop {
   // Lightest first. A list of `goals` has positions in this one, in order.
   goals: List<Goal>,
   branch_count: Int = 0,
+  bounds_spent: Int = 0,
   // The answer of `without_budget`, which can be needed twice.
   known_without_budget: (List<Int>, Bool)? = none,
 }
@@ -108,9 +137,11 @@ pub fn Shop.new(owned: [Lot], offers: [Offer], wanted: [Demand], is_mirrored: Bo
   }
 }
 
+fn Shop.spent_on_sharing(self) -> Int { @sharer.spent + @bounds_spent }
+
 // The effort that all of its searches have taken so far.
 fn Shop.spent(self) -> Int {
-  @branch_count * effort.per_branch + @loader.spent + @sharer.spent + @floor.spent
+  @branch_count * effort.per_branch + @loader.spent + @spent_on_sharing() + @floor.spent
 }
 
 fn Shop.counts_with(self, packs: [Int]) -> Counts {
@@ -132,10 +163,14 @@ fn Shop.can_load(edit self, goal: Int, counts: [Int]) -> Bool {
       sides = @loader.find(counts, window) else return false
       last_loading = sides
     }
-    :shared(wants, last_used) => {
-      if last_used is some(used) and sharing.is_within(used, counts) { return true }
-      stacks = @sharer.find(counts, wants) else return false
-      last_used = sharing.total_of(stacks, counts.size)
+    :shared(wants, bounds) => {
+      if bounds.verdict(counts, edit @bounds_spent) is some(known) { return known }
+      stacks = @sharer.find(counts, wants) else {
+        remember(edit bounds.too_few, counts)
+        return false
+      }
+
+      remember(edit bounds.enough, sharing.total_of(stacks, counts.size))
     }
   }
 
@@ -239,7 +274,10 @@ fn Shop.branch(edit self, next: Int, goals: [Int], edit search: Search) {
     counts[choice.kind] += choice.affordable(unspent) * choice.offer.pack.plates
   }
 
-  possible = @loadable(goals[..end], counts, search.wanted) else return
+  spent_before = @spent_on_sharing()
+  still_possible = @loadable(goals[..end], counts, search.wanted)
+  search.spend((@spent_on_sharing() - spent_before) / effort_per_work)
+  possible = still_possible else return
   if next == @choices.size {
     var packs = copy search.packs
     @trim(edit packs, possible, search.wanted)
