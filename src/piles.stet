@@ -1,10 +1,10 @@
 // Fills several sleeves from one pile of plates, once it's been decided how many pounds and how
 // many kilograms go on each.
 //
-// The sleeves are filled one after another, lightest plates first. What he's short of is usually a
-// small plate, and trying every way to place the big ones wouldn't mend that. So the search first
-// shares out only the lightest kind and lets each sleeve have all of the others, then shares out
-// the two lightest, and so on.
+// The sleeves are filled one after another. What he's short of is usually a few small plates, and
+// trying every way to place the others wouldn't mend that. So the search first shares out only the
+// scarcest kind and lets each sleeve have all of the others, then shares out the two scarcest, and
+// so on.
 import ./effort
 import ./plan { Plate }
 import ./rack { Counts }
@@ -36,122 +36,151 @@ fn Slot.after(self, count: Int, plate: Plate) -> Slot {
   }
 }
 
+// How many plates of one kind the slot could take.
+fn Slot.room_for(self, plate: Plate) -> Int {
+  @copies
+    * min(@mass_in(plate.weight.unit) / plate.weight.mass(), @room / plate.thickness.nanometers())
+}
+
 // The most that any question will ask for, on all of its sleeves together.
 pub data Totals { mass: Int, length: Int }
 
-// The sums of one unit's plates. The table at `n` has those of the first n kinds.
-type Tables = List<Frozen<Sums>>
+// The plates of one kind. `kind` is its position in the list that the pile was made from.
+type Row { kind: Int, plate: Plate, count: Int }
 
-fn tables_of(unit: WeightUnit, kinds: [Plate], counts: [Int], most: Totals) -> Tables {
-  var tables: Tables = [Frozen.of(sums.no_plates())]
-  for kind, plate in kinds {
-    if plate.weight.unit != unit or counts[kind] == 0 {
-      tables.push(tables[kind])
-      continue
+// The sums that some plates make, in each unit.
+type Tables { pounds: Frozen<Sums>, kilos: Frozen<Sums> }
+
+fn Tables.with_row(self, row: Row, most: Totals) -> Tables {
+  item = Sum { mass: row.plate.weight.mass(), length: row.plate.thickness.nanometers() }
+  if row.plate.weight.unit is :lb {
+    Tables {
+      ..self,
+      pounds: Frozen.of(sums.with_copies(@pounds, row.count, item, most.mass, most.length)),
     }
-
-    item = Sum { mass: plate.weight.mass(), length: plate.thickness.nanometers() }
-    grown = sums.with_copies(tables[kind], counts[kind], item, most.mass, most.length)
-    tables.push(Frozen.of(grown))
+  } else {
+    Tables {
+      ..self,
+      kilos: Frozen.of(sums.with_copies(@kilos, row.count, item, most.mass, most.length)),
+    }
   }
-
-  tables
 }
 
-pub type Pile { kinds: List<Plate>, counts: Counts, pounds: Tables, kilos: Tables }
+fn Tables.sums_in(self, unit: WeightUnit) -> Frozen<Sums> {
+  if unit is :lb { @pounds } else { @kilos }
+}
 
-// The search is quickest if `kinds` has the heaviest first.
+// Whether the plates might fill the slot, if it had them all to itself.
+fn Tables.may_fill(self, slot: Slot) -> Bool {
+  in_pounds = length_for(@pounds, slot.pounds) else return false
+  in_kilos = length_for(@kilos, slot.kilos) else return false
+  in_pounds + in_kilos <= slot.room
+}
+
+pub type Pile {
+  kind_count: Size,
+  most: Totals,
+  // The scarcest are last: those that weigh the least all together.
+  rows: List<Row>,
+  // tables[n] has the sums of rows[..n].
+  tables: List<Tables>,
+}
+
 pub fn Pile.new(kinds: [Plate], counts: [Int], most: Totals) -> Pile {
-  Pile {
-    kinds,
-    counts,
-    pounds: tables_of(:lb, kinds, counts, most),
-    kilos: tables_of(:kg, kinds, counts, most),
-  }
+  rows = List
+    .filled_by(kinds.size, kind => Row { kind, plate: kinds[kind], count: counts[kind] })
+    .filter(row => row.count > 0)
+    .sorted_by(row => -i128(row.count) * row.plate.weight.mass())
+  empty = Frozen.of(sums.no_plates())
+  var tables: List<Tables> = [Tables { pounds: empty, kilos: empty }]
+  for at, row in rows { tables.push(tables[at].with_row(row, most)) }
+  Pile { kind_count: kinds.size, most, rows, tables }
 }
 
 // Every mass that the plates of one unit add up to.
-pub fn Pile.sums_in(self, unit: WeightUnit) -> Frozen<Sums> {
-  if unit is :lb { @pounds[@kinds.size] } else { @kilos[@kinds.size] }
-}
+pub fn Pile.sums_in(self, unit: WeightUnit) -> Frozen<Sums> { @tables[@rows.size].sums_in(unit) }
 
 // A measure of the memory that the pile takes, and of the work that went into it.
 pub fn Pile.sum_count(self) -> Int {
   var total = 0
-  for kind, count in @counts {
-    if count == 0 { continue }
-    total += if @kinds[kind].weight.unit is :lb {
-      @pounds[kind + 1].size
-    } else {
-      @kilos[kind + 1].size
-    }
-  }
-
+  for at, row in @rows { total += @tables[at + 1].sums_in(row.plate.weight.unit).size }
   total
 }
 
-// Whether the first `open` kinds might fill the slot, if it had them all to itself.
-fn Pile.may_fill(self, slot: Slot, open: Int) -> Bool {
-  in_pounds = length_for(@pounds[open], slot.pounds) else return false
-  in_kilos = length_for(@kilos[open], slot.kilos) else return false
-  in_pounds + in_kilos <= slot.room
-}
-
-// Whether the plates might fill all the slots, if those were one long sleeve.
-fn Pile.may_fill_all(self, slots: [Slot]) -> Bool {
-  whole = Slot {
+// All the slots as one long sleeve.
+fn merged(slots: [Slot]) -> Slot {
+  Slot {
     pounds: slots.sum(slot => slot.copies * slot.pounds),
     kilos: slots.sum(slot => slot.copies * slot.kilos),
     room: slots.sum(slot => slot.copies * slot.room),
     copies: 1,
   }
+}
 
-  @may_fill(whole, @kinds.size)
+fn Slot.is_within(self, most: Totals) -> Bool {
+  max(@pounds, @kilos) <= most.mass and @room <= most.length
+}
+
+// Whether the plates weigh enough in this unit, leaving out those that no slot has room for.
+fn Pile.weighs_enough(self, unused: [Int], slots: [Slot], unit: WeightUnit) -> Bool {
+  var missing = slots.sum(slot => slot.copies * slot.mass_in(unit))
+  for at, row in @rows {
+    if missing <= 0 { break }
+    if row.plate.weight.unit != unit { continue }
+    missing -= min(unused[at], slots.sum(slot => slot.room_for(row.plate)))
+      * row.plate.weight.mass()
+  }
+
+  missing <= 0
 }
 
 type Search {
-  // The kinds before this one aren't shared out.
+  // The rows before this one aren't shared out.
   first_shared: Int,
-  unused: Counts,
-  // A stack for each slot. It has only the kinds that are shared out.
+  // How many plates are left in each row.
+  unused: List<Int>,
+  // A stack for each slot. It has only the plates that are shared out.
   stacks: List<Counts>,
   // The slots from this position on can't be filled with these plates.
-  dead_ends: Set<(Int, Counts)> = Set(),
+  dead_ends: Set<(Int, List<Int>)> = Set(),
   steps: Int = 0,
 }
 
 fn Pile.fill_from(self, slots: [Slot], at: Int, edit search: Search) -> Bool {
   slot = slots.get(at) else return true
   point = (at, copy search.unused)
-  if search.dead_ends.has(point) or not @may_fill(slot, @kinds.size) { return false }
-  if @finish(slots, at, slot, @kinds.size, edit search) { return true }
+  if search.dead_ends.has(point) or not @tables[@rows.size].may_fill(slot) { return false }
+  if not WeightUnit.all.all(unit => @weighs_enough(search.unused, slots[at..], unit)) {
+    return false
+  }
+
+  if @finish(slots, at, slot, @rows.size, edit search) { return true }
   search.dead_ends.add(point)
   false
 }
 
-// Makes the `rest` of the slot at `at` from the first `open` kinds, and then fills the later slots.
+// Makes the `rest` of the slot at `at` from the first `open` rows, and then fills the later slots.
 fn Pile.finish(self, slots: [Slot], at: Int, rest: Slot, open: Int, edit search: Search) -> Bool {
   search.steps += 1
   if open <= search.first_shared or (rest.pounds == 0 and rest.kilos == 0) {
     return @fill_from(slots, at + 1, edit search)
   }
 
-  kind = open - 1
-  plate = @kinds[kind]
-  unused = search.unused[kind]
-  for count in 0..=min(
-    unused / rest.copies,
-    rest.mass_in(plate.weight.unit) / plate.weight.mass(),
-  ) {
+  next = open - 1
+  Row { kind, plate, .. } = @rows[next]
+  unused = search.unused[next]
+  most = min(unused / rest.copies, rest.mass_in(plate.weight.unit) / plate.weight.mass())
+  for count in 0..=most {
     search.steps += 1
     later = rest.after(count, plate)
-    if not @may_fill(later, kind) { continue }
-    search.unused[kind] = unused - count * rest.copies
+    if later.room < 0 { break }
+    if not @tables[next].may_fill(later) { continue }
+    search.unused[next] = unused - count * rest.copies
     search.stacks[at][kind] = count
-    if @finish(slots, at, later, kind, edit search) { return true }
+    if @finish(slots, at, later, next, edit search) { return true }
   }
 
-  search.unused[kind] = unused
+  search.unused[next] = unused
   search.stacks[at][kind] = 0
   false
 }
@@ -159,12 +188,13 @@ fn Pile.finish(self, slots: [Slot], at: Int, rest: Slot, open: Int, edit search:
 // Returns a stack for each slot, or none if there's no way to fill them all. It adds the effort of
 // finding out to `spent`.
 pub fn Pile.fill(self, slots: [Slot], edit spent: Int) -> List<Counts>? {
-  if not @may_fill_all(slots) { return none }
-  empty = List.filled(slots.size, List.filled(@kinds.size, 0))
+  require merged(slots).is_within(@most) and slots.all(slot => slot.is_within(@most))
+
+  if not @tables[@rows.size].may_fill(merged(slots)) { return none }
+  empty = List.filled(slots.size, List.filled(@kind_count, 0))
   var stacks = copy empty
-  for first_shared in reverse 0..@kinds.size {
-    if @counts[first_shared] == 0 { continue }
-    var search = Search { first_shared, unused: @counts, stacks: empty }
+  for first_shared in reverse 0..@rows.size {
+    var search = Search { first_shared, unused: @rows.map(row => row.count), stacks: empty }
     is_filled = @fill_from(slots, 0, edit search)
     spent += effort.per_pile_search + search.steps * effort.per_pile_step
     if not is_filled { return none }

@@ -42,3 +42,9 @@ test "a lack of small plates is found without trying the big ones" {
   (found, spent) = filled([99, 0, 99, 99, 4], List.filled(5, slot(201, "40 in")))
   expect found is none and spent < effort.per_pile_search + 100 * effort.per_pile_step
 }
+
+test "plates that are too heavy for any sleeve don't hide a lack of others" {
+  // Only the 25s would bring the total up to 96 lb.
+  (found, spent) = filled([9, 0, 2, 9, 30], List.filled(4, slot(24)))
+  expect found is none and spent == effort.per_pile_search
+}

@@ -145,6 +145,10 @@ fn Sharer.joined(self, pounds: [Counts], kilos: [Counts], slots: [Slot]) -> Stac
 
 // Fills the `chosen` slots, and slots for each of the `wants` too.
 fn Sharer.share_out(edit self, supply: Supply, chosen: [Slot], wants: [Want]) -> Stacks? {
+  require wants.size >= 1
+    and wants[0].window.high <= @most.mass
+    and wants[0].window.sleeve <= @most.length
+
   want = wants[0]
   window = want.window
   for a in sums.between(supply.pound_sums, 0, window.high) {
@@ -169,21 +173,36 @@ fn Sharer.share_out(edit self, supply: Supply, chosen: [Slot], wants: [Want]) ->
   none
 }
 
-// Returns a stack for each sleeve, or none if these plates can't meet all the wants at once.
-pub fn Sharer.find(edit self, counts: [Int], wants: [Want]) -> Stacks? {
-  require whole_of(wants).high <= @most.mass and whole_of(wants).sleeve <= @most.length
-
+// Returns a stack for each sleeve, trying the wants in the order that they're given.
+fn Sharer.find_in_order(edit self, counts: [Int], wants: [Want]) -> Stacks? {
   @spent += effort.per_question
   if wants.any(want => want.window.high < 0) { return none }
   pounds = counts_in(:lb, @kinds, counts)
   kilos = counts_in(:kg, @kinds, counts)
   pound_sums = @sums_in(:lb, pounds)
   kilo_sums = @sums_in(:kg, kilos)
-  stacks = try @share_out(Supply { counts, pounds, kilos, pound_sums, kilo_sums }, [], wants)
+  supply = Supply { counts, pounds, kilos, pound_sums, kilo_sums }
+
+  // If the second bar can't be loaded alone, there's no use in trying every way to load the first.
+  if wants is [_, second] and @share_out(supply, [], [second]) is none { return none }
+  stacks = try @share_out(supply, [], wants)
   if not @is_mirrored { return stacks }
   var sleeves = Stacks()
   for at, want in wants { sleeves.grow_by(want.sleeves, stacks[at]) }
   sleeves
+}
+
+// Returns a stack for each sleeve, or none if these plates can't meet one want or two at once.
+pub fn Sharer.find(edit self, counts: [Int], wants: [Want]) -> Stacks? {
+  require 1 <= wants.size <= 2
+
+  // The lighter bar has fewer ways to be loaded, so it's quicker to begin with that one.
+  if wants is [first, second] and second.window.high < first.window.high {
+    stacks = try @find_in_order(counts, [second, first])
+    return stacks[second.sleeves..] + stacks[..second.sleeves]
+  }
+
+  @find_in_order(counts, wants)
 }
 
 fn layout_of(stacks: [Counts], demand: Demand, loader: Loader) -> Layout {
