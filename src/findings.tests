@@ -91,10 +91,10 @@ test "in a full garage, each purchase is the best for its money" (seed: u64, is_
 
   today = garage.loaded_with([])
   at_best = garage.loaded_with(top.items.map(item => item.lot()))
-  expect found.gaps.map(gap => gap.demand.first)
-    == model.targets_in(given).filter(target => not today.has(target))
+  expect found.gaps.map(gap => gap.demand)
+    == model.demands_in(given).filter(demand => not today.has(demand))
   for gap in found.gaps {
-    expect (gap.fate is :out_of_reach(_)) == not at_best.has(gap.demand.first)
+    expect (gap.fate is :out_of_reach(_)) == not at_best.has(gap.demand)
   }
 }
 

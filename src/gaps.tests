@@ -1,6 +1,6 @@
 import random
 import ./fixtures { bar, length, pair, plate, weight }
-import ./garages { Garage, random_garage }
+import ./garages { Garage, random_garage, random_shared_garage }
 import ./model
 import ./plan { Bar, Lift, Plan }
 import ./units { WeightUnit }
@@ -81,13 +81,20 @@ test "every reason and neighbor is true in the model" (seed: u64, is_mirrored: B
   }
 }
 
-// The fewest extra plates, of the kinds that he owns, that would load the target.
-fn fewest_in_model(owned: [Lot], gap: Target, is_mirrored: Bool) -> Int? {
+// The fewest extra plates, of the kinds that he owns, that would load the demand.
+fn fewest_in_model(owned: [Lot], gap: Demand, is_mirrored: Bool) -> Int? {
+  var lifts =
+    model.targets_of(gap).map(set => Lift { name: "lift", bar: set.bar, weights: [set.weight] })
+  if lifts.size == 2 {
+    lifts[0].partner = 1
+    lifts[1].partner = 0
+  }
+
   given = Plan {
     owned,
     offers: owned.map(lot => Offer { plate: lot.plate, pack: :each, price: 0.01, stock: none }),
-    lifts: [Lift { name: "lift", bar: gap.bar, weights: [gap.weight] }],
-    tolerance: gap.tolerance,
+    lifts,
+    tolerance: gap.first.tolerance,
   }
 
   Garage(given, is_mirrored)
@@ -105,13 +112,16 @@ test "in a full garage, a gap asks for the fewest extra plates, and names the gr
   var rng = random.new(seed)
   given = random_garage(edit rng, "6 in", 30)
   loaded = Garage(given, is_mirrored).loaded_with([])
-  for gap in model.targets_in(given).filter(planned => not loaded.has(planned)).first_items(4) {
+  for gap in model.targets_in(given)
+      .filter(planned => not loaded.has(Demand { first: planned }))
+      .first_items(4) {
     match explain(given.owned, gap, is_mirrored) {
       :below_bar | :too_heavy(_) | :sleeve => {}
-      :too_few(extras) =>
-        expect fewest_in_model(given.owned, gap, is_mirrored) == extras.sum(lot => lot.count)
+      :too_few(extras) => expect fewest_in_model(given.owned, Demand { first: gap }, is_mirrored)
+        == extras.sum(lot => lot.count)
       :more_would_do(_) => panic("plates of round weights are searched in full")
-      :wrong_sizes => expect fewest_in_model(given.owned, gap, is_mirrored) is none
+      :wrong_sizes =>
+        expect fewest_in_model(given.owned, Demand { first: gap }, is_mirrored) is none
       :divisors(found) => for (unit, divisor) in [
         (WeightUnit.lb, found.pounds),
         (WeightUnit.kg, found.kilos),
@@ -164,5 +174,32 @@ test "a pair's neighbors are the nearest that the model can load on both handles
   expect neighbors(owned, gap, is_mirrored) == Neighbors {
     below: totals.filter(total => total < model.mass(gap.weight) - model.mass(tolerance)).max(),
     above: totals.filter(total => total > model.mass(gap.weight) + model.mass(tolerance)).min(),
+  }
+}
+
+test "a pair or a round blames a bar that the model can't load alone, or asks for the fewest plates" (
+  seed: u64,
+  is_mirrored: Bool,
+) {
+  set_time_limit(120s)
+  var rng = random.new(seed)
+  given = random_shared_garage(edit rng)
+  bars = model.balanced_bars(given.owned, is_mirrored)
+  for gap in model.demands_in(given) {
+    if model.can_share(given.owned, gap, is_mirrored) { continue }
+    blamed = model.targets_of(gap).filter(set => not model.reaches(bars, set))
+    match cause_of(given.owned, gap, is_mirrored) {
+      :alone(named, reason) => {
+        expect blamed.first() == named
+        handle = Target { ..named, bar: Bar { ..named.bar, is_pair: false } }
+        expect reason == explain(given.owned, handle, is_mirrored)
+      }
+      :at_once(extras, are_fewest) => {
+        expect blamed.is_empty() and are_fewest
+        expect extras.all(extra => given.owned.any(lot => lot.plate == extra.plate))
+        expect model.can_share(given.owned + extras, gap, is_mirrored)
+        expect fewest_in_model(given.owned, gap, is_mirrored) == extras.sum(lot => lot.count)
+      }
+    }
   }
 }

@@ -2,6 +2,7 @@
 // model.tests it tries everything and shares nothing with the searches, but it lists each stack
 // once, where that one lists each pair of stacks for each purchase.
 import random
+import ./demands { Demand }
 import ./fixtures { length, plate, weight }
 import ./loading { Target }
 import ./model { mass, pick, span }
@@ -67,6 +68,39 @@ pub fn random_garage(edit rng: random.Rng, sleeve: Str, steps: Int) -> Plan {
   }
 }
 
+// Has four lifts of three sets on short sleeves. At least one is on a pair or in a superset.
+pub fn random_shared_garage(edit rng: random.Rng) -> Plan {
+  var given = random_garage(edit rng, "1 in", 1)
+  given.owned.truncate(5)
+  given.offers.truncate(4)
+  bars = [("20 lb", "3.5 in"), ("10 lb", "2.5 in"), ("5 kg", "2 in")].map(((size, sleeve)) => {
+    Bar {
+      name: "bar of {size}",
+      weight: weight(size),
+      sleeve: length(sleeve),
+      is_pair: size == "10 lb" or rng.below(4) == 0,
+    }
+  })
+
+  given.lifts = List.filled_by(4, at => {
+    bar = if at == 0 { bars[1] } else { pick(edit rng, bars) }
+    weights = List.filled_by(3, _ => {
+      step = rng.below(9)
+      weight(if bar.weight.unit is :kg { "{5 + 5 * (step / 2)} kg" } else { "{20 + 5 * step} lb" })
+    })
+
+    Lift { name: "lift {at}", bar, weights }
+  })
+
+  for (a, b) in pick(edit rng, [[(0, 1), (2, 3)], [(0, 2), (1, 3)], [(0, 3), (1, 2)]]) {
+    if given.lifts[a].bar == given.lifts[b].bar or rng.below(4) == 0 { continue }
+    given.lifts[a].partner = b
+    given.lifts[b].partner = a
+  }
+
+  given
+}
+
 // A number for each kind of plate in the garage.
 type Tally = List<Int>
 
@@ -75,9 +109,9 @@ type Stack { counts: Tally = [], mass: Int = 0, span: Int = 0 }
 pub type Garage {
   kinds: List<Plate>,
   offers: List<Offer>,
-  // For each target, the extra plates that each of its loadings would take. A loading is left out
-  // if another takes only some of those.
-  shortfalls: Map<Target, List<Tally>>,
+  // For each planned weight, the extra plates that each of its loadings would take. A loading is
+  // left out if another takes only some of those.
+  shortfalls: Map<Demand, List<Tally>>,
 }
 
 fn tally_of(kinds: [Plate], lots: [Lot]) -> Tally {
@@ -108,28 +142,51 @@ fn all_stacks(kinds: [Plate], most: [Int], max_mass: Int, max_span: Int) -> List
   stacks
 }
 
+// The plates that one of `firsts` and one of `seconds` would take together, if there are so many.
+fn totals_of(firsts: [Tally], seconds: [Tally], most: [Int]) -> List<Tally> {
+  var totals = Set<Tally>()
+  for a in firsts {
+    for b in seconds {
+      if any kind, limit in most { a[kind] + b[kind] > limit } { continue }
+      totals.add(List.filled_by(most.size, kind => a[kind] + b[kind]))
+    }
+  }
+
+  totals.keys()
+}
+
+// The plates that each way to load a bar or a pair would take.
+fn uses_of(target: Target, stacks: [Stack], most: [Int], is_mirrored: Bool) -> List<Tally> {
+  sides = stacks.filter(stack => model.reaches([(stack.mass, stack.span)], target))
+  sides.group_by(stack => stack.mass).values().flat_map(equals => {
+    tallies = equals.map(stack => stack.counts)
+    if is_mirrored {
+      copies = tallies.map(tally => tally.map(count => count * model.sleeve_count(target.bar)))
+      return copies.filter(tally => is_within(tally, most))
+    }
+
+    handles = totals_of(tallies, tallies, most)
+    if target.bar.is_pair { totals_of(handles, handles, most) } else { handles }
+  })
+}
+
 fn shortfalls_of(
-  target: Target,
+  demand: Demand,
   stacks: [Stack],
   owned: [Int],
   most: [Int],
   is_mirrored: Bool,
 ) -> List<Tally> {
-  sides = stacks.filter(stack => model.reaches([(stack.mass, stack.span)], target))
-  var least = List<Tally>()
-  for _, equals in sides.group_by(stack => stack.mass) {
-    for at, left in equals {
-      for right in if is_mirrored { equals[at..at + 1] } else { equals[at..] } {
-        if any kind, limit in most { left.counts[kind] + right.counts[kind] > limit } { continue }
-        short = List.filled_by(
-          owned.size,
-          kind => max(left.counts[kind] + right.counts[kind] - owned[kind], 0),
-        )
-        if least.any(other => is_within(other, short)) { continue }
-        least.retain(other => not is_within(short, other))
-        least.push(short)
-      }
-    }
+  var uses = uses_of(demand.first, stacks, most, is_mirrored), least = List<Tally>()
+  if demand.second is some(second) {
+    uses = totals_of(uses, uses_of(second, stacks, most, is_mirrored), most)
+  }
+
+  for used in uses {
+    short = List.filled_by(owned.size, kind => max(used[kind] - owned[kind], 0))
+    if least.any(other => is_within(other, short)) { continue }
+    least.retain(other => not is_within(short, other))
+    least.push(short)
   }
 
   least
@@ -165,18 +222,18 @@ pub fn Garage.new(given: Plan, is_mirrored: Bool) -> Garage {
     kinds,
     offers: given.offers,
     shortfalls: Map.of(
-      targets,
-      target => (copy target, shortfalls_of(target, stacks, owned, most, is_mirrored)),
+      model.demands_in(given),
+      demand => (copy demand, shortfalls_of(demand, stacks, owned, most, is_mirrored)),
     ),
   }
 }
 
-fn Garage.loaded_by(self, extra: [Int]) -> List<Target> {
-  @shortfalls.keys().filter(target => @shortfalls[target].any(short => is_within(short, extra)))
+fn Garage.loaded_by(self, extra: [Int]) -> List<Demand> {
+  @shortfalls.keys().filter(demand => @shortfalls[demand].any(short => is_within(short, extra)))
 }
 
 // The planned weights that he can load if he buys these.
-pub fn Garage.loaded_with(self, bought: [Lot]) -> List<Target> {
+pub fn Garage.loaded_with(self, bought: [Lot]) -> List<Demand> {
   @loaded_by(tally_of(@kinds, bought))
 }
 
@@ -225,11 +282,22 @@ test "the two models agree on small gyms" (seed: u64, is_mirrored: Bool) {
   outcomes = garage.outcomes()
   plain = model.all_purchases(given.offers).map(((cents, lots)) => {
     bars = model.balanced_bars(given.owned + lots, is_mirrored)
-    expect garage.loaded_with(lots) == targets.filter(target => model.reaches(bars, target))
+    expect garage.loaded_with(lots).map(demand => demand.first)
+      == targets.filter(target => model.reaches(bars, target))
     (cents, garage.loaded_with(lots).size)
   })
 
   for (limit, _) in plain {
     expect model.best_within(outcomes, limit) == model.best_within(plain, limit)
   }
+}
+
+test "the two models agree on pairs and rounds" (seed: u64, is_mirrored: Bool) {
+  set_time_limit(120s)
+  var rng = random.new(seed)
+  var given = random_shared_garage(edit rng)
+  given.offers.clear()
+  for edit lot in given.owned { lot.count = 1 + rng.below(5) }
+  expect Garage(given, is_mirrored).loaded_with([])
+    == model.demands_in(given).filter(demand => model.can_share(given.owned, demand, is_mirrored))
 }

@@ -1,12 +1,13 @@
 // These tests run the real main on a simulated machine.
 import random
 import server/scenarios { CommandResult, run_command, write_file }
+import ./demands { Demand }
 import ./fixtures { weight }
 import ./garages { Garage, random_garage }
-import ./loading { Loading, Target }
+import ./loading { Target }
 import ./model { mass, span }
 import ./plan { Bar, Lift, Lot, Plan, Plate }
-import ./printed { LiftTable, Page }
+import ./printed { LiftTable, Page, SetRow }
 import ./units { Money, Weight }
 
 const gym = """
@@ -782,17 +783,36 @@ fn page_for(given: Plan, is_mirrored: Bool) -> (Page, Int) {
   (printed.read(ended.stdout, given), ended.exit_code)
 }
 
-fn expect_safe(sides: Loading, target: Target, supply: [Lot], is_mirrored: Bool) {
-  side = sides.left.sum(on => mass(on.weight))
-  expect sides.right.sum(on => mass(on.weight)) == side
-  for stack in [sides.left, sides.right] {
+// The plates on each of a set's sleeves. It's empty if the set can't be loaded.
+fn sleeves_of(set: SetRow, bar: Bar) -> List<List<Plate>> {
+  if set.sleeves.size <= 1 {
+    expect set.labels.is_empty()
+    return set.sleeves.flat_map(stack => List.filled(model.sleeve_count(bar), stack))
+  }
+
+  expect set.labels.join(", ")
+    == if bar.is_pair { "left 1, right 1, left 2, right 2" } else { "left, right" }
+  expect set.sleeves.any(stack => stack != set.sleeves[0])
+  set.sleeves
+}
+
+fn expect_safe(sleeves: [List<Plate>], target: Target, is_mirrored: Bool) {
+  side = sleeves[0].sum(on => mass(on.weight))
+  for stack in sleeves {
+    expect stack.sum(on => mass(on.weight)) == side
     expect model.reaches([(side, stack.sum(on => span(on.thickness)))], target)
-    for on in stack {
-      on_left = sides.left.count(other => other == on)
-      on_right = sides.right.count(other => other == on)
-      expect on_left + on_right <= supply.filter(lot => lot.plate == on).sum(lot => lot.count)
-      expect on_left == on_right or not is_mirrored
-    }
+    expect not is_mirrored
+      or stack.all(
+        on => stack.count(other => other == on) == sleeves[0].count(other => other == on)
+      )
+  }
+}
+
+fn expect_supplied(sleeves: [List<Plate>], supply: [Lot]) {
+  plates = sleeves.flat_map(stack => stack)
+  for on in plates {
+    expect plates.count(other => other == on)
+      <= supply.filter(lot => lot.plate == on).sum(lot => lot.count)
   }
 }
 
@@ -802,37 +822,70 @@ fn moves_between(from: [Plate], to: [Plate]) -> Int {
   1 + moves_between(from[..from.size - 1], to)
 }
 
-// Follows a lift's table set by set, and returns the targets that it gives a loading for.
-fn follow(
-  table: LiftTable,
-  lift: Lift,
-  given: Plan,
-  supply: [Lot],
-  is_mirrored: Bool,
-) -> List<Target> {
+// Follows a lift's table set by set, and returns the sleeves of each.
+fn follow(table: LiftTable, lift: Lift, given: Plan, is_mirrored: Bool) -> List<List<List<Plate>>> {
   expect table.sets.map(set => weight(set.planned)) == lift.weights
-  var loaded = List<Target>(), on_bar = Loading {}, total = 0
+  var on_bar = List.filled(model.sleeve_count(lift.bar), List<Plate>()), total = 0
   for set in table.sets {
-    sides = set.loading else continue
+    sleeves = sleeves_of(set, lift.bar)
+    if sleeves.is_empty() { continue }
     target = Target { bar: lift.bar, weight: weight(set.planned), tolerance: given.tolerance }
-    expect_safe(sides, target, supply, is_mirrored)
-    loaded.push(target)
+    expect_safe(sleeves, target, is_mirrored)
 
     shown = weight(set.loaded.trim_prefix("~"))
-    error = mass(lift.bar.weight) + 2 * sides.left.sum(on => mass(on.weight)) - mass(shown)
+    error = mass(lift.bar.weight) + 2 * sleeves[0].sum(on => mass(on.weight)) - mass(shown)
     expect set.loaded.starts_with("~") == (error != 0)
     expect shown.unit == target.weight.unit
       and 2 * error.abs() <= mass(weight("0.001 {shown.unit.name}"))
 
-    moves = moves_between(on_bar.left, sides.left) + moves_between(on_bar.right, sides.right)
+    moves = List.filled_by(sleeves.size, at => moves_between(on_bar[at], sleeves[at])).sum()
     expect set.moves == "{moves}"
     total += moves
-    on_bar = sides
+    on_bar = sleeves
   }
 
-  total += on_bar.left.size + on_bar.right.size
-  expect table.title == "{lift.name} on {lift.bar.name}: {total} plate moves, with unloading"
-  loaded
+  total += on_bar.sum(stack => stack.size)
+  aside = match (lift.bar.is_pair, lift.partner) {
+    (false, none) => ""
+    (true, none) => " (a pair)"
+    (false, some(at)) => " (superset with {given.lifts[at].name})"
+    (true, some(at)) => " (a pair, superset with {given.lifts[at].name})"
+  }
+
+  expect table.title == "{lift.name} on {lift.bar.name}{aside}: {total} plate moves, with unloading"
+  table.sets.map(set => sleeves_of(set, lift.bar))
+}
+
+// Returns the planned weights that the tables give loadings for, which they do every time or never.
+fn loaded_on(page: Page, given: Plan, is_mirrored: Bool) -> List<Demand> {
+  expect page.lifts.size == given.lifts.size
+  supply = given.owned + page.list.map(row => row.lot)
+  tables = List.filled_by(
+    given.lifts.size,
+    at => follow(page.lifts[at], given.lifts[at], given, is_mirrored),
+  )
+  var is_loaded = Map<Demand, Bool>()
+  for at, lift in given.lifts {
+    for set, sleeves in tables[at] {
+      first = Target { bar: lift.bar, weight: lift.weights[set], tolerance: given.tolerance }
+      var demand = Demand { first }, all_sleeves = copy sleeves
+      if lift.partner is some(other) {
+        demand.second = Target {
+          ..first,
+          bar: given.lifts[other].bar,
+          weight: given.lifts[other].weights[set],
+        }
+
+        expect tables[other][set].is_empty() == sleeves.is_empty()
+        all_sleeves.extend(tables[other][set])
+      }
+
+      expect_supplied(all_sleeves, supply)
+      expect is_loaded.get_or_insert(demand, not sleeves.is_empty()) == not sleeves.is_empty()
+    }
+  }
+
+  model.demands_in(given).filter(demand => is_loaded[demand])
 }
 
 fn expect_for_sale(page: Page, given: Plan) {
@@ -854,41 +907,28 @@ fn expect_for_sale(page: Page, given: Plan) {
   expect page.total <= (given.budget else page.total)
 }
 
-// Checks all that he could check with only the page and the plan, and returns the targets that have
-// a loading.
-fn expect_consistent(page: Page, exit_code: Int, given: Plan, is_mirrored: Bool) -> List<Target> {
+// Checks all that he could check with only the page and the plan, and returns the planned weights
+// that have a loading.
+fn expect_consistent(page: Page, exit_code: Int, given: Plan, is_mirrored: Bool) -> List<Demand> {
   expect_for_sale(page, given)
-  supply = given.owned + page.list.map(row => row.lot)
-  expect page.lifts.size == given.lifts.size
-  var sets = List<Target>()
-  for at, lift in given.lifts {
-    sets.extend(follow(page.lifts[at], lift, given, supply, is_mirrored))
-  }
-
-  targets = model.targets_in(given)
-  loaded = targets.filter(target => sets.has(target))
-  expect sets.size == given.lifts.sum(lift => lift.weights.count(planned => loaded.has(Target {
-    bar: lift.bar,
-    weight: planned,
-    tolerance: given.tolerance,
-  })))
-
-  expect exit_code == if loaded == targets { 0 } else { 1 }
+  wanted = model.demands_in(given)
+  loaded = loaded_on(page, given, is_mirrored)
+  expect exit_code == if loaded == wanted { 0 } else { 1 }
   opening = if page.list.is_empty() {
     "Buy nothing. Your plates load"
   } else {
     "With these you can load"
   }
 
-  planned = targets.size.with_noun("planned weight", "planned weights")
-  share = if loaded == targets { "every planned weight" } else { "{loaded.size} of {planned}" }
+  planned = wanted.size.with_noun("planned weight", "planned weights")
+  share = if loaded == wanted { "every planned weight" } else { "{loaded.size} of {planned}" }
   expect page.promise == "{opening} {share}."
   loaded
 }
 
-fn name_of(target: Target, given: Plan) -> Text {
-  has_one_bar = given.lifts.all(lift => lift.bar == target.bar)
-  if has_one_bar { "{target.weight}" } else { "{target.weight} on {target.bar.name}" }
+fn name_of(demand: Demand, given: Plan) -> Text {
+  if given.lifts.all(lift => lift.bar == demand.first.bar) { return "{demand.first.weight}" }
+  model.targets_of(demand).map(target => "{target.weight} on {target.bar.name}").join(" + ")
 }
 
 fn expect_needed(page: Page, given: Plan, garage: Garage) {
@@ -903,10 +943,10 @@ fn expect_needed(page: Page, given: Plan, garage: Garage) {
     var fewer = copy bought
     fewer[at].count -= if row.pack is :pair { 2 } else { 1 }
     kept = garage.loaded_with(fewer)
-    lost = loaded.filter(target => not kept.has(target))
+    lost = loaded.filter(demand => not kept.has(demand))
     expect not lost.is_empty()
 
-    var expected = lost.first_items(3).map(target => name_of(target, given)).join(", ")
+    var expected = lost.first_items(3).map(demand => name_of(demand, given)).join(", ")
     if lost.size > 3 { expected += " and {lost.size - 3} more" }
     if has_spare { expected += " (sold in pairs, so one is spare)" }
     expect row.needed_for == expected
@@ -924,7 +964,7 @@ fn expect_compared(page: Page, given: Plan, garage: Garage) {
   var limit = Int.max_value()
   for at, row in page.compared {
     loads = garage.loaded_with(row.lots).size
-    expect row.loads == "{loads} of {model.targets_in(given).size}"
+    expect row.loads == "{loads} of {model.demands_in(given).size}"
     if at == Int(is_short_of_money) {
       expect (row.verdict, row.cost, row.lots) == ("recommended", page.total, bought)
     } else if row.lots.is_empty() {
@@ -946,19 +986,20 @@ fn expect_gaps(page: Page, given: Plan, garage: Garage) {
   today = garage.loaded_with([])
   after = garage.loaded_with(page.list.map(row => row.lot))
   at_best = garage.loaded_with(garages.all_for_sale(given))
-  expected = model.targets_in(given).filter(target => not today.has(target)).map(target => {
-    fate = if after.has(target) {
+  expected = model.demands_in(given).filter(demand => not today.has(demand)).map(demand => {
+    fate = if after.has(demand) {
       "fixed by the list"
-    } else if at_best.has(target) {
+    } else if at_best.has(demand) {
       if page.is_list_cut_short { "left out" } else { "over budget" }
     } else {
       "can't be fixed"
     }
 
-    "{name_of(target, given)}: {fate}"
+    "{name_of(demand, given)}: {demand.second is none} {fate}"
   })
 
-  expect page.gaps.map(row => "{row.target}: {row.fate}").sorted() == expected.sorted()
+  expect page.gaps.map(row => "{row.target}: {row.has_nearest} {row.fate}").sorted()
+    == expected.sorted()
 }
 
 type Gym = small | garage
@@ -977,6 +1018,17 @@ test "the printed report of a drawn plan is true in the model" (
 
   given.lifts.truncate(1 + rng.below(3))
   for edit lift in given.lifts { lift.bar.name = "{lift.bar.weight} by {lift.bar.sleeve}" }
+  expect_true_wherever_stopped(given, is_mirrored, edit rng)
+}
+
+test "so is that of a drawn plan with pairs and supersets" (seed: u64, is_mirrored: Bool)
+    with scenarios {
+  set_time_limit(120s)
+  var rng = random.new(seed)
+  expect_true_wherever_stopped(garages.random_shared_garage(edit rng), is_mirrored, edit rng)
+}
+
+fn expect_true_wherever_stopped(given: Plan, is_mirrored: Bool, edit rng: random.Rng) {
   garage = Garage(given, is_mirrored)
   (page, exit_code) = page_for(given, is_mirrored)
   expect not page.is_list_cut_short and not page.are_cheaper_cut_short
@@ -1026,7 +1078,7 @@ test "a plan that some purchase can load is loaded for no more money" (seed: u64
   }
 
   (page, exit_code) = page_for(given, is_mirrored)
-  expect expect_consistent(page, exit_code, given, is_mirrored) == model.targets_in(given)
+  expect expect_consistent(page, exit_code, given, is_mirrored) == model.demands_in(given)
 }
 
 // Puts some pairs on the bar, and returns its weight to the gram.

@@ -1,7 +1,6 @@
 // Writes a plan as the lifter would, and reads a report as he would. It uses nothing of
 // report.stet, so that tests can judge what's on the page and not what was meant to be.
 import ./fixtures { length, weight }
-import ./loading { Loading }
 import ./plan { Lot, Pack, Plan, Plate }
 import ./units { Money }
 
@@ -9,7 +8,8 @@ pub fn plan_text(given: Plan) -> Text {
   var text = "tolerance: {given.tolerance}\n"
   if given.budget is some(budget) { text.add("budget: {budget}\n") }
   for bar in Set.of(given.lifts.map(lift => lift.bar)) {
-    text.add("bar {bar.name}: {bar.weight}, sleeve {bar.sleeve}\n")
+    text.add("bar {bar.name}: {bar.weight}, sleeve {bar.sleeve}")
+    text.add(if bar.is_pair { ", a pair\n" } else { "\n" })
   }
 
   for lot in given.owned {
@@ -27,13 +27,29 @@ pub fn plan_text(given: Plan) -> Text {
     text.add("lift {lift.name}: {lift.bar.name}, {weights}\n")
   }
 
+  // The later lift is named first, since the order on this line shouldn't matter.
+  for at, lift in given.lifts {
+    if lift.partner is some(other) and other < at {
+      text.add("superset: {lift.name}, {given.lifts[other].name}\n")
+    }
+  }
+
   text
 }
 
 pub data ListRow { lot: Lot, pack: Pack, price: Money, cost: Money, needed_for: Text }
 pub data ComparedRow { verdict: Text, cost: Money, loads: Text, lots: List<Lot> }
-pub data GapRow { target: Text, fate: Text }
-pub data SetRow { planned: Text, loaded: Text, moves: Text, loading: Loading? }
+pub data GapRow { target: Text, has_nearest: Bool, fate: Text }
+
+// `sleeves` has one stack if they're all alike, and none if the set can't be loaded.
+pub data SetRow {
+  planned: Text,
+  loaded: Text,
+  moves: Text,
+  sleeves: List<List<Plate>>,
+  labels: List<Text> = [],
+}
+
 pub data LiftTable { title: Text, sets: List<SetRow> = [] }
 
 pub data Page {
@@ -114,33 +130,22 @@ fn Page.read_compared(edit self, cells: [Str], given: Plan) {
 }
 
 fn Page.read_order(edit self, cells: [Str], given: Plan) {
-  if cells is [title] and not title.starts_with("right: ") {
+  if cells is [title] and title.ends_with("with unloading") {
     return @lifts.push(LiftTable { title })
   }
 
+  if cells is ["planned", "loaded", "moves", "each side, inside first"] { return }
   edit sets = @lifts[@lifts.size - 1].sets
-  match cells {
-    ["planned", "loaded", "moves", "each side, inside first"] => {}
-    [planned, loaded, moves, "can't be loaded"] =>
-      sets.push(SetRow { planned, loaded, moves, loading: none })
-    [planned, loaded, moves, names] => {
-      both = stack_named(names, given)
-      sets.push(SetRow { planned, loaded, moves, loading: Loading { left: both, right: both } })
-    }
-    [planned, loaded, moves, "left:", names] => {
-      sets.push(SetRow {
-        planned,
-        loaded,
-        moves,
-        loading: Loading { left: stack_named(names, given) },
-      })
-    }
-    [names] => {
-      edit sides = sets[sets.size - 1].loading else panic("a right side has no left")
-      sides.right = stack_named(names.trim_prefix("right: "), given)
-    }
-    else => panic("a set can't be read")
+  if cells is [planned, loaded, moves, _, ..] {
+    sets.push(SetRow { planned, loaded, moves, sleeves: [] })
   }
+
+  edit set = sets[sets.size - 1]
+  line = cells[if cells.size > 3 { 3 } else { 0 }..].join(" ")
+  if line == "can't be loaded" { return }
+  (label, names) = line.cut_text(": ")
+  if names is not none { set.labels.push(label) }
+  set.sleeves.push(stack_named(names else label, given))
 }
 
 pub fn read(report: Str, given: Plan) -> Page {
@@ -155,8 +160,12 @@ pub fn read(report: Str, given: Plan) -> Page {
     match heading {
       "SHOPPING LIST" => page.read_list(cells, given)
       "PURCHASES COMPARED" => page.read_compared(cells, given)
-      "WHY YOUR OWN PLATES FALL SHORT" => if cells is [target, _, fate] {
-        page.gaps.push(GapRow { target, fate })
+      "WHY YOUR OWN PLATES FALL SHORT" => if cells.size > 1 {
+        page.gaps.push(GapRow {
+          target: cells[0],
+          has_nearest: cells.size == 3,
+          fate: cells[cells.size - 1],
+        })
       }
       "WHY THE WHOLE PRICE LIST WOULD STILL FALL SHORT" => {}
       "LOADING ORDERS" => page.read_order(cells, given)

@@ -188,7 +188,16 @@ test "wherever the searches stop, each purchase is sound, and is the best unless
 ) {
   set_time_limit(120s)
   var rng = random.new(seed)
-  given = random_garage(edit rng, "6 in", 30)
+  expect_honest_wherever_stopped(random_garage(edit rng, "6 in", 30), is_mirrored, edit rng)
+}
+
+test "the same goes for plans with pairs and rounds" (seed: u64, is_mirrored: Bool) {
+  set_time_limit(120s)
+  var rng = random.new(seed)
+  expect_honest_wherever_stopped(garages.random_shared_garage(edit rng), is_mirrored, edit rng)
+}
+
+fn expect_honest_wherever_stopped(given: plan.Plan, is_mirrored: Bool, edit rng: random.Rng) {
   garage = Garage(given, is_mirrored)
   outcomes = garage.outcomes()
   row_count = model.pick(edit rng, [1, 2, 4, 99])
