@@ -6,10 +6,14 @@
 // scarcest kind and lets each sleeve have all of the others, then shares out the two scarcest, and
 // so on.
 import ./effort
+import ./loading { copies_of, length_of }
 import ./plan { Plate }
 import ./rack { Counts }
-import ./sums { Sum, Sums, length_for }
+import ./stacks as stack_facts { mass_in, without }
+import ./sums { Sum, Sums, adds_copies, is_free_table, length_for }
 import ./units { WeightUnit }
+
+part proofs/piles
 
 // A stack that's wanted, with these masses in no more than `room` nanometers. On a mirrored bar,
 // one slot stands for all the sleeves, and takes that many copies of its stack.
@@ -27,6 +31,8 @@ pub fn Slot.only(self, unit: WeightUnit) -> Slot {
 }
 
 fn Slot.after(self, count: Int, plate: Plate) -> Slot {
+  claim is_after(result, self, count, plate)
+
   mass = count * plate.weight.mass()
   room = @room - count * plate.thickness.nanometers()
   if plate.weight.unit is :lb {
@@ -38,6 +44,8 @@ fn Slot.after(self, count: Int, plate: Plate) -> Slot {
 
 // How many plates of one kind the slot could take.
 fn Slot.room_for(self, plate: Plate) -> Int {
+  claim result == most_of(plate, self)
+
   @copies
     * min(@mass_in(plate.weight.unit) / plate.weight.mass(), @room / plate.thickness.nanometers())
 }
@@ -45,73 +53,116 @@ fn Slot.room_for(self, plate: Plate) -> Int {
 // The most that any question will ask for, on all of its sleeves together.
 pub data Totals { mass: Int, length: Int }
 
-// The plates of one kind. `kind` is its position in the list that the pile was made from.
-type Row { kind: Int, plate: Plate, count: Int }
-
 // The sums that some plates make, in each unit.
-type Tables { pounds: Frozen<Sums>, kilos: Frozen<Sums> }
+pub data Tables { pounds: Frozen<Sums>, kilos: Frozen<Sums> }
 
-fn Tables.with_row(self, row: Row, most: Totals) -> Tables {
-  item = Sum { mass: row.plate.weight.mass(), length: row.plate.thickness.nanometers() }
-  if row.plate.weight.unit is :lb {
+fn Tables.with_copies(self, count: Int, plate: Plate, most: Totals) -> Tables {
+  proved require @are_free()
+  claim result.are_free() and adds_plates(result, self, count, plate, most)
+
+  item = Sum { mass: plate.weight.mass(), length: plate.thickness.nanometers() }
+  if plate.weight.unit is :lb {
     Tables {
       ..self,
-      pounds: Frozen.of(sums.with_copies(@pounds, row.count, item, most.mass, most.length)),
+      pounds: Frozen.of(sums.with_copies(@pounds, count, item, most.mass, most.length)),
     }
   } else {
     Tables {
       ..self,
-      kilos: Frozen.of(sums.with_copies(@kilos, row.count, item, most.mass, most.length)),
+      kilos: Frozen.of(sums.with_copies(@kilos, count, item, most.mass, most.length)),
     }
   }
 }
 
-fn Tables.sums_in(self, unit: WeightUnit) -> Frozen<Sums> {
-  if unit is :lb { @pounds } else { @kilos }
-}
-
 // Whether the plates might fill the slot, if it had them all to itself.
 fn Tables.may_fill(self, slot: Slot) -> Bool {
+  claim if @are_free() and @allow(slot.pounds, slot.kilos, slot.room) { result }
+
   in_pounds = length_for(@pounds, slot.pounds) else return false
   in_kilos = length_for(@kilos, slot.kilos) else return false
   in_pounds + in_kilos <= slot.room
 }
 
-pub type Pile {
-  kind_count: Size,
-  most: Totals,
-  // The scarcest are last: those that weigh the least all together.
-  rows: List<Row>,
-  // tables[n] has the sums of rows[..n].
-  tables: List<Tables>,
-}
+// The table at `n` has the sums of the first n rows.
+fn tables_of(plates: [Plate], counts: [Int], most: Totals) -> List<Tables> {
+  proved require counts.size == plates.size
+  claim result.size == plates.size + 1
+  claim every open, table in result { misses_nothing(table, plates, counts, open, most) }
 
-pub fn Pile.new(kinds: [Plate], counts: [Int], most: Totals) -> Pile {
-  rows = List
-    .filled_by(kinds.size, kind => Row { kind, plate: kinds[kind], count: counts[kind] })
-    .filter(row => row.count > 0)
-    .sorted_by(row => -i128(row.count) * row.plate.weight.mass())
   empty = Frozen.of(sums.no_plates())
   var tables: List<Tables> = [Tables { pounds: empty, kilos: empty }]
-  for at, row in rows { tables.push(tables[at].with_row(row, most)) }
-  Pile { kind_count: kinds.size, most, rows, tables }
+  proof no_rows(tables[0], plates, counts, most)
+  for row, plate in plates {
+    invariant tables.size == row + 1
+    invariant every open, table in tables { misses_nothing(table, plates, counts, open, most) }
+
+    grown = tables[row].with_copies(counts[row], plate, most)
+    proof one_more_row(grown, tables[row], plates, counts, row, most)
+    tables.push(grown)
+  }
+
+  tables
 }
 
-// Every mass that the plates of one unit add up to.
-pub fn Pile.sums_in(self, unit: WeightUnit) -> Frozen<Sums> { @tables[@rows.size].sums_in(unit) }
+// It has a row for each kind of plate that there are any of. The scarcest are last, which are those
+// that weigh the least all together.
+pub type Pile {
+  plates: List<Plate>,
+  counts: List<Int>,
+  // Each row's position among the `kind_count` kinds that the pile was made from.
+  kinds: List<Int>,
+  kind_count: Size,
+  most: Totals,
+  tables: List<Tables>,
+}
+  claim @counts.size == @plates.size and @tables.size == @plates.size + 1
+  claim every open, table in @tables { misses_nothing(table, @plates, @counts, open, @most) }
+
+pub fn Pile.new(kinds: [Plate], counts: [Int], most: Totals) -> Pile {
+  claim result.is_made_of(kinds, counts, most)
+
+  rows = List
+    .filled_by(kinds.size, kind => kind)
+    .filter(kind => counts[kind] > 0)
+    .sorted_by(kind => -i128(counts[kind]) * kinds[kind].weight.mass())
+  plates = rows.map(kind => kinds[kind])
+  held = rows.map(kind => counts[kind])
+  Pile {
+    tables: tables_of(plates, held, most),
+    plates,
+    counts: held,
+    kinds: rows,
+    kind_count: kinds.size,
+    most,
+  }
+}
+
+// Every mass that the plates of each unit add up to.
+pub fn Pile.sums(self) -> Tables {
+  claim result.are_free() and @has_sums(result)
+
+  @tables[@plates.size]
+}
 
 // A measure of the memory that the pile takes, and of the work that went into it.
 pub fn Pile.sum_count(self) -> Int {
   var total = 0
-  for at, row in @rows { total += @tables[at + 1].sums_in(row.plate.weight.unit).size }
+  for row, plate in @plates {
+    table = @tables[row + 1]
+    total += if plate.weight.unit is :lb { table.pounds.size } else { table.kilos.size }
+  }
+
   total
 }
 
 // All the slots as one long sleeve.
 fn merged(slots: [Slot]) -> Slot {
+  claim result.pounds == mass_wanted(:lb, slots) and result.kilos == mass_wanted(:kg, slots)
+  claim result.room == room_in(slots)
+
   Slot {
-    pounds: slots.sum(slot => slot.copies * slot.pounds),
-    kilos: slots.sum(slot => slot.copies * slot.kilos),
+    pounds: slots.sum(slot => slot.copies * slot.mass_in(:lb)),
+    kilos: slots.sum(slot => slot.copies * slot.mass_in(:kg)),
     room: slots.sum(slot => slot.copies * slot.room),
     copies: 1,
   }
@@ -122,13 +173,18 @@ fn Slot.is_within(self, most: Totals) -> Bool {
 }
 
 // Whether the plates weigh enough in this unit, leaving out those that no slot has room for.
-fn Pile.weighs_enough(self, unused: [Int], slots: [Slot], unit: WeightUnit) -> Bool {
+fn weighs_enough(plates: [Plate], unused: [Int], slots: [Slot], unit: WeightUnit) -> Bool {
+  proved require unused.size == plates.size
+  claim if can_fill(slots, plates, unused) { result }
+
+  proof usable_is_enough(plates, unused, slots, unit)
   var missing = slots.sum(slot => slot.copies * slot.mass_in(unit))
-  for at, row in @rows {
-    if missing <= 0 { break }
-    if row.plate.weight.unit != unit { continue }
-    missing -= min(unused[at], slots.sum(slot => slot.room_for(row.plate)))
-      * row.plate.weight.mass()
+  for row, plate in plates {
+    invariant missing == mass_wanted(unit, slots) - usable_mass(plates, unused, slots, unit, row)
+
+    if missing <= 0 { return true }
+    if plate.weight.unit != unit { continue }
+    missing -= min(unused[row], slots.sum(slot => slot.room_for(plate))) * plate.weight.mass()
   }
 
   missing <= 0
@@ -136,52 +192,84 @@ fn Pile.weighs_enough(self, unused: [Int], slots: [Slot], unit: WeightUnit) -> B
 
 type Search {
   // The rows before this one aren't shared out.
-  first_shared: Int,
+  first_shared: Size,
   // How many plates are left in each row.
   unused: List<Int>,
   // A stack for each slot. It has only the plates that are shared out.
   stacks: List<Counts>,
   // The slots from this position on can't be filled with these plates.
-  dead_ends: Set<(Int, List<Int>)> = Set(),
+  dead_ends: Set<(Size, List<Int>)> = Set(),
   steps: Int = 0,
 }
 
-fn Pile.fill_from(self, slots: [Slot], at: Int, edit search: Search) -> Bool {
+fn Pile.fill_from(self, slots: [Slot], at: Size, edit search: Search) -> Bool {
+  proved require at <= slots.size and @is_true_to(search, slots)
+  proved require every slot in slots { slot.is_within(@most) }
+  claim if not result {
+    search.unused == old search.unused
+      and @is_true_to(search, slots)
+      and not can_fill(slots[at..], @plates, old search.unused)
+  }
+
   slot = slots.get(at) else return true
   point = (at, copy search.unused)
-  if search.dead_ends.has(point) or not @tables[@rows.size].may_fill(slot) { return false }
-  if not WeightUnit.all.all(unit => @weighs_enough(search.unused, slots[at..], unit)) {
+  if search.dead_ends.has(point) { return false }
+  proof @starting_a_slot(slots, at, search.unused)
+  proof @tables_allow(slot, @plates.size, slots[at + 1..], search.unused)
+  if not @tables[@plates.size].may_fill(slot)
+      or not weighs_enough(@plates, search.unused, slots[at..], :lb)
+      or not weighs_enough(@plates, search.unused, slots[at..], :kg) {
     return false
   }
 
-  if @finish(slots, at, slot, @rows.size, edit search) { return true }
+  if @finish(slots, at, slot, @plates.size, edit search) { return true }
   search.dead_ends.add(point)
   false
 }
 
 // Makes the `rest` of the slot at `at` from the first `open` rows, and then fills the later slots.
-fn Pile.finish(self, slots: [Slot], at: Int, rest: Slot, open: Int, edit search: Search) -> Bool {
+fn Pile.finish(self, slots: [Slot], at: Size, rest: Slot, open: Size, edit search: Search) -> Bool {
+  proved require at < slots.size and open <= @plates.size and @is_true_to(search, slots)
+  proved require rest.is_within(@most) and every slot in slots { slot.is_within(@most) }
+  claim if not result {
+    search.unused == old search.unused
+      and @is_true_to(search, slots)
+      and not @can_finish(rest, open, slots[at + 1..], old search.unused)
+  }
+
   search.steps += 1
+  spec start = search.unused
   if open <= search.first_shared or (rest.pounds == 0 and rest.kilos == 0) {
+    proof @ending_a_slot(rest, open, slots[at + 1..], start)
     return @fill_from(slots, at + 1, edit search)
   }
 
-  next = open - 1
-  Row { kind, plate, .. } = @rows[next]
-  unused = search.unused[next]
+  row = open - 1
+  plate = @plates[row]
+  unused = search.unused[row]
   most = min(unused / rest.copies, rest.mass_in(plate.weight.unit) / plate.weight.mass())
-  for count in 0..=most {
+  proof @count_is_bounded(rest, row, slots[at + 1..], start)
+  for count in 0..most + 1 {
+    invariant @is_true_to(search, slots) and differs_only_at(search.unused, start, row)
+    invariant @takes_at_least(count, rest, row, slots[at + 1..], start)
+
     search.steps += 1
     later = rest.after(count, plate)
-    if later.room < 0 { break }
-    if not @tables[next].may_fill(later) { continue }
-    search.unused[next] = unused - count * rest.copies
-    search.stacks[at][kind] = count
-    if @finish(slots, at, later, next, edit search) { return true }
+    if later.room < 0 {
+      proof @out_of_room(count, rest, row, slots[at + 1..], start)
+      break
+    }
+
+    search.unused[row] = unused - count * rest.copies
+    proof @taking(count, rest, later, row, slots[at + 1..], start, search.unused)
+    proof @tables_allow(later, row, slots[at + 1..], search.unused)
+    if not @tables[row].may_fill(later) { continue }
+    search.stacks[at][@kinds[row]] = count
+    if @finish(slots, at, later, row, edit search) { return true }
   }
 
-  search.unused[next] = unused
-  search.stacks[at][kind] = 0
+  search.unused[row] = unused
+  search.stacks[at][@kinds[row]] = 0
   false
 }
 
@@ -189,12 +277,15 @@ fn Pile.finish(self, slots: [Slot], at: Int, rest: Slot, open: Int, edit search:
 // finding out to `spent`.
 pub fn Pile.fill(self, slots: [Slot], edit spent: Int) -> List<Counts>? {
   require merged(slots).is_within(@most) and slots.all(slot => slot.is_within(@most))
+  claim if result is none { not @can_fill(slots) }
 
-  if not @tables[@rows.size].may_fill(merged(slots)) { return none }
+  whole = merged(slots)
+  proof @tables_allow_all(slots, whole)
+  if not @tables[@plates.size].may_fill(whole) { return none }
   empty = List.filled(slots.size, List.filled(@kind_count, 0))
   var stacks = copy empty
-  for first_shared in reverse 0..@rows.size {
-    var search = Search { first_shared, unused: @rows.map(row => row.count), stacks: empty }
+  for first_shared in reverse 0..@plates.size {
+    var search = Search { first_shared, unused: @counts, stacks: empty }
     is_filled = @fill_from(slots, 0, edit search)
     spent += effort.per_pile_search + search.steps * effort.per_pile_step
     if not is_filled { return none }

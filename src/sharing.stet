@@ -7,11 +7,10 @@ import ./demands { Demand, Layout, Setup, is_satisfiable }
 import ./effort
 import ./loader { Loader, added, counts_in, scope_of }
 import ./loading { Target, Window, stack_length }
-import ./piles { Copies, Pile, Slot, Totals }
+import ./piles { Copies, Pile, Slot, Tables, Totals }
 import ./plan { Lot, Plate }
 import ./rack { Counts }
 import ./sums { Sums }
-import ./units { WeightUnit }
 
 // Bounds the memory that remembered piles take. They can always be built again.
 const max_remembered_sums = 1_000_000
@@ -106,9 +105,9 @@ fn Sharer.stock(edit self, counts: [Int]) {
   @shelves[counts] = Shelf { pile }
 }
 
-fn Sharer.sums_in(edit self, unit: WeightUnit, counts: [Int]) -> Frozen<Sums> {
+fn Sharer.sums_of(edit self, counts: [Int]) -> Tables {
   @stock(counts)
-  @shelves[counts].pile.sums_in(unit)
+  @shelves[counts].pile.sums()
 }
 
 fn Sharer.fill(edit self, counts: [Int], slots: [Slot]) -> Frozen<Stacks>? {
@@ -179,8 +178,8 @@ fn Sharer.find_in_order(edit self, counts: [Int], wants: [Want]) -> Stacks? {
   if wants.any(want => want.window.high < 0) { return none }
   pounds = counts_in(:lb, @kinds, counts)
   kilos = counts_in(:kg, @kinds, counts)
-  pound_sums = @sums_in(:lb, pounds)
-  kilo_sums = @sums_in(:kg, kilos)
+  pound_sums = @sums_of(pounds).pounds
+  kilo_sums = @sums_of(kilos).kilos
   supply = Supply { counts, pounds, kilos, pound_sums, kilo_sums }
 
   // If the second bar can't be loaded alone, there's no use in trying every way to load the first.

@@ -32,6 +32,18 @@ pub proof fn sorting_by_unit(stack: [Plate]) {
   }
 }
 
+pub spec fn mass_in(unit: WeightUnit, stack: [Plate]) -> Int {
+  claim result >= 0 and result == mass_of(part_in(unit, stack))
+
+  stack.sum(on => if on.weight.unit == unit { on.weight.mass() } else { 0 })
+}
+
+pub proof fn taking_off_in(unit: WeightUnit, stack: [Plate], plate: Plate) {
+  claim mass_in(unit, without(stack, plate))
+    == mass_in(unit, stack)
+      - if plate.weight.unit == unit { copies_of(stack, plate) * plate.weight.mass() } else { 0 }
+}
+
 spec fn thousandths_of(stack: [Plate]) -> Int { stack.sum(on => on.weight.thousandths) }
 
 proof fn whole_thousandths(stack: [Plate]) {
