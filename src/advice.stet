@@ -303,6 +303,7 @@ pub fn Advice.checked(
   planned = demands.planned(plan)
   loaded = satisfiable(supply, planned, is_mirrored)
   known = Set.of(loaded)
+  proof order_is_always_ignored(supply, is_mirrored)
   if not workouts.all(workout => workout.is_valid(workouts, plan, supply, known, is_mirrored)) {
     return none
   }
@@ -315,6 +316,19 @@ pub fn Advice.checked(
 pub fn Advice.is_complete(self) -> Bool {
   claim result == every workout in @workouts {
     every found in workout.setups { found is not none }
+  }
+
+  proof order_is_always_ignored(@supply, @is_mirrored)
+  prove if @loaded.size == @planned.size {
+    every demand: Demand {
+      if demands.is_planned(demand, @plan) { is_satisfiable(demand, @supply, @is_mirrored) }
+    }
+  }
+
+  prove every workout in @workouts {
+    every set in 0..workout.lift.weights.size {
+      demands.is_planned(demand_of(workout.lift, set, @plan), @plan)
+    }
   }
 
   @loaded.size == @planned.size

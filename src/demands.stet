@@ -1,8 +1,8 @@
 // The rules for bars that are loaded at once: the two handles of a pair, and the two lifts of a
 // superset. Like loading.stet, they know nothing about how the plates are shared out.
 import ./loading {
-  Loading, Target, copies_of, fits_sleeves, is_balanced, is_within_tolerance, mass_of, sides_match,
-  stack_mass, supply_of, target_of,
+  Loading, Target, copies_of, fits_sleeves, is_balanced, is_loadable, is_within_tolerance, mass_of,
+  obeys_rules, sides_match, stack_mass, supply_of, target_of,
 }
 import ./plan { Lift, Lot, Plan, Plate }
 
@@ -11,6 +11,12 @@ pub data Demand { first: Target, second: Target? = none }
 
 // The same round, with its bars in the other order.
 pub fn Demand.flipped(self) -> Demand {
+  claim if @second is none {
+    result == self
+  } else {
+    result.first == @second and result.second == @first
+  }
+
   if @second is some(second) { Demand { first: second, second: @first } } else { self }
 }
 
@@ -24,6 +30,13 @@ pub fn Demand.is_single(self) -> Bool { @second is none and not @first.bar.is_pa
 // What's loaded for one of a lift's sets, with that lift's bar first.
 pub fn demand_of(lift: Lift, set: Int, plan: Plan) -> Demand {
   require 0 <= set < lift.weights.size
+  claim result.first == target_of(lift, lift.weights[set], plan)
+  claim if lift.partner is none { result.second is none }
+  claim every at, other in plan.lifts {
+    if lift.partner == at and other.weights.size == lift.weights.size {
+      result.second == target_of(other, other.weights[set], plan)
+    }
+  }
 
   first = target_of(lift, lift.weights[set], plan)
   if lift.partner is some(at)
@@ -47,21 +60,37 @@ pub spec fn are_planned(listed: [Demand], plan: Plan) -> Bool {
     and (every demand: Demand {
       if is_planned(demand, plan) { listed.has(demand) or listed.has(demand.flipped()) }
     })
-    and every i in 0..listed.size, j in 0..i {
-      listed[i] != listed[j] and listed[i] != listed[j].flipped()
-    }
+    and are_different(listed)
+}
+
+spec fn are_different(listed: [Demand]) -> Bool {
+  every i in 0..listed.size, j in 0..i {
+    listed[j] != listed[i] and listed[j] != listed[i].flipped()
+  }
+}
+
+// What's loaded for each of a lift's sets.
+pub fn sets_of(lift: Lift, plan: Plan) -> List<Demand> {
+  claim result.size == lift.weights.size
+  claim every set in 0..result.size { result[set] == demand_of(lift, set, plan) }
+
+  List.filled_by(lift.weights.size, set => demand_of(lift, set, plan))
 }
 
 // Each demand is listed where it first comes up, so a round has its earlier lift first.
 pub fn planned(plan: Plan) -> List<Demand> {
   claim are_planned(result, plan)
 
+  sets = plan.lifts.flat_map(lift => sets_of(lift, plan))
+  prove every demand: Demand { sets.has(demand) == is_planned(demand, plan) }
   var seen = Set<Demand>(), listed = List<Demand>()
-  for lift in plan.lifts {
-    for set in 0..lift.weights.size {
-      demand = demand_of(lift, set, plan)
-      if not seen.has(demand.flipped()) and seen.add(demand) { listed.push(demand) }
-    }
+  for at, demand in sets {
+    invariant every other: Demand { seen.has(other) == listed.has(other) }
+    invariant every kept in listed { sets.has(kept) }
+    invariant every done in sets[..at] { seen.has(done) or seen.has(done.flipped()) }
+    invariant are_different(listed)
+
+    if not seen.has(demand.flipped()) and seen.add(demand) { listed.push(demand) }
   }
 
   listed
@@ -134,6 +163,36 @@ pub spec fn is_satisfiable(demand: Demand, lots: [Lot], is_mirrored: Bool) -> Bo
   any layout: Layout { satisfies(layout, demand, lots, is_mirrored) }
 }
 
+// For one bar, these rules are the same as loading.stet's.
+pub proof fn single_is_a_bar(demand: Demand, lots: [Lot], is_mirrored: Bool) {
+  require demand.is_single()
+  claim is_satisfiable(demand, lots, is_mirrored) == is_loadable(demand.first, lots, is_mirrored)
+
+  prove every bar: Loading {
+    obeys_rules(bar, demand.first, lots, is_mirrored)
+      == satisfies(Layout { first: Setup { bar } }, demand, lots, is_mirrored)
+  }
+
+  prove every layout: Layout {
+    if satisfies(layout, demand, lots, is_mirrored) {
+      obeys_rules(layout.first.bar, demand.first, lots, is_mirrored)
+    }
+  }
+}
+
+// It doesn't matter which of a round's bars is named first.
+pub proof fn order_is_ignored(demand: Demand, lots: [Lot], is_mirrored: Bool) {
+  claim is_satisfiable(demand.flipped(), lots, is_mirrored)
+    == is_satisfiable(demand, lots, is_mirrored)
+
+  prove every first: Setup, second: Setup {
+    if demand.second is not none {
+      satisfies(Layout { first, second }, demand, lots, is_mirrored)
+        == satisfies(Layout { first: second, second: first }, demand.flipped(), lots, is_mirrored)
+    }
+  }
+}
+
 fn Setup.count(self, plate: Plate) -> Int {
   claim result == copies_on(self, plate)
 
@@ -142,6 +201,19 @@ fn Setup.count(self, plate: Plate) -> Int {
 
 // `lots` only has to supply each handle by itself.
 fn Setup.is_valid(self, target: Target, lots: [Lot], is_mirrored: Bool) -> Bool {
+  claim if result {
+    sets_up(self, target, is_mirrored) and every plate: Plate {
+      if copies_on(self, plate) > 0 {
+        any lot in lots { lot.plate == plate }
+      }
+    }
+  }
+
+  claim if sets_up(self, target, is_mirrored)
+      and every plate: Plate { copies_on(self, plate) <= supply_of(lots, plate) } {
+    result
+  }
+
   if not @bar.is_valid(target, lots, is_mirrored) { return false }
   twin = @twin else return not target.bar.is_pair
   target.bar.is_pair
@@ -152,6 +224,13 @@ fn Setup.is_valid(self, target: Target, lots: [Lot], is_mirrored: Bool) -> Bool 
 
 pub fn Layout.is_valid(self, demand: Demand, lots: [Lot], is_mirrored: Bool) -> Bool {
   claim result == satisfies(self, demand, lots, is_mirrored)
+
+  prove if satisfies(self, demand, lots, is_mirrored) {
+    every plate: Plate {
+      copies_on(@first, plate) <= supply_of(lots, plate)
+        and if @second is some(setup) { copies_on(setup, plate) <= supply_of(lots, plate) }
+    }
+  }
 
   is_second_valid = match demand.second {
     some(target) => @second is some(setup) and setup.is_valid(target, lots, is_mirrored)

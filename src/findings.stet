@@ -1,6 +1,6 @@
 // Runs the searches on a plan, and gathers all that the report says.
 import ./advice { Advice, Workout, is_for_sale, is_in_stock }
-import ./demands { Demand, demand_of, is_satisfiable }
+import ./demands { Demand, is_satisfiable, sets_of }
 import ./effort { Limit }
 import ./gaps { Cause, Neighbors, blames_truly }
 import ./ordering
@@ -90,7 +90,7 @@ fn costs_and_loads_less(cheaper: Purchase, dearer: Purchase) -> Bool {
 fn workouts_for(plan: Plan, supply: [Lot], is_mirrored: Bool) -> List<Workout> {
   var workouts = plan.lifts.map(lift => Workout { lift, setups: [] })
   for at, lift in plan.lifts {
-    sets = List.filled_by(lift.weights.size, set => demand_of(lift, set, plan))
+    sets = sets_of(lift, plan)
     partner = lift.partner else {
       workouts[at].setups = ordering.setups_for(supply, sets.map(set => set.first), is_mirrored)
       continue

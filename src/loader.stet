@@ -80,7 +80,7 @@ pub fn scope_of(windows: [Window], is_mirrored: Bool) -> Scope {
 }
 
 pub fn Loader.new(plates: [Plate], scope: Scope) -> Loader {
-  claim result.scope == scope
+  claim result.scope == scope and result.kinds.all_distinct(plate => plate)
 
   kinds =
     Set.of(plates).keys().sorted_by(plate => (-plate.weight.mass(), plate.thickness.nanometers()))

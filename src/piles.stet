@@ -168,7 +168,7 @@ fn merged(slots: [Slot]) -> Slot {
   }
 }
 
-fn Slot.is_within(self, most: Totals) -> Bool {
+pub fn Slot.is_within(self, most: Totals) -> Bool {
   max(@pounds, @kilos) <= most.mass and @room <= most.length
 }
 

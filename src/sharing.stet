@@ -3,14 +3,22 @@
 // As in loader.stet, sleeves balance just when their pounds do and their kilograms do. So this
 // tries each way to make up a bar's side from the two units, and lets piles.stet find the plates.
 // Each unit is tried by itself first, since those answers can be used again.
-import ./demands { Demand, Layout, Setup, is_satisfiable }
+import ./demands { Demand, Layout, Setup, copies_in, copies_on, is_satisfiable, satisfies, sets_up }
 import ./effort
 import ./loader { Loader, added, counts_in, scope_of }
-import ./loading { Target, Window, stack_length }
-import ./piles { Copies, Pile, Slot, Tables, Totals }
+import ./loading {
+  Loading, Target, Window, copies_of, is_loadable, length_of, mass_of, obeys_rules, supply_of,
+}
+import ./piles {
+  Copies, Filled, Pile, Slot, Tables, Totals, can_fill, copies_taken, fills, fits, is_drawn,
+}
 import ./plan { Lot, Plate }
 import ./rack { Counts }
-import ./sums { Sums }
+import ./stacks as stack_facts { mass_in, part_in }
+import ./sums { Sum, Sums, covers, is_free_table }
+import ./units { WeightUnit }
+
+part proofs/sharing
 
 // Bounds the memory that remembered piles take. They can always be built again.
 const max_remembered_sums = 1_000_000
@@ -57,6 +65,11 @@ pub fn totals_of(wholes: [Window]) -> Totals {
 }
 
 fn Want.slots(self, pounds: Int, kilos: Int, is_mirrored: Bool) -> List<Slot> {
+  claim result.size == slot_count(self, is_mirrored)
+  claim every slot in result {
+    slot.pounds == pounds and slot.kilos == kilos and is_shaped(slot, self, is_mirrored)
+  }
+
   slot = Slot { pounds, kilos, room: @window.sleeve, copies: 1 }
   if is_mirrored { [Slot { ..slot, copies: @sleeves }] } else { List.filled(@sleeves, slot) }
 }
@@ -86,13 +99,18 @@ pub type Sharer {
   // The effort that its answers have taken so far.
   pub readonly spent: Int = 0,
 }
+  claim every counts, shelf in @shelves { shelf.is_true_to(@kinds, counts, @most) }
 
 // It counts plates as `loader` does, and is mirrored if that is.
 pub fn Sharer.new(loader: Loader, most: Totals) -> Sharer {
+  claim result.kinds == loader.kinds and result.is_mirrored == loader.scope.is_mirrored
+
   Sharer { kinds: loader.kinds, most, is_mirrored: loader.scope.is_mirrored }
 }
 
 fn Sharer.stock(edit self, counts: [Int]) {
+  claim @is_like(old self) and @shelves.has(counts)
+
   if @shelves.has(counts) { return }
   if @sum_count > max_remembered_sums {
     @shelves.clear()
@@ -106,11 +124,16 @@ fn Sharer.stock(edit self, counts: [Int]) {
 }
 
 fn Sharer.sums_of(edit self, counts: [Int]) -> Tables {
+  claim @is_like(old self) and result.are_free() and has_sums(result, @kinds, counts, @most)
+
   @stock(counts)
   @shelves[counts].pile.sums()
 }
 
 fn Sharer.fill(edit self, counts: [Int], slots: [Slot]) -> Frozen<Stacks>? {
+  claim @is_like(old self)
+  claim if result is none { not can_fill(slots, @kinds, counts) }
+
   @stock(counts)
   @spent += effort.per_pile_question
   edit shelf = @shelves[counts]
@@ -147,17 +170,44 @@ fn Sharer.share_out(edit self, supply: Supply, chosen: [Slot], wants: [Want]) ->
   require wants.size >= 1
     and wants[0].window.high <= @most.mass
     and wants[0].window.sleeve <= @most.length
+  proved require supply.is_true_to(@kinds, @most)
+  spec task = Task {
+    chosen,
+    wants,
+    kinds: old @kinds,
+    counts: supply.counts,
+    is_mirrored: old @is_mirrored,
+  }
+
+  claim @is_like(old self)
+  claim if result is none { not task.can_be_done() }
 
   want = wants[0]
   window = want.window
-  for a in sums.between(supply.pound_sums, 0, window.high) {
+  in_pounds = sums.between(supply.pound_sums, 0, window.high)
+  for i, a in in_pounds {
+    invariant @is_like(old self)
+    invariant every done in in_pounds[..i] {
+      every mass: Int { not task.can_begin(done.mass, mass) }
+    }
+
     @spent += effort.per_share
-    for b in sums.between(supply.kilo_sums, window.low - a.mass, window.high - a.mass) {
+    in_kilos = sums.between(supply.kilo_sums, window.low - a.mass, window.high - a.mass)
+    proof task.begins_with_sums(supply, @most)
+    for j, b in in_kilos {
+      invariant @is_like(old self)
+      invariant every done in in_kilos[..j] { not task.can_begin(a.mass, done.mass) }
+
       @spent += effort.per_share
       if a.length + b.length > window.sleeve { continue }
       slots = chosen + want.slots(a.mass, b.mass, @is_mirrored)
-      pounds = @fill(supply.pounds, slots.map(slot => slot.only(:lb))) else break
-      kilos = @fill(supply.kilos, slots.map(slot => slot.only(:kg))) else continue
+      pound_slots = slots.map(slot => slot.only(:lb))
+      proof task.one_unit_fills(:lb, a.mass, b.mass, slots, pound_slots, supply.pounds)
+      pounds = @fill(supply.pounds, pound_slots) else break
+      kilo_slots = slots.map(slot => slot.only(:kg))
+      proof task.one_unit_fills(:kg, a.mass, b.mass, slots, kilo_slots, supply.kilos)
+      kilos = @fill(supply.kilos, kilo_slots) else continue
+      proof task.goes_on(a.mass, b.mass, slots)
       if wants.size > 1 {
         if @share_out(supply, slots, wants[1..]) is some(stacks) { return stacks }
         continue
@@ -169,12 +219,18 @@ fn Sharer.share_out(edit self, supply: Supply, chosen: [Slot], wants: [Want]) ->
     }
   }
 
+  proof task.begins_with_sums(supply, @most)
   none
 }
 
 // Returns a stack for each sleeve, trying the wants in the order that they're given.
 fn Sharer.find_in_order(edit self, counts: [Int], wants: [Want]) -> Stacks? {
+  proved require 1 <= wants.size <= 2
+  claim @is_like(old self)
+  claim if result is none { not can_share(wants, @kinds, counts, @is_mirrored) }
+
   @spent += effort.per_question
+  proof bars_are_independent(wants, @kinds, counts, @is_mirrored)
   if wants.any(want => want.window.high < 0) { return none }
   pounds = counts_in(:lb, @kinds, counts)
   kilos = counts_in(:kg, @kinds, counts)
@@ -183,7 +239,7 @@ fn Sharer.find_in_order(edit self, counts: [Int], wants: [Want]) -> Stacks? {
   supply = Supply { counts, pounds, kilos, pound_sums, kilo_sums }
 
   // If the second bar can't be loaded alone, there's no use in trying every way to load the first.
-  if wants is [_, second] and @share_out(supply, [], [second]) is none { return none }
+  if wants.size == 2 and @share_out(supply, [], wants[1..]) is none { return none }
   stacks = try @share_out(supply, [], wants)
   if not @is_mirrored { return stacks }
   var sleeves = Stacks()
@@ -194,9 +250,12 @@ fn Sharer.find_in_order(edit self, counts: [Int], wants: [Want]) -> Stacks? {
 // Returns a stack for each sleeve, or none if these plates can't meet one want or two at once.
 pub fn Sharer.find(edit self, counts: [Int], wants: [Want]) -> Stacks? {
   require 1 <= wants.size <= 2
+  claim @is_like(old self)
+  claim if result is none { not can_share(wants, @kinds, counts, @is_mirrored) }
 
   // The lighter bar has fewer ways to be loaded, so it's quicker to begin with that one.
   if wants is [first, second] and second.window.high < first.window.high {
+    proof bars_are_independent(wants, @kinds, counts, @is_mirrored)
     stacks = try @find_in_order(counts, [second, first])
     return stacks[second.sleeves..] + stacks[..second.sleeves]
   }
@@ -213,19 +272,32 @@ fn layout_of(stacks: [Counts], demand: Demand, loader: Loader) -> Layout {
   }
 }
 
-// Returns those of the pairs and rounds that these plates can load. What the search finds is
-// checked here.
+// Returns those of the pairs and rounds that these plates can load. The search is proved to miss
+// nothing, and what it does find is checked here.
 fn shareable(lots: [Lot], wanted: [Demand], is_mirrored: Bool) -> List<Demand> {
+  claim result == wanted.filter(demand => is_satisfiable(demand, lots, is_mirrored))
+
   loader = Loader(lots.map(lot => lot.plate), scope_of([], is_mirrored))
   counts = loader.counts_of(lots)
   var sharer = Sharer(loader, totals_of(wanted.map(demand => whole_of(wants_of(demand)))))
   var loaded = List<Demand>()
-  for demand in wanted {
-    stacks = sharer.find(counts, wants_of(demand)) else continue
+  prove is_tally(counts, loader.kinds, lots)
+  for at, demand in wanted {
+    invariant loaded == wanted[..at].filter(done => is_satisfiable(done, lots, is_mirrored))
+    invariant sharer.kinds == loader.kinds and sharer.is_mirrored == is_mirrored
+
+    wants = wants_of(demand)
+    proof layouts_are_shared(demand, wants, lots, loader.kinds, counts, is_mirrored)
+    stacks = sharer.find(counts, wants) else {
+      prove not is_satisfiable(demand, lots, is_mirrored)
+      continue
+    }
+
     if not layout_of(stacks, demand, loader).is_valid(demand, lots, is_mirrored) {
       panic("the sharer broke a rule")
     }
 
+    prove is_satisfiable(demand, lots, is_mirrored)
     loaded.push(demand)
   }
 
@@ -236,9 +308,30 @@ fn shareable(lots: [Lot], wanted: [Demand], is_mirrored: Bool) -> List<Demand> {
 pub fn satisfiable(lots: [Lot], wanted: [Demand], is_mirrored: Bool) -> List<Demand> {
   claim result == wanted.filter(demand => is_satisfiable(demand, lots, is_mirrored))
 
+  prove every demand: Demand {
+    if demand.is_single() {
+      is_satisfiable(demand, lots, is_mirrored) == is_loadable(demand.first, lots, is_mirrored)
+    }
+  } by {
+    demands.single_is_a_bar(demand, lots, is_mirrored)
+  }
+
   singles = wanted.filter(demand => demand.is_single()).map(demand => demand.first)
   alone = Set.of(loader.loadable(lots, singles, is_mirrored))
   shared = Set.of(shareable(lots, wanted.filter(demand => not demand.is_single()), is_mirrored))
+  prove every demand in wanted {
+    if demand.is_single() {
+      singles.has(demand.first)
+        and alone.has(demand.first) == is_satisfiable(demand, lots, is_mirrored)
+    }
+  }
+
+  prove every demand in wanted {
+    if not demand.is_single() {
+      shared.has(demand) == is_satisfiable(demand, lots, is_mirrored)
+    }
+  }
+
   wanted.filter(demand => if demand.is_single() {
     alone.has(demand.first)
   } else {

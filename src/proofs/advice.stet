@@ -51,3 +51,12 @@ proof fn spares_are_gone(
     }
   }
 }
+
+proof fn order_is_always_ignored(supply: [Lot], is_mirrored: Bool) {
+  claim every demand: Demand {
+    is_satisfiable(demand.flipped(), supply, is_mirrored)
+      == is_satisfiable(demand, supply, is_mirrored)
+  } by {
+    demands.order_is_ignored(demand, supply, is_mirrored)
+  }
+}
