@@ -3,7 +3,7 @@
 import ./demands {
   Demand, Layout, Setup, are_planned, copies_in, demand_of, is_satisfiable, satisfies,
 }
-import ./loading { supply_of }
+import ./loading { mass_of, supply_of }
 import ./plan { Lift, Lot, Offer, Plan, Plate }
 import ./sharing { satisfiable }
 import ./shopping { Item, cents_of }
@@ -32,6 +32,18 @@ pub type Advice {
   claim @supply == @plan.owned + @items.map(item => item.lot())
   claim @workouts.map(workout => workout.lift) == @plan.lifts
   claim every workout in @workouts { is_sound(workout, @workouts, @plan, @supply, @is_mirrored) }
+
+  // He never lifts two dumbbells of different weights, or one alone.
+  claim every workout in @workouts {
+    every found in workout.setups {
+      if workout.lift.bar.is_pair and found is some(setup) {
+        setup.twin is some(twin)
+          and mass_of(twin.left) + mass_of(twin.right)
+            == mass_of(setup.bar.left) + mass_of(setup.bar.right)
+      }
+    }
+  }
+
   claim are_planned(@planned, @plan)
   claim @loaded == @planned.filter(demand => is_satisfiable(demand, @supply, @is_mirrored))
   claim @needs.map(need => need.item) == @items

@@ -89,8 +89,16 @@ fn most_before_exchange(big: Offer, small: Offer, owned: Int) -> Int? {
   (max(2 * m, 5 * m - 2 - owned) - 1) / small.pack.plates
 }
 
+// No bar, pair or round could hold more than this many of the plate.
+spec fn is_plenty(count: Int, plate: Plate, loader: Loader, shared: [List<Want>]) -> Bool {
+  count >= loader.scope.room_for(plate)
+    and every wants in shared { count >= wants.sum(want => want.room_for(plate)) }
+}
+
 // How many plates of one kind any bar, pair or round could hold.
 fn room_for(plate: Plate, loader: Loader, shared: [List<Want>]) -> Int {
+  claim is_plenty(result, plate, loader, shared)
+
   var room = loader.scope.room_for(plate)
   for wants in shared { room = max(room, wants.sum(want => want.room_for(plate))) }
   room
@@ -109,8 +117,12 @@ fn choice_for(
   claim every packs: Int {
     if packs > result.most {
       (offer.stock is some(stock) and packs > stock)
-        or owned[result.kind] + (packs - 1) * offer.pack.plates
-          >= room_for(offer.plate, loader, shared)
+        or is_plenty(
+          owned[result.kind] + (packs - 1) * offer.pack.plates,
+          offer.plate,
+          loader,
+          shared,
+        )
         or (shared.is_empty()
           and any big in offers { is_better_traded(offer, packs, owned[result.kind], big) })
     }

@@ -57,7 +57,7 @@ spec fn are_true_gaps(missing: [Gap], given: Advice) -> Bool {
   )
     and every gap in missing {
       (gap.fate is :filled) == is_satisfiable(gap.demand, given.supply, given.is_mirrored)
-        and blames_truly(gap.cause, given.plan.owned, gap.demand)
+        and blames_truly(gap.cause, given.plan.owned, gap.demand, given.is_mirrored)
     }
 }
 

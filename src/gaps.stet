@@ -2,7 +2,7 @@
 import ./demands { Demand }
 import ./divisors { Divisors, are_to_blame }
 import ./loader { Loader, can_load, scope_of }
-import ./loading { Target, Window, stack_mass }
+import ./loading { Target, Window, is_loadable, stack_mass }
 import ./piles { Totals }
 import ./plan { Bar, Lot, Offer }
 import ./rack { Counts, Scope }
@@ -78,11 +78,18 @@ pub fn explain(lots: [Lot], target: Target, is_mirrored: Bool) -> Reason {
   shortage(lots, target, is_mirrored, patience_per_gap)
 }
 
-// Any bar that's named is one of the demand's, and any divisors that are blamed deserve it.
-pub spec fn blames_truly(cause: Cause, lots: [Lot], demand: Demand) -> Bool {
-  if cause is :alone(target, reason) {
-    (target == demand.first or target == demand.second)
-      and if reason is :divisors(found) { are_to_blame(found, lots, target) }
+// A pair or a round blames the first of its bars that can't be loaded alone, just if there is one.
+// Any divisors that are blamed deserve it.
+pub spec fn blames_truly(cause: Cause, lots: [Lot], demand: Demand, is_mirrored: Bool) -> Bool {
+  loads_first = not demand.is_single() and is_loadable(demand.first, lots, is_mirrored)
+  match cause {
+    :alone(target, reason) => (if loads_first {
+      target == demand.second and not is_loadable(target, lots, is_mirrored)
+    } else {
+      target == demand.first
+    }) and if reason is :divisors(found) { are_to_blame(found, lots, target) }
+    :at_once(_, _) => loads_first
+      and if demand.second is some(second) { is_loadable(second, lots, is_mirrored) }
   }
 }
 
@@ -93,7 +100,7 @@ pub fn cause_of(
   is_mirrored: Bool,
   patience: Int = patience_per_gap,
 ) -> Cause {
-  claim blames_truly(result, lots, demand)
+  claim blames_truly(result, lots, demand, is_mirrored)
 
   for target in demand.targets() {
     if demand.is_single() or not can_load(lots, target, is_mirrored) {
