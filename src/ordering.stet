@@ -40,6 +40,11 @@ fn Sleeve.changed_to(self, wanted: [Int], depth: Int, lightest: Int) -> Sleeve {
   next
 }
 
+// A deeper layer can stay on only if all of the first `depth` did.
+fn Sleeve.may_keep_more(self, depth: Int, kept: Int) -> Bool {
+  depth < @layers.size and kept == @layers[..depth].sum(layer => layer.sum())
+}
+
 // Changes the sleeve as someone would who always loads heaviest first: whatever is lighter than the
 // first difference comes off.
 fn Sleeve.restacked_to(self, wanted: [Int]) -> Sleeve {
@@ -84,9 +89,15 @@ fn extended(beam: [Route], choices: [Option]) -> List<Route> {
         )
         if kept_on(changed) == most_kept { break }  // Deeper layers can't stay on either.
         most_kept = kept_on(changed)
+        is_last = every at, sleeve in route.sleeves {
+          not sleeve.may_keep_more(depth, changed[at].kept)
+        }
+
         routes.push(route.then(parent, option, changed))
+        if is_last { break }
       }
 
+      if most_kept < 2 { continue }
       restacked = List.filled_by(stacks.size, at => route.sleeves[at].restacked_to(stacks[at]))
       if 0 < kept_on(restacked) < most_kept { routes.push(route.then(parent, option, restacked)) }
     }
