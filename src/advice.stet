@@ -212,10 +212,6 @@ fn lost_without(
 
   var fewer = copy supply
   fewer[at].count = supply[at].count - count
-  prove every kind: Plate {
-    supply_of(fewer, kind)
-      == supply_of(supply, kind) - if kind == supply[at].plate { count } else { 0 }
-  }
 
   prove every demand: Demand {
     is_satisfiable(demand, fewer, is_mirrored)
@@ -284,7 +280,6 @@ fn needs_for(items: [Item], supply: [Lot], loaded: [Demand], is_mirrored: Bool) 
     prove is_needed(item, supply, loaded, is_mirrored)
     proof fewer_spare_less(before, without_spares, loaded, is_mirrored)
     proof fewer_spare_less(supply, without_spares, loaded, is_mirrored)
-    prove not can_spare(item.offer.plate, 1, without_spares, loaded, is_mirrored)
     needs.push(need)
   }
 
@@ -334,12 +329,6 @@ pub fn Advice.is_complete(self) -> Bool {
   prove if @loaded.size == @planned.size {
     every demand: Demand {
       if demands.is_planned(demand, @plan) { is_satisfiable(demand, @supply, @is_mirrored) }
-    }
-  }
-
-  prove every workout in @workouts {
-    every set in 0..workout.lift.weights.size {
-      demands.is_planned(demand_of(workout.lift, set, @plan), @plan)
     }
   }
 

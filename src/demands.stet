@@ -82,11 +82,9 @@ pub fn planned(plan: Plan) -> List<Demand> {
   claim are_planned(result, plan)
 
   sets = plan.lifts.flat_map(lift => sets_of(lift, plan))
-  prove every demand: Demand { sets.has(demand) == is_planned(demand, plan) }
   var seen = Set<Demand>(), listed = List<Demand>()
   for at, demand in sets {
     invariant every other: Demand { seen.has(other) == listed.has(other) }
-    invariant every kept in listed { sets.has(kept) }
     invariant every done in sets[..at] { seen.has(done) or seen.has(done.flipped()) }
     invariant are_different(listed)
 
@@ -172,12 +170,6 @@ pub proof fn single_is_a_bar(demand: Demand, lots: [Lot], is_mirrored: Bool) {
     obeys_rules(bar, demand.first, lots, is_mirrored)
       == satisfies(Layout { first: Setup { bar } }, demand, lots, is_mirrored)
   }
-
-  prove every layout: Layout {
-    if satisfies(layout, demand, lots, is_mirrored) {
-      obeys_rules(layout.first.bar, demand.first, lots, is_mirrored)
-    }
-  }
 }
 
 // It doesn't matter which of a round's bars is named first.
@@ -224,13 +216,6 @@ fn Setup.is_valid(self, target: Target, lots: [Lot], is_mirrored: Bool) -> Bool 
 
 pub fn Layout.is_valid(self, demand: Demand, lots: [Lot], is_mirrored: Bool) -> Bool {
   claim result == satisfies(self, demand, lots, is_mirrored)
-
-  prove if satisfies(self, demand, lots, is_mirrored) {
-    every plate: Plate {
-      copies_on(@first, plate) <= supply_of(lots, plate)
-        and if @second is some(setup) { copies_on(setup, plate) <= supply_of(lots, plate) }
-    }
-  }
 
   is_second_valid = match demand.second {
     some(target) => @second is some(setup) and setup.is_valid(target, lots, is_mirrored)

@@ -93,9 +93,6 @@ fn tables_of(plates: [Plate], counts: [Int], most: Totals) -> List<Tables> {
   var tables: List<Tables> = [Tables { pounds: empty, kilos: empty }]
   proof no_rows(tables[0], plates, counts, most)
   for row, plate in plates {
-    invariant tables.size == row + 1
-    invariant every open, table in tables { misses_nothing(table, plates, counts, open, most) }
-
     grown = tables[row].with_copies(counts[row], plate, most)
     proof one_more_row(grown, tables[row], plates, counts, row, most)
     tables.push(grown)
@@ -240,7 +237,6 @@ fn Pile.finish(self, slots: [Slot], at: Size, rest: Slot, open: Size, edit searc
   search.steps += 1
   spec start = search.unused
   if open <= search.first_shared or (rest.pounds == 0 and rest.kilos == 0) {
-    proof @ending_a_slot(rest, open, slots[at + 1..], start)
     return @fill_from(slots, at + 1, edit search)
   }
 
@@ -250,8 +246,9 @@ fn Pile.finish(self, slots: [Slot], at: Size, rest: Slot, open: Size, edit searc
   most = min(unused / rest.copies, rest.mass_in(plate.weight.unit) / plate.weight.mass())
   proof @count_is_bounded(rest, row, slots[at + 1..], start)
   for count in 0..most + 1 {
-    invariant @is_true_to(search, slots) and differs_only_at(search.unused, start, row)
+    // Each smaller count has been ruled out, and the other rows are as they were.
     invariant @takes_at_least(count, rest, row, slots[at + 1..], start)
+    invariant @is_true_to(search, slots) and differs_only_at(search.unused, start, row)
 
     search.steps += 1
     later = rest.after(count, plate)

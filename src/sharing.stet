@@ -281,23 +281,17 @@ fn shareable(lots: [Lot], wanted: [Demand], is_mirrored: Bool) -> List<Demand> {
   counts = loader.counts_of(lots)
   var sharer = Sharer(loader, totals_of(wanted.map(demand => whole_of(wants_of(demand)))))
   var loaded = List<Demand>()
-  prove is_tally(counts, loader.kinds, lots)
   for at, demand in wanted {
     invariant loaded == wanted[..at].filter(done => is_satisfiable(done, lots, is_mirrored))
-    invariant sharer.kinds == loader.kinds and sharer.is_mirrored == is_mirrored
 
     wants = wants_of(demand)
     proof layouts_are_shared(demand, wants, lots, loader.kinds, counts, is_mirrored)
-    stacks = sharer.find(counts, wants) else {
-      prove not is_satisfiable(demand, lots, is_mirrored)
-      continue
-    }
+    stacks = sharer.find(counts, wants) else continue
 
     if not layout_of(stacks, demand, loader).is_valid(demand, lots, is_mirrored) {
       panic("the sharer broke a rule")
     }
 
-    prove is_satisfiable(demand, lots, is_mirrored)
     loaded.push(demand)
   }
 

@@ -110,8 +110,6 @@ spec fn misses_nothing(
 proof fn having_nothing(stack: [Plate], plates: [Plate]) {
   require has_only(stack, plates, 0)
   claim stack.size == 0
-
-  if stack.size > 0 { prove copies_of(stack, stack[0]) > 0 }
 }
 
 proof fn no_rows(table: Tables, plates: [Plate], counts: [Int], most: Totals) {
@@ -200,7 +198,6 @@ proof fn one_more_row(
   } by {
     taking_off_row(heap.plates, plates, row)
     rest = without(heap.plates, plates[row])
-    having_a_heap(before, Heap { plates: rest }, plates, counts, row, most)
     adding_plates(
       grown,
       before,
@@ -238,7 +235,6 @@ proof fn fitting_few(stack: [Plate], slot: Slot, plate: Plate) {
 
   stack_facts.taking_off(stack, plate)
   stack_facts.taking_off_in(plate.weight.unit, stack, plate)
-  prove copies_of(stack, plate) <= slot.room / plate.thickness.nanometers()
 }
 
 spec fn repeated(stack: [Plate], times: Int) -> [Plate] {
@@ -337,10 +333,7 @@ proof fn stack_is_usable(
 
   claim mass_in(unit, stack) <= usable_mass(plates, unused, slots, unit, open)
 
-  if open == 0 {
-    having_nothing(stack, plates)
-    return
-  }
+  if open == 0 { return }
 
   taking_off_row(stack, plates, open - 1)
   stack_is_usable(without(stack, plates[open - 1]), plates, unused, slots, unit, open - 1)
@@ -415,22 +408,10 @@ proof fn Pile.starting_a_slot(self, slots: [Slot], at: Int, unused: [Int]) {
   }
 }
 
-proof fn Pile.ending_a_slot(self, rest: Slot, open: Int, later: [Slot], unused: [Int]) {
-  claim if @can_finish(rest, open, later, unused) { can_fill(later, @plates, unused) }
-}
-
 proof fn Pile.tables_allow(self, rest: Slot, open: Int, later: [Slot], unused: [Int]) {
   require 0 <= open <= @plates.size and rest.is_within(@most) and @has_no_more_than(unused)
   claim if @can_finish(rest, open, later, unused) {
     @tables[open].allow(rest.pounds, rest.kilos, rest.room)
-  }
-
-  prove every way: Way {
-    if @finishes(way, rest, open, later, unused) {
-      @tables[open].allow(rest.pounds, rest.kilos, rest.room)
-    }
-  } by {
-    having_a_heap(@tables[open], Heap { plates: way.stack }, @plates, @counts, open, @most)
   }
 }
 

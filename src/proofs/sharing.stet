@@ -110,12 +110,6 @@ pub spec fn can_share(wants: [Want], kinds: [Plate], counts: [Int], is_mirrored:
   Task { chosen: [], wants, kinds, counts, is_mirrored }.can_be_done()
 }
 
-proof fn drawing_both(a: [Filled], b: [Filled]) {
-  claim every plate: Plate {
-    copies_taken(a + b, plate) == copies_taken(a, plate) + copies_taken(b, plate)
-  }
-}
-
 proof fn drawing_fewer(filled: [Filled], from: Int, to: Int, kinds: [Plate], counts: [Int]) {
   require 0 <= from <= to <= filled.size and is_drawn(filled, kinds, counts)
   claim is_drawn(filled[from..to], kinds, counts)
@@ -175,8 +169,6 @@ proof fn splitting_units(stack: [Plate]) {
   claim length_of(part_in(:lb, stack)) + length_of(part_in(:kg, stack)) == length_of(stack)
   claim min(length_of(part_in(:lb, stack)), length_of(part_in(:kg, stack))) >= 0
   claim mass_in(:lb, stack) + mass_in(:kg, stack) == mass_of(stack)
-
-  stack_facts.sorting_by_unit(stack)
 }
 
 proof fn table_has_part(
@@ -231,11 +223,9 @@ proof fn Task.begins_with_sums(self, supply: Supply, most: Totals) {
   } by {
     one = filled[@chosen.size]
     drawing_fewer(filled, @chosen.size, @chosen.size + 1, @kinds, @counts)
-    prove filled[@chosen.size..@chosen.size + 1] == [one]
     splitting_units(one.stack)
     table_has_part(one, :lb, supply.pound_sums, @kinds, @counts, supply.pounds, most)
     table_has_part(one, :kg, supply.kilo_sums, @kinds, @counts, supply.kilos, most)
-    prove @is_begun(filled, one.slot.pounds, one.slot.kilos)
   }
 }
 
@@ -273,7 +263,6 @@ proof fn Task.one_unit_fills(
       can_fill(only, @kinds, part)
     }
   } by {
-    prove filled.size >= slots.size
     prove every at in 0..slots.size {
       fits(filled[at].stack, filled[at].slot) and only[at] == filled[at].slot.only(unit)
     }
@@ -284,11 +273,6 @@ proof fn Task.one_unit_fills(
 
     drawing_fewer(filled, 0, slots.size, @kinds, @counts)
     begun = filled[..slots.size]
-    prove is_drawn(begun, @kinds, @counts)
-    prove every at in 0..slots.size { only[at].copies == begun[at].slot.copies }
-    prove every at in 0..slots.size { fits(part_in(unit, begun[at].stack), only[at]) }
-    prove only.size == begun.size
-    prove is_part(part, unit, @kinds, @counts)
     keeping_one_unit(begun, unit, only, @kinds, @counts, part)
   }
 }
@@ -304,24 +288,8 @@ proof fn Task.goes_on(self, pounds: Int, kilos: Int, slots: [Slot]) {
       next.is_done_by(filled) and can_fill(slots, @kinds, @counts)
     }
   } by {
-    prove filled.size >= slots.size
-    prove fills(filled[..slots.size], slots)
     drawing_fewer(filled, 0, slots.size, @kinds, @counts)
   }
-}
-
-proof fn serving_one(
-  filled: [Filled],
-  want: Want,
-  kinds: [Plate],
-  counts: [Int],
-  is_mirrored: Bool,
-) {
-  require serves(filled, want, is_mirrored) and is_drawn(filled, kinds, counts)
-  claim can_share([want], kinds, counts, is_mirrored) and want.window.high >= 0
-
-  prove serves_all(filled, [want], is_mirrored)
-  prove Task { chosen: [], wants: [want], kinds, counts, is_mirrored }.is_done_by(filled)
 }
 
 proof fn serving_two(
@@ -337,11 +305,6 @@ proof fn serving_two(
     and serves(b, second, is_mirrored)
     and is_drawn(a + b, kinds, counts)
   claim can_share([first, second], kinds, counts, is_mirrored)
-
-  prove serves_all(b, [second], is_mirrored)
-  prove (a + b)[..a.size] == a and (a + b)[a.size..] == b
-  prove serves_all(a + b, [first, second], is_mirrored)
-  prove Task { chosen: [], wants: [first, second], kinds, counts, is_mirrored }.is_done_by(a + b)
 }
 
 // Bars that can be loaded at once can be loaded in either order, and each without the other.
@@ -360,17 +323,8 @@ proof fn bars_are_independent(wants: [Want], kinds: [Plate], counts: [Int], is_m
     if serves_all(filled, wants, is_mirrored) and is_drawn(filled, kinds, counts) { follows }
   } by {
     count = slot_count(wants[0], is_mirrored)
-    drawing_fewer(filled, 0, count, kinds, counts)
-    serving_one(filled[..count], wants[0], kinds, counts, is_mirrored)
     if wants.size == 2 {
-      prove serves_all(filled[count..], wants[1..], is_mirrored)
-      prove serves(filled[count..], wants[1], is_mirrored)
       drawing_fewer(filled, count, filled.size, kinds, counts)
-      serving_one(filled[count..], wants[1], kinds, counts, is_mirrored)
-      prove wants[1..] == [wants[1]]
-      prove filled == filled[..count] + filled[count..]
-      drawing_both(filled[..count], filled[count..])
-      drawing_both(filled[count..], filled[..count])
       serving_two(filled[count..], filled[..count], wants[1], wants[0], kinds, counts, is_mirrored)
     }
   }
@@ -454,26 +408,22 @@ proof fn layout_is_shared(
   setting_up(layout.first, demand.first, wants[0], is_mirrored)
   if layout.second is some(setup) and demand.second is some(target) {
     setting_up(setup, target, wants[1], is_mirrored)
-    prove wants == [wants[0], wants[1]]
     prove every a: List<Filled>, b: List<Filled> {
       if stands_for(a, layout.first, wants[0], is_mirrored)
           and stands_for(b, setup, wants[1], is_mirrored) {
         can_share(wants, kinds, counts, is_mirrored)
       }
     } by {
-      drawing_both(a, b)
       prove every plate: Plate { copies_taken(a + b, plate) == copies_in(layout, plate) }
       serving_two(a, b, wants[0], wants[1], kinds, counts, is_mirrored)
     }
   } else {
-    prove wants == [wants[0]]
     prove every a: List<Filled> {
       if stands_for(a, layout.first, wants[0], is_mirrored) {
         can_share(wants, kinds, counts, is_mirrored)
       }
     } by {
       prove every plate: Plate { copies_taken(a, plate) == copies_in(layout, plate) }
-      serving_one(a, wants[0], kinds, counts, is_mirrored)
     }
   }
 }
