@@ -21,9 +21,9 @@ pub const per_bound = 4
 
 // A sum in a new pile, asking a pile to fill some sleeves, a search for a way to, and a step of it.
 pub const per_pile_sum = 15
-pub const per_pile_question = 300
-pub const per_pile_search = 500
-pub const per_pile_step = 30
+pub const per_pile_question = 250
+pub const per_pile_search = 400
+pub const per_pile_step = 18
 
 // A sum in a table of prices that's built from nothing, or from the table for one pack fewer.
 pub const per_built_price = 56
