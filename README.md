@@ -2,7 +2,8 @@
 
 Finds the cheapest extra barbell plates that make every weight in a training plan loadable, mixing
 pound and kilogram plates exactly. It prints a shopping list, compares other purchases, explains each
-weight that your own plates miss, and gives loading orders that keep plate changes low.
+weight that your own plates miss, and gives loading orders that keep plate changes low. It can
+buy for a pair of dumbbells, and for supersets.
 
     stet build
     tmp/main examples/garage.txt
@@ -95,6 +96,59 @@ LOADING ORDERS
      345 lb            -      -  can't be loaded
 ```
 
+## Pairs and supersets
+This is examples/superset.txt:
+
+```text
+bar olympic: 45 lb, sleeve 16 in
+bar db: 10 lb, sleeve 5 in, a pair
+
+own: 2 x 45 lb, 36 mm thick
+own: 2 x 25 lb, 30 mm thick
+own: 3 x 10 lb, 22 mm thick
+own: 2 x 5 lb, 16 mm thick
+
+sale: 25 lb, 30 mm thick, 26 each
+sale: 10 lb, 22 mm thick, 13 each
+sale: 5 lb, 16 mm thick, 7 each
+
+lift press: db, 20 lb, 30 lb
+lift bench: olympic, 95 lb, 155 lb
+lift row: db, 30 lb, 30 lb
+superset: bench, row
+```
+
+- A bar that's `a pair` is two identical handles, always loaded together. Weights are for one
+  handle, and all four sleeves carry exactly the same. With `--mirrored` they hold the same plates.
+- `superset` names two lifts from above, on different bars and with equally many sets. Their first
+  sets are loaded at once, then their second sets, and so on. Each of those is a round, and counts
+  as one planned weight. Plates may change bars between rounds. A lift can be in only one superset.
+
+The report for that plan says to buy 3 x 5 lb, and goes on:
+
+```text
+WHY YOUR OWN PLATES FALL SHORT
+  too few plates to load them at once: it takes another 2 x 5 lb
+    20 lb on db  nearest: 10 lb or 30 lb  fixed by the list
+  too few plates to load them at once: it takes another 2 x 10 lb
+    155 lb on olympic + 30 lb on db  fixed by the list
+
+LOADING ORDERS
+  press on db (a pair): 16 plate moves, with unloading
+    planned  loaded  moves  each side, inside first
+      20 lb   20 lb      4  5 lb
+      30 lb   30 lb      7  left 1:  10 lb
+                            right 1: 10 lb
+                            left 2:  10 lb
+                            right 2: 5 lb, 5 lb
+
+  bench on olympic (superset with row): 14 plate moves, with unloading
+    planned  loaded  moves  each side, inside first
+      95 lb   95 lb      2  25 lb
+     155 lb  155 lb      6  left:  45 lb, 5 lb, 5 lb
+                            right: 25 lb, 25 lb, 5 lb
+```
+
 ## How sure it is
 The proofs and checks start from the plan once it's been read, and stop at the figures and loadings
 that are handed to the report. They say nothing about a run that crashes or doesn't finish.
@@ -103,6 +157,10 @@ that are handed to the report. They say nothing about a run that crashes or does
 - Pounds, kilograms and lengths are converted exactly.
 - The search for a loading misses nothing. If your plates are said to fall short of a weight, no
   loading of them makes it. That includes the shortcut of balancing pounds and kilograms separately.
+  If they're said to fall short of a pair or a round, no way of sharing them out loads it.
+- A gap in your own plates for a pair or a round names the first bar that can't be loaded alone, if
+  there is one. Otherwise it says that there are too few to load them at once.
+- Each weight, pair and round of the plan is counted once, whichever of a round's bars comes first.
 - When a gap in your own plates is blamed on their common divisors, each plate is a multiple of the
   divisor for its unit, and no number of such plates makes that weight, on any sleeve.
 - The plan that was read is the one that's searched, with `--mirrored` as you gave it.
@@ -110,15 +168,17 @@ that are handed to the report. They say nothing about a run that crashes or does
 - If the search for the list was cut short, no gap is put down to the budget.
 - Once the report is written, the exit code is 0 if every set has a loading, and 1 if not.
 - Where the search for purchases won't try a larger pile of small plates, two big ones that are on
-  sale could replace some of the pile, for no more money, and load all the same weights. The rest of
-  that search is only tested.
+  sale could replace some of the pile, for no more money, and load all the same weights. It takes that
+  shortcut only in plans with no pair or superset. The rest of that search is only tested.
 
 **Checked on every run,** by checks that are proved to accept nothing else. If a search broke one of
 these, the program would stop without printing a report. That it doesn't stop is only tested.
 - The two sides weigh exactly the same, both fit the sleeve, and the bar is within the tolerance.
-  With `--mirrored`, they hold the same plates.
-- A loading uses only plates that you own or are told to buy.
-- A set goes without a loading only if those plates can't make it in any way.
+  With `--mirrored`, they hold the same plates. For a pair, all of that goes for all four sleeves.
+- A loading uses only plates that you own or are told to buy. So do those of a pair or a round, all
+  together.
+- A set goes without a loading only if those plates can't make it, or its round, in any way. A
+  round's two sets are both loaded or both not.
 - The shopping list is from your price list, and all its lines together are within the stock and
   your budget.
 - Dropping any plate on the list, or any pair if it's sold as one, loses a planned weight. The
@@ -134,13 +194,16 @@ these, the program would stop without printing a report. That it doesn't stop is
 - Unless the search for the list was cut short, nothing within the budget loads more weights, and
   nothing cheaper loads as many. That's compared in gyms with up to ten lots, seven offers and a
   9 in sleeve. On a 16 in sleeve, the list is only compared with one purchase that's known to work.
+  With pairs and supersets, it's compared with up to five lots, four offers and a 3.5 in sleeve.
 - Wherever a search stops, there's a whole report, which says so if a purchase may not be the best.
   With no budget, its list loads all that any purchase could. The tests stop it at random points.
 - The list has a spare plate only if every list that's as good has one. That search stops after
   about a second, so in a slow plan or with very many ties it can miss one.
 - The other reasons for a gap, that the divisors are the greatest, the nearest weights, and whether
-  a gap could be bought or "can't be fixed".
-- Plate moves are few. In small trials they're the fewest possible at least 99 times in 100.
+  a gap could be bought or "can't be fixed". So too that the extra plates for a gap are the fewest.
+- A bar's sleeves hold different plates only if its weight, pair or round can't be loaded otherwise.
+- Plate moves are few. In small trials they're the fewest possible at least 99 times in 100, or 98
+  for a superset of two bars. A pair's moves are tested only on examples.
 - Reading the plan and wording the report. For random plans, the printed list, comparison, gaps and
   loading orders are read back and judged by a model. The wording of a gap's reason and nearest
   weights is tested only on examples.
@@ -163,11 +226,26 @@ A list that's cut short is usually the best anyway. Of 33 that were compared wit
 as good, two cost under 2% more, and three loaded one weight fewer. examples/weighed.txt takes about
 7 seconds, or 100 with `--exact`, and gets the same list either way.
 
+Pairs and supersets need more plates, and there are more ways to share those out, so the limit is
+reached more often. These plans had 40 sets, with a pair and two supersets.
+
+| Plates | Plans | Nine in ten took under | Slowest | List cut short | Cheaper rows cut short |
+|-|-|-|-|-|-|
+| The usual sizes, with 4 to 12 on sale | 1000 | 0.8 seconds | 7 seconds | 15 | 31 |
+| The usual sizes, with up to 15 on sale | 200 | 5 seconds | 7 seconds | 19 | 30 |
+| Those and fractional ones | 200 | 5 seconds | 17 seconds | 48 | 65 |
+| 8 to 20 of your own, each weighed | 200 | 5 seconds | 8 seconds | 50 | 57 |
+
+Of 13 lists in the first row that were cut short and compared with the best, 12 were as good, and
+one cost about a sixth more.
+
 These can still be slow, and nothing is printed until the report is whole:
 - `--exact`, which can take many minutes and some 400 MB. A lower budget, a shorter price list or a
   stock on its lines leaves less to search.
 - Plans with hundreds of different weights, since each gap is explained by itself. The plates of
   examples/weighed.txt with 500 weights took 12 seconds.
+- A pair or a round with many kinds of fractional plates, when there are almost enough of them.
+  Showing that there's no way to share them out is never cut short.
 - Far more than 20 weighed plates, or thousands of offers. There's no limit on deciding whether some
   plates load a weight, or on finding a first list and dropping what it doesn't need.
 

@@ -1,5 +1,5 @@
 #!/bin/sh
-# Runs the built program, $PROGRAM, on the example that README.md shows.
+# Runs the built program, $PROGRAM, on the examples that README.md shows.
 set -e
 examples=$(dirname "$0")/../examples
 cp "$examples/garage.txt" .
@@ -13,6 +13,9 @@ diff "$examples/garage.out" out
 # With no budget, everything can be loaded.
 grep -v '^budget' garage.txt | "$PROGRAM" - > out
 grep -q 'With these you can load every planned weight' out
+
+"$PROGRAM" "$examples/superset.txt" > out
+diff "$examples/superset.out" out
 
 # Lost output is reported.
 if [ -c /dev/full ]; then
