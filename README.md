@@ -1,8 +1,8 @@
 # plates
 
 Finds the cheapest extra barbell plates that make every weight in a training plan loadable, mixing
-pound and kilogram plates exactly. It prints a shopping list, compares other purchases, explains each
-weight that your own plates miss, and gives loading orders that keep plate changes low. It can
+pound and kilogram plates exactly. It prints a shopping list, compares other purchases, explains
+each weight that your own plates miss, and gives loading orders that keep plate changes low. It can
 buy for a pair of dumbbells, and for supersets.
 
     stet build
@@ -168,8 +168,8 @@ that are handed to the report. They say nothing about a run that crashes or does
 - If the search for the list was cut short, no gap is put down to the budget.
 - Once the report is written, the exit code is 0 if every set has a loading, and 1 if not.
 - Where the search for purchases won't try a larger pile of small plates, two big ones that are on
-  sale could replace some of the pile, for no more money, and load all the same weights. It takes that
-  shortcut only in plans with no pair or superset. The rest of that search is only tested.
+  sale could replace some of the pile, for no more money, and load all the same weights. It takes
+  that shortcut only in plans with no pair or superset. The rest of that search is only tested.
 
 **Checked on every run,** by checks that are proved to accept nothing else. If a search broke one of
 these, the program would stop without printing a report. That it doesn't stop is only tested.
