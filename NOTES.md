@@ -13,9 +13,9 @@ None.
    exactly.
 5. I'm never told to buy something that I could drop without losing a planned weight. I can part
    with all the plates that are called spare at once.
-6. The shopping list is within my budget and the seller's stock. Unless the report says that the
-   search for it was cut short, nothing that I can afford loads more of my plan, and nothing cheaper
-   loads as much. With `--exact` that search is never cut short.
+6. The shopping list is within the seller's stock, and within my budget with its tax. Unless the
+   report says that the search for it was cut short, nothing that I can afford loads more of my plan,
+   and nothing cheaper loads as much. With `--exact` that search is never cut short.
 7. When I'm told that I can't load a weight, I really can't, and the reason given is true. For a
    pair or a round, no way of sharing out the plates loads it.
 8. The counts of weights that I can load, and the exit code, agree with the loadings that I'm shown.
@@ -23,12 +23,19 @@ None.
    both within my budget and better than the list. With no budget, the list loads every weight that
    any purchase could.
 10. The same plan always gets the same report, however busy the machine is.
+11. The total is what I pay at the till, to the cent, and the rows above it add up to it.
 
 ## Other rules
 - The sides may hold different plates, unless `--mirrored` is given.
 - A pair with a spare wins if it's cheaper than every list without one. Half a pair can't be
   dropped, so the rule about dropping a plate applies to the pair.
 - A short budget buys as many of the planned weights as it can.
+- The budget is for what's paid at the till. A purchase that only its tax takes past the budget is
+  `over budget`, and one whose rounded total is just the budget is within it.
+- The `tax` row is there whenever the plan has a `tax` line and the list has something on it, even
+  at 0% or if it's all free. Its rate is printed without trailing zeros.
+- A rate is read like a weight: a space may come before the `%`, and zeros after the third decimal
+  are ignored. A second `tax` line is bad input, even with the same rate.
 - Without `--exact`, the searches for the list and the cheaper purchases stop after a fixed amount
   of work, and keep the best that they've found. If they finish, as those that need under 3 seconds
   should, the report is the same as with `--exact`.
