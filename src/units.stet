@@ -16,6 +16,9 @@ pub type Nanometers = Int where 0 <= it <= 254_000_000_000
 pub type Money = Decimal(2)
 pub type Price = Money where 0 <= it <= 1_000_000
 
+// A percentage.
+pub type Rate = Decimal(3) where 0 <= it <= 100
+
 pub table WeightUnit | thousandth: Mass {
   lb                 | 45_359_237
   kg                 | 100_000_000
