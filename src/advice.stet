@@ -7,6 +7,8 @@ import ./loading { mass_of, supply_of }
 import ./plan { Lift, Lot, Offer, Plan, Plate }
 import ./sharing { satisfiable }
 import ./shopping { Item, cents_of }
+import ./tax { cents_paid }
+import ./units { Money }
 
 part proofs/advice
 
@@ -59,7 +61,10 @@ pub type Advice {
   }
 
   claim every item in @items { is_in_stock(item.offer, @items, @plan.offers) }
+
+  // The list is within his budget, both on the shelf and at the till.
   claim if @plan.budget is some(budget) { cents_of(@items) <= budget.units }
+  claim if @plan.budget is some(budget) { cents_paid(cents_of(@items), @plan.tax) <= budget.units }
 
 // The whole list asks for no more of this offer than there is. A price list may have the same line
 // twice, as from two sellers, and then each has its own stock.
@@ -303,8 +308,8 @@ pub fn Advice.checked(
   }
 
   supply = supply_after(plan, items)
-  cents = items.sum(item => item.packs * item.offer.price.units)
-  if plan.budget is some(budget) and cents > budget.units { return none }
+  subtotal = Money.units(items.sum(item => item.packs * item.offer.price.units))
+  if plan.budget is some(budget) and tax.added_to(subtotal, plan.tax) > budget { return none }
   if not items.all(item => is_for_sale(item.offer, items, plan.offers)) { return none }
   if workouts.map(workout => workout.lift) != plan.lifts { return none }
   planned = demands.planned(plan)

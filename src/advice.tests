@@ -26,6 +26,11 @@ test "a loading may use what's owned and what's bought" {
   expect not passes(one_ten(), 0, [workout()])
 }
 
+test "the budget has to cover a list's tax" {
+  expect passes(Plan { ..one_ten(), budget: 7.58, tax: 8.25 }, 1, [workout()])
+  expect not passes(Plan { ..one_ten(), budget: 7.57, tax: 8.25 }, 1, [workout()])
+}
+
 test "a list has to be affordable, listed and in stock" {
   expect not passes(Plan { ..one_ten(), budget: 6.99 }, 1, [workout()])
   expect not passes(Plan { ..one_ten(), offers: [] }, 1, [workout()])

@@ -7,6 +7,7 @@ import ./ordering
 import ./plan { Lot, Plan }
 import ./sharing { can_satisfy, satisfiable }
 import ./shopping { Comparison, CutShort, Estimate, Item, Purchase, Shop, cents_of }
+import ./tax { cents_paid }
 
 // A demand that his own plates can't load. A round has no neighbors.
 pub data Gap { demand: Demand, cause: Cause, neighbors: Neighbors?, fate: Fate }
@@ -36,8 +37,15 @@ pub type Findings {
     is_true_purchase(purchase, @advice)
       and is_step_up(@purchases[0], purchase)
       and @advice.plan.budget is some(budget)
-      and cents_of(purchase.items) > budget.units
+      and cents_paid(cents_of(purchase.items), @advice.plan.tax) > budget.units
   }
+
+  // A row that's called cheaper is cheaper at the till too.
+  claim every at in 1..@purchases.size {
+    cents_paid(cents_of(@purchases[at].items), @advice.plan.tax)
+      < cents_paid(cents_of(@purchases[at - 1].items), @advice.plan.tax)
+  }
+
   claim are_true_gaps(@gaps, @advice)
   claim every gap in @gaps { may_be_said(gap.fate, @cut_short.list) }
 
@@ -180,9 +188,8 @@ fn Findings.checked(given: Advice, compared: Comparison, missing: [Gap]) -> Find
 
   if unaffordable?.purchase is some(purchase) {
     budget = try given.plan.budget
-    if purchase.cost() <= budget or purchase.loads <= best.loads or not is_valid(purchase, given) {
-      return none
-    }
+    if tax.added_to(purchase.cost(), given.plan.tax) <= budget { return none }
+    if purchase.loads <= best.loads or not is_valid(purchase, given) { return none }
   }
 
   Findings { advice: given, purchases, unaffordable, cut_short, gaps: missing }
@@ -193,7 +200,10 @@ pub fn work_out(plan: Plan, is_mirrored: Bool, purchase_count: Int, limit: Limit
   claim if limit is none { not result.cut_short.list and not result.cut_short.cheaper }
 
   var shop = Shop(plan.owned, plan.offers, demands.planned(plan), is_mirrored)
-  compared = shop.compare(plan.budget, purchase_count, limit)
+
+  // Tax never changes which of two purchases is cheaper, so the searches go by the shop's prices.
+  spendable = plan.budget.map(budget => tax.spendable(budget, plan.tax))
+  compared = shop.compare(spendable, purchase_count, limit)
   given = advise(plan, compared.purchases[0].items, is_mirrored)
   Findings.checked(given, compared, gaps_in(given, compared.cut_short.list))
     else panic("the searches miscounted a purchase")

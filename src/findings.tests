@@ -98,6 +98,36 @@ test "in a full garage, each purchase is the best for its money" (seed: u64, is_
   }
 }
 
+test "with tax, each purchase is the best for what's paid at the till" (
+  seed: u64,
+  rate: units.Rate,
+  is_mirrored: Bool,
+) {
+  set_time_limit(120s)
+  var rng = random.new(seed)
+  var given = random_garage(edit rng, "6 in", 30)
+  given.tax = rate
+  outcomes = model.taxed(Garage(given, is_mirrored).outcomes(), given)
+
+  // The budget is just enough for a purchase that's worth making, or a cent short of it.
+  (price, _) = model.best_within(outcomes, model.pick(edit rng, outcomes).0)
+    else panic("a purchase is within its own price")
+  var limit = max(price - rng.below(2), 0)
+  given.budget = units.Money.units(limit)
+
+  found = work_out(given, is_mirrored, 99, effort.usual_limit)
+  for purchase in found.purchases {
+    paid = model.at_till(purchase.cost().units, given)
+    expect (paid, purchase.loads) == model.best_within(outcomes, limit)
+    limit = paid - 1
+  }
+
+  expect limit == -1
+  top = found.unaffordable?.purchase else found.purchases[0]
+  expect (model.at_till(top.cost().units, given), top.loads)
+    == model.best_within(outcomes, Int.max_value())
+}
+
 // He owns odd plates, and many offers have the same price, whether for one plate or for two.
 fn plan_with_ties(edit rng: random.Rng) -> Plan {
   plates = ["5 lb", "10 lb", "15 lb"].map(size => plate(size, "1 in"))

@@ -244,6 +244,18 @@ pub fn demands_in(given: Plan) -> List<Demand> {
   found
 }
 
+// What the till asks for goods that come to `cents`. Half a cent of tax goes up.
+pub fn at_till(cents: Int, given: Plan) -> Int {
+  rate = given.tax else return cents
+  exact = cents * rate.units  // in hundred-thousandths of a cent
+  cents + exact / 100_000 + if exact % 100_000 >= 50_000 { 1 } else { 0 }
+}
+
+// The same outcomes, with each price as it's paid at the till.
+pub fn taxed(outcomes: [(Int, Int)], given: Plan) -> List<(Int, Int)> {
+  outcomes.map(((cents, loads)) => (at_till(cents, given), loads))
+}
+
 // Of some prices, each with a number of weights, returns the cheapest of those that load the most.
 pub fn best_within(outcomes: [(Int, Int)], max_cents: Int) -> (Int, Int)? {
   outcomes.filter(((cents, _)) => cents <= max_cents).min_by(((cents, loads)) => (-loads, cents))

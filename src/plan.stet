@@ -1,5 +1,5 @@
 // What the lifter tells us: his bars and plates, the lifts that he plans, and what's for sale.
-import ./units { Length, Price, Weight }
+import ./units { Length, Price, Rate, Weight }
 
 pub type Count = Int where 0 <= it <= 1_000_000
 
@@ -38,5 +38,7 @@ pub data Plan {
   offers: List<Offer> = [],
   lifts: List<Lift> = [],
   tolerance: Weight = Weight { thousandths: 0, unit: :kg },
+  // The budget has to cover the tax, which the offers' prices don't include.
   budget: Price? = none,
+  tax: Rate? = none,
 }
