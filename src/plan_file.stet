@@ -1,6 +1,6 @@
 // Reads a plan from its text. README.md describes the format.
 import ./plan { Bar, Count, Lift, Lot, Offer, Pack, Plan, Plate }
-import ./units { Length, Price, Weight }
+import ./units { Length, Price, Rate, Weight }
 
 // `line` is none for a mistake that belongs to the whole file.
 pub data Mistake { line: Int?, message: Text }
@@ -15,6 +15,7 @@ table Keyword | example: Str {
   superset    | "superset: bench, curl"
   tolerance   | "tolerance: 0.5 lb"
   budget      | "budget: 60"
+  tax         | "tax: 8.25%"
 }
 
 // A line of the form "KEYWORD NAME: FIELD, FIELD". Only bars and lifts have a name.
@@ -30,7 +31,7 @@ fn split_line(text: Str) -> Line {
   (head, rest) = text.cut(':')
   word = head.words().first() else ""
   keyword = Keyword.from_name(word)
-    else fail unexpected("bar, own, sale, lift, superset, tolerance or budget", word)
+    else fail unexpected("bar, own, sale, lift, superset, tolerance, budget or tax", word)
   fields = rest else fail keyword.misuse()
   name = head.trim().trim_prefix(word).trim()
   if name.is_empty() == (keyword is :bar | :lift) { fail keyword.misuse() }
@@ -49,6 +50,10 @@ fn read_length(text: Str) -> Length {
 
 fn read_price(text: Str) -> Price {
   units.read_price(text) else fail unexpected("an amount of money (0 to 1000000.00)", text)
+}
+
+fn read_rate(text: Str) -> Rate {
+  units.read_rate(text) else fail unexpected("a rate in % (0 to 100, up to 3 decimals)", text)
 }
 
 fn read_count(text: Str) -> Count {
@@ -195,6 +200,7 @@ fn Draft.add(edit self, line: Line) {
     :superset => read_superset(line, edit @plan.lifts)
     :tolerance => @plan.tolerance = read_weight(@setting(line))
     :budget => @plan.budget = read_price(@setting(line))
+    :tax => @plan.tax = read_rate(@setting(line))
   }
 }
 

@@ -11,6 +11,7 @@ test "reads every kind of line" {
     lift front squat: bar, 135 lb, 100 kg
     tolerance: 0.5 lb
     budget: 60
+    tax: 8.25%
     """
   expect read(text) == Plan {
     owned: [Lot { plate: plate("45 lb", "1.4 in"), count: 3 }],
@@ -27,6 +28,7 @@ test "reads every kind of line" {
     ],
     tolerance: weight("0.5 lb"),
     budget: 60,
+    tax: 8.25,
   }
 }
 
@@ -46,7 +48,7 @@ fn complaint(line: Str) -> Text {
 
 test "a mistake gives its line and what was expected" {
   expect complaint("plate: 5 lb")
-    == `expected bar, own, sale, lift, superset, tolerance or budget, but found "plate"`
+    == `expected bar, own, sale, lift, superset, tolerance, budget or tax, but found "plate"`
   expect complaint(each("own 2 x 5 lb", "own: 5 lb, 1 in thick", "own a: 2 x 5 lb, 1 in thick"))
     == `expected a line like "own: 4 x 45 lb, 1.4 in thick"`
   expect complaint("own: -2 x 5 lb, 1 in thick")
@@ -65,6 +67,10 @@ test "a mistake gives its line and what was expected" {
   expect complaint("bar b: 15 kg, sleeve 1 in") == `there's already a bar named "b"`
   expect complaint("bar a, b: 15 kg, sleeve 1 in") == "a bar's name can't have a comma"
   expect complaint("budget: 7") == "the budget is given twice"
+  expect complaint(each("tax", "tax: 8,25%", "tax state: 6%"))
+    == `expected a line like "tax: 8.25%"`
+  expect complaint("tax: 101%")
+    == `expected a rate in % (0 to 100, up to 3 decimals), but found "101%"`
 }
 
 test "a bar may be a pair" {

@@ -10,6 +10,7 @@ import ./loading { Target }
 import ./ordering
 import ./plan { Lift, Lot, Plan, Plate }
 import ./shopping { Purchase }
+import ./tax
 import ./units { WeightUnit }
 
 const weights_named_per_item = 3
@@ -71,7 +72,7 @@ fn share_of_plan(given: Advice) -> Text {
 }
 
 fn shopping_list(found: Findings, names: Names) -> Text {
-  purchase = found.purchases[0]
+  subtotal = found.purchases[0].cost()
   outcome = share_of_plan(found.advice)
   caveat = if found.cut_short.list {
     "  The search was cut short, so there may be a better list. --exact searches to the end.\n"
@@ -86,7 +87,11 @@ fn shopping_list(found: Findings, names: Names) -> Text {
   budget = if found.advice.plan.budget is some(limit) { "of a budget of {limit}" } else { "" }
   var rows: List<List<Text>> = [["buy", "price", "cost", "needed for"]]
   for need in found.advice.needs { rows.push(need_row(need, names)) }
-  rows.push(["total", "", "{purchase.cost()}", budget])
+  if found.advice.plan.tax is some(rate) {
+    rows.push(["tax", units.rate_text(rate), "{tax.on(subtotal, rate)}"])
+  }
+
+  rows.push(["total", "", "{tax.added_to(subtotal, found.advice.plan.tax)}", budget])
   listing = indented_table(rows, [:left, :right, :right])
   "SHOPPING LIST\n{listing}  With these you can load {outcome}.\n{caveat}"
 }
@@ -95,7 +100,7 @@ fn purchase_row(purchase: Purchase, verdict: Str, found: Findings, names: Names)
   plates = names.lots(purchase.items.map(item => item.lot()))
   [
     verdict,
-    "{purchase.cost()}",
+    "{tax.added_to(purchase.cost(), found.advice.plan.tax)}",
     "{purchase.loads} of {found.advice.planned.size}",
     if plates.is_empty() { "nothing" } else { plates },
   ]

@@ -16,8 +16,8 @@ pub type Nanometers = Int where 0 <= it <= 254_000_000_000
 pub type Money = Decimal(2)
 pub type Price = Money where 0 <= it <= 1_000_000
 
-// A percentage.
-pub type Rate = Decimal(3) where 0 <= it <= 100
+pub type Percent = Decimal(3)
+pub type Rate = Percent where 0 <= it <= 100
 
 pub table WeightUnit | thousandth: Mass {
   lb                 | 45_359_237
@@ -74,9 +74,16 @@ pub fn Length.read(text: Str) -> Length? {
 
 pub fn read_price(text: Str) -> Price? { Price.of(try read_plain<Money>(text)) }
 
+pub fn read_rate(text: Str) -> Rate? {
+  number = try text.strip_suffix("%")
+  Rate.of(try read_plain<Percent>(number.trim()))
+}
+
 fn amount_text(thousandths: Int) -> Text {
   Amount.units(thousandths).text().without_trailing_zeros()
 }
+
+pub fn rate_text(rate: Rate) -> Text { "{amount_text(rate.units)}%" }
 
 pub Weight is Shown {
   fn text(self) -> Text { "{amount_text(@thousandths)} {@unit.name}" }

@@ -18,7 +18,20 @@ test "prices have cents at most" {
   expect read_price(each("", "-1", "1.005", "1000000.01", "$5")) is none
 }
 
-test "what's printed reads back the same" (weight: Weight, length: Length) {
+test "a rate is from 0 to 100 with three decimals at most, and ends in a percent sign" {
+  expect read_rate(each("8.25%", "8.250%", "8.25 %", "8.2500%"))?.units == 8250
+  expect read_rate("0%")?.units == 0 and read_rate("100%")?.units == 100_000
+  expect read_rate(each("", "%", ".%", "8.25", "%8", "8%%", "8 2%", "8% off")) is none
+  expect read_rate(each("-0%", "-1%", "+1%", "1e1%", "8.2501%", "100.001%")) is none
+}
+
+test "a rate is printed without trailing zeros" {
+  rates: List<Rate> = [6.250, 8.875, 0.001, 0, 10, 100]
+  expect rates.map(rate => rate_text(rate)).join(" ") == "6.25% 8.875% 0.001% 0% 10% 100%"
+}
+
+test "what's printed reads back the same" (weight: Weight, length: Length, rate: Rate) {
+  expect read_rate(rate_text(rate)) == rate
   expect Weight.read("{weight}") == weight
   expect Length.read("{length}") == length
 }
