@@ -8,7 +8,7 @@ import ./loading { Target }
 import ./model { mass, span }
 import ./plan { Bar, Lift, Lot, Plan, Plate }
 import ./printed { LiftTable, Page, SetRow }
-import ./units { Money, Weight }
+import ./units { Money, Rate, Weight }
 
 const gym = """
   bar olympic: 45 lb, sleeve 16 in
@@ -1177,7 +1177,10 @@ fn expect_for_sale(page: Page, given: Plan) {
     expect row.lot.count % plates == 0 and row.cost == row.price * (row.lot.count / plates)
   }
 
-  expect page.total == page.list.sum(row => row.cost)
+  subtotal = page.list.sum(row => row.cost)
+  expect page.tax?.rate == if page.list.is_empty() { none } else { given.tax }
+  expect page.total == subtotal + (page.tax?.cost else 0)
+  expect page.total.units == model.at_till(subtotal.units, given)
   expect page.total <= (given.budget else page.total)
 }
 
@@ -1228,7 +1231,7 @@ fn expect_needed(page: Page, given: Plan, garage: Garage) {
 }
 
 fn expect_compared(page: Page, given: Plan, garage: Garage) {
-  outcomes = garage.outcomes()
+  outcomes = model.taxed(garage.outcomes(), given)
   bought = page.list.map(row => row.lot)
   best = model.best_within(outcomes, given.budget?.units else Int.max_value())
   expect page.is_list_cut_short or (page.total.units, garage.loaded_with(bought).size) == best
@@ -1300,6 +1303,15 @@ test "so is that of a drawn plan with pairs and supersets" (seed: u64, is_mirror
   set_time_limit(120s)
   var rng = random.new(seed)
   expect_true_wherever_stopped(garages.random_shared_garage(edit rng), is_mirrored, edit rng)
+}
+
+test "so is that of a drawn plan with tax" (seed: u64, rate: Rate, is_mirrored: Bool)
+    with scenarios {
+  set_time_limit(120s)
+  var rng = random.new(seed)
+  var given = garages.random_shared_garage(edit rng)
+  given.tax = rate
+  expect_true_wherever_stopped(given, is_mirrored, edit rng)
 }
 
 fn expect_true_wherever_stopped(given: Plan, is_mirrored: Bool, edit rng: random.Rng) {

@@ -2,11 +2,12 @@
 // report.stet, so that tests can judge what's on the page and not what was meant to be.
 import ./fixtures { length, weight }
 import ./plan { Lot, Pack, Plan, Plate }
-import ./units { Money }
+import ./units { Money, Percent }
 
 pub fn plan_text(given: Plan) -> Text {
   var text = "tolerance: {given.tolerance}\n"
   if given.budget is some(budget) { text.add("budget: {budget}\n") }
+  if given.tax is some(rate) { text.add("tax: {rate}%\n") }
   for bar in Set.of(given.lifts.map(lift => lift.bar)) {
     text.add("bar {bar.name}: {bar.weight}, sleeve {bar.sleeve}")
     text.add(if bar.is_pair { ", a pair\n" } else { "\n" })
@@ -38,6 +39,7 @@ pub fn plan_text(given: Plan) -> Text {
 }
 
 pub data ListRow { lot: Lot, pack: Pack, price: Money, cost: Money, needed_for: Text }
+pub data TaxRow { rate: Percent, cost: Money }
 pub data ComparedRow { verdict: Text, cost: Money, loads: Text, lots: List<Lot> }
 pub data GapRow { target: Text, has_nearest: Bool, fate: Text }
 
@@ -54,6 +56,7 @@ pub data LiftTable { title: Text, sets: List<SetRow> = [] }
 
 pub data Page {
   list: List<ListRow> = [],
+  tax: TaxRow? = none,
   total: Money = 0,
   // The sentence that ends the shopping list.
   promise: Text = "",
@@ -94,6 +97,10 @@ fn stack_named(names: Str, given: Plan) -> List<Plate> {
 fn Page.read_list(edit self, cells: [Str], given: Plan) {
   match cells {
     ["buy", "price", "cost", "needed for"] => {}
+    ["tax", rate, cost] => @tax = TaxRow {
+      rate: Percent.read(rate.trim_suffix("%")) else panic("a rate can't be read"),
+      cost: money(cost),
+    }
     ["total", total, ..] => @total = money(total)
     ["The search was cut short, so there may be a better list. --exact searches to the end."] =>
       @is_list_cut_short = true
