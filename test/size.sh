@@ -49,6 +49,17 @@ PLAN
 "$PROGRAM" largest > out
 grep -q 'recommended  108000000.00  4 of 4  108 x 1 lb' out
 
+# A bill so large that its cents times the rate don't fit in 64 bits.
+cat > largest_bill <<'PLAN'
+bar huge: 0 kg, sleeve 10000 in
+sale: 0.01 kg, 0.001 mm thick, 999999.99 each
+lift all: huge, 10000 kg
+tax: 99.999%
+PLAN
+timeout 30 "$PROGRAM" largest_bill > out
+grep -q 'tax  *99.999%  *999989990000.10' out
+grep -q 'total  *1999989980000.10' out
+
 # The most plates that a plan can name, nearly all of which stay on for the next set.
 cat > most_plates <<'PLAN'
 bar huge: 0 kg, sleeve 10000 in
