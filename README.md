@@ -3,7 +3,7 @@
 Finds the cheapest extra barbell plates that make every weight in a training plan loadable, mixing
 pound and kilogram plates exactly. It prints a shopping list, compares other purchases, explains
 each weight that your own plates miss, and gives loading orders that keep plate changes low. It can
-buy for a pair of dumbbells, and for supersets.
+buy for a pair of dumbbells and for supersets, and add sales tax to the bill.
 
     stet build
     tmp/main examples/garage.txt
@@ -96,6 +96,31 @@ LOADING ORDERS
      345 lb            -      -  can't be loaded
 ```
 
+## Sales tax
+If the shop's prices don't include tax, add this line anywhere in the plan:
+
+```text
+tax: 8.25%
+```
+
+The rate is from 0 to 100, with up to three decimals, and a plan may have only one. The list for
+examples/garage.txt then becomes:
+
+```text
+SHOPPING LIST
+  buy              price   cost  needed for
+  1 x 5 lb     6.00 each   6.00  100 kg on olympic, 75 lb on olympic, 80 lb on olympic and 1 more
+  2 x 1.25 kg  4.00 each   8.00  100 kg on olympic, 80 lb on olympic
+  tax              8.25%   1.16
+  total                   15.16  of a budget of 20.00
+  With these you can load 10 of 12 planned weights.
+```
+
+- The tax is worked out once, on the sum of the list's lines, and rounded to the nearest cent. Half
+  a cent goes up.
+- Each cost in PURCHASES COMPARED includes its own tax.
+- The `budget` has to cover the tax too, so the same budget may buy fewer plates.
+
 ## Pairs and supersets
 This is examples/superset.txt:
 
@@ -155,6 +180,9 @@ that are handed to the report. They say nothing about a run that crashes or does
 
 **Proved**
 - Pounds, kilograms and lengths are converted exactly.
+- The tax on a sum is rounded to the nearest cent, with half a cent going up. A sum is within what
+  your budget leaves before tax just if, with its tax, it's within the budget. That the searches are
+  given that figure, and that the report prints the right tax and totals, is only tested.
 - The search for a loading misses nothing. If your plates are said to fall short of a weight, no
   loading of them makes it. That includes the shortcut of balancing pounds and kilograms separately.
   If they're said to fall short of a pair or a round, no way of sharing them out loads it.
@@ -179,15 +207,15 @@ these, the program would stop without printing a report. That it doesn't stop is
   together.
 - A set goes without a loading only if those plates can't make it, or its round, in any way. A
   round's two sets are both loaded or both not.
-- The shopping list is from your price list, and all its lines together are within the stock and
-  your budget.
+- The shopping list is from your price list, and all its lines together are within the stock and,
+  with their tax, your budget.
 - Dropping any plate on the list, or any pair if it's sold as one, loses a planned weight. The
   weights that it's "needed for" are just those that would be lost.
 - You can part with all the plates that are called spare at once, and then with no other on the
   list.
 - The list and each purchase that's compared load just as many weights as they're said to, and are
-  in stock. A purchase that's called cheaper or over budget is. No other row that you can afford
-  loads as much as the list.
+  in stock. A purchase that's called cheaper or over budget is, with its tax. No other row that you
+  can afford loads as much as the list.
 - Every weight that your own plates miss is listed, and is "fixed by the list" just if it is.
 
 **Only tested,** mostly against models that try every loading and every purchase:
