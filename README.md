@@ -175,32 +175,35 @@ LOADING ORDERS
 ```
 
 ## How sure it is
-The proofs and checks start from the plan once it's been read, and stop at the figures and loadings
-that are handed to the report. They say nothing about a run that crashes or doesn't finish.
+That the list can be bought and loads what it says is checked on every run. That it's the cheapest
+is only tested.
+
+The proofs and checks cover the work between reading your plan and printing the report. The reading
+and the printing, including the tax and totals that you see, are only tested. Nothing is proved
+about a run that crashes or doesn't finish.
 
 **Proved**
 - Pounds, kilograms and lengths are converted exactly.
-- The tax on a sum is rounded to the nearest cent, with half a cent going up. A sum is within what
-  your budget leaves before tax just if, with its tax, it's within the budget. That the searches are
-  given that figure, and that the report prints the right tax and totals, is only tested.
-- The search for a loading misses nothing. If your plates are said to fall short of a weight, no
-  loading of them makes it. That includes the shortcut of balancing pounds and kilograms separately.
-  If they're said to fall short of a pair or a round, no way of sharing them out loads it.
-- A gap in your own plates for a pair or a round names the first bar that can't be loaded alone, if
-  there is one. Otherwise it says that there are too few to load them at once.
+- Tax is rounded to the nearest cent, with half a cent going up.
+- The most that your budget lets you spend before tax is worked out to the cent. That the search
+  for the list uses all of that allowance is only tested.
+- If your plates are said to fall short of a weight, no loading of them makes it. For a pair or a
+  round, no way of sharing them out does.
+- When your own plates miss a pair or a round, the report names the first bar that can't be loaded
+  alone, if there is one. Otherwise it says that there are too few plates to load them at once.
+- When your own plates' common divisors are blamed, each plate really is a multiple of the divisor
+  for its unit, and no number of such plates makes that weight, on any sleeve.
 - Each weight, pair and round of the plan is counted once, whichever of a round's bars comes first.
-- When a gap in your own plates is blamed on their common divisors, each plate is a multiple of the
-  divisor for its unit, and no number of such plates makes that weight, on any sleeve.
-- The plan that was read is the one that's searched, with `--mirrored` as you gave it.
-- With `--exact`, the searches for the list and the cheaper purchases are never cut short.
-- If the search for the list was cut short, no gap is put down to the budget.
+- The checks below are made against the plan that was read, with `--mirrored` as you gave it.
+- With `--exact`, neither the list nor the cheaper purchases are marked as cut short. That those
+  searches really do run to the end is only tested.
+- If the list is marked as cut short, no weight is marked "over budget".
 - Once the report is written, the exit code is 0 if every set has a loading, and 1 if not.
-- Where the search for purchases won't try a larger pile of small plates, two big ones that are on
-  sale could replace some of the pile, for no more money, and load all the same weights. It takes
-  that shortcut only in plans with no pair or superset. The rest of that search is only tested.
+- One shortcut is safe for single bars: the search skips a large pile of small plates if two big
+  ones on sale would replace part of it, cost no more and load the same weights.
 
-**Checked on every run,** by checks that are proved to accept nothing else. If a search broke one of
-these, the program would stop without printing a report. That it doesn't stop is only tested.
+**Checked on every run.** The checks themselves are proved. If an answer broke one of these rules,
+the program would stop without printing a report. That it never has to stop is only tested.
 - The two sides weigh exactly the same, both fit the sleeve, and the bar is within the tolerance.
   With `--mirrored`, they hold the same plates. For a pair, all of that goes for all four sleeves.
 - A loading uses only plates that you own or are told to buy. So do those of a pair or a round, all
@@ -214,8 +217,8 @@ these, the program would stop without printing a report. That it doesn't stop is
 - You can part with all the plates that are called spare at once, and then with no other on the
   list.
 - The list and each purchase that's compared load just as many weights as they're said to, and are
-  in stock. A purchase that's called cheaper or over budget is, with its tax. No other row that you
-  can afford loads as much as the list.
+  in stock. With tax counted, a "cheaper" row costs less than the one above it, and an "over budget"
+  row costs more than your budget. No other row that you can afford loads as much as the list.
 - Every weight that your own plates miss is listed, and is "fixed by the list" just if it is.
 
 **Only tested,** mostly against models that try every loading and every purchase:
