@@ -84,3 +84,66 @@ These are named in README.md or NOTES.md, and could still hurt a user.
    shops, one shop's lines alone gave a cheaper list, by up to 4%. The report did say "cut short".
 5. **Moves aren't always the fewest.** I beat 6 of 377 mirrored barbell lifts, at worst by 52 moves to
    60, and none of 320 lifts with a pair.
+
+## 2027-01-09, a second look, at 0e2ff5d
+I found one new bug, in the loading orders, and no wrong shopping list or panic. The code hasn't
+changed since the review above, so its two bugs are still open.
+
+### What I tried
+- Loading orders for 5,983 gyms, most with thick bumper plates, against simply loading the heaviest
+  plates first. Also 1,322 supersets, against their lifts alone or with each round repeated.
+- 2,766 plans on full-size sleeves with `--compare 100`. Reordering the lines, giving ample stock in
+  place of none, setting the budget to a row's cost, or dropping offers never showed a better
+  purchase. That compares the program with itself, so it doesn't show that a list is the cheapest.
+- 360 plans with weighed plates, free plates and tax, of which 73 had a search cut short. Each got a
+  report, with its purchases in order and on the right side of the budget.
+- 6,000 plans made of the largest and smallest numbers allowed. None panicked. I stopped 27 at 4 s.
+- For time, 300 plans of up to 720 sets, some with a club's stock of plates (18 s at worst), and 600
+  with converted weights such as 44.092 lb, washers or percentages of a lift (26 s at worst).
+- Odd line ends, a `#` in a name or for pounds, a folder as the plan, closed input and output, and
+  `--compare` at its limits.
+
+### Bug 1: ten plates a side for 135 lb, when he owns 45s
+```text
+bar olympic: 45 lb, sleeve 16 in
+own: 6 x 45 lb, 82 mm thick
+own: 2 x 10 lb, 22 mm thick
+own: 4 x 5 lb, 16 mm thick
+own: 4 x 2.5 lb, 12 mm thick
+own: 4 x 1.25 lb, 8 mm thick
+own: 2 x 1 lb, 7 mm thick
+own: 2 x 0.75 lb, 6 mm thick
+own: 4 x 25 kg, 45 mm thick
+own: 2 x 5 kg, 22 mm thick
+own: 4 x 2.5 kg, 16 mm thick
+own: 4 x 0.5 kg, 8 mm thick
+lift deadlift: olympic, 135 lb, 225 lb, 315 lb
+tolerance: 2 lb
+```
+**Right:** one, two and then three 45s a side. That's 12 moves, each weight is exact, and it takes
+246 mm of a 406 mm sleeve. The program prints just that if the `tolerance` line is removed. SPEC.md
+asks for "loading orders that keep plate changes low", and NOTES.md gives up closeness to the planned
+weight only for fewer moves.
+
+**Got:** **52 moves**, with no 45 used, every weight off, and no warning. `--exact` and `--mirrored`
+take 52 too.
+```text
+  deadlift on olympic: 52 plate moves, with unloading
+    planned       loaded  moves  each side, inside first
+     135 lb  ~133.002 lb     20  5 kg, 2.5 kg, 2.5 kg, 2.5 lb, 5 lb, 1.25 lb, 0.5 kg, 0.5 kg, 1 lb, 10 lb
+     225 lb  ~223.233 lb      4  5 kg, 2.5 kg, 2.5 kg, 2.5 lb, 5 lb, 1.25 lb, 0.5 kg, 0.5 kg, 1 lb, 25 kg
+     315 lb  ~314.555 lb     16  5 kg, 2.5 kg, 2.5 kg, 2.5 lb, 25 kg, 25 kg
+```
+With the 45s at 36 mm thick, it's 12 moves again. This is far past the known gap that moves aren't
+always the fewest, where the worst seen was 60 for 52.
+
+I drew 2,000 gyms with six 45 lb bumpers of 64 to 95 mm, iron plates in both units, a tolerance of
+0.5 to 5 lb, and sets of 135, 225 or 315 lb. In 871 it took more moves than the 45s alone would, in
+216 at least twice as many, and at worst five times. It also happened in 146 of the 806 that had no
+plate under 1 lb. With a wider mix of gyms and weights, it lost to heaviest-first in 30 of 3,983, and
+some of those were pairs.
+
+### For the owner to decide
+The five gaps above still stand. I'd add one small one.
+1. **Repeating a superset's rounds can cost moves,** though a repeat needs none. It did in 2 of 572
+   supersets with few plates. At worst, doing each round three times took 84 moves in place of 70.
