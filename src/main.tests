@@ -1462,6 +1462,55 @@ fn expect_true(page: Page, exit_code: Int, given: Plan, garage: Garage, is_mirro
   expect_gaps(page, given, garage)
 }
 
+// The sleeves that the page shows for a set, with the weight that was planned for them. A round has
+// two of these.
+fn bars_shown(page: Page, given: Plan, lift: Int, set: Int) -> List<(Target, List<List<Plate>>)> {
+  lifts: List<Int> = if given.lifts[lift].partner is some(other) { [lift, other] } else { [lift] }
+  lifts.map(at => {
+    Lift { bar, weights, .. } = given.lifts[at]
+    target = Target { bar, weight: weights[set], tolerance: given.tolerance }
+    (target, sleeves_of(page.lifts[at].sets[set], bar))
+  })
+}
+
+fn are_alike(sleeves: [List<Plate>]) -> Bool {
+  every stack in sleeves, on in sleeves.flat_map(plates => plates) {
+    stack.count(other => other == on) == sleeves[0].count(other => other == on)
+  }
+}
+
+test "sleeves match if they can, and then a set or a round is exact if it can be" (
+  seed: u64,
+  is_mirrored: Bool,
+) with scenarios {
+  set_time_limit(120s)
+  var rng = random.new(seed)
+  var given = garages.random_shared_garage(edit rng)
+  given.offers.truncate(1)
+  given.tolerance = weight(model.pick(edit rng, ["1 lb", "5 lb", "5 kg"]))
+  for edit lot in given.owned { lot.count = 1 + rng.below(5) }
+  (page, _) = page_for(given, is_mirrored)
+  supply = given.owned + page.list.map(row => row.lot)
+  for at, lift in given.lifts {
+    for set in 0..lift.weights.size {
+      bars = bars_shown(page, given, at, set)
+      if bars[0].1.is_empty() { continue }
+      targets = bars.map(shown => shown.0)
+      can_match =
+        model.can_share(supply, Demand { first: targets[0], second: targets.get(1) }, true)
+      expect bars.all(shown => are_alike(shown.1)) == can_match
+
+      exact = targets.map(target => Target { ..target, tolerance: weight("0 lb") })
+      is_exact = bars.all(((target, sleeves)) => {
+        mass(target.bar.weight) + 2 * sleeves[0].sum(on => mass(on.weight)) == mass(target.weight)
+      })
+
+      expect is_exact
+        == model.can_share(supply, Demand { first: exact[0], second: exact.get(1) }, can_match)
+    }
+  }
+}
+
 // No model can try everything on a real sleeve at real weights. So this test goes shopping first,
 // and then plans weights that it has loaded from what it owns and bought.
 test "a plan that some purchase can load is loaded for no more money" (seed: u64, is_mirrored: Bool)
