@@ -16,14 +16,16 @@ None.
 6. The shopping list is within the seller's stock, and within my budget with its tax. Unless the
    report says that the search for it was cut short, nothing that I can afford loads more of my plan,
    and nothing cheaper loads as much. With `--exact` that search is never cut short.
-7. When I'm told that I can't load a weight, I really can't, and the reason given is true. For a
-   pair or a round, no way of sharing out the plates loads it.
+7. When I'm told that I can't load a weight, I really can't, however quickly I'm told, and the reason
+   given is true. For a pair or a round, no way of sharing out the plates loads it.
 8. The counts of weights that I can load, and the exit code, agree with the loadings that I'm shown.
 9. Wherever a search stops, I get a whole report that keeps all of these rules. No purchase in it is
    both within my budget and better than the list. With no budget, the list loads every weight that
    any purchase could.
 10. The same plan always gets the same report, however busy the machine is.
 11. The total is what I pay at the till, to the cent, and the rows above it add up to it.
+12. If a set, or a whole round, can be loaded exactly, and that costs me no matching sleeves, I'm
+    shown an exact loading.
 
 ## Other rules
 - The sides may hold different plates, unless `--mirrored` is given.
@@ -65,9 +67,8 @@ None.
 - A move is one plate going on or coming off, and an inner plate can't move until the outer ones
   have. A light plate may go inside a heavy one, or the sides be in different orders, to save moves.
   A pair's moves count all four sleeves.
-- A bar's sleeves hold different plates only if its weight, pair or round can't be loaded as
-  `--mirrored` would ask. After that, fewer moves beat being closer to the planned weight, within
-  the tolerance.
+- A round's sleeves count as matching only if those of both bars do, and it counts as exact only if
+  both bars are. Where just one of them could be, fewer moves decide.
 - A gap gets the first of these reasons that's true: the bar is too heavy, all the plates are too
   light, their common divisors miss it, the sleeve is too short, more plates of the same sizes would
   do, or no number of them would.

@@ -96,6 +96,18 @@ LOADING ORDERS
      345 lb            -      -  can't be loaded
 ```
 
+## Loading orders
+Where there are several ways to load a set, these decide, in this order:
+
+1. Matching sleeves. They hold different plates only if the set, or its round, can't be loaded as
+   `--mirrored` would ask.
+2. The exact weight. A set that can be loaded to just what you planned is loaded so. That goes for a
+   pair too, and for a round if both of its bars can be exact at once.
+3. Fewer plate moves.
+4. Being closer to the planned weight.
+
+Nothing is bought just to be exact.
+
 ## Sales tax
 If the shop's prices don't include tax, add this line anywhere in the plan:
 
@@ -233,6 +245,7 @@ the program would stop without printing a report. That it never has to stop is o
 - The other reasons for a gap, that the divisors are the greatest, the nearest weights, and whether
   a gap could be bought or "can't be fixed". So too that the extra plates for a gap are the fewest.
 - A bar's sleeves hold different plates only if its weight, pair or round can't be loaded otherwise.
+  After that, it's exact if it can be.
 - Plate moves are few. In small trials they're the fewest possible at least 99 times in 100, or 98
   for a superset of two bars. A pair's moves are tested only on examples.
 - Reading the plan and wording the report. For random plans, the printed list, comparison, gaps and

@@ -1,11 +1,13 @@
 // Picks some ways to load each set, for ordering.stet to choose among. A bar's sleeves hold
-// different plates only if its set or round can't be loaded with matching ones.
+// different plates only if its set or round can't be loaded with matching ones. After that, it's
+// off the planned weight only if its set or round can't be exact.
 import ./demands { Demand }
 import ./loader { Loader, added, scope_of }
 import ./loading { Target, Window }
 import ./plan { Lot }
 import ./rack { Counts, Sides }
 import ./sharing { Sharer, Stacks, totals_of, want_of, wants_of, whole_of }
+import ./units { Weight }
 
 // These trade time against plate moves. They never decide whether a weight can be loaded.
 const options_per_set = 48
@@ -118,6 +120,19 @@ fn Finder.for_round(edit self, counts: [Int], first: Target, second: Target) -> 
   }
 }
 
+fn exactly(target: Target) -> Target {
+  Target { ..target, tolerance: Weight { ..target.tolerance, thousandths: 0 } }
+}
+
+fn Finder.best_for_set(edit self, counts: [Int], target: Target) -> List<Option> {
+  exact = @for_set(counts, exactly(target))
+  if exact.is_empty() { @for_set(counts, target) } else { exact }
+}
+
+fn Finder.best_for_round(edit self, counts: [Int], first: Target, second: Target) -> RoundOptions? {
+  @for_round(counts, exactly(first), exactly(second)) else @for_round(counts, first, second)
+}
+
 pub type Picker { pub readonly counts: Counts, is_mirrored: Bool, even: Finder, uneven: Finder }
 
 pub fn Picker.new(lots: [Lot], wanted: [Demand], is_mirrored: Bool) -> Picker {
@@ -134,13 +149,13 @@ pub fn Picker.new(lots: [Lot], wanted: [Demand], is_mirrored: Bool) -> Picker {
 pub fn Picker.loader(self) -> read Loader { @even.loader }
 
 pub fn Picker.for_set(edit self, target: Target) -> List<Option> {
-  found = @even.for_set(@counts, target)
-  if found.is_empty() and not @is_mirrored { @uneven.for_set(@counts, target) } else { found }
+  found = @even.best_for_set(@counts, target)
+  if found.is_empty() and not @is_mirrored { @uneven.best_for_set(@counts, target) } else { found }
 }
 
 pub fn Picker.for_round(edit self, round: Demand) -> RoundOptions {
   second = round.second else panic("a round has two bars")
-  if @even.for_round(@counts, round.first, second) is some(found) { return found }
+  if @even.best_for_round(@counts, round.first, second) is some(found) { return found }
   if @is_mirrored { return RoundOptions {} }
-  @uneven.for_round(@counts, round.first, second) else RoundOptions {}
+  @uneven.best_for_round(@counts, round.first, second) else RoundOptions {}
 }
