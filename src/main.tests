@@ -1126,6 +1126,70 @@ test "a round is exact if both of its bars can be at once" with scenarios {
   expect run_text(text, "") == CommandResult { stdout }
 }
 
+test "thick bumpers are used, though many stacks of small plates are thinner" with scenarios {
+  text = """
+    bar olympic: 45 lb, sleeve 16 in
+    own: 6 x 45 lb, 82 mm thick
+    own: 2 x 10 lb, 22 mm thick
+    own: 4 x 5 lb, 16 mm thick
+    own: 4 x 2.5 lb, 12 mm thick
+    own: 4 x 1.25 lb, 8 mm thick
+    own: 2 x 1 lb, 7 mm thick
+    own: 2 x 0.75 lb, 6 mm thick
+    own: 4 x 25 kg, 45 mm thick
+    own: 2 x 5 kg, 22 mm thick
+    own: 4 x 2.5 kg, 16 mm thick
+    own: 4 x 0.5 kg, 8 mm thick
+    lift deadlift: olympic, 135 lb, 225 lb, 315 lb
+    tolerance: 2 lb
+    """
+  stdout = """
+    SHOPPING LIST
+      Buy nothing. Your plates load every planned weight.
+
+    LOADING ORDERS
+      deadlift on olympic: 12 plate moves, with unloading
+        planned  loaded  moves  each side, inside first
+         135 lb  135 lb      2  45 lb
+         225 lb  225 lb      2  45 lb, 45 lb
+         315 lb  315 lb      2  45 lb, 45 lb, 45 lb
+
+    """
+  expect run_text(text, "") == CommandResult { stdout }
+}
+
+test "so they are for weights that can't be exact" with scenarios {
+  text = """
+    bar olympic: 45 lb, sleeve 16 in
+    own: 6 x 45 lb, 82 mm thick
+    own: 2 x 10 lb, 22 mm thick
+    own: 4 x 5 lb, 16 mm thick
+    own: 4 x 2.5 lb, 12 mm thick
+    own: 4 x 1.25 lb, 8 mm thick
+    own: 2 x 1 lb, 7 mm thick
+    own: 2 x 0.75 lb, 6 mm thick
+    own: 4 x 25 kg, 45 mm thick
+    own: 2 x 5 kg, 22 mm thick
+    own: 4 x 2.5 kg, 16 mm thick
+    own: 4 x 0.5 kg, 8 mm thick
+    lift deadlift: olympic, 135.3 lb, 225.3 lb, 315.3 lb
+    tolerance: 2 lb
+    """
+  stdout = """
+    SHOPPING LIST
+      Buy nothing. Your plates load every planned weight.
+
+    LOADING ORDERS
+      deadlift on olympic: 12 plate moves, with unloading
+         planned  loaded  moves  each side, inside first
+        135.3 lb  135 lb      2  45 lb
+        225.3 lb  225 lb      2  45 lb, 45 lb
+        315.3 lb  315 lb      2  45 lb, 45 lb, 45 lb
+
+    """
+  expect run_text(text, "") == CommandResult { stdout }
+}
+
 // The report for the gym above and these lines, if the searches stop after this much effort.
 fn cut_short_at(search: Size, lines: [Str], row_count: Int = 4) -> CommandResult {
   given = plan_file.read("{gym}\n{lines.join("\n")}\n")
