@@ -136,6 +136,27 @@ pub fn sides_at_once(lots: [Lot], on: Bar, is_mirrored: Bool) -> List<Int> {
   })
 }
 
+// The ticket's plain way to load each of a lift's sets, leaving out those whose sleeves can't
+// match. A set has several stacks if they tie. Each is heaviest first, and goes on every sleeve.
+pub fn plain_stacks(lots: [Lot], targets: [Target]) -> List<List<List<Plate>>> {
+  counts = counts_of(lots)
+  kinds = counts.keys().sorted_by(kind => (-mass(kind.weight), span(kind.thickness)))
+  stacks = stacks_of(kinds, kinds.map(kind => counts[kind] / sleeve_count(targets[0].bar)))
+  targets.filter_map(target => {
+    ranked = stacks.filter(stack => reaches([(stack.mass, stack.span)], target)).map(stack => {
+      error = (mass(target.bar.weight) + 2 * stack.mass - mass(target.weight)).abs()
+      ((error != 0, stack.counts.sum(), error), copy stack.counts)
+    })
+
+    best = try ranked.map(((rank, _)) => rank).min()
+    ranked.filter(((rank, _)) => rank == best).map(((_, used)) => {
+      var plates = List<Plate>()
+      for at, kind in kinds { plates.grow_by(used[at], kind) }
+      plates
+    })
+  })
+}
+
 pub fn pick<T: Copy>(edit rng: random.Rng, choices: [T]) -> T { choices[rng.below(choices.size)] }
 
 // The sizes are few and close, so that many stacks weigh the same, and thick enough to fill

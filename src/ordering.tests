@@ -69,9 +69,14 @@ fn pounds(stack: [Plate]) -> Int { stack.sum(on => on.weight.thousandths) / 1000
 
 // The fewest moves that load each of `sides` in turn from these stacks, and then empty the bar.
 fn fewest_moves(stacks: [List<Plate>], sides: [Int]) -> Int {
+  fewest_through(sides.map(side => stacks.filter(stack => pounds(stack) == side)))
+}
+
+// The fewest moves that put one of each set's stacks on both sides in turn, and then empty the bar.
+fn fewest_through(sets: [List<List<Plate>>]) -> Int {
   var best: List<(Setup, Int)> = [(Setup {}, 0)]
-  for side in sides + [0] {
-    best = stacks.filter(stack => pounds(stack) == side).map(stack => {
+  for stacks in sets + [[[]]] {
+    best = stacks.map(stack => {
       next = Setup { bar: Loading { left: stack, right: stack } }
       totals = best.map(((last, count)) => count + moves(last, next))
       (next, totals.min() else panic("each side has a stack"))
@@ -117,6 +122,48 @@ test "the fewest moves of any order are found 99 times in 100" {
   trials = List.filled_by(200, seed => move_counts(u64(seed)))
   expect trials.count(counts => counts.found > counts.fewest) <= 2
   expect move_counts(11882290).found <= 28
+}
+
+// A few kinds of big plate, of any thickness, and many small ones in both units.
+fn random_bumper_gym(edit rng: random.Rng, sleeves: Int) -> List<Lot> {
+  big: List<Str> = ["45 lb", "45 lb", "35 lb", "25 lb", "25 kg", "20 kg"]
+  var small: List<Str> = [
+    "10 lb", "5 lb", "2.5 lb", "1.25 lb", "1 lb", "0.75 lb", "10 kg", "5 kg", "2.5 kg", "1.25 kg",
+    "0.5 kg",
+  ]
+
+  rng.shuffle(edit small)
+  bumpers = List.filled_by(3, _ => Lot {
+    plate: plate(model.pick(edit rng, big), "{35 + 15 * rng.below(6)} mm"),
+    count: sleeves * (1 + rng.below(2)) + rng.below(2),
+  })
+
+  bumpers + small.first_items(9).map(size => Lot {
+    plate: plate(size, "{4 + rng.below(8)} mm"),
+    count: sleeves * (1 + rng.below(2)),
+  })
+}
+
+test "a lift whose sleeves can match takes no more moves than the plain way" (
+  seed: u64,
+  is_pair: Bool,
+  is_mirrored: Bool,
+) {
+  set_time_limit(120s)
+  var rng = random.new(seed)
+  on = if is_pair { pair("45 lb", "9 in") } else { bar("45 lb", "16 in") }
+  lots = random_bumper_gym(edit rng, model.sleeve_count(on))
+  tolerance = weight(model.pick(edit rng, ["0 lb", "1 lb", "2 lb", "5 lb", "5 lb"]))
+  drawn = List.filled_by(1 + rng.below(5), _ => {
+    total = 45 + model.pick(edit rng, [90, 50, 5]) * rng.below(3) + 90 * rng.below(2)
+    Target { bar: on, weight: weight("{total}{model.pick(edit rng, ["", ".3"])} lb"), tolerance }
+  })
+
+  targets = drawn.filter(target => sharing.can_satisfy(lots, Demand { first: target }, true))
+  if targets.is_empty() { return }
+  found = setups_for(lots, targets, is_mirrored).map(set => set else panic("it can be loaded"))
+  plain = fewest_through(model.plain_stacks(lots, targets)) * model.sleeve_count(on) / 2
+  expect total_moves(found) <= plain
 }
 
 test "each set gets a valid loading if it has any" (seed: u64, is_mirrored: Bool) {
