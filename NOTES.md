@@ -26,6 +26,7 @@ None.
 11. The total is what I pay at the till, to the cent, and the rows above it add up to it.
 12. If a set, or a whole round, can be loaded exactly, and that costs me no matching sleeves, I'm
     shown an exact loading.
+13. A lift outside a superset, whose sleeves can match, never takes more moves than the plain way.
 
 ## Other rules
 - The sides may hold different plates, unless `--mirrored` is given.
@@ -69,6 +70,8 @@ None.
   A pair's moves count all four sleeves.
 - A round's sleeves count as matching only if those of both bars do, and it counts as exact only if
   both bars are. Where just one of them could be, fewer moves decide.
+- If stacks still tie for the plain way, the one with the heavier plates is meant, and then the one
+  with the thinner.
 - A gap gets the first of these reasons that's true: the bar is too heavy, all the plates are too
   light, their common divisors miss it, the sleeve is too short, more plates of the same sizes would
   do, or no number of them would.

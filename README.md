@@ -108,6 +108,10 @@ Where there are several ways to load a set, these decide, in this order:
 
 Nothing is bought just to be exact.
 
+The plain way is to load each set with its fewest plates, heaviest first, on matching sleeves, and
+exactly if it can be. A tie goes to the closest weight. A lift outside a superset, whose sleeves can
+match, never takes more moves than that.
+
 ## Sales tax
 If the shop's prices don't include tax, add this line anywhere in the plan:
 
@@ -247,7 +251,9 @@ the program would stop without printing a report. That it never has to stop is o
 - A bar's sleeves hold different plates only if its weight, pair or round can't be loaded otherwise.
   After that, it's exact if it can be.
 - Plate moves are few. In small trials they're the fewest possible at least 99 times in 100, or 98
-  for a superset of two bars. A pair's moves are tested only on examples.
+  for a superset of two bars. A pair's are compared only with the plain way.
+- A lift takes no more moves than the plain way. That's compared in gyms with twelve lots, on a bar
+  and on a pair.
 - Reading the plan and wording the report. For random plans, the printed list, comparison, gaps and
   loading orders are read back and judged by a model. The wording of a gap's reason and nearest
   weights is tested only on examples.

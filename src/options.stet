@@ -2,6 +2,7 @@
 // different plates only if its set or round can't be loaded with matching ones. After that, it's
 // off the planned weight only if its set or round can't be exact.
 import ./demands { Demand }
+import ./fewest
 import ./loader { Loader, added, scope_of }
 import ./loading { Target, Window }
 import ./plan { Lot }
@@ -45,7 +46,8 @@ fn simplest(options: [Option], count: Int) -> List<Option> {
   options.sorted_by(option => (option.plates, option.error)).first_items(count)
 }
 
-// Options for one bar or handle, with sides that meet `window`.
+// Options for one bar or handle, with sides that meet `window`. If the sides have to match, the
+// plain way is among them.
 fn Finder.for_bar(
   edit self,
   counts: [Int],
@@ -54,7 +56,15 @@ fn Finder.for_bar(
   count: Int,
 ) -> List<Option> {
   found = @loader.options(counts, window)
-  simplest(found.map(sides => @option([sides.left, sides.right], target)), count)
+  var options = simplest(found.map(sides => @option([sides.left, sides.right], target)), count)
+  if options.is_empty() or not @loader.scope.is_mirrored { return options }
+  per_side = counts.map(plates => plates / 2)
+  plates_mass = target.weight.mass() - target.bar.weight.mass()
+  for stack in fewest.stacks(@loader.kinds, per_side, window, plates_mass, count) {
+    options.push_unique(@option([stack, stack], target))
+  }
+
+  options
 }
 
 pub fn without(counts: [Int], stacks: [Counts]) -> Counts {

@@ -4,7 +4,8 @@
 // sets. It puts off ordering the plates that go on together, which it keeps as one layer, until a
 // later set shows which of them should have been inside. It can miss the very fewest moves, since
 // the beam is narrow, and since it tries only one way to take off some of the plates that a layer
-// could keep. The lifts of a superset are searched one after the other, both ways round.
+// could keep. So a second search, which misses nothing, tries only loading heaviest first. The
+// lifts of a superset are searched one after the other, both ways round.
 import ./demands { Demand, Setup }
 import ./loading { Target }
 import ./options { Option, Picker, without }
@@ -58,6 +59,14 @@ fn Sleeve.restacked_to(self, wanted: [Int]) -> Sleeve {
 type Score { put_on: Int = 0, error: i128 = 0, plates: Int = 0 }
 Score is Ordered
 
+fn Score.plus(self, other: Score) -> Score {
+  Score {
+    put_on: @put_on + other.put_on,
+    error: @error + other.error,
+    plates: @plates + other.plates,
+  }
+}
+
 // A way to get through the sets so far. `parent` is its position in the beam before.
 type Route { sleeves: List<Sleeve>, score: Score = Score {}, parent: Int = 0 }
 
@@ -71,6 +80,10 @@ fn Route.then(self, parent: Int, option: Option, take sleeves: List<Sleeve>) -> 
   }
 
   Route { sleeves, score, parent }
+}
+
+fn Route.restacked_to(self, stacks: [Counts]) -> List<Sleeve> {
+  List.filled_by(stacks.size, at => @sleeves[at].restacked_to(stacks[at]))
 }
 
 fn extended(beam: [Route], choices: [Option]) -> List<Route> {
@@ -98,7 +111,7 @@ fn extended(beam: [Route], choices: [Option]) -> List<Route> {
       }
 
       if most_kept < 2 { continue }
-      restacked = List.filled_by(stacks.size, at => route.sleeves[at].restacked_to(stacks[at]))
+      restacked = route.restacked_to(stacks)
       if 0 < kept_on(restacked) < most_kept { routes.push(route.then(parent, option, restacked)) }
     }
   }
@@ -111,6 +124,20 @@ fn extended(beam: [Route], choices: [Option]) -> List<Route> {
   }
 
   best
+}
+
+// Loading heaviest first, the moves to come depend only on what's on the bar. So it's enough to
+// keep the best route to each option.
+fn extended_heaviest_first(beam: [Route], choices: [Option]) -> List<Route> {
+  best = choices.filter_map(option => {
+    routes = List.filled_by(
+      beam.size,
+      parent => beam[parent].then(parent, option, beam[parent].restacked_to(option.stacks)),
+    )
+    routes.min_by(route => route.score)
+  })
+
+  best.sorted_by(route => route.score)
 }
 
 // Lists a sleeve's plates so that they begin with `inner`, the ones that the next set keeps. The
@@ -129,14 +156,14 @@ fn stacked(loader: Loader, sleeve: Sleeve, inner: [Plate]) -> List<Plate> {
   plates
 }
 
-// Returns the best route's step at each set. The bar starts empty, and a set with no options is
-// passed over.
-fn best_steps(sets: [List<Option>]) -> List<Route?> {
+// Returns the steps of the best route that `extend` leads to, one for each set. The bar starts
+// empty, and a set with no options is passed over.
+fn steps_by(sets: [List<Option>], extend: fn([Route], [Option]) -> List<Route>) -> List<Route?> {
   var beams = List<List<Route>>(), loadable = List<Int>()
   for at, choices in sets {
     first = choices.first() else continue
     start = [Route { sleeves: List.filled(first.stacks.size, Sleeve {}) }]
-    beam = extended(if beams.last() is some(last) { last[..] } else { start[..] }, choices)
+    beam = extend(if beams.last() is some(last) { last[..] } else { start[..] }, choices)
     beams.push(beam)
     loadable.push(at)
   }
@@ -148,6 +175,15 @@ fn best_steps(sets: [List<Option>]) -> List<Route?> {
   }
 
   steps
+}
+
+// The score of a whole route is that of its last step.
+fn score_of(steps: [Route?]) -> Score { steps.filter_map(step => step?.score).last() else Score {} }
+
+fn best_steps(sets: [List<Option>]) -> List<Route?> {
+  any_order = steps_by(sets, extended)
+  in_order = steps_by(sets, extended_heaviest_first)
+  if score_of(in_order) < score_of(any_order) { in_order } else { any_order }
 }
 
 // Puts the plates of each step in order, from the last step back.
@@ -201,19 +237,6 @@ fn in_turn(
   (led, followed)
 }
 
-fn score_of(first: [Route?], second: [Route?]) -> Score {
-  var total = Score {}
-  for steps in [first, second] {
-    if steps.filter_map(step => step?.score).last() is some(score) {
-      total.put_on += score.put_on
-      total.error += score.error
-      total.plates += score.plates
-    }
-  }
-
-  total
-}
-
 // Returns the setups of a superset's first lift, and those of its second.
 pub fn setups_for_rounds(
   lots: [Lot],
@@ -226,7 +249,7 @@ pub fn setups_for_rounds(
   second = found.map(round => round.second)
   (a, b) = in_turn(first, second, picker.counts)
   (d, c) = in_turn(second, first, picker.counts)
-  if score_of(c, d) < score_of(a, b) {
+  if score_of(c).plus(score_of(d)) < score_of(a).plus(score_of(b)) {
     return (setups_of(picker.loader(), c), setups_of(picker.loader(), d))
   }
 
