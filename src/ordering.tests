@@ -166,6 +166,38 @@ test "a lift whose sleeves can match takes no more moves than the plain way" (
   expect total_moves(found) <= plain
 }
 
+test "thick bumpers are used on sleeves that can't match, too" {
+  sizes: List<(Str, Int)> = [
+    ("45 lb", 82),
+    ("10 lb", 12),
+    ("5 lb", 8),
+    ("5 lb", 10),
+    ("2.5 lb", 6),
+    ("1.25 lb", 4),
+    ("1 lb", 3),
+    ("0.75 lb", 2),
+    ("10 kg", 20),
+    ("5 kg", 12),
+    ("2.5 kg", 8),
+    ("1.25 kg", 5),
+    ("0.5 kg", 3),
+  ]
+
+  // No two plates are quite alike.
+  lots = sizes.flat_map(((size, mm)) => {
+    List.filled_by(2, more => Lot { plate: plate(size, "{mm + more} mm"), count: 1 })
+  })
+
+  target = Target {
+    bar: bar("45 lb", "16 in"),
+    weight: weight("135.3 lb"),
+    tolerance: weight("2 lb"),
+  }
+
+  [some(setup)] = setups_for(lots, [target], false) else panic("it can be loaded")
+  expect total_moves([setup]) == 4
+}
+
 test "each set gets a valid loading if it has any" (seed: u64, is_mirrored: Bool) {
   var rng = random.new(seed)
   lots = model.random_lots(edit rng, 6)
