@@ -10,7 +10,7 @@ import ./loading {
 import ./plan { Lot, Plate }
 import ./rack { Counts, Lengths, Rack, Scope, Sides, are_drawn_from }
 import ./stacks { part_in }
-import ./sums
+import ./sums { Sum, Sums }
 import ./units { WeightUnit }
 
 part proofs/loader
@@ -21,6 +21,7 @@ const max_remembered_sums = 1_000_000
 // How widely `options` looks: this many ways to share a side between pounds and kilograms, and this
 // many ways to make each share.
 const shares_tried = 64
+const simple_shares_tried = 8
 const splits_tried = 24
 
 // Sets the counts of the other unit's plates to 0.
@@ -209,25 +210,50 @@ pub fn Loader.find(edit self, counts: [Int], window: Window) -> Sides? {
   first_shared(edit pounds, edit kilos, window, edit @spent)
 }
 
+// A table in which a sum's length is the fewest plates that make it.
+fn plate_counts(kinds: [Plate], counts: [Int], max_mass: Int) -> Sums {
+  var table = sums.no_plates()
+  for kind, plate in kinds {
+    item = Sum { mass: plate.weight.mass(), length: 1 }
+    table = sums.with_copies(table, counts[kind], item, max_mass, Int.max_value())
+  }
+
+  table
+}
+
+fn fewest_for(table: [Sum], mass: Int) -> Int {
+  sums.length_for(table, mass) else panic("the rack's plates make its sums")
+}
+
+fn keep_least(edit shares: List<(Int, Int, Int)>, count: Size) {
+  shares.sort()
+  shares.truncate(count)
+}
+
 // Returns a variety of loadings from these plates, which is empty only if there aren't any.
 pub fn Loader.options(edit self, counts: [Int], window: Window) -> List<Sides> {
   first = @find(counts, window) else return []
   edit pounds = @pounds.rack_for(@kinds, counts, @scope, edit @spent)
   edit kilos = @kilos.rack_for(@kinds, counts, @scope, edit @spent)
 
-  // Thin stacks tend to have few plates, so they go first.
-  var shares = List<(Int, Int, Int)>()
+  // The thinnest shares are the likeliest to fit, but those with the fewest plates may be thick.
+  pound_plates = plate_counts(@kinds, counts_in(:lb, @kinds, counts), 2 * window.high)
+  kilo_plates = plate_counts(@kinds, counts_in(:kg, @kinds, counts), 2 * window.high)
+  var thinnest = List<(Int, Int, Int)>(), simplest = List<(Int, Int, Int)>()
   for a in sums.between(pounds.side_sums, 0, window.high) {
     for b in sums.between(kilos.side_sums, window.low - a.mass, window.high - a.mass) {
-      shares.push((a.length + b.length, a.mass, b.mass))
+      if a.length + b.length > 2 * window.sleeve { continue }
+      thinnest.push((a.length + b.length, a.mass, b.mass))
+      plates = fewest_for(pound_plates, 2 * a.mass) + fewest_for(kilo_plates, 2 * b.mass)
+      simplest.push((plates, a.mass, b.mass))
     }
 
-    shares.sort()
-    shares.truncate(shares_tried)
+    keep_least(edit thinnest, shares_tried)
+    keep_least(edit simplest, simple_shares_tried)
   }
 
   var found = Set.of([first])
-  for (_, in_pounds, in_kilos) in shares {
+  for (_, in_pounds, in_kilos) in thinnest + simplest {
     kilo_splits = kilos.splits(in_kilos, :up_to(splits_tried), edit @spent)
     for a in pounds.splits(in_pounds, :up_to(splits_tried), edit @spent) {
       found.extend(kilo_splits.filter_map(b => joined(a, b, window.sleeve)))
