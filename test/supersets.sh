@@ -1,0 +1,60 @@
+#!/bin/sh
+# Runs the built program, $PROGRAM, on supersets that are so heavy that the sleeves are nearly full.
+set -e
+
+# Runs the plan $1, which should take under 10 seconds on an idle machine, and sets $code.
+answers_soon() {
+  code=0
+  timeout 30 "$PROGRAM" "$1" > out || code=$?
+  [ "$code" -le 1 ] || { echo "$1 ended with $code, where 124 is too slow"; cat "$1"; exit 1; }
+}
+
+cant_be_fixed() {
+  answers_soon "$1"
+  [ "$code" = 1 ]
+  grep -qx '  Buy nothing. Your plates load 0 of 1 planned weight.' out
+  grep -q "on trap  can't be fixed$" out
+}
+
+# The bars need 695 lb of plates, which take over 1440 mm, and the sleeves have 1321 mm.
+cat > usual_plates <<'PLAN'
+bar olympic: 45 lb, sleeve 16 in
+bar trap: 55 lb, sleeve 10 in
+own: 1 x 20 kg, 40 mm thick
+own: 4 x 15 kg, 35 mm thick
+own: 4 x 10 kg, 30 mm thick
+own: 5 x 5 kg, 22 mm thick
+own: 4 x 2.5 kg, 16 mm thick
+own: 2 x 35 lb, 33 mm thick
+own: 8 x 5 lb, 16 mm thick
+sale: 5 lb, 16 mm thick, 8 each
+sale: 1.25 kg, 12 mm thick, 6 each
+sale: 0.5 kg, 8 mm thick, 4 each
+lift olympic: olympic, 465 lb
+lift trap: trap, 335 lb
+superset: olympic, trap
+tolerance: 1 kg
+PLAN
+cant_be_fixed usual_plates
+grep -q 'at once: it takes another 6 x 20 kg$' out
+
+cat > fractional_plates <<'PLAN'
+bar olympic: 45 lb, sleeve 16 in
+bar trap: 55 lb, sleeve 10 in
+own: 6 x 20 kg, 54 mm thick
+own: 2 x 45 lb, 36 mm thick
+own: 4 x 1 lb, 7 mm thick
+own: 5 x 2.5 lb, 12 mm thick
+own: 1 x 10 lb, 22 mm thick
+own: 6 x 2.5 kg, 18 mm thick
+own: 3 x 5 kg, 25 mm thick
+sale: 0.5 lb, 5 mm thick, 4 each
+sale: 5 lb, 16 mm thick, 7 each
+sale: 1.25 kg, 12 mm thick, 6 each
+lift squat: olympic, 455 lb
+lift shrug: trap, 380 lb
+superset: squat, shrug
+tolerance: 1 kg
+PLAN
+cant_be_fixed fractional_plates
+grep -q 'at once: it takes another 6 x 45 lb, 2 x 5 kg$' out
