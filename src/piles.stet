@@ -187,6 +187,9 @@ fn weighs_enough(plates: [Plate], unused: [Int], slots: [Slot], unit: WeightUnit
   missing <= 0
 }
 
+// A search reached its cutoff, which says nothing about whether the plates would do.
+pub data GaveUp {}
+
 type Search {
   // The rows before this one aren't shared out.
   first_shared: Size,
@@ -197,12 +200,13 @@ type Search {
   // The slots from this position on can't be filled with these plates.
   dead_ends: Set<(Size, List<Int>)> = Set(),
   steps: Int = 0,
+  max_steps: Int?,
 }
 
 fn Pile.fill_from(self, slots: [Slot], at: Size, edit search: Search) -> Bool {
   proved require at <= slots.size and @is_true_to(search, slots)
   proved require every slot in slots { slot.is_within(@most) }
-  claim if not result {
+  claim if succeeds and not result {
     search.unused == old search.unused
       and @is_true_to(search, slots)
       and not can_fill(slots[at..], @plates, old search.unused)
@@ -228,12 +232,13 @@ fn Pile.fill_from(self, slots: [Slot], at: Size, edit search: Search) -> Bool {
 fn Pile.finish(self, slots: [Slot], at: Size, rest: Slot, open: Size, edit search: Search) -> Bool {
   proved require at < slots.size and open <= @plates.size and @is_true_to(search, slots)
   proved require rest.is_within(@most) and every slot in slots { slot.is_within(@most) }
-  claim if not result {
+  claim if succeeds and not result {
     search.unused == old search.unused
       and @is_true_to(search, slots)
       and not @can_finish(rest, open, slots[at + 1..], old search.unused)
   }
 
+  if search.max_steps is some(allowed) and search.steps > allowed { fail GaveUp {} }
   search.steps += 1
   spec start = search.unused
   if open <= search.first_shared or (rest.pounds == 0 and rest.kilos == 0) {
@@ -271,10 +276,10 @@ fn Pile.finish(self, slots: [Slot], at: Size, rest: Slot, open: Size, edit searc
 }
 
 // Returns a stack for each slot, or none if there's no way to fill them all. It adds the effort of
-// finding out to `spent`.
-pub fn Pile.fill(self, slots: [Slot], edit spent: Int) -> List<Counts>? {
+// finding out to `spent`, and gives up if that passes the `cutoff`.
+pub fn Pile.fill(self, slots: [Slot], cutoff: Int?, edit spent: Int) -> List<Counts>? {
   require merged(slots).is_within(@most) and slots.all(slot => slot.is_within(@most))
-  claim if result is none { not @can_fill(slots) }
+  claim if succeeds and result is none { not @can_fill(slots) }
 
   whole = merged(slots)
   proof @tables_allow_all(slots, whole)
@@ -282,9 +287,11 @@ pub fn Pile.fill(self, slots: [Slot], edit spent: Int) -> List<Counts>? {
   empty = List.filled(slots.size, List.filled(@kind_count, 0))
   var stacks = copy empty
   for first_shared in reverse 0..@plates.size {
-    var search = Search { first_shared, unused: @counts, stacks: empty }
-    is_filled = @fill_from(slots, 0, edit search)
+    max_steps = cutoff.map(most => (most - spent) / effort.per_pile_step)
+    var search = Search { first_shared, unused: @counts, stacks: empty, max_steps }
+    outcome: Bool? = @fill_from(slots, 0, edit search) catch _ { none }
     spent += effort.per_pile_search + search.steps * effort.per_pile_step
+    is_filled = outcome else fail GaveUp {}
     if not is_filled { return none }
     stacks = take search.stacks
   }

@@ -11,11 +11,11 @@ fn slot(pounds: Int, room: Str = "16 in", copies: Copies = 1, kilos: Int = 0) ->
 }
 
 // The counts are of 25 lb, 5 kg, 10 lb, 5 lb and 1 lb plates. It also returns the effort.
-fn filled(counts: [Int], slots: [Slot]) -> (List<Counts>?, Int) {
+fn filled(counts: [Int], slots: [Slot], cutoff: Int? = none) -> (List<Counts>?, Int) {
   kinds = ["25 lb", "5 kg", "10 lb", "5 lb", "1 lb"].map(size => plate(size, "1 in"))
   most = Totals { mass: units.max_mass, length: 1 << 50 }
   var spent = 0
-  found = Pile(kinds, counts, most).fill(slots, edit spent)
+  found = Pile(kinds, counts, most).fill(slots, cutoff, edit spent)
   (found, spent)
 }
 
@@ -47,4 +47,11 @@ test "plates that are too heavy for any sleeve don't hide a lack of others" {
   // Only the 25s would bring the total up to 96 lb.
   (found, spent) = filled([9, 0, 2, 9, 30], List.filled(4, slot(24)))
   expect found is none and spent == effort.per_pile_search
+}
+
+test "a search that reaches its cutoff gives no answer, whether or not there's a way" {
+  slots = [slot(10), slot(10, "1 in"), slot(10, "1 in")]
+  tens = each(1, 2)
+  expect filled([0, 0, tens, 4, 0], slots, cutoff: 0) fails GaveUp {}
+  expect (filled([0, 0, tens, 4, 0], slots, cutoff: 1_000_000).0 is none) == (tens == 1)
 }

@@ -10,7 +10,7 @@ import ./loading {
   Loading, Target, Window, copies_of, is_loadable, length_of, mass_of, obeys_rules, supply_of,
 }
 import ./piles {
-  Copies, Filled, Pile, Slot, Tables, Totals, can_fill, copies_taken, fills, fits, is_drawn,
+  Copies, Filled, GaveUp, Pile, Slot, Tables, Totals, can_fill, copies_taken, fills, fits, is_drawn,
 }
 import ./plan { Lot, Plate }
 import ./rack { Counts }
@@ -130,15 +130,16 @@ fn Sharer.sums_of(edit self, counts: [Int]) -> Tables {
   @shelves[counts].pile.sums()
 }
 
-fn Sharer.fill(edit self, counts: [Int], slots: [Slot]) -> Frozen<Stacks>? {
+fn Sharer.fill(edit self, counts: [Int], slots: [Slot], cutoff: Int?) -> Frozen<Stacks>? {
   claim @is_like(old self)
-  claim if result is none { not can_fill(slots, @kinds, counts) }
+  claim if succeeds and result is none { not can_fill(slots, @kinds, counts) }
 
+  if cutoff is some(most) and @spent > most { fail GaveUp {} }
   @stock(counts)
   @spent += effort.per_pile_question
   edit shelf = @shelves[counts]
   if shelf.answers.get(slots) is some(known) { return known }
-  found = shelf.pile.fill(slots, edit @spent).map(stacks => Frozen.of(stacks))
+  found = shelf.pile.fill(slots, cutoff, edit @spent).map(stacks => Frozen.of(stacks))
   shelf.answers[slots] = found
   @sum_count += sums_per_answer
   found
@@ -166,7 +167,13 @@ fn Sharer.joined(self, pounds: [Counts], kilos: [Counts], slots: [Slot]) -> Stac
 }
 
 // Fills the `chosen` slots, and slots for each of the `wants` too.
-fn Sharer.share_out(edit self, supply: Supply, chosen: [Slot], wants: [Want]) -> Stacks? {
+fn Sharer.share_out(
+  edit self,
+  supply: Supply,
+  chosen: [Slot],
+  wants: [Want],
+  cutoff: Int?,
+) -> Stacks? {
   require wants.size >= 1
     and wants[0].window.high <= @most.mass
     and wants[0].window.sleeve <= @most.length
@@ -180,7 +187,7 @@ fn Sharer.share_out(edit self, supply: Supply, chosen: [Slot], wants: [Want]) ->
   }
 
   claim @is_like(old self)
-  claim if result is none { not task.can_be_done() }
+  claim if succeeds and result is none { not task.can_be_done() }
 
   want = wants[0]
   window = want.window
@@ -203,19 +210,19 @@ fn Sharer.share_out(edit self, supply: Supply, chosen: [Slot], wants: [Want]) ->
       slots = chosen + want.slots(a.mass, b.mass, @is_mirrored)
       pound_slots = slots.map(slot => slot.only(:lb))
       proof task.one_unit_fills(:lb, a.mass, b.mass, slots, pound_slots, supply.pounds)
-      pounds = @fill(supply.pounds, pound_slots) else break
+      pounds = @fill(supply.pounds, pound_slots, cutoff) else break
       kilo_slots = slots.map(slot => slot.only(:kg))
       proof task.one_unit_fills(:kg, a.mass, b.mass, slots, kilo_slots, supply.kilos)
-      kilos = @fill(supply.kilos, kilo_slots) else continue
+      kilos = @fill(supply.kilos, kilo_slots, cutoff) else continue
       proof task.goes_on(a.mass, b.mass, slots)
       if wants.size > 1 {
-        if @share_out(supply, slots, wants[1..]) is some(stacks) { return stacks }
+        if @share_out(supply, slots, wants[1..], cutoff) is some(stacks) { return stacks }
         continue
       }
 
       // The two will usually fit together, and searching both units at once takes much longer.
       if @joined(pounds, kilos, slots) is some(stacks) { return stacks }
-      if @fill(supply.counts, slots) is some(stacks) { return stacks }
+      if @fill(supply.counts, slots, cutoff) is some(stacks) { return stacks }
     }
   }
 
@@ -224,10 +231,10 @@ fn Sharer.share_out(edit self, supply: Supply, chosen: [Slot], wants: [Want]) ->
 }
 
 // Returns a stack for each sleeve, trying the wants in the order that they're given.
-fn Sharer.find_in_order(edit self, counts: [Int], wants: [Want]) -> Stacks? {
+fn Sharer.find_in_order(edit self, counts: [Int], wants: [Want], cutoff: Int?) -> Stacks? {
   proved require 1 <= wants.size <= 2
   claim @is_like(old self)
-  claim if result is none { not can_share(wants, @kinds, counts, @is_mirrored) }
+  claim if succeeds and result is none { not can_share(wants, @kinds, counts, @is_mirrored) }
 
   @spent += effort.per_question
   proof bars_are_independent(wants, @kinds, counts, @is_mirrored)
@@ -239,12 +246,28 @@ fn Sharer.find_in_order(edit self, counts: [Int], wants: [Want]) -> Stacks? {
   supply = Supply { counts, pounds, kilos, pound_sums, kilo_sums }
 
   // If the second bar can't be loaded alone, there's no use in trying every way to load the first.
-  if wants.size == 2 and @share_out(supply, [], wants[1..]) is none { return none }
-  stacks = try @share_out(supply, [], wants)
+  if wants.size == 2 and @share_out(supply, [], wants[1..], cutoff) is none { return none }
+  stacks = try @share_out(supply, [], wants, cutoff)
   if not @is_mirrored { return stacks }
   var sleeves = Stacks()
   for at, want in wants { sleeves.grow_by(want.sleeves, stacks[at]) }
   sleeves
+}
+
+// Searches all the sleeves together. It gives up once the sharer has spent more than `cutoff`.
+fn Sharer.find_together(edit self, counts: [Int], wants: [Want], cutoff: Int?) -> Stacks? {
+  proved require 1 <= wants.size <= 2
+  claim @is_like(old self)
+  claim if succeeds and result is none { not can_share(wants, @kinds, counts, @is_mirrored) }
+
+  // The lighter bar has fewer ways to be loaded, so it's quicker to begin with that one.
+  if wants is [first, second] and second.window.high < first.window.high {
+    proof bars_are_independent(wants, @kinds, counts, @is_mirrored)
+    stacks = try @find_in_order(counts, [second, first], cutoff)
+    return stacks[second.sleeves..] + stacks[..second.sleeves]
+  }
+
+  @find_in_order(counts, wants, cutoff)
 }
 
 // Returns a stack for each sleeve, or none if these plates can't meet one want or two at once.
@@ -253,14 +276,7 @@ pub fn Sharer.find(edit self, counts: [Int], wants: [Want]) -> Stacks? {
   claim @is_like(old self)
   claim if result is none { not can_share(wants, @kinds, counts, @is_mirrored) }
 
-  // The lighter bar has fewer ways to be loaded, so it's quicker to begin with that one.
-  if wants is [first, second] and second.window.high < first.window.high {
-    proof bars_are_independent(wants, @kinds, counts, @is_mirrored)
-    stacks = try @find_in_order(counts, [second, first])
-    return stacks[second.sleeves..] + stacks[..second.sleeves]
-  }
-
-  @find_in_order(counts, wants)
+  @find_together(counts, wants, none) catch _ { panic("only a cutoff stops the search") }
 }
 
 fn layout_of(stacks: [Counts], demand: Demand, loader: Loader) -> Layout {
