@@ -3,7 +3,6 @@ import ./demands { Demand }
 import ./divisors { Divisors, are_to_blame }
 import ./loader { Loader, can_load, scope_of }
 import ./loading { Target, Window, is_loadable, stack_mass }
-import ./piles { Totals }
 import ./plan { Bar, Lot, Offer }
 import ./rack { Counts, Scope }
 import ./sharing { Sharer, Want }
@@ -167,8 +166,8 @@ pub fn neighbors(lots: [Lot], target: Target, is_mirrored: Bool) -> Neighbors {
   heaviest = Int(min(total_mass(lots) / sleeves, units.max_mass))
   loader =
     Loader(lots.map(lot => lot.plate), Scope { mass: heaviest, sleeve: window.sleeve, is_mirrored })
-  most = Totals { mass: sleeves * heaviest, length: sleeves * window.sleeve }
-  sharer: Sharer? = if target.bar.is_pair { Sharer(loader, most) } else { none }
+  widest = Want { window: Window { ..window, low: 0, high: heaviest }, sleeves }
+  sharer: Sharer? = if target.bar.is_pair { Sharer(loader, [[widest]]) } else { none }
   var trial = Trial { counts: loader.counts_of(lots), sharer, loader }
   lighter = Window { ..window, low: 0, high: min(window.low - 1, heaviest) }
   heavier = Window { ..window, low: max(window.high + 1, 0), high: heaviest }

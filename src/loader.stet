@@ -88,6 +88,13 @@ pub fn Loader.new(plates: [Plate], scope: Scope) -> Loader {
   Loader { kinds, scope }
 }
 
+// A new loader for the same kinds of plate.
+pub fn Loader.with_scope(self, scope: Scope) -> Loader {
+  claim result.kinds == @kinds and result.scope == scope
+
+  Loader { kinds: @kinds, scope }
+}
+
 pub fn Loader.kind_of(self, plate: Plate) -> Int {
   @kinds.find(plate) else panic("the loader was made with every plate")
 }

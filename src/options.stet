@@ -7,7 +7,7 @@ import ./loader { Loader, added, scope_of }
 import ./loading { Target, Window }
 import ./plan { Lot }
 import ./rack { Counts, Sides }
-import ./sharing { Sharer, Stacks, totals_of, want_of, wants_of, whole_of }
+import ./sharing { Sharer, Stacks, want_of, wants_of }
 import ./units { Weight }
 
 // These trade time against plate moves. They never decide whether a weight can be loaded.
@@ -24,7 +24,7 @@ fn Finder.new(lots: [Lot], wanted: [Demand], is_mirrored: Bool) -> Finder {
   wants = wanted.map(demand => wants_of(demand))
   windows = wants.flat_map(bars => bars.map(want => want.window))
   loader = Loader(lots.map(lot => lot.plate), scope_of(windows, is_mirrored))
-  Finder { sharer: Sharer(loader, totals_of(wants.map(bars => whole_of(bars)))), loader }
+  Finder { sharer: Sharer(loader, wants), loader }
 }
 
 fn Finder.mass_of(self, stack: [Int]) -> Int {

@@ -2,7 +2,8 @@
 //
 // As in loader.stet, sleeves balance just when their pounds do and their kilograms do. So this
 // tries each way to make up a bar's side from the two units, and lets piles.stet find the plates.
-// Each unit is tried by itself first, since those answers can be used again.
+// Each unit is tried by itself first, since those answers can be used again. If that's slow for a
+// round, it takes turns with the search in dividing.stet.
 import ./demands { Demand, Layout, Setup, copies_in, copies_on, is_satisfiable, satisfies, sets_up }
 import ./effort
 import ./loader { Loader, added, counts_in, scope_of }
@@ -18,13 +19,17 @@ import ./stacks as stack_facts { mass_in, part_in }
 import ./sums { Sum, Sums, covers, is_free_table }
 import ./units { WeightUnit }
 
-part proofs/sharing
+part dividing, proofs/sharing
 
 // Bounds the memory that remembered piles take. They can always be built again.
 const max_remembered_sums = 1_000_000
 
 // A remembered answer takes about as much memory as this many sums.
 const sums_per_answer = 40
+
+// The effort that each of a round's searches gets on its first turn, which is about a millisecond.
+// That's enough for most rounds.
+const first_turn = 1_000_000
 
 // What a bar or a pair asks for: the same mass on each of its sleeves.
 pub data Want { window: Window, sleeves: Copies }
@@ -94,18 +99,29 @@ pub type Sharer {
   pub readonly kinds: List<Plate>,
   pub readonly most: Totals,
   pub readonly is_mirrored: Bool,
+  // For a bar of a round by itself.
+  loader: Loader,
   shelves: Map<Counts, Shelf> = Map(),
   sum_count: Int = 0,
   // The effort that its answers have taken so far.
   pub readonly spent: Int = 0,
 }
   claim every counts, shelf in @shelves { shelf.is_true_to(@kinds, counts, @most) }
+  claim @loader.kinds == @kinds and @loader.scope.is_mirrored == @is_mirrored
 
-// It counts plates as `loader` does, and is mirrored if that is.
-pub fn Sharer.new(loader: Loader, most: Totals) -> Sharer {
+// It counts plates as `loader` does, and is mirrored if that is. `wanted` has the wants of each
+// pair and round that it may be asked about.
+pub fn Sharer.new(loader: Loader, wanted: [List<Want>]) -> Sharer {
   claim result.kinds == loader.kinds and result.is_mirrored == loader.scope.is_mirrored
 
-  Sharer { kinds: loader.kinds, most, is_mirrored: loader.scope.is_mirrored }
+  is_mirrored = loader.scope.is_mirrored
+  windows = wanted.flat_map(wants => wants.map(want => want.window))
+  Sharer {
+    kinds: loader.kinds,
+    most: totals_of(wanted.map(wants => whole_of(wants))),
+    is_mirrored,
+    loader: loader.with_scope(scope_of(windows, is_mirrored)),
+  }
 }
 
 fn Sharer.stock(edit self, counts: [Int]) {
@@ -271,12 +287,23 @@ fn Sharer.find_together(edit self, counts: [Int], wants: [Want], cutoff: Int?) -
 }
 
 // Returns a stack for each sleeve, or none if these plates can't meet one want or two at once.
-pub fn Sharer.find(edit self, counts: [Int], wants: [Want]) -> Stacks? {
-  require 1 <= wants.size <= 2
+pub fn Sharer.find(edit self, counts: [Int], wants: [Want], turn: Int = first_turn) -> Stacks? {
+  require 1 <= wants.size <= 2 and turn > 0
   claim @is_like(old self)
   claim if result is none { not can_share(wants, @kinds, counts, @is_mirrored) }
 
-  @find_together(counts, wants, none) catch _ { panic("only a cutoff stops the search") }
+  [first, second] = wants else {
+    return @find_together(counts, wants, none) catch _ { panic("only a cutoff stops the search") }
+  }
+
+  // Either search can take far longer than the other, and there's no telling which. So they take
+  // longer and longer turns until one of them finishes.
+  var allowed = turn
+  loop {
+    _ = { return @find_together(counts, wants, @spent + allowed) } catch GaveUp(_) {}
+    _ = { return @find_apart(counts, first, second, @spent + allowed) } catch GaveUp(_) {}
+    allowed *= 3
+  }
 }
 
 fn layout_of(stacks: [Counts], demand: Demand, loader: Loader) -> Layout {
@@ -295,7 +322,7 @@ fn shareable(lots: [Lot], wanted: [Demand], is_mirrored: Bool) -> List<Demand> {
 
   loader = Loader(lots.map(lot => lot.plate), scope_of([], is_mirrored))
   counts = loader.counts_of(lots)
-  var sharer = Sharer(loader, totals_of(wanted.map(demand => whole_of(wants_of(demand)))))
+  var sharer = Sharer(loader, wanted.map(demand => wants_of(demand)))
   var loaded = List<Demand>()
   for at, demand in wanted {
     invariant loaded == wanted[..at].filter(done => is_satisfiable(done, lots, is_mirrored))

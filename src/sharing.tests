@@ -66,11 +66,48 @@ test "shares the plates out just when trying everything can" (seed: u64, is_mirr
 
   // One sharer answers for several sets of plates, so that it can't mix up what it remembers.
   counter = Loader(lots.map(each_lot => each_lot.plate), scope_of([], is_mirrored))
-  var sharer = Sharer(counter, totals_of(wanted.map(demand => whole_of(wants_of(demand)))))
+  var sharer = Sharer(counter, wanted.map(demand => wants_of(demand)))
   for size in reverse lots.size - 1..=lots.size {
     expected = wanted.filter(demand => model.can_share(lots[..size], demand, is_mirrored))
     expect satisfiable(lots[..size], wanted, is_mirrored) == expected
     counts = counter.counts_of(lots[..size])
     expect wanted.filter(demand => sharer.find(counts, wants_of(demand)) is not none) == expected
+  }
+}
+
+// Some stacks for a round have to be a true layout, and there have to be some if it has any.
+fn expect_right(found: Stacks?, round: Demand, lots: [Lot], counter: Loader) {
+  is_mirrored = counter.scope.is_mirrored
+  expect (found is not none) == model.can_share(lots, round, is_mirrored)
+  stacks = found else return
+  expect layout_of(stacks, round, counter).is_valid(round, lots, is_mirrored)
+}
+
+test "a round gets the model's answer from its bars apart, and however often the searches give up" (
+  seed: u64,
+  is_mirrored: Bool,
+) {
+  set_time_limit(120s)
+  var rng = random.new(seed)
+  lots = List.filled_by(3 + rng.below(3), _ => Lot {
+    plate: model.random_plate(edit rng),
+    count: 1 + rng.below(6),
+  })
+
+  // Each bar can be loaded alone, so that it's the sharing that decides.
+  tolerance = model.random_tolerance(edit rng)
+  alone = List
+    .filled_by(30, _ => model.random_light_target(edit rng, tolerance))
+    .filter(one => can_satisfy(lots, Demand { first: one }, is_mirrored))
+  rounds = alone.chunks(2).map(bars => Demand { first: bars[0], second: bars.last() })
+
+  counter = Loader(lots.map(each_lot => each_lot.plate), scope_of([], is_mirrored))
+  counts = counter.counts_of(lots)
+  var apart = Sharer(counter, rounds.map(round => wants_of(round)))
+  var hurried = copy apart
+  for round in rounds {
+    wants = wants_of(round)
+    expect_right(apart.find_apart(counts, wants[0], wants[1], 1 << 60), round, lots, counter)
+    expect_right(hurried.find(counts, wants, turn: 1 + rng.below(5000)), round, lots, counter)
   }
 }

@@ -129,7 +129,7 @@ pub fn Shop.new(owned: [Lot], offers: [Offer], wanted: [Demand], is_mirrored: Bo
   open = lightest_first(offers, loader, counts, shared)
   Shop {
     floor: PriceFloor(loader.kinds, open, totals_of(goals.map(goal => goal.whole))),
-    sharer: Sharer(loader, totals_of(shared.map(wants => whole_of(wants)))),
+    sharer: Sharer(loader, shared),
     loader,
     owned: counts,
     choices: open,

@@ -1,0 +1,84 @@
+// A second way to load a round, which is quick where the first is slow: when the sleeves are nearly
+// full, and both bars want the same few big plates. It loads each bar by itself. If the two then
+// take more of some kind than there are, one of them has to make do with fewer, so it tries both
+// ways.
+part of sharing
+
+// The most plates that one bar of a round may have, and a way to load it from those.
+type Portion { want: Want, counts: Counts, stacks: Stacks }
+
+// Returns none if the bar or pair can't be loaded from these plates.
+fn Sharer.portion(edit self, want: Want, counts: [Int], cutoff: Int) -> Portion? {
+  claim @is_like(old self)
+  claim if succeeds and result is none { not can_share([want], @kinds, counts, @is_mirrored) }
+  claim if succeeds and result is some(found) { found.want == want and found.counts == counts }
+
+  if want.sleeves != 2 {
+    return Portion { want, counts, stacks: try @find_together(counts, [want], cutoff) }
+  }
+
+  if @spent > cutoff { fail GaveUp {} }
+  before = @loader.spent
+  found = @loader.find(counts, want.window)
+  @spent += @loader.spent - before
+  sides = try found
+  Portion { want, counts, stacks: [sides.left, sides.right] }
+}
+
+fn Sharer.with_fewer(edit self, portion: Portion, kind: Int, most: Int, cutoff: Int) -> Portion? {
+  var counts = copy portion.counts
+  counts[kind] = most
+  @portion(portion.want, counts, cutoff)
+}
+
+fn first_over(used: [Int], counts: [Int]) -> Int? {
+  for kind, count in used {
+    if count > counts[kind] { return kind }
+  }
+
+  none
+}
+
+// Returns stacks for both bars that take no more than `counts` between them.
+fn Sharer.divide(
+  edit self,
+  counts: [Int],
+  first: Portion,
+  second: Portion,
+  cutoff: Int,
+) -> Stacks? {
+  claim @is_like(old self)
+
+  on_first = total_of(first.stacks, counts.size)
+  on_second = total_of(second.stacks, counts.size)
+
+  // The heaviest kinds matter most, and come first.
+  kind = first_over(added(on_first, on_second), counts)
+    else return (copy first.stacks) + (copy second.stacks)
+
+  // Either the first bar has no more than this many, or the second has fewer than the rest. It's
+  // halfway between what the first took and what the second left, so both have to change.
+  most = (on_first[kind] + counts[kind] - on_second[kind]) / 2
+  if @with_fewer(first, kind, most, cutoff) is some(smaller)
+      and @divide(counts, smaller, second, cutoff) is some(stacks) {
+    return stacks
+  }
+
+  smaller = try @with_fewer(second, kind, counts[kind] - most - 1, cutoff)
+  @divide(counts, first, smaller, cutoff)
+}
+
+// Searches a round's bars apart. It gives up once the sharer has spent more than `cutoff`.
+fn Sharer.find_apart(edit self, counts: [Int], first: Want, second: Want, cutoff: Int) -> Stacks? {
+  claim @is_like(old self)
+  claim if succeeds and result is none {
+    not can_share([first, second], @kinds, counts, @is_mirrored)
+  }
+
+  // Most rounds that can't be loaded wouldn't fit even if all their sleeves were one.
+  whole = Want { window: whole_of([first, second]), sleeves: 1 }
+  if @find_together(counts, [whole], cutoff) is none { return none }
+  first_alone = try @portion(first, counts, cutoff)
+  second_alone = try @portion(second, counts, cutoff)
+  @divide(counts, first_alone, second_alone, cutoff)
+}
