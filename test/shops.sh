@@ -53,3 +53,36 @@ PLAN
 answers_soon four_shops
 [ "$code" = 1 ]
 awk '$1 == "recommended" { is_good = $3 > 8 || ($3 == 8 && $2 <= 170.51) } END { exit !is_good }' out
+
+# Draws a plan with the eight usual sizes from each of $2 shops. It has its own generator, so that
+# every awk draws the same plans.
+draw() {
+  awk -v seed="$1" -v shops="$2" '
+    function below(n) { seed = (seed * 16807 + 1) % 2147483647; return int(seed / 97) % n }
+    function sets(low, steps,  text, n) {
+      for (n = 0; n < 4; n++) text = text ", " (low + 5 * below(steps)) " lb"
+      return text
+    }
+    BEGIN {
+      split("45 35 25 15 10 5 2.5 1.25", size)
+      split("36 33 30 25 22 16 12 8", mm)
+      seed = seed * 7919
+      print "bar olympic: 45 lb, sleeve 16 in\nbar db: 5 lb, sleeve 6.5 in, a pair"
+      print "lift a: olympic" sets(95, 80) "\nlift b: olympic" sets(95, 80)
+      print "lift c: db" sets(15, 15) "\nbudget: " (150 + below(250))
+      for (shop = 0; shop < shops; shop++) {
+        thick = 100 + 10 * below(6)
+        plates = 1 + below(2)
+        for (k = 1; k <= 8; k++) {
+          cents = int(plates * size[k] * (250 - int(thick * 3 / 4) + below(8)))
+          printf "sale: %s lb, %d mm thick, %d.%02d %s\n", size[k], mm[k] * thick / 100,
+            cents / 100, cents % 100, (plates == 1 ? "each" : "a pair")
+        }
+      }
+    }'
+}
+
+for shops in 2 3 4; do
+  draw 4 "$shops" > drawn
+  answers_soon drawn
+done
