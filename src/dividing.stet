@@ -31,7 +31,8 @@ fn Sharer.with_fewer(edit self, portion: Portion, kind: Int, most: Int, cutoff: 
   @portion(portion.want, counts, cutoff)
 }
 
-fn first_over(used: [Int], counts: [Int]) -> Int? {
+// The first kind that `used` has more of than `counts`.
+pub fn first_over(used: [Int], counts: [Int]) -> Int? {
   for kind, count in used {
     if count > counts[kind] { return kind }
   }

@@ -25,9 +25,8 @@ pub const per_pile_question = 250
 pub const per_pile_search = 400
 pub const per_pile_step = 18
 
-// A sum in a table of prices that's built from nothing, or from the table for one pack fewer.
-pub const per_built_price = 56
-pub const per_extended_price = 3
+// A sum in a table of prices, each time that a batch of plates is merged into it.
+pub const per_merged_price = 5
 
 // Looking at a sum in such a table.
 pub const per_read_price = 1

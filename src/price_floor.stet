@@ -8,31 +8,36 @@ import ./loading { Window }
 import ./piles { Totals }
 import ./plan { Offer, Plate }
 import ./rack { Counts }
+import ./sharing { first_over }
 import ./sums { Sum, Sums }
 import ./units { WeightUnit }
 
 // Bounds the memory that remembered tables take. They can always be built again.
 const max_remembered_sums = 4_000_000
 
-// All that a table depends on. `offer_count` is how many of the unit's offers are still open.
-type Situation { unit: WeightUnit, counts: Counts, offer_count: Int }
+// All that a table depends on. `next` is the first choice in this unit that's still open.
+type Situation { unit: WeightUnit, counts: Counts, next: Int }
+
+// Sums that cost more than `max_cents` may be missing. Deep in a search, that's most of them.
+type Table { sums: Frozen<Sums>, max_cents: Int }
 
 pub type PriceFloor {
   kinds: List<Plate>,
+  owned: Counts,
   choices: List<Choice>,
   // Positions in `choices`, with the most weight for the money first.
   by_value: List<Int>,
   most: Totals,
-  tables: Map<Situation, Frozen<Sums>> = Map(),
+  tables: Map<Situation, Table> = Map(),
   sum_count: Int = 0,
   // The effort that has gone into making and reading tables so far.
   pub readonly spent: Int = 0,
 }
 
-pub fn PriceFloor.new(kinds: [Plate], choices: [Choice], most: Totals) -> PriceFloor {
+pub fn PriceFloor.new(kinds: [Plate], owned: [Int], choices: [Choice], most: Totals) -> PriceFloor {
   var by_value = List.filled_by(choices.size, at => at)
   by_value.sort_with((a, b) => is_better_value(choices[a].offer, choices[b].offer))
-  PriceFloor { kinds, choices, by_value, most }
+  PriceFloor { kinds, owned, choices, by_value, most }
 }
 
 fn pack_mass(offer: Offer) -> i128 { i128(offer.pack.plates) * offer.plate.weight.mass() }
@@ -61,65 +66,100 @@ pub fn PriceFloor.most_mass(self, counts: [Int], next: Int, cents: Int) -> i128 
   mass
 }
 
-fn PriceFloor.with_plates(self, take table: Sums, count: Int, plate: Plate, cents: Int) -> Sums {
+fn PriceFloor.with_plates(
+  edit self,
+  take table: Sums,
+  count: Int,
+  plate: Plate,
+  cents: Int,
+) -> Sums {
   item = Sum { mass: plate.weight.mass(), cents, length: plate.thickness.nanometers() }
-  sums.with_copies(table, count, item, @most.mass, @most.length)
-}
+  grown = sums.with_copies(table, count, item, @most.mass, @most.length)
 
-fn PriceFloor.build(self, situation: Situation, next: Int) -> Sums {
-  var table = sums.no_plates()
-  for kind, count in situation.counts { table = @with_plates(table, count, @kinds[kind], 0) }
-  for choice in @choices[next..] {
-    offer = choice.offer
-    if offer.plate.weight.unit != situation.unit { continue }
-    count = choice.most * offer.pack.plates
-
-    // Half of a pair's price, rounded down, is never more than he'd pay.
-    table = @with_plates(table, count, offer.plate, offer.price.units / offer.pack.plates)
+  // The plates are merged in batches that double in size.
+  var unmerged = count
+  while unmerged > 0 {
+    @spent += grown.size * effort.per_merged_price
+    unmerged /= 2
   }
 
-  table
+  grown
 }
 
-// The search tries one more pack of an offer at a time, so the table for one pack fewer is usually
-// at hand, and adding to that is much quicker than building.
-fn PriceFloor.extend_previous(self, situation: Situation, next: Int) -> Sums? {
-  choice = try @choices.get(next - 1)
-  offer = choice.offer
-  if offer.plate.weight.unit != situation.unit { return none }
-  var previous = copy situation
-  previous.counts[choice.kind] -= offer.pack.plates
-  table: Sums = try @tables.get(previous)
-  @with_plates(table, offer.pack.plates, offer.plate, 0)
+// The table for someone who has bought nothing. It's the one for the later offers, and one more.
+fn PriceFloor.build(edit self, situation: Situation) -> Sums {
+  if situation.next == @choices.size {
+    var table = sums.no_plates()
+    for kind, count in situation.counts { table = @with_plates(table, count, @kinds[kind], 0) }
+    return table
+  }
+
+  Choice { offer, most, .. } = @choices[situation.next]
+  later = @table_for(situation.unit, situation.counts, situation.next + 1, Int.max_value())
+
+  // Half of a pair's price, rounded down, is never more than he'd pay.
+  @with_plates(later, most * offer.pack.plates, offer.plate, offer.price.units / offer.pack.plates)
 }
 
-fn PriceFloor.table_for(edit self, unit: WeightUnit, counts: [Int], next: Int) -> Frozen<Sums> {
+// The table for someone who has bought some of `kind`, from the one for fewer of those. The search
+// tries one more pack at a time, so the table for one pack fewer is usually at hand.
+fn PriceFloor.extend(edit self, situation: Situation, kind: Int, cents: Int) -> Sums {
+  var fewer = copy situation
+  for plates in [1, 2, situation.counts[kind] - @owned[kind]] {
+    fewer.counts[kind] = situation.counts[kind] - plates
+    if @known(fewer, cents) is not none { break }
+  }
+
+  table = @table_for(fewer.unit, fewer.counts, fewer.next, cents)
+  @spent += table.size * effort.per_read_price
+  affordable = table.filter(sum => sum.cents <= cents)
+  @with_plates(affordable, situation.counts[kind] - fewer.counts[kind], @kinds[kind], 0)
+}
+
+fn PriceFloor.known(self, situation: Situation, cents: Int) -> Frozen<Sums>? {
+  table = try @tables.get(situation)
+  if cents <= table.max_cents { table.sums } else { none }
+}
+
+fn PriceFloor.table_for(
+  edit self,
+  unit: WeightUnit,
+  counts: [Int],
+  next: Int,
+  cents: Int,
+) -> Frozen<Sums> {
+  skipped = @choices[next..].find_where(choice => choice.offer.plate.weight.unit == unit)
   situation = Situation {
     unit,
     counts: counts_in(unit, @kinds, counts),
-    offer_count: @choices[next..].count(choice => choice.offer.plate.weight.unit == unit),
+    next: next + (skipped else @choices.size - next),
   }
 
-  if @tables.get(situation) is some(known) { return known }
+  if @known(situation, cents) is some(known) { return known }
+  table = match first_over(situation.counts, @owned) {
+    some(kind) => Table { sums: Frozen.of(@extend(situation, kind, cents)), max_cents: cents }
+    none => Table { sums: Frozen.of(@build(situation)), max_cents: Int.max_value() }
+  }
+
   if @sum_count > max_remembered_sums {
     @tables.clear()
     @sum_count = 0
   }
 
-  extended = @extend_previous(situation, next)
-  per_price = if extended is none { effort.per_built_price } else { effort.per_extended_price }
-  table = Frozen.of(extended else @build(situation, next))
-  @spent += table.size * per_price
-  @sum_count += table.size
+  @sum_count += table.sums.size
   @tables[situation] = table
-  table
+  table.sums
 }
 
 pub type Prices { pounds: Frozen<Sums>, kilos: Frozen<Sums> }
 
-// The prices for someone who has `counts`, and may still buy from the choices that start at `next`.
-pub fn PriceFloor.prices(edit self, counts: [Int], next: Int) -> Prices {
-  Prices { pounds: @table_for(:lb, counts, next), kilos: @table_for(:kg, counts, next) }
+// The prices up to `cents` for someone who has `counts`, which include all that he owns, and may
+// still buy from the choices that start at `next`.
+pub fn PriceFloor.prices(edit self, counts: [Int], next: Int, cents: Int) -> Prices {
+  Prices {
+    pounds: @table_for(:lb, counts, next, cents),
+    kilos: @table_for(:kg, counts, next, cents),
+  }
 }
 
 // A measure of the work that these prices take to build and to read.

@@ -128,7 +128,7 @@ pub fn Shop.new(owned: [Lot], offers: [Offer], wanted: [Demand], is_mirrored: Bo
   counts = loader.counts_of(owned)
   open = lightest_first(offers, loader, counts, shared)
   Shop {
-    floor: PriceFloor(loader.kinds, open, totals_of(goals.map(goal => goal.whole))),
+    floor: PriceFloor(loader.kinds, counts, open, totals_of(goals.map(goal => goal.whole))),
     sharer: Sharer(loader, shared),
     loader,
     owned: counts,
@@ -262,7 +262,7 @@ fn Shop.branch(edit self, next: Int, goals: [Int], edit search: Search) {
   most_mass = @floor.most_mass(counts, next, unspent)
   var end = goals.partition_point(goal => @goals[goal].whole.low <= most_mass)
   if end < search.wanted { return }
-  prices = @floor.prices(counts, next)
+  prices = @floor.prices(counts, next, unspent)
   search.spend(prices.sum_count())
   while end > 0 and not @floor.may_afford(prices, @goals[goals[end - 1]].whole, unspent) {
     end -= 1
