@@ -3,8 +3,9 @@
 // to slow plans of every kind, so that a unit takes about a nanosecond whichever steps a plan needs
 // most. Changing one changes where those searches stop.
 
-// A branch of the search for purchases.
-pub const per_branch = 550
+// A branch of the search for purchases, for each offer. Its questions copy and compare a count for
+// every kind of plate.
+pub const per_branch_offer = 110
 
 // Asking the loader about one weight.
 pub const per_question = 600

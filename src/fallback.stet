@@ -98,7 +98,8 @@ fn Shop.fill_in(
   max_effort: Int,
 ) {
   has_list = not rows.is_empty()
-  start: List<Int> = found else rows.last()?.packs else @without_budget(goals).0
+  start: List<Int> =
+    found else rows.last()?.packs else @without_budget(goals, late_effort_over_budget).0
   cutoff = @spent() + max_effort
   var row = @basket_of(start, goals), limit = max_cents
   while rows.size < row_count and limit >= 0 {

@@ -23,6 +23,11 @@ const effort_per_work = 10
 // A few seconds, for a purchase that he can't make anyway.
 const patience_over_budget = 200_000_000
 
+// Patience leaves out the loader's work, which grows with the price list, so that search is held to
+// this much effort too. It gets less if the searches within the budget have used up all of theirs.
+const effort_over_budget = 4_000_000_000
+const late_effort_over_budget = 1_000_000_000
+
 // About a second. Free plates can make any number of purchases tie.
 const patience_for_ties = 50_000_000
 
@@ -141,7 +146,10 @@ fn Shop.spent_on_sharing(self) -> Int { @sharer.spent + @bounds_spent }
 
 // The effort that all of its searches have taken so far.
 fn Shop.spent(self) -> Int {
-  @branch_count * effort.per_branch + @loader.spent + @spent_on_sharing() + @floor.spent
+  @branch_count * @choices.size * effort.per_branch_offer
+    + @loader.spent
+    + @spent_on_sharing()
+    + @floor.spent
 }
 
 fn Shop.counts_with(self, packs: [Int]) -> Counts {
@@ -230,6 +238,8 @@ type Search {
   refuses_spares: Bool = false,
   // How much more work it may do before it settles for `best`, if there's a limit.
   patience: Int? = none,
+  // It also settles once the shop has spent this much effort.
+  settles_at: Int? = none,
   // It stops once the shop has spent this much effort, even if it has found nothing.
   cutoff: Int? = none,
   is_cut_short: Bool = false,
@@ -239,7 +249,10 @@ fn Search.spend(edit self, work: Int) {
   if edit @patience is some(left) { left -= work }
 }
 
-fn Search.has_settled(self) -> Bool { @best is not none and @patience is some(left) and left < 0 }
+fn Search.has_settled(self, spent: Int) -> Bool {
+  is_impatient = @patience is some(left) and left < 0
+  @best is not none and (is_impatient or (@settles_at is some(most) and spent > most))
+}
 
 // The choices before `next` are made, and they rule out every goal but `goals`.
 fn Shop.branch(edit self, next: Int, goals: [Int], edit search: Search) {
@@ -247,7 +260,7 @@ fn Shop.branch(edit self, next: Int, goals: [Int], edit search: Search) {
   claim if search.cutoff is none { search.is_cut_short == old search.is_cut_short }
 
   unspent = search.max_cents - @cents_for(search.packs)
-  if unspent < 0 or search.has_settled() { return }
+  if unspent < 0 or search.has_settled(@spent()) { return }
   if search.cutoff is some(cutoff) and @spent() >= cutoff {
     search.is_cut_short = true
     return
@@ -334,17 +347,23 @@ fn Shop.avoiding_spares(edit self, basket: Basket, goals: [Int]) -> Basket {
 pub data Estimate { purchase: Purchase, is_cheapest: Bool }
 
 // Returns packs that load all of the open `goals`, and whether they're known to be the cheapest.
-fn Shop.packs_for_all(edit self, goals: [Int], patience: Int) -> (List<Int>, Bool) {
+fn Shop.packs_for_all(
+  edit self,
+  goals: [Int],
+  patience: Int,
+  settles_at: Int? = none,
+) -> (List<Int>, Bool) {
   var search = Search {
     wanted: goals.size,
     max_cents: @cents_for(@everything()),
     packs: @nothing(),
     patience,
+    settles_at,
   }
 
   @branch(0, goals, edit search)
   packs = search.best else panic("buying everything loads the open goals")
-  (packs, not search.has_settled())
+  (packs, not search.has_settled(@spent()))
 }
 
 // Returns a purchase that loads all that any purchase can, and has no pack that it could do
@@ -355,9 +374,9 @@ pub fn Shop.estimate(edit self, patience: Int) -> Estimate {
   Estimate { purchase: @purchase_of(packs), is_cheapest }
 }
 
-fn Shop.without_budget(edit self, goals: [Int]) -> (List<Int>, Bool) {
+fn Shop.without_budget(edit self, goals: [Int], max_effort: Int) -> (List<Int>, Bool) {
   if @known_without_budget is some(known) { return known }
-  found = @packs_for_all(goals, patience_over_budget)
+  found = @packs_for_all(goals, patience_over_budget, @spent() + max_effort)
   @known_without_budget = found
   found
 }
@@ -408,7 +427,9 @@ pub fn Shop.compare(edit self, budget: Money?, row_count: Int, limit: Limit?) ->
     return Comparison { purchases, unaffordable: none, cut_short }
   }
 
-  (packs, is_cheapest) = @without_budget(goals)
+  is_late = cut_short.list or cut_short.cheaper
+  (packs, is_cheapest) =
+    @without_budget(goals, if is_late { late_effort_over_budget } else { effort_over_budget })
   unaffordable = Estimate { purchase: @purchase_of(packs), is_cheapest }
   Comparison { purchases, unaffordable, cut_short }
 }
