@@ -111,3 +111,35 @@ test "a round gets the model's answer from its bars apart, and however often the
     expect_right(hurried.find(counts, wants, turn: 1 + rng.below(5000)), round, lots, counter)
   }
 }
+
+// He has a few small plates each from several shops. Some of these weights only just fit the
+// sleeves, and some only just don't.
+test "a pair with many kinds of plate is decided in about a second" (seed: u64) {
+  set_time_limit(120s)
+  var rng = random.new(seed)
+  sizes: List<(Str, Int)> = [
+    ("10 lb", 22),
+    ("5 lb", 16),
+    ("2.5 lb", 12),
+    ("1.25 lb", 8),
+    ("2.5 kg", 16),
+    ("1.25 kg", 12),
+    ("0.5 kg", 8),
+  ]
+
+  lots = sizes.flat_map(((size, mm)) => {
+    List.filled_by(
+      3,
+      shop => lot(rng.below(if mm > 20 { 3 } else { 7 }), size, "{mm + shop * mm / 4} mm"),
+    )
+  })
+
+  wanted = List.filled_by(6, step => {
+    wants_of(Demand { first: target(pair("5 lb", "6.5 in"), "{70 + 10 * step} lb", "2 lb") })
+  })
+
+  counter = Loader(lots.map(each_lot => each_lot.plate), scope_of([], false))
+  var sharer = Sharer(counter, wanted)
+  for wants in wanted { _ = sharer.find(counter.counts_of(lots), wants) }
+  expect sharer.spent < 1_000_000_000
+}
