@@ -1,7 +1,7 @@
-// A second way to load a round, which is quick where the first is slow: when the sleeves are nearly
-// full, and both bars want the same few big plates. It loads each bar by itself. If the two then
-// take more of some kind than there are, one of them has to make do with fewer, so it tries both
-// ways.
+// A second way to load a round or a pair, which is quick where the first is slow: when the sleeves
+// are nearly full, and both bars want the same few big plates. It loads each bar by itself. If the
+// two then take more of some kind than there are, one of them has to make do with fewer, so it
+// tries both ways.
 part of sharing
 
 // The most plates that one bar of a round may have, and a way to load it from those.
@@ -14,7 +14,7 @@ fn Sharer.portion(edit self, want: Want, counts: [Int], cutoff: Int) -> Portion?
   claim if succeeds and result is some(found) { found.want == want and found.counts == counts }
 
   if want.sleeves != 2 {
-    return Portion { want, counts, stacks: try @find_together(counts, [want], cutoff) }
+    return Portion { want, counts, stacks: try @take_turns(counts, [want], first_turn, cutoff) }
   }
 
   if @spent > cutoff { fail GaveUp {} }
@@ -82,4 +82,23 @@ fn Sharer.find_apart(edit self, counts: [Int], first: Want, second: Want, cutoff
   first_alone = try @portion(first, counts, cutoff)
   second_alone = try @portion(second, counts, cutoff)
   @divide(counts, first_alone, second_alone, cutoff)
+}
+
+// Searches a pair as a round of two handles. If those come out at different weights, it tries the
+// lighter and the heavier part of the window by themselves.
+fn Sharer.find_handles_apart(edit self, counts: [Int], window: Window, cutoff: Int) -> Stacks? {
+  proved require not @is_mirrored
+  claim @is_like(old self)
+  claim if succeeds and result is none {
+    not can_share([Want { window, sleeves: 4 }], @kinds, counts, false)
+  }
+
+  handle = Want { window, sleeves: 2 }
+  stacks = try @find_apart(counts, handle, handle, cutoff)
+  one = @loader.mass_of(stacks[0])
+  other = @loader.mass_of(stacks[2])
+  if one == other { return stacks }
+  middle = (one + other) / 2
+  @find_handles_apart(counts, Window { ..window, high: middle }, cutoff)
+    else @find_handles_apart(counts, Window { ..window, low: middle + 1 }, cutoff)
 }

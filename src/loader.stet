@@ -119,6 +119,12 @@ pub fn Loader.plates_of(self, counts: [Int]) -> List<Plate> {
   plates
 }
 
+pub fn Loader.mass_of(self, counts: [Int]) -> Int {
+  var mass = 0
+  for kind, count in counts { mass += count * @kinds[kind].weight.mass() }
+  mass
+}
+
 pub fn Loader.loading_of(self, sides: Sides) -> Loading {
   Loading { left: @plates_of(sides.left), right: @plates_of(sides.right) }
 }

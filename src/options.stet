@@ -27,14 +27,8 @@ fn Finder.new(lots: [Lot], wanted: [Demand], is_mirrored: Bool) -> Finder {
   Finder { sharer: Sharer(loader, wants), loader }
 }
 
-fn Finder.mass_of(self, stack: [Int]) -> Int {
-  var mass = 0
-  for kind, count in stack { mass += count * @loader.kinds[kind].weight.mass() }
-  mass
-}
-
 fn Finder.option(self, take stacks: Stacks, target: Target) -> Option {
-  total = target.bar.weight.mass() + 2 * @mass_of(stacks[0])
+  total = target.bar.weight.mass() + 2 * @loader.mass_of(stacks[0])
   Option {
     error: (total - target.weight.mass()).abs(),
     plates: stacks.sum(stack => stack.sum()),
@@ -82,7 +76,7 @@ fn Finder.for_target(edit self, counts: [Int], target: Target) -> List<Option> {
 
   var pairs = List<Option>()
   for handle in @for_bar(counts, target, window, options_per_set) {
-    side = @mass_of(handle.stacks[0])
+    side = @loader.mass_of(handle.stacks[0])
     same = Window { ..window, low: side, high: side }
     for twin in @for_bar(without(counts, handle.stacks), target, same, twins_per_handle) {
       pairs.push(@option(handle.stacks + twin.stacks, target))

@@ -2,8 +2,8 @@
 //
 // As in loader.stet, sleeves balance just when their pounds do and their kilograms do. So this
 // tries each way to make up a bar's side from the two units, and lets piles.stet find the plates.
-// Each unit is tried by itself first, since those answers can be used again. If that's slow for a
-// round, it takes turns with the search in dividing.stet.
+// Each unit is tried by itself first, since those answers can be used again. If that's slow, it
+// takes turns with the search in dividing.stet.
 import ./demands { Demand, Layout, Setup, copies_in, copies_on, is_satisfiable, satisfies, sets_up }
 import ./effort
 import ./loader { Loader, added, counts_in, scope_of }
@@ -27,8 +27,8 @@ const max_remembered_sums = 1_000_000
 // A remembered answer takes about as much memory as this many sums.
 const sums_per_answer = 40
 
-// The effort that each of a round's searches gets on its first turn, which is about a millisecond.
-// That's enough for most rounds.
+// The effort that each of the two searches gets on its first turn, which is about a millisecond.
+// That's enough for most questions.
 const first_turn = 1_000_000
 
 // What a bar or a pair asks for: the same mass on each of its sleeves.
@@ -286,24 +286,38 @@ fn Sharer.find_together(edit self, counts: [Int], wants: [Want], cutoff: Int?) -
   @find_in_order(counts, wants, cutoff)
 }
 
+// Either search can take far longer than the other, and there's no telling which. So they take
+// longer and longer turns until one of them finishes.
+fn Sharer.take_turns(edit self, counts: [Int], wants: [Want], turn: Int, cutoff: Int?) -> Stacks? {
+  proved require 1 <= wants.size <= 2
+  claim @is_like(old self)
+  claim if succeeds and result is none { not can_share(wants, @kinds, counts, @is_mirrored) }
+
+  // Matching sleeves are all one slot, so there's nothing to divide.
+  if wants is [want] and (@is_mirrored or want.sleeves != 4) {
+    return @find_together(counts, wants, cutoff)
+  }
+
+  var allowed = turn
+  loop {
+    if cutoff is some(most) and @spent > most { fail GaveUp {} }
+    _ = { return @find_together(counts, wants, @spent + allowed) } catch GaveUp(_) {}
+    _ = {
+      if wants is [first, second] { return @find_apart(counts, first, second, @spent + allowed) }
+      return @find_handles_apart(counts, wants[0].window, @spent + allowed)
+    } catch GaveUp(_) {}
+
+    allowed *= 3
+  }
+}
+
 // Returns a stack for each sleeve, or none if these plates can't meet one want or two at once.
 pub fn Sharer.find(edit self, counts: [Int], wants: [Want], turn: Int = first_turn) -> Stacks? {
   require 1 <= wants.size <= 2 and turn > 0
   claim @is_like(old self)
   claim if result is none { not can_share(wants, @kinds, counts, @is_mirrored) }
 
-  [first, second] = wants else {
-    return @find_together(counts, wants, none) catch _ { panic("only a cutoff stops the search") }
-  }
-
-  // Either search can take far longer than the other, and there's no telling which. So they take
-  // longer and longer turns until one of them finishes.
-  var allowed = turn
-  loop {
-    _ = { return @find_together(counts, wants, @spent + allowed) } catch GaveUp(_) {}
-    _ = { return @find_apart(counts, first, second, @spent + allowed) } catch GaveUp(_) {}
-    allowed *= 3
-  }
+  @take_turns(counts, wants, turn, none) catch _ { panic("only a cutoff stops the searches") }
 }
 
 fn layout_of(stacks: [Counts], demand: Demand, loader: Loader) -> Layout {

@@ -75,7 +75,8 @@ test "shares the plates out just when trying everything can" (seed: u64, is_mirr
   }
 }
 
-// Some stacks for a round have to be a true layout, and there have to be some if it has any.
+// Some stacks for a pair or a round have to be a true layout, and there have to be some if it has
+// any.
 fn expect_right(found: Stacks?, round: Demand, lots: [Lot], counter: Loader) {
   is_mirrored = counter.scope.is_mirrored
   expect (found is not none) == model.can_share(lots, round, is_mirrored)
@@ -109,6 +110,29 @@ test "a round gets the model's answer from its bars apart, and however often the
     wants = wants_of(round)
     expect_right(apart.find_apart(counts, wants[0], wants[1], 1 << 60), round, lots, counter)
     expect_right(hurried.find(counts, wants, turn: 1 + rng.below(5000)), round, lots, counter)
+  }
+}
+
+test "so does a pair from its handles apart" (seed: u64) {
+  set_time_limit(120s)
+  var rng = random.new(seed)
+  lots = List.filled_by(3 + rng.below(3), _ => Lot {
+    plate: model.random_plate(edit rng),
+    count: 1 + rng.below(5),
+  })
+
+  // With a wide tolerance, the handles often come out at different weights.
+  tolerance = weight(model.pick(edit rng, ["0 lb", "1 kg", "5 lb", "5 kg"]))
+  counter = Loader(lots.map(each_lot => each_lot.plate), scope_of([], false))
+  counts = counter.counts_of(lots)
+  for _ in 0..8 {
+    var set = Demand { first: model.random_light_target(edit rng, tolerance) }
+    set.first.bar.is_pair = true
+    wants = wants_of(set)
+    var apart = Sharer(counter, [wants])
+    var hurried = copy apart
+    expect_right(apart.find_handles_apart(counts, wants[0].window, 1 << 60), set, lots, counter)
+    expect_right(hurried.find(counts, wants, turn: 1 + rng.below(5000)), set, lots, counter)
   }
 }
 
