@@ -18,6 +18,7 @@ fn Sharer.portion(edit self, want: Want, counts: [Int], cutoff: Int) -> Portion?
   }
 
   if @spent > cutoff { fail GaveUp {} }
+  proof bar_is_a_loading(want, @kinds, counts, @is_mirrored)
   before = @loader.spent
   found = @loader.find(counts, want.window)
   @spent += @loader.spent - before
@@ -25,10 +26,10 @@ fn Sharer.portion(edit self, want: Want, counts: [Int], cutoff: Int) -> Portion?
   Portion { want, counts, stacks: [sides.left, sides.right] }
 }
 
-fn Sharer.with_fewer(edit self, portion: Portion, kind: Int, most: Int, cutoff: Int) -> Portion? {
-  var counts = copy portion.counts
-  counts[kind] = most
-  @portion(portion.want, counts, cutoff)
+fn with_count(counts: [Int], kind: Int, count: Int) -> Counts {
+  var changed = copy counts
+  changed[kind] = count
+  changed
 }
 
 // The first kind that `used` has more of than `counts`.
@@ -48,7 +49,18 @@ fn Sharer.divide(
   second: Portion,
   cutoff: Int,
 ) -> Stacks? {
+  spec division = Division {
+    first: first.want,
+    first_most: first.counts,
+    second: second.want,
+    second_most: second.counts,
+    kinds: old @kinds,
+    counts,
+    is_mirrored: old @is_mirrored,
+  }
+
   claim @is_like(old self)
+  claim if succeeds and result is none { not division.can_be_done() }
 
   on_first = total_of(first.stacks, counts.size)
   on_second = total_of(second.stacks, counts.size)
@@ -60,12 +72,15 @@ fn Sharer.divide(
   // Either the first bar has no more than this many, or the second has fewer than the rest. It's
   // halfway between what the first took and what the second left, so both have to change.
   most = (on_first[kind] + counts[kind] - on_second[kind]) / 2
-  if @with_fewer(first, kind, most, cutoff) is some(smaller)
+  for_first = with_count(first.counts, kind, most)
+  for_second = with_count(second.counts, kind, counts[kind] - most - 1)
+  proof division.goes_one_way(kind, most, for_first, for_second)
+  if @portion(first.want, for_first, cutoff) is some(smaller)
       and @divide(counts, smaller, second, cutoff) is some(stacks) {
     return stacks
   }
 
-  smaller = try @with_fewer(second, kind, counts[kind] - most - 1, cutoff)
+  smaller = try @portion(second.want, for_second, cutoff)
   @divide(counts, first, smaller, cutoff)
 }
 
@@ -78,6 +93,8 @@ fn Sharer.find_apart(edit self, counts: [Int], first: Want, second: Want, cutoff
 
   // Most rounds that can't be loaded wouldn't fit even if all their sleeves were one.
   whole = Want { window: whole_of([first, second]), sleeves: 1 }
+  proof sleeves_as_one(first, second, whole, @kinds, counts, @is_mirrored)
+  proof round_has_two_bars(first, second, @kinds, counts, @is_mirrored)
   if @find_together(counts, [whole], cutoff) is none { return none }
   first_alone = try @portion(first, counts, cutoff)
   second_alone = try @portion(second, counts, cutoff)
@@ -94,11 +111,14 @@ fn Sharer.find_handles_apart(edit self, counts: [Int], window: Window, cutoff: I
   }
 
   handle = Want { window, sleeves: 2 }
+  proof pair_is_a_round(window, @kinds, counts)
   stacks = try @find_apart(counts, handle, handle, cutoff)
   one = @loader.mass_of(stacks[0])
   other = @loader.mass_of(stacks[2])
   if one == other { return stacks }
   middle = (one + other) / 2
-  @find_handles_apart(counts, Window { ..window, high: middle }, cutoff)
-    else @find_handles_apart(counts, Window { ..window, low: middle + 1 }, cutoff)
+  lighter = Window { ..window, high: middle }
+  heavier = Window { ..window, low: middle + 1 }
+  proof halving(window, lighter, heavier, @kinds, counts)
+  @find_handles_apart(counts, lighter, cutoff) else @find_handles_apart(counts, heavier, cutoff)
 }

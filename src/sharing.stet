@@ -8,18 +8,19 @@ import ./demands { Demand, Layout, Setup, copies_in, copies_on, is_satisfiable, 
 import ./effort
 import ./loader { Loader, added, counts_in, scope_of }
 import ./loading {
-  Loading, Target, Window, copies_of, is_loadable, length_of, mass_of, obeys_rules, supply_of,
+  Loading, Target, Window, copies_of, is_loadable, length_of, mass_of, meets, obeys_rules,
+  supply_of,
 }
 import ./piles {
   Copies, Filled, GaveUp, Pile, Slot, Tables, Totals, can_fill, copies_taken, fills, fits, is_drawn,
 }
 import ./plan { Lot, Plate }
-import ./rack { Counts }
+import ./rack { Counts, are_drawn_from }
 import ./stacks as stack_facts { mass_in, part_in }
 import ./sums { Sum, Sums, covers, is_free_table }
 import ./units { WeightUnit }
 
-part dividing, proofs/sharing
+part dividing, proofs/dividing, proofs/sharing
 
 // Bounds the memory that remembered piles take. They can always be built again.
 const max_remembered_sums = 1_000_000

@@ -251,12 +251,12 @@ spec fn repeated(stack: [Plate], times: Int) -> [Plate] {
 }
 
 // The plates of all the stacks together.
-spec fn pool_of(filled: [Filled]) -> [Plate] {
+pub spec fn pool_of(filled: [Filled]) -> [Plate] {
   last = filled.last() else return []
   pool_of(filled[..filled.size - 1]) + repeated(last.stack, last.slot.copies)
 }
 
-proof fn pooling(filled: [Filled], slots: [Slot]) {
+pub proof fn pooling(filled: [Filled], slots: [Slot]) {
   decreases filled.size
   require fills(filled, slots)
   claim every unit: WeightUnit { mass_in(unit, pool_of(filled)) == mass_wanted(unit, slots) }
