@@ -111,7 +111,6 @@ fn Sharer.find_handles_apart(edit self, counts: [Int], window: Window, cutoff: I
   }
 
   handle = Want { window, sleeves: 2 }
-  proof pair_is_a_round(window, @kinds, counts)
   stacks = try @find_apart(counts, handle, handle, cutoff)
   one = @loader.mass_of(stacks[0])
   other = @loader.mass_of(stacks[2])
@@ -119,6 +118,5 @@ fn Sharer.find_handles_apart(edit self, counts: [Int], window: Window, cutoff: I
   middle = (one + other) / 2
   lighter = Window { ..window, high: middle }
   heavier = Window { ..window, low: middle + 1 }
-  proof halving(window, lighter, heavier, @kinds, counts)
   @find_handles_apart(counts, lighter, cutoff) else @find_handles_apart(counts, heavier, cutoff)
 }

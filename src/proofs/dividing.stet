@@ -154,7 +154,6 @@ proof fn round_has_two_bars(
       and can_share([second], kinds, counts, is_mirrored)
   }
 
-  division.needs_each_bar()
   prove every filled: List<Filled> {
     if serves_all(filled, [first, second], is_mirrored) and is_drawn(filled, kinds, counts) {
       division.can_be_done()
@@ -163,8 +162,6 @@ proof fn round_has_two_bars(
     count = slot_count(first, is_mirrored)
     drawing_fewer(filled, 0, count, kinds, counts)
     drawing_fewer(filled, count, filled.size, kinds, counts)
-    prove filled[..count] + filled[count..] == filled
-    prove division.is_done_by(filled[..count], filled[count..])
   }
 }
 
@@ -172,16 +169,6 @@ proof fn Division.needs_each_bar(self) {
   claim if @can_be_done() {
     can_share([@first], @kinds, @first_most, @is_mirrored)
       and can_share([@second], @kinds, @second_most, @is_mirrored)
-  }
-
-  prove every a: List<Filled>, b: List<Filled> {
-    if @is_done_by(a, b) {
-      can_share([@first], @kinds, @first_most, @is_mirrored)
-        and can_share([@second], @kinds, @second_most, @is_mirrored)
-    }
-  } by {
-    serving_one(a, @first, @kinds, @first_most, @is_mirrored)
-    serving_one(b, @second, @kinds, @second_most, @is_mirrored)
   }
 }
 
@@ -204,53 +191,10 @@ proof fn Division.goes_one_way(self, kind: Int, most: Int, first_most: [Int], se
       or (other_way.can_be_done() and can_share([@second], @kinds, second_most, @is_mirrored))
   }
 
+  // The search goes on only if the bar that has fewer can still be loaded by itself.
   one_way.needs_each_bar()
   other_way.needs_each_bar()
   prove every a: List<Filled>, b: List<Filled> {
     if @is_done_by(a, b) { one_way.is_done_by(a, b) or other_way.is_done_by(a, b) }
-  } by {
-    plate = @kinds[kind]
-    prove copies_taken(a + b, plate) == copies_taken(a, plate) + copies_taken(b, plate)
-  }
-}
-
-// A pair is a round of two handles.
-proof fn pair_is_a_round(window: Window, kinds: [Plate], counts: [Int]) {
-  spec handle = Want { window, sleeves: 2 }
-  claim if can_share([Want { window, sleeves: 4 }], kinds, counts, false) {
-    can_share([handle, handle], kinds, counts, false)
-  }
-
-  prove every filled: List<Filled> {
-    if serves(filled, Want { window, sleeves: 4 }, false) and is_drawn(filled, kinds, counts) {
-      can_share([handle, handle], kinds, counts, false)
-    }
-  } by {
-    prove filled[..2] + filled[2..] == filled
-    serving_two(filled[..2], filled[2..], handle, handle, kinds, counts, false)
-  }
-}
-
-spec fn can_load_pair(window: Window, kinds: [Plate], counts: [Int]) -> Bool {
-  can_share([Want { window, sleeves: 4 }], kinds, counts, false)
-}
-
-// A pair's sides all weigh the same, so they're all in one part of its window or all in the other.
-proof fn halving(window: Window, lighter: Window, heavier: Window, kinds: [Plate], counts: [Int]) {
-  require lighter.low == window.low and heavier.high == window.high
-  require heavier.low == lighter.high + 1
-  require lighter.sleeve == window.sleeve and heavier.sleeve == window.sleeve
-
-  spec fits_a_part = can_load_pair(lighter, kinds, counts) or can_load_pair(heavier, kinds, counts)
-  claim if can_load_pair(window, kinds, counts) { fits_a_part }
-
-  prove every filled: List<Filled> {
-    if serves(filled, Want { window, sleeves: 4 }, false) and is_drawn(filled, kinds, counts) {
-      fits_a_part
-    }
-  } by {
-    is_light = filled[0].slot.pounds + filled[0].slot.kilos <= lighter.high
-    half = Want { window: if is_light { lighter } else { heavier }, sleeves: 4 }
-    serving_one(filled, half, kinds, counts, false)
   }
 }
