@@ -1,4 +1,4 @@
-// A second way to load a round or a pair, which is quick where the first is slow: when the sleeves
+// A second way to load a round, which is quick where the first is slow: when the sleeves
 // are nearly full, and both bars want the same few big plates. It loads each bar by itself. If the
 // two then take more of some kind than there are, one of them has to make do with fewer, so it
 // tries both ways.
@@ -8,16 +8,16 @@ part of sharing
 type Portion { want: Want, counts: Counts, stacks: Stacks }
 
 // Returns none if the bar or pair can't be loaded from these plates.
-fn Sharer.portion(edit self, want: Want, counts: [Int], cutoff: Int) -> Portion? {
+fn Sharer.portion(edit self, want: Want, counts: [Int], turn: Turn) -> Portion? {
   claim @is_like(old self)
   claim if succeeds and result is none { not can_share([want], @kinds, counts, @is_mirrored) }
   claim if succeeds and result is some(found) { found.want == want and found.counts == counts }
 
   if want.sleeves != 2 {
-    return Portion { want, counts, stacks: try @take_turns(counts, [want], first_turn, cutoff) }
+    return Portion { want, counts, stacks: try @find_together(counts, [want], turn) }
   }
 
-  if @spent > cutoff { fail GaveUp {} }
+  turn.check(@spent)
   proof bar_is_a_loading(want, @kinds, counts, @is_mirrored)
   before = @loader.spent
   found = @loader.find(counts, want.window)
@@ -42,13 +42,7 @@ pub fn first_over(used: [Int], counts: [Int]) -> Int? {
 }
 
 // Returns stacks for both bars that take no more than `counts` between them.
-fn Sharer.divide(
-  edit self,
-  counts: [Int],
-  first: Portion,
-  second: Portion,
-  cutoff: Int,
-) -> Stacks? {
+fn Sharer.divide(edit self, counts: [Int], first: Portion, second: Portion, turn: Turn) -> Stacks? {
   spec division = Division {
     first: first.want,
     first_most: first.counts,
@@ -75,17 +69,17 @@ fn Sharer.divide(
   for_first = with_count(first.counts, kind, most)
   for_second = with_count(second.counts, kind, counts[kind] - most - 1)
   proof division.goes_one_way(kind, most, for_first, for_second)
-  if @portion(first.want, for_first, cutoff) is some(smaller)
-      and @divide(counts, smaller, second, cutoff) is some(stacks) {
+  if @portion(first.want, for_first, turn) is some(smaller)
+      and @divide(counts, smaller, second, turn) is some(stacks) {
     return stacks
   }
 
-  smaller = try @portion(second.want, for_second, cutoff)
-  @divide(counts, first, smaller, cutoff)
+  smaller = try @portion(second.want, for_second, turn)
+  @divide(counts, first, smaller, turn)
 }
 
-// Searches a round's bars apart. It gives up once the sharer has spent more than `cutoff`.
-fn Sharer.find_apart(edit self, counts: [Int], first: Want, second: Want, cutoff: Int) -> Stacks? {
+// Searches a round's bars apart.
+fn Sharer.find_apart(edit self, counts: [Int], first: Want, second: Want, turn: Turn) -> Stacks? {
   claim @is_like(old self)
   claim if succeeds and result is none {
     not can_share([first, second], @kinds, counts, @is_mirrored)
@@ -95,28 +89,8 @@ fn Sharer.find_apart(edit self, counts: [Int], first: Want, second: Want, cutoff
   whole = Want { window: whole_of([first, second]), sleeves: 1 }
   proof sleeves_as_one(first, second, whole, @kinds, counts, @is_mirrored)
   proof round_has_two_bars(first, second, @kinds, counts, @is_mirrored)
-  if @find_together(counts, [whole], cutoff) is none { return none }
-  first_alone = try @portion(first, counts, cutoff)
-  second_alone = try @portion(second, counts, cutoff)
-  @divide(counts, first_alone, second_alone, cutoff)
-}
-
-// Searches a pair as a round of two handles. If those come out at different weights, it tries the
-// lighter and the heavier part of the window by themselves.
-fn Sharer.find_handles_apart(edit self, counts: [Int], window: Window, cutoff: Int) -> Stacks? {
-  proved require not @is_mirrored
-  claim @is_like(old self)
-  claim if succeeds and result is none {
-    not can_share([Want { window, sleeves: 4 }], @kinds, counts, false)
-  }
-
-  handle = Want { window, sleeves: 2 }
-  stacks = try @find_apart(counts, handle, handle, cutoff)
-  one = @loader.mass_of(stacks[0])
-  other = @loader.mass_of(stacks[2])
-  if one == other { return stacks }
-  middle = (one + other) / 2
-  lighter = Window { ..window, high: middle }
-  heavier = Window { ..window, low: middle + 1 }
-  @find_handles_apart(counts, lighter, cutoff) else @find_handles_apart(counts, heavier, cutoff)
+  if @find_together(counts, [whole], turn) is none { return none }
+  first_alone = try @portion(first, counts, turn)
+  second_alone = try @portion(second, counts, turn)
+  @divide(counts, first_alone, second_alone, turn)
 }

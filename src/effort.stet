@@ -26,6 +26,9 @@ pub const per_pile_question = 250
 pub const per_pile_search = 400
 pub const per_pile_step = 18
 
+// A step of the search that deals a pile out.
+pub const per_deal_step = 60
+
 // A sum in a table of prices, each time that a batch of plates is merged into it.
 pub const per_merged_price = 5
 

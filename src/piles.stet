@@ -13,11 +13,12 @@ import ./stacks as stack_facts { mass_in, without }
 import ./sums { Sum, Sums, adds_copies, is_free_table, length_for }
 import ./units { WeightUnit }
 
-part proofs/piles
+part dealing, proofs/dealing, proofs/piles
 
 // A stack that's wanted, with these masses in no more than `room` nanometers. On a mirrored bar,
 // one slot stands for all the sleeves, and takes that many copies of its stack.
 pub data Slot { pounds: Int, kilos: Int, room: Int, copies: Copies }
+pub Slot is Ordered
 
 pub type Copies = Int where 1 <= it <= 4
 
@@ -101,8 +102,15 @@ fn tables_of(plates: [Plate], counts: [Int], most: Totals) -> List<Tables> {
   tables
 }
 
-// It has a row for each kind of plate that there are any of. The scarcest are last, which are those
-// that weigh the least all together.
+// Which rows of a pile are last. The scarcest are those that weigh the least all together.
+pub type Last = scarcest | densest
+
+fn rank_of(plate: Plate, count: Int, last: Last) -> i128 {
+  mass = i128(plate.weight.mass())
+  if last is :scarcest { -mass * count } else { mass / plate.thickness.nanometers() }
+}
+
+// It has a row for each kind of plate that there are any of.
 pub type Pile {
   plates: List<Plate>,
   counts: List<Int>,
@@ -115,13 +123,13 @@ pub type Pile {
   claim @counts.size == @plates.size and @tables.size == @plates.size + 1
   claim every open, table in @tables { misses_nothing(table, @plates, @counts, open, @most) }
 
-pub fn Pile.new(kinds: [Plate], counts: [Int], most: Totals) -> Pile {
+pub fn Pile.new(kinds: [Plate], counts: [Int], most: Totals, last: Last = :scarcest) -> Pile {
   claim result.is_made_of(kinds, counts, most)
 
   rows = List
     .filled_by(kinds.size, kind => kind)
     .filter(kind => counts[kind] > 0)
-    .sorted_by(kind => -i128(counts[kind]) * kinds[kind].weight.mass())
+    .sorted_by(kind => rank_of(kinds[kind], counts[kind], last))
   plates = rows.map(kind => kinds[kind])
   held = rows.map(kind => counts[kind])
   Pile {
@@ -187,7 +195,8 @@ fn weighs_enough(plates: [Plate], unused: [Int], slots: [Slot], unit: WeightUnit
   missing <= 0
 }
 
-// A search reached its cutoff, which says nothing about whether the plates would do.
+// A search took all the effort that it was allowed, which says nothing about whether the plates
+// would do.
 pub data GaveUp {}
 
 type Search {
@@ -200,7 +209,7 @@ type Search {
   // The slots from this position on can't be filled with these plates.
   dead_ends: Set<(Size, List<Int>)> = Set(),
   steps: Int = 0,
-  max_steps: Int?,
+  max_steps: Int,
 }
 
 fn Pile.fill_from(self, slots: [Slot], at: Size, edit search: Search) -> Bool {
@@ -238,7 +247,7 @@ fn Pile.finish(self, slots: [Slot], at: Size, rest: Slot, open: Size, edit searc
       and not @can_finish(rest, open, slots[at + 1..], old search.unused)
   }
 
-  if search.max_steps is some(allowed) and search.steps > allowed { fail GaveUp {} }
+  if search.steps > search.max_steps { fail GaveUp {} }
   search.steps += 1
   spec start = search.unused
   if open <= search.first_shared or (rest.pounds == 0 and rest.kilos == 0) {
@@ -276,8 +285,8 @@ fn Pile.finish(self, slots: [Slot], at: Size, rest: Slot, open: Size, edit searc
 }
 
 // Returns a stack for each slot, or none if there's no way to fill them all. It adds the effort of
-// finding out to `spent`, and gives up if that passes the `cutoff`.
-pub fn Pile.fill(self, slots: [Slot], cutoff: Int?, edit spent: Int) -> List<Counts>? {
+// finding out to `spent`, and gives up if that passes `max_effort`.
+pub fn Pile.fill(self, slots: [Slot], max_effort: Int, edit spent: Int) -> List<Counts>? {
   require merged(slots).is_within(@most) and slots.all(slot => slot.is_within(@most))
   claim if succeeds and result is none { not @can_fill(slots) }
 
@@ -286,8 +295,9 @@ pub fn Pile.fill(self, slots: [Slot], cutoff: Int?, edit spent: Int) -> List<Cou
   if not @tables[@plates.size].may_fill(whole) { return none }
   empty = List.filled(slots.size, List.filled(@kind_count, 0))
   var stacks = copy empty
+  cutoff = spent + max_effort
   for first_shared in reverse 0..@plates.size {
-    max_steps = cutoff.map(most => (most - spent) / effort.per_pile_step)
+    max_steps = (cutoff - spent) / effort.per_pile_step
     var search = Search { first_shared, unused: @counts, stacks: empty, max_steps }
     outcome: Bool? = @fill_from(slots, 0, edit search) catch _ { none }
     spent += effort.per_pile_search + search.steps * effort.per_pile_step

@@ -2,7 +2,7 @@
 //
 // As in loader.stet, sleeves balance just when their pounds do and their kilograms do. So this
 // tries each way to make up a bar's side from the two units, and lets piles.stet find the plates.
-// Each unit is tried by itself first, since those answers can be used again. If that's slow, it
+// Each unit is tried by itself first, since those answers can be used again. For a round, it
 // takes turns with the search in dividing.stet.
 import ./demands { Demand, Layout, Setup, copies_in, copies_on, is_satisfiable, satisfies, sets_up }
 import ./effort
@@ -28,9 +28,12 @@ const max_remembered_sums = 1_000_000
 // A remembered answer takes about as much memory as this many sums.
 const sums_per_answer = 40
 
-// The effort that each of the two searches gets on its first turn, which is about a millisecond.
+// The effort that each of a round's searches gets on its first turn, which is about a millisecond.
 // That's enough for most questions.
 const first_turn = 1_000_000
+
+// A search of a pile gets this part of a turn, so that it leaves time for others.
+const fills_per_turn = 10
 
 // What a bar or a pair asks for: the same mass on each of its sleeves.
 pub data Want { window: Window, sleeves: Copies }
@@ -92,8 +95,9 @@ pub fn is_within(used: [Int], counts: [Int]) -> Bool {
   every kind, count in used { count <= counts[kind] }
 }
 
-// A pile, and the answers that it has given. A search for purchases asks many times over.
-type Shelf { pile: Pile, answers: Map<List<Slot>, Frozen<Stacks>?> = Map() }
+// A pile, and the answers that it has given. A search for purchases asks many times over. `dense`
+// has the same plates, and is built if they have to be dealt.
+type Shelf { pile: Pile, dense: Pile? = none, answers: Map<List<Slot>, Frozen<Stacks>?> = Map() }
 
 pub type Sharer {
   // Each kind of plate once, heaviest first.
@@ -147,17 +151,47 @@ fn Sharer.sums_of(edit self, counts: [Int]) -> Tables {
   @shelves[counts].pile.sums()
 }
 
-fn Sharer.fill(edit self, counts: [Int], slots: [Slot], cutoff: Int?) -> Frozen<Stacks>? {
+// What a search may spend before it gives up: `per_fill` on each search of a pile, and in all as
+// much as takes the sharer to the `cutoff`.
+type Turn { per_fill: Int, cutoff: Int? }
+
+// The turn reached its cutoff.
+type TurnOver {}
+
+fn Turn.check(self, spent: Int) {
+  if @cutoff is some(most) and spent > most { fail TurnOver {} }
+}
+
+fn Sharer.deal(edit self, counts: [Int], slots: [Slot], max_effort: Int) -> Stacks? {
+  claim @is_like(old self) and @shelves.has(counts)
+  claim if succeeds and result is none { not can_fill(slots, @kinds, counts) }
+
+  edit shelf = @shelves[counts]
+  if shelf.dense is none {
+    built = Pile(@kinds, counts, @most, :densest)
+    @sum_count += built.sum_count()
+    @spent += built.sum_count() * effort.per_pile_sum
+    shelf.dense = built
+  }
+
+  dense = shelf.dense else panic("it was just built")
+  dense.deal(slots, max_effort, edit @spent)
+}
+
+fn Sharer.fill(edit self, counts: [Int], slots: [Slot], turn: Turn) -> Frozen<Stacks>? {
   claim @is_like(old self)
   claim if succeeds and result is none { not can_fill(slots, @kinds, counts) }
 
-  if cutoff is some(most) and @spent > most { fail GaveUp {} }
+  turn.check(@spent)
   @stock(counts)
   @spent += effort.per_pile_question
-  edit shelf = @shelves[counts]
-  if shelf.answers.get(slots) is some(known) { return known }
-  found = shelf.pile.fill(slots, cutoff, edit @spent).map(stacks => Frozen.of(stacks))
-  shelf.answers[slots] = found
+  if @shelves[counts].answers.get(slots) is some(known) { return known }
+  stacks = @shelves[counts].pile.fill(slots, turn.per_fill, edit @spent) catch GaveUp(_) {
+    @deal(counts, slots, turn.per_fill)
+  }
+
+  found = stacks.map(each_slot => Frozen.of(each_slot))
+  @shelves[counts].answers[slots] = found
   @sum_count += sums_per_answer
   found
 }
@@ -189,7 +223,7 @@ fn Sharer.share_out(
   supply: Supply,
   chosen: [Slot],
   wants: [Want],
-  cutoff: Int?,
+  turn: Turn,
 ) -> Stacks? {
   require wants.size >= 1
     and wants[0].window.high <= @most.mass
@@ -208,10 +242,13 @@ fn Sharer.share_out(
 
   want = wants[0]
   window = want.window
+
+  // One way that's hard to decide mustn't hold up others that are easy.
+  var is_undecided = false
   in_pounds = sums.between(supply.pound_sums, 0, window.high)
   for i, a in in_pounds {
     invariant @is_like(old self)
-    invariant every done in in_pounds[..i] {
+    invariant is_undecided or every done in in_pounds[..i] {
       every mass: Int { not task.can_begin(done.mass, mass) }
     }
 
@@ -220,35 +257,41 @@ fn Sharer.share_out(
     proof task.begins_with_sums(supply, @most)
     for j, b in in_kilos {
       invariant @is_like(old self)
-      invariant every done in in_kilos[..j] { not task.can_begin(a.mass, done.mass) }
+      invariant is_undecided
+        or every done in in_kilos[..j] { not task.can_begin(a.mass, done.mass) }
 
       @spent += effort.per_share
       if a.length + b.length > window.sleeve { continue }
       slots = chosen + want.slots(a.mass, b.mass, @is_mirrored)
       pound_slots = slots.map(slot => slot.only(:lb))
       proof task.one_unit_fills(:lb, a.mass, b.mass, slots, pound_slots, supply.pounds)
-      pounds = @fill(supply.pounds, pound_slots, cutoff) else break
-      kilo_slots = slots.map(slot => slot.only(:kg))
-      proof task.one_unit_fills(:kg, a.mass, b.mass, slots, kilo_slots, supply.kilos)
-      kilos = @fill(supply.kilos, kilo_slots, cutoff) else continue
-      proof task.goes_on(a.mass, b.mass, slots)
-      if wants.size > 1 {
-        if @share_out(supply, slots, wants[1..], cutoff) is some(stacks) { return stacks }
-        continue
-      }
+      _ = {
+        pounds = @fill(supply.pounds, pound_slots, turn) else break
+        kilo_slots = slots.map(slot => slot.only(:kg))
+        proof task.one_unit_fills(:kg, a.mass, b.mass, slots, kilo_slots, supply.kilos)
+        kilos = @fill(supply.kilos, kilo_slots, turn) else continue
+        proof task.goes_on(a.mass, b.mass, slots)
+        if wants.size > 1 {
+          if @share_out(supply, slots, wants[1..], turn) is some(stacks) { return stacks }
+          continue
+        }
 
-      // The two will usually fit together, and searching both units at once takes much longer.
-      if @joined(pounds, kilos, slots) is some(stacks) { return stacks }
-      if @fill(supply.counts, slots, cutoff) is some(stacks) { return stacks }
+        // The two will usually fit together, and searching both units at once takes much longer.
+        if @joined(pounds, kilos, slots) is some(stacks) { return stacks }
+        if @fill(supply.counts, slots, turn) is some(stacks) { return stacks }
+      } catch GaveUp(_) {
+        is_undecided = true
+      }
     }
   }
 
+  if is_undecided { fail GaveUp {} }
   proof task.begins_with_sums(supply, @most)
   none
 }
 
 // Returns a stack for each sleeve, trying the wants in the order that they're given.
-fn Sharer.find_in_order(edit self, counts: [Int], wants: [Want], cutoff: Int?) -> Stacks? {
+fn Sharer.find_in_order(edit self, counts: [Int], wants: [Want], turn: Turn) -> Stacks? {
   proved require 1 <= wants.size <= 2
   claim @is_like(old self)
   claim if succeeds and result is none { not can_share(wants, @kinds, counts, @is_mirrored) }
@@ -263,16 +306,16 @@ fn Sharer.find_in_order(edit self, counts: [Int], wants: [Want], cutoff: Int?) -
   supply = Supply { counts, pounds, kilos, pound_sums, kilo_sums }
 
   // If the second bar can't be loaded alone, there's no use in trying every way to load the first.
-  if wants.size == 2 and @share_out(supply, [], wants[1..], cutoff) is none { return none }
-  stacks = try @share_out(supply, [], wants, cutoff)
+  if wants.size == 2 and @share_out(supply, [], wants[1..], turn) is none { return none }
+  stacks = try @share_out(supply, [], wants, turn)
   if not @is_mirrored { return stacks }
   var sleeves = Stacks()
   for at, want in wants { sleeves.grow_by(want.sleeves, stacks[at]) }
   sleeves
 }
 
-// Searches all the sleeves together. It gives up once the sharer has spent more than `cutoff`.
-fn Sharer.find_together(edit self, counts: [Int], wants: [Want], cutoff: Int?) -> Stacks? {
+// Searches all the sleeves together.
+fn Sharer.find_together(edit self, counts: [Int], wants: [Want], turn: Turn) -> Stacks? {
   proved require 1 <= wants.size <= 2
   claim @is_like(old self)
   claim if succeeds and result is none { not can_share(wants, @kinds, counts, @is_mirrored) }
@@ -280,45 +323,43 @@ fn Sharer.find_together(edit self, counts: [Int], wants: [Want], cutoff: Int?) -
   // The lighter bar has fewer ways to be loaded, so it's quicker to begin with that one.
   if wants is [first, second] and second.window.high < first.window.high {
     proof bars_are_independent(wants, @kinds, counts, @is_mirrored)
-    stacks = try @find_in_order(counts, [second, first], cutoff)
+    stacks = try @find_in_order(counts, [second, first], turn)
     return stacks[second.sleeves..] + stacks[..second.sleeves]
   }
 
-  @find_in_order(counts, wants, cutoff)
-}
-
-// Either search can take far longer than the other, and there's no telling which. So they take
-// longer and longer turns until one of them finishes.
-fn Sharer.take_turns(edit self, counts: [Int], wants: [Want], turn: Int, cutoff: Int?) -> Stacks? {
-  proved require 1 <= wants.size <= 2
-  claim @is_like(old self)
-  claim if succeeds and result is none { not can_share(wants, @kinds, counts, @is_mirrored) }
-
-  // Matching sleeves are all one slot, so there's nothing to divide.
-  if wants is [want] and (@is_mirrored or want.sleeves != 4) {
-    return @find_together(counts, wants, cutoff)
-  }
-
-  var allowed = turn
-  loop {
-    if cutoff is some(most) and @spent > most { fail GaveUp {} }
-    _ = { return @find_together(counts, wants, @spent + allowed) } catch GaveUp(_) {}
-    _ = {
-      if wants is [first, second] { return @find_apart(counts, first, second, @spent + allowed) }
-      return @find_handles_apart(counts, wants[0].window, @spent + allowed)
-    } catch GaveUp(_) {}
-
-    allowed *= 3
-  }
+  @find_in_order(counts, wants, turn)
 }
 
 // Returns a stack for each sleeve, or none if these plates can't meet one want or two at once.
-pub fn Sharer.find(edit self, counts: [Int], wants: [Want], turn: Int = first_turn) -> Stacks? {
-  require 1 <= wants.size <= 2 and turn > 0
+pub fn Sharer.find(
+  edit self,
+  counts: [Int],
+  wants: [Want],
+  first_length: Int = first_turn,
+) -> Stacks? {
+  require 1 <= wants.size <= 2 and first_length > 0
   claim @is_like(old self)
   claim if result is none { not can_share(wants, @kinds, counts, @is_mirrored) }
 
-  @take_turns(counts, wants, turn, none) catch _ { panic("only a cutoff stops the searches") }
+  // Any of the searches can take far longer than another, and there's no telling which. So they
+  // take longer and longer turns until one of them finishes.
+  var length = first_length
+  loop {
+    turn = Turn { per_fill: length / fills_per_turn, cutoff: none }
+    if wants is [first, second] {
+      _ = {
+        return @find_together(counts, wants, Turn { ..turn, cutoff: @spent + length })
+      } catch _ {}
+
+      _ = {
+        return @find_apart(counts, first, second, Turn { ..turn, cutoff: @spent + length })
+      } catch _ {}
+    } else {
+      _ = { return @find_together(counts, wants, turn) } catch _ {}
+    }
+
+    length *= 3
+  }
 }
 
 fn layout_of(stacks: [Counts], demand: Demand, loader: Loader) -> Layout {

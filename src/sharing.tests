@@ -106,14 +106,20 @@ test "a round gets the model's answer from its bars apart, and however often the
   counts = counter.counts_of(lots)
   var apart = Sharer(counter, rounds.map(round => wants_of(round)))
   var hurried = copy apart
+  endless = Turn { per_fill: 1 << 60, cutoff: none }
   for round in rounds {
     wants = wants_of(round)
-    expect_right(apart.find_apart(counts, wants[0], wants[1], 1 << 60), round, lots, counter)
-    expect_right(hurried.find(counts, wants, turn: 1 + rng.below(5000)), round, lots, counter)
+    expect_right(apart.find_apart(counts, wants[0], wants[1], endless), round, lots, counter)
+    expect_right(
+      hurried.find(counts, wants, first_length: 1 + rng.below(5000)),
+      round,
+      lots,
+      counter,
+    )
   }
 }
 
-test "so does a pair from its handles apart" (seed: u64) {
+test "so does a pair, however often the searches give up" (seed: u64) {
   set_time_limit(120s)
   var rng = random.new(seed)
   lots = List.filled_by(3 + rng.below(3), _ => Lot {
@@ -121,7 +127,7 @@ test "so does a pair from its handles apart" (seed: u64) {
     count: 1 + rng.below(5),
   })
 
-  // With a wide tolerance, the handles often come out at different weights.
+  // With a wide tolerance, there are many ways to make up a side.
   tolerance = weight(model.pick(edit rng, ["0 lb", "1 kg", "5 lb", "5 kg"]))
   counter = Loader(lots.map(each_lot => each_lot.plate), scope_of([], false))
   counts = counter.counts_of(lots)
@@ -129,17 +135,14 @@ test "so does a pair from its handles apart" (seed: u64) {
     var set = Demand { first: model.random_light_target(edit rng, tolerance) }
     set.first.bar.is_pair = true
     wants = wants_of(set)
-    var apart = Sharer(counter, [wants])
-    var hurried = copy apart
-    expect_right(apart.find_handles_apart(counts, wants[0].window, 1 << 60), set, lots, counter)
-    expect_right(hurried.find(counts, wants, turn: 1 + rng.below(5000)), set, lots, counter)
+    var hurried = Sharer(counter, [wants])
+    expect_right(hurried.find(counts, wants, first_length: 1 + rng.below(5000)), set, lots, counter)
   }
 }
 
 // He has a few small plates each from several shops. Some of these weights only just fit the
 // sleeves, and some only just don't.
-test "a pair with many kinds of plate is decided in about a second" (seed: u64) {
-  set_time_limit(120s)
+fn effort_for_crowded_pair(seed: u64) -> Int {
   var rng = random.new(seed)
   sizes: List<(Str, Int)> = [
     ("10 lb", 22),
@@ -165,5 +168,14 @@ test "a pair with many kinds of plate is decided in about a second" (seed: u64) 
   counter = Loader(lots.map(each_lot => each_lot.plate), scope_of([], false))
   var sharer = Sharer(counter, wanted)
   for wants in wanted { _ = sharer.find(counter.counts_of(lots), wants) }
-  expect sharer.spent < 1_000_000_000
+  sharer.spent
+}
+
+test "a pair with many kinds of plate is decided in about a second" (seed: u64) {
+  set_time_limit(120s)
+  expect effort_for_crowded_pair(seed) < 1_000_000_000
+}
+
+test "so are some that once took several" {
+  expect effort_for_crowded_pair(each(12, 44, 118, 325)) < 1_000_000_000
 }

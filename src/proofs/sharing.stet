@@ -6,9 +6,11 @@ pub spec fn Sharer.is_like(self, other: Sharer) -> Bool {
 }
 
 spec fn Shelf.is_true_to(self, kinds: [Plate], counts: [Int], most: Totals) -> Bool {
-  @pile.is_made_of(kinds, counts, most) and every slots, answer in @answers {
-    if answer is none { not can_fill(slots, kinds, counts) }
-  }
+  @pile.is_made_of(kinds, counts, most)
+    and (if @dense is some(dense) { dense.is_made_of(kinds, counts, most) })
+    and every slots, answer in @answers {
+      if answer is none { not can_fill(slots, kinds, counts) }
+    }
 }
 
 spec fn has_sums(table: Tables, kinds: [Plate], counts: [Int], most: Totals) -> Bool {
