@@ -11,6 +11,14 @@ type Deal {
   steps: Int = 0,
 }
 
+// Whether the first `open` rows might fill the slot, if it had them all to itself.
+fn Pile.may_hold(self, slot: Slot, open: Size) -> Bool {
+  require slot.is_within(@most)
+  claim if @can_hold(slot, open) { result }
+
+  @tables[open].may_fill(slot)
+}
+
 // Fills the slots from the first `open` rows.
 fn Pile.deal_rows(self, slots: [Slot], open: Size, edit deal: Deal) -> List<Counts>? {
   proved require open <= @plates.size and @is_true_deal(deal)
@@ -20,6 +28,7 @@ fn Pile.deal_rows(self, slots: [Slot], open: Size, edit deal: Deal) -> List<Coun
   if open == 0 { return List.filled(slots.size, List.filled(@kind_count, 0)) }
   point = (open, copy slots)
   if deal.dead_ends.has(point) { return none }
+  proof @starting_a_row(slots, open - 1)
   found = @deal_row([], slots, open - 1, @counts[open - 1], edit deal)
   if found is none { deal.dead_ends.add(point) }
   found
@@ -39,21 +48,32 @@ fn Pile.deal_row(
   claim @is_true_deal(deal)
   claim if succeeds and result is none { not @can_deal_row(served, waiting, row, unused) }
 
-  slot = waiting.first() else return @deal_rows(served, row, edit deal)
+  slot = waiting.first() else {
+    proof @served_are_dealt(served, waiting, row, unused)
+    return @deal_rows(served, row, edit deal)
+  }
+
   plate = @plates[row]
   most = min(unused, slot.room_for(plate)) / slot.copies
+  proof @hand_is_bounded(most, served, waiting, row, unused)
   for count in reverse 0..most + 1 {
+    // Each larger count has been ruled out.
+    invariant @is_true_deal(deal) and @deals_fewer(count, served, waiting, row, unused)
+
     if deal.steps > deal.max_steps { fail GaveUp {} }
     deal.steps += 1
     rest = slot.after(count, plate)
-    if not @tables[row].may_fill(rest) { continue }
+    proof @dealing(count, rest, served, waiting, row, unused)
+    if not @may_hold(rest, row) { continue }
 
     // The slots are kept in order, so that a dead end is known whichever sleeve has which plates.
     at = served.partition_point(other => other < rest)
     next = served[..at] + [rest] + served[at..]
-    if not @tables[row].may_fill(merged(next)) { continue }
-    var stacks =
-      @deal_row(next, waiting[1..], row, unused - count * slot.copies, edit deal) else continue
+    whole = merged(next)
+    left = unused - count * slot.copies
+    proof @serving(rest, at, next, whole, served, waiting[1..], row, left)
+    if not @may_hold(whole, row) { continue }
+    var stacks = @deal_row(next, waiting[1..], row, left, edit deal) else continue
     var stack = stacks.remove(at)
     stack[@kinds[row]] = count
     stacks.insert(served.size, stack)
@@ -67,7 +87,9 @@ fn Pile.deal_row(
 pub fn Pile.deal(self, slots: [Slot], max_effort: Int, edit spent: Int) -> List<Counts>? {
   claim if succeeds and result is none { not @can_fill(slots) }
 
-  if not slots.all(slot => @tables[@plates.size].may_fill(slot)) { return none }
+  proof @filling_is_dealing(slots)
+  proof @each_is_held(slots, @plates.size)
+  if not slots.all(slot => @may_hold(slot, @plates.size)) { return none }
   var deal = Deal { max_steps: max_effort / effort.per_deal_step }
   found = @deal_rows(slots, @plates.size, edit deal) catch GaveUp(e) {
     spent += max_effort
