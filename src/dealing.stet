@@ -48,10 +48,7 @@ fn Pile.deal_row(
   claim @is_true_deal(deal)
   claim if succeeds and result is none { not @can_deal_row(served, waiting, row, unused) }
 
-  slot = waiting.first() else {
-    proof @served_are_dealt(served, waiting, row, unused)
-    return @deal_rows(served, row, edit deal)
-  }
+  slot = waiting.first() else return @deal_rows(served, row, edit deal)
 
   plate = @plates[row]
   most = min(unused, slot.room_for(plate)) / slot.copies

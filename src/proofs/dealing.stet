@@ -65,9 +65,7 @@ proof fn Pile.filling_is_dealing(self, slots: [Slot]) {
       @are_dealt(filled, slots, @plates.size)
     }
   } by {
-    prove every at in 0..filled.size { has_only(filled[at].stack, @plates, @plates.size) } by {
-      taking_one(filled, at)
-    }
+    prove every at in 0..filled.size { has_only(filled[at].stack, @plates, @plates.size) }
   }
 }
 
@@ -80,7 +78,6 @@ proof fn Pile.each_is_held(self, slots: [Slot], open: Int) {
     if 0 <= at < slots.size and @are_dealt(filled, slots, open) { @can_hold(slots[at], open) }
   } by {
     taking_one(filled, at)
-    prove @holds(Heap { plates: filled[at].stack }.plates, slots[at], open)
   }
 }
 
@@ -103,7 +100,6 @@ proof fn Pile.whole_is_held(self, slots: [Slot], whole: Slot, open: Int) {
   } by {
     pooling(filled, slots)
     @pool_has_only(filled, open)
-    prove @holds(Heap { plates: pool_of(filled) }.plates, whole, open)
   }
 }
 
@@ -128,8 +124,6 @@ proof fn Pile.served_are_dealt(self, served: [Slot], waiting: [Slot], row: Int, 
     prove every plate: Plate {
       copies_taken(hands.served, plate) <= copies_taken(hands.served + hands.waiting, plate)
     }
-
-    prove @are_dealt(hands.served, served, row)
   }
 }
 
@@ -275,7 +269,6 @@ proof fn Pile.serving(
         == copies_taken([one] + hands.served + hands.waiting, plate)
     }
 
-    prove fills(more.served, next) and @have_only(more.served, row)
     prove @finish_row(more, next, waiting, row, unused)
   }
 }
