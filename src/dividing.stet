@@ -7,6 +7,9 @@ part of sharing
 // The most plates that one bar of a round may have, and a way to load it from those.
 type Portion { want: Want, counts: Counts, stacks: Stacks }
 
+// Dividing asks the same racks over and over, so most of the work is in looking through their sums.
+fn Sharer.loader_spent(self) -> Int { @loader.spent + @loader.share_count * effort.per_share }
+
 // Returns none if the bar or pair can't be loaded from these plates.
 fn Sharer.portion(edit self, want: Want, counts: [Int], turn: Turn) -> Portion? {
   claim @is_like(old self)
@@ -19,9 +22,9 @@ fn Sharer.portion(edit self, want: Want, counts: [Int], turn: Turn) -> Portion? 
 
   turn.check(@spent)
   proof bar_is_a_loading(want, @kinds, counts, @is_mirrored)
-  before = @loader.spent
+  before = @loader_spent()
   found = @loader.find(counts, want.window)
-  @spent += @loader.spent - before
+  @spent += @loader_spent() - before
   sides = try found
   Portion { want, counts, stacks: [sides.left, sides.right] }
 }

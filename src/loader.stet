@@ -63,6 +63,8 @@ pub type Loader {
   kilos: Racks = Racks { unit: :kg },
   // The effort that its answers have taken so far.
   pub readonly spent: Int = 0,
+  // How many ways to share a side it has looked at, which `spent` leaves out.
+  pub readonly share_count: Int = 0,
 }
   claim @pounds.unit is :lb and @pounds.are_true_to(@kinds, @scope)
   claim @kilos.unit is :kg and @kilos.are_true_to(@kinds, @scope)
@@ -155,7 +157,13 @@ fn first_joined(pounds: [Sides], kilos: [Sides], sleeve: Int) -> Sides? {
 }
 
 // Tries each way to share a side between the two racks.
-fn first_shared(edit pounds: Rack, edit kilos: Rack, window: Window, edit spent: Int) -> Sides? {
+fn first_shared(
+  edit pounds: Rack,
+  edit kilos: Rack,
+  window: Window,
+  edit spent: Int,
+  edit share_count: Int,
+) -> Sides? {
   claim pounds.has_plates_of(old pounds) and kilos.has_plates_of(old kilos)
   claim if result is none {
     every a: Int, b: Int { not can_share(old pounds, a, old kilos, b, window) }
@@ -172,6 +180,7 @@ fn first_shared(edit pounds: Rack, edit kilos: Rack, window: Window, edit spent:
     }
 
     in_kilos = sums.between(kilo_sums, window.low - a.mass, window.high - a.mass)
+    share_count += 1 + in_kilos.size
     for j, b in in_kilos {
       invariant pounds.has_plates_of(old pounds) and kilos.has_plates_of(old kilos)
       invariant every done in in_kilos[..j] {
@@ -220,7 +229,7 @@ pub fn Loader.find(edit self, counts: [Int], window: Window) -> Sides? {
   }
 
   @spent += effort.per_question
-  first_shared(edit pounds, edit kilos, window, edit @spent)
+  first_shared(edit pounds, edit kilos, window, edit @spent, edit @share_count)
 }
 
 // A table in which a sum's length is the fewest plates that make it.
