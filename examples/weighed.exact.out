@@ -40,7 +40,7 @@ WHY YOUR OWN PLATES FALL SHORT
     225 lb  nearest: 205.8 lb  fixed by the list
 
 LOADING ORDERS
-  squat on olympic: 62 plate moves, with unloading
+  squat on olympic: 74 plate moves, with unloading
     planned       loaded  moves  each side, inside first
      125 lb       125 lb      6  25 lb, 10 lb, 5 lb
      145 lb       145 lb      6  25 lb, 25 lb
@@ -48,10 +48,10 @@ LOADING ORDERS
                                  right: 25 lb, 25 lb, 5 lb, 5 lb, 5 lb, 2.5 lb, 2.5 lb
      190 lb  ~190.209 lb     19  left:  46.1 lb, 24.3 lb, 0.5 kg, 0.5 kg
                                  right: 45.8 lb, 24.6 lb, 0.5 kg, 0.5 kg
-     260 lb  ~260.209 lb      4  left:  46.1 lb, 24.3 lb, 0.5 kg, 0.5 kg, 25 lb, 10 lb
-                                 right: 45.8 lb, 24.6 lb, 0.5 kg, 0.5 kg, 25 lb, 10 lb
-     295 lb  ~295.209 lb      6  left:  46.1 lb, 24.3 lb, 0.5 kg, 0.5 kg, 25 lb, 25 lb, 2.5 lb
-                                 right: 45.8 lb, 24.6 lb, 0.5 kg, 0.5 kg, 25 lb, 25 lb, 2.5 lb
+     260 lb       260 lb     15  left:  46.1 lb, 24.3 lb, 24.6 lb, 10 lb, 2.5 lb
+                                 right: 25 lb, 25 lb, 5 lb, 25 lb, 25 lb, 2.5 lb
+     295 lb     295.4 lb     11  left:  46.1 lb, 24.3 lb, 25 lb, 24.8 lb, 5 lb
+                                 right: 25 lb, 25 lb, 5 lb, 45.6 lb, 24.6 lb
 
   bench on olympic: 60 plate moves, with unloading
     planned       loaded  moves  each side, inside first
@@ -65,13 +65,13 @@ LOADING ORDERS
      225 lb  ~225.209 lb      4  left:  46.1 lb, 24.3 lb, 5 lb, 0.5 kg, 0.5 kg, 10 lb, 2.5 lb
                                  right: 45.8 lb, 24.6 lb, 5 lb, 0.5 kg, 0.5 kg, 10 lb, 2.5 lb
 
-  deadlift on olympic: 36 plate moves, with unloading
+  deadlift on olympic: 40 plate moves, with unloading
     planned    loaded  moves  each side, inside first
      120 lb    120 lb      6  left:  10 lb, 2.5 lb, 25 lb
                               right: 25 lb, 2.5 lb, 10 lb
-     260 lb  260.4 lb      6  left:  10 lb, 2.5 lb, 46.1 lb, 24.8 lb, 24.3 lb
-                              right: 25 lb, 2.5 lb, 10 lb, 45.6 lb, 24.6 lb
-     290 lb  290.4 lb      8  left:  10 lb, 2.5 lb, 46.1 lb, 24.8 lb, 24.3 lb, 10 lb, 5 lb
-                              right: 25 lb, 2.5 lb, 45.6 lb, 25 lb, 24.6 lb
-     310 lb  310.4 lb      4  left:  10 lb, 2.5 lb, 46.1 lb, 24.8 lb, 24.3 lb, 25 lb
-                              right: 25 lb, 2.5 lb, 45.6 lb, 25 lb, 24.6 lb, 10 lb
+     260 lb    260 lb      9  left:  10 lb, 2.5 lb, 46.1 lb, 24.3 lb, 24.6 lb
+                              right: 25 lb, 2.5 lb, 25 lb, 25 lb, 25 lb, 5 lb
+     290 lb  290.4 lb      9  left:  10 lb, 2.5 lb, 46.1 lb, 24.3 lb, 24.8 lb, 10 lb, 5 lb
+                              right: 25 lb, 2.5 lb, 25 lb, 45.6 lb, 24.6 lb
+     310 lb  310.4 lb      4  left:  10 lb, 2.5 lb, 46.1 lb, 24.3 lb, 24.8 lb, 25 lb
+                              right: 25 lb, 2.5 lb, 25 lb, 45.6 lb, 24.6 lb, 10 lb
