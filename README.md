@@ -204,7 +204,7 @@ about a run that crashes or doesn't finish.
 - The most that your budget lets you spend before tax is worked out to the cent. That the search
   for the list uses all of that allowance is only tested.
 - If your plates are said to fall short of a weight, no loading of them makes it. For a pair or a
-  round, no way of sharing them out does.
+  round, no way of sharing them out does. A search that gave up is never taken for that answer.
 - When your own plates miss a pair or a round, the report names the first bar that can't be loaded
   alone, if there is one. Otherwise it says that there are too few plates to load them at once.
 - When your own plates' common divisors are blamed, each plate really is a multiple of the divisor
@@ -259,45 +259,50 @@ the program would stop without printing a report. That it never has to stop is o
   weights is tested only on examples.
 
 ## Speed
-The searches for the list and the cheaper purchases stop after a fixed amount of work, which takes
-3 to 6 seconds. Another second or two then goes into improving what they found. The work is counted
-and not timed, so a plan always gets the same report.
+The searches for the list and the cheaper purchases stop after a fixed amount of work, which usually
+takes 3 to 6 seconds. Another second or two then goes into improving what they found. The work is
+counted and not timed, so a plan always gets the same report.
 
-These figures are for the whole report, on random gyms with four to ten lines on the price list and
-up to 42 sets. About a third each had an ample budget, a short one and none.
+These figures are for the whole report, on random plans. They were run four at a time, on a machine
+whose speed varied by half. First, gyms with 40 sets and 4 to 12 lines on the price list:
 
 | Plates | Plans | Nine in ten took under | Slowest | List cut short | Cheaper rows cut short |
 |-|-|-|-|-|-|
-| The usual sizes, from 1.25 lb or 0.5 kg up | 480 | 0.1 seconds | 1 second | none | none |
-| Those and fractional ones, down to 0.25 lb | 540 | 1.1 seconds | 9 seconds | 13 | 31 |
-| 8 to 20 of your own, each weighed, such as 44.8 lb | 653 | 5 seconds | 11 seconds | 32 | 54 |
+| The usual sizes, from 1.25 lb or 0.5 kg up | 120 | 0.1 seconds | 2 seconds | none | none |
+| Those and fractional ones, down to 0.25 lb | 120 | 1.1 seconds | 5 seconds | none | none |
+| 8 to 20 of your own, each weighed, such as 44.8 lb | 120 | 3 seconds | 17 seconds | 3 | 4 |
 
-A list that's cut short is usually the best anyway. Of 33 that were compared with the best, 28 were
-as good, two cost under 2% more, and three loaded one weight fewer. examples/weighed.txt takes about
-7 seconds, or 100 with `--exact`, and gets the same list either way.
+A list that's cut short is usually the best anyway. examples/weighed.txt takes about 7 seconds, or
+two minutes with `--exact`, and gets the same list either way.
 
 Pairs and supersets need more plates, and there are more ways to share those out, so the limit is
-reached more often. These plans had 40 sets, with a pair and two supersets.
+reached more often. These gyms had a pair and two supersets among their 40 sets.
 
 | Plates | Plans | Nine in ten took under | Slowest | List cut short | Cheaper rows cut short |
 |-|-|-|-|-|-|
-| The usual sizes, with 4 to 12 on sale | 1000 | 0.8 seconds | 7 seconds | 15 | 31 |
-| The usual sizes, with up to 15 on sale | 200 | 5 seconds | 7 seconds | 19 | 30 |
-| Those and fractional ones | 200 | 5 seconds | 17 seconds | 48 | 65 |
-| 8 to 20 of your own, each weighed | 200 | 5 seconds | 8 seconds | 50 | 57 |
+| The usual sizes | 120 | 1.2 seconds | 7 seconds | 3 | 6 |
+| Those and fractional ones | 120 | 7 seconds | 18 seconds | 34 | 46 |
+| 8 to 20 of your own, each weighed | 120 | 8 seconds | 16 seconds | 43 | 54 |
 
-Of 13 lists in the first row that were cut short and compared with the best, 12 were as good, and
-one cost about a sixth more.
+Last, supersets of up to four rounds that are heavy enough to nearly fill the sleeves, and plans of
+up to twelve sets with eight prices from each of several shops.
+
+| Plan | Plans | Nine in ten took under | Slowest | List cut short | Cheaper rows cut short |
+|-|-|-|-|-|-|
+| A heavy superset, with the usual sizes | 1200 | 0.1 seconds | 5 seconds | 1 | 3 |
+| The same with fractional ones | 1200 | 1 second | 13 seconds | 34 | 40 |
+| Two to four shops | 200 | 8 seconds | 13 seconds | 59 | 97 |
 
 These can still be slow, and nothing is printed until the report is whole:
 - `--exact`, which can take many minutes and some 400 MB. A lower budget, a shorter price list or a
   stock on its lines leaves less to search.
+- Plans of 40 sets with weighed plates, or with fractional ones and supersets. Eight of those 360
+  took from 11 to 18 seconds, and the slowest took over 25 when the machine was at its busiest.
 - Plans with hundreds of different weights, since each gap is explained by itself. The plates of
   examples/weighed.txt with 500 weights took 12 seconds.
-- A pair or a round with many kinds of fractional plates, when there are almost enough of them.
-  Showing that there's no way to share them out is never cut short.
 - Far more than 20 weighed plates, or thousands of offers. There's no limit on deciding whether some
-  plates load a weight, or on finding a first list and dropping what it doesn't need.
+  plates load a weight, a pair or a round, or on finding a first list and dropping what it doesn't
+  need.
 
 The searches for the purchase that's over budget, and for the extra plates that a gap names, stop
 early if they're slow, even with `--exact`. The report then says that there may be a better answer.

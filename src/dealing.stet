@@ -49,7 +49,6 @@ fn Pile.deal_row(
   claim if succeeds and result is none { not @can_deal_row(served, waiting, row, unused) }
 
   slot = waiting.first() else return @deal_rows(served, row, edit deal)
-
   plate = @plates[row]
   most = min(unused, slot.room_for(plate)) / slot.copies
   proof @hand_is_bounded(most, served, waiting, row, unused)

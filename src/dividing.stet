@@ -1,7 +1,6 @@
-// A second way to load a round, which is quick where the first is slow: when the sleeves
-// are nearly full, and both bars want the same few big plates. It loads each bar by itself. If the
-// two then take more of some kind than there are, one of them has to make do with fewer, so it
-// tries both ways.
+// A second way to load a round, which is quick where the first is slow: when the sleeves are nearly
+// full, and both bars want the same few big plates. It loads each bar by itself. If the two then
+// take more of some kind than there are, one of them has to make do with fewer, so it tries both.
 part of sharing
 
 // The most plates that one bar of a round may have, and a way to load it from those.

@@ -18,8 +18,8 @@ part proofs/loader
 // Bounds the memory that remembered racks take. They can always be built again.
 const max_remembered_sums = 1_000_000
 
-// How widely `options` looks: this many ways to share a side between pounds and kilograms, and this
-// many ways to make each share.
+// How widely `options` looks: this many ways to share a side between pounds and kilograms, a few
+// more that take the fewest plates, and this many ways to make each share.
 const shares_tried = 64
 const simple_shares_tried = 8
 const splits_tried = 24

@@ -136,7 +136,7 @@ pub fn sides_at_once(lots: [Lot], on: Bar, is_mirrored: Bool) -> List<Int> {
   })
 }
 
-// The ticket's plain way to load each of a lift's sets, leaving out those whose sleeves can't
+// README.md's plain way to load each of a lift's sets, leaving out those whose sleeves can't
 // match. A set has several stacks if they tie. Each is heaviest first, and goes on every sleeve.
 pub fn plain_stacks(lots: [Lot], targets: [Target]) -> List<List<List<Plate>>> {
   counts = counts_of(lots)
