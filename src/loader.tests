@@ -48,7 +48,7 @@ test "the thick pounds go opposite the thick kilograms" {
   expect loading_for(lots, target)?.is_valid(target, lots, false) == true
 }
 
-test "finds a loading just when trying everything does" (seed: u64, is_mirrored: Bool) {
+test "the loader finds a loading just when trying everything does" (seed: u64, is_mirrored: Bool) {
   var rng = random.new(seed)
   lots = model.random_lots(edit rng, 6)
   targets = List.filled_by(30, _ => {

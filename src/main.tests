@@ -89,7 +89,8 @@ test "--exact goes with the other options" with scenarios {
     == CommandResult { stdout }
 }
 
-test "exits with 1 if a weight is left out, and counts a repeated weight once" with scenarios {
+test "the exit code is 1 if a weight is left out, and a repeated weight counts once"
+    with scenarios {
   ended = run_plan(["lift row: olympic, 135 lb, 140 lb, 135 lb"])
   expect ended.exit_code == 1
   expect ended.stdout.contains("Buy nothing. Your plates load 1 of 2 planned weights.\n")

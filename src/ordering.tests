@@ -108,7 +108,7 @@ fn move_counts(seed: u64) -> MoveCounts {
   }
 }
 
-test "takes no more moves than the best that loading heaviest first can do" (seed: u64) {
+test "a lift takes no more moves than the best that loading heaviest first can do" (seed: u64) {
   counts = move_counts(seed)
   expect counts.fewest <= counts.found <= counts.fewest_heaviest_first
 }
@@ -166,7 +166,7 @@ test "a lift whose sleeves can match takes no more moves than the plain way" (
   expect total_moves(found) <= plain
 }
 
-test "thick bumpers are used on sleeves that can't match, too" {
+test "thick bumpers are used on sleeves that can't match" {
   sizes: List<(Str, Int)> = [
     ("45 lb", 82),
     ("10 lb", 12),

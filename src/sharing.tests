@@ -48,7 +48,10 @@ test "the thick pounds go with the thin kilograms on each of four sleeves" {
   )
 }
 
-test "shares the plates out just when trying everything can" (seed: u64, is_mirrored: Bool) {
+test "the sharer loads a pair or a round just when trying everything can" (
+  seed: u64,
+  is_mirrored: Bool,
+) {
   set_time_limit(120s)
   var rng = random.new(seed)
   lots = List.filled_by(2 + rng.below(4), _ => Lot {
@@ -119,7 +122,7 @@ test "a round gets the model's answer from its bars apart, and however often the
   }
 }
 
-test "so does a pair, however often the searches give up" (seed: u64) {
+test "a pair gets the model's answer, however often the searches give up" (seed: u64) {
   set_time_limit(120s)
   var rng = random.new(seed)
   lots = List.filled_by(3 + rng.below(3), _ => Lot {
@@ -176,6 +179,6 @@ test "a pair with many kinds of plate is decided in about a second" (seed: u64) 
   expect effort_for_crowded_pair(seed) < 1_000_000_000
 }
 
-test "so are some that once took several" {
+test "the crowded pairs that once took several seconds are decided in about one" {
   expect effort_for_crowded_pair(each(12, 44, 118, 325)) < 1_000_000_000
 }

@@ -54,7 +54,11 @@ test "free plates aren't taken unless they're needed" {
     == ["0.00 loads 1: 2 x 5 lb"]
 }
 
-test "agrees with trying every purchase" (seed: u64, is_mirrored: Bool, has_budget: Bool) {
+test "the compared purchases agree with trying every purchase" (
+  seed: u64,
+  is_mirrored: Bool,
+  has_budget: Bool,
+) {
   var rng = random.new(seed)
   owned = model.random_lots(edit rng, 3)
   offers = model.random_offers(edit rng, 3)
@@ -191,7 +195,10 @@ test "wherever the searches stop, each purchase is sound, and is the best unless
   expect_honest_wherever_stopped(random_garage(edit rng, "6 in", 30), is_mirrored, edit rng)
 }
 
-test "the same goes for plans with pairs and rounds" (seed: u64, is_mirrored: Bool) {
+test "with pairs and rounds, each purchase is sound wherever the searches stop, and best unless marked" (
+  seed: u64,
+  is_mirrored: Bool,
+) {
   set_time_limit(120s)
   var rng = random.new(seed)
   expect_honest_wherever_stopped(garages.random_shared_garage(edit rng), is_mirrored, edit rng)
@@ -278,7 +285,10 @@ test "two pairs may need eight of the smallest plate, though a bigger one is a b
     == [Item { offer: offer("10 lb", 6), packs: 4 }, Item { offer: offer("5 lb", 5), packs: 8 }]
 }
 
-test "with pairs and rounds, it agrees with trying every purchase" (seed: u64, is_mirrored: Bool) {
+test "with pairs and rounds, the compared purchases agree with trying every purchase" (
+  seed: u64,
+  is_mirrored: Bool,
+) {
   set_time_limit(120s)
   var rng = random.new(seed)
   owned = model.random_lots(edit rng, 2)

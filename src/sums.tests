@@ -1,6 +1,6 @@
 type Small = Int where 1 <= it <= 4
 
-test "has just the sums that no other of the same mass beats" (
+test "a table has just the sums that no other of the same mass beats" (
   items: [(Small, Small, Small, Small); 3],
 ) {
   var sums = no_plates(), all = [Sum {}].map(sum => sum)

@@ -41,15 +41,20 @@ test "the printed report of a drawn plan is true in the model" (
   expect_true_wherever_stopped(given, is_mirrored, edit rng)
 }
 
-test "so is that of a drawn plan with pairs and supersets" (seed: u64, is_mirrored: Bool)
-    with scenarios {
+test "the printed report of a drawn plan with pairs and supersets is true in the model" (
+  seed: u64,
+  is_mirrored: Bool,
+) with scenarios {
   set_time_limit(120s)
   var rng = random.new(seed)
   expect_true_wherever_stopped(garages.random_shared_garage(edit rng), is_mirrored, edit rng)
 }
 
-test "so is that of a drawn plan with tax" (seed: u64, rate: Rate, is_mirrored: Bool)
-    with scenarios {
+test "the printed report of a drawn plan with tax is true in the model" (
+  seed: u64,
+  rate: Rate,
+  is_mirrored: Bool,
+) with scenarios {
   set_time_limit(120s)
   var rng = random.new(seed)
   var given = garages.random_shared_garage(edit rng)

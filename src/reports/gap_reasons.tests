@@ -3,7 +3,7 @@ import server/scenarios { CommandResult }
 import ../main { run_text }
 import ./common { run_plan, section }
 
-test "explains the gaps in his own plates, and those that the price list can't fill"
+test "the report explains the gaps in his own plates, and those that the price list can't fill"
     with scenarios {
   ended = run_plan([
     "bar stub: 5 lb, sleeve 1 in",

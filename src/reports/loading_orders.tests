@@ -24,7 +24,7 @@ test "the sides may hold different plates" with scenarios {
   expect run_text(text, each("", "--exact")) == CommandResult { stdout }
 }
 
-test "a set that can be exact is, though that takes more moves" with scenarios {
+test "a set is loaded exactly if it can be, though that takes more moves" with scenarios {
   text = """
     bar olympic: 45 lb, sleeve 16 in
     own: 2 x 45 lb, 36 mm thick
@@ -93,7 +93,7 @@ test "matching sleeves come before being exact" with scenarios {
   expect run_text(text, "") == CommandResult { stdout }
 }
 
-test "a pair that can be exact is" with scenarios {
+test "a pair is loaded exactly if it can be" with scenarios {
   text = """
     bar db: 10 lb, sleeve 5 in, a pair
     own: 4 x 10 lb, 22 mm thick
@@ -179,7 +179,7 @@ test "thick bumpers are used, though many stacks of small plates are thinner" wi
   expect run_text(text, "") == CommandResult { stdout }
 }
 
-test "so they are for weights that can't be exact" with scenarios {
+test "thick bumpers are used for weights that can't be exact" with scenarios {
   text = """
     bar olympic: 45 lb, sleeve 16 in
     own: 6 x 45 lb, 82 mm thick

@@ -8,7 +8,7 @@ test "plates of one weight are told apart by their thickness" with scenarios {
   expect ended.stdout.contains("45 lb (1.4 in), 45 lb (60 mm)\n")
 }
 
-test "three plates of one weight are told apart too" with scenarios {
+test "three plates of one weight are told apart by their thickness" with scenarios {
   ended = run_plan([
     "own: 2 x 45 lb, 2 in thick",
     "sale: 45 lb, 60 mm thick, 50 each",

@@ -3,7 +3,7 @@ import server/scenarios { CommandResult }
 import ../main { run_text }
 import ./common { run_plan, section, short_of_money }
 
-test "buys the one plate that balances an odd one" with scenarios {
+test "the list has the one plate that balances an odd one" with scenarios {
   lines: List<Str> = [
     "sale: 10 lb, 1 in thick, 9 each",
     "sale: 5 lb, 0.5 in thick, 6 each",
@@ -41,7 +41,7 @@ test "buys the one plate that balances an odd one" with scenarios {
   expect run_plan(lines, "--mirrored").stdout.contains("1 x 10 lb  9.00 each  9.00  155 lb\n")
 }
 
-test "says when half of a pair is spare" with scenarios {
+test "the list says when half of a pair is spare" with scenarios {
   ended = run_plan(["sale: 5 lb, 0.5 in thick, 8 a pair", "lift row: olympic, 55 lb"])
   expect ended.stdout.contains(
     "2 x 5 lb  8.00 a pair  8.00  55 lb (sold in pairs, so one is spare)\n"
@@ -98,7 +98,7 @@ test "a pair with a spare wins if it's cheaper" with scenarios {
   expect run_text(text, each("", "--exact")) == CommandResult { stdout }
 }
 
-test "compares purchases above and below the budget" with scenarios {
+test "the report compares purchases above and below the budget" with scenarios {
   lines = short_of_money.map(line => line[..]) + ["budget: 22.99"]
   expect section(run_plan(lines), "PURCHASES") == [
     "cost loads buy",
