@@ -1,15 +1,10 @@
-import ./fixtures { bar, pair, plate, weight }
-import ./plan { Bar }
+import ./fixtures { bar, pair, plate, target, weight }
 
 fn five() -> Plate { plate("5 lb", "16 mm") }
 fn ten() -> Plate { plate("10 lb", "22 mm") }
 
 fn lots(tens: Size, fives: Size) -> List<Lot> {
   [Lot { plate: ten(), count: tens }, Lot { plate: five(), count: fives }]
-}
-
-fn target(on: Bar, total: Str, tolerance: Str = "0 lb") -> Target {
-  Target { bar: on, weight: weight(total), tolerance: weight(tolerance) }
 }
 
 fn tens() -> Loading { Loading { left: [ten()], right: [ten()] } }

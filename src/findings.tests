@@ -5,6 +5,7 @@ import ./loading { Target }
 import ./model
 import ./plan { Lift, Offer, Pack }
 import ./plan_file
+import ./shopping { expect_no_needless_pack }
 import ./units
 
 test "all that's said about a plan is true in the model" (
@@ -74,13 +75,7 @@ test "in a full garage, each purchase is the best for its money" (seed: u64, is_
   var limit = given.budget?.units else Int.max_value()
   for purchase in found.purchases {
     expect (purchase.cost().units, purchase.loads) == model.best_within(outcomes, limit)
-    bought = purchase.items.map(item => item.lot())
-    expect garage.loaded_with(bought).size == purchase.loads
-    for at, item in purchase.items {
-      fewer = bought[..at] + [Item { ..item, packs: item.packs - 1 }.lot()] + bought[at + 1..]
-      expect garage.loaded_with(fewer).size < purchase.loads
-    }
-
+    expect_no_needless_pack(purchase, lots => garage.loaded_with(lots).size)
     limit = purchase.cost().units - 1
   }
 

@@ -1,4 +1,5 @@
 // Short ways to write values in tests.
+import ./loading { Target }
 import ./plan { Bar, Plate }
 import ./units { Length, Weight }
 
@@ -15,4 +16,8 @@ pub fn bar(weight_text: Str, sleeve_text: Str) -> Bar {
 
 pub fn pair(weight_text: Str, sleeve_text: Str) -> Bar {
   Bar { ..bar(weight_text, sleeve_text), name: "pair", is_pair: true }
+}
+
+pub fn target(on: Bar, total: Str, tolerance: Str = "0 lb") -> Target {
+  Target { bar: on, weight: weight(total), tolerance: weight(tolerance) }
 }

@@ -1,11 +1,6 @@
 import random
-import ./fixtures { bar, pair, plate, weight }
+import ./fixtures { bar, pair, plate, target, weight }
 import ./model
-import ./plan { Bar }
-
-fn target(on: Bar, total: Str, tolerance: Str = "0 lb") -> Target {
-  Target { bar: on, weight: weight(total), tolerance: weight(tolerance) }
-}
 
 fn lot(count: Size, size: Str, thickness: Str) -> Lot {
   Lot { plate: plate(size, thickness), count }

@@ -23,6 +23,17 @@ fn rows_for(owned: [Lot], offers: [Offer], weights: [Str], budget: Money? = none
   })
 }
 
+// The purchase loads as many weights as it says, and fewer if any pack is dropped. `loads_with` is
+// a model's count of the weights that he can load if he buys some lots.
+pub fn expect_no_needless_pack(purchase: Purchase, loads_with: fn([Lot]) -> Int) {
+  bought = purchase.items.map(item => item.lot())
+  expect loads_with(bought) == purchase.loads
+  for at, item in purchase.items {
+    fewer = bought[..at] + [Item { ..item, packs: item.packs - 1 }.lot()] + bought[at + 1..]
+    expect loads_with(fewer) < purchase.loads
+  }
+}
+
 test "one plate is enough if it completes an uneven loading" {
   owned = [
     Lot { plate: plate("10 lb", "1 in"), count: 1 },
@@ -74,12 +85,12 @@ test "the compared purchases agree with trying every purchase" (
     best =
       outcomes.filter(((cents, _)) => cents <= limit).min_by(((cents, loads)) => (-loads, cents))
     expect (purchase.cost().units, purchase.loads) == best
-    bought = purchase.items.map(item => item.lot())
-    expect model.count_loadable(owned + bought, targets, is_mirrored) == purchase.loads
-    for at, item in purchase.items {
+    expect_no_needless_pack(
+      purchase,
+      lots => model.count_loadable(owned + lots, targets, is_mirrored),
+    )
+    for item in purchase.items {
       expect item.offer.stock is some(stock) and 1 <= item.packs <= stock
-      fewer = bought[..at] + [Item { ..item, packs: item.packs - 1 }.lot()] + bought[at + 1..]
-      expect model.count_loadable(owned + fewer, targets, is_mirrored) < purchase.loads
     }
 
     limit = purchase.cost().units - 1
@@ -101,14 +112,10 @@ test "an estimate loads the most with no needless pack, and is the cheapest if i
   for patience in [0, 3000, 30_000, Int.max_value()] {
     var shop = Shop(given.owned, given.offers, model.demands_in(given), is_mirrored)
     Estimate { purchase, is_cheapest } = shop.estimate(patience)
-    bought = purchase.items.map(item => item.lot())
-    expect purchase.loads == most and garage.loaded_with(bought).size == most
+    expect purchase.loads == most
+    expect_no_needless_pack(purchase, lots => garage.loaded_with(lots).size)
     expect is_cheapest or patience < Int.max_value()
     if is_cheapest { expect purchase.cost().units == cents }
-    for at, item in purchase.items {
-      fewer = bought[..at] + [Item { ..item, packs: item.packs - 1 }.lot()] + bought[at + 1..]
-      expect garage.loaded_with(fewer).size < most
-    }
   }
 }
 
@@ -162,13 +169,8 @@ fn expect_honest(
     expect is_in_doubt
       or (purchase.cost().units, purchase.loads) == model.best_within(outcomes, limit)
     expect purchase.cost().units <= limit and purchase.loads < loads_above
-    bought = purchase.items.map(item => item.lot())
-    expect garage.loaded_with(bought).size == purchase.loads
-    for at, item in purchase.items {
-      expect 1 <= item.packs <= (item.offer.stock else item.packs)
-      fewer = bought[..at] + [Item { ..item, packs: item.packs - 1 }.lot()] + bought[at + 1..]
-      expect garage.loaded_with(fewer).size < purchase.loads
-    }
+    expect_no_needless_pack(purchase, lots => garage.loaded_with(lots).size)
+    for item in purchase.items { expect 1 <= item.packs <= (item.offer.stock else item.packs) }
 
     limit = purchase.cost().units - 1
     loads_above = purchase.loads

@@ -147,23 +147,24 @@ test "a round is exact if both of its bars can be at once" with scenarios {
   expect run_text(text, "") == CommandResult { stdout }
 }
 
+const bumper_gym = """
+  bar olympic: 45 lb, sleeve 16 in
+  own: 6 x 45 lb, 82 mm thick
+  own: 2 x 10 lb, 22 mm thick
+  own: 4 x 5 lb, 16 mm thick
+  own: 4 x 2.5 lb, 12 mm thick
+  own: 4 x 1.25 lb, 8 mm thick
+  own: 2 x 1 lb, 7 mm thick
+  own: 2 x 0.75 lb, 6 mm thick
+  own: 4 x 25 kg, 45 mm thick
+  own: 2 x 5 kg, 22 mm thick
+  own: 4 x 2.5 kg, 16 mm thick
+  own: 4 x 0.5 kg, 8 mm thick
+  tolerance: 2 lb
+  """
+
 test "thick bumpers are used, though many stacks of small plates are thinner" with scenarios {
-  text = """
-    bar olympic: 45 lb, sleeve 16 in
-    own: 6 x 45 lb, 82 mm thick
-    own: 2 x 10 lb, 22 mm thick
-    own: 4 x 5 lb, 16 mm thick
-    own: 4 x 2.5 lb, 12 mm thick
-    own: 4 x 1.25 lb, 8 mm thick
-    own: 2 x 1 lb, 7 mm thick
-    own: 2 x 0.75 lb, 6 mm thick
-    own: 4 x 25 kg, 45 mm thick
-    own: 2 x 5 kg, 22 mm thick
-    own: 4 x 2.5 kg, 16 mm thick
-    own: 4 x 0.5 kg, 8 mm thick
-    lift deadlift: olympic, 135 lb, 225 lb, 315 lb
-    tolerance: 2 lb
-    """
+  text = "{bumper_gym}\nlift deadlift: olympic, 135 lb, 225 lb, 315 lb"
   stdout = """
     SHOPPING LIST
       Buy nothing. Your plates load every planned weight.
@@ -180,22 +181,7 @@ test "thick bumpers are used, though many stacks of small plates are thinner" wi
 }
 
 test "thick bumpers are used for weights that can't be exact" with scenarios {
-  text = """
-    bar olympic: 45 lb, sleeve 16 in
-    own: 6 x 45 lb, 82 mm thick
-    own: 2 x 10 lb, 22 mm thick
-    own: 4 x 5 lb, 16 mm thick
-    own: 4 x 2.5 lb, 12 mm thick
-    own: 4 x 1.25 lb, 8 mm thick
-    own: 2 x 1 lb, 7 mm thick
-    own: 2 x 0.75 lb, 6 mm thick
-    own: 4 x 25 kg, 45 mm thick
-    own: 2 x 5 kg, 22 mm thick
-    own: 4 x 2.5 kg, 16 mm thick
-    own: 4 x 0.5 kg, 8 mm thick
-    lift deadlift: olympic, 135.3 lb, 225.3 lb, 315.3 lb
-    tolerance: 2 lb
-    """
+  text = "{bumper_gym}\nlift deadlift: olympic, 135.3 lb, 225.3 lb, 315.3 lb"
   stdout = """
     SHOPPING LIST
       Buy nothing. Your plates load every planned weight.
