@@ -89,6 +89,68 @@ test "--exact goes with the other options" with scenarios {
     == CommandResult { stdout }
 }
 
+test "a plan on standard input may have comments and blank lines" with scenarios {
+  text = """
+    # A top set, and then a back-off set.
+    bar olympic: 45 lb, sleeve 16 in
+
+    own: 2 x 45 lb, 36 mm thick  # secondhand
+    own: 2 x 10 lb, 22 mm thick
+    lift row: olympic, 155 lb, 65 lb
+
+    """
+  stdout = """
+    SHOPPING LIST
+      Buy nothing. Your plates load every planned weight.
+
+    LOADING ORDERS
+      row on olympic: 8 plate moves, with unloading
+        planned  loaded  moves  each side, inside first
+         155 lb  155 lb      4  10 lb, 45 lb
+          65 lb   65 lb      2  10 lb
+
+    """
+  expect run_piped(text, "") == CommandResult { stdout }
+}
+
+test "--compare 2 shows the list and one cheaper purchase, above today's" with scenarios {
+  text = """
+    bar olympic: 45 lb, sleeve 16 in
+    sale: 10 lb, 22 mm thick, 20 a pair
+    lift press: olympic, 65 lb, 85 lb, 105 lb, 125 lb
+    """
+  stdout = """
+    SHOPPING LIST
+      buy               price   cost  needed for
+      8 x 10 lb  20.00 a pair  80.00  125 lb
+      total                    80.00
+      With these you can load every planned weight.
+
+    PURCHASES COMPARED
+                    cost   loads  buy
+      recommended  80.00  4 of 4  8 x 10 lb
+      cheaper      60.00  3 of 4  6 x 10 lb
+      today         0.00  0 of 4  nothing
+
+    WHY YOUR OWN PLATES FALL SHORT
+      too few plates: the bar and all of them come to only 45 lb
+        65 lb   nearest: 45 lb  fixed by the list
+        85 lb   nearest: 45 lb  fixed by the list
+        105 lb  nearest: 45 lb  fixed by the list
+        125 lb  nearest: 45 lb  fixed by the list
+
+    LOADING ORDERS
+      press on olympic: 16 plate moves, with unloading
+        planned  loaded  moves  each side, inside first
+          65 lb   65 lb      2  10 lb
+          85 lb   85 lb      2  10 lb, 10 lb
+         105 lb  105 lb      2  10 lb, 10 lb, 10 lb
+         125 lb  125 lb      2  10 lb, 10 lb, 10 lb, 10 lb
+
+    """
+  expect run_text(text, "--compare 2") == CommandResult { stdout }
+}
+
 test "the exit code is 1 if a weight is left out, and a repeated weight counts once"
     with scenarios {
   ended = run_plan(["lift row: olympic, 135 lb, 140 lb, 135 lb"])
@@ -113,6 +175,18 @@ test "bad input exits with 2, and says where" with scenarios {
     expect run_command("").exit_code == 2
     expect run_command("--help").stdout.contains("--mirrored")
   })
+}
+
+test "a lift on a bar that the plan doesn't have is bad input, with its line" with scenarios {
+  text = """
+    bar olympic: 45 lb, sleeve 16 in
+    own: 2 x 45 lb, 36 mm thick
+    lift squat: safety, 135 lb
+    """
+  expect run_text(text, "") == CommandResult {
+    exit_code: 2,
+    stderr: "plates: plan:3: no bar above this line is named \"safety\"\n",
+  }
 }
 
 test "a superset's lifts need equally many sets" with scenarios {

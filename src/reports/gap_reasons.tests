@@ -60,3 +60,30 @@ test "a pair's gaps are explained in both sections" with scenarios {
     """
   expect run_text(text, "") == CommandResult { exit_code: 1, stdout }
 }
+
+test "a bar that's too heavy and a sleeve that's too short can't be fixed" with scenarios {
+  text = """
+    bar curl: 15 lb, sleeve 2 in
+    own: 6 x 10 lb, 1 in thick
+    lift curls: curl, 10 lb, 55 lb, 75 lb
+    """
+  stdout = """
+    SHOPPING LIST
+      Buy nothing. Your plates load 1 of 3 planned weights.
+
+    WHY YOUR OWN PLATES FALL SHORT
+      the empty bar already weighs 15 lb
+        10 lb  nearest: 15 lb  can't be fixed
+      the plates that add up to it overrun the 2 in sleeve
+        75 lb  nearest: 55 lb  can't be fixed
+
+    LOADING ORDERS
+      curls on curl: 8 plate moves, with unloading
+        planned  loaded  moves  each side, inside first
+          10 lb       -      -  can't be loaded
+          55 lb   55 lb      4  10 lb, 10 lb
+          75 lb       -      -  can't be loaded
+
+    """
+  expect run_text(text, "") == CommandResult { exit_code: 1, stdout }
+}

@@ -263,3 +263,32 @@ test "the long bar of a round leaves the short one the plates that fit it" with 
   expect ended.stdout.contains("65 lb   65 lb      4  5 lb, 5 lb\n")
   expect ended.stdout.contains("35 lb   35 lb      2  10 lb\n")
 }
+
+test "one bar of a round may have sleeves that differ" with scenarios {
+  text = """
+    bar olympic: 45 lb, sleeve 16 in
+    bar ez: 20 lb, sleeve 7 in
+    own: 2 x 25 lb, 30 mm thick
+    own: 1 x 10 lb, 22 mm thick
+    own: 2 x 5 lb, 16 mm thick
+    lift bench: olympic, 95 lb
+    lift curl: ez, 40 lb
+    superset: curl, bench
+    """
+  stdout = """
+    SHOPPING LIST
+      Buy nothing. Your plates load every planned weight.
+
+    LOADING ORDERS
+      bench on olympic (superset with curl): 4 plate moves, with unloading
+        planned  loaded  moves  each side, inside first
+          95 lb   95 lb      2  25 lb
+
+      curl on ez (superset with bench): 6 plate moves, with unloading
+        planned  loaded  moves  each side, inside first
+          40 lb   40 lb      3  left:  10 lb
+                                right: 5 lb, 5 lb
+
+    """
+  expect run_text(text, "") == CommandResult { stdout }
+}

@@ -185,3 +185,44 @@ test "a budget of 0 buys nothing, and shows what it would take" with scenarios {
     == ["over budget 6.00 1 of 1 1 x 5 lb", "recommended 0.00 0 of 1 nothing"]
   expect section(ended, "WHY YOUR OWN")[1] == "55 lb nearest: 45 lb or 135 lb over budget"
 }
+
+test "a budget of 0 gets just the free plates that are needed" with scenarios {
+  text = """
+    bar olympic: 45 lb, sleeve 16 in
+    own: 6 x 10 lb, 22 mm thick
+    sale: 25 lb, 30 mm thick, 0 each, 1 in stock
+    sale: 2.5 lb, 12 mm thick, 0 a pair, 3 in stock
+    lift press: olympic, 50 lb, 70 lb, 90 lb, 110 lb
+    budget: 0
+    """
+  stdout = """
+    SHOPPING LIST
+      buy               price  cost  needed for
+      2 x 2.5 lb  0.00 a pair  0.00  50 lb, 70 lb, 90 lb and 1 more
+      total                    0.00  of a budget of 0.00
+      With these you can load every planned weight.
+
+    PURCHASES COMPARED
+                   cost   loads  buy
+      recommended  0.00  4 of 4  2 x 2.5 lb
+      today        0.00  0 of 4  nothing
+
+    WHY YOUR OWN PLATES FALL SHORT
+      every plate is a multiple of 10 lb, so the bar only goes up in steps of 20 lb
+        50 lb  nearest: 45 lb or 65 lb   fixed by the list
+        70 lb  nearest: 65 lb or 85 lb   fixed by the list
+        90 lb  nearest: 85 lb or 105 lb  fixed by the list
+      too few plates: the bar and all of them come to only 105 lb
+        110 lb  nearest: 105 lb  fixed by the list
+
+    LOADING ORDERS
+      press on olympic: 16 plate moves, with unloading
+        planned  loaded  moves  each side, inside first
+          50 lb   50 lb      2  2.5 lb
+          70 lb   70 lb      2  2.5 lb, 10 lb
+          90 lb   90 lb      2  2.5 lb, 10 lb, 10 lb
+         110 lb  110 lb      2  2.5 lb, 10 lb, 10 lb, 10 lb
+
+    """
+  expect run_text(text, "") == CommandResult { stdout }
+}
