@@ -1,14 +1,10 @@
 #!/bin/sh
 # Runs the built program, $PROGRAM, on plans whose shopping list is quick to find. The rest of the
-# report mustn't keep him waiting for it.
+# report mustn't keep him waiting for it. None of them can be loaded in full.
 set -e
+. "$(dirname "$0")/helpers.sh"
 
-# None of these plans can be loaded in full, so the exit code is 1.
-answers_soon() {
-  code=0
-  timeout 30 "$PROGRAM" "$1" > out || code=$?
-  [ "$code" = 1 ] || { echo "$1 ended with $code, where 124 is too slow"; cat "$1"; exit 1; }
-}
+time_limit=30
 
 # He has weighed each of his plates, and there's nothing for sale.
 {
@@ -18,7 +14,7 @@ answers_soon() {
     1.21 18  1.2 21
   echo 'lift a: b, 205 lb, 212.5 lb, 297.5 lb, 312.5 lb'
 } > no_price_list
-answers_soon no_price_list
+answers_soon no_price_list 1
 grep -q 'would do, and fewer might$' out
 
 # A budget of 50 leaves little to search, but the whole plan would take nearly 400.
@@ -54,7 +50,7 @@ lift l3: b, 70 kg, 70 kg, 152.5 kg
 lift l4: b, 50 lb, 55 lb, 70 lb, 90 lb, 95 lb, 120 lb, 130 lb
 lift l5: b, 80 lb, 105 lb, 105 lb, 110 lb, 125 lb
 PLAN
-answers_soon small_budget
+answers_soon small_budget 1
 grep -q 'recommended  *48.42  13 of 27' out
 grep -q 'The search over budget was cut short' out
 
@@ -66,13 +62,11 @@ grep -q 'The search over budget was cut short' out
     5 16  2.5 12  1.25 8
   echo 'lift a: b, 40 lb, 47.5 lb, 405 lb'
 } > all_free
-answers_soon all_free
+answers_soon all_free 1
 
 # Draws a gym of 14 to 18 weighed plates, with a full price list and a budget that buys little.
-# It has its own generator, so that every awk draws the same gyms.
 draw() {
-  awk -v seed="$1" '
-    function below(n) { seed = (seed * 16807 + 1) % 2147483647; return int(seed / 97) % n }
+  draw_with "$1" '
     BEGIN {
       split("45 25 10 5 2.5 20 10 5 2.5 1.25", size)
       split("36 30 22 16 12 40 30 22 16 12", mm)
@@ -86,13 +80,11 @@ draw() {
         printf "sale: %s %s, %d mm thick, %d each\n",
           size[k], (k <= 5 ? "lb" : "kg"), mm[k], size[k] * (k <= 5 ? 1 : 2.2) + 3 + below(5)
       }
-      printf "lift a: b, 495 lb"
-      for (n = 0; n < 8; n++) printf ", %d lb", 95 + 5 * below(50)
-      print ""
+      print "lift a: b, 495 lb" sets(8, 95, 50)
     }'
 }
 
 for seed in 1 2 3 4 5 6; do
   draw $seed > drawn
-  answers_soon drawn
+  answers_soon drawn 1
 done

@@ -1,17 +1,13 @@
 #!/bin/sh
 # Runs the built program, $PROGRAM, on supersets that are so heavy that the sleeves are nearly full.
 set -e
+. "$(dirname "$0")/helpers.sh"
 
-# Runs the plan $1, which should take under 10 seconds on an idle machine, and sets $code.
-answers_soon() {
-  code=0
-  timeout 30 "$PROGRAM" "$1" > out || code=$?
-  [ "$code" -le 1 ] || { echo "$1 ended with $code, where 124 is too slow"; cat "$1"; exit 1; }
-}
+# Each plan should take under 10 seconds on an idle machine.
+time_limit=30
 
 cant_be_fixed() {
-  answers_soon "$1"
-  [ "$code" = 1 ]
+  answers_soon "$1" 1
   grep -qx '  Buy nothing. Your plates load 0 of 1 planned weight.' out
   grep -q "on trap  can't be fixed$" out
 }
@@ -60,30 +56,24 @@ cant_be_fixed fractional_plates
 grep -q 'at once: it takes another 6 x 45 lb, 2 x 5 kg$' out
 
 # Draws a superset of one or two heavy rounds. He has few big plates, and only small ones are for
-# sale, some of them fractional. It has its own generator, so that every awk draws the same plans.
+# sale, some of them fractional.
 draw() {
-  awk -v seed="$1" '
-    function below(n) { seed = (seed * 16807 + 1) % 2147483647; return int(seed / 97) % n }
+  draw_with $(($1 * 7919)) '
     function plate(k) { return size[k] " " unit[k] ", " mm[k] " mm thick" }
-    function sets(low, steps,  text, n) {
-      for (n = 0; n < rounds; n++) text = text ", " (low + 5 * below(steps)) " lb"
-      return text
-    }
     BEGIN {
       split("45 35 25 20 15 10 10 5  5 2.5 2.5 1.25 1.25 0.5 1 0.5", size)
       split("lb lb lb kg kg kg lb kg lb kg lb kg lb kg lb lb", unit)
       split("36 33 30 40 35 30 22 22 16 16 12 12 8 8 7 5", mm)
-      seed = seed * 7919
       print "bar olympic: 45 lb, sleeve 16 in\nbar trap: 55 lb, sleeve 10 in"
       for (n = 7; n > 0; n--) print "own: " (1 + below(5)) " x " plate(1 + below(12))
       for (n = 3; n > 0; n--) print "sale: " plate(9 + below(8)) ", " (4 + below(5)) " each"
       rounds = 1 + below(2)
-      print "lift a: olympic" sets(315, 36) "\nlift b: trap" sets(225, 32)
+      print "lift a: olympic" sets(rounds, 315, 36) "\nlift b: trap" sets(rounds, 225, 32)
       print "superset: a, b\ntolerance: " (1 + below(2)) " " (below(2) ? "lb" : "kg")
     }'
 }
 
 for seed in $(seq 1 120); do
   draw "$seed" > drawn
-  answers_soon drawn
+  answers_soon drawn 0 1
 done

@@ -1,13 +1,10 @@
 #!/bin/sh
 # Runs the built program, $PROGRAM, on price lists from several shops.
 set -e
+. "$(dirname "$0")/helpers.sh"
 
-# Runs the plan $1, which should take about 10 seconds on an idle machine, and sets $code.
-answers_soon() {
-  code=0
-  timeout 40 "$PROGRAM" "$1" > out || code=$?
-  [ "$code" -le 1 ] || { echo "$1 ended with $code, where 124 is too slow"; cat "$1"; exit 1; }
-}
+# Each plan should take about 10 seconds on an idle machine.
+time_limit=40
 
 cat > four_shops <<'PLAN'
 bar olympic: 45 lb, sleeve 16 in
@@ -50,27 +47,19 @@ sale: 5 lb, 20 mm thick, 16.20 a pair
 sale: 2.5 lb, 15 mm thick, 8.59 a pair
 sale: 1.25 lb, 10 mm thick, 5.04 a pair
 PLAN
-answers_soon four_shops
-[ "$code" = 1 ]
+answers_soon four_shops 1
 awk '$1 == "recommended" { is_good = $3 > 8 || ($3 == 8 && $2 <= 170.51) } END { exit !is_good }' out
 
-# Draws a plan with the eight usual sizes from each of $2 shops. It has its own generator, so that
-# every awk draws the same plans.
+# Draws a plan with the eight usual sizes from each of $2 shops.
 draw() {
-  awk -v seed="$1" -v shops="$2" '
-    function below(n) { seed = (seed * 16807 + 1) % 2147483647; return int(seed / 97) % n }
-    function sets(low, steps,  text, n) {
-      for (n = 0; n < 4; n++) text = text ", " (low + 5 * below(steps)) " lb"
-      return text
-    }
+  draw_with $(($1 * 7919)) '
     BEGIN {
       split("45 35 25 15 10 5 2.5 1.25", size)
       split("36 33 30 25 22 16 12 8", mm)
-      seed = seed * 7919
       print "bar olympic: 45 lb, sleeve 16 in\nbar db: 5 lb, sleeve 6.5 in, a pair"
-      print "lift a: olympic" sets(95, 80) "\nlift b: olympic" sets(95, 80)
-      print "lift c: db" sets(15, 15) "\nbudget: " (150 + below(250))
-      for (shop = 0; shop < shops; shop++) {
+      print "lift a: olympic" sets(4, 95, 80) "\nlift b: olympic" sets(4, 95, 80)
+      print "lift c: db" sets(4, 15, 15) "\nbudget: " (150 + below(250))
+      for (shop = 0; shop < '"$2"'; shop++) {
         thick = 100 + 10 * below(6)
         plates = 1 + below(2)
         for (k = 1; k <= 8; k++) {
@@ -84,5 +73,5 @@ draw() {
 
 for shops in 2 3 4; do
   draw 4 "$shops" > drawn
-  answers_soon drawn
+  answers_soon drawn 0 1
 done

@@ -1,14 +1,11 @@
 #!/bin/sh
 # Runs the built program, $PROGRAM, on plans whose best list takes up to two minutes to find.
 set -e
+. "$(dirname "$0")/helpers.sh"
 weighed=$(dirname "$0")/../examples/weighed.txt
 
-# Runs the plan $1, and expects the exit code $2. It should take under 10 seconds on an idle machine.
-answers_soon() {
-  code=0
-  timeout 40 "$PROGRAM" "$1" > out || code=$?
-  [ "$code" = "$2" ] || { echo "$1 ended with $code, where 124 is too slow"; exit 1; }
-}
+# Each plan should take under 10 seconds on an idle machine.
+time_limit=40
 
 # The list loads at least $1 weights, for at most $2.
 list_is_as_good_as() {

@@ -1,13 +1,10 @@
 #!/bin/sh
 # Runs the built program, $PROGRAM, on hard and large plans with pairs and supersets.
 set -e
+. "$(dirname "$0")/helpers.sh"
 
-# Runs the plan $1, and expects the exit code $2. It should take under 10 seconds on an idle machine.
-answers_soon() {
-  code=0
-  timeout 40 "$PROGRAM" "$1" > out || code=$?
-  [ "$code" = "$2" ] || { echo "$1 ended with $code, where 124 is too slow"; exit 1; }
-}
+# Each plan should take under 10 seconds on an idle machine.
+time_limit=40
 
 # The slowest of 1000 random plans of 40 sets with the usual plates. It reaches the limit.
 cat > forty_sets <<'PLAN'
