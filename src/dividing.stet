@@ -28,21 +28,6 @@ fn Sharer.portion(edit self, want: Want, counts: [Int], turn: Turn) -> Portion? 
   Portion { want, counts, stacks: [sides.left, sides.right] }
 }
 
-fn with_count(counts: [Int], kind: Int, count: Int) -> Counts {
-  var changed = copy counts
-  changed[kind] = count
-  changed
-}
-
-// The first kind that `used` has more of than `counts`.
-pub fn first_over(used: [Int], counts: [Int]) -> Int? {
-  for kind, count in used {
-    if count > counts[kind] { return kind }
-  }
-
-  none
-}
-
 // Returns stacks for both bars that take no more than `counts` between them.
 fn Sharer.divide(edit self, counts: [Int], first: Portion, second: Portion, turn: Turn) -> Stacks? {
   spec division = Division {

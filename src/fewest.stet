@@ -1,8 +1,8 @@
 // Finds the stacks that make a side from the fewest plates. Those needn't be the thinnest, which
 // is all that a rack knows about. Here each plate costs a cent, so a sum's price counts its plates.
+import ./counts { Counts }
 import ./loading { Window }
 import ./plan { Plate }
-import ./rack { Counts }
 import ./sums { Sum, Sums }
 
 // What's left of a stack: a mass in each unit, from this many plates, in no more than `room`.

@@ -1,10 +1,11 @@
 // Explains why some plates can't load a weight, and finds the nearest weights that they can.
+import ./counts { Counts }
 import ./demands { Demand }
 import ./divisors { Divisors, are_to_blame }
 import ./loader { Loader, can_load, scope_of }
 import ./loading { Target, Window, is_loadable, stack_mass }
 import ./plan { Bar, Lot, Offer }
-import ./rack { Counts, Scope }
+import ./rack { Scope }
 import ./sharing { Sharer, Want }
 import ./shopping { Estimate, Shop }
 import ./units

@@ -3,12 +3,13 @@
 // No stack of pounds weighs the same as a stack of kilograms (stacks.each_unit_balances), so two
 // sides balance just when their pounds do and their kilograms do. Each unit therefore gets a small
 // rack of its own, and they meet only in the total and on the sleeve.
+import ./counts { Counts, added, counts_in }
 import ./effort
 import ./loading {
   Loading, Target, Window, is_loadable, length_of, mass_of, meets, obeys_rules, supply_of,
 }
 import ./plan { Lot, Plate }
-import ./rack { Counts, Lengths, Rack, Scope, Sides, are_drawn_from }
+import ./rack { Lengths, Rack, Scope, Sides, are_drawn_from }
 import ./stacks { part_in }
 import ./sums { Sum, Sums }
 import ./units { WeightUnit }
@@ -23,11 +24,6 @@ const max_remembered_sums = 1_000_000
 const shares_tried = 64
 const simple_shares_tried = 8
 const splits_tried = 24
-
-// Sets the counts of the other unit's plates to 0.
-pub fn counts_in(unit: WeightUnit, kinds: [Plate], counts: [Int]) -> Counts {
-  List.filled_by(kinds.size, kind => if kinds[kind].weight.unit == unit { counts[kind] } else { 0 })
-}
 
 // The racks for one unit. A search for purchases asks about the same plates many times over.
 type Racks { unit: WeightUnit, by_counts: Map<Counts, Rack> = Map(), sum_count: Int = 0 }
@@ -130,8 +126,6 @@ pub fn Loader.mass_of(self, counts: [Int]) -> Int {
 pub fn Loader.loading_of(self, sides: Sides) -> Loading {
   Loading { left: @plates_of(sides.left), right: @plates_of(sides.right) }
 }
-
-pub fn added(a: [Int], b: [Int]) -> Counts { List.filled_by(a.size, kind => a[kind] + b[kind]) }
 
 fn joined(a: Sides, b: Sides, sleeve: Int) -> Sides? {
   lengths = Lengths {

@@ -1,13 +1,13 @@
 // Picks some ways to load each set, for ordering.stet to choose among. A bar's sleeves hold
 // different plates only if its set or round can't be loaded with matching ones. After that, it's
 // off the planned weight only if its set or round can't be exact.
+import ./counts { Counts, Stacks, without }
 import ./demands { Demand }
 import ./fewest
-import ./loader { Loader, added, scope_of }
+import ./loader { Loader, scope_of }
 import ./loading { Target, Window }
 import ./plan { Lot }
-import ./rack { Counts, Sides }
-import ./sharing { Sharer, Stacks, want_of, wants_of }
+import ./sharing { Sharer, want_of, wants_of }
 import ./units { Weight }
 
 // These trade time against plate moves. They never decide whether a weight can be loaded.
@@ -59,10 +59,6 @@ fn Finder.for_bar(
   }
 
   options
-}
-
-pub fn without(counts: [Int], stacks: [Counts]) -> Counts {
-  List.filled_by(counts.size, kind => counts[kind] - stacks.sum(stack => stack[kind]))
 }
 
 // It may find none for a pair whose sleeves can't match, even if there are some.

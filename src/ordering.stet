@@ -6,13 +6,12 @@
 // the beam is narrow, and since it tries only one way to take off some of the plates that a layer
 // could keep. So a second search, which misses nothing, tries only loading heaviest first. The
 // lifts of a superset are searched one after the other, both ways round.
+import ./counts { Counts, is_within, total_of, without }
 import ./demands { Demand, Setup }
-import ./loading { Target }
-import ./options { Option, Picker, without }
 import ./loader { Loader }
+import ./loading { Target }
+import ./options { Option, Picker }
 import ./plan { Lot, Plate }
-import ./rack { Counts }
-import ./sharing { is_within, total_of }
 
 // This trades time against plate moves. It never decides whether a weight can be loaded.
 const beam_width = 64

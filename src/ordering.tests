@@ -3,6 +3,7 @@ import ./demands { Layout }
 import ./fixtures { bar, pair, plate, weight }
 import ./loading { Loading }
 import ./model
+import ./sharing
 
 // Describes each set on a 45 lb bar, given the number of plates of each size in pounds.
 fn sets_for(stock: [(Int, Size)], totals: [Int], tolerance: Str = "0 lb") -> List<Text> {

@@ -5,10 +5,10 @@
 // trying every way to place the others wouldn't mend that. So the search first shares out only the
 // scarcest kind and lets each sleeve have all of the others, then shares out the two scarcest, and
 // so on.
+import ./counts { Counts }
 import ./effort
 import ./loading { copies_of, length_of }
 import ./plan { Plate }
-import ./rack { Counts }
 import ./stacks as stack_facts { mass_in, without }
 import ./sums { Sum, Sums, adds_copies, is_free_table, length_for }
 import ./units { WeightUnit }

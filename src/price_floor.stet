@@ -2,13 +2,11 @@
 // than the loader does: can some plates make the total, in the length of all the sleeves together?
 // So it may pass a weight that can't be loaded, but it never refuses one that can.
 import ./choices { Choice }
+import ./counts { Counts, counts_in, first_over }
 import ./effort
-import ./loader { counts_in }
 import ./loading { Window }
 import ./piles { Totals }
 import ./plan { Offer, Plate }
-import ./rack { Counts }
-import ./sharing { first_over }
 import ./sums { Sum, Sums }
 import ./units { WeightUnit }
 

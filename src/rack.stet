@@ -1,5 +1,6 @@
 // Works out, for one set of plates, which masses can go on both sides at once, and in how little
 // sleeve.
+import ./counts { Counts }
 import ./effort
 import ./loading { copies_of, length_of, mass_of, sides_match }
 import ./plan { Plate }
@@ -8,9 +9,6 @@ import ./sums { Sum, Sums, adds_copies, covers, is_free_table, length_for }
 import ./units { Mass }
 
 part proofs/rack
-
-// A number for each kind of plate, in the order of the list of kinds that a search was given.
-pub type Counts = List<Int>
 
 // The most that any question will ask for on one side. A mirrored bar has the same plates on both.
 // The limit on a Mass is what lets the loader balance each unit by itself.

@@ -4,18 +4,18 @@
 // tries each way to make up a bar's side from the two units, and lets piles.stet find the plates.
 // Each unit is tried by itself first, since those answers can be used again. For a round, it
 // takes turns with the search in dividing.stet.
+import ./counts { Counts, Stacks, added, counts_in, first_over, total_of, with_count }
 import ./demands { Demand, Layout, Setup, copies_in, copies_on, is_satisfiable, satisfies, sets_up }
 import ./effort
-import ./loader { Loader, added, counts_in, scope_of }
+import ./loader { Loader, scope_of }
 import ./loading {
-  Loading, Target, Window, copies_of, is_loadable, length_of, mass_of, meets, obeys_rules,
-  supply_of,
+  Loading, Target, Window, copies_of, is_loadable, length_of, mass_of, meets, supply_of,
 }
 import ./piles {
   Copies, Filled, GaveUp, Pile, Slot, Tables, Totals, can_fill, copies_taken, fills, fits, is_drawn,
 }
 import ./plan { Lot, Plate }
-import ./rack { Counts, are_drawn_from }
+import ./rack { are_drawn_from }
 import ./stacks as stack_facts { mass_in, part_in }
 import ./sums { Sum, Sums, covers, is_free_table }
 import ./units { WeightUnit }
@@ -81,18 +81,6 @@ fn Want.slots(self, pounds: Int, kilos: Int, is_mirrored: Bool) -> List<Slot> {
 
   slot = Slot { pounds, kilos, room: @window.sleeve, copies: 1 }
   if is_mirrored { [Slot { ..slot, copies: @sleeves }] } else { List.filled(@sleeves, slot) }
-}
-
-// A stack for each slot or sleeve.
-pub type Stacks = List<Counts>
-
-// The plates of all the stacks together.
-pub fn total_of(stacks: [Counts], kind_count: Int) -> Counts {
-  List.filled_by(kind_count, kind => stacks.sum(stack => stack[kind]))
-}
-
-pub fn is_within(used: [Int], counts: [Int]) -> Bool {
-  every kind, count in used { count <= counts[kind] }
 }
 
 // A pile, and the answers that it has given. A search for purchases asks many times over. `dense`

@@ -1,12 +1,13 @@
 // Finds the cheapest purchases, by branch and bound over the price list.
 import ./choices { Choice, lightest_first }
+import ./counts { Counts, is_within, total_of }
 import ./demands { Demand }
 import ./effort { Limit }
 import ./loader { Loader, scope_of }
 import ./loading { Window }
 import ./plan { Lot, Offer }
 import ./price_floor { PriceFloor }
-import ./rack { Counts, Sides }
+import ./rack { Sides }
 import ./sharing { Sharer, Want, totals_of, wants_of, whole_of }
 import ./units { Money }
 
@@ -81,12 +82,12 @@ const max_remembered_bounds = 64
 fn Bounds.verdict(self, counts: [Int], edit spent: Int) -> Bool? {
   for _, used in reverse @enough {
     spent += effort.per_bound
-    if sharing.is_within(used, counts) { return true }
+    if is_within(used, counts) { return true }
   }
 
   for _, tried in reverse @too_few {
     spent += effort.per_bound
-    if sharing.is_within(counts, tried) { return false }
+    if is_within(counts, tried) { return false }
   }
 
   none
@@ -178,7 +179,7 @@ fn Shop.can_load(edit self, goal: Int, counts: [Int]) -> Bool {
         return false
       }
 
-      remember(edit bounds.enough, sharing.total_of(stacks, counts.size))
+      remember(edit bounds.enough, total_of(stacks, counts.size))
     }
   }
 
