@@ -1,5 +1,5 @@
 // Finds the stacks that make a side from the fewest plates. Those needn't be the thinnest, which
-// is all that a rack knows about. Here each plate costs a cent, so a sum's price counts its plates.
+// is all that a rack knows about. Here a sum's cost is its number of plates.
 import ./counts { Counts }
 import ./loading { Window }
 import ./plan { Plate }
@@ -23,14 +23,14 @@ type Tables { pounds: Frozen<Sums>, kilos: Frozen<Sums> }
 fn Tables.can_make(self, rest: Rest) -> Bool {
   sums.between(@pounds, rest.pounds, rest.pounds).any(a => {
     sums.between(@kilos, rest.kilos, rest.kilos).any(b => {
-      a.cents + b.cents <= rest.plates and a.length + b.length <= rest.room
+      a.cost + b.cost <= rest.plates and a.length + b.length <= rest.room
     })
   })
 }
 
 fn Tables.with_copies(self, count: Int, plate: Plate, window: Window) -> Tables {
   if count == 0 { return self }
-  item = Sum { mass: plate.weight.mass(), cents: 1, length: plate.thickness.nanometers() }
+  item = Sum { mass: plate.weight.mass(), cost: 1, length: plate.thickness.nanometers() }
   own = if plate.weight.unit is :lb { @pounds[..] } else { @kilos[..] }
   grown = Frozen.of(sums.with_copies(own, count, item, window.high, window.sleeve))
   if plate.weight.unit is :lb {
@@ -56,7 +56,7 @@ fn Tables.best_sides(self, window: Window, plates_mass: Int) -> List<Rest> {
   var best = List<Rest>(), best_rank = (Int.max_value(), 0)
   for a in @pounds {
     for b in sums.between(@kilos, window.low - a.mass, window.high - a.mass) {
-      rank = (a.cents + b.cents, (2 * (a.mass + b.mass) - plates_mass).abs())
+      rank = (a.cost + b.cost, (2 * (a.mass + b.mass) - plates_mass).abs())
       if a.length + b.length > window.sleeve or rank > best_rank { continue }
       if rank < best_rank { best.clear() }
       best_rank = rank

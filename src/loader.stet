@@ -226,11 +226,11 @@ pub fn Loader.find(edit self, counts: [Int], window: Window) -> Sides? {
   first_shared(edit pounds, edit kilos, window, edit @spent, edit @share_count)
 }
 
-// A table in which a sum's length is the fewest plates that make it.
+// A table in which a sum's cost is the fewest plates that make it, however thick they are.
 fn plate_counts(kinds: [Plate], counts: [Int], max_mass: Int) -> Sums {
   var table = sums.no_plates()
   for kind, plate in kinds {
-    item = Sum { mass: plate.weight.mass(), length: 1 }
+    item = Sum { mass: plate.weight.mass(), cost: 1 }
     table = sums.with_copies(table, counts[kind], item, max_mass, Int.max_value())
   }
 
@@ -238,10 +238,14 @@ fn plate_counts(kinds: [Plate], counts: [Int], max_mass: Int) -> Sums {
 }
 
 fn fewest_for(table: [Sum], mass: Int) -> Int {
-  sums.length_for(table, mass) else panic("the rack's plates make its sums")
+  sums.between(table, mass, mass).first()?.cost else panic("the rack's plates make its sums")
 }
 
-fn keep_least(edit shares: List<(Int, Int, Int)>, count: Size) {
+// A way to make up a side from a mass in each unit. A lower `rank` is better.
+type Share { rank: Int, pounds: Int, kilos: Int }
+Share is Ordered
+
+fn keep_best(edit shares: List<Share>, count: Size) {
   shares.sort()
   shares.truncate(count)
 }
@@ -255,23 +259,23 @@ pub fn Loader.options(edit self, counts: [Int], window: Window) -> List<Sides> {
   // The thinnest shares are the likeliest to fit, but those with the fewest plates may be thick.
   pound_plates = plate_counts(@kinds, counts_in(:lb, @kinds, counts), 2 * window.high)
   kilo_plates = plate_counts(@kinds, counts_in(:kg, @kinds, counts), 2 * window.high)
-  var thinnest = List<(Int, Int, Int)>(), simplest = List<(Int, Int, Int)>()
+  var thinnest = List<Share>(), simplest = List<Share>()
   for a in sums.between(pounds.side_sums, 0, window.high) {
     for b in sums.between(kilos.side_sums, window.low - a.mass, window.high - a.mass) {
       if a.length + b.length > 2 * window.sleeve { continue }
-      thinnest.push((a.length + b.length, a.mass, b.mass))
+      thinnest.push(Share { rank: a.length + b.length, pounds: a.mass, kilos: b.mass })
       plates = fewest_for(pound_plates, 2 * a.mass) + fewest_for(kilo_plates, 2 * b.mass)
-      simplest.push((plates, a.mass, b.mass))
+      simplest.push(Share { rank: plates, pounds: a.mass, kilos: b.mass })
     }
 
-    keep_least(edit thinnest, shares_tried)
-    keep_least(edit simplest, simple_shares_tried)
+    keep_best(edit thinnest, shares_tried)
+    keep_best(edit simplest, simple_shares_tried)
   }
 
   var found = Set.of([first])
-  for (_, in_pounds, in_kilos) in thinnest + simplest {
-    kilo_splits = kilos.splits(in_kilos, :up_to(splits_tried), edit @spent)
-    for a in pounds.splits(in_pounds, :up_to(splits_tried), edit @spent) {
+  for share in thinnest + simplest {
+    kilo_splits = kilos.splits(share.kilos, :up_to(splits_tried), edit @spent)
+    for a in pounds.splits(share.pounds, :up_to(splits_tried), edit @spent) {
       found.extend(kilo_splits.filter_map(b => joined(a, b, window.sleeve)))
     }
   }

@@ -71,7 +71,7 @@ fn PriceFloor.with_plates(
   plate: Plate,
   cents: Int,
 ) -> Sums {
-  item = Sum { mass: plate.weight.mass(), cents, length: plate.thickness.nanometers() }
+  item = Sum { mass: plate.weight.mass(), cost: cents, length: plate.thickness.nanometers() }
   grown = sums.with_copies(table, count, item, @most.mass, @most.length)
 
   // The plates are merged in batches that double in size.
@@ -110,7 +110,7 @@ fn PriceFloor.extend(edit self, situation: Situation, kind: Int, cents: Int) -> 
 
   table = @table_for(fewer.unit, fewer.counts, fewer.next, cents)
   @spent += table.size * effort.per_read_price
-  affordable = table.filter(sum => sum.cents <= cents)
+  affordable = table.filter(sum => sum.cost <= cents)
   @with_plates(affordable, situation.counts[kind] - fewer.counts[kind], @kinds[kind], 0)
 }
 
@@ -170,7 +170,7 @@ pub fn PriceFloor.may_afford(edit self, prices: Prices, whole: Window, cents: In
   for a in prices.pounds {
     if a.mass > whole.high { break }
     @spent += effort.per_read_price
-    if a.cents > cents { continue }
+    if a.cost > cents { continue }
     while first > 0 and a.mass + kilos[first - 1].mass >= whole.low {
       first -= 1
       @spent += effort.per_read_price
@@ -179,7 +179,7 @@ pub fn PriceFloor.may_afford(edit self, prices: Prices, whole: Window, cents: In
     for b in kilos[first..] {
       if a.mass + b.mass > whole.high { break }
       @spent += effort.per_read_price
-      if a.cents + b.cents <= cents and a.length + b.length <= whole.sleeve { return true }
+      if a.cost + b.cost <= cents and a.length + b.length <= whole.sleeve { return true }
     }
   }
 

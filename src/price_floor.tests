@@ -51,7 +51,7 @@ test "tables that are made from others have the prices of trying everything" (se
       piles = piles.flat_map(pile => {
         List.filled_by(counts[kind] + if kind < next { 1 } else { 3 }, count => Sum {
           mass: pile.mass + count * model.mass(offer.plate.weight),
-          cents: pile.cents + max(count - counts[kind], 0) * offer.price.units,
+          cost: pile.cost + max(count - counts[kind], 0) * offer.price.units,
           length: pile.length + count * model.span(offer.plate.thickness),
         })
       })
@@ -61,7 +61,7 @@ test "tables that are made from others have the prices of trying everything" (se
     for _ in 0..10 {
       Sum { mass, length, .. } = model.pick(edit rng, piles)
       expect floor.may_afford(prices, Window { low: mass, high: mass, sleeve: length }, cents)
-        == piles.any(pile => pile.mass == mass and pile.length <= length and pile.cents <= cents)
+        == piles.any(pile => pile.mass == mass and pile.length <= length and pile.cost <= cents)
     }
   }
 }

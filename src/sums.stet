@@ -1,15 +1,16 @@
 // Bounded whole-number sums: a table of every mass that some plates add up to.
 
-// A mass, with the price and the length of one way to make it.
-pub data Sum { mass: Int = 0, cents: Int = 0, length: Int = 0 }
+// A mass, with the cost and the length of one way to make it. The cost is whatever a table keeps
+// low: cents in a table of prices, or plates in a table of the fewest plates.
+pub data Sum { mass: Int = 0, cost: Int = 0, length: Int = 0 }
 
-// In order of mass and then of price. A mass appears again only if paying more makes it thinner, so
+// In order of mass and then of cost. A mass appears again only if paying more makes it thinner, so
 // with plates that cost nothing it appears once, at its thinnest.
 pub type Sums = List<Sum>
 
 // The claims here are about plates that cost nothing, since those are all that the loader has.
 pub spec fn is_free_table(sums: [Sum]) -> Bool {
-  (every sum in sums { sum.cents == 0 and sum.mass >= 0 and sum.length >= 0 })
+  (every sum in sums { sum.cost == 0 and sum.mass >= 0 and sum.length >= 0 })
     and every i in 0..sums.size, j in i + 1..sums.size { sums[i].mass < sums[j].mass }
 }
 
@@ -36,12 +37,12 @@ pub spec fn adds_copies(
 
 pub fn no_plates() -> Sums { [Sum {}] }
 
-fn Sum.order(self) -> (Int, Int, Int) { (@mass, @cents, @length) }
+fn Sum.order(self) -> (Int, Int, Int) { (@mass, @cost, @length) }
 
 fn Sum.plus(self, count: Int, item: Sum) -> Sum {
   Sum {
     mass: @mass + count * item.mass,
-    cents: @cents + count * item.cents,
+    cost: @cost + count * item.cost,
     length: @length + count * item.length,
   }
 }
@@ -57,7 +58,7 @@ fn push_unless_beaten(edit sums: Sums, sum: Sum) {
   claim covers(sums, sum.mass, sum.length)
   claim if is_free_table(old sums)
       and may_follow(old sums, sum)
-      and sum.cents == 0
+      and sum.cost == 0
       and sum.mass >= 0
       and sum.length >= 0 {
     is_free_table(sums)
@@ -69,8 +70,8 @@ fn push_unless_beaten(edit sums: Sums, sum: Sum) {
 
 // Merges the sums as they are with the sums that have exactly `count` more of `item`.
 fn with_batch(sums: [Sum], count: Int, item: Sum, max_mass: Int, max_length: Int) -> Sums {
-  proved require count > 0 and item.mass > 0 and item.length > 0
-  spec is_free = is_free_table(sums) and item.cents == 0
+  proved require count > 0 and item.mass > 0 and item.length >= 0
+  spec is_free = is_free_table(sums) and item.cost == 0
   claim if is_free { is_free_table(result) }
   claim every plain in sums { covers(result, plain.mass, plain.length) }
   claim if is_free { adds_copies(result, sums, count, item, max_mass, max_length) }
@@ -124,7 +125,7 @@ proof fn batches_add_up(
   max_mass: Int,
   max_length: Int,
 ) {
-  require second >= 0 and item.mass > 0 and item.length > 0
+  require second >= 0 and item.mass > 0 and item.length >= 0
   require adds_copies(middle, start, first, item, max_mass, max_length)
   require adds_copies(end, middle, second, item, max_mass, max_length)
   claim adds_copies(end, start, first + second, item, max_mass, max_length)
@@ -132,8 +133,8 @@ proof fn batches_add_up(
 
 // Allows up to `count` more of `item` in each sum, as far as the limits go.
 pub fn with_copies(take sums: Sums, count: Int, item: Sum, max_mass: Int, max_length: Int) -> Sums {
-  require item.mass > 0 and item.length > 0
-  spec is_free = is_free_table(old sums) and item.cents == 0
+  require item.mass > 0 and item.length >= 0
+  spec is_free = is_free_table(old sums) and item.cost == 0
   claim if is_free { is_free_table(result) }
   claim if is_free {
     every n in 0..=count { adds_copies(result, old sums, n, item, max_mass, max_length) }
@@ -141,7 +142,8 @@ pub fn with_copies(take sums: Sums, count: Int, item: Sum, max_mass: Int, max_le
 
   // Batches of 1, 2, 4 … and then the rest can make up any count.
   var grown = sums
-  var unused = min(count, min(max_mass / item.mass, max_length / item.length))
+  var unused = min(count, max_mass / item.mass)
+  if item.length > 0 { unused = min(unused, max_length / item.length) }
   var size = 1
   spec total = unused
   spec start = grown
