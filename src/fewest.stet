@@ -3,64 +3,44 @@
 import ./counts { Counts }
 import ./loading { Window }
 import ./plan { Plate }
-import ./sums { Sum, Sums }
+import ./slots { Slot, Totals }
+import ./sums
+import ./tables { Tables }
 
-// What's left of a stack: a mass in each unit, from this many plates, in no more than `room`.
-type Rest { pounds: Int, kilos: Int, plates: Int, room: Int }
+// What's left of a stack, which has to be made from no more than this many plates.
+type Rest { slot: Slot, plates: Int }
 
-fn Rest.after(self, count: Int, plate: Plate) -> Rest {
-  mass = count * plate.weight.mass()
-  Rest {
-    pounds: @pounds - if plate.weight.unit is :lb { mass } else { 0 },
-    kilos: @kilos - if plate.weight.unit is :kg { mass } else { 0 },
-    plates: @plates - count,
-    room: @room - count * plate.thickness.nanometers(),
-  }
-}
-
-type Tables { pounds: Frozen<Sums>, kilos: Frozen<Sums> }
-
-fn Tables.can_make(self, rest: Rest) -> Bool {
-  sums.between(@pounds, rest.pounds, rest.pounds).any(a => {
-    sums.between(@kilos, rest.kilos, rest.kilos).any(b => {
-      a.cost + b.cost <= rest.plates and a.length + b.length <= rest.room
+fn can_make(table: Tables, rest: Rest) -> Bool {
+  slot = rest.slot
+  sums.between(table.pounds, slot.pounds, slot.pounds).any(a => {
+    sums.between(table.kilos, slot.kilos, slot.kilos).any(b => {
+      a.cost + b.cost <= rest.plates and a.length + b.length <= slot.room
     })
   })
 }
 
-fn Tables.with_copies(self, count: Int, plate: Plate, window: Window) -> Tables {
-  if count == 0 { return self }
-  item = Sum { mass: plate.weight.mass(), cost: 1, length: plate.thickness.nanometers() }
-  own = if plate.weight.unit is :lb { @pounds[..] } else { @kilos[..] }
-  grown = Frozen.of(sums.with_copies(own, count, item, window.high, window.sleeve))
-  if plate.weight.unit is :lb {
-    Tables { ..self, pounds: grown }
-  } else {
-    Tables { ..self, kilos: grown }
-  }
-}
-
 // The table at `n` has the sums of kinds[n..].
 fn tables_of(kinds: [Plate], counts: [Int], window: Window) -> List<Tables> {
-  empty = Frozen.of(sums.no_plates())
-  var tables = List.filled(kinds.size + 1, Tables { pounds: empty, kilos: empty })
+  most = Totals { mass: window.high, length: window.sleeve }
+  var tables = List.filled(kinds.size + 1, Tables.of_no_plates())
   for kind, plate in reverse kinds {
-    tables[kind] = tables[kind + 1].with_copies(counts[kind], plate, window)
+    tables[kind] = tables[kind + 1].with_copies(counts[kind], plate, most, cost: 1)
   }
 
   tables
 }
 
 // The sides that have the fewest plates, and of those are closest to half of `plates_mass`.
-fn Tables.best_sides(self, window: Window, plates_mass: Int) -> List<Rest> {
+fn best_sides(table: Tables, window: Window, plates_mass: Int) -> List<Rest> {
   var best = List<Rest>(), best_rank = (Int.max_value(), 0)
-  for a in @pounds {
-    for b in sums.between(@kilos, window.low - a.mass, window.high - a.mass) {
+  for a in table.pounds {
+    for b in sums.between(table.kilos, window.low - a.mass, window.high - a.mass) {
       rank = (a.cost + b.cost, (2 * (a.mass + b.mass) - plates_mass).abs())
       if a.length + b.length > window.sleeve or rank > best_rank { continue }
       if rank < best_rank { best.clear() }
       best_rank = rank
-      best.push_unique(Rest { pounds: a.mass, kilos: b.mass, plates: rank.0, room: window.sleeve })
+      slot = Slot { pounds: a.mass, kilos: b.mass, room: window.sleeve }
+      best.push_unique(Rest { slot, plates: rank.0 })
     }
   }
 
@@ -77,13 +57,13 @@ pub fn stacks(
   most: Size,
 ) -> List<Counts> {
   tables = tables_of(kinds, counts, window)
-  var begun = tables[0].best_sides(window, plates_mass).map(side => (Counts(), side))
+  var begun = best_sides(tables[0], window, plates_mass).map(side => (Counts(), side))
   for kind, plate in kinds {
     var longer = List<(Counts, Rest)>()
     for (stack, rest) in begun {
       for count in reverse 0..=min(counts[kind], rest.plates) {
-        later = rest.after(count, plate)
-        if tables[kind + 1].can_make(later) { longer.push((stack + [count], later)) }
+        later = Rest { slot: rest.slot.after(count, plate), plates: rest.plates - count }
+        if can_make(tables[kind + 1], later) { longer.push((stack + [count], later)) }
       }
     }
 

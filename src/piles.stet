@@ -9,80 +9,12 @@ import ./counts { Counts }
 import ./effort
 import ./loading { copies_of, length_of }
 import ./plan { Plate }
+import ./slots { Slot, Totals, is_after, most_of }
 import ./stacks as stack_facts { mass_in, without }
-import ./sums { Sum, Sums, adds_copies, is_free_table, length_for }
+import ./tables { Tables, adds_plates }
 import ./units { WeightUnit }
 
 part dealing, proofs/dealing, proofs/piles
-
-// A stack that's wanted, with these masses in no more than `room` nanometers. On a mirrored bar,
-// one slot stands for all the sleeves, and takes that many copies of its stack.
-pub data Slot { pounds: Int, kilos: Int, room: Int, copies: Copies }
-pub Slot is Ordered
-
-pub type Copies = Int where 1 <= it <= 4
-
-pub fn Slot.mass_in(self, unit: WeightUnit) -> Int {
-  if unit is :lb { @pounds } else { @kilos }
-}
-
-// The slot without the other unit's mass.
-pub fn Slot.only(self, unit: WeightUnit) -> Slot {
-  if unit is :lb { Slot { ..self, kilos: 0 } } else { Slot { ..self, pounds: 0 } }
-}
-
-fn Slot.after(self, count: Int, plate: Plate) -> Slot {
-  claim is_after(result, self, count, plate)
-
-  mass = count * plate.weight.mass()
-  room = @room - count * plate.thickness.nanometers()
-  if plate.weight.unit is :lb {
-    Slot { ..self, pounds: @pounds - mass, room }
-  } else {
-    Slot { ..self, kilos: @kilos - mass, room }
-  }
-}
-
-// How many plates of one kind the slot could take.
-fn Slot.room_for(self, plate: Plate) -> Int {
-  claim result == most_of(plate, self)
-
-  @copies
-    * min(@mass_in(plate.weight.unit) / plate.weight.mass(), @room / plate.thickness.nanometers())
-}
-
-// The most that any question will ask for, on all of its sleeves together.
-pub data Totals { mass: Int, length: Int }
-
-// The sums that some plates make, in each unit.
-pub data Tables { pounds: Frozen<Sums>, kilos: Frozen<Sums> }
-
-fn Tables.with_copies(self, count: Int, plate: Plate, most: Totals) -> Tables {
-  proved require @are_free()
-  claim result.are_free() and adds_plates(result, self, count, plate, most)
-
-  item = Sum { mass: plate.weight.mass(), length: plate.thickness.nanometers() }
-  if plate.weight.unit is :lb {
-    Tables {
-      ..self,
-      pounds: Frozen.of(sums.with_copies(@pounds, count, item, most.mass, most.length)),
-    }
-  } else {
-    Tables {
-      ..self,
-      kilos: Frozen.of(sums.with_copies(@kilos, count, item, most.mass, most.length)),
-    }
-  }
-}
-
-// Whether the plates might fill the slot, if it had them all to itself.
-fn Tables.may_fill(self, slot: Slot) -> Bool {
-  claim if @are_free() and @allow(slot.pounds, slot.kilos, slot.room) { result }
-
-  in_pounds = length_for(@pounds, slot.pounds) else return false
-  in_kilos = length_for(@kilos, slot.kilos) else return false
-  in_pounds + in_kilos <= slot.room
-}
 
 // The table at `n` has the sums of the first n rows.
 fn tables_of(plates: [Plate], counts: [Int], most: Totals) -> List<Tables> {
@@ -90,8 +22,7 @@ fn tables_of(plates: [Plate], counts: [Int], most: Totals) -> List<Tables> {
   claim result.size == plates.size + 1
   claim every open, table in result { misses_nothing(table, plates, counts, open, most) }
 
-  empty = Frozen.of(sums.no_plates())
-  var tables: List<Tables> = [Tables { pounds: empty, kilos: empty }]
+  var tables: List<Tables> = [Tables.of_no_plates()]
   proof no_rows(tables[0], plates, counts, most)
   for row, plate in plates {
     grown = tables[row].with_copies(counts[row], plate, most)
@@ -171,10 +102,6 @@ fn merged(slots: [Slot]) -> Slot {
     room: slots.sum(slot => slot.copies * slot.room),
     copies: 1,
   }
-}
-
-pub fn Slot.is_within(self, most: Totals) -> Bool {
-  max(@pounds, @kilos) <= most.mass and @room <= most.length
 }
 
 // Whether the plates weigh enough in this unit, leaving out those that no slot has room for.

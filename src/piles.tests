@@ -1,6 +1,7 @@
 import random
 import ./fixtures { length, plate, weight }
 import ./model
+import ./slots { Copies }
 import ./units
 
 fn slot(pounds: Int, room: Str = "16 in", copies: Copies = 1, kilos: Int = 0) -> Slot {

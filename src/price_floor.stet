@@ -5,9 +5,10 @@ import ./choices { Choice }
 import ./counts { Counts, counts_in, first_over }
 import ./effort
 import ./loading { Window }
-import ./piles { Totals }
 import ./plan { Offer, Plate }
+import ./slots { Totals }
 import ./sums { Sum, Sums }
+import ./tables { Tables }
 import ./units { WeightUnit }
 
 // Bounds the memory that remembered tables take. They can always be built again.
@@ -149,22 +150,17 @@ fn PriceFloor.table_for(
   table.sums
 }
 
-pub type Prices { pounds: Frozen<Sums>, kilos: Frozen<Sums> }
-
 // The prices up to `cents` for someone who has `counts`, which include all that he owns, and may
 // still buy from the choices that start at `next`.
-pub fn PriceFloor.prices(edit self, counts: [Int], next: Int, cents: Int) -> Prices {
-  Prices {
+pub fn PriceFloor.prices(edit self, counts: [Int], next: Int, cents: Int) -> Tables {
+  Tables {
     pounds: @table_for(:lb, counts, next, cents),
     kilos: @table_for(:kg, counts, next, cents),
   }
 }
 
-// A measure of the work that these prices take to build and to read.
-pub fn Prices.sum_count(self) -> Int { @pounds.size + @kilos.size }
-
 // `whole` is what all the sleeves have to meet between them.
-pub fn PriceFloor.may_afford(edit self, prices: Prices, whole: Window, cents: Int) -> Bool {
+pub fn PriceFloor.may_afford(edit self, prices: Tables, whole: Window, cents: Int) -> Bool {
   kilos = prices.kilos[..]
   var first = kilos.size
   for a in prices.pounds {

@@ -11,13 +11,13 @@ import ./loader { Loader, scope_of }
 import ./loading {
   Loading, Target, Window, copies_of, is_loadable, length_of, mass_of, meets, supply_of,
 }
-import ./piles {
-  Copies, Filled, GaveUp, Pile, Slot, Tables, Totals, can_fill, copies_taken, fills, fits, is_drawn,
-}
+import ./piles { Filled, GaveUp, Pile, can_fill, copies_taken, fills, fits, is_drawn }
 import ./plan { Lot, Plate }
 import ./rack { are_drawn_from }
+import ./slots { Copies, Slot, Totals }
 import ./stacks as stack_facts { mass_in, part_in }
-import ./sums { Sum, Sums, covers, is_free_table }
+import ./sums { Sum, covers, is_free_table }
+import ./tables { Tables }
 import ./units { WeightUnit }
 
 part dividing, proofs/dividing, proofs/sharing
@@ -185,13 +185,7 @@ fn Sharer.fill(edit self, counts: [Int], slots: [Slot], turn: Turn) -> Frozen<St
 }
 
 // The plates that a question is about: all of them, and each unit's with the sums that they make.
-type Supply {
-  counts: [Int],
-  pounds: Counts,
-  kilos: Counts,
-  pound_sums: Frozen<Sums>,
-  kilo_sums: Frozen<Sums>,
-}
+type Supply { counts: [Int], pounds: Counts, kilos: Counts, sums: Tables }
 
 // Puts together the stacks that were found for each unit, if they fit.
 fn Sharer.joined(self, pounds: [Counts], kilos: [Counts], slots: [Slot]) -> Stacks? {
@@ -233,7 +227,7 @@ fn Sharer.share_out(
 
   // One way that's hard to decide mustn't hold up others that are easy.
   var is_undecided = false
-  in_pounds = sums.between(supply.pound_sums, 0, window.high)
+  in_pounds = sums.between(supply.sums.pounds, 0, window.high)
   for i, a in in_pounds {
     invariant @is_like(old self)
     invariant is_undecided or every done in in_pounds[..i] {
@@ -241,7 +235,7 @@ fn Sharer.share_out(
     }
 
     @spent += effort.per_share
-    in_kilos = sums.between(supply.kilo_sums, window.low - a.mass, window.high - a.mass)
+    in_kilos = sums.between(supply.sums.kilos, window.low - a.mass, window.high - a.mass)
     proof task.begins_with_sums(supply, @most)
     for j, b in in_kilos {
       invariant @is_like(old self)
@@ -289,9 +283,8 @@ fn Sharer.find_in_order(edit self, counts: [Int], wants: [Want], turn: Turn) -> 
   if wants.any(want => want.window.high < 0) { return none }
   pounds = counts_in(:lb, @kinds, counts)
   kilos = counts_in(:kg, @kinds, counts)
-  pound_sums = @sums_of(pounds).pounds
-  kilo_sums = @sums_of(kilos).kilos
-  supply = Supply { counts, pounds, kilos, pound_sums, kilo_sums }
+  by_unit = Tables { pounds: @sums_of(pounds).pounds, kilos: @sums_of(kilos).kilos }
+  supply = Supply { counts, pounds, kilos, sums: by_unit }
 
   // If the second bar can't be loaded alone, there's no use in trying every way to load the first.
   if wants.size == 2 and @share_out(supply, [], wants[1..], turn) is none { return none }

@@ -45,27 +45,6 @@ pub spec fn Pile.is_made_of(self, kinds: [Plate], counts: [Int], most: Totals) -
   }
 }
 
-pub spec fn Tables.are_free(self) -> Bool { is_free_table(@pounds) and is_free_table(@kilos) }
-
-pub spec fn Tables.allow(self, pounds: Int, kilos: Int, room: Int) -> Bool {
-  any a in @pounds, b in @kilos {
-    a.mass == pounds and b.mass == kilos and a.length + b.length <= room
-  }
-}
-
-spec fn adds_plates(grown: Tables, before: Tables, count: Int, plate: Plate, most: Totals) -> Bool {
-  item = Sum { mass: plate.weight.mass(), length: plate.thickness.nanometers() }
-  if plate.weight.unit is :lb {
-    grown.kilos == before.kilos and every n in 0..=count {
-      adds_copies(grown.pounds, before.pounds, n, item, most.mass, most.length)
-    }
-  } else {
-    grown.pounds == before.pounds and every n in 0..=count {
-      adds_copies(grown.kilos, before.kilos, n, item, most.mass, most.length)
-    }
-  }
-}
-
 // Any number of plates.
 spec data Heap { plates: List<Plate> }
 
@@ -91,8 +70,8 @@ spec fn is_in_reach(
     and length_of(stack) <= most.length
 }
 
-spec fn Tables.have(self, stack: [Plate]) -> Bool {
-  @allow(mass_in(:lb, stack), mass_in(:kg, stack), length_of(stack))
+spec fn has_stack(table: Tables, stack: [Plate]) -> Bool {
+  table.allow(mass_in(:lb, stack), mass_in(:kg, stack), length_of(stack))
 }
 
 spec fn misses_nothing(
@@ -103,7 +82,7 @@ spec fn misses_nothing(
   most: Totals,
 ) -> Bool {
   table.are_free() and every heap: Heap {
-    if is_in_reach(heap.plates, plates, counts, open, most) { table.have(heap.plates) }
+    if is_in_reach(heap.plates, plates, counts, open, most) { has_stack(table, heap.plates) }
   }
 }
 
@@ -117,7 +96,7 @@ proof fn no_rows(table: Tables, plates: [Plate], counts: [Int], most: Totals) {
   claim misses_nothing(table, plates, counts, 0, most)
 
   prove every heap: Heap {
-    if is_in_reach(heap.plates, plates, counts, 0, most) { table.have(heap.plates) }
+    if is_in_reach(heap.plates, plates, counts, 0, most) { has_stack(table, heap.plates) }
   } by {
     having_nothing(heap.plates, plates)
   }
@@ -154,7 +133,7 @@ proof fn having_a_heap(
 ) {
   require misses_nothing(table, plates, counts, open, most)
   require is_in_reach(heap.plates, plates, counts, open, most)
-  claim table.have(heap.plates)
+  claim has_stack(table, heap.plates)
 }
 
 proof fn adding_plates(
@@ -194,7 +173,7 @@ proof fn one_more_row(
   claim misses_nothing(grown, plates, counts, row + 1, most)
 
   prove every heap: Heap {
-    if is_in_reach(heap.plates, plates, counts, row + 1, most) { grown.have(heap.plates) }
+    if is_in_reach(heap.plates, plates, counts, row + 1, most) { has_stack(grown, heap.plates) }
   } by {
     taking_off_row(heap.plates, plates, row)
     rest = without(heap.plates, plates[row])
@@ -217,13 +196,6 @@ spec fn mass_wanted(unit: WeightUnit, slots: [Slot]) -> Int {
 }
 
 spec fn room_in(slots: [Slot]) -> Int { slots.sum(slot => slot.copies * slot.room) }
-
-spec fn most_of(plate: Plate, slot: Slot) -> Int {
-  slot.copies * min(
-    slot.mass_in(plate.weight.unit) / plate.weight.mass(),
-    slot.room / plate.thickness.nanometers(),
-  )
-}
 
 spec fn most_in(slots: [Slot], plate: Plate) -> Int { slots.sum(slot => most_of(plate, slot)) }
 
@@ -458,14 +430,6 @@ proof fn Pile.out_of_room(self, count: Int, rest: Slot, row: Int, later: [Slot],
   claim every way: Way { not @finishes(way, rest, row + 1, later, unused) } by {
     if @finishes(way, rest, row + 1, later, unused) { fitting_few(way.stack, rest, @plates[row]) }
   }
-}
-
-spec fn is_after(next: Slot, rest: Slot, count: Int, plate: Plate) -> Bool {
-  mass = count * plate.weight.mass()
-  next.pounds == rest.pounds - (if plate.weight.unit is :lb { mass } else { 0 })
-    and next.kilos == rest.kilos - (if plate.weight.unit is :kg { mass } else { 0 })
-    and next.room == rest.room - count * plate.thickness.nanometers()
-    and next.copies == rest.copies
 }
 
 spec fn differs_only_at(now: [Int], before: [Int], row: Int) -> Bool {

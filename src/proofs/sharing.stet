@@ -44,8 +44,8 @@ spec fn is_part(part: [Int], unit: WeightUnit, kinds: [Plate], counts: [Int]) ->
 spec fn Supply.is_true_to(self, kinds: [Plate], most: Totals) -> Bool {
   is_part(@pounds, :lb, kinds, @counts)
     and is_part(@kilos, :kg, kinds, @counts)
-    and has_masses(@pound_sums, :lb, kinds, @pounds, most)
-    and has_masses(@kilo_sums, :kg, kinds, @kilos, most)
+    and has_masses(@sums.pounds, :lb, kinds, @pounds, most)
+    and has_masses(@sums.kilos, :kg, kinds, @kilos, most)
 }
 
 spec fn slot_count(want: Want, is_mirrored: Bool) -> Int {
@@ -193,7 +193,7 @@ proof fn table_has_part(
 
 spec fn are_listed(pounds: Int, kilos: Int, window: Window, supply: Supply) -> Bool {
   window.low <= pounds + kilos <= window.high
-    and any a in supply.pound_sums, b in supply.kilo_sums {
+    and any a in supply.sums.pounds, b in supply.sums.kilos {
       a.mass == pounds and b.mass == kilos and a.length + b.length <= window.sleeve
     }
 }
@@ -226,8 +226,8 @@ proof fn Task.begins_with_sums(self, supply: Supply, most: Totals) {
     one = filled[@chosen.size]
     drawing_fewer(filled, @chosen.size, @chosen.size + 1, @kinds, @counts)
     splitting_units(one.stack)
-    table_has_part(one, :lb, supply.pound_sums, @kinds, @counts, supply.pounds, most)
-    table_has_part(one, :kg, supply.kilo_sums, @kinds, @counts, supply.kilos, most)
+    table_has_part(one, :lb, supply.sums.pounds, @kinds, @counts, supply.pounds, most)
+    table_has_part(one, :kg, supply.sums.kilos, @kinds, @counts, supply.kilos, most)
   }
 }
 
