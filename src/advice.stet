@@ -3,9 +3,9 @@
 import ./demands {
   Demand, Layout, Setup, are_planned, copies_in, demand_of, is_satisfiable, satisfies,
 }
+import ./feasibility { satisfiable }
 import ./loading { mass_of, supply_of }
 import ./plan { Lift, Lot, Offer, Plan, Plate }
-import ./sharing { satisfiable }
 import ./shopping { Item, cents_of }
 import ./tax { cents_paid }
 import ./units { Money }

@@ -4,8 +4,8 @@ import ./loading {
   Loading, Target, copies_of, is_loadable, length_of, mass_of, obeys_rules, supply_of,
 }
 import ./plan { Lot, Offer, Plate }
-import ./sharing { Want }
 import ./stacks
+import ./wants { Want }
 
 part proofs/choices
 

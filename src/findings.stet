@@ -2,10 +2,10 @@
 import ./advice { Advice, Workout, is_for_sale, is_in_stock }
 import ./demands { Demand, is_satisfiable, sets_of }
 import ./effort { Limit }
+import ./feasibility { can_satisfy, satisfiable }
 import ./gaps { Cause, Neighbors, blames_truly }
 import ./ordering
 import ./plan { Lot, Plan }
-import ./sharing { can_satisfy, satisfiable }
 import ./shopping { Comparison, CutShort, Estimate, Item, Purchase, Shop, cents_of }
 import ./tax { cents_paid }
 

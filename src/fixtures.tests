@@ -1,6 +1,6 @@
 // Short ways to write values in tests.
 import ./loading { Target }
-import ./plan { Bar, Plate }
+import ./plan { Bar, Lot, Plate }
 import ./units { Length, Weight }
 
 pub fn weight(text: Str) -> Weight { Weight.read(text) else panic("a test has a bad weight") }
@@ -20,4 +20,8 @@ pub fn pair(weight_text: Str, sleeve_text: Str) -> Bar {
 
 pub fn target(on: Bar, total: Str, tolerance: Str = "0 lb") -> Target {
   Target { bar: on, weight: weight(total), tolerance: weight(tolerance) }
+}
+
+pub fn lot(count: Size, size: Str, thickness: Str) -> Lot {
+  Lot { plate: plate(size, thickness), count }
 }

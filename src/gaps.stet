@@ -6,9 +6,10 @@ import ./loader { Loader, can_load, scope_of }
 import ./loading { Target, Window, is_loadable, stack_mass }
 import ./plan { Bar, Lot, Offer }
 import ./rack { Scope }
-import ./sharing { Sharer, Want }
+import ./sharing { Sharer }
 import ./shopping { Estimate, Shop }
 import ./units
+import ./wants { Want, want_of }
 
 // Why one bar or handle can't be loaded. The first of these that's true is given.
 pub type Reason =
@@ -163,7 +164,7 @@ pub fn neighbors(lots: [Lot], target: Target, is_mirrored: Bool) -> Neighbors {
   window = target.window()
 
   // The loader is exact up to the heaviest weight that a plan can name.
-  sleeves = sharing.want_of(target).sleeves
+  sleeves = want_of(target).sleeves
   heaviest = Int(min(total_mass(lots) / sleeves, units.max_mass))
   loader =
     Loader(lots.map(lot => lot.plate), Scope { mass: heaviest, sleeve: window.sleeve, is_mirrored })

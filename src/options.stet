@@ -7,8 +7,9 @@ import ./fewest
 import ./loader { Loader, scope_of }
 import ./loading { Target, Window }
 import ./plan { Lot }
-import ./sharing { Sharer, want_of, wants_of }
+import ./sharing { Sharer }
 import ./units { Weight }
+import ./wants { want_of, wants_of }
 
 // These trade time against plate moves. They never decide whether a weight can be loaded.
 const options_per_set = 48

@@ -1,9 +1,9 @@
 import random
 import ./demands { Layout }
+import ./feasibility { can_satisfy }
 import ./fixtures { bar, pair, plate, weight }
 import ./loading { Loading }
 import ./model
-import ./sharing
 
 // Describes each set on a 45 lb bar, given the number of plates of each size in pounds.
 fn sets_for(stock: [(Int, Size)], totals: [Int], tolerance: Str = "0 lb") -> List<Text> {
@@ -160,7 +160,7 @@ test "a lift whose sleeves can match takes no more moves than the plain way" (
     Target { bar: on, weight: weight("{total}{model.pick(edit rng, ["", ".3"])} lb"), tolerance }
   })
 
-  targets = drawn.filter(target => sharing.can_satisfy(lots, Demand { first: target }, true))
+  targets = drawn.filter(target => can_satisfy(lots, Demand { first: target }, true))
   if targets.is_empty() { return }
   found = setups_for(lots, targets, is_mirrored).map(set => set else panic("it can be loaded"))
   plain = fewest_through(model.plain_stacks(lots, targets)) * model.sleeve_count(on) / 2

@@ -2,7 +2,7 @@ import random
 import ./fixtures { bar, plate, weight }
 import ./loading { Target }
 import ./model
-import ./sharing { totals_of, want_of, whole_of }
+import ./wants { totals_of, want_of, whole_of }
 
 // He owns two 5 kg plates. 10 lb plates are sold cheap and thick, or dear and thin.
 fn may_afford(sleeve: Str, cents: Int, next: Int = 0) -> Bool {

@@ -8,17 +8,16 @@ import ./counts { Counts, Stacks, added, counts_in, first_over, total_of, with_c
 import ./demands { Demand, Layout, Setup, copies_in, copies_on, is_satisfiable, satisfies, sets_up }
 import ./effort
 import ./loader { Loader, scope_of }
-import ./loading {
-  Loading, Target, Window, copies_of, is_loadable, length_of, mass_of, meets, supply_of,
-}
+import ./loading { Loading, Target, Window, copies_of, length_of, mass_of, meets, supply_of }
 import ./piles { Filled, GaveUp, Pile, can_fill, copies_taken, fills, fits, is_drawn }
 import ./plan { Lot, Plate }
 import ./rack { are_drawn_from }
-import ./slots { Copies, Slot, Totals }
+import ./slots { Slot, Totals }
 import ./stacks as stack_facts { mass_in, part_in }
 import ./sums { Sum, covers, is_free_table }
 import ./tables { Tables }
 import ./units { WeightUnit }
+import ./wants { Want, is_shaped, slot_count, totals_of, want_of, whole_of }
 
 part dividing, proofs/dividing, proofs/sharing
 
@@ -34,54 +33,6 @@ const first_turn = 1_000_000
 
 // A search of a pile gets this part of a turn, so that it leaves time for others.
 const fills_per_turn = 10
-
-// What a bar or a pair asks for: the same mass on each of its sleeves.
-pub data Want { window: Window, sleeves: Copies }
-
-// How many plates of one kind the sleeves could hold between them.
-pub fn Want.room_for(self, plate: Plate) -> Int {
-  @sleeves
-    * min(max(@window.high, 0) / plate.weight.mass(), @window.sleeve / plate.thickness.nanometers())
-}
-
-pub fn want_of(target: Target) -> Want {
-  Want { window: target.window(), sleeves: if target.bar.is_pair { 4 } else { 2 } }
-}
-
-pub fn wants_of(demand: Demand) -> List<Want> {
-  second = demand.second else return [want_of(demand.first)]
-  [want_of(demand.first), want_of(second)]
-}
-
-// What all the sleeves have to meet between them.
-pub fn whole_of(wants: [Want]) -> Window {
-  Window {
-    low: wants.sum(want => want.sleeves * want.window.low),
-    high: wants.sum(want => want.sleeves * want.window.high),
-    sleeve: wants.sum(want => want.sleeves * want.window.sleeve),
-  }
-}
-
-// The smallest totals that cover all of these windows.
-pub fn totals_of(wholes: [Window]) -> Totals {
-  var most = Totals { mass: 0, length: 0 }
-  for whole in wholes {
-    most.mass = max(most.mass, whole.high)
-    most.length = max(most.length, whole.sleeve)
-  }
-
-  most
-}
-
-fn Want.slots(self, pounds: Int, kilos: Int, is_mirrored: Bool) -> List<Slot> {
-  claim result.size == slot_count(self, is_mirrored)
-  claim every slot in result {
-    slot.pounds == pounds and slot.kilos == kilos and is_shaped(slot, self, is_mirrored)
-  }
-
-  slot = Slot { pounds, kilos, room: @window.sleeve, copies: 1 }
-  if is_mirrored { [Slot { ..slot, copies: @sleeves }] } else { List.filled(@sleeves, slot) }
-}
 
 // A pile, and the answers that it has given. A search for purchases asks many times over. `dense`
 // has the same plates, and is built if they have to be dealt.
@@ -341,80 +292,4 @@ pub fn Sharer.find(
 
     length *= 3
   }
-}
-
-fn layout_of(stacks: [Counts], demand: Demand, loader: Loader) -> Layout {
-  sleeves = stacks.map(stack => loader.plates_of(stack))
-  split = want_of(demand.first).sleeves
-  Layout {
-    first: Setup.of_sleeves(sleeves[..split]),
-    second: if demand.second is none { none } else { Setup.of_sleeves(sleeves[split..]) },
-  }
-}
-
-// Returns those of the pairs and rounds that these plates can load. The search is proved to miss
-// nothing, and what it does find is checked here.
-fn shareable(lots: [Lot], wanted: [Demand], is_mirrored: Bool) -> List<Demand> {
-  claim result == wanted.filter(demand => is_satisfiable(demand, lots, is_mirrored))
-
-  loader = Loader(lots.map(lot => lot.plate), scope_of([], is_mirrored))
-  counts = loader.counts_of(lots)
-  var sharer = Sharer(loader, wanted.map(demand => wants_of(demand)))
-  var loaded = List<Demand>()
-  for at, demand in wanted {
-    invariant loaded == wanted[..at].filter(done => is_satisfiable(done, lots, is_mirrored))
-
-    wants = wants_of(demand)
-    proof layouts_are_shared(demand, wants, lots, loader.kinds, counts, is_mirrored)
-    stacks = sharer.find(counts, wants) else continue
-
-    if not layout_of(stacks, demand, loader).is_valid(demand, lots, is_mirrored) {
-      panic("the sharer broke a rule")
-    }
-
-    loaded.push(demand)
-  }
-
-  loaded
-}
-
-// Returns those of the demands that these plates can load.
-pub fn satisfiable(lots: [Lot], wanted: [Demand], is_mirrored: Bool) -> List<Demand> {
-  claim result == wanted.filter(demand => is_satisfiable(demand, lots, is_mirrored))
-
-  prove every demand: Demand {
-    if demand.is_single() {
-      is_satisfiable(demand, lots, is_mirrored) == is_loadable(demand.first, lots, is_mirrored)
-    }
-  } by {
-    demands.single_is_a_bar(demand, lots, is_mirrored)
-  }
-
-  singles = wanted.filter(demand => demand.is_single()).map(demand => demand.first)
-  alone = Set.of(loader.loadable(lots, singles, is_mirrored))
-  shared = Set.of(shareable(lots, wanted.filter(demand => not demand.is_single()), is_mirrored))
-  prove every demand in wanted {
-    if demand.is_single() {
-      singles.has(demand.first)
-        and alone.has(demand.first) == is_satisfiable(demand, lots, is_mirrored)
-    }
-  }
-
-  prove every demand in wanted {
-    if not demand.is_single() {
-      shared.has(demand) == is_satisfiable(demand, lots, is_mirrored)
-    }
-  }
-
-  wanted.filter(demand => if demand.is_single() {
-    alone.has(demand.first)
-  } else {
-    shared.has(demand)
-  })
-}
-
-pub fn can_satisfy(lots: [Lot], demand: Demand, is_mirrored: Bool) -> Bool {
-  claim result == is_satisfiable(demand, lots, is_mirrored)
-
-  not satisfiable(lots, [demand], is_mirrored).is_empty()
 }

@@ -8,8 +8,9 @@ import ./loading { Window }
 import ./plan { Lot, Offer }
 import ./price_floor { PriceFloor }
 import ./rack { Sides }
-import ./sharing { Sharer, Want, totals_of, wants_of, whole_of }
+import ./sharing { Sharer }
 import ./units { Money }
+import ./wants { Want, totals_of, wants_of, whole_of }
 
 part fallback
 

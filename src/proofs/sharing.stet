@@ -48,14 +48,6 @@ spec fn Supply.is_true_to(self, kinds: [Plate], most: Totals) -> Bool {
     and has_masses(@sums.kilos, :kg, kinds, @kilos, most)
 }
 
-spec fn slot_count(want: Want, is_mirrored: Bool) -> Int {
-  if is_mirrored { 1 } else { want.sleeves }
-}
-
-spec fn is_shaped(slot: Slot, want: Want, is_mirrored: Bool) -> Bool {
-  slot.room == want.window.sleeve and slot.copies == if is_mirrored { want.sleeves } else { 1 }
-}
-
 // They're the stacks of one bar or pair.
 spec fn serves(filled: [Filled], want: Want, is_mirrored: Bool) -> Bool {
   filled.size == slot_count(want, is_mirrored)
@@ -386,7 +378,7 @@ proof fn setting_up(setup: Setup, target: Target, want: Want, is_mirrored: Bool)
   }
 }
 
-spec fn is_tally(counts: [Int], kinds: [Plate], lots: [Lot]) -> Bool {
+pub spec fn is_tally(counts: [Int], kinds: [Plate], lots: [Lot]) -> Bool {
   counts.size == kinds.size
     and (every plate: Plate {
       if supply_of(lots, plate) > 0 { kinds.has(plate) }
@@ -430,7 +422,7 @@ proof fn layout_is_shared(
   }
 }
 
-spec fn are_wants_of(wants: [Want], demand: Demand) -> Bool {
+pub spec fn are_wants_of(wants: [Want], demand: Demand) -> Bool {
   wants.get(0) == want_of(demand.first) and match demand.second {
     some(second) => wants.size == 2 and wants[1] == want_of(second)
     none => wants.size == 1
@@ -438,7 +430,7 @@ spec fn are_wants_of(wants: [Want], demand: Demand) -> Bool {
 }
 
 // Whatever layout obeys the rules, the search is asked a question that it answers.
-proof fn layouts_are_shared(
+pub proof fn layouts_are_shared(
   demand: Demand,
   wants: [Want],
   lots: [Lot],
