@@ -9,9 +9,10 @@ import ./demands { Demand, Layout, Setup, copies_in, copies_on, is_satisfiable, 
 import ./effort
 import ./loader { Loader, scope_of }
 import ./loading { Loading, Target, Window, copies_of, length_of, mass_of, meets, supply_of }
-import ./piles { Filled, GaveUp, Pile, can_fill, copies_taken, fills, fits, is_drawn }
+import ./piles { Filled, GaveUp, can_fill, copies_taken, fills, fits, is_drawn }
 import ./plan { Lot, Plate }
 import ./rack { are_drawn_from }
+import ./shelves { Shelves }
 import ./slots { Slot, Totals }
 import ./stacks as stack_facts { mass_in, part_in }
 import ./sums { Sum, covers, is_free_table }
@@ -21,12 +22,6 @@ import ./wants { Want, is_shaped, slot_count, totals_of, want_of, whole_of }
 
 part dividing, proofs/dividing, proofs/sharing
 
-// Bounds the memory that remembered piles take. They can always be built again.
-const max_remembered_sums = 1_000_000
-
-// A remembered answer takes about as much memory as this many sums.
-const sums_per_answer = 40
-
 // The effort that each of a round's searches gets on its first turn, which is about a millisecond.
 // That's enough for most questions.
 const first_turn = 1_000_000
@@ -34,23 +29,17 @@ const first_turn = 1_000_000
 // A search of a pile gets this part of a turn, so that it leaves time for others.
 const fills_per_turn = 10
 
-// A pile, and the answers that it has given. A search for purchases asks many times over. `dense`
-// has the same plates, and is built if they have to be dealt.
-type Shelf { pile: Pile, dense: Pile? = none, answers: Map<List<Slot>, Frozen<Stacks>?> = Map() }
-
 pub type Sharer {
   // Each kind of plate once, heaviest first.
   pub readonly kinds: List<Plate>,
-  pub readonly most: Totals,
   pub readonly is_mirrored: Bool,
   // For a bar of a round by itself.
   loader: Loader,
-  shelves: Map<Counts, Shelf> = Map(),
-  sum_count: Int = 0,
+  shelves: Shelves,
   // The effort that its answers have taken so far.
   pub readonly spent: Int = 0,
 }
-  claim every counts, shelf in @shelves { shelf.is_true_to(@kinds, counts, @most) }
+  claim @shelves.kinds == @kinds
   claim @loader.kinds == @kinds and @loader.scope.is_mirrored == @is_mirrored
 
 // It counts plates as `loader` does, and is mirrored if that is. `wanted` has the wants of each
@@ -62,32 +51,10 @@ pub fn Sharer.new(loader: Loader, wanted: [List<Want>]) -> Sharer {
   windows = wanted.flat_map(wants => wants.map(want => want.window))
   Sharer {
     kinds: loader.kinds,
-    most: totals_of(wanted.map(wants => whole_of(wants))),
     is_mirrored,
     loader: loader.with_scope(scope_of(windows, is_mirrored)),
+    shelves: Shelves(loader.kinds, totals_of(wanted.map(wants => whole_of(wants)))),
   }
-}
-
-fn Sharer.stock(edit self, counts: [Int]) {
-  claim @is_like(old self) and @shelves.has(counts)
-
-  if @shelves.has(counts) { return }
-  if @sum_count > max_remembered_sums {
-    @shelves.clear()
-    @sum_count = 0
-  }
-
-  pile = Pile(@kinds, counts, @most)
-  @sum_count += pile.sum_count() + sums_per_answer
-  @spent += pile.sum_count() * effort.per_pile_sum
-  @shelves[counts] = Shelf { pile }
-}
-
-fn Sharer.sums_of(edit self, counts: [Int]) -> Tables {
-  claim @is_like(old self) and result.are_free() and has_sums(result, @kinds, counts, @most)
-
-  @stock(counts)
-  @shelves[counts].pile.sums()
 }
 
 // What a search may spend before it gives up: `per_fill` on each search of a pile, and in all as
@@ -101,38 +68,12 @@ fn Turn.check(self, spent: Int) {
   if @cutoff is some(most) and spent > most { fail TurnOver {} }
 }
 
-fn Sharer.deal(edit self, counts: [Int], slots: [Slot], max_effort: Int) -> Stacks? {
-  claim @is_like(old self) and @shelves.has(counts)
-  claim if succeeds and result is none { not can_fill(slots, @kinds, counts) }
-
-  edit shelf = @shelves[counts]
-  if shelf.dense is none {
-    built = Pile(@kinds, counts, @most, :densest)
-    @sum_count += built.sum_count()
-    @spent += built.sum_count() * effort.per_pile_sum
-    shelf.dense = built
-  }
-
-  dense = shelf.dense else panic("it was just built")
-  dense.deal(slots, max_effort, edit @spent)
-}
-
 fn Sharer.fill(edit self, counts: [Int], slots: [Slot], turn: Turn) -> Frozen<Stacks>? {
   claim @is_like(old self)
   claim if succeeds and result is none { not can_fill(slots, @kinds, counts) }
 
   turn.check(@spent)
-  @stock(counts)
-  @spent += effort.per_pile_question
-  if @shelves[counts].answers.get(slots) is some(known) { return known }
-  stacks = @shelves[counts].pile.fill(slots, turn.per_fill, edit @spent) catch GaveUp(_) {
-    @deal(counts, slots, turn.per_fill)
-  }
-
-  found = stacks.map(each_slot => Frozen.of(each_slot))
-  @shelves[counts].answers[slots] = found
-  @sum_count += sums_per_answer
-  found
+  @shelves.fill(counts, slots, turn.per_fill, edit @spent)
 }
 
 // The plates that a question is about: all of them, and each unit's with the sums that they make.
@@ -159,9 +100,9 @@ fn Sharer.share_out(
   turn: Turn,
 ) -> Stacks? {
   require wants.size >= 1
-    and wants[0].window.high <= @most.mass
-    and wants[0].window.sleeve <= @most.length
-  proved require supply.is_true_to(@kinds, @most)
+    and wants[0].window.high <= @shelves.most.mass
+    and wants[0].window.sleeve <= @shelves.most.length
+  proved require supply.is_true_to(@kinds, @shelves.most)
   spec task = Task {
     chosen,
     wants,
@@ -187,7 +128,7 @@ fn Sharer.share_out(
 
     @spent += effort.per_share
     in_kilos = sums.between(supply.sums.kilos, window.low - a.mass, window.high - a.mass)
-    proof task.begins_with_sums(supply, @most)
+    proof task.begins_with_sums(supply, @shelves.most)
     for j, b in in_kilos {
       invariant @is_like(old self)
       invariant is_undecided
@@ -219,7 +160,7 @@ fn Sharer.share_out(
   }
 
   if is_undecided { fail GaveUp {} }
-  proof task.begins_with_sums(supply, @most)
+  proof task.begins_with_sums(supply, @shelves.most)
   none
 }
 
@@ -234,7 +175,11 @@ fn Sharer.find_in_order(edit self, counts: [Int], wants: [Want], turn: Turn) -> 
   if wants.any(want => want.window.high < 0) { return none }
   pounds = counts_in(:lb, @kinds, counts)
   kilos = counts_in(:kg, @kinds, counts)
-  by_unit = Tables { pounds: @sums_of(pounds).pounds, kilos: @sums_of(kilos).kilos }
+  by_unit = Tables {
+    pounds: @shelves.sums_of(pounds, edit @spent).pounds,
+    kilos: @shelves.sums_of(kilos, edit @spent).kilos,
+  }
+
   supply = Supply { counts, pounds, kilos, sums: by_unit }
 
   // If the second bar can't be loaded alone, there's no use in trying every way to load the first.

@@ -2,23 +2,7 @@ part of sharing
 
 // The sharers differ only in what they remember.
 pub spec fn Sharer.is_like(self, other: Sharer) -> Bool {
-  @kinds == other.kinds and @most == other.most and @is_mirrored == other.is_mirrored
-}
-
-spec fn Shelf.is_true_to(self, kinds: [Plate], counts: [Int], most: Totals) -> Bool {
-  @pile.is_made_of(kinds, counts, most)
-    and (if @dense is some(dense) { dense.is_made_of(kinds, counts, most) })
-    and every slots, answer in @answers {
-      if answer is none { not can_fill(slots, kinds, counts) }
-    }
-}
-
-spec fn has_sums(table: Tables, kinds: [Plate], counts: [Int], most: Totals) -> Bool {
-  every slot: Slot {
-    if slot.is_within(most) and can_fill([slot], kinds, counts) {
-      table.allow(slot.pounds, slot.kilos, slot.room)
-    }
-  }
+  @kinds == other.kinds and @shelves.are_like(other.shelves) and @is_mirrored == other.is_mirrored
 }
 
 spec fn has_masses(
