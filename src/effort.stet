@@ -40,3 +40,28 @@ pub data Limit { search: Size, fallback: Size }
 
 // Three to five seconds, so that any search that needs under three can finish, and about one more.
 pub const usual_limit = Limit { search: 3_800_000_000, fallback: 1_000_000_000 }
+
+// A search took all the effort that it was allowed, which says nothing about whether the plates
+// would do.
+pub data GaveUp {}
+
+// The length of a search's first turn at sharing plates out, which is about a millisecond. That's
+// enough for most questions. Each turn after it is longer by a factor.
+pub const first_turn = 1_000_000
+pub const turn_growth = 3
+
+// A search of a pile gets this part of a turn, so that it leaves time for others.
+const fills_per_turn = 10
+
+// What a search may spend before it gives up: `per_fill` on each search of a pile, and in all as
+// much as takes the sharer to the `cutoff`.
+pub data Turn { per_fill: Int, cutoff: Int? }
+
+// A turn for a sharer that has `spent` so far. It has a cutoff only if another search is waiting.
+pub fn Turn.new(length: Int, spent: Int, has_rival: Bool) -> Turn {
+  Turn { per_fill: length / fills_per_turn, cutoff: if has_rival { spent + length } else { none } }
+}
+
+pub fn Turn.check(self, spent: Int) {
+  if @cutoff is some(most) and spent > most { fail GaveUp {} }
+}

@@ -6,7 +6,7 @@
 // scarcest kind and lets each sleeve have all of the others, then shares out the two scarcest, and
 // so on.
 import ./counts { Counts }
-import ./effort
+import ./effort { GaveUp }
 import ./loading { copies_of, length_of }
 import ./plan { Plate }
 import ./slots { Slot, Totals, is_after, most_of }
@@ -121,10 +121,6 @@ fn weighs_enough(plates: [Plate], unused: [Int], slots: [Slot], unit: WeightUnit
 
   missing <= 0
 }
-
-// A search took all the effort that it was allowed, which says nothing about whether the plates
-// would do.
-pub data GaveUp {}
 
 type Search {
   // The rows before this one aren't shared out.

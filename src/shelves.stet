@@ -1,8 +1,8 @@
 // Remembers piles, and the answers that they've given. A search for purchases asks about the same
 // plates many times over.
 import ./counts { Counts, Stacks }
-import ./effort
-import ./piles { GaveUp, Pile, can_fill }
+import ./effort { GaveUp }
+import ./piles { Pile, can_fill }
 import ./plan { Plate }
 import ./slots { Slot, Totals }
 import ./tables { Tables }
@@ -13,14 +13,17 @@ const max_remembered_sums = 1_000_000
 // A remembered answer takes about as much memory as this many sums.
 const sums_per_answer = 40
 
+// What a search for some stacks found out. It's undecided if it ran out of effort.
+pub type Answer = found(Frozen<Stacks>) | impossible | undecided
+
 // `dense` has the same plates as `pile`, and is built if they have to be dealt.
-type Shelf { pile: Pile, dense: Pile? = none, answers: Map<List<Slot>, Frozen<Stacks>?> = Map() }
+type Shelf { pile: Pile, dense: Pile? = none, answers: Map<List<Slot>, Answer> = Map() }
 
 spec fn Shelf.is_true_to(self, kinds: [Plate], counts: [Int], most: Totals) -> Bool {
   @pile.is_made_of(kinds, counts, most)
     and (if @dense is some(dense) { dense.is_made_of(kinds, counts, most) })
     and every slots, answer in @answers {
-      if answer is none { not can_fill(slots, kinds, counts) }
+      if answer is :impossible { not can_fill(slots, kinds, counts) }
     }
 }
 
@@ -104,19 +107,19 @@ pub fn Shelves.fill(
   slots: [Slot],
   max_effort: Int,
   edit spent: Int,
-) -> Frozen<Stacks>? {
+) -> Answer {
   claim @are_like(old self)
-  claim if succeeds and result is none { not can_fill(slots, @kinds, counts) }
+  claim if result is :impossible { not can_fill(slots, @kinds, counts) }
 
   @stock(counts, edit spent)
   spent += effort.per_pile_question
   if @by_counts[counts].answers.get(slots) is some(known) { return known }
   stacks = @by_counts[counts].pile.fill(slots, max_effort, edit spent) catch GaveUp(_) {
-    @deal(counts, slots, max_effort, edit spent)
+    @deal(counts, slots, max_effort, edit spent) catch GaveUp(_) { return :undecided }
   }
 
-  found = stacks.map(each_slot => Frozen.of(each_slot))
-  @by_counts[counts].answers[slots] = found
+  answer: Answer = if take stacks is some(found) { :found(Frozen.of(found)) } else { :impossible }
+  @by_counts[counts].answers[slots] = answer
   @sum_count += sums_per_answer
-  found
+  answer
 }
