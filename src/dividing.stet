@@ -6,9 +6,6 @@ part of sharing
 // The most plates that one bar of a round may have, and a way to load it from those.
 type Portion { want: Want, counts: Counts, stacks: Stacks }
 
-// Dividing asks the same racks over and over, so most of the work is in looking through their sums.
-fn Sharer.loader_spent(self) -> Int { @loader.spent + @loader.share_count * effort.per_share }
-
 // Returns none if the bar or pair can't be loaded from these plates.
 fn Sharer.portion(edit self, want: Want, counts: [Int], turn: Turn) -> Portion? {
   claim @is_like(old self)
@@ -21,9 +18,9 @@ fn Sharer.portion(edit self, want: Want, counts: [Int], turn: Turn) -> Portion? 
 
   turn.check(@spent)
   proof bar_is_a_loading(want, @kinds, counts, @is_mirrored)
-  before = @loader_spent()
+  before = @loader.spent
   found = @loader.find(counts, want.window)
-  @spent += @loader_spent() - before
+  @spent += @loader.spent - before
   sides = try found
   Portion { want, counts, stacks: [sides.left, sides.right] }
 }

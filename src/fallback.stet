@@ -21,7 +21,7 @@ fn Basket.lines(self) -> List<Int> {
 // for the weights that it loses, or after `cutoff` just the heaviest.
 fn Shop.cut_down(edit self, start: Basket, max_cents: Int, goals: [Int], cutoff: Int) -> Basket {
   var basket = copy start
-  while basket.cents > max_cents and @spent() < cutoff {
+  while basket.cents > max_cents and @spent().effort < cutoff {
     smaller = basket.lines().map(at => {
       var packs = copy basket.packs
       packs[at] -= 1
@@ -57,7 +57,7 @@ fn Shop.better_with(
   cutoff: Int,
 ) -> Basket? {
   for (wanted, cents) in [(basket.loads + 1, max_cents), (basket.loads, basket.cents - 1)] {
-    var search = Search { wanted, max_cents: cents, packs: kept, cutoff }
+    var search = Search { wanted, max_cents: cents, packs: kept, stop: :cut_off(cutoff) }
     @branch(0, goals, edit search)
     if search.best is some(packs) { return @basket_of(packs, goals) }
   }
@@ -99,19 +99,19 @@ fn Shop.fill_in(
 ) {
   has_list = not rows.is_empty()
   start: List<Int> =
-    found else rows.last()?.packs else @without_budget(goals, late_effort_over_budget).0
-  cutoff = @spent() + max_effort
+    found else rows.last()?.packs else @without_budget(goals, effort.late_over_budget).0
+  cutoff = @spent().effort + max_effort
   var row = @basket_of(start, goals), limit = max_cents
   while rows.size < row_count and limit >= 0 {
     row = @cut_down(row, limit, goals, cutoff)
-    halfway = (@spent() + cutoff) / 2  // The other half is for the rows below.
+    halfway = (@spent().effort + cutoff) / 2  // The other half is for the rows below.
     while @better_than(row, limit, goals, halfway) is some(better) { row = better }
 
     // It takes the place of any row that it beats, even the list.
     rows.retain(dearer => dearer.loads > row.loads)
     rows.push(row)
     limit = row.cents - 1
-    if @spent() >= cutoff { break }
+    if @spent().effort >= cutoff { break }
   }
 
   if has_list { return }

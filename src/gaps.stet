@@ -2,6 +2,7 @@
 import ./counts { Counts }
 import ./demands { Demand }
 import ./divisors { Divisors, are_to_blame }
+import ./effort { Allowance }
 import ./loader { Loader, can_load, scope_of }
 import ./loading { Target, Window, is_loadable, stack_mass }
 import ./plan { Bar, Lot, Offer }
@@ -34,9 +35,6 @@ pub type Cause =
 
 const endless_sleeve = 1 << 60
 
-// About a third of a second.
-const patience_per_gap = 10_000_000
-
 fn can_meet(lots: [Lot], window: Window, is_mirrored: Bool) -> Bool {
   var loader = Loader(lots.map(lot => lot.plate), scope_of([window], is_mirrored))
   loader.find(loader.counts_of(lots), window) is not none
@@ -46,18 +44,18 @@ fn total_mass(lots: [Lot]) -> i128 { lots.sum(lot => i128(lot.count) * lot.plate
 
 // Finds extra plates, of the kinds that he has, that would load the demand. If every plate has the
 // same price, the cheapest purchase is the one with the fewest plates.
-fn extras_for(lots: [Lot], demand: Demand, is_mirrored: Bool, patience: Int) -> Estimate {
+fn extras_for(lots: [Lot], demand: Demand, is_mirrored: Bool, allowed: Allowance) -> Estimate {
   kinds = Set.of(lots.filter(lot => lot.count > 0).map(lot => lot.plate)).keys()
   offers = kinds.map(plate => Offer { plate, pack: :each, price: 1, stock: none })
   var shop = Shop(lots, offers, [demand], is_mirrored)
-  shop.estimate(patience)
+  shop.estimate(allowed)
 }
 
-fn shortage(lots: [Lot], target: Target, is_mirrored: Bool, patience: Int) -> Reason {
+fn shortage(lots: [Lot], target: Target, is_mirrored: Bool, allowed: Allowance) -> Reason {
   claim result is not :divisors(_)
 
   handle = Target { ..target, bar: Bar { ..target.bar, is_pair: false } }
-  found = extras_for(lots, Demand { first: handle }, is_mirrored, patience)
+  found = extras_for(lots, Demand { first: handle }, is_mirrored, allowed)
   if found.purchase.loads == 0 { return :wrong_sizes }
   extras = found.purchase.items.map(item => item.lot())
   if found.is_cheapest { :too_few(extras) } else { :more_would_do(extras) }
@@ -76,7 +74,7 @@ pub fn explain(lots: [Lot], target: Target, is_mirrored: Bool) -> Reason {
 
   if divisors.blocking(lots, target) is some(found) { return :divisors(found) }
   if can_meet(lots, Window { ..window, sleeve: endless_sleeve }, is_mirrored) { return :sleeve }
-  shortage(lots, target, is_mirrored, patience_per_gap)
+  shortage(lots, target, is_mirrored, effort.for_gap)
 }
 
 // A pair or a round blames the first of its bars that can't be loaded alone, just if there is one.
@@ -99,7 +97,7 @@ pub fn cause_of(
   lots: [Lot],
   demand: Demand,
   is_mirrored: Bool,
-  patience: Int = patience_per_gap,
+  allowed: Allowance = effort.for_gap,
 ) -> Cause {
   claim blames_truly(result, lots, demand, is_mirrored)
 
@@ -109,7 +107,7 @@ pub fn cause_of(
     }
   }
 
-  found = extras_for(lots, demand, is_mirrored, patience)
+  found = extras_for(lots, demand, is_mirrored, allowed)
   if found.purchase.loads == 0 {
     panic("with enough plates, each bar can be loaded as it is alone")
   }

@@ -26,8 +26,8 @@ test "each kind of gap gets its own reason" {
 
 test "extra plates aren't called the fewest if the search was cut short" {
   extras: List<Lot> = [Lot { plate: plate("10 lb", "1 in"), count: 1 }]
-  expect shortage(lots(), target("85 lb"), false, 0) == :more_would_do(extras)
-  expect shortage(lots(), target("75 lb"), false, 0) == :wrong_sizes
+  expect shortage(lots(), target("85 lb"), false, Allowance { rough: 0 }) == :more_would_do(extras)
+  expect shortage(lots(), target("75 lb"), false, Allowance { rough: 0 }) == :wrong_sizes
 }
 
 test "the neighbors of a gap" {
@@ -156,7 +156,7 @@ test "bars that can each be loaded alone ask for the plates to load them at once
   round = Demand { first: target("95 lb"), second: on_pair("60 lb") }
   extras: List<Lot> = [Lot { plate: plate("25 lb", "2 in"), count: 2 }]
   expect cause_of(lots(), round, false) == :at_once(extras, true)
-  expect cause_of(lots(), round, false, patience: 0) == :at_once(extras, false)
+  expect cause_of(lots(), round, false, Allowance { rough: 0 }) == :at_once(extras, false)
 }
 
 test "a pair's neighbors are the nearest that the model can load on both handles" (

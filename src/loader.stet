@@ -4,7 +4,7 @@
 // sides balance just when their pounds do and their kilograms do. Each unit therefore gets a small
 // rack of its own, and they meet only in the total and on the sleeve.
 import ./counts { Counts, added, counts_in }
-import ./effort
+import ./effort { LoaderJob }
 import ./loading {
   Loading, Target, Window, is_loadable, length_of, mass_of, meets, obeys_rules, supply_of,
 }
@@ -55,12 +55,11 @@ pub type Loader {
   // Each kind of plate once, heaviest first.
   pub readonly kinds: List<Plate>,
   pub readonly scope: Scope,
+  job: LoaderJob = :single_bars,
   pounds: Racks = Racks { unit: :lb },
   kilos: Racks = Racks { unit: :kg },
   // The effort that its answers have taken so far.
   pub readonly spent: Int = 0,
-  // How many ways to share a side it has looked at, which `spent` leaves out.
-  pub readonly share_count: Int = 0,
 }
   claim @pounds.unit is :lb and @pounds.are_true_to(@kinds, @scope)
   claim @kilos.unit is :kg and @kilos.are_true_to(@kinds, @scope)
@@ -86,11 +85,11 @@ pub fn Loader.new(plates: [Plate], scope: Scope) -> Loader {
   Loader { kinds, scope }
 }
 
-// A new loader for the same kinds of plate.
-pub fn Loader.with_scope(self, scope: Scope) -> Loader {
+// A new loader for the same kinds of plate, for the bars of a round.
+pub fn Loader.for_dividing(self, scope: Scope) -> Loader {
   claim result.kinds == @kinds and result.scope == scope
 
-  Loader { kinds: @kinds, scope }
+  Loader { kinds: @kinds, scope, job: :dividing }
 }
 
 pub fn Loader.kind_of(self, plate: Plate) -> Int {
@@ -155,8 +154,8 @@ fn first_shared(
   edit pounds: Rack,
   edit kilos: Rack,
   window: Window,
+  job: LoaderJob,
   edit spent: Int,
-  edit share_count: Int,
 ) -> Sides? {
   claim pounds.has_plates_of(old pounds) and kilos.has_plates_of(old kilos)
   claim if result is none {
@@ -174,7 +173,7 @@ fn first_shared(
     }
 
     in_kilos = sums.between(kilo_sums, window.low - a.mass, window.high - a.mass)
-    share_count += 1 + in_kilos.size
+    spent += (1 + in_kilos.size) * job.per_share
     for j, b in in_kilos {
       invariant pounds.has_plates_of(old pounds) and kilos.has_plates_of(old kilos)
       invariant every done in in_kilos[..j] {
@@ -223,7 +222,7 @@ pub fn Loader.find(edit self, counts: [Int], window: Window) -> Sides? {
   }
 
   @spent += effort.per_question
-  first_shared(edit pounds, edit kilos, window, edit @spent, edit @share_count)
+  first_shared(edit pounds, edit kilos, window, @job, edit @spent)
 }
 
 // A table in which a sum's cost is the fewest plates that make it, however thick they are.

@@ -41,7 +41,7 @@ pub fn Sharer.new(loader: Loader, wanted: [List<Want>]) -> Sharer {
   Sharer {
     kinds: loader.kinds,
     is_mirrored,
-    loader: loader.with_scope(scope_of(windows, is_mirrored)),
+    loader: loader.for_dividing(scope_of(windows, is_mirrored)),
     shelves: Shelves(loader.kinds, totals_of(wanted.map(wants => whole_of(wants)))),
   }
 }

@@ -2,7 +2,7 @@
 import ./choices { Choice, lightest_first }
 import ./counts { Counts, is_within, total_of }
 import ./demands { Demand }
-import ./effort { Limit }
+import ./effort { Allowance, Limit, Spent, Stop }
 import ./loader { Loader, scope_of }
 import ./loading { Window }
 import ./plan { Lot, Offer }
@@ -13,25 +13,6 @@ import ./units { Money }
 import ./wants { Want, totals_of, wants_of, whole_of }
 
 part fallback
-
-// A side search's patience is counted in the sums of the tables that it looks at, and this many
-// more for each branch. That's rougher than effort.stet's measure, but using that one here would
-// change what those searches find. It isn't timed, so a plan always gets the same report.
-const work_per_branch = 200
-
-// Sharing plates out counts against it too, at this rate.
-const effort_per_work = 10
-
-// A few seconds, for a purchase that he can't make anyway.
-const patience_over_budget = 200_000_000
-
-// Patience leaves out the loader's work, which grows with the price list, so that search is held to
-// this much effort too. It gets less if the searches within the budget have used up all of theirs.
-const effort_over_budget = 4_000_000_000
-const late_effort_over_budget = 1_000_000_000
-
-// About a second. Free plates can make any number of purchases tie.
-const patience_for_ties = 50_000_000
 
 // No round takes more plates than this, even if they're the lightest that a plan can name.
 const max_packs = 8 * (units.max_mass / units.WeightUnit.lb.thousandth)
@@ -122,6 +103,7 @@ pub type Shop {
   goals: List<Goal>,
   branch_count: Int = 0,
   bounds_spent: Int = 0,
+  rough_spent: Int = 0,
   // The answer of `without_budget`, which can be needed twice.
   known_without_budget: (List<Int>, Bool)? = none,
 }
@@ -146,12 +128,12 @@ pub fn Shop.new(owned: [Lot], offers: [Offer], wanted: [Demand], is_mirrored: Bo
 
 fn Shop.spent_on_sharing(self) -> Int { @sharer.spent + @bounds_spent }
 
-// The effort that all of its searches have taken so far.
-fn Shop.spent(self) -> Int {
-  @branch_count * @choices.size * effort.per_branch_offer
-    + @loader.spent
-    + @spent_on_sharing()
-    + @floor.spent
+fn Shop.spent(self) -> Spent {
+  on_branches = @branch_count * @choices.size * effort.per_branch_offer
+  Spent {
+    effort: on_branches + @loader.spent + @spent_on_sharing() + @floor.spent,
+    rough: @rough_spent,
+  }
 }
 
 fn Shop.counts_with(self, packs: [Int]) -> Counts {
@@ -238,38 +220,24 @@ type Search {
   packs: List<Int>,
   best: List<Int>? = none,
   refuses_spares: Bool = false,
-  // How much more work it may do before it settles for `best`, if there's a limit.
-  patience: Int? = none,
-  // It also settles once the shop has spent this much effort.
-  settles_at: Int? = none,
-  // It stops once the shop has spent this much effort, even if it has found nothing.
-  cutoff: Int? = none,
+  stop: Stop,
   is_cut_short: Bool = false,
-}
-
-fn Search.spend(edit self, work: Int) {
-  if edit @patience is some(left) { left -= work }
-}
-
-fn Search.has_settled(self, spent: Int) -> Bool {
-  is_impatient = @patience is some(left) and left < 0
-  @best is not none and (is_impatient or (@settles_at is some(most) and spent > most))
 }
 
 // The choices before `next` are made, and they rule out every goal but `goals`.
 fn Shop.branch(edit self, next: Int, goals: [Int], edit search: Search) {
-  claim search.cutoff == old search.cutoff
-  claim if search.cutoff is none { search.is_cut_short == old search.is_cut_short }
+  claim search.stop == old search.stop
+  claim if search.stop is :at_end { search.is_cut_short == old search.is_cut_short }
 
   unspent = search.max_cents - @cents_for(search.packs)
-  if unspent < 0 or search.has_settled(@spent()) { return }
-  if search.cutoff is some(cutoff) and @spent() >= cutoff {
+  if unspent < 0 { return }
+  if search.stop.is_reached(@spent(), has_found: search.best is not none) {
     search.is_cut_short = true
     return
   }
 
   @branch_count += 1
-  search.spend(work_per_branch)
+  @rough_spent += effort.rough_per_branch
   var counts = @counts_with(search.packs)
 
   // Rule out the heaviest goals while they're too dear. Light ones seldom are, so they aren't
@@ -278,7 +246,7 @@ fn Shop.branch(edit self, next: Int, goals: [Int], edit search: Search) {
   var end = goals.partition_point(goal => @goals[goal].whole.low <= most_mass)
   if end < search.wanted { return }
   prices = @floor.prices(counts, next, unspent)
-  search.spend(prices.sum_count())
+  @rough_spent += prices.sum_count()
   while end > 0 and not @floor.may_afford(prices, @goals[goals[end - 1]].whole, unspent) {
     end -= 1
     if end < search.wanted { return }
@@ -291,7 +259,7 @@ fn Shop.branch(edit self, next: Int, goals: [Int], edit search: Search) {
 
   spent_before = @spent_on_sharing()
   still_possible = @loadable(goals[..end], counts, search.wanted)
-  search.spend((@spent_on_sharing() - spent_before) / effort_per_work)
+  @rough_spent += (@spent_on_sharing() - spent_before) / effort.sharing_per_rough
   possible = still_possible else return
   if next == @choices.size {
     var packs = copy search.packs
@@ -338,7 +306,7 @@ fn Shop.avoiding_spares(edit self, basket: Basket, goals: [Int]) -> Basket {
     packs: @nothing(),
     best: basket.packs,
     refuses_spares: true,
-    patience: patience_for_ties,
+    stop: :settle(effort.for_ties, @spent()),
   }
 
   @branch(0, goals, edit search)
@@ -349,36 +317,29 @@ fn Shop.avoiding_spares(edit self, basket: Basket, goals: [Int]) -> Basket {
 pub data Estimate { purchase: Purchase, is_cheapest: Bool }
 
 // Returns packs that load all of the open `goals`, and whether they're known to be the cheapest.
-fn Shop.packs_for_all(
-  edit self,
-  goals: [Int],
-  patience: Int,
-  settles_at: Int? = none,
-) -> (List<Int>, Bool) {
+fn Shop.packs_for_all(edit self, goals: [Int], allowed: Allowance) -> (List<Int>, Bool) {
   var search = Search {
     wanted: goals.size,
     max_cents: @cents_for(@everything()),
     packs: @nothing(),
-    patience,
-    settles_at,
+    stop: :settle(allowed, @spent()),
   }
 
   @branch(0, goals, edit search)
   packs = search.best else panic("buying everything loads the open goals")
-  (packs, not search.has_settled(@spent()))
+  (packs, not search.stop.is_reached(@spent(), has_found: true))
 }
 
 // Returns a purchase that loads all that any purchase can, and has no pack that it could do
-// without. Finding one is quick, and `patience` limits the work that goes into finding a cheaper
-// one.
-pub fn Shop.estimate(edit self, patience: Int) -> Estimate {
-  (packs, is_cheapest) = @packs_for_all(@open_goals(), patience)
+// without. Finding one is quick, and what's `allowed` goes into finding a cheaper one.
+pub fn Shop.estimate(edit self, allowed: Allowance) -> Estimate {
+  (packs, is_cheapest) = @packs_for_all(@open_goals(), allowed)
   Estimate { purchase: @purchase_of(packs), is_cheapest }
 }
 
-fn Shop.without_budget(edit self, goals: [Int], max_effort: Int) -> (List<Int>, Bool) {
+fn Shop.without_budget(edit self, goals: [Int], allowed: Allowance) -> (List<Int>, Bool) {
   if @known_without_budget is some(known) { return known }
-  found = @packs_for_all(goals, patience_over_budget, @spent() + max_effort)
+  found = @packs_for_all(goals, allowed)
   @known_without_budget = found
   found
 }
@@ -402,12 +363,17 @@ pub fn Shop.compare(edit self, budget: Money?, row_count: Int, limit: Limit?) ->
   claim if limit is none { not result.cut_short.list and not result.cut_short.cheaper }
 
   goals = @open_goals()
-  cutoff = limit.map(allowed => @spent() + allowed.search)
+  stop: Stop = if limit is some(allowed) {
+    :cut_off(@spent().effort + allowed.search)
+  } else {
+    :at_end
+  }
+
   var rows = List<Basket>(), max_cents = budget?.units else @cents_for(@everything())
   var cut_short = CutShort {}
   for wanted in reverse 0..=goals.size {
-    var search = Search { wanted, max_cents, packs: @nothing() }
-    if wanted > 0 { search.cutoff = cutoff }  // Otherwise it goes straight to buying nothing.
+    var search = Search { wanted, max_cents, packs: @nothing(), stop }
+    if wanted == 0 { search.stop = :at_end }  // It goes straight to buying nothing.
     @branch(0, goals, edit search)
     if search.is_cut_short {
       allowed = limit else panic("only a limit cuts a search short")
@@ -431,7 +397,7 @@ pub fn Shop.compare(edit self, budget: Money?, row_count: Int, limit: Limit?) ->
 
   is_late = cut_short.list or cut_short.cheaper
   (packs, is_cheapest) =
-    @without_budget(goals, if is_late { late_effort_over_budget } else { effort_over_budget })
+    @without_budget(goals, if is_late { effort.late_over_budget } else { effort.over_budget })
   unaffordable = Estimate { purchase: @purchase_of(packs), is_cheapest }
   Comparison { purchases, unaffordable, cut_short }
 }

@@ -109,12 +109,12 @@ test "an estimate loads the most with no needless pack, and is the cheapest if i
   garage = Garage(given, is_mirrored)
   (cents, most) =
     model.best_within(garage.outcomes(), Int.max_value()) else panic("he can always buy nothing")
-  for patience in [0, 3000, 30_000, Int.max_value()] {
+  for rough in [0, 3000, 30_000, Int.max_value()] {
     var shop = Shop(given.owned, given.offers, model.demands_in(given), is_mirrored)
-    Estimate { purchase, is_cheapest } = shop.estimate(patience)
+    Estimate { purchase, is_cheapest } = shop.estimate(Allowance { rough })
     expect purchase.loads == most
     expect_no_needless_pack(purchase, lots => garage.loaded_with(lots).size)
-    expect is_cheapest or patience < Int.max_value()
+    expect is_cheapest or rough < Int.max_value()
     if is_cheapest { expect purchase.cost().units == cents }
   }
 }
@@ -215,7 +215,7 @@ fn expect_honest_wherever_stopped(given: plan.Plan, is_mirrored: Bool, edit rng:
   exact = unlimited.compare(given.budget, row_count, none)
   expect exact.cut_short == CutShort {}
 
-  enough = unlimited.spent() + 1
+  enough = unlimited.spent().effort + 1
   for search in [0, rng.below(enough) / 4, rng.below(enough), enough] {
     var shop = copy fresh
     fallback = model.pick(edit rng, [0, rng.below(enough), 100 * enough])
