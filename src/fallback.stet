@@ -1,17 +1,6 @@
 // Finds good purchases quickly, once the search for the best ones has been cut short.
 part of shopping
 
-// Packs of which he needs every one. `loads` counts only the open goals.
-type Basket { packs: List<Int>, cents: Int, loads: Int }
-
-// Drops the packs that he can do without.
-fn Shop.basket_of(edit self, take packs: List<Int>, goals: [Int]) -> Basket {
-  counts = @counts_with(packs)
-  loaded = goals.filter(goal => @can_load(goal, counts))
-  @trim(edit packs, loaded, loaded.size)
-  Basket { cents: @cents_for(packs), packs, loads: loaded.size }
-}
-
 // The choices that it has some of, lightest first.
 fn Basket.lines(self) -> List<Int> {
   List.filled_by(@packs.size, at => at).filter(at => @packs[at] > 0)
@@ -59,7 +48,7 @@ fn Shop.better_with(
   for (wanted, cents) in [(basket.loads + 1, max_cents), (basket.loads, basket.cents - 1)] {
     var search = Search { wanted, max_cents: cents, packs: kept, stop: :cut_off(cutoff) }
     @branch(0, goals, edit search)
-    if search.best is some(packs) { return @basket_of(packs, goals) }
+    if search.best is some(best) { return @basket_of(best.packs, goals) }
   }
 
   none
@@ -92,16 +81,15 @@ fn Shop.fill_in(
   edit self,
   edit rows: List<Basket>,
   row_count: Int,
-  found: List<Int>?,
+  found: Basket?,
   max_cents: Int,
   goals: [Int],
   max_effort: Int,
 ) {
   has_list = not rows.is_empty()
-  start: List<Int> =
-    found else rows.last()?.packs else @without_budget(goals, effort.late_over_budget).0
+  start: Basket = found else rows.last() else @without_budget(goals, effort.late_over_budget)
   cutoff = @spent().effort + max_effort
-  var row = @basket_of(start, goals), limit = max_cents
+  var row = @basket_of(start.packs, goals), limit = max_cents
   while rows.size < row_count and limit >= 0 {
     row = @cut_down(row, limit, goals, cutoff)
     halfway = (@spent().effort + cutoff) / 2  // The other half is for the rows below.

@@ -6,7 +6,7 @@ import ./feasibility { can_satisfy, satisfiable }
 import ./gaps { Cause, Neighbors, blames_truly }
 import ./ordering
 import ./plan { Lot, Plan }
-import ./shopping { Comparison, CutShort, Estimate, Item, Purchase, Shop, cents_of }
+import ./shopping { Comparison, CutShort, Item, Purchase, Shop, cents_of }
 import ./tax { cents_paid }
 
 // A demand that his own plates can't load. A round has no neighbors.
@@ -25,7 +25,7 @@ pub type Findings {
   // The recommended purchase, and then cheaper ones.
   pub readonly purchases: List<Purchase>,
   // A purchase that loads as much as he could with no budget, if that's more.
-  pub readonly unaffordable: Estimate?,
+  pub readonly unaffordable: Purchase?,
   pub readonly cut_short: CutShort,
   pub readonly gaps: List<Gap>,
 }
@@ -33,7 +33,7 @@ pub type Findings {
   claim @purchases[0].loads == @advice.loaded.size
   claim every purchase in @purchases { is_true_purchase(purchase, @advice) }
   claim every at in 1..@purchases.size { is_step_up(@purchases[at], @purchases[at - 1]) }
-  claim if @unaffordable?.purchase is some(purchase) {
+  claim if @unaffordable is some(purchase) {
     is_true_purchase(purchase, @advice)
       and is_step_up(@purchases[0], purchase)
       and @advice.plan.budget is some(budget)
@@ -186,7 +186,7 @@ fn Findings.checked(given: Advice, compared: Comparison, missing: [Gap]) -> Find
     if not costs_and_loads_less(purchases[at], purchases[at - 1]) { return none }
   }
 
-  if unaffordable?.purchase is some(purchase) {
+  if unaffordable is some(purchase) {
     budget = try given.plan.budget
     if tax.added_to(purchase.cost(), given.plan.tax) <= budget { return none }
     if purchase.loads <= best.loads or not is_valid(purchase, given) { return none }

@@ -41,8 +41,8 @@ test "all that's said about a plan is true in the model" (
 
   most = targets.count(target => model.reaches(at_best, target))
   expect (found.unaffordable is none) == (found.purchases[0].loads == most)
-  if found.unaffordable is some(Estimate { purchase, is_cheapest }) {
-    expect is_cheapest
+  if found.unaffordable is some(purchase) {
+    expect purchase.is_cheapest
     expect purchase.loads == most and given.budget is some(budget) and purchase.cost() > budget
   }
 
@@ -81,7 +81,7 @@ test "in a full garage, each purchase is the best for its money" (seed: u64, is_
 
   expect limit == -1  // The rows went all the way down to a purchase that costs nothing.
   expect found.unaffordable?.is_cheapest != false
-  top = found.unaffordable?.purchase else found.purchases[0]
+  top = found.unaffordable else found.purchases[0]
   expect (top.cost().units, top.loads) == model.best_within(outcomes, Int.max_value())
 
   today = garage.loaded_with([])
@@ -118,7 +118,7 @@ test "with tax, each purchase is the best for what's paid at the till" (
   }
 
   expect limit == -1
-  top = found.unaffordable?.purchase else found.purchases[0]
+  top = found.unaffordable else found.purchases[0]
   expect (model.at_till(top.cost().units, given), top.loads)
     == model.best_within(outcomes, Int.max_value())
 }
@@ -177,17 +177,18 @@ fn passes(rows: [(Size, Int)], over_budget: (Size, Int)? = none) -> Bool {
   given = work_out(plan_file.read(text), false, 1, effort.usual_limit).advice
   compared = Comparison {
     purchases: rows.map(row => fives(row, given)),
-    unaffordable: over_budget.map(row => Estimate {
-      purchase: fives(row, given),
-      is_cheapest: true,
-    }),
+    unaffordable: over_budget.map(row => fives(row, given)),
   }
 
   Findings.checked(given, compared, gaps_in(given, false)) is not none
 }
 
 fn fives(row: (Size, Int), given: Advice) -> Purchase {
-  Purchase { items: [Item { offer: given.plan.offers[0], packs: row.0 }], loads: row.1 }
+  Purchase {
+    items: [Item { offer: given.plan.offers[0], packs: row.0 }],
+    loads: row.1,
+    is_cheapest: true,
+  }
 }
 
 test "a comparison is refused unless every row is true" {

@@ -8,7 +8,7 @@ import ./loading { Target, Window, is_loadable, stack_mass }
 import ./plan { Bar, Lot, Offer }
 import ./rack { Scope }
 import ./sharing { Sharer }
-import ./shopping { Estimate, Shop }
+import ./shopping { Purchase, Shop }
 import ./units
 import ./wants { Want, want_of }
 
@@ -44,7 +44,7 @@ fn total_mass(lots: [Lot]) -> i128 { lots.sum(lot => i128(lot.count) * lot.plate
 
 // Finds extra plates, of the kinds that he has, that would load the demand. If every plate has the
 // same price, the cheapest purchase is the one with the fewest plates.
-fn extras_for(lots: [Lot], demand: Demand, is_mirrored: Bool, allowed: Allowance) -> Estimate {
+fn extras_for(lots: [Lot], demand: Demand, is_mirrored: Bool, allowed: Allowance) -> Purchase {
   kinds = Set.of(lots.filter(lot => lot.count > 0).map(lot => lot.plate)).keys()
   offers = kinds.map(plate => Offer { plate, pack: :each, price: 1, stock: none })
   var shop = Shop(lots, offers, [demand], is_mirrored)
@@ -56,8 +56,8 @@ fn shortage(lots: [Lot], target: Target, is_mirrored: Bool, allowed: Allowance) 
 
   handle = Target { ..target, bar: Bar { ..target.bar, is_pair: false } }
   found = extras_for(lots, Demand { first: handle }, is_mirrored, allowed)
-  if found.purchase.loads == 0 { return :wrong_sizes }
-  extras = found.purchase.items.map(item => item.lot())
+  if found.loads == 0 { return :wrong_sizes }
+  extras = found.items.map(item => item.lot())
   if found.is_cheapest { :too_few(extras) } else { :more_would_do(extras) }
 }
 
@@ -108,11 +108,11 @@ pub fn cause_of(
   }
 
   found = extras_for(lots, demand, is_mirrored, allowed)
-  if found.purchase.loads == 0 {
+  if found.loads == 0 {
     panic("with enough plates, each bar can be loaded as it is alone")
   }
 
-  :at_once(found.purchase.items.map(item => item.lot()), found.is_cheapest)
+  :at_once(found.items.map(item => item.lot()), found.is_cheapest)
 }
 
 // The masses of the loadable bars that are nearest to a target, outside its tolerance.

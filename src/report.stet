@@ -109,7 +109,7 @@ fn purchase_row(purchase: Purchase, verdict: Str, found: Findings, names: Names)
 fn comparison(found: Findings, names: Names) -> Text? {
   if found.advice.needs.is_empty() and found.unaffordable is none { return none }
   var rows: List<List<Text>> = [["", "cost", "loads", "buy"]]
-  if found.unaffordable?.purchase is some(purchase) {
+  if found.unaffordable is some(purchase) {
     rows.push(purchase_row(purchase, "over budget", found, names))
   }
 
@@ -126,12 +126,17 @@ fn comparison(found: Findings, names: Names) -> Text? {
   }
 
   if found.purchases.all(purchase => not purchase.items.is_empty()) {
-    today = Purchase { items: [], loads: found.advice.planned.size - found.gaps.size }
+    today = Purchase {
+      items: [],
+      loads: found.advice.planned.size - found.gaps.size,
+      is_cheapest: true,
+    }
+
     rows.push(purchase_row(today, "today", found, names))
   }
 
   var section = "PURCHASES COMPARED\n" + indented_table(rows, [:left, :right, :right])
-  if found.unaffordable is some(estimate) and not estimate.is_cheapest {
+  if found.unaffordable is some(purchase) and not purchase.is_cheapest {
     section += "  The search over budget was cut short, so that row may not be the cheapest.\n"
   }
 

@@ -38,8 +38,9 @@ pub fn Item.cost(self) -> Money {
   Money.units(@offer.price.units * @packs)
 }
 
-// `loads` counts the targets that can be loaded once the items are bought.
-pub data Purchase { items: List<Item>, loads: Int }
+// `loads` counts the targets that can be loaded once the items are bought. `is_cheapest` is true if
+// a search has shown that nothing cheaper loads as many, and false if it stopped too soon.
+pub data Purchase { items: List<Item>, loads: Int, is_cheapest: Bool }
 
 pub fn Purchase.cost(self) -> Money {
   claim result.units == cents_of(@items)
@@ -105,7 +106,7 @@ pub type Shop {
   bounds_spent: Int = 0,
   rough_spent: Int = 0,
   // The answer of `without_budget`, which can be needed twice.
-  known_without_budget: (List<Int>, Bool)? = none,
+  known_without_budget: Basket? = none,
 }
 
 pub fn Shop.new(owned: [Lot], offers: [Offer], wanted: [Demand], is_mirrored: Bool) -> Shop {
@@ -211,6 +212,18 @@ fn Shop.has_spare(edit self, packs: [Int], goals: [Int], wanted: Int) -> Bool {
   false
 }
 
+// A purchase as the searches keep it, with packs of which he needs every one. `loads` counts only
+// the open goals.
+type Basket { packs: List<Int>, cents: Int, loads: Int, is_cheapest: Bool = false }
+
+// Drops the packs that he can do without.
+fn Shop.basket_of(edit self, take packs: List<Int>, goals: [Int]) -> Basket {
+  counts = @counts_with(packs)
+  loaded = goals.filter(goal => @can_load(goal, counts))
+  @trim(edit packs, loaded, loaded.size)
+  Basket { cents: @cents_for(packs), packs, loads: loaded.size }
+}
+
 // A search for the cheapest way to load `wanted` goals.
 type Search {
   wanted: Int,
@@ -218,7 +231,7 @@ type Search {
   max_cents: Int,
   // It only adds to the packs that it starts with.
   packs: List<Int>,
-  best: List<Int>? = none,
+  best: Basket? = none,
   refuses_spares: Bool = false,
   stop: Stop,
   is_cut_short: Bool = false,
@@ -265,8 +278,9 @@ fn Shop.branch(edit self, next: Int, goals: [Int], edit search: Search) {
     var packs = copy search.packs
     @trim(edit packs, possible, search.wanted)
     if search.refuses_spares and @has_spare(packs, possible, search.wanted) { return }
-    search.max_cents = @cents_for(packs) - 1
-    search.best = packs
+    cents = @cents_for(packs)
+    search.max_cents = cents - 1
+    search.best = Basket { packs, cents, loads: search.wanted }
     return
   }
 
@@ -279,13 +293,14 @@ fn Shop.branch(edit self, next: Int, goals: [Int], edit search: Search) {
   search.packs[next] = kept
 }
 
-fn Shop.purchase_of(edit self, packs: [Int]) -> Purchase {
+fn Shop.purchase_of(edit self, basket: Basket) -> Purchase {
+  packs = basket.packs
   var items = List<Item>()
   for at, choice in reverse @choices {
     if packs[at] > 0 { items.push(Item { offer: choice.offer, packs: packs[at] }) }
   }
 
-  Purchase { items, loads: @goals_with(packs).size }
+  Purchase { items, loads: @goals_with(packs).size, is_cheapest: basket.is_cheapest }
 }
 
 fn Shop.everything(self) -> List<Int> { @choices.map(choice => choice.most) }
@@ -304,20 +319,18 @@ fn Shop.avoiding_spares(edit self, basket: Basket, goals: [Int]) -> Basket {
     wanted: basket.loads,
     max_cents: basket.cents,
     packs: @nothing(),
-    best: basket.packs,
+    best: basket,
     refuses_spares: true,
     stop: :settle(effort.for_ties, @spent()),
   }
 
   @branch(0, goals, edit search)
-  @basket_of(search.best else panic("the search began with a purchase"), goals)
+  best = search.best else panic("the search began with a purchase")
+  Basket { ..@basket_of(best.packs, goals), is_cheapest: basket.is_cheapest }
 }
 
-// A purchase from a search that may have been cut short.
-pub data Estimate { purchase: Purchase, is_cheapest: Bool }
-
-// Returns packs that load all of the open `goals`, and whether they're known to be the cheapest.
-fn Shop.packs_for_all(edit self, goals: [Int], allowed: Allowance) -> (List<Int>, Bool) {
+// Returns a basket that loads all of the open `goals`.
+fn Shop.basket_for_all(edit self, goals: [Int], allowed: Allowance) -> Basket {
   var search = Search {
     wanted: goals.size,
     max_cents: @cents_for(@everything()),
@@ -326,20 +339,20 @@ fn Shop.packs_for_all(edit self, goals: [Int], allowed: Allowance) -> (List<Int>
   }
 
   @branch(0, goals, edit search)
-  packs = search.best else panic("buying everything loads the open goals")
-  (packs, not search.stop.is_reached(@spent(), has_found: true))
+  best = search.best else panic("buying everything loads the open goals")
+  Basket { ..best, is_cheapest: not search.stop.is_reached(@spent(), has_found: true) }
 }
 
 // Returns a purchase that loads all that any purchase can, and has no pack that it could do
 // without. Finding one is quick, and what's `allowed` goes into finding a cheaper one.
-pub fn Shop.estimate(edit self, allowed: Allowance) -> Estimate {
-  (packs, is_cheapest) = @packs_for_all(@open_goals(), allowed)
-  Estimate { purchase: @purchase_of(packs), is_cheapest }
+pub fn Shop.estimate(edit self, allowed: Allowance) -> Purchase {
+  basket = @basket_for_all(@open_goals(), allowed)
+  @purchase_of(basket)
 }
 
-fn Shop.without_budget(edit self, goals: [Int], allowed: Allowance) -> (List<Int>, Bool) {
+fn Shop.without_budget(edit self, goals: [Int], allowed: Allowance) -> Basket {
   if @known_without_budget is some(known) { return known }
-  found = @packs_for_all(goals, allowed)
+  found = @basket_for_all(goals, allowed)
   @known_without_budget = found
   found
 }
@@ -351,7 +364,7 @@ pub data Comparison {
   // The recommended purchase, and then cheaper ones.
   purchases: List<Purchase>,
   // A purchase that loads as much as he could with no budget, if that's more.
-  unaffordable: Estimate?,
+  unaffordable: Purchase?,
   cut_short: CutShort = CutShort {},
 }
 
@@ -383,21 +396,21 @@ pub fn Shop.compare(edit self, budget: Money?, row_count: Int, limit: Limit?) ->
       break
     }
 
-    packs = search.best else continue
-    row = Basket { cents: @cents_for(packs), packs, loads: wanted }
+    best = search.best else continue
+    row = Basket { ..best, is_cheapest: true }
     rows.push(if rows.is_empty() { @avoiding_spares(row, goals) } else { row })
     if rows.size == row_count { break }
     max_cents = search.max_cents
   }
 
-  purchases = rows.map(row => @purchase_of(row.packs))
+  purchases = rows.map(row => @purchase_of(row))
   if rows[0].loads == goals.size {
     return Comparison { purchases, unaffordable: none, cut_short }
   }
 
   is_late = cut_short.list or cut_short.cheaper
-  (packs, is_cheapest) =
+  complete =
     @without_budget(goals, if is_late { effort.late_over_budget } else { effort.over_budget })
-  unaffordable = Estimate { purchase: @purchase_of(packs), is_cheapest }
+  unaffordable = @purchase_of(complete)
   Comparison { purchases, unaffordable, cut_short }
 }

@@ -111,11 +111,11 @@ test "an estimate loads the most with no needless pack, and is the cheapest if i
     model.best_within(garage.outcomes(), Int.max_value()) else panic("he can always buy nothing")
   for rough in [0, 3000, 30_000, Int.max_value()] {
     var shop = Shop(given.owned, given.offers, model.demands_in(given), is_mirrored)
-    Estimate { purchase, is_cheapest } = shop.estimate(Allowance { rough })
+    purchase = shop.estimate(Allowance { rough })
     expect purchase.loads == most
     expect_no_needless_pack(purchase, lots => garage.loaded_with(lots).size)
-    expect is_cheapest or rough < Int.max_value()
-    if is_cheapest { expect purchase.cost().units == cents }
+    expect purchase.is_cheapest or rough < Int.max_value()
+    if purchase.is_cheapest { expect purchase.cost().units == cents }
   }
 }
 
@@ -166,7 +166,7 @@ fn expect_honest(
   var limit = given.budget?.units else Int.max_value(), loads_above = Int.max_value()
   for row, purchase in compared.purchases {
     is_in_doubt = if row == 0 { compared.cut_short.list } else { compared.cut_short.cheaper }
-    expect is_in_doubt
+    expect (is_in_doubt and not purchase.is_cheapest)
       or (purchase.cost().units, purchase.loads) == model.best_within(outcomes, limit)
     expect purchase.cost().units <= limit and purchase.loads < loads_above
     expect_no_needless_pack(purchase, lots => garage.loaded_with(lots).size)
@@ -183,7 +183,7 @@ fn expect_honest(
 
   most = garage.loaded_with(garages.all_for_sale(given)).size
   expect (compared.unaffordable is none) == (list.loads == most)
-  if compared.unaffordable?.purchase is some(purchase) {
+  if compared.unaffordable is some(purchase) {
     expect purchase.loads == most and given.budget is some(budget) and purchase.cost() > budget
   }
 }
