@@ -75,35 +75,27 @@ fn Shop.better_than(
   none
 }
 
-// Adds rows to a comparison whose next one may cost `max_cents`. `found` is the best that the
-// search for that one had when it stopped.
-fn Shop.fill_in(
-  edit self,
-  edit rows: List<Basket>,
-  row_count: Int,
-  found: Basket?,
-  max_cents: Int,
-  goals: [Int],
-  max_effort: Int,
-) {
-  has_list = not rows.is_empty()
-  start: Basket = found else rows.last() else @without_budget(goals, effort.late_over_budget)
+// Adds the rows that a draft lacks because its search was cut short.
+fn Shop.add_good_rows(edit self, edit draft: Draft, max_effort: Int) {
+  has_list = not draft.rows.is_empty()
+  start: Basket = draft.unfinished else draft.rows.last() else @complete_basket(edit draft)
   cutoff = @spent().effort + max_effort
-  var row = @basket_of(start.packs, goals), limit = max_cents
-  while rows.size < row_count and limit >= 0 {
-    row = @cut_down(row, limit, goals, cutoff)
+  goals = draft.goals
+  var row = @basket_of(start.packs, goals)
+  while draft.rows.size < draft.row_count and draft.max_cents >= 0 {
+    row = @cut_down(row, draft.max_cents, goals, cutoff)
     halfway = (@spent().effort + cutoff) / 2  // The other half is for the rows below.
-    while @better_than(row, limit, goals, halfway) is some(better) { row = better }
+    while @better_than(row, draft.max_cents, goals, halfway) is some(better) { row = better }
 
     // It takes the place of any row that it beats, even the list.
-    rows.retain(dearer => dearer.loads > row.loads)
-    rows.push(row)
-    limit = row.cents - 1
+    draft.rows.retain(dearer => dearer.loads > row.loads)
+    draft.rows.push(row)
+    draft.max_cents = row.cents - 1
     if @spent().effort >= cutoff { break }
   }
 
   if has_list { return }
-  list = @avoiding_spares(rows[0], goals)
-  rows.retain(other => other.cents < list.cents)
-  rows.insert(0, list)
+  list = @avoiding_spares(draft.rows[0], goals)
+  draft.rows.retain(other => other.cents < list.cents)
+  draft.rows.insert(0, list)
 }

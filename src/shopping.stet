@@ -12,7 +12,7 @@ import ./sharing { Sharer }
 import ./units { Money }
 import ./wants { Want, totals_of, wants_of, whole_of }
 
-part fallback
+part comparing, fallback
 
 // No round takes more plates than this, even if they're the lightest that a plan can name.
 const max_packs = 8 * (units.max_mass / units.WeightUnit.lb.thousandth)
@@ -105,8 +105,6 @@ pub type Shop {
   branch_count: Int = 0,
   bounds_spent: Int = 0,
   rough_spent: Int = 0,
-  // The answer of `without_budget`, which can be needed twice.
-  known_without_budget: Basket? = none,
 }
 
 pub fn Shop.new(owned: [Lot], offers: [Offer], wanted: [Demand], is_mirrored: Bool) -> Shop {
@@ -312,23 +310,6 @@ fn Shop.open_goals(edit self) -> List<Int> {
   @goals_with(@everything()).filter(goal => not already.has(goal))
 }
 
-// Looks for a purchase that's as good as `basket` and has no spare plate, and otherwise keeps it.
-fn Shop.avoiding_spares(edit self, basket: Basket, goals: [Int]) -> Basket {
-  if not @has_spare(basket.packs, goals, basket.loads) { return basket }
-  var search = Search {
-    wanted: basket.loads,
-    max_cents: basket.cents,
-    packs: @nothing(),
-    best: basket,
-    refuses_spares: true,
-    stop: :settle(effort.for_ties, @spent()),
-  }
-
-  @branch(0, goals, edit search)
-  best = search.best else panic("the search began with a purchase")
-  Basket { ..@basket_of(best.packs, goals), is_cheapest: basket.is_cheapest }
-}
-
 // Returns a basket that loads all of the open `goals`.
 fn Shop.basket_for_all(edit self, goals: [Int], allowed: Allowance) -> Basket {
   var search = Search {
@@ -348,69 +329,4 @@ fn Shop.basket_for_all(edit self, goals: [Int], allowed: Allowance) -> Basket {
 pub fn Shop.estimate(edit self, allowed: Allowance) -> Purchase {
   basket = @basket_for_all(@open_goals(), allowed)
   @purchase_of(basket)
-}
-
-fn Shop.without_budget(edit self, goals: [Int], allowed: Allowance) -> Basket {
-  if @known_without_budget is some(known) { return known }
-  found = @basket_for_all(goals, allowed)
-  @known_without_budget = found
-  found
-}
-
-// Which purchases aren't known to be the best. Cheaper ones may also be missing.
-pub data CutShort { list: Bool = false, cheaper: Bool = false }
-
-pub data Comparison {
-  // The recommended purchase, and then cheaper ones.
-  purchases: List<Purchase>,
-  // A purchase that loads as much as he could with no budget, if that's more.
-  unaffordable: Purchase?,
-  cut_short: CutShort = CutShort {},
-}
-
-// Finds from 1 to `row_count` purchases. The first is the cheapest of those that load the most
-// within the budget, and each of the others is the same for a cent less than the one before. If
-// that takes more effort than `limit` allows, it makes do with good ones.
-pub fn Shop.compare(edit self, budget: Money?, row_count: Int, limit: Limit?) -> Comparison {
-  require row_count >= 1
-  claim if limit is none { not result.cut_short.list and not result.cut_short.cheaper }
-
-  goals = @open_goals()
-  stop: Stop = if limit is some(allowed) {
-    :cut_off(@spent().effort + allowed.search)
-  } else {
-    :at_end
-  }
-
-  var rows = List<Basket>(), max_cents = budget?.units else @cents_for(@everything())
-  var cut_short = CutShort {}
-  for wanted in reverse 0..=goals.size {
-    var search = Search { wanted, max_cents, packs: @nothing(), stop }
-    if wanted == 0 { search.stop = :at_end }  // It goes straight to buying nothing.
-    @branch(0, goals, edit search)
-    if search.is_cut_short {
-      allowed = limit else panic("only a limit cuts a search short")
-      cut_short.list = rows.is_empty()
-      @fill_in(edit rows, row_count, search.best, max_cents, goals, allowed.fallback)
-      cut_short.cheaper = row_count > 1 and rows[0].cents > 0
-      break
-    }
-
-    best = search.best else continue
-    row = Basket { ..best, is_cheapest: true }
-    rows.push(if rows.is_empty() { @avoiding_spares(row, goals) } else { row })
-    if rows.size == row_count { break }
-    max_cents = search.max_cents
-  }
-
-  purchases = rows.map(row => @purchase_of(row))
-  if rows[0].loads == goals.size {
-    return Comparison { purchases, unaffordable: none, cut_short }
-  }
-
-  is_late = cut_short.list or cut_short.cheaper
-  complete =
-    @without_budget(goals, if is_late { effort.late_over_budget } else { effort.over_budget })
-  unaffordable = @purchase_of(complete)
-  Comparison { purchases, unaffordable, cut_short }
 }
