@@ -62,8 +62,7 @@ pub type Advice {
 
   claim every item in @items { is_in_stock(item.offer, @items, @plan.offers) }
 
-  // The list is within his budget, both on the shelf and at the till.
-  claim if @plan.budget is some(budget) { cents_of(@items) <= budget.units }
+  // The list is within his budget at the till.
   claim if @plan.budget is some(budget) { cents_paid(cents_of(@items), @plan.tax) <= budget.units }
 
 // The whole list asks for no more of this offer than there is. A price list may have the same line

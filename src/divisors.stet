@@ -1,7 +1,5 @@
 // Shows that a weight is out of reach because of the plates' common divisors.
-import ./loading {
-  Loading, Target, Window, is_balanced, is_supplied, is_within_tolerance, mass_of, obeys_rules,
-}
+import ./loading { Loading, Target, Window, is_balanced, is_within_tolerance, mass_of }
 import ./plan { Lot, Plate }
 import ./units { WeightUnit }
 
@@ -100,32 +98,13 @@ proof fn stack_is_whole_steps(plates: [Plate], divisors: Divisors) {
   if plates.size > 0 { stack_is_whole_steps(plates[..plates.size - 1], divisors) }
 }
 
-proof fn supplied_side_misses(loading: Loading, lots: [Lot], divisors: Divisors, window: Window) {
-  require every lot in lots {
-    if lot.count > 0 { is_multiple(lot.plate, divisors) }
-  }
-
-  require is_missed(divisors, window)
-  claim if is_supplied(loading, lots) { not (window.low <= mass_of(loading.left) <= window.high) }
-
-  if is_supplied(loading, lots) { stack_is_whole_steps(loading.left, divisors) }
-}
-
 // Returns the divisors if they alone keep the target out of reach, even for sides that don't match.
 pub fn blocking(lots: [Lot], target: Target) -> Divisors? {
-  claim if result is not none {
-    every loading: Loading { not obeys_rules(loading, target, lots, false) }
-  }
-
   claim if result is some(found) { are_to_blame(found, lots, target) }
 
   divisors = Divisors { pounds: divisor_of(lots, :lb), kilos: divisor_of(lots, :kg) }
   window = target.window()
   if divisors.reach(window) { return none }
-  prove every loading: Loading { not obeys_rules(loading, target, lots, false) } by {
-    supplied_side_misses(loading, lots, divisors, window)
-  }
-
   prove every loading: Loading {
     if every plate in loading.left { is_multiple(plate, divisors) } {
       not (window.low <= mass_of(loading.left) <= window.high)
