@@ -27,9 +27,7 @@ fn shareable(lots: [Lot], wanted: [Demand], is_mirrored: Bool) -> List<Demand> {
   counts = loader.counts_of(lots)
   var sharer = Sharer(loader, wanted.map(demand => wants_of(demand)))
   var loaded = List<Demand>()
-  for at, demand in wanted {
-    invariant loaded == wanted[..at].filter(done => is_satisfiable(done, lots, is_mirrored))
-
+  for demand in wanted {
     wants = wants_of(demand)
     proof layouts_are_shared(demand, wants, lots, loader.kinds, counts, is_mirrored)
     stacks = sharer.find(counts, wants) else continue

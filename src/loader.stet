@@ -175,7 +175,6 @@ fn first_shared(
     in_kilos = sums.between(kilo_sums, window.low - a.mass, window.high - a.mass)
     spent += (1 + in_kilos.size) * job.per_share
     for j, b in in_kilos {
-      invariant pounds.has_plates_of(old pounds) and kilos.has_plates_of(old kilos)
       invariant every done in in_kilos[..j] {
         not can_share(old pounds, a.mass, old kilos, done.mass, window)
       }

@@ -183,8 +183,10 @@ fn Pile.finish(self, slots: [Slot], at: Size, rest: Slot, open: Size, edit searc
   most = min(unused / rest.copies, rest.mass_in(plate.weight.unit) / plate.weight.mass())
   proof @count_is_bounded(rest, row, slots[at + 1..], start)
   for count in 0..most + 1 {
-    // Each smaller count has been ruled out, and the other rows are as they were.
+    // Each smaller count has been ruled out.
     invariant @takes_at_least(count, rest, row, slots[at + 1..], start)
+
+    // The other rows are as they were.
     invariant @is_true_to(search, slots) and differs_only_at(search.unused, start, row)
 
     search.steps += 1

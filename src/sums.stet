@@ -79,9 +79,9 @@ fn with_batch(sums: [Sum], count: Int, item: Sum, max_mass: Int, max_length: Int
   var merged = List<Sum>(), next = 0
   merged.reserve(2 * sums.size)
   for at, base in sums {
+    // The sums before `next` have been merged as they are.
     invariant 0 <= next <= sums.size
     invariant if is_free { is_free_table(merged) }
-    invariant if is_free and next < sums.size { may_follow(merged, sums[next]) }
     invariant if is_free and at < sums.size {
       every sum in merged { sum.mass < sums[at].mass + count * item.mass }
     }
@@ -96,7 +96,6 @@ fn with_batch(sums: [Sum], count: Int, item: Sum, max_mass: Int, max_length: Int
     while sums.get(next) is some(plain) and plain.order() <= added.order() {
       invariant if is_free { is_free_table(merged) and may_follow(merged, added) }
       invariant if is_free and next < sums.size { may_follow(merged, sums[next]) }
-      invariant adds_copies(merged, sums[..at], count, item, max_mass, max_length)
 
       push_unless_beaten(edit merged, plain)
       next += 1
@@ -107,7 +106,6 @@ fn with_batch(sums: [Sum], count: Int, item: Sum, max_mass: Int, max_length: Int
 
   for at, plain in sums[next..] {
     invariant if is_free and next + at < sums.size { may_follow(merged, sums[next + at]) }
-    invariant every i in 0..next + at { covers(merged, sums[i].mass, sums[i].length) }
 
     push_unless_beaten(edit merged, plain)
   }

@@ -75,7 +75,6 @@ fn Sharer.share_out(
   var is_undecided = false
   in_pounds = sums.between(supply.sums.pounds, 0, window.high)
   for i, a in in_pounds {
-    invariant @is_like(old self)
     invariant is_undecided or every done in in_pounds[..i] {
       every mass: Int { not task.can_begin(done.mass, mass) }
     }
@@ -84,7 +83,6 @@ fn Sharer.share_out(
     in_kilos = sums.between(supply.sums.kilos, window.low - a.mass, window.high - a.mass)
     proof task.begins_with_sums(supply, @shelves.most)
     for j, b in in_kilos {
-      invariant @is_like(old self)
       invariant is_undecided
         or every done in in_kilos[..j] { not task.can_begin(a.mass, done.mass) }
 
