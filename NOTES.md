@@ -20,8 +20,8 @@
    a search stops, I get a whole report that keeps all of these rules, and no purchase in it is both
    within my budget and better than the list. With no budget, the list loads every weight that any
    purchase could.
-8. When I'm told that I can't load a weight, I really can't, however quickly I'm told, and the reason
-   given is true. For a pair or a round, no way of sharing out the plates loads it.
+8. When I'm told that I can't load a weight, I really can't, however quickly I'm told, and the
+   reason given is true. For a pair or a round, no way of sharing out the plates loads it.
 9. The counts of weights that I can load, and the exit code, agree with the loadings that I'm shown.
 10. The same plan always gets the same report, however busy the machine is.
 11. If a set, or a whole round, can be loaded exactly, and that costs me no matching sleeves, I'm
@@ -43,12 +43,12 @@
 - Of purchases that tie on weights, price and having a spare, any one may be chosen.
 - The `tax` row is there whenever the plan has a `tax` line and the list has something on it, even
   at 0% or if it's all free. Its rate is printed without trailing zeros.
-- A search that needs under 3 seconds should finish, and if they all do, the report is the same as
-  with `--exact`. One that's cut short keeps the best that it has found:
+- If the searches for the list and the cheaper rows finish, as those that need under 3 seconds
+  should, the report is the same as with `--exact`. If not, they keep the best that they've found:
   - For the list, SHOPPING LIST ends by saying so, even after "Buy nothing". A weight that the list
     misses, and that could be bought, is then `left out` and not `over budget`.
-  - For a cheaper row, which may also be missing, PURCHASES COMPARED ends by saying so. It never does
-    with `--compare 1`, or under a list that costs nothing.
+  - For a cheaper row, which may also be missing, PURCHASES COMPARED ends by saying so. It never
+    does with `--compare 1`, or under a list that costs nothing.
 
 ### Gaps
 - A gap gets the first of these reasons that's true: the bar is too heavy, all the plates are too

@@ -1,25 +1,13 @@
-# plates
+# Which Plates to Buy
 
-Finds the cheapest extra barbell plates that make every weight in a training plan loadable, mixing
-pound and kilogram plates exactly. It prints a shopping list, compares other purchases, explains
-each weight that your own plates miss, and gives loading orders that keep plate changes low. It can
-buy for a pair of dumbbells and for supersets, and add sales tax to the bill.
+This program is for a lifter who owns an odd assortment of plates, and keeps meeting weights that he
+can't load. You give it your bars, your plates, your planned lifts and a price list. It finds the
+cheapest extra plates that let you load every weight, mixing pounds and kilograms exactly, or as
+many weights as your budget allows. It also tells you why your own plates fall short, and how to
+load each set with few plate changes.
 
-    stet build
-    tmp/main examples/garage.txt
-
-`--mirrored` insists on the same plates on both sides. Without it, a 10 may face two 5s.
-`--compare N` compares up to N purchases within the budget, in place of 4. A plan named `-` is read
-from standard input.
-
-If the very best list would take more than a few seconds to find, you get a good one, and the report
-says that the search was cut short. `--exact` searches to the end, however long that takes.
-
-It exits with 0 if the whole plan can be loaded after the purchase, 1 if some weights are left,
-2 for bad input, and 3 if its output was lost.
-
-## The plan
-This is examples/garage.txt:
+## A first run
+You describe your gym in a text file, called a plan. This one is examples/garage.txt:
 
 ```text
 bar olympic: 45 lb, sleeve 16 in
@@ -45,17 +33,14 @@ tolerance: 1 lb
 budget: 20
 ```
 
-- Weights are in `lb` or `kg`, and lengths in `mm`, `cm` or `in`. Both go up to 10000, with up to
-  three decimals. Prices and counts go up to 1000000. `#` starts a comment.
-- `bar` gives the length of one sleeve that plates can use. If you use collars, add their weight to
-  the bar and take their width off the sleeve.
-- `own` counts single plates, not pairs.
-- `sale` has a price `each` or `a pair`. The stock is optional, and counts pairs if they're sold so.
-- `lift` names a bar from above, and then the weights in the order you lift them, with the bar.
-- `tolerance` is how far a loaded bar may be from the plan, either way. It's 0 if you leave it out.
-  With no `budget`, there's no limit.
+From the top of the project, build the program and give it the plan:
 
-The report for that plan begins:
+```sh
+stet build
+tmp/main examples/garage.txt
+```
+
+It prints a report that begins like this, and goes on with the other two lifts:
 
 ```text
 SHOPPING LIST
@@ -96,23 +81,27 @@ LOADING ORDERS
      345 lb            -      -  can't be loaded
 ```
 
-## Loading orders
-Where there are several ways to load a set, these decide, in this order:
+- The **shopping list** says what to buy, and which weights each line is needed for.
+- The **comparison** shows what other amounts of money would get you. Each cheaper row is the best
+  purchase that costs less than the row above it. If the budget leaves out weights that could be
+  bought, the top row is the best purchase with no budget.
+- Each weight that your own plates miss is a **gap**. It's given with the reason, and with the
+  nearest weights that you can load today.
+- The **loading orders** say what goes on the bar for each set. A move is one plate going on or
+  coming off. A `~` marks a weight that's rounded for printing, and no other weight is rounded.
 
-1. Matching sleeves. They hold different plates only if the set, or its round, can't be loaded as
-   `--mirrored` would ask.
-2. The exact weight. A set that can be loaded to just what you planned is loaded so. That goes for a
-   pair too, and for a round if both of its bars can be exact at once.
-3. Fewer plate moves.
-4. Being closer to the planned weight.
+## Writing a plan
+- Weights are in `lb` or `kg`, and lengths in `mm`, `cm` or `in`. Both go up to 10000, with up to
+  three decimals. Prices and counts go up to 1000000. `#` starts a comment.
+- `bar` gives the length of one sleeve that plates can use. If you use collars, add their weight to
+  the bar and take their width off the sleeve.
+- `own` counts single plates, not pairs.
+- `sale` has a price `each` or `a pair`. The stock is optional, and counts pairs if they're sold so.
+- `lift` names a bar from above, and then the weights in the order you lift them, with the bar.
+- `tolerance` is how far a loaded bar may be from the plan, either way. It's 0 if you leave it out.
+  With no `budget`, there's no limit.
 
-Nothing is bought just to be exact.
-
-The plain way is to load each set with its fewest plates, heaviest first, on matching sleeves, and
-exactly if it can be. A tie goes to the closest weight. A lift outside a superset, whose sleeves can
-match, never takes more moves than that.
-
-## Sales tax
+### Sales tax
 If the shop's prices don't include tax, add this line anywhere in the plan:
 
 ```text
@@ -137,7 +126,7 @@ SHOPPING LIST
 - Each cost in PURCHASES COMPARED includes its own tax.
 - The `budget` has to cover the tax too, so the same budget may buy fewer plates.
 
-## Pairs and supersets
+### Pairs and supersets
 This is examples/superset.txt:
 
 ```text
@@ -190,36 +179,99 @@ LOADING ORDERS
                             right: 25 lb, 25 lb, 5 lb
 ```
 
+## How a loading is chosen
+Where there are several ways to load a set, these decide, in this order:
+
+1. Matching sleeves. They hold different plates only if the set, or its round, can't be loaded with
+   the same plates on each.
+2. The exact weight. A set that can be loaded to just what you planned is loaded so. That goes for a
+   pair too, and for a round if both of its bars can be exact at once.
+3. Fewer plate moves.
+4. Being closer to the planned weight.
+
+Nothing is bought just to be exact.
+
+The plain way is to load each set with its fewest plates, heaviest first, on matching sleeves, and
+exactly if it can be. A tie goes to the closest weight. A lift outside a superset, whose sleeves can
+match, never takes more moves than that.
+
+## Options and exit codes
+- `--mirrored` insists on the same plates on both sides. Without it, a 10 may face two 5s.
+- `--compare N` compares up to N purchases within the budget, in place of 4.
+- `--exact` searches to the end for the list and the cheaper purchases, however long that takes.
+- A plan named `-` is read from standard input.
+
+The program exits with 0 if the whole plan can be loaded after the purchase, and with 1 if some
+weights are left, as in the example above. It exits with 2 for bad input, and with 3 if its output
+was lost.
+
+## How long it takes
+Most plans take under a second. If the very best list would take more than a few seconds to find,
+you get a good one, and the report says that the search was cut short. The work is counted and not
+timed, so a plan always gets the same report.
+
+A list that's cut short is usually the best anyway. examples/weighed.txt takes about 7 seconds, or
+two minutes with `--exact`, and gets the same list either way. But more offers can make a purchase
+that's cut short a little dearer, by up to 4% in trials with prices from several shops.
+
+The searches for the purchase that's over budget, and for the extra plates that a gap names, stop
+early if they're slow, even with `--exact`. The report then says that there may be a better answer.
+
+These times are for random plans, on a machine whose speed varied by half. Fractional plates go down
+to 0.25 lb, and weighed plates each have their own weight, such as 44.8 lb.
+
+| Plan | Nine in ten took under | Slowest | List cut short |
+|-|-|-|-|
+| 40 sets, with the usual plates or fractional ones | 1.1 seconds | 5 seconds | none of 240 |
+| 40 sets, with 8 to 20 weighed plates | 3 seconds | 17 seconds | 3 of 120 |
+| 40 sets with a pair and two supersets, with the usual plates | 1.2 seconds | 7 seconds | 3 of 120 |
+| The same, with fractional or weighed plates | 8 seconds | 18 seconds | 77 of 240 |
+| One superset that nearly fills the sleeves | 1 second | 13 seconds | 35 of 2400 |
+| Up to 12 sets, with prices from two to four shops | 8 seconds | 13 seconds | 59 of 200 |
+
+These can be slow, and nothing is printed until the report is whole:
+- `--exact` can take many minutes and some 400 MB. A lower budget, a shorter price list or a stock
+  on its lines leaves less to search.
+- Plans of 40 sets with weighed plates, or with fractional ones and supersets, sometimes take 11 to
+  18 seconds. One took over 25 on a busy machine.
+- Heavy supersets with fractional plates can be as slow with far fewer sets. Of 60 plans with two
+  such supersets and only 16 sets, two took 17 and 18 seconds.
+- Hundreds of different weights take longer, since each gap is explained by itself. The plates of
+  examples/weighed.txt with 500 weights took 12 seconds.
+- Far more than 20 weighed plates, or thousands of offers, can take any amount of time. There's no
+  limit on deciding whether some plates load a weight, or on finding a first list.
+
 ## How sure it is
-That the list can be bought and loads what it says is checked on every run. That it's the cheapest
-is only tested.
+Every run checks that the list can be bought and loads what it says. That it's the cheapest is only
+tested.
 
 The proofs and checks cover the work between reading your plan and printing the report. The reading
 and the printing, including the tax and totals that you see, are only tested. Nothing is proved
 about a run that crashes or doesn't finish.
 
-**Proved**
+### Proved for every plan
 - Pounds, kilograms and lengths are converted exactly.
 - Tax is rounded to the nearest cent, with half a cent going up.
 - The most that your budget lets you spend before tax is worked out to the cent. That the search
-  for the list uses all of that allowance is only tested.
+  for the list considers spending all of that is only tested.
 - If your plates are said to fall short of a weight, no loading of them makes it. For a pair or a
-  round, no way of sharing them out does. A search that gave up is never taken for that answer.
+  round, no way of sharing them out does. You're never told so just because a search was slow.
 - When your own plates miss a pair or a round, the report names the first bar that can't be loaded
   alone, if there is one. Otherwise it says that there are too few plates to load them at once.
-- When your own plates' common divisors are blamed, each plate really is a multiple of the divisor
-  for its unit, and no number of such plates makes that weight, on any sleeve.
+- When the report says that each of your own plates is a multiple of some weight, each really is, in
+  its own unit. No number of such plates makes the planned weight, on any sleeve.
 - Each weight, pair and round of the plan is counted once, whichever of a round's bars comes first.
 - The checks below are made against the plan that was read, with `--mirrored` as you gave it.
 - With `--exact`, neither the list nor the cheaper purchases are marked as cut short. That those
   searches really do run to the end is only tested.
 - If the list is marked as cut short, no weight is marked "over budget".
 - Once the report is written, the exit code is 0 if every set has a loading, and 1 if not.
-- One shortcut is safe for single bars: the search skips a large pile of small plates if two big
-  ones on sale would replace part of it, cost no more and load the same weights.
+- In a plan with no pair or superset, the search doesn't try buying a great many small plates if two
+  bigger ones on sale could replace some of them. That swap never costs more or loses a weight.
 
-**Checked on every run.** The checks themselves are proved. If an answer broke one of these rules,
-the program would stop without printing a report. That it never has to stop is only tested.
+### Checked on every run
+The checks themselves are proved. If an answer broke one of these rules, the program would stop
+without printing a report. That it never has to stop is only tested.
 - The two sides weigh exactly the same, both fit the sleeve, and the bar is within the tolerance.
   With `--mirrored`, they hold the same plates. For a pair, all of that goes for all four sleeves.
 - A loading uses only plates that you own or are told to buy. So do those of a pair or a round, all
@@ -237,72 +289,25 @@ the program would stop without printing a report. That it never has to stop is o
   row costs more than your budget. No other row that you can afford loads as much as the list.
 - Every weight that your own plates miss is listed, and is "fixed by the list" just if it is.
 
-**Only tested,** mostly against models that try every loading and every purchase:
+### Only tested
+Most of these are tested on small random gyms, against slow programs that try every loading and
+every purchase.
 - Unless the search for the list was cut short, nothing within the budget loads more weights, and
-  nothing cheaper loads as many. That's compared in gyms with up to ten lots, seven offers and a
-  9 in sleeve. On a 16 in sleeve, the list is only compared with one purchase that's known to work.
-  With pairs and supersets, it's compared with up to five lots, four offers and a 3.5 in sleeve.
+  nothing cheaper loads as many. That's compared on plans with up to ten `own` lines, seven `sale`
+  lines and a 9 in sleeve, or with pairs and supersets up to five, four and 3.5 in. On a 16 in
+  sleeve, the list is only compared with one purchase that's known to work.
 - Wherever a search stops, there's a whole report, which says so if a purchase may not be the best.
   With no budget, its list loads all that any purchase could. The tests stop it at random points.
-- The list has a spare plate only if every list that's as good has one. That search stops after
-  about a second, so in a slow plan or with very many ties it can miss one.
-- The other reasons for a gap, that the divisors are the greatest, the nearest weights, and whether
-  a gap could be bought or "can't be fixed". So too that the extra plates for a gap are the fewest.
+- Half of a pair on the list is spare only if every list that's as good has a spare too. That search
+  stops after about a second, so in a slow plan or with very many ties it can miss a better list.
+- The other reasons for a gap are true, and so are its nearest weights and whether it "can't be
+  fixed". The multiples that it names are the greatest, and its extra plates are the fewest.
 - A bar's sleeves hold different plates only if its weight, pair or round can't be loaded otherwise.
   After that, it's exact if it can be.
 - Plate moves are few. In small trials they're the fewest possible at least 99 times in 100, or 98
   for a superset of two bars. A pair's are compared only with the plain way.
-- A lift takes no more moves than the plain way. That's compared in gyms with twelve lots, on a bar
-  and on a pair.
-- Reading the plan and wording the report. For random plans, the printed list, comparison, gaps and
-  loading orders are read back and judged by a model. The wording of a gap's reason and nearest
-  weights is tested only on examples.
-
-## Speed
-The searches for the list and the cheaper purchases stop after a fixed amount of work, which usually
-takes 3 to 6 seconds. Another second or two then goes into improving what they found. The work is
-counted and not timed, so a plan always gets the same report.
-
-These figures are for the whole report, on random plans. They were run four at a time, on a machine
-whose speed varied by half. First, gyms with 40 sets and 4 to 12 lines on the price list:
-
-| Plates | Plans | Nine in ten took under | Slowest | List cut short | Cheaper rows cut short |
-|-|-|-|-|-|-|
-| The usual sizes, from 1.25 lb or 0.5 kg up | 120 | 0.1 seconds | 2 seconds | none | none |
-| Those and fractional ones, down to 0.25 lb | 120 | 1.1 seconds | 5 seconds | none | none |
-| 8 to 20 of your own, each weighed, such as 44.8 lb | 120 | 3 seconds | 17 seconds | 3 | 4 |
-
-A list that's cut short is usually the best anyway. examples/weighed.txt takes about 7 seconds, or
-two minutes with `--exact`, and gets the same list either way.
-
-Pairs and supersets need more plates, and there are more ways to share those out, so the limit is
-reached more often. These gyms had a pair and two supersets among their 40 sets.
-
-| Plates | Plans | Nine in ten took under | Slowest | List cut short | Cheaper rows cut short |
-|-|-|-|-|-|-|
-| The usual sizes | 120 | 1.2 seconds | 7 seconds | 3 | 6 |
-| Those and fractional ones | 120 | 7 seconds | 18 seconds | 34 | 46 |
-| 8 to 20 of your own, each weighed | 120 | 8 seconds | 16 seconds | 43 | 54 |
-
-Last, supersets of up to four rounds that are heavy enough to nearly fill the sleeves, and plans of
-up to twelve sets with eight prices from each of several shops.
-
-| Plan | Plans | Nine in ten took under | Slowest | List cut short | Cheaper rows cut short |
-|-|-|-|-|-|-|
-| A heavy superset, with the usual sizes | 1200 | 0.1 seconds | 5 seconds | 1 | 3 |
-| The same with fractional ones | 1200 | 1 second | 13 seconds | 34 | 40 |
-| Two to four shops | 200 | 8 seconds | 13 seconds | 59 | 97 |
-
-These can still be slow, and nothing is printed until the report is whole:
-- `--exact`, which can take many minutes and some 400 MB. A lower budget, a shorter price list or a
-  stock on its lines leaves less to search.
-- Plans of 40 sets with weighed plates, or with fractional ones and supersets. Eight of those 360
-  took from 11 to 18 seconds, and the slowest took over 25 when the machine was at its busiest.
-- Plans with hundreds of different weights, since each gap is explained by itself. The plates of
-  examples/weighed.txt with 500 weights took 12 seconds.
-- Far more than 20 weighed plates, or thousands of offers. There's no limit on deciding whether some
-  plates load a weight, a pair or a round, or on finding a first list and dropping what it doesn't
-  need.
-
-The searches for the purchase that's over budget, and for the extra plates that a gap names, stop
-early if they're slow, even with `--exact`. The report then says that there may be a better answer.
+- A lift takes no more moves than the plain way. That's compared on plans with twelve `own` lines,
+  on a bar and on a pair.
+- The plan is read, and the report is worded, correctly. For random plans, the printed list,
+  comparison, gaps and loading orders are read back and judged. The wording of a gap's reason and
+  nearest weights is tested only on examples.
